@@ -1,0 +1,32 @@
+// A Session runs the view with no terminal.
+
+const down = "\x1b[B"
+
+type Player { app: App, session: ui.Session }
+
+fn Player.new() -> Player { Player { app: App.new(), session: ui.Session.new((80, 24)) } }
+
+fn Player.screen(edit self) -> Text {
+  edit app = @app
+  @session.render((edit provider) => with ui.View = edit provider { show(edit app) }).text()
+}
+
+fn Player.press(edit self, keys: Str) {
+  @session.send_keys(keys)
+  _ = @screen()
+}
+
+fn Player.wait(edit self, ticks: Int) {
+  for _ in 0..ticks {
+    @session.advance(units.tick)
+    _ = @screen()
+  }
+}
+
+test "the gauges show a drop turning string into spin" {
+  var player = Player.new()
+  expect player.screen().contains("SPIN ··············· WOUND ■■■■■■■■")
+  player.press(down)
+  player.wait(2 * units.second)
+  expect player.screen().contains("SPIN ■■■■■■■········ WOUND ········")
+}

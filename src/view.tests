@@ -30,3 +30,11 @@ test "the gauges show a drop turning string into spin" {
   player.wait(2 * units.second)
   expect player.screen().contains("SPIN ■■■■■■■········ WOUND ········")
 }
+
+test "the string shows once it's unwound" {
+  var player = Player.new()
+  expect player.screen().count("│") == 0
+  player.press(down)
+  player.wait(2 * units.second)
+  expect player.screen().count("│") == 9
+}

@@ -1,0 +1,88 @@
+// A window on the sky, drawn with two square pixels in each of the terminal's cells.
+import extra/tui { Color, Frame, Style }
+
+// A letter is thinner than a pixel, and hides both of its cell's pixels but for their color.
+data Letter { char: Char, color: Color }
+data Cell { upper: Color? = none, lower: Color? = none, letter: Letter? = none }
+
+// `left` and `top` place its top left pixel in the sky, where heights go upward.
+pub type Picture {
+  pub readonly columns: Size,
+  pub readonly rows: Size,
+  pub readonly left: Int,
+  pub readonly top: Int,
+  cells: List<Cell>,
+}
+
+pub fn Picture.new(columns: Size, rows: Size, left: Int, top: Int) -> Picture {
+  Picture { columns, rows, left, top, cells: List.filled(columns * rows, Cell {}) }
+}
+
+fn Picture.cell_at(self, x: Int, height: Int) -> Int? {
+  (column, row) = (x - @left, (@top - height).floor_div(2))
+  if 0 <= column < @columns and 0 <= row < @rows { row * @columns + column } else { none }
+}
+
+// Whatever falls outside the window is left out, here and below.
+pub fn Picture.dot(edit self, x: Int, height: Int, color: Color) {
+  at = @cell_at(x, height) else return
+  is_upper = (@top - height) % 2 == 0
+  edit cell = @cells[at]
+  if is_upper { cell.upper = color } else { cell.lower = color }
+  cell.letter = none
+}
+
+pub fn Picture.write(edit self, x: Int, height: Int, text: Str, color: Color) {
+  for offset, char in text.char_list() {
+    if @cell_at(x + offset, height) is some(at) { @cells[at].letter = Letter { char, color } }
+  }
+}
+
+// Draws a sprite from its top left pixel. Each byte stands for a color, or for none.
+pub fn Picture.stamp(edit self, x: Int, height: Int, sprite: [Str], palette: fn(u8) -> Color?) {
+  for down, line in sprite {
+    for across, code in line.bytes {
+      if palette(code) is some(color) { @dot(x + across, height - down, color) }
+    }
+  }
+}
+
+// The backdrop is only ever a background, so that shapes still show on a terminal with no colors.
+fn Cell.look(self, backdrop: Color) -> (Char, Style) {
+  if @letter is some(letter) {
+    return (
+      letter.char,
+      Style { color: letter.color, background: @upper else @lower else backdrop },
+    )
+  }
+
+  match (@upper, @lower) {
+    (none, none) => (' ', Style { background: backdrop })
+    (some(upper), none) => ('▀', Style { color: upper, background: backdrop })
+    (none, some(lower)) => ('▄', Style { color: lower, background: backdrop })
+    (some(upper), some(lower)) =>
+      (if upper == lower { '█' } else { '▀' }, Style { color: upper, background: lower })
+  }
+}
+
+// `backdrop` gives the color behind each row.
+pub fn Picture.show(self, edit frame: Frame, backdrop: fn(Int) -> Color) {
+  for row in 0..@rows {
+    behind = backdrop(row)
+    for column in 0..@columns {
+      (char, style) = @cells[row * @columns + column].look(behind)
+      frame.put(column, row, "{char}", style)
+    }
+  }
+}
+
+test "pixels pair up in cells, and what's outside is left out" {
+  var picture = Picture.new(4, 2, left: 10, top: 50), frame = Frame.new((4, 2))
+  picture.stamp(9, 51, ["#####", "##.#.", "#.##.", "#...."], code => {
+    if code == '#' { :red } else { none }
+  })
+
+  picture.write(12, 47, "abc", :red)
+  picture.show(edit frame, _ => :blue)
+  expect frame.text().lines().map(line => line.trim_end()) == ["▀▄█", "  ab"]
+}

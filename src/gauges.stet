@@ -1,6 +1,6 @@
 // The row of gauges above the sky.
 import extra/tui { Color, Run, Style }
-import ./yoyo { Yoyo, max_spin, string_length }
+import ./yoyo { Yoyo, max_fall, max_spin, string_length }
 
 const panel: Color = :rgb(22, 20, 48)
 pub const plain = Style { color: :rgb(214, 210, 236), background: panel }
@@ -17,6 +17,7 @@ fn gauge(title: Str, value: Int, full: Int, cells: Size, color: Color) -> List<R
 
 pub fn of_yoyo(yoyo: Yoyo) -> List<Run> {
   gauge("SPIN", yoyo.spin, max_spin, 15, :rgb(255, 205, 84))
+    + gauge("SPEED", yoyo.fall, max_fall, 8, :rgb(130, 200, 255))
     + gauge("WOUND", yoyo.wound, string_length, 8, :rgb(132, 232, 160))
 }
 

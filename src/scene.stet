@@ -25,7 +25,7 @@ table paint(code: u8) -> Color? {
 fn pixels(length: Int) -> Int { length.floor_div(pixel) }
 
 pub fn draw(edit frame: Frame, yoyo: Yoyo, now: Int) {
-  top = pixels(yoyo.string_top()) + 7
+  top = pixels(yoyo.height + yoyo.unwound) + 7
   var picture = Picture.new(frame.columns, frame.rows, pixels(yoyo.x) - frame.columns / 2, top)
   draw_yoyo(edit picture, yoyo, now)
   picture.show(edit frame, _ => :rgb(70, 110, 190))
@@ -33,7 +33,7 @@ pub fn draw(edit frame: Frame, yoyo: Yoyo, now: Int) {
 
 fn draw_yoyo(edit picture: Picture, yoyo: Yoyo, now: Int) {
   (x, height) = (pixels(yoyo.x), pixels(yoyo.height))
-  for along in height + 3..pixels(yoyo.string_top()) + 3 {
+  for along in height + 3..pixels(yoyo.height + yoyo.unwound) + 3 {
     picture.write(x, along, "│", string_color)
   }
 

@@ -25,10 +25,10 @@ fn Player.wait(edit self, ticks: Int) {
 
 test "the gauges show a drop turning string into spin" {
   var player = Player.new()
-  expect player.screen().contains("SPIN ··············· WOUND ■■■■■■■■")
+  expect player.screen().contains("SPIN ··············· SPEED ········ WOUND ■■■■■■■■")
   player.press(down)
   player.wait(2 * units.second)
-  expect player.screen().contains("SPIN ■■■■■■■········ WOUND ········")
+  expect player.screen().contains("SPIN ■■■■■■■········ SPEED ········ WOUND ········")
 }
 
 test "the string shows once it's unwound" {

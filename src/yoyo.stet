@@ -5,19 +5,33 @@ import ./units { Energy, pixel }
 pub const string_length = 18 * pixel
 pub const max_spin = 30 * pixel
 
+// How far up it can throw its string to a cloud.
+pub const reach = 9 * pixel
+
+// With more speed than this, it tumbles out of control.
+pub const max_fall = 28 * pixel
+
+// Winding in loose string takes a third of the spin that climbing it would.
+const string_per_spin = 3
+
 // These are for one tick.
 const gravity = 40
 const spin_lost_holding = 60
 const slowest_climb = 200
+const winding_pace = 750
+const carrying_pace = 1100
 
 pub type Length = Int where 0 <= it <= string_length
 pub type Spin = Int where 0 <= it <= max_spin
 
-pub type State =
-  | perched  // wound up, right under its cloud
-  | unwinding
-  | holding  // spinning at the string's end
-  | climbing
+pub table State | is_hooked: Bool {
+  perched       | true  // wound up, right under its cloud
+  unwinding     | true
+  holding       | true  // spinning at the string's end
+  climbing      | true
+  loose         | false
+  carried       | false  // by the gust that rescues it
+}
 
 pub type Yoyo {
   pub readonly x: Int,
@@ -34,6 +48,8 @@ pub type Yoyo {
 
 pub spec fn energy(yoyo: Yoyo) -> Int { yoyo.height + yoyo.fall + yoyo.spin }
 
+spec fn string_top(yoyo: Yoyo) -> Int { yoyo.height + yoyo.unwound }
+
 // What every change keeps to, unless a gust makes it: no energy is gained, and spin pays for all of
 // any rise.
 pub spec fn is_paid_for(before: Yoyo, after: Yoyo) -> Bool {
@@ -43,8 +59,10 @@ pub spec fn is_paid_for(before: Yoyo, after: Yoyo) -> Bool {
 
 pub fn Yoyo.perched_at(x: Int, height: Int) -> Yoyo { Yoyo { x, height } }
 
-// The height of the string's far end.
-pub fn Yoyo.string_top(self) -> Int { @height + @unwound }
+// The spin that it needs to wind in all of its string, once that's loose.
+pub fn Yoyo.spin_to_wind(self) -> Int { @unwound.ceil_div(string_per_spin) }
+
+pub fn Yoyo.is_tumbling(self) -> Bool { @state is :loose and @fall > max_fall }
 
 // How far it goes in a tick with this much speed.
 fn pace(speed: Energy) -> Int {
@@ -56,10 +74,66 @@ fn pace(speed: Energy) -> Int {
 // Spin beyond what the axle can hold is lost.
 fn spun_up(spin: Spin, gain: Energy) -> Spin { min(spin + gain, max_spin) }
 
+// Unwinds, or lets go of the cloud if it's already as low as it can go.
 pub fn Yoyo.drop(edit self) {
   claim is_paid_for(old self, self)
 
-  if @state is :perched | :climbing { @state = :unwinding }
+  match @state {
+    :perched | :climbing => @state = :unwinding
+    :holding => @let_go()
+    :unwinding | :loose | :carried => {}
+  }
+}
+
+pub fn Yoyo.let_go(edit self) {
+  claim is_paid_for(old self, self)
+
+  if @state.is_hooked { @state = :loose }
+}
+
+// Throws the string up to a cloud at this height, and returns whether it took hold.
+pub fn Yoyo.hook(edit self, cloud_height: Int) -> Bool {
+  claim is_paid_for(old self, self)
+
+  // **Wound up first.** That's all it needs, with a cloud in reach and no other on its string.
+  claim result
+    == (not (old @state).is_hooked
+      and old @wound == string_length
+      and 0 <= cloud_height - old @height <= reach)
+  claim if result {
+    @state.is_hooked and string_top(self) == cloud_height
+  } else {
+    self == old self
+  }
+
+  gap = cloud_height - @height
+  if @state.is_hooked or @unwound > 0 or not 0 <= gap <= reach { return false }
+  @state = if @state is :carried and gap == 0 { :perched } else { :unwinding }
+  @wound -= gap
+  @unwound += gap
+
+  // The jerk leaves a third of the speed, and turns another third into spin.
+  @fall /= 3
+  @spin = spun_up(@spin, @fall)
+  true
+}
+
+// Hands it to the rescuing gust, which takes all of its motion.
+pub fn Yoyo.give_up(edit self) {
+  claim is_paid_for(old self, self)
+
+  (@state, @fall, @spin) = (:carried, 0, 0)
+}
+
+// One tick in the rescuing gust, which also winds the string.
+pub fn Yoyo.carry_toward(edit self, x: Int, height: Int) {
+  require @state is :carried
+
+  @x += (x - @x).clamp(-carrying_pace, carrying_pace)
+  @height += (height - @height).clamp(-carrying_pace, carrying_pace)
+  length = min(winding_pace, @unwound)
+  @wound += length
+  @unwound -= length
 }
 
 // Starts a climb, from the string's end or from partway down.
@@ -82,14 +156,20 @@ fn Yoyo.stop_on_string(edit self, next: State) {
 pub fn Yoyo.advance(edit self) {
   claim is_paid_for(old self, self)
 
+  claim @state.is_hooked == (old @state).is_hooked
+
   // The string doesn't stretch or slip.
-  claim @string_top() == (old self).string_top() and @x == old @x
+  claim if @state.is_hooked { string_top(self) == string_top(old self) and @x == old @x }
 
   match @state {
-    :perched => {}
+    :perched | :carried => {}
     :unwinding => @unwind()
     :holding => @spin = max(@spin - spin_lost_holding, 0)
     :climbing => @climb()
+    :loose => {
+      @wind_in()
+      @fall_freely()
+    }
   }
 }
 
@@ -120,4 +200,24 @@ fn Yoyo.climb(edit self) {
   @wound += rise
   @unwound -= rise
   if @unwound == 0 { @state = :perched } else if @spin == 0 { @state = :unwinding }
+}
+
+fn Yoyo.wind_in(edit self) {
+  proved require @state is :loose
+
+  // Winding isn't free, or a yo-yo with no spin could hook on.
+  claim @wound - old @wound <= (old @spin - @spin) * 3
+
+  length = min(winding_pace, min(@unwound, @spin * string_per_spin))
+  @spin -= length.ceil_div(string_per_spin)
+  @wound += length
+  @unwound -= length
+}
+
+fn Yoyo.fall_freely(edit self) {
+  claim @fall - old @fall == old @height - @height > 0
+
+  drop = pace(@fall) + gravity / 2
+  @height -= drop
+  @fall += drop
 }

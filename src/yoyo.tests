@@ -47,3 +47,39 @@ test "each bounce is lower than the one before" {
     yoyo.advance_while(:unwinding)
   }
 }
+
+fn let_go_with(spin: Spin) -> Yoyo {
+  var yoyo = Yoyo { ..at_strings_end(), spin }
+  yoyo.drop()
+  yoyo
+}
+
+test "it can't hook until its spin has wound it up" {
+  var yoyo = let_go_with(15 * pixel), ticks = 0
+  while not yoyo.hook(yoyo.height + 2 * pixel) {
+    yoyo.advance()
+    ticks += 1
+  }
+
+  expect ticks == 24 and yoyo.state == :unwinding and yoyo.unwound == 2 * pixel
+  expect yoyo.spin == 9 * pixel + yoyo.fall
+}
+
+test "it winds up before it tumbles only if it has the spin" (spin: Spin) {
+  var yoyo = let_go_with(spin)
+  expect yoyo.spin_to_wind() == 6 * pixel
+  while not yoyo.is_tumbling() { yoyo.advance() }
+  expect yoyo.hook(yoyo.height) == (spin >= 6 * pixel)
+}
+
+test "a cloud below it, or out of reach, can't be hooked" {
+  var yoyo = Yoyo { x: 0, height: top, state: :loose }
+  expect not yoyo.hook(top - 1) and not yoyo.hook(top + reach + 1) and yoyo.hook(top + reach)
+}
+
+test "a rescue ends on a perch, wound up and with no spin" {
+  var yoyo = let_go_with(15 * pixel)
+  yoyo.give_up()
+  for _ in 0..30 { yoyo.carry_toward(7 * pixel, top) }
+  expect yoyo.hook(top) and yoyo == Yoyo.perched_at(7 * pixel, top)
+}

@@ -1,6 +1,23 @@
-// What the program holds between keys.
-import ./yoyo { Yoyo }
+// What the program holds between keys: the game, and where the camera is.
+import ./game { Game }
+import ./layout
+import ./units { pixel }
 
-pub data App { yoyo: Yoyo, now: Int = 0 }
+// `camera` is the height at the top of the screen.
+pub data App { game: Game, camera: Int }
 
-pub fn App.new() -> App { App { yoyo: Yoyo.perched_at(0, 0) } }
+pub fn App.new() -> App {
+  descent = Game.new(layout.new_sky())
+  App { camera: best_camera(descent), game: descent }
+}
+
+// On the string, the player needs to see both its cloud and the next one.
+fn best_camera(descent: Game) -> Int {
+  if descent.yoyo.state.is_hooked { return descent.cloud().height + 7 * pixel }
+  descent.yoyo.height + 20 * pixel
+}
+
+pub fn App.advance(edit self) {
+  @game.advance()
+  @camera += (best_camera(@game) - @camera) / 6
+}

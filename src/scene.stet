@@ -1,42 +1,88 @@
 // Draws the sky and everything in it.
 import extra/tui { Color, Frame }
+import ./game { Game }
 import ./picture { Picture }
+import ./sky { Cloud }
+import ./sprites
 import ./units { pixel }
-import ./yoyo { Yoyo }
+import ./yoyo
 
 const string_color: Color = :rgb(255, 244, 214)
+const gust_color: Color = :rgb(150, 255, 232)
+const lit_cloud_color: Color = :rgb(255, 236, 150)
 
-// The stripe turns through these.
-const yoyo_sprites: [[Str; 5]; 4] = [
-  [".rYr.", "rRYRr", "rRWRr", "rRYRr", ".rYr."],
-  [".rrr.", "rRRYr", "rRWRr", "rYRRr", ".rrr."],
-  [".rrr.", "rRRRr", "YYWYY", "rRRRr", ".rrr."],
-  [".rrr.", "rYRRr", "rRWRr", "rRRYr", ".rrr."],
-]
+// How far the yo-yo's rim is from its axle, in pixels.
+const rim = 2
 
-table paint(code: u8) -> Color? {
-  'r'  => :rgb(204, 32, 56)
-  'R'  => :rgb(250, 70, 70)
-  'Y'  => :rgb(255, 214, 80)
-  'W'  => :rgb(255, 255, 255)
-  else => none
-}
+// The nearest pixel.
+fn pixels(length: Int) -> Int { (length + pixel / 2).floor_div(pixel) }
 
-fn pixels(length: Int) -> Int { length.floor_div(pixel) }
+pub fn draw(edit frame: Frame, descent: Game, camera: Int) {
+  var picture = window(frame.columns, frame.rows, descent, camera)
+  for index, cloud in descent.sky.clouds {
+    is_lit = descent.yoyo.state is :loose
+      and descent.yoyo.unwound == 0
+      and descent.cloud_in_reach() == index
+    draw_cloud(edit picture, cloud, is_lit)
+  }
 
-pub fn draw(edit frame: Frame, yoyo: Yoyo, now: Int) {
-  top = pixels(yoyo.height + yoyo.unwound) + 7
-  var picture = Picture.new(frame.columns, frame.rows, pixels(yoyo.x) - frame.columns / 2, top)
-  draw_yoyo(edit picture, yoyo, now)
+  if descent.yoyo.state is :carried { draw_rescue(edit picture, descent) }
+  draw_string(edit picture, descent)
+  draw_yoyo(edit picture, descent)
   picture.show(edit frame, _ => :rgb(70, 110, 190))
 }
 
-fn draw_yoyo(edit picture: Picture, yoyo: Yoyo, now: Int) {
-  (x, height) = (pixels(yoyo.x), pixels(yoyo.height))
-  for along in height + 3..pixels(yoyo.height + yoyo.unwound) + 3 {
-    picture.write(x, along, "│", string_color)
+// A small screen follows the yo-yo, and a large one shows more all around.
+fn window(columns: Size, rows: Size, descent: Game, camera: Int) -> Picture {
+  spare_columns = pixels(sky.width) - columns
+  left = if spare_columns <= 0 {
+    spare_columns / 2
+  } else {
+    (pixels(descent.yoyo.x) - columns / 2).clamp(0, spare_columns)
   }
 
-  turn = if yoyo.spin == 0 { 0 } else if yoyo.spin < 8 * pixel { now / 3 } else { now }
-  picture.stamp(x - 2, height + 2, yoyo_sprites[turn % 4], paint)
+  top = min(pixels(camera) + max(rows - 22, 0) / 2, pixels(descent.yoyo.height) + rows * 3 / 2)
+  Picture.new(columns, rows, left, top)
+}
+
+// A cloud lights up while a throw would hook it.
+fn draw_cloud(edit picture: Picture, cloud: Cloud, is_lit: Bool) {
+  (left, top) =
+    (pixels(cloud.x - sky.cloud_radius), pixels(cloud.height) + rim + sprites.cloud.size)
+  picture.stamp(left, top, sprites.cloud, code => {
+    if is_lit and code == 'c' { lit_cloud_color } else { sprites.paint(code) }
+  })
+}
+
+fn draw_string(edit picture: Picture, descent: Game) {
+  (x, bottom) = (pixels(descent.yoyo.x), pixels(descent.yoyo.height) + rim + 1)
+  if descent.yoyo.state.is_hooked {
+    for height in bottom..=pixels(descent.cloud().height) + rim {
+      picture.write(x, height, "│", string_color)
+    }
+  } else if descent.is_throwing() and descent.yoyo.unwound == 0 {
+    loop_height = bottom + pixels(yoyo.reach) - rim - 1
+    for height in bottom..loop_height { picture.write(x, height, "┊", string_color) }
+    picture.write(x, loop_height, "o", string_color)
+  } else {
+    for along in 0..pixels(descent.yoyo.unwound) by 2 {
+      curl = if (along / 2 + descent.now / 3) % 2 == 0 { "(" } else { ")" }
+      picture.write(x, bottom + along, curl, string_color)
+    }
+  }
+}
+
+fn draw_yoyo(edit picture: Picture, descent: Game) {
+  (spin, now) = (descent.yoyo.spin, descent.now)
+  turn = if spin == 0 { 0 } else if spin < 8 * pixel { now / 3 } else { now }
+  (left, top) = (pixels(descent.yoyo.x) - rim, pixels(descent.yoyo.height) + rim)
+  picture.stamp(left, top, sprites.yoyo[turn % sprites.yoyo.size], sprites.paint)
+}
+
+fn draw_rescue(edit picture: Picture, descent: Game) {
+  (x, height) = (pixels(descent.yoyo.x), pixels(descent.yoyo.height))
+  for row, marks in ["^ ^ ^ ^ ^", " ^ ^ ^ ^ ", "  ^ ^ ^  ", "   ^ ^   "] {
+    sway = (descent.now / 2 + row) % 2
+    picture.write(x - 4 + sway, height - rim - 2 - 2 * row, marks, gust_color)
+  }
 }

@@ -7,15 +7,12 @@ import ./units
 
 // This runs again after every key or timer, so the state changes only inside a handler.
 pub fn show(edit app: App) {
-  if ui.every("tick", units.tick) {
-    app.yoyo.advance()
-    app.now += 1
-  }
-
-  if ui.is_pressed(:down, help: "drop") { app.yoyo.drop() }
-  if ui.is_pressed(:up, help: "climb") { app.yoyo.tug() }
+  if ui.every("tick", units.tick) { app.advance() }
+  if ui.is_pressed(:down, help: "drop") { app.game.act(:drop) }
+  if ui.is_pressed(:up, help: "climb") { app.game.act(:climb) }
+  if ui.is_pressed(:char(' '), help: "hook") { app.game.act(:throw) }
   if ui.is_pressed(:char('q'), help: "quit") { ui.quit() }
-  ui.styled_text(gauges.of_yoyo(app.yoyo), wraps: false)
-  ui.canvas((edit frame) => scene.draw(edit frame, app.yoyo, app.now))
+  ui.styled_text(gauges.of_yoyo(app.game.yoyo), wraps: false)
+  ui.canvas((edit frame) => scene.draw(edit frame, app.game, app.camera))
   ui.key_help()
 }

@@ -38,3 +38,14 @@ test "the string shows once it's unwound" {
   player.wait(2 * units.second)
   expect player.screen().count("│") == 9
 }
+
+test "Space hooks the next cloud" {
+  var player = Player.new()
+  player.press(down)
+  player.wait(2 * units.second)
+  player.press(down)
+  player.wait(units.second)
+  player.press(" ")
+  player.wait(units.second)
+  expect player.app.game.last_cloud == 1
+}

@@ -1,0 +1,86 @@
+// One descent: the yo-yo in its sky, and what each of the player's actions does there.
+import ./sky { Cloud, Sky }
+import ./yoyo { Yoyo, is_paid_for }
+
+// A throw stays out for this many ticks, so that pressing a little early still hooks.
+const throw_time = 12
+
+pub type Action = drop | climb | throw
+
+pub type Game {
+  pub readonly sky: Sky,
+  pub readonly yoyo: Yoyo,
+  pub readonly now: Size = 0,
+  pub readonly last_cloud: Size = 0,  // the one that it hooked most recently
+  pub readonly tumbles: Size = 0,
+  throw_ends: Int = 0,
+}
+
+pub fn Game.new(take course: Sky) -> Game {
+  first = course.clouds[0]
+  Game { yoyo: Yoyo.perched_at(first.x, first.height), sky: course }
+}
+
+pub fn Game.cloud(self) -> Cloud { @sky.clouds[@last_cloud] }
+
+pub fn Game.is_throwing(self) -> Bool { @yoyo.state is :loose and @now < @throw_ends }
+
+pub fn Game.act(edit self, action: Action) {
+  // No key adds energy, moves the yo-yo or hooks it.
+  claim is_paid_for(old @yoyo, @yoyo) and @yoyo.height == old @yoyo.height
+  claim if @yoyo.state.is_hooked {
+    (old @yoyo).state.is_hooked and @last_cloud == old @last_cloud
+  }
+
+  match action {
+    :drop => @yoyo.drop()
+    :climb => @yoyo.tug()
+    :throw => if @yoyo.state is :loose { @throw_ends = @now + throw_time }
+  }
+}
+
+// Moves the game on by one tick.
+pub fn Game.advance(edit self) {
+  // **Nothing comes for free.**
+  claim if (old @yoyo).state is not :carried { is_paid_for(old @yoyo, @yoyo) }
+
+  // **Wound up first.**
+  claim if @last_cloud != old @last_cloud
+      or (@yoyo.state.is_hooked and not (old @yoyo).state.is_hooked) {
+    old @yoyo.unwound == 0
+  }
+
+  if @yoyo.state is :carried {
+    @carry_back()
+  } else {
+    if @is_throwing() { @try_hook() }
+    @yoyo.advance()
+    if @yoyo.is_tumbling() {
+      @yoyo.give_up()
+      @tumbles += 1
+    }
+  }
+
+  @now += 1
+}
+
+// The cloud that a throw would reach from here, if the yo-yo were wound up.
+pub fn Game.cloud_in_reach(self) -> Int? {
+  for index, cloud in @sky.clouds {
+    is_overhead = cloud.covers(@yoyo.x) and 0 <= cloud.height - @yoyo.height <= yoyo.reach
+    if is_overhead and index != @last_cloud { return index }
+  }
+
+  none
+}
+
+fn Game.try_hook(edit self) {
+  index = @cloud_in_reach() else return
+  if @yoyo.hook(@sky.clouds[index].height) { (@last_cloud, @throw_ends) = (index, 0) }
+}
+
+fn Game.carry_back(edit self) {
+  cloud = @cloud()
+  has_arrived = @yoyo.x == cloud.x and @yoyo.height == cloud.height
+  if not (has_arrived and @yoyo.hook(cloud.height)) { @yoyo.carry_toward(cloud.x, cloud.height) }
+}

@@ -1,0 +1,70 @@
+import ./units { pixel, second }
+import ./yoyo { State }
+
+// A cloud at the top, and another that's a plain drop below it.
+fn two_clouds() -> Sky {
+  Sky { clouds: [Cloud { x: 0, height: 0 }, Cloud { x: 0, height: -34 * pixel }] }
+}
+
+fn Game.wait(edit self, ticks: Int) {
+  for _ in 0..ticks { @advance() }
+}
+
+fn Game.wait_for(edit self, state: State) {
+  deadline = @now + 20 * second
+  while @yoyo.state != state {
+    expect @now < deadline
+    @advance()
+  }
+}
+
+// Returns the game as the yo-yo gets to the string's end.
+fn unwound_in(take course: Sky) -> Game {
+  var game = Game.new(course)
+  game.act(:drop)
+  game.wait_for(:holding)
+  game
+}
+
+// Lets go, and throws once after this many ticks.
+fn Game.let_go_and_throw(edit self, delay: Int) {
+  @act(:drop)
+  @wait(delay)
+  @act(:throw)
+  @wait(2 * second)
+}
+
+test "a throw hooks the next cloud at any time in a window of three quarters of a second" {
+  for delay in 0..50 {
+    var game = unwound_in(two_clouds())
+    game.let_go_and_throw(delay)
+    expect (game.last_cloud, game.tumbles) == if 18 <= delay <= 35 { (1, 0) } else { (0, 1) }
+  }
+}
+
+test "holding too long leaves no spin to wind up with" {
+  var game = unwound_in(two_clouds())
+  game.wait(7 * second)
+  game.let_go_and_throw(25)
+  expect game.last_cloud == 0 and game.tumbles == 1
+}
+
+test "a cloud that's off to one side can't be hooked" {
+  var course = two_clouds()
+  course.clouds[1].x = sky.cloud_radius + 1
+  var game = unwound_in(course)
+  game.let_go_and_throw(25)
+  expect game.last_cloud == 0 and game.tumbles == 1
+}
+
+test "after a miss, the gust puts it back as it began, whatever is pressed" (action: Action) {
+  var game = unwound_in(two_clouds())
+  game.act(:drop)
+  game.wait_for(:carried)
+  for _ in 0..3 * second {
+    if game.yoyo.state is :carried { game.act(action) }
+    game.advance()
+  }
+
+  expect game.yoyo == Game.new(two_clouds()).yoyo and game.tumbles == 1
+}

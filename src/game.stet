@@ -1,11 +1,12 @@
 // One descent: the yo-yo in its sky, and what each of the player's actions does there.
 import ./sky { Cloud, Sky }
+import ./units { Heading }
 import ./yoyo { Yoyo, is_paid_for }
 
 // A throw stays out for this many ticks, so that pressing a little early still hooks.
 const throw_time = 12
 
-pub type Action = drop | climb | throw
+pub type Action = drop | climb | throw | push(Heading)
 
 pub type Game {
   pub readonly sky: Sky,
@@ -23,6 +24,8 @@ pub fn Game.new(take course: Sky) -> Game {
 
 pub fn Game.cloud(self) -> Cloud { @sky.clouds[@last_cloud] }
 
+pub fn Game.floor(self) -> Int { @sky.floor_under(@yoyo.x, @yoyo.height) }
+
 pub fn Game.is_throwing(self) -> Bool { @yoyo.state is :loose and @now < @throw_ends }
 
 pub fn Game.act(edit self, action: Action) {
@@ -35,6 +38,7 @@ pub fn Game.act(edit self, action: Action) {
   match action {
     :drop => @yoyo.drop()
     :climb => @yoyo.tug()
+    :push(heading) => @yoyo.push(heading, @floor())
     :throw => if @yoyo.state is :loose { @throw_ends = @now + throw_time }
   }
 }
@@ -54,8 +58,8 @@ pub fn Game.advance(edit self) {
     @carry_back()
   } else {
     if @is_throwing() { @try_hook() }
-    @yoyo.advance()
-    if @yoyo.is_tumbling() {
+    @yoyo.advance(@floor())
+    if @yoyo.is_tumbling() or @yoyo.is_stranded() or @yoyo.height == @sky.ground {
       @yoyo.give_up()
       @tumbles += 1
     }

@@ -3,7 +3,8 @@ import ./yoyo { State }
 
 // A cloud at the top, and another that's a plain drop below it.
 fn two_clouds() -> Sky {
-  Sky { clouds: [Cloud { x: 0, height: 0 }, Cloud { x: 0, height: -34 * pixel }] }
+  clouds: List<Cloud> = [Cloud { x: 0, height: 0 }, Cloud { x: 0, height: -34 * pixel }]
+  Sky { clouds, ground: -200 * pixel }
 }
 
 fn Game.wait(edit self, ticks: Int) {
@@ -67,4 +68,37 @@ test "after a miss, the gust puts it back as it began, whatever is pressed" (act
   }
 
   expect game.yoyo == Game.new(two_clouds()).yoyo and game.tumbles == 1
+}
+
+// The second cloud is off to the right, below the end of a ledge.
+fn with_ledge() -> Sky {
+  var course = two_clouds()
+  course.ledges = [
+    sky.Ledge { left: -9 * pixel, right: 15 * pixel, height: -16 * pixel, exit: :right },
+  ]
+  course.clouds[1].x = 25 * pixel
+  course
+}
+
+test "a scoot off the end of a ledge reaches a cloud to the side, but not the wrong way" {
+  heading = each(Heading.all)
+  var game = unwound_in(with_ledge())
+  game.act(:push(heading))
+  game.wait_for(:loose)
+  game.let_go_and_throw(25)
+  expect (game.last_cloud, game.tumbles) == if heading is :right { (1, 0) } else { (0, 1) }
+}
+
+test "a yo-yo that runs out of spin on a ledge is rescued" {
+  var game = unwound_in(with_ledge())
+  game.act(:drop)
+  game.wait_for(:perched)
+  expect game.tumbles == 1
+}
+
+test "so is one that reaches the ground" {
+  var game = unwound_in(Sky { ..two_clouds(), ground: -20 * pixel })
+  game.act(:drop)
+  game.wait(second)
+  expect game.tumbles == 1
 }

@@ -17,7 +17,7 @@ fn gauge(title: Str, value: Int, full: Int, cells: Size, color: Color) -> List<R
 
 pub fn of_yoyo(yoyo: Yoyo) -> List<Run> {
   gauge("SPIN", yoyo.spin, max_spin, 15, :rgb(255, 205, 84))
-    + gauge("SPEED", yoyo.fall, max_fall, 8, :rgb(130, 200, 255))
+    + gauge("SPEED", yoyo.fall + yoyo.glide, max_fall, 8, :rgb(130, 200, 255))
     + gauge("WOUND", yoyo.wound, string_length, 8, :rgb(132, 232, 160))
 }
 

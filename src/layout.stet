@@ -9,5 +9,6 @@ const drop_depth = 34 * pixel
 pub fn new_sky() -> Sky {
   Sky {
     clouds: List.filled_by(6, stage => Cloud { x: sky.width / 2, height: -stage * drop_depth }),
+    ground: -7 * drop_depth,
   }
 }

@@ -2,7 +2,7 @@
 import extra/tui { Color, Frame }
 import ./game { Game }
 import ./picture { Picture }
-import ./sky { Cloud }
+import ./sky { Cloud, Ledge }
 import ./sprites
 import ./units { pixel }
 import ./yoyo
@@ -26,6 +26,7 @@ pub fn draw(edit frame: Frame, descent: Game, camera: Int) {
     draw_cloud(edit picture, cloud, is_lit)
   }
 
+  for ledge in descent.sky.ledges { draw_ledge(edit picture, ledge) }
   if descent.yoyo.state is :carried { draw_rescue(edit picture, descent) }
   draw_string(edit picture, descent)
   draw_yoyo(edit picture, descent)
@@ -52,6 +53,14 @@ fn draw_cloud(edit picture: Picture, cloud: Cloud, is_lit: Bool) {
   picture.stamp(left, top, sprites.cloud, code => {
     if is_lit and code == 'c' { lit_cloud_color } else { sprites.paint(code) }
   })
+}
+
+// A ledge is a strip of rainbow.
+fn draw_ledge(edit picture: Picture, ledge: Ledge) {
+  top = pixels(ledge.height) - rim - 1
+  for stripe, color in sprites.rainbow {
+    for x in pixels(ledge.left)..=pixels(ledge.right) { picture.dot(x, top - stripe, color) }
+  }
 }
 
 fn draw_string(edit picture: Picture, descent: Game) {

@@ -1,5 +1,5 @@
 // The course: where everything is. Heights start from 0 at the first cloud, and go down.
-import ./units { pixel }
+import ./units { Heading, pixel }
 
 pub const width = 80 * pixel
 pub const cloud_radius = 9 * pixel
@@ -9,5 +9,25 @@ pub data Cloud { x: Int, height: Int }
 
 pub fn Cloud.covers(self, x: Int) -> Bool { (x - @x).abs() <= cloud_radius }
 
+// `height` is where a yo-yo's axle is as it rolls, and `exit` is the end that leads on.
+pub data Ledge { left: Int, right: Int, height: Int, exit: Heading }
+
 // The clouds are in order, from the top.
-pub data Sky { clouds: List<Cloud> } where clouds.size > 0
+pub data Sky { clouds: List<Cloud>, ledges: List<Ledge> = [], ground: Int } where clouds.size > 0
+
+// The height of the first thing that a fall from here would land on.
+pub fn Sky.floor_under(self, x: Int, height: Int) -> Int {
+  var floor = @ground
+  for ledge in @ledges {
+    if ledge.left <= x <= ledge.right and floor < ledge.height <= height { floor = ledge.height }
+  }
+
+  floor
+}
+
+test "the floor is the highest ledge that's underneath, in whatever order they're listed" {
+  ledges = [-20, -10, -30].map(height => Ledge { left: 0, right: 5, height, exit: :left })
+  course = Sky { clouds: [Cloud { x: 0, height: 0 }], ledges, ground: -99 }
+  expect course.floor_under(0, 0) == -10 and course.floor_under(5, -10) == -10
+  expect course.floor_under(5, -11) == -20 and course.floor_under(6, 0) == -99
+}

@@ -26,3 +26,10 @@ pub const cloud: [Str; 5] = [
   "ccccccccccccccccccs",
   ".sssssssssssssssss.",
 ]
+
+pub const rainbow: [Color; 4] = [
+  :rgb(255, 140, 160),
+  :rgb(255, 214, 120),
+  :rgb(140, 226, 170),
+  :rgb(150, 170, 255),
+]

@@ -9,3 +9,12 @@ pub type Energy = Int where it >= 0
 // Time is in ticks.
 pub const tick = 40ms
 pub const second = 25
+
+pub table Heading | sign: Int | arrow: Str {
+  left            | -1        | "←"
+  right           | 1         | "→"
+}
+
+pub fn Heading.reversed(self) -> Heading {
+  if self is :left { :right } else { :left }
+}

@@ -10,6 +10,8 @@ pub fn show(edit app: App) {
   if ui.every("tick", units.tick) { app.advance() }
   if ui.is_pressed(:down, help: "drop") { app.game.act(:drop) }
   if ui.is_pressed(:up, help: "climb") { app.game.act(:climb) }
+  if ui.is_pressed(:left, help: "scoot") { app.game.act(:push(:left)) }
+  if ui.is_pressed(:right, help: "scoot") { app.game.act(:push(:right)) }
   if ui.is_pressed(:char(' '), help: "hook") { app.game.act(:throw) }
   if ui.is_pressed(:char('q'), help: "quit") { ui.quit() }
   ui.styled_text(gauges.of_yoyo(app.game.yoyo), wraps: false)

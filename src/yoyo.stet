@@ -1,6 +1,6 @@
 // The yo-yo's physics. Only this module can change a yo-yo, and each change says where its energy
 // comes from.
-import ./units { Energy, pixel }
+import ./units { Energy, Heading, pixel }
 
 pub const string_length = 18 * pixel
 pub const max_spin = 30 * pixel
@@ -13,6 +13,13 @@ pub const max_fall = 28 * pixel
 
 // Winding in loose string takes a third of the spin that climbing it would.
 const string_per_spin = 3
+
+// A ledge takes one unit of spin for each this many that it rolls.
+const roll_per_spin = 7
+
+// The spin that a scoot or a leap turns into speed.
+const scoot_speed = 3 * pixel
+pub const leap_speed = 6 * pixel
 
 // These are for one tick.
 const gravity = 40
@@ -30,13 +37,16 @@ pub table State | is_hooked: Bool {
   holding       | true  // spinning at the string's end
   climbing      | true
   loose         | false
+  rolling       | false  // on a ledge, even if it has stopped
   carried       | false  // by the gust that rescues it
 }
 
 pub type Yoyo {
   pub readonly x: Int,
   pub readonly height: Int,
-  pub readonly fall: Energy = 0,  // its speed downward
+  pub readonly fall: Energy = 0,   // its speed downward
+  pub readonly glide: Energy = 0,  // its speed sideways
+  pub readonly heading: Heading = :right,
   pub readonly spin: Spin = 0,
   pub readonly wound: Length = string_length,
   pub readonly unwound: Length = 0,
@@ -45,8 +55,9 @@ pub type Yoyo {
   // **One string.** Wound and unwound string always total the same length.
   claim @wound + @unwound == string_length
   claim if @state is :perched { @unwound == 0 }
+  claim if @state.is_hooked { @glide == 0 }
 
-pub spec fn energy(yoyo: Yoyo) -> Int { yoyo.height + yoyo.fall + yoyo.spin }
+pub spec fn energy(yoyo: Yoyo) -> Int { yoyo.height + yoyo.fall + yoyo.glide + yoyo.spin }
 
 spec fn string_top(yoyo: Yoyo) -> Int { yoyo.height + yoyo.unwound }
 
@@ -64,6 +75,8 @@ pub fn Yoyo.spin_to_wind(self) -> Int { @unwound.ceil_div(string_per_spin) }
 
 pub fn Yoyo.is_tumbling(self) -> Bool { @state is :loose and @fall > max_fall }
 
+pub fn Yoyo.is_stranded(self) -> Bool { @state is :rolling and @glide == 0 and @spin == 0 }
+
 // How far it goes in a tick with this much speed.
 fn pace(speed: Energy) -> Int {
   claim result >= 0
@@ -74,13 +87,15 @@ fn pace(speed: Energy) -> Int {
 // Spin beyond what the axle can hold is lost.
 fn spun_up(spin: Spin, gain: Energy) -> Spin { min(spin + gain, max_spin) }
 
-// Unwinds, or lets go of the cloud if it's already as low as it can go.
+// Unwinds, or lets go of the cloud if it's already as low as it can go. On a ledge it
+// brakes, which turns half of the speed back into spin.
 pub fn Yoyo.drop(edit self) {
   claim is_paid_for(old self, self)
 
   match @state {
     :perched | :climbing => @state = :unwinding
     :holding => @let_go()
+    :rolling => (@spin, @glide) = (spun_up(@spin, @glide / 2), 0)
     :unwinding | :loose | :carried => {}
   }
 }
@@ -89,6 +104,30 @@ pub fn Yoyo.let_go(edit self) {
   claim is_paid_for(old self, self)
 
   if @state.is_hooked { @state = :loose }
+}
+
+// Spends spin on going sideways: a scoot along a ledge, or a leap from a perch. Either one leaves
+// the cloud behind. `floor` is the height of whatever is under it.
+pub fn Yoyo.push(edit self, heading: Heading, floor: Int) {
+  claim is_paid_for(old self, self)
+
+  if @state is :holding | :rolling and @height == floor {
+    @state = :rolling
+    @speed_up(heading, scoot_speed)
+  } else if @state is :perched and @spin >= leap_speed {
+    @state = :loose
+    @speed_up(heading, leap_speed)
+  }
+}
+
+// Turning around skids, and wastes half of the speed.
+fn Yoyo.speed_up(edit self, heading: Heading, speed: Energy) {
+  proved require not @state.is_hooked
+
+  if heading != @heading { (@heading, @glide) = (heading, @glide / 2) }
+  spent = min(max(speed - @glide, 0), @spin)
+  @spin -= spent
+  @glide += spent
 }
 
 // Throws the string up to a cloud at this height, and returns whether it took hold.
@@ -114,7 +153,8 @@ pub fn Yoyo.hook(edit self, cloud_height: Int) -> Bool {
 
   // The jerk leaves a third of the speed, and turns another third into spin.
   @fall /= 3
-  @spin = spun_up(@spin, @fall)
+  @spin = spun_up(@spin, @fall + @glide / 3)
+  @glide = 0
   true
 }
 
@@ -122,7 +162,7 @@ pub fn Yoyo.hook(edit self, cloud_height: Int) -> Bool {
 pub fn Yoyo.give_up(edit self) {
   claim is_paid_for(old self, self)
 
-  (@state, @fall, @spin) = (:carried, 0, 0)
+  (@state, @fall, @glide, @spin) = (:carried, 0, 0, 0)
 }
 
 // One tick in the rescuing gust, which also winds the string.
@@ -145,15 +185,17 @@ pub fn Yoyo.tug(edit self) {
 
 // The jerk of the string turns half of the speed into spin, and wastes the rest.
 fn Yoyo.stop_on_string(edit self, next: State) {
-  proved require next is :holding | :climbing
+  proved require @state.is_hooked and next is :holding | :climbing
 
   @spin = spun_up(@spin, @fall / 2)
   @fall = 0
   @state = next
 }
 
-// Moves it on by one tick.
-pub fn Yoyo.advance(edit self) {
+// Moves it on by one tick. `floor` is the height of whatever is under it.
+pub fn Yoyo.advance(edit self, floor: Int) {
+  require floor <= @height
+  claim @height >= floor
   claim is_paid_for(old self, self)
 
   claim @state.is_hooked == (old @state).is_hooked
@@ -163,29 +205,30 @@ pub fn Yoyo.advance(edit self) {
 
   match @state {
     :perched | :carried => {}
-    :unwinding => @unwind()
+    :unwinding => @unwind(floor)
     :holding => @spin = max(@spin - spin_lost_holding, 0)
     :climbing => @climb()
-    :loose => {
+    :loose | :rolling => {
       @wind_in()
-      @fall_freely()
+      if @height > floor { @fall_toward(floor) } else { @roll() }
+      @x += @heading.sign * pace(@glide)
     }
   }
 }
 
 // A third of each drop becomes speed, and the rest becomes spin.
-fn Yoyo.unwind(edit self) {
-  proved require @state is :unwinding
+fn Yoyo.unwind(edit self, floor: Int) {
+  proved require @state is :unwinding and floor <= @height
   claim @spin >= min(old @spin + (old @height - @height) * 2 / 3, max_spin)
-  claim if old @wound > 0 { @height < old @height }
+  claim if old @wound > 0 and old @height > floor { @height < old @height }
 
-  drop = min(pace(@fall) + gravity, @wound)
+  drop = min(pace(@fall) + gravity, min(@wound, @height - floor))
   @height -= drop
   @wound -= drop
   @unwound += drop
   @fall += drop / 3
   @spin = spun_up(@spin, drop - drop / 3)
-  if @wound == 0 { @stop_on_string(:holding) }
+  if @wound == 0 or @height == floor { @stop_on_string(:holding) }
 }
 
 // The axle rolls up the string, so the spin sets the pace as well as paying for the height.
@@ -203,7 +246,7 @@ fn Yoyo.climb(edit self) {
 }
 
 fn Yoyo.wind_in(edit self) {
-  proved require @state is :loose
+  proved require not @state.is_hooked
 
   // Winding isn't free, or a yo-yo with no spin could hook on.
   claim @wound - old @wound <= (old @spin - @spin) * 3
@@ -214,10 +257,23 @@ fn Yoyo.wind_in(edit self) {
   @unwound -= length
 }
 
-fn Yoyo.fall_freely(edit self) {
+fn Yoyo.fall_toward(edit self, floor: Int) {
+  proved require not @state.is_hooked and floor < @height
   claim @fall - old @fall == old @height - @height > 0
 
-  drop = pace(@fall) + gravity / 2
+  drop = min(pace(@fall) + gravity / 2, @height - floor)
+  @state = :loose
   @height -= drop
   @fall += drop
+}
+
+// Landing turns half of the fall into spin. The spin then keeps it rolling, and after that it
+// coasts to a stop.
+fn Yoyo.roll(edit self) {
+  proved require not @state.is_hooked
+
+  (@state, @spin, @fall) = (:rolling, spun_up(@spin, @fall / 2), 0)
+  friction = if @glide == 0 { spin_lost_holding } else { pace(@glide).ceil_div(roll_per_spin) }
+  @glide = max(@glide - max(friction - @spin, 0), 0)
+  @spin = max(@spin - friction, 0)
 }

@@ -1,7 +1,8 @@
 const top = 100 * pixel
+const ground = 0
 
 fn Yoyo.advance_while(edit self, state: State) {
-  while @state == state { @advance() }
+  while @state == state { @advance(ground) }
 }
 
 fn at_strings_end() -> Yoyo {
@@ -20,8 +21,8 @@ test "a drop turns five sixths of the fall into spin, and holds at the string's 
 test "holding runs the spin down to nothing, and a perch keeps it" {
   var holding = at_strings_end(), perched = Yoyo { x: 0, height: top, spin: 5 * pixel }
   for _ in 0..300 {
-    holding.advance()
-    perched.advance()
+    holding.advance(ground)
+    perched.advance(ground)
   }
 
   expect holding.spin == 0 and holding.state == :holding
@@ -57,7 +58,7 @@ fn let_go_with(spin: Spin) -> Yoyo {
 test "it can't hook until its spin has wound it up" {
   var yoyo = let_go_with(15 * pixel), ticks = 0
   while not yoyo.hook(yoyo.height + 2 * pixel) {
-    yoyo.advance()
+    yoyo.advance(ground)
     ticks += 1
   }
 
@@ -68,7 +69,7 @@ test "it can't hook until its spin has wound it up" {
 test "it winds up before it tumbles only if it has the spin" (spin: Spin) {
   var yoyo = let_go_with(spin)
   expect yoyo.spin_to_wind() == 6 * pixel
-  while not yoyo.is_tumbling() { yoyo.advance() }
+  while not yoyo.is_tumbling() { yoyo.advance(ground) }
   expect yoyo.hook(yoyo.height) == (spin >= 6 * pixel)
 }
 
@@ -82,4 +83,49 @@ test "a rescue ends on a perch, wound up and with no spin" {
   yoyo.give_up()
   for _ in 0..30 { yoyo.carry_toward(7 * pixel, top) }
   expect yoyo.hook(top) and yoyo == Yoyo.perched_at(7 * pixel, top)
+}
+
+const ledge = top - 16 * pixel
+
+fn on_ledge(spin: Spin) -> Yoyo {
+  var yoyo = Yoyo.perched_at(0, top)
+  yoyo.drop()
+  while yoyo.state is :unwinding { yoyo.advance(ledge) }
+  expect yoyo.state == :holding and yoyo.height == ledge
+  Yoyo { ..yoyo, spin }
+}
+
+test "a scoot goes the way it's pushed, and farther with more spin" (heading: Heading) {
+  var distances = List<Int>()
+  for spin in [0, 8 * pixel, 12 * pixel, max_spin] {
+    var yoyo = on_ledge(spin)
+    yoyo.push(heading, ledge)
+    while not yoyo.is_stranded() { yoyo.advance(ledge) }
+    distances.push(yoyo.x * heading.sign / pixel)
+  }
+
+  expect distances == [0, 27, 45, 171]
+}
+
+test "braking gives back half of a scoot's speed" {
+  var yoyo = on_ledge(10 * pixel)
+  yoyo.push(:left, ledge)
+  expect (yoyo.spin, yoyo.glide) == (7 * pixel, 3 * pixel)
+  yoyo.drop()
+  expect (yoyo.spin, yoyo.glide) == (8500, 0)
+}
+
+test "a leap needs the spin for it" (spin: Spin) {
+  var yoyo = Yoyo { x: 0, height: top, spin }
+  yoyo.push(:left, ground)
+  expected = if spin >= 6 * pixel { (State.loose, spin - 6 * pixel) } else { (State.perched, spin) }
+  expect (yoyo.state, yoyo.spin) == expected
+}
+
+test "it has nothing to push against in midair" {
+  for before in [at_strings_end(), let_go_with(max_spin)] {
+    var after = copy before
+    after.push(:left, ground)
+    expect after == before
+  }
 }

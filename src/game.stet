@@ -1,7 +1,7 @@
 // One descent: the yo-yo in its sky, and what each of the player's actions does there.
 import ./sky { Cloud, Sky }
 import ./units { Heading }
-import ./yoyo { Yoyo, is_paid_for }
+import ./yoyo { Yoyo, energy, is_paid_for }
 
 // A throw stays out for this many ticks, so that pressing a little early still hooks.
 const throw_time = 12
@@ -43,10 +43,24 @@ pub fn Game.act(edit self, action: Action) {
   }
 }
 
+spec fn is_in_gust(course: Sky, toy: Yoyo) -> Bool {
+  any gust in course.gusts {
+    gust.left <= toy.x <= gust.right and gust.bottom <= toy.height <= gust.top
+  }
+}
+
 // Moves the game on by one tick.
 pub fn Game.advance(edit self) {
-  // **Nothing comes for free.**
-  claim if (old @yoyo).state is not :carried { is_paid_for(old @yoyo, @yoyo) }
+  // **Nothing comes for free,** outside a gust.
+  claim if (old @yoyo).state is not :carried and not is_in_gust(@sky, old @yoyo) {
+    is_paid_for(old @yoyo, @yoyo)
+  }
+
+  // A gust gives only so much, and never lifts the yo-yo farther than its spin can pay for.
+  claim if (old @yoyo).state is not :carried {
+    energy(@yoyo) <= energy(old @yoyo) + yoyo.gust_push
+      and @yoyo.height - old @yoyo.height <= old @yoyo.spin
+  }
 
   // **Wound up first.**
   claim if @last_cloud != old @last_cloud
@@ -57,8 +71,10 @@ pub fn Game.advance(edit self) {
   if @yoyo.state is :carried {
     @carry_back()
   } else {
+    wind = @sky.wind_at(@yoyo.x, @yoyo.height)
     if @is_throwing() { @try_hook() }
     @yoyo.advance(@floor())
+    if wind is some(heading) { @yoyo.blow(heading) }
     if @yoyo.is_tumbling() or @yoyo.is_stranded() or @yoyo.height == @sky.ground {
       @yoyo.give_up()
       @tumbles += 1

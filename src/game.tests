@@ -102,3 +102,35 @@ test "so is one that reaches the ground" {
   game.wait(second)
   expect game.tumbles == 1
 }
+
+// A gust blows to the right across the string's end, toward the second cloud.
+fn with_gust() -> Sky {
+  var course = two_clouds()
+  course.gusts = [
+    sky.Gust {
+      left: -14 * pixel,
+      right: 14 * pixel,
+      bottom: -25 * pixel,
+      top: -15 * pixel,
+      heading: :right,
+    },
+  ]
+  course.clouds[1].x = 21 * pixel
+  course
+}
+
+test "a gust blows a loose yo-yo across to a cloud" {
+  var game = unwound_in(with_gust())
+  game.let_go_and_throw(25)
+  expect game.last_cloud == 1
+}
+
+test "it can climb all the way back only after a gust has spun it up" {
+  var calm = unwound_in(two_clouds()), windy = unwound_in(with_gust())
+  windy.wait(second)
+  calm.act(:climb)
+  windy.act(:climb)
+  calm.wait(4 * second)
+  windy.wait(4 * second)
+  expect calm.yoyo.state == :holding and windy.yoyo.state == :perched
+}

@@ -2,7 +2,7 @@
 import extra/tui { Color, Frame }
 import ./game { Game }
 import ./picture { Picture }
-import ./sky { Cloud, Ledge }
+import ./sky { Cloud, Gust, Ledge }
 import ./sprites
 import ./units { pixel }
 import ./yoyo
@@ -19,6 +19,7 @@ fn pixels(length: Int) -> Int { (length + pixel / 2).floor_div(pixel) }
 
 pub fn draw(edit frame: Frame, descent: Game, camera: Int) {
   var picture = window(frame.columns, frame.rows, descent, camera)
+  for gust in descent.sky.gusts { draw_gust(edit picture, gust, descent.now) }
   for index, cloud in descent.sky.clouds {
     is_lit = descent.yoyo.state is :loose
       and descent.yoyo.unwound == 0
@@ -53,6 +54,19 @@ fn draw_cloud(edit picture: Picture, cloud: Cloud, is_lit: Bool) {
   picture.stamp(left, top, sprites.cloud, code => {
     if is_lit and code == 'c' { lit_cloud_color } else { sprites.paint(code) }
   })
+}
+
+// Streaks blow through the whole of a gust, and nowhere else.
+fn draw_gust(edit picture: Picture, gust: Gust, now: Int) {
+  streak = if gust.heading is :right { "~~>     " } else { "~~<     " }
+  for height in pixels(gust.bottom) + 1..=pixels(gust.top) by 2 {
+    for x in pixels(gust.left)..=pixels(gust.right) {
+      along = (x * gust.heading.sign - now * 2 / 3 + height * 3 / 2).floor_mod(streak.size)
+      if streak[along] != ' ' {
+        picture.write(x, height, streak[along..along + 1], gust_color)
+      }
+    }
+  }
 }
 
 // A ledge is a strip of rainbow.

@@ -12,8 +12,11 @@ pub fn Cloud.covers(self, x: Int) -> Bool { (x - @x).abs() <= cloud_radius }
 // `height` is where a yo-yo's axle is as it rolls, and `exit` is the end that leads on.
 pub data Ledge { left: Int, right: Int, height: Int, exit: Heading }
 
+pub data Gust { left: Int, right: Int, bottom: Int, top: Int, heading: Heading }
+
 // The clouds are in order, from the top.
-pub data Sky { clouds: List<Cloud>, ledges: List<Ledge> = [], ground: Int } where clouds.size > 0
+pub data Sky { clouds: List<Cloud>, ledges: List<Ledge> = [], gusts: List<Gust> = [], ground: Int }
+  where clouds.size > 0
 
 // The height of the first thing that a fall from here would land on.
 pub fn Sky.floor_under(self, x: Int, height: Int) -> Int {
@@ -23,6 +26,12 @@ pub fn Sky.floor_under(self, x: Int, height: Int) -> Int {
   }
 
   floor
+}
+
+pub fn Sky.wind_at(self, x: Int, height: Int) -> Heading? {
+  @gusts.first_where(
+    gust => gust.left <= x <= gust.right and gust.bottom <= height <= gust.top
+  )?.heading
 }
 
 test "the floor is the highest ledge that's underneath, in whatever order they're listed" {

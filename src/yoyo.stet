@@ -21,12 +21,16 @@ const roll_per_spin = 7
 const scoot_speed = 3 * pixel
 pub const leap_speed = 6 * pixel
 
+// A gust blows it no faster than this.
+const gust_speed = 8 * pixel
+
 // These are for one tick.
 const gravity = 40
 const spin_lost_holding = 60
 const slowest_climb = 200
 const winding_pace = 750
 const carrying_pace = 1100
+pub const gust_push = 600
 
 pub type Length = Int where 0 <= it <= string_length
 pub type Spin = Int where 0 <= it <= max_spin
@@ -156,6 +160,21 @@ pub fn Yoyo.hook(edit self, cloud_height: Int) -> Bool {
   @spin = spun_up(@spin, @fall + @glide / 3)
   @glide = 0
   true
+}
+
+// One tick in a marked gust, which spins it like a pinwheel on the string, and blows it along off
+// the string.
+pub fn Yoyo.blow(edit self, heading: Heading) {
+  claim energy(self) <= energy(old self) + gust_push
+  claim @height == old @height and @unwound == old @unwound and @state == old @state
+
+  if @state.is_hooked {
+    @spin = spun_up(@spin, gust_push / 2)
+  } else if heading != @heading and @glide > 0 {
+    @glide = max(@glide - gust_push, 0)
+  } else if @glide < gust_speed {
+    (@heading, @glide) = (heading, min(@glide + gust_push, gust_speed))
+  }
 }
 
 // Hands it to the rescuing gust, which takes all of its motion.

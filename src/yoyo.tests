@@ -129,3 +129,12 @@ test "it has nothing to push against in midair" {
     expect after == before
   }
 }
+
+test "a gust stops a leap into it, and then blows it back" {
+  var yoyo = Yoyo { x: 0, height: top, spin: leap_speed }
+  yoyo.push(:left, ground)
+  for _ in 0..10 { yoyo.blow(:right) }
+  expect yoyo.glide == 0
+  for _ in 0..100 { yoyo.blow(:right) }
+  expect (yoyo.heading, yoyo.glide, yoyo.spin) == (:right, 8 * pixel, 0)
+}

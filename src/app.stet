@@ -6,8 +6,8 @@ import ./units { pixel }
 // `camera` is the height at the top of the screen.
 pub data App { game: Game, camera: Int }
 
-pub fn App.new() -> App {
-  descent = Game.new(layout.new_sky())
+pub fn App.new(sky_number: u32) -> App {
+  descent = Game.new(layout.new_sky(sky_number))
   App { camera: best_camera(descent), game: descent }
 }
 

@@ -10,7 +10,11 @@ import ./app { App }
 import ./view
 
 // Get a yo-yo from the top of the sky to a child's hand before bedtime.
-data Options is cli.Cli {}
+data Options {
+  sky: u32 = 1,  // which sky to start in
+}
+
+Options is cli.Cli { sky as "--sky N" }
 
 // How long the program has to finish after a signal such as SIGTERM.
 const time_to_stop = 5s
@@ -29,8 +33,8 @@ fn run_on_screen(edit app: App) -> ui.Ending {
 }
 
 fn main() -> u8 {
-  _ = cli.read<Options>("yoyo") catch e { return cli.report(e) }
-  var app = App.new()
+  options = cli.read<Options>("yoyo") catch e { return cli.report(e) }
+  var app = App.new(options.sky)
   ending = run_on_screen(edit app) catch e {
     return io.report(1, "yoyo: can't use the terminal: {e}")
   }

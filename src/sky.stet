@@ -4,8 +4,19 @@ import ./units { Heading, pixel }
 pub const width = 80 * pixel
 pub const cloud_radius = 9 * pixel
 
-// `height` is where a wound-up yo-yo hangs.
-pub data Cloud { x: Int, height: Int }
+// The way from a cloud to the next one. `depth` is how far below that is: far enough for the yo-yo
+// to wind up on the way, and close enough that it doesn't tumble. `room` is how much sky the stage
+// needs to one side.
+pub table Stage | depth: Int | room: Int {
+  drop          | 34 * pixel | 0           // straight down
+  ledge         | 32 * pixel | 22 * pixel  // along a ledge, and off its end
+  switchback    | 42 * pixel | 24 * pixel  // along one ledge, and back along another
+  gust          | 34 * pixel | 21 * pixel  // blown across from the string's end
+  leap          | 13 * pixel | 20 * pixel  // sideways from the perch
+}
+
+// `height` is where a wound-up yo-yo hangs, and `heading` is the way that its stage sets off.
+pub data Cloud { x: Int, height: Int, stage: Stage = :drop, heading: Heading = :right }
 
 pub fn Cloud.covers(self, x: Int) -> Bool { (x - @x).abs() <= cloud_radius }
 

@@ -4,7 +4,9 @@ const down = "\x1b[B"
 
 type Player { app: App, session: ui.Session }
 
-fn Player.new() -> Player { Player { app: App.new(), session: ui.Session.new((80, 24)) } }
+fn Player.new() -> Player {
+  Player { app: App.new(1), session: ui.Session.new((80, 24)) }
+}
 
 fn Player.screen(edit self) -> Text {
   edit app = @app

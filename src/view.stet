@@ -1,6 +1,7 @@
 // What the screen shows, and what each key does.
 import extra/term_ui as ui
 import ./app { App }
+import ./coach
 import ./gauges
 import ./scene
 import ./units
@@ -16,5 +17,6 @@ pub fn show(edit app: App) {
   if ui.is_pressed(:char('q'), help: "quit") { ui.quit() }
   ui.styled_text(gauges.of_yoyo(app.game.yoyo), wraps: false)
   ui.canvas((edit frame) => scene.draw(edit frame, app.game, app.camera))
+  ui.label(coach.hint(app.game).text, align: :center)
   ui.key_help()
 }

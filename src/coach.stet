@@ -1,0 +1,94 @@
+// Tells the player what to do next. It doesn't play for them.
+import ./game { Action, Game }
+import ./units { Heading }
+import ./yoyo
+
+pub data Hint { text: Text, action: Action? = none }
+
+const out_of_spin = Hint {
+  text: "Too little spin to wind up. ↓ lets go, for another try.",
+  action: :drop,
+}
+
+pub fn hint(descent: Game) -> Hint {
+  match descent.yoyo.state {
+    :perched => on_perch(descent)
+    :unwinding => if is_ready_to_climb(descent) {
+      climb_back
+    } else {
+      Hint { text: "The fall is turning into spin." }
+    }
+    :holding => at_strings_end(descent)
+    :climbing => Hint { text: "Climbing, for as long as the spin lasts." }
+    :rolling => on_ledge(descent)
+    :loose => in_midair(descent)
+    :carried => Hint { text: "Whoops! A kind gust is carrying you back." }
+  }
+}
+
+const climb_back = Hint {
+  text: "That's spin enough for a leap. ↑ climbs back first.",
+  action: :climb,
+}
+
+fn is_ready_to_climb(descent: Game) -> Bool {
+  descent.cloud().stage is :leap and descent.yoyo.spin >= descent.yoyo.unwound + yoyo.leap_speed
+}
+
+fn on_perch(descent: Game) -> Hint {
+  cloud = descent.cloud()
+  if cloud.stage is :leap and descent.yoyo.spin >= yoyo.leap_speed {
+    return Hint {
+      text: "{cloud.heading.arrow} leaps for the next cloud.",
+      action: :push(cloud.heading),
+    }
+  }
+
+  Hint { text: "↓ unwinds, and turns the fall into spin.", action: :drop }
+}
+
+fn at_strings_end(descent: Game) -> Hint {
+  if is_ready_to_climb(descent) { return climb_back }
+  cloud = descent.cloud()
+  can_wind = descent.yoyo.spin >= descent.yoyo.spin_to_wind()
+  let_go = "↓ lets go. Then Space hooks the next cloud."
+  match cloud.stage {
+    :drop => if can_wind { Hint { text: let_go, action: :drop } } else { out_of_spin }
+    :ledge | :switchback => if can_wind { scoot(cloud.heading) } else { out_of_spin }
+    :gust if can_wind => Hint { text: "↓ lets go, and the gust blows you across.", action: :drop }
+    :gust | :leap => Hint { text: "Hold here, while the gust spins you up." }
+  }
+}
+
+fn scoot(heading: Heading) -> Hint {
+  Hint {
+    text: "{heading.arrow} scoots along the rainbow, and off its end.",
+    action: :push(heading),
+  }
+}
+
+fn on_ledge(descent: Game) -> Hint {
+  toy = descent.yoyo
+  ledge = descent.sky.ledges.first_where(ledge => ledge.height == toy.height)
+    else panic("a rolling yo-yo is level with a ledge")
+  if toy.glide == 0 or toy.heading != ledge.exit {
+    scoot(ledge.exit)
+  } else {
+    Hint { text: "Rolling. ↓ brakes." }
+  }
+}
+
+fn in_midair(descent: Game) -> Hint {
+  toy = descent.yoyo
+  if toy.unwound == 0 {
+    return Hint { text: "Wound up! Space hooks a cloud as you pass it.", action: :throw }
+  }
+
+  Hint {
+    text: if toy.spin == 0 {
+      "No spin is left to wind the string in."
+    } else {
+      "Winding in. Get ready with Space…"
+    },
+  }
+}

@@ -11,6 +11,18 @@ const out_of_spin = Hint {
 }
 
 pub fn hint(descent: Game) -> Hint {
+  next = next_move(descent)
+  Hint { ..next, text: warning(descent) + next.text }
+}
+
+fn warning(descent: Game) -> Str {
+  if not descent.yoyo.state.is_hooked { return "" }
+  cloud = descent.cloud()
+  has_birds = descent.sky.flocks.any(flock => 0 < cloud.height - flock.height < cloud.stage.depth)
+  if has_birds { "Mind the birds! " } else { "" }
+}
+
+fn next_move(descent: Game) -> Hint {
   match descent.yoyo.state {
     :perched => on_perch(descent)
     :unwinding => if is_ready_to_climb(descent) {

@@ -1,10 +1,13 @@
 // One descent: the yo-yo in its sky, and what each of the player's actions does there.
 import ./sky { Cloud, Sky }
-import ./units { Heading }
+import ./units { Heading, pixel }
 import ./yoyo { Yoyo, energy, is_paid_for }
 
 // A throw stays out for this many ticks, so that pressing a little early still hooks.
 const throw_time = 12
+
+// A bird hits the yo-yo if their middles are this close.
+const bird_radius = 3 * pixel
 
 pub type Action = drop | climb | throw | push(Heading)
 
@@ -14,6 +17,7 @@ pub type Game {
   pub readonly now: Size = 0,
   pub readonly last_cloud: Size = 0,  // the one that it hooked most recently
   pub readonly tumbles: Size = 0,
+  pub readonly bumps: Size = 0,  // into birds
   throw_ends: Int = 0,
 }
 
@@ -75,6 +79,7 @@ pub fn Game.advance(edit self) {
     if @is_throwing() { @try_hook() }
     @yoyo.advance(@floor())
     if wind is some(heading) { @yoyo.blow(heading) }
+    @meet_birds()
     if @yoyo.is_tumbling() or @yoyo.is_stranded() or @yoyo.height == @sky.ground {
       @yoyo.give_up()
       @tumbles += 1
@@ -97,6 +102,15 @@ pub fn Game.cloud_in_reach(self) -> Int? {
 fn Game.try_hook(edit self) {
   index = @cloud_in_reach() else return
   if @yoyo.hook(@sky.clouds[index].height) { (@last_cloud, @throw_ends) = (index, 0) }
+}
+
+// A bird can't do any more to a yo-yo that it has already knocked.
+fn Game.meet_birds(edit self) {
+  has_something_to_lose = @yoyo.state.is_hooked or @yoyo.spin > 0
+  if has_something_to_lose and @sky.has_bird_within(bird_radius, @yoyo.x, @yoyo.height, @now) {
+    @yoyo.knock()
+    @bumps += 1
+  }
 }
 
 fn Game.carry_back(edit self) {

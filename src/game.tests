@@ -134,3 +134,26 @@ test "it can climb all the way back only after a gust has spun it up" {
   windy.wait(4 * second)
   expect calm.yoyo.state == :holding and windy.yoyo.state == :perched
 }
+
+// A bird gets to the string three seconds after the start.
+fn with_bird_at(depth: Int) -> Sky {
+  flock = sky.Flock { height: -depth, heading: :left, spacing: 200 * pixel, start: 40 * pixel }
+  Sky { ..two_clouds(), flocks: [flock] }
+}
+
+test "a bird knocks off a yo-yo that's in its way" {
+  var game = unwound_in(with_bird_at(18 * pixel))
+  game.wait_for(:loose)
+  expect game.now == 3 * second and game.yoyo.spin == 0
+  game.let_go_and_throw(25)
+  expect (game.bumps, game.tumbles, game.last_cloud) == (1, 1, 0)
+}
+
+test "a climb dodges a bird, which flies through the string" {
+  var dodger = unwound_in(with_bird_at(18 * pixel)), holder = unwound_in(with_bird_at(9 * pixel))
+  dodger.wait(10)
+  dodger.act(:climb)
+  dodger.wait(4 * second)
+  holder.wait(4 * second)
+  expect dodger.bumps == 0 and holder.bumps == 0
+}

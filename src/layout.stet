@@ -1,13 +1,36 @@
 // Lays out a sky, as a chain of stages that each lead from one cloud to the next.
 import random { Rng }
-import ./sky { Cloud, Gust, Ledge, Sky, Stage }
+import ./sky { Cloud, Flock, Gust, Ledge, Sky, Stage }
 import ./units { Heading, pixel }
+import ./yoyo
+
+// Birds fly either level with the end of the drop, where they have to be dodged, or below it, where
+// they have to be waited for.
+type Birds = clear | level | below
+
+data Plan { stage: Stage, birds: Birds = :clear }
 
 // Every sky opens with these, to teach one thing at a time.
-const lessons: List<Stage> = [:drop, :ledge, :gust, :drop, :leap, :drop, :switchback]
+const lessons: List<Plan> = [
+  Plan { stage: :drop },
+  Plan { stage: :ledge },
+  Plan { stage: :gust },
+  Plan { stage: :drop, birds: :below },
+  Plan { stage: :leap },
+  Plan { stage: :drop },
+  Plan { stage: :switchback },
+]
 
 // These follow, in any order.
-const trials: List<Stage> = [:ledge, :gust, :leap, :drop, :switchback]
+const trials: List<Plan> = [
+  Plan { stage: :ledge, birds: :level },
+  Plan { stage: :gust, birds: :below },
+  Plan { stage: :leap },
+  Plan { stage: :drop, birds: :level },
+  Plan { stage: :switchback },
+]
+
+const finale = Plan { stage: :drop, birds: :below }
 
 // No cloud's middle is closer than this to the side of the sky.
 const margin = 12 * pixel
@@ -22,13 +45,16 @@ pub fn new_sky(number: u32) -> Sky {
   rng.shuffle(edit shuffled)
 
   var parts = Parts {}, x = sky.width / 2, height = 0
-  for stage in lessons + shuffled + [:drop] {
+  for plan in lessons + shuffled + [finale] {
+    stage = plan.stage
     cloud = Cloud { x, height, stage, heading: heading_with_room(x, stage.room, edit rng) }
     x = parts.add_stage(cloud, edit rng)
+    parts.add_birds(cloud, plan.birds, edit rng)
     height -= stage.depth
   }
 
-  Sky { clouds: parts.clouds, ledges: parts.ledges, gusts: parts.gusts, ground: height }
+  Parts { clouds, ledges, gusts, flocks } = take parts
+  Sky { clouds, ledges, gusts, flocks, ground: height }
 }
 
 fn room_toward(x: Int, heading: Heading) -> Int {
@@ -40,7 +66,12 @@ fn heading_with_room(x: Int, room: Int, edit rng: Rng) -> Heading {
   if room_toward(x, wish) >= room { wish } else { wish.reversed() }
 }
 
-type Parts { clouds: List<Cloud> = [], ledges: List<Ledge> = [], gusts: List<Gust> = [] }
+type Parts {
+  clouds: List<Cloud> = [],
+  ledges: List<Ledge> = [],
+  gusts: List<Gust> = [],
+  flocks: List<Flock> = [],
+}
 
 // Adds a cloud and what's under it, and returns the x of the next cloud.
 fn Parts.add_stage(edit self, cloud: Cloud, edit rng: Rng) -> Int {
@@ -70,6 +101,19 @@ fn Parts.add_stage(edit self, cloud: Cloud, edit rng: Rng) -> Int {
       ahead(cloud, room)
     }
   }
+}
+
+// They fly the way that the yo-yo has to go, so that it can roll along between two of them.
+fn Parts.add_birds(edit self, cloud: Cloud, birds: Birds, edit rng: Rng) {
+  (depth, gap) = match birds {
+    :clear => return
+    :level =>
+      (if cloud.stage is :ledge { ledge_depth } else { yoyo.string_length }, rng.between(46, 56))
+    :below => (23 * pixel, rng.between(28, 36))
+  }
+
+  (spacing, start) = (gap * pixel, rng.below(gap) * pixel)
+  @flocks.push(Flock { height: cloud.height - depth, heading: cloud.heading, spacing, start })
 }
 
 fn ahead(cloud: Cloud, distance: Int) -> Int { cloud.x + cloud.heading.sign * distance }

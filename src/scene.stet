@@ -2,7 +2,7 @@
 import extra/tui { Color, Frame }
 import ./game { Game }
 import ./picture { Picture }
-import ./sky { Cloud, Gust, Ledge }
+import ./sky { Cloud, Flock, Gust, Ledge }
 import ./sprites
 import ./units { pixel }
 import ./yoyo
@@ -31,6 +31,7 @@ pub fn draw(edit frame: Frame, descent: Game, camera: Int) {
   if descent.yoyo.state is :carried { draw_rescue(edit picture, descent) }
   draw_string(edit picture, descent)
   draw_yoyo(edit picture, descent)
+  for flock in descent.sky.flocks { draw_flock(edit picture, flock, descent.now) }
   picture.show(edit frame, _ => :rgb(70, 110, 190))
 }
 
@@ -74,6 +75,17 @@ fn draw_ledge(edit picture: Picture, ledge: Ledge) {
   top = pixels(ledge.height) - rim - 1
   for stripe, color in sprites.rainbow {
     for x in pixels(ledge.left)..=pixels(ledge.right) { picture.dot(x, top - stripe, color) }
+  }
+}
+
+fn draw_flock(edit picture: Picture, flock: Flock, now: Int) {
+  flaps = if flock.heading is :right { sprites.bird_flying_right } else { sprites.bird_flying_left }
+  sprite = flaps[now / 5 % flaps.size]
+  half = sprite[0].size / 2
+  first = flock.bird_from((picture.left - half) * pixel, now)
+  for bird in 0..=(picture.columns + 2 * half) * pixel / flock.spacing {
+    x = pixels(first + bird * flock.spacing)
+    picture.stamp(x - half, pixels(flock.height) + 1, sprite, sprites.paint)
   }
 }
 

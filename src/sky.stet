@@ -25,9 +25,25 @@ pub data Ledge { left: Int, right: Int, height: Int, exit: Heading }
 
 pub data Gust { left: Int, right: Int, bottom: Int, top: Int, heading: Heading }
 
+// How far a bird flies in a tick.
+const bird_pace = 500
+
+// An endless line of birds, evenly spaced. One of them starts at `start`.
+pub data Flock { height: Int, heading: Heading, spacing: Int, start: Int } where spacing > 0
+
+// The x of the first bird that's at `x` or to its right.
+pub fn Flock.bird_from(self, x: Int, now: Int) -> Int {
+  x + (@start + @heading.sign * bird_pace * now - x).floor_mod(@spacing)
+}
+
 // The clouds are in order, from the top.
-pub data Sky { clouds: List<Cloud>, ledges: List<Ledge> = [], gusts: List<Gust> = [], ground: Int }
-  where clouds.size > 0
+pub data Sky {
+  clouds: List<Cloud>,
+  ledges: List<Ledge> = [],
+  gusts: List<Gust> = [],
+  flocks: List<Flock> = [],
+  ground: Int,
+} where clouds.size > 0
 
 // The height of the first thing that a fall from here would land on.
 pub fn Sky.floor_under(self, x: Int, height: Int) -> Int {
@@ -43,6 +59,12 @@ pub fn Sky.wind_at(self, x: Int, height: Int) -> Heading? {
   @gusts.first_where(
     gust => gust.left <= x <= gust.right and gust.bottom <= height <= gust.top
   )?.heading
+}
+
+pub fn Sky.has_bird_within(self, distance: Int, x: Int, height: Int, now: Int) -> Bool {
+  @flocks.any(flock => {
+    (flock.height - height).abs() <= distance and flock.bird_from(x - distance, now) <= x + distance
+  })
 }
 
 test "the floor is the highest ledge that's underneath, in whatever order they're listed" {

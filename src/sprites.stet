@@ -8,6 +8,8 @@ pub table paint(code: u8) -> Color? {
   'W'  => :rgb(255, 255, 255)
   'c'  => :rgb(238, 234, 250)
   's'  => :rgb(196, 186, 226)
+  'k'  => :rgb(16, 12, 28)
+  'o'  => :rgb(255, 160, 40)
   else => none
 }
 
@@ -32,4 +34,14 @@ pub const rainbow: [Color; 4] = [
   :rgb(255, 214, 120),
   :rgb(140, 226, 170),
   :rgb(150, 170, 255),
+]
+
+pub const bird_flying_right: [[Str; 4]; 2] = [
+  [".kk....", "..kk.k.", "kkkkkko", "..WWW.."],
+  [".......", ".....k.", "kkkkkko", ".kkWW.."],
+]
+
+pub const bird_flying_left: [[Str; 4]; 2] = [
+  ["....kk.", ".k.kk..", "okkkkkk", "..WWW.."],
+  [".......", ".k.....", "okkkkkk", "..WWkk."],
 ]

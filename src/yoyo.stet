@@ -177,6 +177,14 @@ pub fn Yoyo.blow(edit self, heading: Heading) {
   }
 }
 
+// A bird knocks it off its cloud, and stops its spin.
+pub fn Yoyo.knock(edit self) {
+  claim is_paid_for(old self, self)
+
+  @let_go()
+  @spin = 0
+}
+
 // Hands it to the rescuing gust, which takes all of its motion.
 pub fn Yoyo.give_up(edit self) {
   claim is_paid_for(old self, self)

@@ -1,0 +1,68 @@
+// A player for tests. It follows the hints, and tries out waits until one gets it past the birds.
+import ./coach
+import ./game { Action, Game }
+import ./units { second }
+
+// What's pressed in each tick.
+pub type Moves = List<Action?>
+
+pub fn play(edit descent: Game, moves: Moves) {
+  for move in moves {
+    if move is some(action) { descent.act(action) }
+    descent.advance()
+  }
+}
+
+// Plays until it's on another cloud, or back from a tumble. For the first `hover` ticks it climbs,
+// and at the string's end it waits `pause` ticks. It takes `reaction` ticks to follow any hint but
+// a throw, which can be made early.
+fn attempt(edit descent: Game, hover: Int, pause: Int, reaction: Int) -> Moves {
+  var moves = Moves(), waited = 0, held = 0
+  start = descent.last_cloud
+  loop {
+    state = descent.yoyo.state
+    hinted = coach.hint(descent).action
+    waited = if hinted is none { 0 } else { waited + 1 }
+    if state is :holding { held += 1 }
+    move: Action? = if moves.size < hover {
+      :climb
+    } else if hinted != :throw and (waited <= reaction or (state is :holding and held <= pause)) {
+      none
+    } else {
+      hinted
+    }
+
+    if move is not none { waited = 0 }
+    play(edit descent, [move])
+    moves.push(move)
+    is_back = state is :carried and descent.yoyo.state is :perched
+    if descent.last_cloud != start or is_back { return moves }
+    if moves.size > 30 * second { panic("the yo-yo is stuck") }
+  }
+}
+
+// The moves to the next cloud, with no mishap if that can be done.
+fn plan_stage(descent: Game, reaction: Int) -> Moves {
+  for hover in 0..3 * second by 8 {
+    for pause in 0..3 * second by 8 {
+      var trial = copy descent
+      moves = attempt(edit trial, hover, pause, reaction)
+      if (trial.tumbles, trial.bumps) == (descent.tumbles, descent.bumps) { return moves }
+    }
+  }
+
+  var doomed = copy descent
+  attempt(edit doomed, 0, 0, reaction)
+}
+
+// Plays to the end, and returns its moves.
+pub fn finish(edit descent: Game, reaction: Int) -> Moves {
+  var moves = Moves()
+  while descent.last_cloud < descent.sky.clouds.size - 1 and descent.now < 300 * second {
+    stage = plan_stage(descent, reaction)
+    play(edit descent, stage)
+    moves.append(stage)
+  }
+
+  moves
+}

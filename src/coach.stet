@@ -19,7 +19,7 @@ fn warning(descent: Game) -> Str {
   if not descent.yoyo.state.is_hooked { return "" }
   cloud = descent.cloud()
   has_birds = descent.sky.flocks.any(flock => 0 < cloud.height - flock.height < cloud.stage.depth)
-  if has_birds { "Mind the birds! " } else { "" }
+  if has_birds { "Mind the birds! " } else if cloud.is_wisp { "It's dissolving! " } else { "" }
 }
 
 fn next_move(descent: Game) -> Hint {

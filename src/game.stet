@@ -1,6 +1,6 @@
 // One descent: the yo-yo in its sky, and what each of the player's actions does there.
 import ./sky { Cloud, Sky }
-import ./units { Heading, pixel }
+import ./units { Heading, pixel, second }
 import ./yoyo { Yoyo, energy, is_paid_for }
 
 // A throw stays out for this many ticks, so that pressing a little early still hooks.
@@ -8,6 +8,9 @@ const throw_time = 12
 
 // A bird hits the yo-yo if their middles are this close.
 const bird_radius = 3 * pixel
+
+// How long a wisp lasts once it's hooked.
+pub const wisp_life = 3 * second
 
 pub type Action = drop | climb | throw | push(Heading)
 
@@ -19,6 +22,8 @@ pub type Game {
   pub readonly tumbles: Size = 0,
   pub readonly bumps: Size = 0,  // into birds
   throw_ends: Int = 0,
+  last_firm_cloud: Size = 0,
+  wisp_ends: Map<Int, Int> = Map(),  // when each wisp that it has hooked is gone
 }
 
 pub fn Game.new(take course: Sky) -> Game {
@@ -29,6 +34,9 @@ pub fn Game.new(take course: Sky) -> Game {
 pub fn Game.cloud(self) -> Cloud { @sky.clouds[@last_cloud] }
 
 pub fn Game.floor(self) -> Int { @sky.floor_under(@yoyo.x, @yoyo.height) }
+
+// The ticks until a cloud is gone, if it has begun to dissolve.
+pub fn Game.time_left_in(self, cloud: Int) -> Int? { max((try @wisp_ends.get(cloud)) - @now, 0) }
 
 pub fn Game.is_throwing(self) -> Bool { @yoyo.state is :loose and @now < @throw_ends }
 
@@ -79,10 +87,12 @@ pub fn Game.advance(edit self) {
     if @is_throwing() { @try_hook() }
     @yoyo.advance(@floor())
     if wind is some(heading) { @yoyo.blow(heading) }
+    if @time_left_in(@last_cloud) == 0 { @yoyo.let_go() }
     @meet_birds()
     if @yoyo.is_tumbling() or @yoyo.is_stranded() or @yoyo.height == @sky.ground {
       @yoyo.give_up()
       @tumbles += 1
+      @wisp_ends.clear()  // They form again, or the way down would be gone.
     }
   }
 
@@ -93,7 +103,7 @@ pub fn Game.advance(edit self) {
 pub fn Game.cloud_in_reach(self) -> Int? {
   for index, cloud in @sky.clouds {
     is_overhead = cloud.covers(@yoyo.x) and 0 <= cloud.height - @yoyo.height <= yoyo.reach
-    if is_overhead and index != @last_cloud { return index }
+    if is_overhead and index != @last_cloud and @time_left_in(index) != 0 { return index }
   }
 
   none
@@ -101,7 +111,14 @@ pub fn Game.cloud_in_reach(self) -> Int? {
 
 fn Game.try_hook(edit self) {
   index = @cloud_in_reach() else return
-  if @yoyo.hook(@sky.clouds[index].height) { (@last_cloud, @throw_ends) = (index, 0) }
+  cloud = @sky.clouds[index]
+  if not @yoyo.hook(cloud.height) { return }
+  (@last_cloud, @throw_ends) = (index, 0)
+  if not cloud.is_wisp {
+    @last_firm_cloud = index
+  } else if not @wisp_ends.has(index) {
+    @wisp_ends[index] = @now + wisp_life
+  }
 }
 
 // A bird can't do any more to a yo-yo that it has already knocked.
@@ -114,7 +131,11 @@ fn Game.meet_birds(edit self) {
 }
 
 fn Game.carry_back(edit self) {
-  cloud = @cloud()
+  cloud = @sky.clouds[@last_firm_cloud]
   has_arrived = @yoyo.x == cloud.x and @yoyo.height == cloud.height
-  if not (has_arrived and @yoyo.hook(cloud.height)) { @yoyo.carry_toward(cloud.x, cloud.height) }
+  if has_arrived and @yoyo.hook(cloud.height) {
+    @last_cloud = @last_firm_cloud
+  } else {
+    @yoyo.carry_toward(cloud.x, cloud.height)
+  }
 }

@@ -157,3 +157,23 @@ test "a climb dodges a bird, which flies through the string" {
   holder.wait(4 * second)
   expect dodger.bumps == 0 and holder.bumps == 0
 }
+
+test "a wisp drops the yo-yo after three seconds, and is back for the next try" {
+  var course = two_clouds()
+  course.clouds[1].is_wisp = true
+  var game = Game.new(course)
+  for _ in 0..2 {
+    game.act(:drop)
+    game.wait_for(:holding)
+    game.act(:drop)
+    game.wait(25)
+    game.act(:throw)
+    game.wait_for(:unwinding)
+    hooked = game.now
+    expect game.last_cloud == 1
+    game.wait_for(:loose)
+    expect game.now - hooked == 3 * second
+    game.wait_for(:perched)
+    expect game.last_cloud == 0 and game.yoyo.height == 0
+  }
+}

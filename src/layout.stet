@@ -8,7 +8,7 @@ import ./yoyo
 // they have to be waited for.
 type Birds = clear | level | below
 
-data Plan { stage: Stage, birds: Birds = :clear }
+data Plan { stage: Stage, birds: Birds = :clear, is_wisp: Bool = false }
 
 // Every sky opens with these, to teach one thing at a time.
 const lessons: List<Plan> = [
@@ -17,7 +17,7 @@ const lessons: List<Plan> = [
   Plan { stage: :gust },
   Plan { stage: :drop, birds: :below },
   Plan { stage: :leap },
-  Plan { stage: :drop },
+  Plan { stage: :drop, is_wisp: true },
   Plan { stage: :switchback },
 ]
 
@@ -27,7 +27,9 @@ const trials: List<Plan> = [
   Plan { stage: :gust, birds: :below },
   Plan { stage: :leap },
   Plan { stage: :drop, birds: :level },
-  Plan { stage: :switchback },
+  Plan { stage: :drop, birds: :below, is_wisp: true },
+  Plan { stage: :gust, is_wisp: true },
+  Plan { stage: :switchback, is_wisp: true },
 ]
 
 const finale = Plan { stage: :drop, birds: :below }
@@ -47,7 +49,8 @@ pub fn new_sky(number: u32) -> Sky {
   var parts = Parts {}, x = sky.width / 2, height = 0
   for plan in lessons + shuffled + [finale] {
     stage = plan.stage
-    cloud = Cloud { x, height, stage, heading: heading_with_room(x, stage.room, edit rng) }
+    heading = heading_with_room(x, stage.room, edit rng)
+    cloud = Cloud { x, height, stage, heading, is_wisp: plan.is_wisp }
     x = parts.add_stage(cloud, edit rng)
     parts.add_birds(cloud, plan.birds, edit rng)
     height -= stage.depth

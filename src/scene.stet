@@ -1,6 +1,6 @@
 // Draws the sky and everything in it.
 import extra/tui { Color, Frame }
-import ./game { Game }
+import ./game { Game, wisp_life }
 import ./picture { Picture }
 import ./sky { Cloud, Flock, Gust, Ledge }
 import ./sprites
@@ -9,6 +9,7 @@ import ./yoyo
 
 const string_color: Color = :rgb(255, 244, 214)
 const gust_color: Color = :rgb(150, 255, 232)
+const wisp_color: Color = :rgb(255, 190, 226)
 const lit_cloud_color: Color = :rgb(255, 236, 150)
 
 // How far the yo-yo's rim is from its axle, in pixels.
@@ -20,13 +21,7 @@ fn pixels(length: Int) -> Int { (length + pixel / 2).floor_div(pixel) }
 pub fn draw(edit frame: Frame, descent: Game, camera: Int) {
   var picture = window(frame.columns, frame.rows, descent, camera)
   for gust in descent.sky.gusts { draw_gust(edit picture, gust, descent.now) }
-  for index, cloud in descent.sky.clouds {
-    is_lit = descent.yoyo.state is :loose
-      and descent.yoyo.unwound == 0
-      and descent.cloud_in_reach() == index
-    draw_cloud(edit picture, cloud, is_lit)
-  }
-
+  for index in 0..descent.sky.clouds.size { draw_cloud(edit picture, descent, index) }
   for ledge in descent.sky.ledges { draw_ledge(edit picture, ledge) }
   if descent.yoyo.state is :carried { draw_rescue(edit picture, descent) }
   draw_string(edit picture, descent)
@@ -48,13 +43,29 @@ fn window(columns: Size, rows: Size, descent: Game, camera: Int) -> Picture {
   Picture.new(columns, rows, left, top)
 }
 
-// A cloud lights up while a throw would hook it.
-fn draw_cloud(edit picture: Picture, cloud: Cloud, is_lit: Bool) {
-  (left, top) =
-    (pixels(cloud.x - sky.cloud_radius), pixels(cloud.height) + rim + sprites.cloud.size)
-  picture.stamp(left, top, sprites.cloud, code => {
-    if is_lit and code == 'c' { lit_cloud_color } else { sprites.paint(code) }
-  })
+// A cloud lights up while a throw would hook it. A wisp has holes, and gets more as it dissolves.
+fn draw_cloud(edit picture: Picture, descent: Game, index: Int) {
+  cloud = descent.sky.clouds[index]
+  is_lit =
+    descent.yoyo.state is :loose and descent.yoyo.unwound == 0 and descent.cloud_in_reach() == index
+  life = descent.time_left_in(index) else wisp_life
+  percent_left = if cloud.is_wisp { (85 * life).ceil_div(wisp_life) } else { 100 }
+  left = pixels(cloud.x - sky.cloud_radius)
+  top = pixels(cloud.height) + rim + sprites.cloud.size
+  for down, line in sprites.cloud {
+    for across, code in line.bytes {
+      color = sprites.paint(code) else continue
+      if speckle(across, down) >= percent_left { continue }
+      tint = if is_lit { lit_cloud_color } else if cloud.is_wisp { wisp_color } else { color }
+      picture.dot(left + across, top - down, tint)
+    }
+  }
+}
+
+// A number below 100 that looks random, but is always the same for a place.
+fn speckle(x: Int, y: Int) -> Int {
+  mixed = (u32.wrap(x) *% 2654435761) ^ (u32.wrap(y) *% 2246822519)
+  Int(((mixed ^ (mixed >> 15)) *% 3266489917) >> 16) % 100
 }
 
 // Streaks blow through the whole of a gust, and nowhere else.

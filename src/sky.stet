@@ -15,8 +15,15 @@ pub table Stage | depth: Int | room: Int {
   leap          | 13 * pixel | 20 * pixel  // sideways from the perch
 }
 
-// `height` is where a wound-up yo-yo hangs, and `heading` is the way that its stage sets off.
-pub data Cloud { x: Int, height: Int, stage: Stage = :drop, heading: Heading = :right }
+// `height` is where a wound-up yo-yo hangs, and `heading` is the way that its stage sets off. A
+// wisp dissolves soon after it's hooked.
+pub data Cloud {
+  x: Int,
+  height: Int,
+  stage: Stage = :drop,
+  heading: Heading = :right,
+  is_wisp: Bool = false,
+}
 
 pub fn Cloud.covers(self, x: Int) -> Bool { (x - @x).abs() <= cloud_radius }
 

@@ -66,6 +66,11 @@ fn at_strings_end(descent: Game) -> Hint {
   let_go = "↓ lets go. Then Space hooks the next cloud."
   match cloud.stage {
     :drop => if can_wind { Hint { text: let_go, action: :drop } } else { out_of_spin }
+    :home => if can_wind {
+      Hint { text: "↓ lets go, into the child's hand.", action: :drop }
+    } else {
+      out_of_spin
+    }
     :ledge | :switchback => if can_wind { scoot(cloud.heading) } else { out_of_spin }
     :gust if can_wind => Hint { text: "↓ lets go, and the gust blows you across.", action: :drop }
     :gust | :leap => Hint { text: "Hold here, while the gust spins you up." }
@@ -92,6 +97,10 @@ fn on_ledge(descent: Game) -> Hint {
 
 fn in_midair(descent: Game) -> Hint {
   toy = descent.yoyo
+  if descent.cloud().stage is :home and toy.spin >= toy.spin_to_wind() {
+    return Hint { text: "Nearly home…" }
+  }
+
   if toy.unwound == 0 {
     return Hint { text: "Wound up! Space hooks a cloud as you pass it.", action: :throw }
   }

@@ -11,7 +11,13 @@ const bird_radius = 3 * pixel
 
 // How long a wisp lasts once it's hooked.
 pub const wisp_life = 3 * second
+pub const bedtime = 150 * second
 
+// The yo-yo never falls this far in a tick, so it can't slip through the hand.
+const hand_size = 3 * pixel
+const child_pace = 400
+
+pub type Ending = landed | too_late
 pub type Action = drop | climb | throw | push(Heading)
 
 pub type Game {
@@ -21,14 +27,20 @@ pub type Game {
   pub readonly last_cloud: Size = 0,  // the one that it hooked most recently
   pub readonly tumbles: Size = 0,
   pub readonly bumps: Size = 0,  // into birds
+  pub readonly hand_x: Int,
+  pub readonly ending: Ending? = none,
   throw_ends: Int = 0,
   last_firm_cloud: Size = 0,
   wisp_ends: Map<Int, Int> = Map(),  // when each wisp that it has hooked is gone
 }
+  // Play never goes on past bedtime, and is never called off before it.
+  claim @now <= bedtime
+  claim if @ending is none { @now < bedtime }
+  claim if @ending == :too_late { @now == bedtime }
 
 pub fn Game.new(take course: Sky) -> Game {
   first = course.clouds[0]
-  Game { yoyo: Yoyo.perched_at(first.x, first.height), sky: course }
+  Game { yoyo: Yoyo.perched_at(first.x, first.height), hand_x: course.final_cloud().x, sky: course }
 }
 
 pub fn Game.cloud(self) -> Cloud { @sky.clouds[@last_cloud] }
@@ -47,6 +59,10 @@ pub fn Game.act(edit self, action: Action) {
     (old @yoyo).state.is_hooked and @last_cloud == old @last_cloud
   }
 
+  claim @now == old @now and @ending == old @ending
+  claim if @ending is not none { identical(self, old self) }
+
+  if @ending is not none { return }
   match action {
     :drop => @yoyo.drop()
     :climb => @yoyo.tug()
@@ -59,6 +75,14 @@ spec fn is_in_gust(course: Sky, toy: Yoyo) -> Bool {
   any gust in course.gusts {
     gust.left <= toy.x <= gust.right and gust.bottom <= toy.height <= gust.top
   }
+}
+
+spec fn is_at_hand(descent: Game) -> Bool {
+  hand = descent.sky.ground + 14 * pixel
+  descent.yoyo.state is :loose
+    and descent.yoyo.wound == yoyo.string_length
+    and hand - 3 * pixel <= descent.yoyo.height <= hand
+    and descent.hand_x - 3 * pixel <= descent.yoyo.x <= descent.hand_x + 3 * pixel
 }
 
 // Moves the game on by one tick.
@@ -80,23 +104,49 @@ pub fn Game.advance(edit self) {
     old @yoyo.unwound == 0
   }
 
-  if @yoyo.state is :carried {
-    @carry_back()
+  // **A true landing.** The game is won exactly when the wound-up yo-yo comes to the hand in time,
+  // and after it ends nothing changes.
+  claim if old @ending is none {
+    @now == old @now + 1 and (@ending == :landed) == is_at_hand(self)
   } else {
-    wind = @sky.wind_at(@yoyo.x, @yoyo.height)
-    if @is_throwing() { @try_hook() }
-    @yoyo.advance(@floor())
-    if wind is some(heading) { @yoyo.blow(heading) }
-    if @time_left_in(@last_cloud) == 0 { @yoyo.let_go() }
-    @meet_birds()
-    if @yoyo.is_tumbling() or @yoyo.is_stranded() or @yoyo.height == @sky.ground {
-      @yoyo.give_up()
-      @tumbles += 1
-      @wisp_ends.clear()  // They form again, or the way down would be gone.
-    }
+    identical(self, old self)
   }
 
+  if @ending is not none { return }
+  if @yoyo.state is :carried { @carry_back() } else { @move_yoyo() }
+  @move_child()
+  is_caught = @is_caught()
   @now += 1
+  if is_caught { @ending = :landed } else if @now == bedtime { @ending = :too_late }
+}
+
+fn Game.move_yoyo(edit self) {
+  wind = @sky.wind_at(@yoyo.x, @yoyo.height)
+  if @is_throwing() { @try_hook() }
+  @yoyo.advance(@floor())
+  if wind is some(heading) { @yoyo.blow(heading) }
+  if @time_left_in(@last_cloud) == 0 { @yoyo.let_go() }
+  @meet_birds()
+  if @yoyo.is_tumbling() or @yoyo.is_stranded() or @yoyo.height == @sky.ground {
+    @yoyo.give_up()
+    @tumbles += 1
+    @wisp_ends.clear()  // They form again, or the way down would be gone.
+  }
+}
+
+// The child keeps under the yo-yo, but doesn't stray from the last cloud.
+fn Game.move_child(edit self) {
+  home = @sky.final_cloud().x
+  goal = @yoyo.x.clamp(home - sky.cloud_radius, home + sky.cloud_radius)
+  @hand_x += (goal - @hand_x).clamp(-child_pace, child_pace)
+}
+
+fn Game.is_caught(self) -> Bool {
+  is_level = 0 <= @sky.hand_height() - @yoyo.height <= hand_size
+  @yoyo.state is :loose
+    and @yoyo.unwound == 0
+    and is_level
+    and (@yoyo.x - @hand_x).abs() <= hand_size
 }
 
 // The cloud that a throw would reach from here, if the yo-yo were wound up.

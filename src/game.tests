@@ -177,3 +177,30 @@ test "a wisp drops the yo-yo after three seconds, and is back for the next try" 
     expect game.last_cloud == 0 and game.yoyo.height == 0
   }
 }
+
+fn last_cloud_only() -> Sky {
+  Sky { clouds: [Cloud { x: 0, height: 0 }], ground: -46 * pixel }
+}
+
+test "the child catches a yo-yo that has wound up, and no other" {
+  var prompt = unwound_in(last_cloud_only()), spent = copy prompt
+  spent.wait(8 * second)
+  prompt.act(:drop)
+  spent.act(:drop)
+  prompt.wait(3 * second)
+  spent.wait(3 * second)
+  expect prompt.ending == :landed and prompt.now == 72
+  expect spent.ending is none and spent.tumbles == 1
+}
+
+test "a catch in the last tick counts, and one tick later is too late" {
+  for (late, ending) in [(0, Ending.landed), (1, Ending.too_late)] {
+    var game = Game.new(last_cloud_only())
+    game.wait(150 * second - 72 + late)
+    game.act(:drop)
+    game.wait_for(:holding)
+    game.act(:drop)
+    game.wait(3 * second)
+    expect game.ending == ending and game.now == 150 * second
+  }
+}

@@ -1,5 +1,7 @@
 // The row of gauges above the sky.
 import extra/tui { Color, Run, Style }
+import ./game { Game, bedtime }
+import ./units { second }
 import ./yoyo { Yoyo, max_fall, max_spin, string_length }
 
 const panel: Color = :rgb(22, 20, 48)
@@ -15,7 +17,19 @@ fn gauge(title: Str, value: Int, full: Int, cells: Size, color: Color) -> List<R
   ]
 }
 
-pub fn of_yoyo(yoyo: Yoyo) -> List<Run> {
+pub fn of_game(descent: Game) -> List<Run> {
+  seconds = (bedtime - descent.now).ceil_div(second)
+  style = if seconds <= 20 {
+    Style { ..plain, color: :rgb(255, 110, 110), bold: true }
+  } else {
+    plain
+  }
+
+  clock = Run { text: "BEDTIME {seconds / 60}:{(seconds % 60).zero_pad(2)} ", style }
+  [clock] + of_yoyo(descent.yoyo)
+}
+
+fn of_yoyo(yoyo: Yoyo) -> List<Run> {
   gauge("SPIN", yoyo.spin, max_spin, 15, :rgb(255, 205, 84))
     + gauge("SPEED", yoyo.fall + yoyo.glide, max_fall, 8, :rgb(130, 200, 255))
     + gauge("WOUND", yoyo.wound, string_length, 8, :rgb(132, 232, 160))

@@ -32,7 +32,7 @@ const trials: List<Plan> = [
   Plan { stage: :switchback, is_wisp: true },
 ]
 
-const finale = Plan { stage: :drop, birds: :below }
+const finale = Plan { stage: :home, birds: :below }
 
 // No cloud's middle is closer than this to the side of the sky.
 const margin = 12 * pixel
@@ -57,7 +57,7 @@ pub fn new_sky(number: u32) -> Sky {
   }
 
   Parts { clouds, ledges, gusts, flocks } = take parts
-  Sky { clouds, ledges, gusts, flocks, ground: height }
+  Sky { clouds, ledges, gusts, flocks, ground: height - sky.child_reach }
 }
 
 fn room_toward(x: Int, heading: Heading) -> Int {
@@ -81,7 +81,7 @@ fn Parts.add_stage(edit self, cloud: Cloud, edit rng: Rng) -> Int {
   @clouds.push(cloud)
   room = cloud.stage.room
   match cloud.stage {
-    :drop => cloud.x
+    :drop | :home => cloud.x
     :ledge => {
       farthest = min(room_toward(cloud.x, cloud.heading), 34 * pixel)
       shift = rng.between(room / pixel, farthest / pixel) * pixel

@@ -13,9 +13,9 @@ pub fn play(edit descent: Game, moves: Moves) {
   }
 }
 
-// Plays until it's on another cloud, or back from a tumble. For the first `hover` ticks it climbs,
-// and at the string's end it waits `pause` ticks. It takes `reaction` ticks to follow any hint but
-// a throw, which can be made early.
+// Plays until it's on another cloud, back from a tumble or done. For the first `hover` ticks it
+// climbs, and at the string's end it waits `pause` ticks. It takes `reaction` ticks to follow any
+// hint but a throw, which can be made early.
 fn attempt(edit descent: Game, hover: Int, pause: Int, reaction: Int) -> Moves {
   var moves = Moves(), waited = 0, held = 0
   start = descent.last_cloud
@@ -36,7 +36,7 @@ fn attempt(edit descent: Game, hover: Int, pause: Int, reaction: Int) -> Moves {
     play(edit descent, [move])
     moves.push(move)
     is_back = state is :carried and descent.yoyo.state is :perched
-    if descent.last_cloud != start or is_back { return moves }
+    if descent.last_cloud != start or is_back or descent.ending is not none { return moves }
     if moves.size > 30 * second { panic("the yo-yo is stuck") }
   }
 }
@@ -58,7 +58,7 @@ fn plan_stage(descent: Game, reaction: Int) -> Moves {
 // Plays to the end, and returns its moves.
 pub fn finish(edit descent: Game, reaction: Int) -> Moves {
   var moves = Moves()
-  while descent.last_cloud < descent.sky.clouds.size - 1 and descent.now < 300 * second {
+  while descent.ending is none {
     stage = plan_stage(descent, reaction)
     play(edit descent, stage)
     moves.append(stage)

@@ -20,6 +20,7 @@ fn pixels(length: Int) -> Int { (length + pixel / 2).floor_div(pixel) }
 
 pub fn draw(edit frame: Frame, descent: Game, camera: Int) {
   var picture = window(frame.columns, frame.rows, descent, camera)
+  draw_child(edit picture, descent)
   for gust in descent.sky.gusts { draw_gust(edit picture, gust, descent.now) }
   for index in 0..descent.sky.clouds.size { draw_cloud(edit picture, descent, index) }
   for ledge in descent.sky.ledges { draw_ledge(edit picture, ledge) }
@@ -79,6 +80,11 @@ fn draw_gust(edit picture: Picture, gust: Gust, now: Int) {
       }
     }
   }
+}
+
+fn draw_child(edit picture: Picture, descent: Game) {
+  top = pixels(descent.sky.hand_height()) - rim - 1
+  picture.stamp(pixels(descent.hand_x) - 1, top, sprites.child, sprites.paint)
 }
 
 // A ledge is a strip of rainbow.

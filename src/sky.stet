@@ -13,6 +13,7 @@ pub table Stage | depth: Int | room: Int {
   switchback    | 42 * pixel | 24 * pixel  // along one ledge, and back along another
   gust          | 34 * pixel | 21 * pixel  // blown across from the string's end
   leap          | 13 * pixel | 20 * pixel  // sideways from the perch
+  home          | 32 * pixel | 0           // down to the child
 }
 
 // `height` is where a wound-up yo-yo hangs, and `heading` is the way that its stage sets off. A
@@ -51,6 +52,13 @@ pub data Sky {
   flocks: List<Flock> = [],
   ground: Int,
 } where clouds.size > 0
+
+// The child stands on the ground below the last cloud, and holds a hand this far up.
+pub const child_reach = 14 * pixel
+
+pub fn Sky.final_cloud(self) -> Cloud { @clouds[@clouds.size - 1] }
+
+pub fn Sky.hand_height(self) -> Int { @ground + child_reach }
 
 // The height of the first thing that a fall from here would land on.
 pub fn Sky.floor_under(self, x: Int, height: Int) -> Int {

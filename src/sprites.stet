@@ -10,6 +10,9 @@ pub table paint(code: u8) -> Color? {
   's'  => :rgb(196, 186, 226)
   'k'  => :rgb(16, 12, 28)
   'o'  => :rgb(255, 160, 40)
+  'f'  => :rgb(232, 176, 132)
+  'h'  => :rgb(110, 62, 36)
+  'p'  => :rgb(110, 200, 250)
   else => none
 }
 
@@ -44,4 +47,22 @@ pub const bird_flying_right: [[Str; 4]; 2] = [
 pub const bird_flying_left: [[Str; 4]; 2] = [
   ["....kk.", ".k.kk..", "okkkkkk", "..WWW.."],
   [".......", ".k.....", "okkkkkk", "..WWkk."],
+]
+
+// The hand is at the top left.
+pub const child: [Str; 14] = [
+  "fff......",
+  ".f..hhh..",
+  ".p.hhhhh.",
+  ".p.kfkfh.",
+  ".p.ffffh.",
+  ".pp.fRf..",
+  "..pppppp.",
+  "...pWpppp",
+  "...pppp.p",
+  "...pWpp.f",
+  "...pppp..",
+  "...p..p..",
+  "...p..p..",
+  "..WW.WW..",
 ]

@@ -15,7 +15,7 @@ pub fn show(edit app: App) {
   if ui.is_pressed(:right, help: "scoot") { app.game.act(:push(:right)) }
   if ui.is_pressed(:char(' '), help: "hook") { app.game.act(:throw) }
   if ui.is_pressed(:char('q'), help: "quit") { ui.quit() }
-  ui.styled_text(gauges.of_yoyo(app.game.yoyo), wraps: false)
+  ui.styled_text(gauges.of_game(app.game), wraps: false)
   ui.canvas((edit frame) => scene.draw(edit frame, app.game, app.camera))
   ui.label(coach.hint(app.game).text, align: :center)
   ui.key_help()

@@ -51,3 +51,10 @@ test "Space hooks the next cloud" {
   player.wait(units.second)
   expect player.app.game.last_cloud == 1
 }
+
+test "the clock counts down to bedtime" {
+  var player = Player.new()
+  expect player.screen().contains("BEDTIME 2:30")
+  player.wait(units.second)
+  expect player.screen().contains("BEDTIME 2:29")
+}

@@ -1,5 +1,6 @@
 // One descent: the yo-yo in its sky, and what each of the player's actions does there.
 import ./sky { Cloud, Sky }
+import ./tricks { Tally }
 import ./units { Heading, pixel, second }
 import ./yoyo { Yoyo, energy, is_paid_for }
 
@@ -8,9 +9,11 @@ const throw_time = 12
 
 // A bird hits the yo-yo if their middles are this close.
 const bird_radius = 3 * pixel
+const close_shave_radius = 4500
 
 // How long a wisp lasts once it's hooked.
 pub const wisp_life = 3 * second
+const last_gasp_time = 15
 pub const bedtime = 150 * second
 
 // The yo-yo never falls this far in a tick, so it can't slip through the hand.
@@ -27,10 +30,12 @@ pub type Game {
   pub readonly last_cloud: Size = 0,  // the one that it hooked most recently
   pub readonly tumbles: Size = 0,
   pub readonly bumps: Size = 0,  // into birds
+  pub readonly tricks: Tally = Tally.new(),
   pub readonly hand_x: Int,
   pub readonly ending: Ending? = none,
   throw_ends: Int = 0,
   last_firm_cloud: Size = 0,
+  lowest_cloud: Size = 0,
   wisp_ends: Map<Int, Int> = Map(),  // when each wisp that it has hooked is gone
 }
   // Play never goes on past bedtime, and is never called off before it.
@@ -66,7 +71,11 @@ pub fn Game.act(edit self, action: Action) {
   match action {
     :drop => @yoyo.drop()
     :climb => @yoyo.tug()
-    :push(heading) => @yoyo.push(heading, @floor())
+    :push(heading) => {
+      was_perched = @yoyo.state is :perched
+      @yoyo.push(heading, @floor())
+      if was_perched and @yoyo.state is :loose { @tricks.note(:breakaway) }
+    }
     :throw => if @yoyo.state is :loose { @throw_ends = @now + throw_time }
   }
 }
@@ -117,19 +126,27 @@ pub fn Game.advance(edit self) {
   @move_child()
   is_caught = @is_caught()
   @now += 1
-  if is_caught { @ending = :landed } else if @now == bedtime { @ending = :too_late }
+  if is_caught {
+    @tricks.land_pending()
+    @ending = :landed
+  } else if @now == bedtime {
+    @ending = :too_late
+  }
 }
 
 fn Game.move_yoyo(edit self) {
   wind = @sky.wind_at(@yoyo.x, @yoyo.height)
   if @is_throwing() { @try_hook() }
+  before = @yoyo
   @yoyo.advance(@floor())
   if wind is some(heading) { @yoyo.blow(heading) }
-  if @time_left_in(@last_cloud) == 0 { @yoyo.let_go() }
+  @tricks.watch(before, @yoyo, is_in_gust: wind is not none)
+  @dissolve_cloud()
   @meet_birds()
   if @yoyo.is_tumbling() or @yoyo.is_stranded() or @yoyo.height == @sky.ground {
     @yoyo.give_up()
     @tumbles += 1
+    @tricks.lose_pending()
     @wisp_ends.clear()  // They form again, or the way down would be gone.
   }
 }
@@ -162,8 +179,15 @@ pub fn Game.cloud_in_reach(self) -> Int? {
 fn Game.try_hook(edit self) {
   index = @cloud_in_reach() else return
   cloud = @sky.clouds[index]
+  fall = @yoyo.fall
   if not @yoyo.hook(cloud.height) { return }
   (@last_cloud, @throw_ends) = (index, 0)
+
+  // A stage that's played again earns nothing more.
+  @tricks.watch_catch(fall)
+  if index > @lowest_cloud { @tricks.land_pending() } else { @tricks.lose_pending() }
+  @lowest_cloud = max(@lowest_cloud, index)
+
   if not cloud.is_wisp {
     @last_firm_cloud = index
   } else if not @wisp_ends.has(index) {
@@ -171,12 +195,22 @@ fn Game.try_hook(edit self) {
   }
 }
 
+fn Game.dissolve_cloud(edit self) {
+  life = @time_left_in(@last_cloud) else return
+  if life <= last_gasp_time and @yoyo.state.is_hooked { @tricks.note(:last_gasp) }
+  if life == 0 { @yoyo.let_go() }
+}
+
 // A bird can't do any more to a yo-yo that it has already knocked.
 fn Game.meet_birds(edit self) {
   has_something_to_lose = @yoyo.state.is_hooked or @yoyo.spin > 0
-  if has_something_to_lose and @sky.has_bird_within(bird_radius, @yoyo.x, @yoyo.height, @now) {
+  if not has_something_to_lose { return }
+  if @sky.has_bird_within(bird_radius, @yoyo.x, @yoyo.height, @now) {
     @yoyo.knock()
     @bumps += 1
+    @tricks.lose_pending()
+  } else if @sky.has_bird_within(close_shave_radius, @yoyo.x, @yoyo.height, @now) {
+    @tricks.note(:close_shave)
   }
 }
 

@@ -1,3 +1,4 @@
+import ./tricks { Trick }
 import ./units { pixel, second }
 import ./yoyo { State }
 
@@ -203,4 +204,87 @@ test "a catch in the last tick counts, and one tick later is too late" {
     game.wait(3 * second)
     expect game.ending == ending and game.now == 150 * second
   }
+}
+
+test "a plain drop is no trick, a long hold is a Sleeper, and a late hook is a Shooting Star" {
+  cases: List<(Int, Int, List<Trick>)> = [
+    (0, 25, []),
+    (48, 25, []),
+    (49, 25, [:sleeper]),
+    (0, 35, [:shooting_star]),
+  ]
+  for (hold, delay, expected) in cases {
+    var game = unwound_in(two_clouds())
+    game.wait(hold)
+    game.let_go_and_throw(delay)
+    expect game.last_cloud == 1 and game.tricks.landed == expected
+  }
+}
+
+test "a tumble loses the tricks since the last cloud" {
+  var game = unwound_in(two_clouds())
+  game.wait(3 * second)
+  expect game.tricks.pending == [:sleeper]
+  game.act(:drop)
+  game.wait_for(:perched)
+  expect game.tricks.pending.is_empty() and game.tricks.landed.is_empty()
+}
+
+test "spinning up, climbing back and leaping are three tricks" {
+  var course = with_gust()
+  course.clouds[1] = Cloud { x: -20 * pixel, height: -13 * pixel }
+  var game = unwound_in(course)
+  game.wait(3 * second)
+  game.act(:climb)
+  game.wait_for(:perched)
+  game.act(:push(:left))
+  game.let_go_and_throw(20)
+  expect game.tricks.landed == [:pinwheel, :gravity_pull, :breakaway]
+  expect game.tricks.points() == 190
+}
+
+test "only a long roll is Walk the Dog" {
+  for length in [15, 22] {
+    var course = with_ledge()
+    course.ledges[0].right = length * pixel
+    course.clouds[1].x = (length + 10) * pixel
+    var game = unwound_in(course)
+    game.act(:push(:right))
+    game.wait_for(:loose)
+    game.let_go_and_throw(25)
+    expect game.last_cloud == 1 and game.tricks.landed.has(:walk_the_dog) == (length == 22)
+  }
+}
+
+test "a bird that just misses is a Close Shave, and one that hits isn't" {
+  for depth in [13, 14, 15] {
+    var game = unwound_in(with_bird_at(depth * pixel))
+    game.wait(2 * second)
+    expect game.tricks.pending.has(:close_shave) == (depth == 14)
+  }
+}
+
+test "a wisp's last moments are a Last Gasp, and the stage above it pays only once" {
+  var course = two_clouds()
+  course.clouds[1].is_wisp = true
+  var game = Game.new(course)
+  for _ in 0..2 {
+    game.act(:drop)
+    game.wait_for(:holding)
+    game.let_go_and_throw(35)
+    expect game.tricks.pending.is_empty()
+    game.wait(second)
+
+    // It held at the string's end for most of the wisp's life, which is a Sleeper too.
+    expect game.tricks.pending == [:sleeper, :last_gasp] and game.tricks.landed == [:shooting_star]
+    game.wait_for(:perched)
+  }
+}
+
+test "the child's catch lands the last stage's tricks" {
+  var game = unwound_in(last_cloud_only())
+  game.wait(3 * second)
+  game.act(:drop)
+  game.wait(2 * second)
+  expect game.ending == :landed and game.tricks.landed == [:sleeper]
 }

@@ -26,7 +26,8 @@ pub fn of_game(descent: Game) -> List<Run> {
   }
 
   clock = Run { text: "BEDTIME {seconds / 60}:{(seconds % 60).zero_pad(2)} ", style }
-  [clock] + of_yoyo(descent.yoyo)
+  tricks = Run { text: "  TRICKS {descent.tricks.points()}", style: plain }
+  [clock] + of_yoyo(descent.yoyo) + [tricks]
 }
 
 fn of_yoyo(yoyo: Yoyo) -> List<Run> {

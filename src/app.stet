@@ -1,14 +1,19 @@
-// What the program holds between keys: the game, and where the camera is.
-import ./game { Game }
+// What the program holds between keys: the game, whether it's running, and where the camera is.
+import ./game { Action, Game }
 import ./layout
 import ./units { pixel }
 
-// `camera` is the height at the top of the screen.
-pub data App { game: Game, camera: Int }
+pub type App {
+  pub readonly sky_number: u32,
+  pub readonly game: Game,
+  pub readonly camera: Int,  // the height at the top of the screen
+  pub readonly is_paused: Bool = true,
+}
 
+// It starts paused, which shows the instructions.
 pub fn App.new(sky_number: u32) -> App {
   descent = Game.new(layout.new_sky(sky_number))
-  App { camera: best_camera(descent), game: descent }
+  App { sky_number, camera: best_camera(descent), game: descent }
 }
 
 // On the string, the player needs to see both its cloud and the next one.
@@ -17,7 +22,20 @@ fn best_camera(descent: Game) -> Int {
   descent.yoyo.height + 20 * pixel
 }
 
+pub fn App.is_playing(self) -> Bool { not @is_paused and @game.ending is none }
+
+pub fn App.pause(edit self) { @is_paused = true }
+
+pub fn App.resume(edit self) { @is_paused = false }
+
+pub fn App.start_sky(edit self, number: u32) { self = App { ..App.new(number), is_paused: false } }
+
+pub fn App.act(edit self, action: Action) {
+  if @is_playing() { @game.act(action) }
+}
+
 pub fn App.advance(edit self) {
+  if not @is_playing() { return }
   @game.advance()
   @camera += (best_camera(@game) - @camera) / 6
 }

@@ -1,22 +1,63 @@
 // What the screen shows, and what each key does.
 import extra/term_ui as ui
+import extra/tui { Frame }
 import ./app { App }
+import ./cards
 import ./coach
 import ./gauges
 import ./scene
+import ./sky
 import ./units
 
 // This runs again after every key or timer, so the state changes only inside a handler.
 pub fn show(edit app: App) {
+  if app.is_playing() { play(edit app) } else { wait_for_choice(edit app) }
+  if ui.is_pressed(:char('q')) or ui.is_pressed(:char('Q')) { ui.quit() }
+
+  ui.column(height: :fill, style: gauges.plain, () => {
+    ui.styled_text(gauges.of_game(app.game), wraps: false, align: :center)
+    ui.canvas((edit frame) => {
+      scene.draw(edit frame, app.game, app.camera)
+      draw_card(edit frame, app)
+    })
+
+    ui.label(bottom_line(app), align: :center)
+  })
+}
+
+fn play(edit app: App) {
   if ui.every("tick", units.tick) { app.advance() }
-  if ui.is_pressed(:down, help: "drop") { app.game.act(:drop) }
-  if ui.is_pressed(:up, help: "climb") { app.game.act(:climb) }
-  if ui.is_pressed(:left, help: "scoot") { app.game.act(:push(:left)) }
-  if ui.is_pressed(:right, help: "scoot") { app.game.act(:push(:right)) }
-  if ui.is_pressed(:char(' '), help: "hook") { app.game.act(:throw) }
-  if ui.is_pressed(:char('q'), help: "quit") { ui.quit() }
-  ui.styled_text(gauges.of_game(app.game), wraps: false)
-  ui.canvas((edit frame) => scene.draw(edit frame, app.game, app.camera))
-  ui.label(coach.hint(app.game).text, align: :center)
-  ui.key_help()
+  if ui.is_pressed(:down) { app.act(:drop) }
+  if ui.is_pressed(:up) { app.act(:climb) }
+  if ui.is_pressed(:left) { app.act(:push(:left)) }
+  if ui.is_pressed(:right) { app.act(:push(:right)) }
+  if ui.is_pressed(:char(' ')) { app.act(:throw) }
+  if ui.is_pressed(:char('p')) or ui.is_pressed(:escape) { app.pause() }
+}
+
+// None of these keys is one that's used in play, so a late press can't dismiss the report.
+fn wait_for_choice(edit app: App) {
+  if ui.is_pressed(:enter) or ui.is_pressed(:char('p')) { app.resume() }
+  if ui.is_pressed(:char('r')) { app.start_sky(app.sky_number) }
+  if ui.is_pressed(:char('n')) { app.start_sky(app.sky_number +% 1) }
+}
+
+fn draw_card(edit frame: Frame, app: App) {
+  match app.game.ending {
+    some(:landed) => {
+      away_from_child = if app.game.hand_x < sky.width / 2 { 90 } else { 10 }
+      cards.draw(edit frame, cards.landing(app.game), across: away_from_child, down: 10)
+    }
+    some(:too_late) => cards.draw(edit frame, cards.too_late(app.game), across: 50, down: 50)
+    none => if app.is_paused {
+      card = cards.instructions(app.sky_number, has_begun: app.game.now > 0)
+      cards.draw(edit frame, card, across: 50, down: 50)
+    }
+  }
+}
+
+fn bottom_line(app: App) -> Text {
+  if app.is_playing() { return coach.hint(app.game).text }
+  choices = "r starts again · n is the next sky · q quits"
+  if app.game.ending is none { "Enter plays · p pauses · {choices}" } else { choices }
 }

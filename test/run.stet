@@ -28,7 +28,9 @@ fn main() {
   :started(child) = exec.start(program, options) else panic("it didn't start")
   terminal = Exec.stream(child, :input) else panic("it has no terminal")
   var screen = tui.Pane.new(80, 24, 0)
-  wait_for(terminal, edit screen, "WOUND ■■■■■■■■")
+  wait_for(terminal, edit screen, "Enter starts")
+  terminal.add("\r".bytes)
+  wait_for(terminal, edit screen, "↓ unwinds")
   terminal.add("\x1b[B".bytes)
   wait_for(terminal, edit screen, "WOUND ········")
   terminal.add("q".bytes)

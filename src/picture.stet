@@ -1,7 +1,7 @@
 // A window on the sky, drawn with two square pixels in each of the terminal's cells.
 import extra/tui { Color, Frame, Style }
 
-// A letter is thinner than a pixel, and hides both of its cell's pixels but for their color.
+// A letter is thinner than a pixel, and takes a whole cell.
 data Letter { char: Char, color: Color }
 data Cell { upper: Color? = none, lower: Color? = none, letter: Letter? = none }
 
@@ -50,10 +50,8 @@ pub fn Picture.stamp(edit self, x: Int, height: Int, sprite: [Str], palette: fn(
 // The backdrop is only ever a background, so that shapes still show on a terminal with no colors.
 fn Cell.look(self, backdrop: Color) -> (Char, Style) {
   if @letter is some(letter) {
-    return (
-      letter.char,
-      Style { color: letter.color, background: @upper else @lower else backdrop },
-    )
+    background = if (@upper, @lower) is (some(upper), some(_)) { upper } else { backdrop }
+    return (letter.char, Style { color: letter.color, background })
   }
 
   match (@upper, @lower) {

@@ -2,6 +2,7 @@
 import extra/tui { Color, Frame }
 import ./game { Game, wisp_life }
 import ./picture { Picture }
+import ./scenery
 import ./sky { Cloud, Flock, Gust, Ledge }
 import ./sprites
 import ./units { pixel }
@@ -10,6 +11,7 @@ import ./yoyo
 const string_color: Color = :rgb(255, 244, 214)
 const gust_color: Color = :rgb(150, 255, 232)
 const wisp_color: Color = :rgb(255, 190, 226)
+const notice_color: Color = :rgb(255, 226, 110)
 const lit_cloud_color: Color = :rgb(255, 236, 150)
 
 // How far the yo-yo's rim is from its axle, in pixels.
@@ -20,6 +22,10 @@ fn pixels(length: Int) -> Int { (length + pixel / 2).floor_div(pixel) }
 
 pub fn draw(edit frame: Frame, descent: Game, camera: Int) {
   var picture = window(frame.columns, frame.rows, descent, camera)
+  ground = pixels(descent.sky.ground) - rim - 1
+  scenery.draw_heavens(edit picture, descent.now)
+  home = pixels(descent.sky.final_cloud().x)
+  scenery.draw_garden(edit picture, ground, home, is_lit: descent.ending != :too_late)
   draw_child(edit picture, descent)
   for gust in descent.sky.gusts { draw_gust(edit picture, gust, descent.now) }
   for index in 0..descent.sky.clouds.size { draw_cloud(edit picture, descent, index) }
@@ -28,7 +34,9 @@ pub fn draw(edit frame: Frame, descent: Game, camera: Int) {
   draw_string(edit picture, descent)
   draw_yoyo(edit picture, descent)
   for flock in descent.sky.flocks { draw_flock(edit picture, flock, descent.now) }
-  picture.show(edit frame, _ => :rgb(70, 110, 190))
+  draw_pending_tricks(edit picture, descent)
+  draw_progress(edit picture, descent)
+  picture.show(edit frame, row => scenery.backdrop(picture, row, ground, descent.now))
 }
 
 // A small screen follows the yo-yo, and a large one shows more all around.
@@ -40,8 +48,10 @@ fn window(columns: Size, rows: Size, descent: Game, camera: Int) -> Picture {
     (pixels(descent.yoyo.x) - columns / 2).clamp(0, spare_columns)
   }
 
-  top = min(pixels(camera) + max(rows - 22, 0) / 2, pixels(descent.yoyo.height) + rows * 3 / 2)
-  Picture.new(columns, rows, left, top)
+  // It doesn't look far into the ground, and always keeps the yo-yo in sight.
+  wanted_top =
+    max(pixels(camera) + max(rows - 22, 0) / 2, pixels(descent.sky.ground) - 6 + 2 * rows)
+  Picture.new(columns, rows, left, min(wanted_top, pixels(descent.yoyo.height) + rows * 3 / 2))
 }
 
 // A cloud lights up while a throw would hook it. A wisp has holes, and gets more as it dissolves.
@@ -56,17 +66,11 @@ fn draw_cloud(edit picture: Picture, descent: Game, index: Int) {
   for down, line in sprites.cloud {
     for across, code in line.bytes {
       color = sprites.paint(code) else continue
-      if speckle(across, down) >= percent_left { continue }
+      if scenery.speckle(across, down) % 100 >= percent_left { continue }
       tint = if is_lit { lit_cloud_color } else if cloud.is_wisp { wisp_color } else { color }
       picture.dot(left + across, top - down, tint)
     }
   }
-}
-
-// A number below 100 that looks random, but is always the same for a place.
-fn speckle(x: Int, y: Int) -> Int {
-  mixed = (u32.wrap(x) *% 2654435761) ^ (u32.wrap(y) *% 2246822519)
-  Int(((mixed ^ (mixed >> 15)) *% 3266489917) >> 16) % 100
 }
 
 // Streaks blow through the whole of a gust, and nowhere else.
@@ -136,5 +140,26 @@ fn draw_rescue(edit picture: Picture, descent: Game) {
   for row, marks in ["^ ^ ^ ^ ^", " ^ ^ ^ ^ ", "  ^ ^ ^  ", "   ^ ^   "] {
     sway = (descent.now / 2 + row) % 2
     picture.write(x - 4 + sway, height - rim - 2 - 2 * row, marks, gust_color)
+  }
+}
+
+// They're listed on the side that's away from the yo-yo.
+fn draw_pending_tricks(edit picture: Picture, descent: Game) {
+  is_on_left = pixels(descent.yoyo.x) < picture.left + picture.columns / 2
+  x = picture.left + if is_on_left { picture.columns - 26 } else { 1 }
+  for row, trick in descent.tricks.pending {
+    picture.write(x, picture.top - 2 - 2 * row, "★ {trick.title}", notice_color)
+  }
+}
+
+// A track down the right edge shows how far there is to go.
+fn draw_progress(edit picture: Picture, descent: Game) {
+  (x, last_row) = (picture.left + picture.columns - 1, picture.rows - 1)
+  start = descent.sky.clouds[0].height
+  marker =
+    min((start - descent.yoyo.height) * last_row / (start - descent.sky.hand_height()), last_row)
+  for row in 0..picture.rows {
+    mark = if row == marker { "●" } else if row == last_row { "⌂" } else { "┆" }
+    picture.write(x, picture.top - 2 * row, mark, notice_color)
   }
 }

@@ -13,6 +13,11 @@ pub table paint(code: u8) -> Color? {
   'f'  => :rgb(232, 176, 132)
   'h'  => :rgb(110, 62, 36)
   'p'  => :rgb(110, 200, 250)
+  'm'  => :rgb(250, 240, 200)
+  'b'  => :rgb(150, 62, 66)
+  'w'  => :rgb(206, 178, 156)
+  'g'  => :rgb(52, 132, 88)
+  'G'  => :rgb(84, 170, 96)
   else => none
 }
 
@@ -65,4 +70,53 @@ pub const child: [Str; 14] = [
   "...p..p..",
   "...p..p..",
   "..WW.WW..",
+]
+
+pub const moon: [Str; 6] = ["..mmm", ".mm..", "mm...", "mm...", ".mm..", "..mmm"]
+
+pub const tree: [Str; 18] = [
+  "....GGG....",
+  "..GGGGGgg..",
+  ".GGGgGGggg.",
+  ".GGGGGgggg.",
+  "GGgGGGggRgg",
+  "GGGGgGggggg",
+  "GGRGGgggggg",
+  "GGGGggggGgg",
+  ".gGgggRggg.",
+  "..ggggggg..",
+  "....ghg....",
+  "....hh.....",
+  "....hh.....",
+  "....hh.....",
+  "....hh.....",
+  "....hh.....",
+  "....hh.....",
+  "...hhhh....",
+]
+
+pub const house: [Str; 23] = [
+  "...........bbb...hh......",
+  ".........bbbbbbb.hh......",
+  ".......bbbbbbbbbbbh......",
+  ".....bbbbbbbbbbbbbbb.....",
+  "...bbbbbbbbbbbbbbbbbbb...",
+  ".bbbbbbbbbbbbbbbbbbbbbbb.",
+  "bbbbbbbbbbbbbbbbbbbbbbbbb",
+  "..wwwwwwwwwwwwwwwwwwwww..",
+  "..wwwYYkYYwwwwwYYkYYwww..",
+  "..wwwYYkYYwwwwwYYkYYwww..",
+  "..wwwkkkkkwwwwwkkkkkwww..",
+  "..wwwYYkYYwwwwwYYkYYwww..",
+  "..wwwYYkYYwwwwwYYkYYwww..",
+  "..wwwwwwwwwwwwwwwwwwwww..",
+  "..wwwwwwwwwwwwwwwwwwwww..",
+  "..wwwYYkYYwwwwwhhhhhwww..",
+  "..wwwYYkYYwwwwwhhhhhwww..",
+  "..wwwkkkkkwwwwwhhhhhwww..",
+  "..wwwYYkYYwwwwwhhhhhwww..",
+  "..wwwYYkYYwwwwwhohhhwww..",
+  "..wwwwwwwwwwwwwhhhhhwww..",
+  "..wwwwwwwwwwwwwhhhhhwww..",
+  "..wwwwwwwwwwwwwhhhhhwww..",
 ]

@@ -36,3 +36,11 @@ test "it says so if there's no terminal" {
   Terminal.attached = false
   expect main() == 1 and Log.lines.any(line => line.contains("can't use the terminal"))
 }
+
+test "--sky chooses the sky" {
+  run_as_written()
+  Env.arguments = ["--sky", "4294967295"]
+  Stdin.after(1s, "np")
+  Stdin.after(2s, "q")
+  expect main() == 0 and Stdout.out.contains("no. 4294967295") and Stdout.out.contains("no. 0")
+}

@@ -2,7 +2,7 @@
 import ./sky { Cloud, Sky }
 import ./tricks { Tally }
 import ./units { Heading, pixel, second }
-import ./yoyo { Yoyo, energy, is_paid_for }
+import ./yoyo { Yoyo, energy, is_paid_for, motion }
 
 // A throw stays out for this many ticks, so that pressing a little early still hooks.
 const throw_time = 12
@@ -106,6 +106,9 @@ pub fn Game.advance(edit self) {
     energy(@yoyo) <= energy(old @yoyo) + yoyo.gust_push
       and @yoyo.height - old @yoyo.height <= old @yoyo.spin
   }
+
+  // The rescuing gust lifts the yo-yo, but gives it no speed or spin, so a miss never pays.
+  claim if (old @yoyo).state is :carried { motion(@yoyo) <= motion(old @yoyo) }
 
   // **Wound up first.**
   claim if @last_cloud != old @last_cloud

@@ -288,3 +288,17 @@ test "the child's catch lands the last stage's tricks" {
   game.wait(2 * second)
   expect game.ending == :landed and game.tricks.landed == [:sleeper]
 }
+
+// This says rule 1 without the code's own idea of energy, and over a whole game.
+test "no juggling of keys gets it above its cloud, or spins it more than it has dropped" (
+  steps: List<(Action, u8)>,
+) {
+  var game = Game.new(with_ledge())
+  for (action, ticks) in steps {
+    game.act(action)
+    for _ in 0..ticks % 64 {
+      game.advance()
+      expect game.yoyo.height <= 0 and game.yoyo.spin <= -game.yoyo.height
+    }
+  }
+}

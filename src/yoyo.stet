@@ -61,7 +61,9 @@ pub type Yoyo {
   claim if @state is :perched { @unwound == 0 }
   claim if @state.is_hooked { @glide == 0 }
 
-pub spec fn energy(yoyo: Yoyo) -> Int { yoyo.height + yoyo.fall + yoyo.glide + yoyo.spin }
+pub spec fn motion(yoyo: Yoyo) -> Int { yoyo.fall + yoyo.glide + yoyo.spin }
+
+pub spec fn energy(yoyo: Yoyo) -> Int { yoyo.height + motion(yoyo) }
 
 spec fn string_top(yoyo: Yoyo) -> Int { yoyo.height + yoyo.unwound }
 
@@ -187,7 +189,7 @@ pub fn Yoyo.knock(edit self) {
 
 // Hands it to the rescuing gust, which takes all of its motion.
 pub fn Yoyo.give_up(edit self) {
-  claim is_paid_for(old self, self)
+  claim is_paid_for(old self, self) and motion(self) == 0
 
   (@state, @fall, @glide, @spin) = (:carried, 0, 0, 0)
 }

@@ -7,10 +7,10 @@ pub table Trick | title: Str      | points: Int | how: Str {
   sleeper       | "Sleeper"       | 50          | "hold for 2 seconds, out of the wind"
   walk_the_dog  | "Walk the Dog"  | 50          | "roll a long way on a rainbow"
   gravity_pull  | "Gravity Pull"  | 80          | "climb all of the string"
-  breakaway     | "Breakaway"     | 80          | "leap from a perch"
+  breakaway     | "Breakaway"     | 80          | "leap from the top of the string"
   pinwheel      | "Pinwheel"      | 30          | "fill up with spin in a gust"
   close_shave   | "Close Shave"   | 100         | "just miss a bird"
-  last_gasp     | "Last Gasp"     | 100         | "stay on a wisp till it's nearly gone"
+  last_gasp     | "Last Gasp"     | 100         | "stay till a pink cloud is nearly gone"
   shooting_star | "Shooting Star" | 120         | "hook at the last moment"
 }
 

@@ -4,7 +4,8 @@
 - SPEC.md doesn't say how the yo-yo gets wound up again away from its old cloud. Here it can let
   go, and its spin then winds the loose string in, at a price.
 - SPEC.md doesn't say what a miss costs. Here it costs time and all spin, and never the game: a
-  gust, drawn on the screen, carries the yo-yo back to its last firm cloud.
+  gust, drawn on the screen, carries the yo-yo back to its last firm cloud. That's the one
+  gust that lifts it without spin.
 
 ## Rules that must always hold
 1. **Nothing comes for free.** Height, speed and spin trade against one another, and only a fall or
@@ -13,5 +14,21 @@
 3. **The yo-yo climbs only as far as its spin can pay for.**
 4. **It hooks a new cloud only when it's wound up.**
 5. **Every sky can be won before bedtime,** and no mistake leaves the yo-yo stuck.
-6. **The landing tells the truth.** It comes only at the child's hand, before bedtime, and its time
+6. **The landing tells the truth.** It comes only at the child's hand, by bedtime, and its time
    and tricks don't change afterward.
+
+## Other rules
+- Spin runs down at the string's end and on a ledge, but keeps while the yo-yo is wound up under a
+  cloud. It has a limit, which is a full gauge.
+- Winding loose string in takes a third of the spin that climbing it would.
+- A scoot or a leap lets go of the cloud. The cloud that it last left can't be hooked again.
+- A throw stays out for about half a second. A cloud turns yellow while a throw would hook it.
+- A miss is a free fall of 14 rows, running out of speed and spin on a ledge, or reaching the ground.
+- A bird takes all of the spin. It hits only the yo-yo, and flies through the string.
+- A pink cloud lasts three seconds from when it's hooked, and forms again after a miss.
+- The child catches only a yo-yo that's wound up. A catch in the very last tick counts.
+- Each trick counts once between two clouds, when the second is first reached. A miss or a bird
+  before then loses it.
+- The score is the tricks' points, and 10 for each whole second left. Nothing is saved.
+- Every sky has 15 clouds, and its first seven stages come in the same order, to teach the game.
+- The clock counts the game's own ticks, so a pause or a slow terminal costs no time.

@@ -1,5 +1,4 @@
 // What's only there to look at: the evening sky, and the child's garden.
-import arrays
 import extra/tui { Color }
 import ./game { bedtime }
 import ./picture { Picture }
@@ -17,7 +16,9 @@ const grass: [Color; 2] = [:rgb(84, 170, 96), :rgb(44, 116, 76)]
 const glow_height = 130
 
 fn mix(from: Rgb, to: Rgb, part: Int, whole: Int) -> Rgb {
-  arrays.map([0, 1, 2], at => from[at] + (to[at] - from[at]) * part / whole)
+  var mixed = from
+  for at, edit channel in mixed { channel += (to[at] - channel) * part / whole }
+  mixed
 }
 
 fn color(rgb: Rgb) -> Color { :rgb(u8(rgb[0]), u8(rgb[1]), u8(rgb[2])) }

@@ -142,3 +142,87 @@ test "it draws on a screen of any size, at any point in a game" (progress: u8) {
     expect columns < 40 or screen.contains("BEDTIME")
   }
 }
+
+table action_for(key: Char) -> Action {
+  '↓'  => :drop
+  '↑'  => :climb
+  '→'  => :push(:right)
+  '←'  => :push(:left)
+  else => :throw
+}
+
+fn Player.in_sky(number: u32) -> Player {
+  var player = Player.new()
+  player.app.start_sky(number)
+  player
+}
+
+// Plays to the end, and returns the last screen. In `script`, each key follows its time on the
+// game's clock, in seconds, and _ is Space.
+fn Player.replay(edit self, script: Str) -> Text {
+  for word in script.words() {
+    var time: Text = word
+    key = time.pop() else panic("a word is never empty")
+    tenths = time.replace(".", "").to_int() else panic("{word} has no time")
+    for _ in @app.game.now..tenths * units.second / 10 { @app.advance() }
+    @press(keys_for(action_for(key)))
+  }
+
+  while @app.is_playing() { @app.advance() }
+  @screen()
+}
+
+// Four games in sky 3. In the first two, a bird touches the yo-yo again as it lands on a ledge.
+const one_bird = """
+  1.0↓ 3.2↓ 4.2_ 5.2→ 7.6_ 8.8↓ 9.8_ 10.8↓ 11.8_ 13.0↑ 14.2→ 15.0_ 17.0↓ 18.0_ 19.0← 21.6→ 24.0_
+  26.0↓ 27.0_ 29.2↓ 31.2← 34.0_ 35.2→ 38.0← 40.6_ 41.2↑ 42.2→ 43.0_ 44.6↓ 45.6_ 46.6↓ 47.6_ 48.6↓
+  49.6_ 50.6↓
+  """
+
+const two_birds = """
+  0.4↓ 2.6↓ 3.6_ 4.6→ 7.0_ 8.2↓ 9.2_ 10.2↓ 13.8↓ 16.2↓ 17.2_ 17.8↑ 18.6→ 19.4_ 21.2↓ 22.2_ 23.2←
+  25.8→ 28.8_ 30.4↓ 31.4_ 34.0↓ 36.0← 38.8_ 40.0→ 43.2← 46.2_ 47.2↑ 49.0→ 49.8_ 51.4↓ 52.4_ 53.4↓
+  54.4_ 55.4↓ 56.4_ 57.4↓
+  """
+
+// Two more birds fly by the yo-yo as it's being rescued.
+const two_birds_and_two_in_rescues = """
+  0.4↓ 2.8↓ 3.8_ 4.8→ 7.2_ 8.4↓ 9.4_ 10.4↓ 14.4↓ 16.6↓ 17.6_ 18.4↑ 19.4→ 20.2_ 22.0↓ 23.0_ 24.0←
+  26.6→ 29.6_ 30.8↓ 31.8_ 32.8← 36.2_ 37.2→ 40.4← 43.4_ 44.8↑ 46.0→ 46.8_ 48.2↓ 49.2_ 50.2↓ 51.2_
+  52.2↓ 57.2↓ 59.8↓ 60.8_ 61.8↓ 62.8_ 63.8↓
+  """
+
+const two_close_shaves = """
+  1.0↓ 3.2↓ 4.2_ 5.2→ 7.6_ 8.8↓ 9.8_ 10.8↓ 11.8_ 12.4↑ 13.8→ 14.6_ 16.0↓ 17.0_ 18.0← 20.8→ 23.4_
+  24.8↓ 25.8_ 26.8← 30.2_ 31.2→ 33.8← 36.2_ 36.8↑ 37.4→ 38.2_ 39.8↓ 40.8_ 41.8↓ 42.8_ 43.8↓ 44.8_
+  45.8↓
+  """
+
+test "the landing counts each bird that hit once, and no other" {
+  cases: List<(Str, List<Str>, Int)> = [
+    (one_bird, ["Caught, in 0:51.68!", "1 tumble, 1 bird bumped"], 1690),
+    (two_birds, ["Caught, in 0:58.48!", "2 tumbles, 2 birds bumped"], 1310),
+    (two_birds_and_two_in_rescues, ["Caught, in 1:04.88!", "2 tumbles, 2 birds bumped"], 1560),
+    (
+      two_close_shaves,
+      ["Caught, in 0:46.88!", "0 tumbles, 0 birds bumped", "Close Shave ×2"],
+      1630,
+    ),
+  ]
+
+  (script, lines, score) = cases[each(0..4)]
+  var player = Player.in_sky(3)
+  report = player.replay(script)
+  expect report.contains("Score                     {score}")
+  for line in lines { expect report.contains(line) }
+}
+
+test "starting again, or going to the next sky, counts birds from none" {
+  var player = Player.in_sky(3)
+  _ = player.replay(one_bird)
+  player.press("r")
+  expect player.app.game == App.new(3).game
+  expect player.replay(one_bird).contains("1 tumble, 1 bird bumped")
+  player.press("n")
+  expect player.app.game == App.new(4).game
+}

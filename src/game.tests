@@ -1,3 +1,8 @@
+import random
+import ./cards
+import ./coach
+import ./layout
+import ./pilot
 import ./tricks { Trick }
 import ./units { pixel, second }
 import ./yoyo { State }
@@ -301,4 +306,89 @@ test "no juggling of keys gets it above its cloud, or spins it more than it has 
       expect game.yoyo.height <= 0 and game.yoyo.spin <= -game.yoyo.height
     }
   }
+}
+
+// The birds seen to hit the yo-yo. Each is known by its height, and by where it was at the start.
+type Sightings = Set<(Int, Int)>
+
+// Whether the coming tick, but for the birds, leaves the yo-yo a cloud or some spin to lose.
+fn Game.can_be_hit(self) -> Bool {
+  if @yoyo.state is :carried { return false }
+  var birdless = copy self, toy = @yoyo
+  birdless.sky.flocks.clear()
+  birdless.advance()
+  toy.advance(@floor())  // This shows any spin that a tumble takes in the same tick.
+  birdless.yoyo.state.is_hooked or birdless.yoyo.spin > 0 or toy.spin > 0
+}
+
+// Plays one tick for an onlooker, who follows every bird that can come by before bedtime.
+fn Game.advance_watched(edit self, edit hits: Sightings) {
+  before = copy self
+  @advance()
+  for flock in @sky.flocks {
+    if (flock.height - @yoyo.height).abs() > 3 * pixel { continue }
+    for place in -80..=80 {
+      start = flock.start + place * flock.spacing
+      x = start + flock.heading.sign * before.now * pixel / 2
+      if (x - @yoyo.x).abs() <= 3 * pixel and before.can_be_hit() {
+        hits.add((flock.height, start))
+      }
+    }
+  }
+}
+
+fn Game.birds_reported(self) -> Int {
+  mishaps = cards.landing(self)[1].text
+  mishaps.words().get(2)?.to_int() else panic("no number of birds is in: {mishaps}")
+}
+
+test "the landing reports exactly the birds that an onlooker saw hit the yo-yo" (number: u32) {
+  // Each player ignores the birds, dawdles over the hints, and now and then presses any key.
+  slips: [Action; 5] = [:drop, :climb, :throw, :push(:left), :push(:right)]
+  var rng = random.new(number)
+  for dawdle in [2, 5, 10, 20] {
+    var game = Game.new(layout.new_sky(number)), hits = Sightings()
+    while game.ending is none {
+      if coach.hint(game).action is some(action) and (action is :throw or rng.below(dawdle) == 0) {
+        game.act(action)
+      }
+
+      if rng.below(4 * second) == 0 { game.act(slips[rng.below(slips.size)]) }
+      game.advance_watched(edit hits)
+    }
+
+    expect game.birds_reported() == hits.size
+  }
+}
+
+// Lets go after just the wait that drops it onto a bird, and plays on until it's been rescued.
+fn Game.drop_onto_bird(edit self) {
+  @act(:drop)
+  @wait_for(:holding)
+  for _ in 0..4 * second {
+    var trial = copy self, hits = Sightings()
+    trial.act(:drop)
+    while trial.yoyo.state is not :perched { trial.advance_watched(edit hits) }
+    if hits.size == 1 {
+      self = trial
+      return
+    }
+
+    @advance()
+  }
+
+  panic("no bird came by")
+}
+
+test "two birds of the same line count as two, in any sky" (number: u32) {
+  var game = Game.new(layout.new_sky(number)), rehearsal = copy game
+  for move in pilot.finish(edit rehearsal, 0) {
+    if game.last_cloud == 3 { break }
+    pilot.play(edit game, [move])
+  }
+
+  game.drop_onto_bird()
+  game.drop_onto_bird()
+  _ = pilot.finish(edit game, 0)
+  expect game.ending == :landed and cards.landing(game)[1].text == "2 tumbles, 2 birds bumped"
 }

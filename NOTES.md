@@ -15,7 +15,7 @@
 4. **It hooks a new cloud only when it's wound up.**
 5. **Every sky can be won before bedtime,** and no mistake leaves the yo-yo stuck.
 6. **The landing tells the truth.** It comes only at the child's hand, by bedtime, and its time
-   and tricks don't change afterward.
+   and tricks don't change afterward. It reports exactly as many birds as hit the yo-yo.
 
 ## Other rules
 - Spin runs down at the string's end and on a ledge, but keeps while the yo-yo is wound up under a
@@ -25,6 +25,9 @@
 - A throw stays out for about half a second. A cloud turns yellow while a throw would hook it.
 - A miss is a free fall of 14 rows, running out of speed and spin on a ledge, or reaching the ground.
 - A bird takes all of the spin. It hits only the yo-yo, and flies through the string.
+- A bird counts once in a descent, however often it hits. Each other bird counts too, even one from
+  the same line. Starting again, or going to the next sky, counts from none.
+- A bird flies past a yo-yo that's being rescued, or that's off its cloud with no spin. That's no hit.
 - A pink cloud lasts three seconds from when it's hooked, and forms again after a miss.
 - The child catches only a yo-yo that's wound up. A catch in the very last tick counts.
 - Each trick counts once between two clouds, when the second is first reached. A miss or a bird

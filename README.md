@@ -39,7 +39,8 @@ The proofs don't rule out a panic, such as an overflow. That's checked at run ti
 ## What's only tested
 That a sky can be won, even after a run of blunders: a test pilot plays generated skies by the
 hints. Also what each key does, which cloud a throw finds, birds, dissolving clouds, what counts as
-a trick, the report, and everything that's drawn, including where the gusts are marked.
+a trick, the report, and everything that's drawn, including where the gusts are marked. The
+report's count of birds is compared with an onlooker's, over careless games in generated skies.
 
 ## The code
 | In src/ | What it has |

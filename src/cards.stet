@@ -43,11 +43,10 @@ fn entry(title: Str, points: Int) -> Text { title.pad_end(24) + "{points}".pad_s
 pub fn landing(descent: Game) -> List<Run> {
   spare_seconds = (bedtime - descent.now) / second
   time_points = spare_seconds * points_per_spare_second
+  birds = descent.birds_bumped.size.with_noun("bird", "birds")
   var lines: List<Run> = [
     heading("Caught, in {stopwatch(descent.now)}!"),
-    line(
-      "{descent.tumbles.with_noun("tumble", "tumbles")}, {descent.bumps.with_noun("bird", "birds")} bumped"
-    ),
+    line("{descent.tumbles.with_noun("tumble", "tumbles")}, {birds} bumped"),
     line(entry("{spare_seconds} s before bedtime", time_points)),
   ]
 

@@ -9,7 +9,7 @@ test "the hints lead home in any sky with no mishap, for a quick player or a slo
     var descent = Game.new(layout.new_sky(number))
     _ = pilot.finish(edit descent, reaction)
     expect descent.ending == :landed and descent.now <= 90 * second
-    expect (descent.tumbles, descent.bumps) == (0, 0)
+    expect (descent.tumbles, descent.birds_bumped.size) == (0, 0)
   }
 }
 

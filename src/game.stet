@@ -1,5 +1,5 @@
 // One descent: the yo-yo in its sky, and what each of the player's actions does there.
-import ./sky { Cloud, Sky }
+import ./sky { Bird, Cloud, Sky }
 import ./tricks { Tally }
 import ./units { Heading, pixel, second }
 import ./yoyo { Yoyo, energy, is_paid_for, motion }
@@ -29,7 +29,7 @@ pub type Game {
   pub readonly now: Size = 0,
   pub readonly last_cloud: Size = 0,  // the one that it hooked most recently
   pub readonly tumbles: Size = 0,
-  pub readonly bumps: Size = 0,  // into birds
+  pub readonly birds_bumped: Set<Bird> = Set(),
   pub readonly tricks: Tally = Tally.new(),
   pub readonly hand_x: Int,
   pub readonly ending: Ending? = none,
@@ -204,15 +204,17 @@ fn Game.dissolve_cloud(edit self) {
   if life == 0 { @yoyo.let_go() }
 }
 
-// A bird can't do any more to a yo-yo that it has already knocked.
+// A bird flies past a yo-yo that has nothing to lose. A knocked one gains spin if it lands on a
+// ledge, so the same bird can hit it again.
 fn Game.meet_birds(edit self) {
   has_something_to_lose = @yoyo.state.is_hooked or @yoyo.spin > 0
   if not has_something_to_lose { return }
-  if @sky.has_bird_within(bird_radius, @yoyo.x, @yoyo.height, @now) {
+  hitting = @sky.birds_within(bird_radius, @yoyo.x, @yoyo.height, @now)
+  if not hitting.is_empty() {
     @yoyo.knock()
-    @bumps += 1
+    @birds_bumped.extend(hitting)
     @tricks.lose_pending()
-  } else if @sky.has_bird_within(close_shave_radius, @yoyo.x, @yoyo.height, @now) {
+  } else if not @sky.birds_within(close_shave_radius, @yoyo.x, @yoyo.height, @now).is_empty() {
     @tricks.note(:close_shave)
   }
 }

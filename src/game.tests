@@ -152,7 +152,7 @@ test "a bird knocks off a yo-yo that's in its way" {
   game.wait_for(:loose)
   expect game.now == 3 * second and game.yoyo.spin == 0
   game.let_go_and_throw(25)
-  expect (game.bumps, game.tumbles, game.last_cloud) == (1, 1, 0)
+  expect (game.birds_bumped.size, game.tumbles, game.last_cloud) == (1, 1, 0)
 }
 
 test "a climb dodges a bird, which flies through the string" {
@@ -161,7 +161,7 @@ test "a climb dodges a bird, which flies through the string" {
   dodger.act(:climb)
   dodger.wait(4 * second)
   holder.wait(4 * second)
-  expect dodger.bumps == 0 and holder.bumps == 0
+  expect dodger.birds_bumped.size == 0 and holder.birds_bumped.size == 0
 }
 
 test "a wisp drops the yo-yo after three seconds, and is back for the next try" {

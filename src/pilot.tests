@@ -47,7 +47,9 @@ fn plan_stage(descent: Game, reaction: Int) -> Moves {
     for pause in 0..3 * second by 8 {
       var trial = copy descent
       moves = attempt(edit trial, hover, pause, reaction)
-      if (trial.tumbles, trial.bumps) == (descent.tumbles, descent.bumps) { return moves }
+      if trial.tumbles == descent.tumbles and trial.birds_bumped == descent.birds_bumped {
+        return moves
+      }
     }
   }
 

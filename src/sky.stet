@@ -39,10 +39,15 @@ const bird_pace = 500
 // An endless line of birds, evenly spaced. One of them starts at `start`.
 pub data Flock { height: Int, heading: Heading, spacing: Int, start: Int } where spacing > 0
 
+// One bird, for the whole of a descent. `flock` is an index into the sky's flocks. `place` is 0 for
+// the bird that starts at `start`, and counts up to the right.
+pub data Bird { flock: Int, place: Int }
+
+// The x of the bird in place 0.
+fn Flock.x_at(self, now: Int) -> Int { @start + @heading.sign * bird_pace * now }
+
 // The x of the first bird that's at `x` or to its right.
-pub fn Flock.bird_from(self, x: Int, now: Int) -> Int {
-  x + (@start + @heading.sign * bird_pace * now - x).floor_mod(@spacing)
-}
+pub fn Flock.bird_from(self, x: Int, now: Int) -> Int { x + (@x_at(now) - x).floor_mod(@spacing) }
 
 // The clouds are in order, from the top.
 pub data Sky {
@@ -76,10 +81,17 @@ pub fn Sky.wind_at(self, x: Int, height: Int) -> Heading? {
   )?.heading
 }
 
-pub fn Sky.has_bird_within(self, distance: Int, x: Int, height: Int, now: Int) -> Bool {
-  @flocks.any(flock => {
-    (flock.height - height).abs() <= distance and flock.bird_from(x - distance, now) <= x + distance
-  })
+pub fn Sky.birds_within(self, distance: Int, x: Int, height: Int, now: Int) -> List<Bird> {
+  var birds = List<Bird>()
+  for index, flock in @flocks {
+    if (flock.height - height).abs() > distance { continue }
+    along = x - flock.x_at(now)
+    first = (along - distance).ceil_div(flock.spacing)
+    last = (along + distance).floor_div(flock.spacing)
+    for place in first..=last { birds.push(Bird { flock: index, place }) }
+  }
+
+  birds
 }
 
 test "the floor is the highest ledge that's underneath, in whatever order they're listed" {

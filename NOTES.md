@@ -1,17 +1,17 @@
 # Notes
 
 ## Open questions
-- SPEC.md doesn't say how the yo-yo gets wound up again away from its old cloud. Here it can let
-  go, and its spin then winds the loose string in, at a price.
-- SPEC.md doesn't say what a miss costs. Here it costs time and all spin, and never the game: a
-  gust, drawn on the screen, carries the yo-yo back to its last firm cloud. That's the one
-  gust that lifts it without spin.
+- Should the landing count a bird that flies past a yo-yo that's off its cloud with no spin? Such a
+  bird does nothing to it, like one that flies past during a rescue, so here neither is a hit.
+- Should the view follow a yo-yo out of the sky's side? It doesn't, so after a wide miss the yo-yo
+  and its rescuing gust can be off the screen until they come back in.
 
 ## Rules that must always hold
 1. **Nothing comes for free.** Height, speed and spin trade against one another, and only a fall or
    a marked gust adds to the motion.
 2. **The string is always the same length,** counting what's wound and what's unwound.
-3. **The yo-yo climbs only as far as its spin can pay for.**
+3. **The yo-yo climbs only as far as its spin can pay for.** The rescuing gust is always drawn,
+   and is the only thing that lifts the yo-yo without spin.
 4. **It hooks a new cloud only when it's wound up.**
 5. **Every sky can be won before bedtime,** and no mistake leaves the yo-yo stuck.
 6. **The landing tells the truth.** It comes only at the child's hand, by bedtime, and its time
@@ -20,14 +20,17 @@
 ## Other rules
 - Spin runs down at the string's end and on a ledge, but keeps while the yo-yo is wound up under a
   cloud. It has a limit, which is a full gauge.
-- Winding loose string in takes a third of the spin that climbing it would.
+- The yo-yo can let go of its cloud, and its spin then pays to wind the loose string in. That takes
+  a third of the spin that climbing it would.
 - A scoot or a leap lets go of the cloud. The cloud that it last left can't be hooked again.
 - A throw stays out for about half a second. A cloud turns yellow while a throw would hook it.
 - A miss is a free fall of 14 rows, running out of speed and spin on a ledge, or reaching the ground.
+- A miss costs time, all spin and the tricks not yet landed, and never the game: the rescuing gust
+  carries the yo-yo back to its last firm cloud.
 - A bird takes all of the spin. It hits only the yo-yo, and flies through the string.
 - A bird counts once in a descent, however often it hits. Each other bird counts too, even one from
   the same line. Starting again, or going to the next sky, counts from none.
-- A bird flies past a yo-yo that's being rescued, or that's off its cloud with no spin. That's no hit.
+- A bird doesn't hit a yo-yo that's being rescued, or that's off its cloud with no spin.
 - A pink cloud lasts three seconds from when it's hooked, and forms again after a miss.
 - The child catches only a yo-yo that's wound up. A catch in the very last tick counts.
 - Each trick counts once between two clouds, when the second is first reached. A miss or a bird

@@ -61,6 +61,19 @@ test "Space hooks the next cloud" {
   expect player.app.game.last_cloud == 1
 }
 
+test "the rescuing gust is drawn for just as long as it carries the yo-yo" {
+  var player = Player.new()
+  player.press(down)
+  player.wait(2 * units.second)
+  player.press(down)
+  for _ in 0..5 * units.second {
+    player.wait(1)
+    expect player.screen().contains("^ ^") == (player.app.game.yoyo.state is :carried)
+  }
+
+  expect player.app.game.tumbles == 1 and player.app.game.yoyo.state == :perched
+}
+
 test "the clock counts down to bedtime" {
   var player = Player.new()
   expect player.screen().contains("BEDTIME 2:30")

@@ -2,6 +2,7 @@
 
 import ./game { Action }
 import ./pilot
+import ./sight
 
 const down = "\x1b[B"
 
@@ -17,10 +18,12 @@ fn Player.new() -> Player {
   player
 }
 
-fn Player.screen(edit self) -> Text {
+fn Player.frame(edit self) -> Frame {
   edit app = @app
-  @session.render((edit provider) => with ui.View = edit provider { show(edit app) }).text()
+  @session.render((edit provider) => with ui.View = edit provider { show(edit app) })
 }
+
+fn Player.screen(edit self) -> Text { @frame().text() }
 
 fn Player.press(edit self, keys: Str) {
   @session.send_keys(keys)
@@ -170,18 +173,27 @@ fn Player.in_sky(number: u32) -> Player {
   player
 }
 
-// Plays to the end, and returns the last screen. In `script`, each key follows its time on the
-// game's clock, in seconds, and _ is Space.
-fn Player.replay(edit self, script: Str) -> Text {
+// What `script` presses in this tick. Each of its keys follows its time on the game's clock, in
+// seconds, and _ is Space.
+fn action_at(script: Str, now: Int) -> Action? {
   for word in script.words() {
     var time: Text = word
     key = time.pop() else panic("a word is never empty")
     tenths = time.replace(".", "").to_int() else panic("{word} has no time")
-    for _ in @app.game.now..tenths * units.second / 10 { @app.advance() }
-    @press(keys_for(action_for(key)))
+    if tenths * units.second / 10 == now { return action_for(key) }
   }
 
-  while @app.is_playing() { @app.advance() }
+  none
+}
+
+fn Player.play_tick(edit self, script: Str) {
+  if action_at(script, @app.game.now) is some(action) { @press(keys_for(action)) }
+  @app.advance()
+}
+
+// Plays to the end, and returns the last screen.
+fn Player.replay(edit self, script: Str) -> Text {
+  while @app.is_playing() { @play_tick(script) }
   @screen()
 }
 
@@ -238,4 +250,75 @@ test "starting again, or going to the next sky, counts birds from none" {
   expect player.replay(one_bird).contains("1 tumble, 1 bird bumped")
   player.press("n")
   expect player.app.game == App.new(4).game
+}
+
+// Two games in sky 3, which each end with one wrong arrow on a rainbow.
+const out_to_the_right = """
+  0.2↓ 2.0↓ 3.0_ 4.0→ 6.6_ 7.6↓ 8.6_ 9.6↓ 10.6_ 10.8↑ 11.0→ 12.0_ 13.0↓ 14.0_ 15.0→
+  """
+
+const out_to_the_left = """
+  0.2↓ 2.0↓ 3.0_ 4.0→ 6.6_ 7.6↓ 8.6_ 9.6↓ 10.6_ 10.8↑ 11.0→ 12.0_ 13.0↓ 14.0_ 15.0← 17.2→ 19.4_
+  20.4↓ 21.4_ 22.4← 26.0_ 26.8←
+  """
+
+// Plays up to this tick, looking for the yo-yo in every picture. Returns the ticks of any rescue.
+fn Player.watch(edit self, script: Str, until: Int) -> List<Int> {
+  var rescue = List<Int>()
+  while @app.game.now < until {
+    @play_tick(script)
+    sight.expect_in_sight(sight.cells(@frame()), @app.game)
+    if @app.game.yoyo.state is :carried { rescue.push(@app.game.now) }
+  }
+
+  rescue
+}
+
+test "the yo-yo and its gust stay in sight through a miss out of either side" {
+  // The first and last ticks of the rescue, and the cloud that it ends at.
+  cases: List<(Str, Int, Int, Int)> = [
+    (out_to_the_right, 426, 467, 6),
+    (out_to_the_left, 719, 789, 8),
+  ]
+  (script, begins, ends, cloud) = cases[each(0..2)]
+  var player = Player.in_sky(3)
+  player.session.resize(each((80, 24), (60, 16), (100, 30)))
+  rescue = player.watch(script, until: ends + units.second)
+  expect (rescue.first(), rescue.last()) == (begins, ends)
+  expect player.app.game.yoyo.state == :perched and player.app.game.last_cloud == cloud
+}
+
+// It's 16.8 s into the game, and the yo-yo is far out to the right.
+fn Player.in_wide_miss(size: (Int, Int)) -> Player {
+  var player = Player.in_sky(3)
+  player.session.resize(size)
+  for _ in 0..420 { player.play_tick(out_to_the_right) }
+  player
+}
+
+test "the yo-yo stays in sight if the screen shrinks during a wide miss" {
+  var player = Player.in_wide_miss((100, 30))
+  _ = player.frame()
+  player.session.resize((60, 16))
+  sight.expect_in_sight(sight.cells(player.frame()), player.app.game)
+  _ = player.watch(out_to_the_right, until: 20 * units.second)
+}
+
+test "starting again during a wide miss gives the view of any other start" {
+  var player = Player.in_wide_miss((80, 24)), fresh = Player.in_sky(3)
+  player.press("p")
+  player.press("r")
+  expect player.frame().runs() == fresh.frame().runs()
+}
+
+test "with no miss, the view never moves sideways" {
+  var player = Player.in_sky(3)
+  while player.app.is_playing() {
+    toy = sight.find_yoyo(sight.cells(player.frame())) else panic("the yo-yo is out of sight")
+    column = (player.app.game.yoyo.x + units.pixel / 2) / units.pixel
+    expect toy.left == column - 2 or toy.right == column + 2  // A bird may hide one side.
+    player.play_tick(two_close_shaves)
+  }
+
+  expect player.screen().contains("Caught, in 0:46.88!")
 }

@@ -41,6 +41,19 @@ pub fn draw(edit frame: Frame, descent: Game, camera: Int) {
 
 // A small screen follows the yo-yo, and a large one shows more all around.
 fn window(columns: Size, rows: Size, descent: Game, camera: Int) -> Picture {
+  // **Always in sight.** Four columns to each side of the yo-yo's middle, which take in its rim and
+  // its gust, are on the screen and clear of the track. Two rows of the gust are above the bottom.
+  spec column = pixels(descent.yoyo.x) - result.left
+  claim if columns >= 60 { 0 <= column - 4 and column + 4 < columns - 1 }
+  claim if rows >= 14 {
+    result.top - (pixels(descent.yoyo.height) - rim - 4) < 2 * rows
+  }
+
+  // Away from the sky's sides, a wide screen stays centered, and a narrow one stays inside the sky.
+  claim if 6 * pixel < descent.yoyo.x < 74 * pixel {
+    if columns >= 80 { result.left == (80 - columns) / 2 } else { 0 <= result.left <= 80 - columns }
+  }
+
   spare_columns = pixels(sky.width) - columns
   left = if spare_columns <= 0 {
     spare_columns / 2
@@ -52,6 +65,21 @@ fn window(columns: Size, rows: Size, descent: Game, camera: Int) -> Picture {
   wanted_top =
     max(pixels(camera) + max(rows - 22, 0) / 2, pixels(descent.sky.ground) - 6 + 2 * rows)
   Picture.new(columns, rows, left, min(wanted_top, pixels(descent.yoyo.height) + rows * 3 / 2))
+}
+
+// Sideways, the view goes only the way that the yo-yo does, and never farther.
+pub proof fn view_slides(
+  columns: Size,
+  rows: Size,
+  a: Game,
+  b: Game,
+  camera_a: Int,
+  camera_b: Int,
+) {
+  require a.yoyo.x <= b.yoyo.x
+
+  spec slide = window(columns, rows, b, camera_b).left - window(columns, rows, a, camera_a).left
+  claim 0 <= slide <= pixels(b.yoyo.x) - pixels(a.yoyo.x)
 }
 
 // A cloud lights up while a throw would hook it. A wisp has holes, and gets more as it dissolves.

@@ -23,11 +23,15 @@ fn Cell.halves(self) -> [Color; 2] {
   }
 }
 
+pub fn Cell.has_bird_color(self) -> Bool {
+  @halves().any(color => color == sprites.paint('k') or color == sprites.paint('o'))
+}
+
 // The first and last pixels that something covers, from the screen's top left.
 pub data Extent { left: Int, right: Int, top: Int, bottom: Int }
 
 // Nothing else has the color of the yo-yo's rim.
-pub fn find_yoyo(screen: Cells) -> Extent? {
+pub fn yoyo_in(screen: Cells) -> Extent {
   rim = sprites.paint('r')
   var across = List<Int>(), down = List<Int>()
   for row, line in screen {
@@ -40,11 +44,14 @@ pub fn find_yoyo(screen: Cells) -> Extent? {
     }
   }
 
+  if across.is_empty() { panic("the yo-yo is out of sight") }
+  across.sort()
+  down.sort()
   Extent {
-    left: try across.min(),
-    right: try across.max(),
-    top: try down.min(),
-    bottom: try down.max(),
+    left: across[0],
+    right: across[across.size - 1],
+    top: down[0],
+    bottom: down[down.size - 1],
   }
 }
 
@@ -56,12 +63,10 @@ fn has_gust_under(screen: Cells, toy: Extent) -> Bool {
 
 // The yo-yo is five pixels each way, and all of it shows unless a bird is flying in front.
 pub fn expect_in_sight(screen: Cells, descent: Game) {
-  seen = find_yoyo(screen)
-  expect seen is not none
-  toy = seen else return
-  expect toy.right < screen[0].size - 1
-  if descent.sky.birds_within(6 * pixel, descent.yoyo.x, descent.yoyo.height, descent.now)
-      .is_empty() {
+  toy = yoyo_in(screen)
+  expect toy.right < screen[toy.top / 2].size - 1
+  birds = descent.sky.birds_within(6 * pixel, descent.yoyo.x, descent.yoyo.height, descent.now)
+  if birds.is_empty() {
     expect (toy.right - toy.left + 1, toy.bottom - toy.top + 1) == (5, 5)
   }
 

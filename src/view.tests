@@ -314,7 +314,7 @@ test "starting again during a wide miss gives the view of any other start" {
 test "with no miss, the view never moves sideways" {
   var player = Player.in_sky(3)
   while player.app.is_playing() {
-    toy = sight.find_yoyo(sight.cells(player.frame())) else panic("the yo-yo is out of sight")
+    toy = sight.yoyo_in(sight.cells(player.frame()))
     column = (player.app.game.yoyo.x + units.pixel / 2) / units.pixel
     expect toy.left == column - 2 or toy.right == column + 2  // A bird may hide one side.
     player.play_tick(two_close_shaves)

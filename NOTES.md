@@ -3,8 +3,6 @@
 ## Open questions
 - Should the landing count a bird that flies past a yo-yo that's off its cloud with no spin? Such a
   bird does nothing to it, like one that flies past during a rescue, so here neither is a hit.
-- Should the view follow a yo-yo out of the sky's side? It doesn't, so after a wide miss the yo-yo
-  and its rescuing gust can be off the screen until they come back in.
 
 ## Rules that must always hold
 1. **Nothing comes for free.** Height, speed and spin trade against one another, and only a fall or
@@ -16,8 +14,16 @@
 5. **Every sky can be won before bedtime,** and no mistake leaves the yo-yo stuck.
 6. **The landing tells the truth.** It comes only at the child's hand, by bedtime, and its time
    and tricks don't change afterward. It reports exactly as many birds as hit the yo-yo.
+7. **The player can always see the yo-yo,** and any gust that's rescuing it. On a screen of 60 by 16
+   or larger, all of the yo-yo is on the screen in play, clear of the track down the right edge.
+8. **The screen doesn't change the game.** The same keys at the same moments give the same flight,
+   time and score at any size.
 
 ## Other rules
+- The sky has no walls. The view follows the yo-yo out past either side and back, sliding just
+  enough to keep its middle about six columns from the edge. A wide screen may not slide at all.
+- A bird flies in front of the yo-yo and its gust. The gust's outermost mark can sway behind the
+  track, and a short screen cuts off its tail.
 - Spin runs down at the string's end and on a ledge, but keeps while the yo-yo is wound up under a
   cloud. It has a limit, which is a full gauge.
 - The yo-yo can let go of its cloud, and its spin then pays to wind the loose string in. That takes

@@ -7,7 +7,7 @@ minutes before bedtime, by turning each fall into spin and spending it well.
     tmp/main              # the first sky
     tmp/main --sky 7      # each number is another
 
-It's best at 80 by 24 or larger, in a terminal with full color.
+It's best at 80 by 24 or larger, in a terminal with full color, and plays well down to 60 by 16.
 
 ## How to play
 | Key | What it does |
@@ -33,6 +33,9 @@ For any sky and any keys:
 - It hooks a new cloud only when it's wound up.
 - The game is won exactly when the loose, wound-up yo-yo comes to the child's hand by bedtime, and
   is lost only at bedtime. After either, its time and tricks never change.
+- With a picture of at least 60 columns and 14 rows, which is what a 60 by 16 screen has, the view
+  never leaves the yo-yo or the place of its rescuing gust off either side or the bottom, or the
+  yo-yo under the track. Sideways, it moves only the way that the yo-yo does, and never farther.
 
 The proofs don't rule out a panic, such as an overflow. That's checked at run time.
 
@@ -41,6 +44,8 @@ That a sky can be won, even after a run of blunders: a test pilot plays generate
 hints. Also what each key does, which cloud a throw finds, birds, dissolving clouds, what counts as
 a trick, the report, and everything that's drawn, including where the gusts are marked. The
 report's count of birds is compared with an onlooker's, over careless games in generated skies.
+Such games also check that the yo-yo stays below the top of the screen, that it and its gust are
+really drawn there, and that all around them keeps its place as the view slides.
 
 ## The code
 | In src/ | What it has |

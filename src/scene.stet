@@ -17,6 +17,9 @@ const lit_cloud_color: Color = :rgb(255, 236, 150)
 // How far the yo-yo's rim is from its axle, in pixels.
 const rim = 2
 
+// The columns that are kept between the yo-yo's middle and the sides of the screen.
+const side_margin = 6
+
 // The nearest pixel.
 fn pixels(length: Int) -> Int { (length + pixel / 2).floor_div(pixel) }
 
@@ -54,12 +57,16 @@ fn window(columns: Size, rows: Size, descent: Game, camera: Int) -> Picture {
     if columns >= 80 { result.left == (80 - columns) / 2 } else { 0 <= result.left <= 80 - columns }
   }
 
-  spare_columns = pixels(sky.width) - columns
-  left = if spare_columns <= 0 {
+  (x, spare_columns) = (pixels(descent.yoyo.x), pixels(sky.width) - columns)
+  wanted_left = if spare_columns <= 0 {
     spare_columns / 2
   } else {
-    (pixels(descent.yoyo.x) - columns / 2).clamp(0, spare_columns)
+    (x - columns / 2).clamp(0, spare_columns)
   }
+
+  // A yo-yo that nears the screen's edge pushes the view along, even out of the sky.
+  margin = min(side_margin, columns / 2)
+  left = wanted_left.clamp(x + margin - columns, x - margin)
 
   // It doesn't look far into the ground, and always keeps the yo-yo in sight.
   wanted_top =

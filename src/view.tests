@@ -304,6 +304,17 @@ test "the yo-yo stays in sight if the screen shrinks during a wide miss" {
   _ = player.watch(out_to_the_right, until: 20 * units.second)
 }
 
+test "a screen of any size draws a wide miss, which goes the same on all of them" {
+  size = each((0, 0), (1, 1), (7, 3), (11, 5), (40, 12), (59, 15), (200, 60))
+  var player = Player.in_wide_miss(size), unseen = Player.in_wide_miss((80, 24))
+  for _ in 0..2 * units.second {
+    _ = player.frame()
+    player.play_tick(out_to_the_right)
+    unseen.play_tick(out_to_the_right)
+    expect player.app == unseen.app
+  }
+}
+
 test "starting again during a wide miss gives the view of any other start" {
   var player = Player.in_wide_miss((80, 24)), fresh = Player.in_sky(3)
   player.press("p")

@@ -1,8 +1,7 @@
 # Notes
 
 ## Open questions
-- Should the landing count a bird that flies past a yo-yo that's off its cloud with no spin? Such a
-  bird does nothing to it, like one that flies past during a rescue, so here neither is a hit.
+None.
 
 ## Rules that must always hold
 1. **Nothing comes for free.** Height, speed and spin trade against one another, and only a fall or
@@ -36,7 +35,8 @@
 - A bird takes all of the spin. It hits only the yo-yo, and flies through the string.
 - A bird counts once in a descent, however often it hits. Each other bird counts too, even one from
   the same line. Starting again, or going to the next sky, counts from none.
-- A bird doesn't hit a yo-yo that's being rescued, or that's off its cloud with no spin.
+- A bird doesn't hit a yo-yo that's being rescued, or that's off its cloud with no spin, and so
+  isn't counted.
 - A pink cloud lasts three seconds from when it's hooked, and forms again after a miss.
 - The child catches only a yo-yo that's wound up. A catch in the very last tick counts.
 - Each trick counts once between two clouds, when the second is first reached. A miss or a bird

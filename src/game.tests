@@ -164,6 +164,19 @@ test "a climb dodges a bird, which flies through the string" {
   expect dodger.birds_bumped.size == 0 and holder.birds_bumped.size == 0
 }
 
+test "a bird that passes a loose yo-yo with no spin hasn't hit it" {
+  // These birds are so close together that nothing falls between them.
+  flock = sky.Flock { height: -25 * pixel, heading: :left, spacing: 6 * pixel, start: 0 }
+  var spinning = unwound_in(Sky { ..two_clouds(), flocks: [flock] }), spent = copy spinning
+  spent.wait(11 * second)
+  expect spent.yoyo.spin == 0
+  spinning.act(:drop)
+  spent.act(:drop)
+  spinning.wait_for(:perched)
+  spent.wait_for(:perched)
+  expect not spinning.birds_bumped.is_empty() and spent.birds_bumped.is_empty()
+}
+
 test "a wisp drops the yo-yo after three seconds, and is back for the next try" {
   var course = two_clouds()
   course.clouds[1].is_wisp = true

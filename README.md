@@ -7,7 +7,7 @@ minutes before bedtime, by turning each fall into spin and spending it well.
     tmp/main              # the first sky
     tmp/main --sky 7      # each number is another
 
-It's best at 80 by 24 or larger, in a terminal with full color, and plays well down to 60 by 16.
+It's best at 80 by 24 or larger, in a terminal with full color.
 
 ## How to play
 | Key | What it does |
@@ -33,9 +33,10 @@ For any sky and any keys:
 - It hooks a new cloud only when it's wound up.
 - The game is won exactly when the loose, wound-up yo-yo comes to the child's hand by bedtime, and
   is lost only at bedtime. After either, its time and tricks never change.
-- With a picture of at least 60 columns and 14 rows, which is what a 60 by 16 screen has, the view
-  never leaves the yo-yo or the place of its rescuing gust off either side or the bottom, or the
-  yo-yo under the track. Sideways, it moves only the way that the yo-yo does, and never farther.
+- With a picture of at least 60 columns and 14 rows, as on a 60 by 16 screen, no part of the yo-yo
+  is off either side of the view or under the track, and there's room below it for the first two
+  rows of a rescuing gust.
+- Sideways, the view moves only the way that the yo-yo does, and never farther.
 
 The proofs don't rule out a panic, such as an overflow. That's checked at run time.
 

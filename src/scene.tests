@@ -2,8 +2,8 @@ import random { Rng }
 import ./app { App }
 import ./coach
 import ./game { Action }
-import ./sight { Cells }
-import ./units { second }
+import ./sight { Cell, Cells }
+import ./units { Heading, second }
 
 fn screen_of(state: App, size: (Int, Int)) -> Cells {
   var frame = Frame.new(size)
@@ -58,6 +58,77 @@ test "around the yo-yo is just what a screen too wide to slide shows there" (num
       if 1 <= row <= state.game.tricks.pending.size { continue }
       first = if wide[row][shift].has_bird_color() { 1 } else { 0 }
       expect narrow[row][first..columns - 1] == wide[row][shift + first..shift + columns - 1]
+    }
+  })
+}
+
+// The tests below ask the game where a thing is, in the way that the yo-yo finds out, and compare
+// that with the screen. Places are in whole pixels of the sky.
+data Look { game: Game, screen: Cells, left: Int, top: Int }
+
+fn Look.of(state: App, size: (Int, Int)) -> Look {
+  picture = window(size.0, size.1, state.game, state.camera)
+  Look { game: state.game, screen: screen_of(state, size), left: picture.left, top: picture.top }
+}
+
+fn Look.right(self) -> Int { @left + @screen[0].size - 1 }
+
+fn Look.bottom(self) -> Int { @top - 2 * @screen.size + 1 }
+
+// Looks at moments from all through a careless game, and once at the whole of its sky.
+fn look_all_over(number: u32, check: fn(Look)) {
+  var rng = random.new(number), state = App.new(number)
+  moment_for_whole_sky = rng.below(10 * second)
+  state.resume()
+  while state.is_playing() and state.game.now < 90 * second {
+    if state.game.now == moment_for_whole_sky {
+      whole = Look.of(state, (84, 330))
+      expect whole.top >= 7 and whole.bottom() * pixel <= state.game.sky.ground
+      check(whole)
+    }
+
+    play_carelessly(edit state, edit rng)
+    if rng.below(3 * second) == 0 {
+      check(Look.of(state, (rng.between(60, 100), rng.between(14, 30))))
+    }
+  }
+}
+
+// The yo-yo, its string, its rescuing gust, the birds, the list of tricks and the track.
+fn is_in_front(cell: Cell) -> Bool {
+  cell.has_yoyo_color()
+    or cell.has_bird_color()
+    or cell.style.color == string_color
+    or cell.style.color == notice_color
+    or (cell.style.color == gust_color and cell.char is '^' | ' ')
+}
+
+fn Look.wind_at(self, x: Int, height: Int) -> Heading? {
+  @game.sky.wind_at(x * pixel, height * pixel)
+}
+
+test "every gust is marked all over, with the way that it blows, and calm air isn't" (number: u32) {
+  look_all_over(number, look => {
+    for row, line in look.screen {
+      var since_mark = 0, since_arrow = 0
+      for column, cell in line {
+        (x, height) = (look.left + column, look.top - 2 * row)
+        winds = [look.wind_at(x, height), look.wind_at(x, height - 1)]
+        if cell.char == '~' { expect winds != [none, none] }
+        if cell.char == '<' { expect winds.has(:left) }
+        if cell.char == '>' { expect winds.has(:right) }
+
+        // Along each row of a gust, a streak of three marks comes in every eight columns.
+        needs_marks = not winds.has(none) and not is_in_front(cell)
+        since_mark = if needs_marks and cell.char is not '~' | '<' | '>' {
+          since_mark + 1
+        } else {
+          0
+        }
+
+        since_arrow = if needs_marks and cell.char is not '<' | '>' { since_arrow + 1 } else { 0 }
+        expect since_mark <= 5 and since_arrow <= 7
+      }
     }
   })
 }

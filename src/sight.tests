@@ -23,9 +23,14 @@ fn Cell.halves(self) -> [Color; 2] {
   }
 }
 
-pub fn Cell.has_bird_color(self) -> Bool {
-  @halves().any(color => color == sprites.paint('k') or color == sprites.paint('o'))
+// Whether either half has one of these colors, named as in the sprites.
+fn Cell.has_color(self, codes: [u8]) -> Bool {
+  @halves().any(color => codes.any(code => color == sprites.paint(code)))
 }
+
+pub fn Cell.has_bird_color(self) -> Bool { @has_color("ko") }
+
+pub fn Cell.has_yoyo_color(self) -> Bool { @has_color("rRYW") }
 
 // The first and last pixels that something covers, from the screen's top left.
 pub data Extent { left: Int, right: Int, top: Int, bottom: Int }

@@ -75,7 +75,8 @@ fn Look.right(self) -> Int { @left + @screen[0].size - 1 }
 
 fn Look.bottom(self) -> Int { @top - 2 * @screen.size + 1 }
 
-// Looks at moments from all through a careless game, and once at the whole of its sky.
+// Looks at moments from all through a careless game, most often as it passes a cloud, and once at
+// the whole of its sky.
 fn look_all_over(number: u32, check: fn(Look)) {
   var rng = random.new(number), state = App.new(number)
   moment_for_whole_sky = rng.below(10 * second)
@@ -88,7 +89,8 @@ fn look_all_over(number: u32, check: fn(Look)) {
     }
 
     play_carelessly(edit state, edit rng)
-    if rng.below(3 * second) == 0 {
+    is_near_cloud = state.game.yoyo.state is :loose and state.game.cloud_in_reach() is not none
+    if rng.below(if is_near_cloud { 3 } else { 2 * second }) == 0 {
       check(Look.of(state, (rng.between(60, 100), rng.between(14, 30))))
     }
   }
@@ -131,4 +133,140 @@ test "every gust is marked all over, with the way that it blows, and calm air is
       }
     }
   })
+}
+
+fn Look.has(self, x: Int, height: Int) -> Bool {
+  @left <= x <= @right() and @bottom() <= height <= @top
+}
+
+fn Look.cell(self, x: Int, height: Int) -> Cell { @screen[(@top - height) / 2][x - @left] }
+
+fn Look.color(self, x: Int, height: Int) -> Color { @cell(x, height).halves()[(@top - height) % 2] }
+
+// Whether this place is on the screen, with nothing in front of it.
+fn Look.is_clear(self, x: Int, height: Int) -> Bool {
+  @has(x, height) and not is_in_front(@cell(x, height))
+}
+
+fn Look.each_clear_pixel(self, check: fn(Int, Int, Color)) {
+  for height in @bottom()..=@top {
+    for x in @left..=@right() {
+      if @is_clear(x, height) { check(x, height, @color(x, height)) }
+    }
+  }
+}
+
+test "a rainbow's top is drawn just where there's a ledge to land on" (number: u32) {
+  look_all_over(number, look => look.each_clear_pixel((x, height, color) => {
+    // The axle of a yo-yo that's resting on this pixel is three pixels above it.
+    (course, axle) = (look.game.sky, (height + 3) * pixel)
+    is_ledge = axle > course.ground and course.floor_under(x * pixel, axle) == axle
+    expect (color == sprites.rainbow[0]) == is_ledge
+  }))
+}
+
+// Finds out by trying it.
+fn cloud_hooked_by_throw(descent: Game) -> Int? {
+  var trial = copy descent
+  trial.act(:throw)
+  trial.advance()
+  has_hooked = descent.yoyo.state is :loose and trial.last_cloud != descent.last_cloud
+  if has_hooked { trial.last_cloud } else { none }
+}
+
+type CloudLook = firm | pink | yellow
+
+// White is left out, since birds and the yo-yo have it too.
+fn cloud_look(color: Color) -> CloudLook? {
+  if color == sprites.paint('c') or color == sprites.paint('s') { return :firm }
+  if color == wisp_color { :pink } else if color == lit_cloud_color { :yellow } else { none }
+}
+
+// A cloud is drawn from three to seven pixels above the axle of a yo-yo that's perched there.
+fn expect_no_false_clouds(look: Look) {
+  (clouds, in_reach) = (look.game.sky.clouds, cloud_hooked_by_throw(look.game))
+  look.each_clear_pixel((x, height, color) => {
+    seen = cloud_look(color) else return
+    index = clouds.find_where(
+      cloud => cloud.covers(x * pixel) and 3 <= height - cloud.height / pixel <= 7
+    ) else panic("the game has no cloud at {x}, {height}")
+    expect look.game.time_left_in(index) != 0
+    expect seen
+      == if index == in_reach { :yellow } else if clouds[index].is_wisp { :pink } else { :firm }
+  })
+}
+
+// Its widest row spans all that a throw can hook. A wisp has holes, but only a few until it's
+// hooked.
+fn expect_every_cloud(look: Look) {
+  for index, cloud in look.game.sky.clouds {
+    if look.game.time_left_in(index) is not none { continue }
+    var holes = 0
+    height = cloud.height / pixel + 4
+    for x in look.left..=look.right() {
+      if not cloud.covers(x * pixel) or not look.is_clear(x, height) { continue }
+      if cloud_look(look.color(x, height)) is none { holes += 1 }
+    }
+
+    expect holes <= if cloud.is_wisp { 6 } else { 0 }
+  }
+}
+
+test "each cloud is drawn where it can be hooked, and is yellow just while it would be" (
+  number: u32,
+) {
+  look_all_over(number, look => {
+    expect_no_false_clouds(look)
+    expect_every_cloud(look)
+  })
+}
+
+// The yo-yo has just been let go from the top cloud, toward a pink one.
+fn drop_toward_wisp() -> Game {
+  wisp = Cloud { x: 40 * pixel, height: -34 * pixel, is_wisp: true }
+  clouds: List<Cloud> = [Cloud { x: 40 * pixel, height: 0 }, wisp]
+  var descent = Game.new(sky.Sky { clouds, ground: -200 * pixel })
+  descent.act(:drop)
+  while descent.yoyo.state is not :holding { descent.advance() }
+  descent.act(:drop)
+  descent
+}
+
+fn cloud_pixels(descent: Game, kind: CloudLook) -> Int {
+  var frame = Frame.new((80, 50))
+  draw(edit frame, descent, camera: 0)
+  sight.cells(frame).sum(line => {
+    line.sum(cell => cell.halves().count(color => cloud_look(color) == kind))
+  })
+}
+
+test "in each tick of a fall past a cloud, it's yellow only if a throw would hook it" {
+  var descent = drop_toward_wisp(), ticks_lit = 0
+  while descent.yoyo.state is not :perched {
+    is_lit = cloud_pixels(descent, :yellow) > 0
+    expect is_lit == (cloud_hooked_by_throw(descent) is not none)
+    if is_lit { ticks_lit += 1 }
+    descent.advance()
+  }
+
+  expect ticks_lit == 7
+}
+
+test "a pink cloud thins out while it holds the yo-yo, is gone when it drops it, and comes back" {
+  var descent = drop_toward_wisp(), counts = List<Int>()
+  whole = cloud_pixels(descent, :pink)
+  while descent.last_cloud == 0 {
+    descent.act(:throw)
+    descent.advance()
+  }
+
+  while descent.yoyo.state.is_hooked {
+    counts.push(cloud_pixels(descent, :pink))
+    descent.advance()
+  }
+
+  expect counts.reversed().is_sorted() and whole / 3 <= counts[counts.size / 2] <= whole * 2 / 3
+  expect cloud_pixels(descent, :pink) == 0
+  while descent.yoyo.state is not :perched { descent.advance() }
+  expect cloud_pixels(descent, :pink) == whole
 }

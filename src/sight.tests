@@ -14,7 +14,7 @@ pub fn cells(frame: Frame) -> Cells {
 }
 
 // The colors of its upper and lower pixels.
-fn Cell.halves(self) -> [Color; 2] {
+pub fn Cell.halves(self) -> [Color; 2] {
   match @char {
     '█' => [@style.color, @style.color]
     '▀' => [@style.color, @style.background]

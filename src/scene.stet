@@ -138,7 +138,9 @@ fn draw_flock(edit picture: Picture, flock: Flock, now: Int) {
   flaps = if flock.heading is :right { sprites.bird_flying_right } else { sprites.bird_flying_left }
   sprite = flaps[now / 5 % flaps.size]
   half = sprite[0].size / 2
-  first = flock.bird_from((picture.left - half) * pixel, now)
+
+  // A bird that's up to half a pixel farther left still rounds onto the screen.
+  first = flock.bird_from((picture.left - half) * pixel - pixel / 2, now)
   for bird in 0..=(picture.columns + 2 * half) * pixel / flock.spacing {
     x = pixels(first + bird * flock.spacing)
     picture.stamp(x - half, pixels(flock.height) + 1, sprite, sprites.paint)

@@ -3,6 +3,7 @@ import ./app { App }
 import ./coach
 import ./game { Action }
 import ./sight { Cell, Cells }
+import ./sky { Bird }
 import ./units { Heading, second }
 
 fn screen_of(state: App, size: (Int, Int)) -> Cells {
@@ -52,12 +53,10 @@ test "around the yo-yo is just what a screen too wide to slide shows there" (num
     (narrow, wide) = (screen_of(state, (columns, rows)), screen_of(state, (200, rows)))
     shift = sight.yoyo_in(wide).left - sight.yoyo_in(narrow).left
 
-    // The list of tricks and the track belong to the screen, and not to the sky. The very tip of a
-    // bird that's otherwise off the left edge may be left out.
+    // The list of tricks and the track belong to the screen, and not to the sky.
     for row in 0..rows {
       if 1 <= row <= state.game.tricks.pending.size { continue }
-      first = if wide[row][shift].has_bird_color() { 1 } else { 0 }
-      expect narrow[row][first..columns - 1] == wide[row][shift + first..shift + columns - 1]
+      expect narrow[row][..columns - 1] == wide[row][shift..shift + columns - 1]
     }
   })
 }
@@ -269,4 +268,37 @@ test "a pink cloud thins out while it holds the yo-yo, is gone when it drops it,
   expect cloud_pixels(descent, :pink) == 0
   while descent.yoyo.state is not :perched { descent.advance() }
   expect cloud_pixels(descent, :pink) == whole
+}
+
+// The bird that's in this column, if its body is drawn on this row: the one below its middle.
+fn Look.bird_at(self, x: Int, height: Int) -> Bird? {
+  // A body is seven pixels long, and one that's midway between two columns goes to the right.
+  birds = @game.sky.birds_within(3250, x * pixel - 250, (height + 1) * pixel, @game.now)
+  birds.first_where(bird => @game.sky.flocks[bird.flock].height == (height + 1) * pixel)
+}
+
+test "each bird is drawn where it would hit, and no other is drawn" (number: u32) {
+  look_all_over(number, look => {
+    for height in look.bottom()..=look.top {
+      // The garden has a bird's colors too.
+      if height * pixel < look.game.sky.ground + 21 * pixel { continue }
+      for x in look.left..=look.right() {
+        if look.cell(x, height).style.color == notice_color { continue }
+        is_drawn = sight.is_bird_color(look.color(x, height))
+        if look.bird_at(x, height) is not none { expect is_drawn }
+        if is_drawn {
+          expect [-2, -1, 0, 1].any(up => look.bird_at(x, height + up) is not none)
+        }
+      }
+    }
+  })
+}
+
+test "the tip of a bird shows at either edge of a picture" {
+  // They're at columns -3 and 42, once they're rounded.
+  flock = Flock { height: 0, heading: :right, spacing: 45 * pixel, start: -3500 }
+  var picture = Picture.new(40, 1, left: 0, top: -1), frame = Frame.new((40, 1))
+  draw_flock(edit picture, flock, now: 0)
+  picture.show(edit frame, _ => :blue)
+  expect frame.text().trim_end() == "▀{" ".repeat(38)}▀"
 }

@@ -23,14 +23,14 @@ pub fn Cell.halves(self) -> [Color; 2] {
   }
 }
 
-// Whether either half has one of these colors, named as in the sprites.
-fn Cell.has_color(self, codes: [u8]) -> Bool {
-  @halves().any(color => codes.any(code => color == sprites.paint(code)))
-}
+// Whether it's one of these colors, named as in the sprites.
+fn is_one_of(color: Color, codes: [u8]) -> Bool { codes.any(code => color == sprites.paint(code)) }
 
-pub fn Cell.has_bird_color(self) -> Bool { @has_color("ko") }
+pub fn is_bird_color(color: Color) -> Bool { is_one_of(color, "ko") }
 
-pub fn Cell.has_yoyo_color(self) -> Bool { @has_color("rRYW") }
+pub fn Cell.has_bird_color(self) -> Bool { @halves().any(is_bird_color) }
+
+pub fn Cell.has_yoyo_color(self) -> Bool { @halves().any(color => is_one_of(color, "rRYW")) }
 
 // The first and last pixels that something covers, from the screen's top left.
 pub data Extent { left: Int, right: Int, top: Int, bottom: Int }

@@ -65,9 +65,11 @@ test "around the yo-yo is just what a screen too wide to slide shows there" (num
 // that with the screen. Places are in whole pixels of the sky.
 data Look { game: Game, screen: Cells, left: Int, top: Int }
 
-fn Look.of(state: App, size: (Int, Int)) -> Look {
-  picture = window(size.0, size.1, state.game, state.camera)
-  Look { game: state.game, screen: screen_of(state, size), left: picture.left, top: picture.top }
+fn Look.of(descent: Game, camera: Int, size: (Int, Int)) -> Look {
+  var frame = Frame.new(size)
+  draw(edit frame, descent, camera)
+  picture = window(size.0, size.1, descent, camera)
+  Look { game: descent, screen: sight.cells(frame), left: picture.left, top: picture.top }
 }
 
 fn Look.right(self) -> Int { @left + @screen[0].size - 1 }
@@ -82,7 +84,7 @@ fn look_all_over(number: u32, check: fn(Look)) {
   state.resume()
   while state.is_playing() and state.game.now < 90 * second {
     if state.game.now == moment_for_whole_sky {
-      whole = Look.of(state, (84, 330))
+      whole = Look.of(state.game, state.camera, (84, 330))
       expect whole.top >= 7 and whole.bottom() * pixel <= state.game.sky.ground
       check(whole)
     }
@@ -90,7 +92,7 @@ fn look_all_over(number: u32, check: fn(Look)) {
     play_carelessly(edit state, edit rng)
     is_near_cloud = state.game.yoyo.state is :loose and state.game.cloud_in_reach() is not none
     if rng.below(if is_near_cloud { 3 } else { 2 * second }) == 0 {
-      check(Look.of(state, (rng.between(60, 100), rng.between(14, 30))))
+      check(Look.of(state.game, state.camera, (rng.between(60, 100), rng.between(14, 30))))
     }
   }
 }
@@ -232,9 +234,7 @@ fn drop_toward_wisp() -> Game {
 }
 
 fn cloud_pixels(descent: Game, kind: CloudLook) -> Int {
-  var frame = Frame.new((80, 50))
-  draw(edit frame, descent, camera: 0)
-  sight.cells(frame).sum(line => {
+  Look.of(descent, 0, (80, 50)).screen.sum(line => {
     line.sum(cell => cell.halves().count(color => cloud_look(color) == kind))
   })
 }
@@ -301,4 +301,48 @@ test "the tip of a bird shows at either edge of a picture" {
   draw_flock(edit picture, flock, now: 0)
   picture.show(edit frame, _ => :blue)
   expect frame.text().trim_end() == "▀{" ".repeat(38)}▀"
+}
+
+test "the yo-yo is drawn where the game has it, with all of its unwound string" (number: u32) {
+  look_all_over(number, look => {
+    toy = look.game.yoyo
+    (x, height) = ((toy.x + 500).floor_div(pixel), (toy.height + 500).floor_div(pixel))
+    birds = look.game.sky.birds_within(6 * pixel, toy.x, toy.height, look.game.now)
+    if birds.is_empty() {
+      seen = sight.yoyo_in(look.screen)
+      expect (look.left + seen.left + 2, look.top - seen.top - 2) == (x, height)
+    }
+
+    // Hooked or loose, the string rises from the rim, whose top can share its first cell. Its last
+    // pixel may be rounded away.
+    for along in 0..toy.unwound / pixel - 1 {
+      if not look.has(x, height + 3 + along) { break }
+      cell = look.cell(x, height + 3 + along)
+      expect cell.style.color == string_color or cell.has_yoyo_color() or cell.has_bird_color()
+    }
+
+    rows_of_string = look.screen.count(line => line.any(cell => cell.char is '│' | '(' | ')'))
+    expect rows_of_string <= toy.unwound.ceil_div(2 * pixel) + 1
+  })
+}
+
+test "the child's hand is drawn where it catches, and follows the yo-yo" {
+  aside = each(-30, -9, 0, 4, 30)
+
+  // The yo-yo stays on a cloud that's off to one side of the last.
+  clouds: List<Cloud> = [
+    Cloud { x: (40 + aside) * pixel, height: 0 },
+    Cloud { x: 40 * pixel, height: -13 * pixel },
+  ]
+  var descent = Game.new(sky.Sky { clouds, ground: -40 * pixel })
+  for _ in 0..2 * second { descent.advance() }
+  expect descent.hand_x == (40 + aside.clamp(-9, 9)) * pixel
+
+  // The palm is the child's top row, and a yo-yo's axle is three pixels above what it rests on.
+  (x, height) = (descent.hand_x / pixel, descent.sky.hand_height() / pixel - 3)
+  look = Look.of(descent, 0, (80, 30))
+  expect look.has(x, height)
+  look.each_clear_pixel((column, level, color) => if level >= height {
+    expect (color == sprites.paint('f')) == (level == height and (column - x).abs() <= 1)
+  })
 }

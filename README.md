@@ -54,6 +54,7 @@ really drawn there, and that all around them keeps its place as the view slides.
 | units, yoyo | The measures, and the yo-yo's physics |
 | sky, layout | What a sky holds, and how a numbered one is laid out |
 | game, tricks | One descent, and its tricks |
+| rules | The words that the game's claims are written in |
 | coach | The hints, which pilot.tests plays by |
 | app, view, main | Pausing and the camera, the keys, and the terminal |
 | scene, scenery, sprites, picture, gauges, cards | The drawing |

@@ -1,4 +1,6 @@
 // One descent: the yo-yo in its sky, and what each of the player's actions does there.
+part rules
+
 import ./sky { Bird, Cloud, Sky }
 import ./tricks { Tally }
 import ./units { Heading, pixel, second }
@@ -42,6 +44,24 @@ pub type Game {
   claim @now <= bedtime
   claim if @ending is none { @now < bedtime }
   claim if @ending == :too_late { @now == bedtime }
+
+  // A hooked yo-yo hangs right under its cloud, by just its unwound string.
+  claim @last_cloud < @sky.clouds.size
+  claim if @yoyo.state.is_hooked { hangs_from(@yoyo, @sky.clouds[@last_cloud]) }
+
+  // Only a wisp dissolves, and it holds the yo-yo no longer than it lasts.
+  claim @last_firm_cloud < @sky.clouds.size and not @sky.clouds[@last_firm_cloud].is_wisp
+  claim every index, _ in @wisp_ends {
+    0 <= index < @sky.clouds.size and @sky.clouds[index].is_wisp
+  }
+  claim if @yoyo.state.is_hooked and @sky.clouds[@last_cloud].is_wisp {
+    @wisp_ends.get(@last_cloud) is some(end) and @now <= end
+  }
+
+  // These hold for each key and each tick, and for any other way to change a game that's added.
+  claim every pub method { identical(@sky, old @sky) }
+  claim every pub method { hooks_fairly(old self, self) }
+  claim every pub method { keeps_wisps_time(old self, self) }
 
 pub fn Game.new(take course: Sky) -> Game {
   first = course.clouds[0]
@@ -116,6 +136,13 @@ pub fn Game.advance(edit self) {
     old @yoyo.unwound == 0
   }
 
+  // A throw that could hook a cloud does.
+  claim if old @ending is none and is_ready_to_hook(old self) {
+    every index in 0..@sky.clouds.size {
+      if is_in_reach(old self, index) { @last_cloud != old @last_cloud }
+    }
+  }
+
   // **A true landing.** The game is won exactly when the wound-up yo-yo comes to the hand in time,
   // and after it ends nothing changes.
   claim if old @ending is none {
@@ -171,6 +198,11 @@ fn Game.is_caught(self) -> Bool {
 
 // The cloud that a throw would reach from here, if the yo-yo were wound up.
 pub fn Game.cloud_in_reach(self) -> Int? {
+  claim match result {
+    some(index) => is_in_reach(self, index)
+    none => every index in 0..@sky.clouds.size { not is_in_reach(self, index) }
+  }
+
   for index, cloud in @sky.clouds {
     is_overhead = cloud.covers(@yoyo.x) and 0 <= cloud.height - @yoyo.height <= yoyo.reach
     if is_overhead and index != @last_cloud and @time_left_in(index) != 0 { return index }

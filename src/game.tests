@@ -197,6 +197,21 @@ test "a wisp drops the yo-yo after three seconds, and is back for the next try" 
   }
 }
 
+test "a throw hooks a wisp that it has hooked before, but not once that has dissolved" {
+  var course = two_clouds()
+  course.clouds[1].is_wisp = true
+  for life in [0, 1, 10] {
+    var game = unwound_in(course)
+    game.act(:drop)
+    while game.yoyo.unwound > 0 or game.cloud_in_reach() is none { game.advance() }
+    end = game.now + life
+    game.wisp_ends[1] = end
+    game.act(:throw)
+    game.advance()
+    expect game.last_cloud == min(life, 1) and game.wisp_ends.get(1) == end
+  }
+}
+
 fn last_cloud_only() -> Sky {
   Sky { clouds: [Cloud { x: 0, height: 0 }], ground: -46 * pixel }
 }

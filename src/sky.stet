@@ -49,14 +49,14 @@ fn Flock.x_at(self, now: Int) -> Int { @start + @heading.sign * bird_pace * now 
 // The x of the first bird that's at `x` or to its right.
 pub fn Flock.bird_from(self, x: Int, now: Int) -> Int { x + (@x_at(now) - x).floor_mod(@spacing) }
 
-// The clouds are in order, from the top.
+// The clouds are in order, from the top. The first is firm, so a rescue always has somewhere to go.
 pub data Sky {
   clouds: List<Cloud>,
   ledges: List<Ledge> = [],
   gusts: List<Gust> = [],
   flocks: List<Flock> = [],
   ground: Int,
-} where clouds.size > 0
+} where clouds.size > 0 and not clouds[0].is_wisp
 
 // The child stands on the ground below the last cloud, and holds a hand this far up.
 pub const child_reach = 14 * pixel

@@ -1,0 +1,63 @@
+// The words that the game's claims are written in. They take their numbers from the rules, and
+// don't call the game's own helpers, so that a slip in one of those can't hide here too.
+part of game
+
+spec fn is_under(toy: Yoyo, cloud: Cloud) -> Bool {
+  cloud.x - 9 * pixel <= toy.x <= cloud.x + 9 * pixel
+}
+
+spec fn hangs_from(toy: Yoyo, cloud: Cloud) -> Bool {
+  is_under(toy, cloud) and toy.height + toy.unwound == cloud.height
+}
+
+spec fn has_dissolved(descent: Game, index: Int) -> Bool {
+  descent.wisp_ends.get(index) is some(end) and end <= descent.now
+}
+
+// The cloud is just overhead, is still there, and isn't the one that the yo-yo last left.
+spec fn is_in_reach(descent: Game, index: Int) -> Bool {
+  descent.sky.clouds.get(index) is some(cloud)
+    and is_under(descent.yoyo, cloud)
+    and 0 <= cloud.height - descent.yoyo.height <= 9 * pixel
+    and not has_dissolved(descent, index)
+    and index != descent.last_cloud
+}
+
+// It's loose and wound up, and a throw is out.
+spec fn is_ready_to_hook(descent: Game) -> Bool {
+  descent.yoyo.state is :loose and descent.yoyo.unwound == 0 and descent.now < descent.throw_ends
+}
+
+spec fn takes_hold(before: Game, after: Game) -> Bool {
+  after.last_cloud != before.last_cloud
+    or (after.yoyo.state.is_hooked and not before.yoyo.state.is_hooked)
+}
+
+// Outside a rescue, only a throw takes hold of a cloud, and only of one that's in reach.
+spec fn hooks_fairly(before: Game, after: Game) -> Bool {
+  if takes_hold(before, after) and before.yoyo.state is not :carried {
+    is_ready_to_hook(before) and is_in_reach(before, after.last_cloud)
+  }
+}
+
+spec fn begins_rescue(before: Game, after: Game) -> Bool {
+  after.yoyo.state is :carried and before.yoyo.state is not :carried
+}
+
+// A wisp ends three seconds after it's first hooked. Only a miss changes that, and forms them all
+// again.
+spec fn keeps_wisps_time(before: Game, after: Game) -> Bool {
+  every index, cloud in after.sky.clouds {
+    end = after.wisp_ends.get(index)
+    if begins_rescue(before, after) {
+      end is none
+    } else if cloud.is_wisp
+        and index == after.last_cloud
+        and takes_hold(before, after)
+        and not before.wisp_ends.has(index) {
+      end is some(tick) and tick == before.now + 3 * second
+    } else {
+      end == before.wisp_ends.get(index)
+    }
+  }
+}

@@ -50,7 +50,6 @@ pub type Game {
   claim if @yoyo.state.is_hooked { hangs_from(@yoyo, @sky.clouds[@last_cloud]) }
 
   // Only a wisp dissolves, and it holds the yo-yo no longer than it lasts.
-  claim @last_firm_cloud < @sky.clouds.size and not @sky.clouds[@last_firm_cloud].is_wisp
   claim every index, _ in @wisp_ends {
     0 <= index < @sky.clouds.size and @sky.clouds[index].is_wisp
   }
@@ -58,12 +57,23 @@ pub type Game {
     @wisp_ends.get(@last_cloud) is some(end) and @now <= end
   }
 
+  // A rescue goes to a firm cloud, and the yo-yo has no speed or spin on the way.
+  claim @last_firm_cloud < @sky.clouds.size and not @sky.clouds[@last_firm_cloud].is_wisp
+  claim if not @sky.clouds[@last_cloud].is_wisp { @last_firm_cloud == @last_cloud }
+  claim if @yoyo.state is :carried { motion(@yoyo) == 0 }
+
   // These hold for each key and each tick, and for any other way to change a game that's added.
   claim every pub method { identical(@sky, old @sky) }
   claim every pub method { hooks_fairly(old self, self) }
   claim every pub method { keeps_wisps_time(old self, self) }
+  claim every pub method { remembers_firm_cloud(old self, self) }
+  claim every pub method { rescues_only_back(old self, self) }
 
 pub fn Game.new(take course: Sky) -> Game {
+  // It starts wound up and at rest under the first cloud, with all of its time and no tricks.
+  claim identical(result.sky, old course) and result.now == 0 and result.tricks.landed.is_empty()
+  claim result.last_cloud == 0 and rests_on(result.yoyo, result.sky.clouds[0])
+
   first = course.clouds[0]
   Game { yoyo: Yoyo.perched_at(first.x, first.height), hand_x: course.final_cloud().x, sky: course }
 }
@@ -130,6 +140,11 @@ pub fn Game.advance(edit self) {
   // The rescuing gust lifts the yo-yo, but gives it no speed or spin, so a miss never pays.
   claim if (old @yoyo).state is :carried { motion(@yoyo) <= motion(old @yoyo) }
 
+  // A rescue never stalls.
+  claim if old @ending is none and (old @yoyo).state is :carried and @yoyo.state is :carried {
+    way_back(self) < way_back(old self) and way_back(self) <= max(way_back(old self) - pixel / 2, 0)
+  }
+
   // **Wound up first.**
   claim if @last_cloud != old @last_cloud
       or (@yoyo.state.is_hooked and not (old @yoyo).state.is_hooked) {
@@ -165,6 +180,8 @@ pub fn Game.advance(edit self) {
 }
 
 fn Game.move_yoyo(edit self) {
+  proved require @yoyo.state is not :carried
+
   wind = @sky.wind_at(@yoyo.x, @yoyo.height)
   if @is_throwing() { @try_hook() }
   before = @yoyo

@@ -76,6 +76,27 @@ test "after a miss, the gust puts it back as it began, whatever is pressed" (act
   expect game.yoyo == Game.new(two_clouds()).yoyo and game.tumbles == 1
 }
 
+test "a miss from any cloud of any sky ends on the last firm cloud" (number: u32) {
+  var game = Game.new(layout.new_sky(number)), rehearsal = copy game, firm = 0, misses = 0
+  for move in pilot.finish(edit rehearsal, 0) {
+    pilot.play(edit game, [move])
+    if game.last_cloud == misses and game.last_cloud < 14 {
+      if not game.cloud().is_wisp { firm = game.last_cloud }
+      misses += 1
+
+      // It lets go, brakes on any ledge, and never throws.
+      var missed = copy game
+      while missed.yoyo.state is not :carried { pilot.play(edit missed, [:drop]) }
+      missed.wait_for(:perched)
+      cloud = game.sky.clouds[firm]
+      expect missed.last_cloud == firm
+      expect (missed.yoyo.x, missed.yoyo.height, missed.yoyo.spin) == (cloud.x, cloud.height, 0)
+    }
+  }
+
+  expect misses == 14
+}
+
 // The second cloud is off to the right, below the end of a ledge.
 fn with_ledge() -> Sky {
   var course = two_clouds()

@@ -61,3 +61,37 @@ spec fn keeps_wisps_time(before: Game, after: Game) -> Bool {
     }
   }
 }
+
+// The last firm cloud is the last one hooked that isn't a wisp.
+spec fn remembers_firm_cloud(before: Game, after: Game) -> Bool {
+  is_on_wisp = after.sky.clouds[after.last_cloud].is_wisp
+  after.last_firm_cloud == if is_on_wisp { before.last_firm_cloud } else { after.last_cloud }
+}
+
+spec fn rests_on(toy: Yoyo, cloud: Cloud) -> Bool {
+  toy.state is :perched and toy.x == cloud.x and toy.height == cloud.height and motion(toy) == 0
+}
+
+spec fn is_between(place: Int, from: Int, to: Int) -> Bool {
+  min(from, to) <= place <= max(from, to)
+}
+
+// A rescue only ever moves the yo-yo toward its last firm cloud, and ends nowhere else.
+spec fn rescues_only_back(before: Game, after: Game) -> Bool {
+  cloud = before.sky.clouds[before.last_firm_cloud]
+  if before.yoyo.state is :carried {
+    is_between(after.yoyo.x, before.yoyo.x, cloud.x)
+      and is_between(after.yoyo.height, before.yoyo.height, cloud.height)
+      and if after.yoyo.state is :carried {
+        after.last_cloud == before.last_cloud
+      } else {
+        after.last_cloud == before.last_firm_cloud and rests_on(after.yoyo, cloud)
+      }
+  }
+}
+
+// The most that a rescue still has to do: sideways, up or down, or in winding the string.
+spec fn way_back(descent: Game) -> Int {
+  (toy, cloud) = (descent.yoyo, descent.sky.clouds[descent.last_firm_cloud])
+  max(max((cloud.x - toy.x).abs(), (cloud.height - toy.height).abs()), toy.unwound)
+}

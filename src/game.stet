@@ -68,10 +68,12 @@ pub type Game {
   claim every pub method { keeps_wisps_time(old self, self) }
   claim every pub method { remembers_firm_cloud(old self, self) }
   claim every pub method { rescues_only_back(old self, self) }
+  claim every pub method { counts_only_hits(old self, self) }
 
 pub fn Game.new(take course: Sky) -> Game {
-  // It starts wound up and at rest under the first cloud, with all of its time and no tricks.
+  // It starts wound up and at rest under the first cloud, with all of its time and nothing counted.
   claim identical(result.sky, old course) and result.now == 0 and result.tricks.landed.is_empty()
+  claim result.birds_bumped.is_empty()
   claim result.last_cloud == 0 and rests_on(result.yoyo, result.sky.clouds[0])
 
   first = course.clouds[0]
@@ -156,6 +158,20 @@ pub fn Game.advance(edit self) {
     every index in 0..@sky.clouds.size {
       if is_in_reach(old self, index) { @last_cloud != old @last_cloud }
     }
+  }
+
+  // No bird passes through a yo-yo and leaves it its cloud or any spin.
+  claim if old @ending is none and (old @yoyo).state is not :carried {
+    every bird: Bird {
+      if touches(bird, old self, self) { not @yoyo.state.is_hooked and @yoyo.spin == 0 }
+    }
+  }
+
+  // Nothing else takes it off a cloud, but for the ground and a wisp's end.
+  claim if (old @yoyo).state.is_hooked and not @yoyo.state.is_hooked {
+    meets_bird(old self, self)
+      or has_dissolved(old self, @last_cloud)
+      or @yoyo.height == @sky.ground
   }
 
   // **A true landing.** The game is won exactly when the wound-up yo-yo comes to the hand in time,
@@ -256,10 +272,18 @@ fn Game.dissolve_cloud(edit self) {
 // A bird flies past a yo-yo that has nothing to lose. A knocked one gains spin if it lands on a
 // ledge, so the same bird can hit it again.
 fn Game.meet_birds(edit self) {
+  // Each bird that hits is counted, and no other.
+  spec can_be_hit = (old @yoyo).state.is_hooked or old @yoyo.spin > 0
+  claim every bird: Bird {
+    @birds_bumped.has(bird)
+      == ((old @birds_bumped).has(bird) or (can_be_hit and touches(bird, self, self)))
+  }
+
   has_something_to_lose = @yoyo.state.is_hooked or @yoyo.spin > 0
   if not has_something_to_lose { return }
   hitting = @sky.birds_within(bird_radius, @yoyo.x, @yoyo.height, @now)
   if not hitting.is_empty() {
+    prove touches(hitting[0], self, self)
     @yoyo.knock()
     @birds_bumped.extend(hitting)
     @tricks.lose_pending()

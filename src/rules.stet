@@ -95,3 +95,27 @@ spec fn way_back(descent: Game) -> Int {
   (toy, cloud) = (descent.yoyo, descent.sky.clouds[descent.last_firm_cloud])
   max(max((cloud.x - toy.x).abs(), (cloud.height - toy.height).abs()), toy.unwound)
 }
+
+// In each tick the yo-yo moves, and meets the birds before they do.
+spec fn touches(bird: Bird, before: Game, after: Game) -> Bool {
+  before.sky.is_near(bird, 3 * pixel, after.yoyo.x, after.yoyo.height, before.now)
+}
+
+spec fn meets_bird(before: Game, after: Game) -> Bool {
+  any bird: Bird {
+    after.birds_bumped.has(bird) and touches(bird, before, after)
+  }
+}
+
+// No bird is forgotten, and one is counted only if it touches a yo-yo that isn't being rescued.
+spec fn counts_only_hits(before: Game, after: Game) -> Bool {
+  every bird: Bird {
+    if before.birds_bumped.has(bird) {
+      after.birds_bumped.has(bird)
+    } else if after.birds_bumped.has(bird) {
+      before.yoyo.state is not :carried and touches(bird, before, after)
+    } else {
+      true
+    }
+  }
+}

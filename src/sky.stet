@@ -81,14 +81,44 @@ pub fn Sky.wind_at(self, x: Int, height: Int) -> Heading? {
   )?.heading
 }
 
+// Whether a bird's middle is this close to a place, both across and up or down.
+pub spec fn Sky.is_near(self, bird: Bird, distance: Int, x: Int, height: Int, now: Int) -> Bool {
+  flock = @flocks.get(bird.flock) else return false
+  flown = if flock.heading is :right { 500 * now } else { -500 * now }
+  bird_x = flock.start + bird.place * flock.spacing + flown
+  (bird_x - x).abs() <= distance and (flock.height - height).abs() <= distance
+}
+
 pub fn Sky.birds_within(self, distance: Int, x: Int, height: Int, now: Int) -> List<Bird> {
+  claim every bird: Bird { result.has(bird) == @is_near(bird, distance, x, height, now) }
+
   var birds = List<Bird>()
   for index, flock in @flocks {
+    invariant every bird: Bird {
+      birds.has(bird) == (bird.flock < index and @is_near(bird, distance, x, height, now))
+    }
+
     if (flock.height - height).abs() > distance { continue }
     along = x - flock.x_at(now)
     first = (along - distance).ceil_div(flock.spacing)
     last = (along + distance).floor_div(flock.spacing)
-    for place in first..=last { birds.push(Bird { flock: index, place }) }
+    prove every place: Int {
+      (first <= place) == (along - distance <= place * flock.spacing)
+    }
+
+    prove every place: Int {
+      (place <= last) == (place * flock.spacing <= along + distance)
+    }
+
+    spec earlier = birds
+    for place in first..last + 1 {
+      invariant every bird: Bird {
+        birds.has(bird)
+          == (earlier.has(bird) or (bird.flock == index and first <= bird.place < place))
+      }
+
+      birds.push(Bird { flock: index, place })
+    }
   }
 
   birds

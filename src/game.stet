@@ -67,13 +67,14 @@ pub type Game {
   claim every pub method { hooks_fairly(old self, self) }
   claim every pub method { keeps_wisps_time(old self, self) }
   claim every pub method { remembers_firm_cloud(old self, self) }
+  claim every pub method { rescues_only_misses(old self, self) }
   claim every pub method { rescues_only_back(old self, self) }
   claim every pub method { counts_only_hits(old self, self) }
 
 pub fn Game.new(take course: Sky) -> Game {
   // It starts wound up and at rest under the first cloud, with all of its time and nothing counted.
   claim identical(result.sky, old course) and result.now == 0 and result.tricks.landed.is_empty()
-  claim result.birds_bumped.is_empty()
+  claim result.birds_bumped.is_empty() and result.tumbles == 0
   claim result.last_cloud == 0 and rests_on(result.yoyo, result.sky.clouds[0])
 
   first = course.clouds[0]
@@ -142,7 +143,13 @@ pub fn Game.advance(edit self) {
   // The rescuing gust lifts the yo-yo, but gives it no speed or spin, so a miss never pays.
   claim if (old @yoyo).state is :carried { motion(@yoyo) <= motion(old @yoyo) }
 
-  // A rescue never stalls.
+  // Every miss is rescued at once, and a rescue never stalls.
+  claim if old @ending is none
+      and @yoyo.state is not :carried
+      and (old @yoyo).state is not :carried {
+    not has_missed(@sky, @yoyo)
+  }
+
   claim if old @ending is none and (old @yoyo).state is :carried and @yoyo.state is :carried {
     way_back(self) < way_back(old self) and way_back(self) <= max(way_back(old self) - pixel / 2, 0)
   }
@@ -197,6 +204,8 @@ pub fn Game.advance(edit self) {
 
 fn Game.move_yoyo(edit self) {
   proved require @yoyo.state is not :carried
+  claim rescues_only_misses(old self, self)
+  claim @yoyo.state is :carried or not has_missed(@sky, @yoyo)
 
   wind = @sky.wind_at(@yoyo.x, @yoyo.height)
   if @is_throwing() { @try_hook() }
@@ -206,12 +215,16 @@ fn Game.move_yoyo(edit self) {
   @tricks.watch(before, @yoyo, is_in_gust: wind is not none)
   @dissolve_cloud()
   @meet_birds()
-  if @yoyo.is_tumbling() or @yoyo.is_stranded() or @yoyo.height == @sky.ground {
-    @yoyo.give_up()
-    @tumbles += 1
-    @tricks.lose_pending()
-    @wisp_ends.clear()  // They form again, or the way down would be gone.
-  }
+  if @yoyo.is_tumbling() or @yoyo.is_stranded() or @yoyo.height == @sky.ground { @begin_rescue() }
+}
+
+fn Game.begin_rescue(edit self) {
+  proved require has_missed(@sky, @yoyo)
+
+  @yoyo.give_up()
+  @tumbles += 1
+  @tricks.lose_pending()
+  @wisp_ends.clear()  // They form again, or the way down would be gone.
 }
 
 // The child keeps under the yo-yo, but doesn't stray from the last cloud.

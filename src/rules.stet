@@ -62,6 +62,33 @@ spec fn keeps_wisps_time(before: Game, after: Game) -> Bool {
   }
 }
 
+// A miss is a free fall of 14 rows, running out of speed and spin on a ledge, or reaching the
+// ground.
+spec fn has_missed(course: Sky, toy: Yoyo) -> Bool {
+  (toy.state is :loose and toy.fall > 28 * pixel)
+    or (toy.state is :rolling and toy.glide == 0 and toy.spin == 0)
+    or toy.height == course.ground
+}
+
+// The same, as a player sees it. A rescue takes the yo-yo's motion as it begins, so this goes by
+// what the yo-yo had a tick before. On a ledge that's almost nothing, unless a bird has taken it.
+spec fn was_beyond_saving(before: Game, after: Game) -> Bool {
+  (was, now) = (before.yoyo, after.yoyo)
+  is_on_ledge = not was.state.is_hooked and before.sky.has_floor_at(was.x, was.height)
+  was.fall + (was.height - now.height) > 28 * pixel
+    or (is_on_ledge and (motion(was) < 2 * pixel or meets_bird(before, after)))
+    or now.height == before.sky.ground
+}
+
+// Only a miss begins a rescue, and each rescue counts as one tumble.
+spec fn rescues_only_misses(before: Game, after: Game) -> Bool {
+  if begins_rescue(before, after) {
+    was_beyond_saving(before, after) and after.tumbles == before.tumbles + 1
+  } else {
+    after.tumbles == before.tumbles
+  }
+}
+
 // The last firm cloud is the last one hooked that isn't a wisp.
 spec fn remembers_firm_cloud(before: Game, after: Game) -> Bool {
   is_on_wisp = after.sky.clouds[after.last_cloud].is_wisp

@@ -65,8 +65,19 @@ pub fn Sky.final_cloud(self) -> Cloud { @clouds[@clouds.size - 1] }
 
 pub fn Sky.hand_height(self) -> Int { @ground + child_reach }
 
+// Whether the ground or a ledge is at just this place.
+pub spec fn Sky.has_floor_at(self, x: Int, height: Int) -> Bool {
+  height == @ground
+    or any ledge in @ledges { ledge.left <= x <= ledge.right and ledge.height == height }
+}
+
 // The height of the first thing that a fall from here would land on.
 pub fn Sky.floor_under(self, x: Int, height: Int) -> Int {
+  claim @has_floor_at(x, result) and result >= @ground
+  claim every ledge in @ledges {
+    if ledge.left <= x <= ledge.right { not result < ledge.height <= height }
+  }
+
   var floor = @ground
   for ledge in @ledges {
     if ledge.left <= x <= ledge.right and floor < ledge.height <= height { floor = ledge.height }

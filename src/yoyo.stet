@@ -60,6 +60,7 @@ pub type Yoyo {
   claim @wound + @unwound == string_length
   claim if @state is :perched { @unwound == 0 }
   claim if @state.is_hooked { @glide == 0 }
+  claim if @state is :perched | :holding | :climbing | :carried { @fall == 0 }
 
 pub spec fn motion(yoyo: Yoyo) -> Int { yoyo.fall + yoyo.glide + yoyo.spin }
 
@@ -228,6 +229,13 @@ pub fn Yoyo.advance(edit self, floor: Int) {
   claim is_paid_for(old self, self)
 
   claim @state.is_hooked == (old @state).is_hooked
+
+  // Only a drop adds to its speed downward, and it comes to rest on a floor only little by little.
+  claim @fall == 0 or @fall <= old @fall + (old @height - @height)
+  claim if @state is :rolling { old @height == floor }
+  claim if @state is :rolling and @spin == 0 and @glide <= gust_push {
+    motion(old self) < 2 * pixel
+  }
 
   // The string doesn't stretch or slip.
   claim if @state.is_hooked { string_top(self) == string_top(old self) and @x == old @x }

@@ -45,6 +45,9 @@ pub type Game {
   claim if @ending is none { @now < bedtime }
   claim if @ending == :too_late { @now == bedtime }
 
+  // The child's hand stays under the last cloud.
+  claim (@hand_x - @sky.clouds[@sky.clouds.size - 1].x).abs() <= 9 * pixel
+
   // A hooked yo-yo hangs right under its cloud, by just its unwound string.
   claim @last_cloud < @sky.clouds.size
   claim if @yoyo.state.is_hooked { hangs_from(@yoyo, @sky.clouds[@last_cloud]) }
@@ -64,12 +67,16 @@ pub type Game {
 
   // These hold for each key and each tick, and for any other way to change a game that's added.
   claim every pub method { identical(@sky, old @sky) }
+  claim every pub method { nothing_is_free(old self, self) }
+  claim every pub method { moves_by_its_speed(old self, self) }
+  claim every pub method { winds_up_first(old self, self) }
   claim every pub method { hooks_fairly(old self, self) }
   claim every pub method { keeps_wisps_time(old self, self) }
   claim every pub method { remembers_firm_cloud(old self, self) }
   claim every pub method { rescues_only_misses(old self, self) }
   claim every pub method { rescues_only_back(old self, self) }
   claim every pub method { counts_only_hits(old self, self) }
+  claim every pub method { lands_truly(old self, self) }
 
 pub fn Game.new(take course: Sky) -> Game {
   // It starts wound up and at rest under the first cloud, with all of its time and nothing counted.
@@ -92,13 +99,13 @@ pub fn Game.is_throwing(self) -> Bool { @yoyo.state is :loose and @now < @throw_
 
 pub fn Game.act(edit self, action: Action) {
   // No key adds energy, moves the yo-yo or hooks it.
-  claim is_paid_for(old @yoyo, @yoyo) and @yoyo.height == old @yoyo.height
+  claim is_paid_for(old @yoyo, @yoyo)
+  claim @yoyo.x == old @yoyo.x and @yoyo.height == old @yoyo.height
   claim if @yoyo.state.is_hooked {
     (old @yoyo).state.is_hooked and @last_cloud == old @last_cloud
   }
 
   claim @now == old @now and @ending == old @ending
-  claim if @ending is not none { identical(self, old self) }
 
   if @ending is not none { return }
   match action {
@@ -113,36 +120,8 @@ pub fn Game.act(edit self, action: Action) {
   }
 }
 
-spec fn is_in_gust(course: Sky, toy: Yoyo) -> Bool {
-  any gust in course.gusts {
-    gust.left <= toy.x <= gust.right and gust.bottom <= toy.height <= gust.top
-  }
-}
-
-spec fn is_at_hand(descent: Game) -> Bool {
-  hand = descent.sky.ground + 14 * pixel
-  descent.yoyo.state is :loose
-    and descent.yoyo.wound == yoyo.string_length
-    and hand - 3 * pixel <= descent.yoyo.height <= hand
-    and descent.hand_x - 3 * pixel <= descent.yoyo.x <= descent.hand_x + 3 * pixel
-}
-
 // Moves the game on by one tick.
 pub fn Game.advance(edit self) {
-  // **Nothing comes for free,** outside a gust.
-  claim if (old @yoyo).state is not :carried and not is_in_gust(@sky, old @yoyo) {
-    is_paid_for(old @yoyo, @yoyo)
-  }
-
-  // A gust gives only so much, and never lifts the yo-yo farther than its spin can pay for.
-  claim if (old @yoyo).state is not :carried {
-    energy(@yoyo) <= energy(old @yoyo) + yoyo.gust_push
-      and @yoyo.height - old @yoyo.height <= old @yoyo.spin
-  }
-
-  // The rescuing gust lifts the yo-yo, but gives it no speed or spin, so a miss never pays.
-  claim if (old @yoyo).state is :carried { motion(@yoyo) <= motion(old @yoyo) }
-
   // Every miss is rescued at once, and a rescue never stalls.
   claim if old @ending is none
       and @yoyo.state is not :carried
@@ -152,12 +131,6 @@ pub fn Game.advance(edit self) {
 
   claim if old @ending is none and (old @yoyo).state is :carried and @yoyo.state is :carried {
     way_back(self) < way_back(old self) and way_back(self) <= max(way_back(old self) - pixel / 2, 0)
-  }
-
-  // **Wound up first.**
-  claim if @last_cloud != old @last_cloud
-      or (@yoyo.state.is_hooked and not (old @yoyo).state.is_hooked) {
-    old @yoyo.unwound == 0
   }
 
   // A throw that could hook a cloud does.
@@ -181,12 +154,9 @@ pub fn Game.advance(edit self) {
       or @yoyo.height == @sky.ground
   }
 
-  // **A true landing.** The game is won exactly when the wound-up yo-yo comes to the hand in time,
-  // and after it ends nothing changes.
+  // The game is won just when the wound-up yo-yo comes to the hand in time.
   claim if old @ending is none {
     @now == old @now + 1 and (@ending == :landed) == is_at_hand(self)
-  } else {
-    identical(self, old self)
   }
 
   if @ending is not none { return }

@@ -2,6 +2,38 @@
 // don't call the game's own helpers, so that a slip in one of those can't hide here too.
 part of game
 
+spec fn is_in_gust(course: Sky, toy: Yoyo) -> Bool {
+  any gust in course.gusts {
+    gust.left <= toy.x <= gust.right and gust.bottom <= toy.height <= gust.top
+  }
+}
+
+// **Nothing comes for free.**
+spec fn nothing_is_free(before: Game, after: Game) -> Bool {
+  (was, now) = (before.yoyo, after.yoyo)
+  if was.state is :carried {
+    // The rescuing gust lifts the yo-yo, but gives it no speed or spin, so a miss never pays.
+    motion(now) <= motion(was)
+  } else if is_in_gust(before.sky, was) {
+    // A gust gives only so much, and never lifts the yo-yo farther than its spin can pay for.
+    energy(now) <= energy(was) + yoyo.gust_push and now.height - was.height <= was.spin
+  } else {
+    is_paid_for(was, now)
+  }
+}
+
+// Outside a rescue, it goes sideways only with speed that way, and never falls through a floor.
+spec fn moves_by_its_speed(before: Game, after: Game) -> Bool {
+  (was, now) = (before.yoyo, after.yoyo)
+  if was.state is not :carried {
+    (now.x == was.x or (was.glide > 0 and (now.x > was.x) == (was.heading is :right)))
+      and now.height >= min(was.height, before.sky.ground)
+      and every ledge in before.sky.ledges {
+        if ledge.left <= was.x <= ledge.right { not now.height < ledge.height <= was.height }
+      }
+  }
+}
+
 spec fn is_under(toy: Yoyo, cloud: Cloud) -> Bool {
   cloud.x - 9 * pixel <= toy.x <= cloud.x + 9 * pixel
 }
@@ -31,6 +63,11 @@ spec fn is_ready_to_hook(descent: Game) -> Bool {
 spec fn takes_hold(before: Game, after: Game) -> Bool {
   after.last_cloud != before.last_cloud
     or (after.yoyo.state.is_hooked and not before.yoyo.state.is_hooked)
+}
+
+// **Wound up first,** even at the end of a rescue.
+spec fn winds_up_first(before: Game, after: Game) -> Bool {
+  if takes_hold(before, after) { before.yoyo.unwound == 0 }
 }
 
 // Outside a rescue, only a throw takes hold of a cloud, and only of one that's in reach.
@@ -144,5 +181,22 @@ spec fn counts_only_hits(before: Game, after: Game) -> Bool {
     } else {
       true
     }
+  }
+}
+
+spec fn is_at_hand(descent: Game) -> Bool {
+  hand = descent.sky.ground + 14 * pixel
+  descent.yoyo.state is :loose
+    and descent.yoyo.wound == yoyo.string_length
+    and hand - 3 * pixel <= descent.yoyo.height <= hand
+    and descent.hand_x - 3 * pixel <= descent.yoyo.x <= descent.hand_x + 3 * pixel
+}
+
+// **A true landing.** It comes only at the child's hand, and after either ending nothing changes.
+spec fn lands_truly(before: Game, after: Game) -> Bool {
+  if before.ending is none {
+    after.ending != :landed or is_at_hand(after)
+  } else {
+    identical(after, before)
   }
 }

@@ -9,6 +9,8 @@ pub type App {
   pub readonly camera: Int,  // the height at the top of the screen
   pub readonly is_paused: Bool = true,
 }
+  // The camera lags, but never so far that the yo-yo's rim is above it.
+  claim @camera >= @game.yoyo.height + 2 * pixel
 
 // It starts paused, which shows the instructions.
 pub fn App.new(sky_number: u32) -> App {
@@ -31,10 +33,19 @@ pub fn App.resume(edit self) { @is_paused = false }
 pub fn App.start_sky(edit self, number: u32) { self = App { ..App.new(number), is_paused: false } }
 
 pub fn App.act(edit self, action: Action) {
+  claim if old @is_paused { identical(self, old self) }
+
   if @is_playing() { @game.act(action) }
 }
 
 pub fn App.advance(edit self) {
+  // The clock counts ticks of play, and a pause costs none.
+  claim if not (old @is_paused) and old @game.ending is none {
+    @game.now == old @game.now + 1
+  } else {
+    identical(self, old self)
+  }
+
   if not @is_playing() { return }
   @game.advance()
   @camera += (best_camera(@game) - @camera) / 6

@@ -154,6 +154,9 @@ pub fn Game.advance(edit self) {
       or @yoyo.height == @sky.ground
   }
 
+  // The camera can keep up with this.
+  claim @yoyo.height - old @yoyo.height <= if (old @yoyo).state is :carried { 1100 } else { pixel }
+
   // The game is won just when the wound-up yo-yo comes to the hand in time.
   claim if old @ending is none {
     @now == old @now + 1 and (@ending == :landed) == is_at_hand(self)

@@ -24,6 +24,8 @@ const side_margin = 6
 fn pixels(length: Int) -> Int { (length + pixel / 2).floor_div(pixel) }
 
 pub fn draw(edit frame: Frame, descent: Game, camera: Int) {
+  proved require camera >= descent.yoyo.height + 2 * pixel
+
   var picture = window(frame.columns, frame.rows, descent, camera)
   ground = pixels(descent.sky.ground) - rim - 1
   scenery.draw_heavens(edit picture, descent.now)
@@ -50,6 +52,11 @@ fn window(columns: Size, rows: Size, descent: Game, camera: Int) -> Picture {
   claim if columns >= 60 { 0 <= column - 4 and column + 4 < columns - 1 }
   claim if rows >= 14 {
     result.top - (pixels(descent.yoyo.height) - rim - 4) < 2 * rows
+  }
+
+  // An App's camera is always this high, which keeps the top of the yo-yo on the screen too.
+  claim if rows >= 14 and camera >= descent.yoyo.height + 2 * pixel {
+    result.top >= pixels(descent.yoyo.height) + rim
   }
 
   // Away from the sky's sides, a wide screen stays centered, and a narrow one stays inside the sky.

@@ -234,7 +234,7 @@ fn drop_toward_wisp() -> Game {
 }
 
 fn cloud_pixels(descent: Game, kind: CloudLook) -> Int {
-  Look.of(descent, 0, (80, 50)).screen.sum(line => {
+  Look.of(descent, 7 * pixel, (80, 50)).screen.sum(line => {
     line.sum(cell => cell.halves().count(color => cloud_look(color) == kind))
   })
 }
@@ -340,7 +340,7 @@ test "the child's hand is drawn where it catches, and follows the yo-yo" {
 
   // The palm is the child's top row, and a yo-yo's axle is three pixels above what it rests on.
   (x, height) = (descent.hand_x / pixel, descent.sky.hand_height() / pixel - 3)
-  look = Look.of(descent, 0, (80, 30))
+  look = Look.of(descent, 7 * pixel, (80, 30))
   expect look.has(x, height)
   look.each_clear_pixel((column, level, color) => if level >= height {
     expect (color == sprites.paint('f')) == (level == height and (column - x).abs() <= 1)

@@ -237,6 +237,8 @@ pub fn Yoyo.advance(edit self, floor: Int) {
     motion(old self) < 2 * pixel
   }
 
+  claim @height <= old @height + pixel
+
   // The string doesn't stretch or slip.
   claim if @state.is_hooked { string_top(self) == string_top(old self) and @x == old @x }
 

@@ -76,13 +76,15 @@ pub type Game {
   claim every pub method { rescues_only_misses(old self, self) }
   claim every pub method { rescues_only_back(old self, self) }
   claim every pub method { counts_only_hits(old self, self) }
+  claim every pub method { counts_tricks_fairly(old self, self) }
   claim every pub method { lands_truly(old self, self) }
 
 pub fn Game.new(take course: Sky) -> Game {
   // It starts wound up and at rest under the first cloud, with all of its time and nothing counted.
   claim identical(result.sky, old course) and result.now == 0 and result.tricks.landed.is_empty()
   claim result.birds_bumped.is_empty() and result.tumbles == 0
-  claim result.last_cloud == 0 and rests_on(result.yoyo, result.sky.clouds[0])
+  claim result.last_cloud == 0 and result.lowest_cloud == 0
+  claim rests_on(result.yoyo, result.sky.clouds[0])
 
   first = course.clouds[0]
   Game { yoyo: Yoyo.perched_at(first.x, first.height), hand_x: course.final_cloud().x, sky: course }
@@ -140,14 +142,9 @@ pub fn Game.advance(edit self) {
     }
   }
 
-  // No bird passes through a yo-yo and leaves it its cloud or any spin.
-  claim if old @ending is none and (old @yoyo).state is not :carried {
-    every bird: Bird {
-      if touches(bird, old self, self) { not @yoyo.state.is_hooked and @yoyo.spin == 0 }
-    }
-  }
+  claim if old @ending is none and (old @yoyo).state is not :carried { birds_knock(old self, self) }
 
-  // Nothing else takes it off a cloud, but for the ground and a wisp's end.
+  // Only a bird, a wisp's end or the ground takes it off a cloud.
   claim if (old @yoyo).state.is_hooked and not @yoyo.state.is_hooked {
     meets_bird(old self, self)
       or has_dissolved(old self, @last_cloud)
@@ -179,6 +176,8 @@ fn Game.move_yoyo(edit self) {
   proved require @yoyo.state is not :carried
   claim rescues_only_misses(old self, self)
   claim @yoyo.state is :carried or not has_missed(@sky, @yoyo)
+  claim counts_tricks_fairly(old self, self)
+  claim birds_knock(old self, self)
 
   wind = @sky.wind_at(@yoyo.x, @yoyo.height)
   if @is_throwing() { @try_hook() }

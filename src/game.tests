@@ -284,6 +284,43 @@ test "a tumble loses the tricks since the last cloud" {
   expect game.tricks.pending.is_empty() and game.tricks.landed.is_empty()
 }
 
+test "so does a bird" {
+  var game = unwound_in(Sky {
+    ..two_clouds(),
+    flocks: [
+      sky.Flock { height: -18 * pixel, heading: :left, spacing: 200 * pixel, start: 100 * pixel },
+    ],
+  })
+
+  game.wait(3 * second)
+  expect game.tricks.pending == [:sleeper]
+  game.wait_for(:loose)
+  expect game.tricks.pending.is_empty() and game.tumbles == 0
+}
+
+test "an arrow that makes no leap is no Breakaway" {
+  var perched = Game.new(two_clouds()), falling = unwound_in(two_clouds())
+  falling.act(:drop)
+  perched.act(:push(:left))
+  falling.act(:push(:left))
+  expect perched.tricks.pending.is_empty() and falling.tricks.pending.is_empty()
+}
+
+test "a Sleeper is one unbroken hold, with spin" {
+  var broken = unwound_in(two_clouds()), spent = copy broken
+  for _ in 0..2 {
+    broken.wait(40)
+    broken.act(:climb)
+    broken.wait_for(:holding)
+  }
+
+  // This one's count starts again once its spin has run out.
+  spent.wait(11 * second)
+  spent.tricks.lose_pending()
+  spent.wait(3 * second)
+  expect broken.tricks.pending.is_empty() and spent.tricks.pending.is_empty()
+}
+
 test "spinning up, climbing back and leaping are three tricks" {
   var course = with_gust()
   course.clouds[1] = Cloud { x: -20 * pixel, height: -13 * pixel }

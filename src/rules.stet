@@ -171,6 +171,13 @@ spec fn meets_bird(before: Game, after: Game) -> Bool {
   }
 }
 
+// No bird passes through a yo-yo and leaves it its cloud or any spin.
+spec fn birds_knock(before: Game, after: Game) -> Bool {
+  every bird: Bird {
+    if touches(bird, before, after) { not after.yoyo.state.is_hooked and after.yoyo.spin == 0 }
+  }
+}
+
 // No bird is forgotten, and one is counted only if it touches a yo-yo that isn't being rescued.
 spec fn counts_only_hits(before: Game, after: Game) -> Bool {
   every bird: Bird {
@@ -182,6 +189,18 @@ spec fn counts_only_hits(before: Game, after: Game) -> Bool {
       true
     }
   }
+}
+
+// Tricks count only when the yo-yo first gets this far down, or lands. A miss, or a bird's first
+// hit, loses those that haven't counted yet.
+spec fn counts_tricks_fairly(before: Game, after: Game) -> Bool {
+  is_new_cloud = takes_hold(before, after)
+    and before.yoyo.state is not :carried
+    and after.last_cloud > before.lowest_cloud
+  has_mishap = begins_rescue(before, after) or after.birds_bumped != before.birds_bumped
+  after.lowest_cloud == (if is_new_cloud { after.last_cloud } else { before.lowest_cloud })
+    and (is_new_cloud or after.ending == :landed or after.tricks.landed == before.tricks.landed)
+    and (not has_mishap or after.tricks.pending.is_empty())
 }
 
 spec fn is_at_hand(descent: Game) -> Bool {

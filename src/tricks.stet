@@ -25,6 +25,8 @@ pub type Tally {
   distance_rolled: Int = 0,
   has_fully_unwound: Bool = false,
 }
+  // No kind is waiting to count twice.
+  claim every trick in @pending { @pending.count(other => other == trick) == 1 }
 
 pub fn Tally.new() -> Tally { Tally {} }
 

@@ -124,32 +124,13 @@ pub fn Game.act(edit self, action: Action) {
 
 // Moves the game on by one tick.
 pub fn Game.advance(edit self) {
-  // Every miss is rescued at once, and a rescue never stalls.
-  claim if old @ending is none
-      and @yoyo.state is not :carried
-      and (old @yoyo).state is not :carried {
-    not has_missed(@sky, @yoyo)
+  spec is_in_play = old @ending is none
+  claim if is_in_play and (old @yoyo).state is :carried { rescue_goes_on(old self, self) }
+  claim if is_in_play and (old @yoyo).state is not :carried {
+    nothing_is_passed_over(old self, self)
   }
 
-  claim if old @ending is none and (old @yoyo).state is :carried and @yoyo.state is :carried {
-    way_back(self) < way_back(old self) and way_back(self) <= max(way_back(old self) - pixel / 2, 0)
-  }
-
-  // A throw that could hook a cloud does.
-  claim if old @ending is none and is_ready_to_hook(old self) {
-    every index in 0..@sky.clouds.size {
-      if is_in_reach(old self, index) { @last_cloud != old @last_cloud }
-    }
-  }
-
-  claim if old @ending is none and (old @yoyo).state is not :carried { birds_knock(old self, self) }
-
-  // Only a bird, a wisp's end or the ground takes it off a cloud.
-  claim if (old @yoyo).state.is_hooked and not @yoyo.state.is_hooked {
-    meets_bird(old self, self)
-      or has_dissolved(old self, @last_cloud)
-      or @yoyo.height == @sky.ground
-  }
+  claim keeps_its_cloud(old self, self)
 
   // The camera can keep up with this.
   claim @yoyo.height - old @yoyo.height <= if (old @yoyo).state is :carried { 1100 } else { pixel }
@@ -174,10 +155,14 @@ pub fn Game.advance(edit self) {
 
 fn Game.move_yoyo(edit self) {
   proved require @yoyo.state is not :carried
-  claim rescues_only_misses(old self, self)
-  claim @yoyo.state is :carried or not has_missed(@sky, @yoyo)
-  claim counts_tricks_fairly(old self, self)
-  claim birds_knock(old self, self)
+
+  // These spare the proof of `advance` from looking in here.
+  claim nothing_is_free(old self, self) and moves_by_its_speed(old self, self)
+  claim hooks_fairly(old self, self) and keeps_its_cloud(old self, self)
+  claim keeps_wisps_time(old self, self) and remembers_firm_cloud(old self, self)
+  claim rescues_only_misses(old self, self) and nothing_is_passed_over(old self, self)
+  claim counts_only_hits(old self, self) and counts_tricks_fairly(old self, self)
+  claim @yoyo.height - old @yoyo.height <= pixel
 
   wind = @sky.wind_at(@yoyo.x, @yoyo.height)
   if @is_throwing() { @try_hook() }

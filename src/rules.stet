@@ -160,6 +160,13 @@ spec fn way_back(descent: Game) -> Int {
   max(max((cloud.x - toy.x).abs(), (cloud.height - toy.height).abs()), toy.unwound)
 }
 
+// A rescue never stalls. In each tick it ends, or does half a pixel more, or all that's left.
+spec fn rescue_goes_on(before: Game, after: Game) -> Bool {
+  if after.yoyo.state is :carried {
+    way_back(after) < way_back(before) and way_back(after) <= max(way_back(before) - pixel / 2, 0)
+  }
+}
+
 // In each tick the yo-yo moves, and meets the birds before they do.
 spec fn touches(bird: Bird, before: Game, after: Game) -> Bool {
   before.sky.is_near(bird, 3 * pixel, after.yoyo.x, after.yoyo.height, before.now)
@@ -171,10 +178,28 @@ spec fn meets_bird(before: Game, after: Game) -> Bool {
   }
 }
 
-// No bird passes through a yo-yo and leaves it its cloud or any spin.
-spec fn birds_knock(before: Game, after: Game) -> Bool {
-  every bird: Bird {
+// In a tick of flight, each throw, bird and miss has its effect.
+spec fn nothing_is_passed_over(before: Game, after: Game) -> Bool {
+  throw_hooks = every index in 0..before.sky.clouds.size {
+    if is_ready_to_hook(before) and is_in_reach(before, index) {
+      after.last_cloud != before.last_cloud
+    }
+  }
+
+  birds_knock = every bird: Bird {
     if touches(bird, before, after) { not after.yoyo.state.is_hooked and after.yoyo.spin == 0 }
+  }
+
+  miss_is_rescued = after.yoyo.state is :carried or not has_missed(after.sky, after.yoyo)
+  throw_hooks and birds_knock and miss_is_rescued
+}
+
+// Unless the player lets go, only a bird, a wisp's end or the ground takes the yo-yo off a cloud.
+spec fn keeps_its_cloud(before: Game, after: Game) -> Bool {
+  if before.yoyo.state.is_hooked and not after.yoyo.state.is_hooked {
+    meets_bird(before, after)
+      or has_dissolved(before, before.last_cloud)
+      or after.yoyo.height == before.sky.ground
   }
 }
 

@@ -1,4 +1,5 @@
 import random
+import extra/tui
 import ./cards
 import ./coach
 import ./layout
@@ -477,4 +478,59 @@ test "two birds of the same line count as two, in any sky" (number: u32) {
   game.drop_onto_bird()
   _ = pilot.finish(edit game, 0)
   expect game.ending == :landed and cards.landing(game)[1].text == "2 tumbles, 2 birds bumped"
+}
+
+type Ticks = Int where 1 <= it <= 150 * second
+
+// The lines of the report as the smallest screen shows it, each with single spaces.
+fn Game.report(self) -> List<Text> {
+  var frame = tui.Frame.new((60, 14))
+  cards.draw(edit frame, cards.landing(self), across: 90, down: 10)
+  frame.text().lines().filter_map(line => {
+    inside = try (try line.trim().strip_prefix("│")).strip_suffix("│")
+    inside.words().map(word => "{word}").join(" ")
+  })
+}
+
+// A game's play is left out here, so that any time and any mix of tricks can come up.
+fn expect_true_report(ticks: Ticks, tumbles: u8, landed: [Trick]) {
+  var game = Game.new(last_cloud_only())
+  (game.now, game.tumbles, game.ending) = (ticks, tumbles, :landed)
+  for trick in landed {
+    game.tricks.note(trick)
+    game.tricks.land_pending()
+  }
+
+  ms = ticks * 40
+  spare_seconds = (150_000 - ms) / 1000
+  var score = 10 * spare_seconds
+  var expected: List<Text> = [
+    "Caught, in {ms / 60_000}:{(ms % 60_000 / 1000).zero_pad(2)}.{(ms % 1000 / 10).zero_pad(2)}!",
+    "{tumbles} tumble{if tumbles == 1 { "" } else { "s" }}, 0 birds bumped",
+    "{spare_seconds} s before bedtime {score}",
+  ]
+
+  for kind in Trick.all {
+    times = landed.filter(trick => trick == kind)
+    points = times.sum(trick => trick.points)
+    if not times.is_empty() { expected.push("★ {kind.title} ×{times.size} {points}") }
+    score += points
+  }
+
+  if landed.is_empty() { expected.push("No tricks") }
+  expect game.report() == expected + ["Score {score}"]
+}
+
+test "the report gives the true time, tumbles, tricks and score" (
+  ticks: Ticks,
+  tumbles: u8,
+  landed: List<Trick>,
+) {
+  expect_true_report(ticks, tumbles, landed)
+}
+
+test "the longest report, and the shortest, fit on the smallest screen" {
+  ticks = each(1, second, 60 * second - 1, 120 * second, 150 * second)
+  expect_true_report(ticks, 99, Trick.all.flat_map(trick => List.filled(15, trick)))
+  expect_true_report(ticks, 0, [])
 }

@@ -333,3 +333,58 @@ test "with no miss, the view never moves sideways" {
 
   expect player.screen().contains("Caught, in 0:46.88!")
 }
+
+data Step {
+  action: Action,
+  ticks: Int where 0 <= it <= 30,
+  columns: Int where 0 <= it <= 130,
+  rows: Int where 0 <= it <= 45,
+}
+
+test "keys give the game that they would with no screen, however it's resized" (
+  number: u32,
+  steps: [Step; 8],
+) {
+  var player = Player.in_sky(number), unseen = copy player.app.game
+  for step in steps {
+    player.session.resize((step.columns, step.rows))
+    _ = player.frame()
+    player.press(keys_for(step.action))
+    player.wait(step.ticks)
+    unseen.act(step.action)
+    for _ in 0..step.ticks { unseen.advance() }
+    expect player.app.game == unseen
+  }
+}
+
+test "a whole game goes the same on a small screen and a large one" {
+  var player = Player.in_sky(2), rehearsal = copy player.app.game
+  player.session.resize(each((20, 6), (60, 16), (130, 45)))
+  for move in pilot.finish(edit rehearsal, 0) {
+    if move is some(action) { player.press(keys_for(action)) }
+    player.wait(1)
+  }
+
+  expect player.app.game == rehearsal and rehearsal.ending == :landed
+}
+
+test "the clock keeps real time, but a terminal that stalls costs only a tick" {
+  var player = Player.new()
+  for _ in 0..300 {
+    player.session.advance(10ms)
+    _ = player.frame()
+  }
+
+  expect player.app.game.now == 75 and player.screen().contains("BEDTIME 2:27")
+  player.session.advance(5s)
+  expect player.screen().contains("BEDTIME 2:27") and player.app.game.now == 76
+}
+
+test "Esc pauses, and no key in play throws the game away" {
+  var player = Player.new()
+  player.wait(10)
+  player.press("rn\r")
+  expect (player.app.sky_number, player.app.game.now) == (1, 10) and player.app.is_playing()
+  player.session.send_event(:key(:escape, :plain))
+  expect player.screen().contains("paused")
+}

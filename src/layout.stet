@@ -145,3 +145,10 @@ test "everything is within the sky's width, and the clouds go down" (number: u32
 test "a number always gives the same sky, and the next gives another" {
   expect new_sky(1) == new_sky(1) and new_sky(1) != new_sky(2)
 }
+
+test "every sky has 15 clouds, and opens with the same seven lessons" (number: u32) {
+  clouds = new_sky(number).clouds
+  opening: List<Stage> = [:drop, :ledge, :gust, :drop, :leap, :drop, :switchback]
+  expect clouds.size == 15 and clouds[..7].map(cloud => cloud.stage) == opening
+  expect clouds[14].stage == :home and not clouds[14].is_wisp
+}

@@ -45,6 +45,20 @@ test "the gauges show a drop turning string into spin" {
   expect player.screen().contains("SPIN ■■■■■■■········ SPEED ········ WOUND ········")
 }
 
+test "the gauges show speed both down and sideways, and the tricks that have counted" {
+  var player = Player.new(), rehearsal = copy player.app.game
+  for move in pilot.finish(edit rehearsal, 6) {
+    if move is some(action) { player.app.act(action) }
+    player.app.advance()
+    (descent, toy) = (player.app.game, player.app.game.yoyo)
+    shown = gauges.of_game(descent).map(run => run.text).join("")
+    expect shown.contains("SPEED ■") == (toy.fall > 0 or toy.glide > 0)
+    expect shown.contains("SPIN ■") == (toy.spin > 0)
+    expect shown.contains("WOUND ■■■■■■■■") == (toy.unwound == 0)
+    expect shown.ends_with("TRICKS {descent.tricks.landed.sum(trick => trick.points)}")
+  }
+}
+
 test "the string shows once it's unwound" {
   var player = Player.new()
   expect player.screen().count("│") == 0
@@ -80,7 +94,9 @@ test "the rescuing gust is drawn for just as long as it carries the yo-yo" {
 test "the clock counts down to bedtime" {
   var player = Player.new()
   expect player.screen().contains("BEDTIME 2:30")
-  player.wait(units.second)
+  player.wait(units.second - 1)
+  expect player.screen().contains("BEDTIME 2:30")
+  player.wait(1)
   expect player.screen().contains("BEDTIME 2:29")
 }
 

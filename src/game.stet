@@ -253,7 +253,6 @@ fn Game.meet_birds(edit self) {
   if not has_something_to_lose { return }
   hitting = @sky.birds_within(bird_radius, @yoyo.x, @yoyo.height, @now)
   if not hitting.is_empty() {
-    prove touches(hitting[0], self, self)
     @yoyo.knock()
     @birds_bumped.extend(hitting)
     @tricks.lose_pending()

@@ -66,6 +66,7 @@ pub type Game {
   claim if @yoyo.state is :carried { motion(@yoyo) == 0 }
 
   // These hold for each key and each tick, and for any other way to change a game that's added.
+  // They're spelled out in rules.stet.
   claim every pub method { identical(@sky, old @sky) }
   claim every pub method { nothing_is_free(old self, self) }
   claim every pub method { moves_by_its_speed(old self, self) }
@@ -136,7 +137,7 @@ pub fn Game.advance(edit self) {
   claim @yoyo.height - old @yoyo.height <= if (old @yoyo).state is :carried { 1100 } else { pixel }
 
   // The game is won just when the wound-up yo-yo comes to the hand in time.
-  claim if old @ending is none {
+  claim if is_in_play {
     @now == old @now + 1 and (@ending == :landed) == is_at_hand(self)
   }
 

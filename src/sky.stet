@@ -113,6 +113,8 @@ pub fn Sky.birds_within(self, distance: Int, x: Int, height: Int, now: Int) -> L
     along = x - flock.x_at(now)
     first = (along - distance).ceil_div(flock.spacing)
     last = (along + distance).floor_div(flock.spacing)
+
+    // Rounding inward leaves just the places that are near enough.
     prove every place: Int {
       (first <= place) == (along - distance <= place * flock.spacing)
     }

@@ -230,13 +230,16 @@ pub fn Yoyo.advance(edit self, floor: Int) {
 
   claim @state.is_hooked == (old @state).is_hooked
 
-  // Only a drop adds to its speed downward, and it comes to rest on a floor only little by little.
+  // Only a drop adds to its speed downward.
   claim @fall == 0 or @fall <= old @fall + (old @height - @height)
+
+  // It rolls only on a floor, and slows down little by little, so even a gust can't stop it dead.
   claim if @state is :rolling { old @height == floor }
   claim if @state is :rolling and @spin == 0 and @glide <= gust_push {
     motion(old self) < 2 * pixel
   }
 
+  // The fastest climb is a pixel a tick at most.
   claim @height <= old @height + pixel
 
   // The string doesn't stretch or slip.

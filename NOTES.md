@@ -37,7 +37,8 @@ None.
   the same line. Starting again, or going to the next sky, counts from none.
 - A bird doesn't hit a yo-yo that's being rescued, or that's off its cloud with no spin, and so
   isn't counted.
-- A pink cloud lasts three seconds from when it's hooked, and forms again after a miss.
+- A pink cloud lasts three seconds from when it's first hooked. Once it's gone it can't be hooked,
+  until it forms again after a miss. A sky's first cloud is never pink.
 - The child catches only a yo-yo that's wound up. A catch in the very last tick counts.
 - Each trick counts once between two clouds, when the second is first reached. A miss or a bird
   before then loses it.

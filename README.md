@@ -26,27 +26,61 @@ do next, and the landing reports your time and tricks.
 
 ## What's proved
 For any sky and any keys:
-- Outside a gust, height, speed and spin never add up to more than they did before. A marked gust
-  adds a fixed amount at most in each tick. The rescuing gust lifts, but adds no speed or spin.
-- Wound and unwound string always total the same length.
-- Unless it's being rescued, the yo-yo never rises farther than its spin can pay for.
-- It hooks a new cloud only when it's wound up.
+
+**Motion**
+- Outside a gust, height, speed and spin never add up to more than they did before. A gust adds a
+  fixed amount at most in each tick. The rescuing gust lifts, but adds no speed or spin.
+- Wound and unwound string always total the same length, and a hooked yo-yo hangs under its cloud
+  by just the unwound part.
+- Unless it's being rescued, the yo-yo never rises farther than its spin can pay for, goes sideways
+  only when it has speed that way, and never drops through a rainbow that it's over, or the ground.
+
+**Clouds and birds**
+- It hooks a new cloud only when it's wound up. A throw that's out then hooks exactly when a cloud
+  is in reach overhead, and never one that has dissolved or that the yo-yo last left.
+- A pink cloud lasts three seconds from when it's first hooked, and forms again after a miss.
+- Apart from a key, only a bird, the ground or a pink cloud's end takes the yo-yo off its cloud.
+- Outside a rescue, a bird that touches the yo-yo leaves it no cloud and no spin. No other bird is
+  counted, and none is counted twice or forgotten.
+
+**Rescues**
+- A miss is rescued in the same tick, and counts as one tumble. A rescue begins only on the ground,
+  at more than the speed of a 14-row fall, or on a ledge where the yo-yo has all but stopped or has
+  met a bird.
+- A rescue moves the yo-yo only toward the last firm cloud that it hooked, never stalls, and ends
+  with it wound up and at rest under that cloud.
+
+**The landing**
 - The game is won exactly when the loose, wound-up yo-yo comes to the child's hand by bedtime, and
   is lost only at bedtime. After either, its time and tricks never change.
+- Tricks count only on hooking a cloud that's farther on than any before, or on landing. A miss or
+  a new bird's hit loses those that haven't counted.
+- While the game is paused, no tick or move changes it.
+
+**The view**
 - With a picture of at least 60 columns and 14 rows, as on a 60 by 16 screen, no part of the yo-yo
-  is off either side of the view or under the track, and there's room below it for the first two
-  rows of a rescuing gust.
+  is off any edge of the view or under the track, and there's room below it for the first two rows
+  of a rescuing gust.
 - Sideways, the view moves only the way that the yo-yo does, and never farther.
 
-The proofs don't rule out a panic, such as an overflow. That's checked at run time.
+The proofs stop at the game's state and the view's edges, and say nothing of what's drawn. Nor do
+they rule out a panic, such as an overflow. That's checked at run time, as is that a sky's first
+cloud is firm.
 
 ## What's only tested
-That a sky can be won, even after a run of blunders: a test pilot plays generated skies by the
-hints. Also what each key does, which cloud a throw finds, birds, dissolving clouds, what counts as
-a trick, the report, and everything that's drawn, including where the gusts are marked. The
-report's count of birds is compared with an onlooker's, over careless games in generated skies.
-Such games also check that the yo-yo stays below the top of the screen, that it and its gust are
-really drawn there, and that all around them keeps its place as the view slides.
+- **That a sky can be won,** even after a run of blunders. A test pilot plays generated skies by the
+  hints.
+- **That the screen is true.** All through careless games in generated skies, and over each whole
+  sky, it's compared with the game, both ways: every gust is marked and calm air isn't, and the
+  rainbows, clouds and birds are just where the yo-yo would meet them. So are the yo-yo, its string
+  and its rescuing gust, and, in a few set skies, the child's hand and a pink cloud's fading.
+- **That the screen's size doesn't change the game,** and that the clock keeps real time.
+- **The report and the gauges.** The count of birds is compared with an onlooker's, which shows
+  that each hit is counted.
+- What each key does, how long a throw stays out, how fast the yo-yo goes, what makes each trick,
+  and how a sky is laid out.
+
+Nothing checks the scenery's looks, the marker on the track, or most of the hints' words.
 
 ## The code
 | In src/ | What it has |

@@ -99,6 +99,7 @@ fn look_all_over(number: u32, check: fn(Look)) {
 
 // The yo-yo, its string, its rescuing gust, the birds, the list of tricks and the track.
 fn is_in_front(cell: Cell) -> Bool {
+  if cell.style.color is :usual { return false }  // Most cells are bare sky, so this saves time.
   cell.has_yoyo_color()
     or cell.has_bird_color()
     or cell.style.color == string_color

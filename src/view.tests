@@ -268,6 +268,21 @@ test "starting again, or going to the next sky, counts birds from none" {
   expect player.app.game == App.new(4).game
 }
 
+// In sky 1, a bird hits the yo-yo on a rainbow, and is still near when braking gives back some
+// spin.
+const hit_and_then_brake = """
+  0.2↓ 2.0↓ 3.0_ 4.0← 6.6_ 7.6↓ 8.8_ 9.6↓ 10.6_ 11.0↑ 11.6→ 12.6_ 13.6↓ 14.6_ 15.8← 17.2→ 19.4_
+  20.4↓ 21.4_ 22.4← 22.8→ 23.6← 23.8→ 24.2↓ 24.4→ 25.6_ 26.6← 28.4→ 31.0_ 32.0↓ 33.2_ 33.4↑ 33.8←
+  34.8_ 35.8↓ 36.8_ 38.2↓ 39.2_ 40.2↓
+  """
+
+test "the landing has no Close Shave for a bird that it says was bumped" {
+  var player = Player.in_sky(1)
+  report = player.replay(hit_and_then_brake)
+  expect report.contains("Caught, in 0:41.28!") and report.contains("0 tumbles, 1 bird bumped")
+  expect not report.contains("Close Shave") and report.contains("Score                     1380")
+}
+
 // Two games in sky 3, which each end with one wrong arrow on a rainbow.
 const out_to_the_right = """
   0.2↓ 2.0↓ 3.0_ 4.0→ 6.6_ 7.6↓ 8.6_ 9.6↓ 10.6_ 10.8↑ 11.0→ 12.0_ 13.0↓ 14.0_ 15.0→

@@ -78,6 +78,7 @@ pub type Game {
   claim every pub method { rescues_only_back(old self, self) }
   claim every pub method { counts_only_hits(old self, self) }
   claim every pub method { counts_tricks_fairly(old self, self) }
+  claim every pub method { shaves_only_by_missing(old self, self) }
   claim every pub method { lands_truly(old self, self) }
 
 pub fn Game.new(take course: Sky) -> Game {
@@ -163,6 +164,7 @@ fn Game.move_yoyo(edit self) {
   claim keeps_wisps_time(old self, self) and remembers_firm_cloud(old self, self)
   claim rescues_only_misses(old self, self) and nothing_is_passed_over(old self, self)
   claim counts_only_hits(old self, self) and counts_tricks_fairly(old self, self)
+  claim shaves_only_by_missing(old self, self)
   claim @yoyo.height - old @yoyo.height <= pixel
 
   wind = @sky.wind_at(@yoyo.x, @yoyo.height)

@@ -228,6 +228,17 @@ spec fn counts_tricks_fairly(before: Game, after: Game) -> Bool {
     and (not has_mishap or after.tricks.pending.is_empty())
 }
 
+// A Close Shave takes a bird that's near, and that has never hit. If the bird hits later, the rule
+// above loses the trick.
+spec fn shaves_only_by_missing(before: Game, after: Game) -> Bool {
+  if after.tricks.pending.has(:close_shave) and not before.tricks.pending.has(:close_shave) {
+    any bird: Bird {
+      before.sky.is_near(bird, 4500, after.yoyo.x, after.yoyo.height, before.now)
+        and not after.birds_bumped.has(bird)
+    }
+  }
+}
+
 spec fn is_at_hand(descent: Game) -> Bool {
   hand = descent.sky.ground + 14 * pixel
   descent.yoyo.state is :loose

@@ -37,6 +37,8 @@ None.
   the same line. Starting again, or going to the next sky, counts from none.
 - A bird doesn't hit a yo-yo that's being rescued, or that's off its cloud with no spin, and so
   isn't counted.
+- A bird that has hit the yo-yo earns no Close Shave. Nor does one that passes while the yo-yo is
+  off its cloud with no spin, but that takes away none that's been earned.
 - A pink cloud lasts three seconds from when it's first hooked. Once it's gone it can't be hooked,
   until it forms again after a miss. A sky's first cloud is never pink.
 - The child catches only a yo-yo that's wound up. A catch in the very last tick counts.

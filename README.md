@@ -55,6 +55,7 @@ For any sky and any keys:
   is lost only at bedtime. After either, its time and tricks never change.
 - Tricks count only on hooking a cloud that's farther on than any before, or on landing. A miss or
   a new bird's hit loses those that haven't counted.
+- A Close Shave takes a bird that's near, and that hasn't hit the yo-yo.
 - While the game is paused, no tick or move changes it.
 
 **The view**

@@ -259,9 +259,11 @@ fn Game.meet_birds(edit self) {
     @yoyo.knock()
     @birds_bumped.extend(hitting)
     @tricks.lose_pending()
-  } else if not @sky.birds_within(close_shave_radius, @yoyo.x, @yoyo.height, @now).is_empty() {
-    @tricks.note(:close_shave)
+    return
   }
+
+  passing = @sky.birds_within(close_shave_radius, @yoyo.x, @yoyo.height, @now)
+  if passing.any(bird => not @birds_bumped.has(bird)) { @tricks.note(:close_shave) }
 }
 
 fn Game.carry_back(edit self) {

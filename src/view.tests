@@ -419,3 +419,14 @@ test "Esc pauses, and no key in play throws the game away" {
   player.session.send_event(:key(:escape, :plain))
   expect player.screen().contains("paused")
 }
+
+test "with Caps Lock on, P pauses, R starts again and N is the next sky" {
+  var player = Player.new()
+  player.wait(10)
+  player.press("P")
+  expect player.screen().contains("paused")
+  player.press("R")
+  expect player.app.game.now == 0 and player.app.is_playing()
+  player.press("PN")
+  expect player.app.sky_number == 2
+}

@@ -430,3 +430,20 @@ test "with Caps Lock on, P pauses, R starts again and N is the next sky" {
   player.press("PN")
   expect player.app.sky_number == 2
 }
+
+test "each letter does the same in either case, in play, in a pause and at the end" {
+  letter = "{Char(u8('a') + u8(each(0..26)))}"
+  var lower = Player.new()
+  lower.wait(10)
+  match each(0..3) {
+    0 => {}
+    1 => lower.app.pause()
+    else => for _ in 0..game.bedtime { lower.app.advance() }
+  }
+
+  var upper = Player { app: lower.app, session: ui.Session.new((80, 24)) }
+  _ = upper.frame()
+  lower.press(letter)
+  upper.press(letter.upper_ascii())
+  expect upper.app == lower.app and upper.session.has_quit() == lower.session.has_quit()
+}

@@ -47,3 +47,4 @@ None.
 - The score is the tricks' points, and 10 for each whole second left. Nothing is saved.
 - Every sky has 15 clouds, and its first seven stages come in the same order, to teach the game.
 - The clock counts the game's own ticks, so a pause or a slow terminal costs no time.
+- The letter keys work in either case.

@@ -12,7 +12,7 @@ import ./units
 // This runs again after every key or timer, so the state changes only inside a handler.
 pub fn show(edit app: App) {
   if app.is_playing() { play(edit app) } else { wait_for_choice(edit app) }
-  if ui.is_pressed(:char('q')) or ui.is_pressed(:char('Q')) { ui.quit() }
+  if is_typed('q') { ui.quit() }
 
   ui.column(height: :fill, style: gauges.plain, () => {
     ui.styled_text(gauges.of_game(app.game), wraps: false, align: :center)
@@ -25,6 +25,11 @@ pub fn show(edit app: App) {
   })
 }
 
+// A letter counts in either case, since Caps Lock may be on.
+fn is_typed(letter: Char) -> Bool {
+  ui.is_pressed(:char(letter)) or ui.is_pressed(:char(letter.upper_ascii()))
+}
+
 fn play(edit app: App) {
   if ui.every("tick", units.tick) { app.advance() }
   if ui.is_pressed(:down) { app.act(:drop) }
@@ -32,14 +37,14 @@ fn play(edit app: App) {
   if ui.is_pressed(:left) { app.act(:push(:left)) }
   if ui.is_pressed(:right) { app.act(:push(:right)) }
   if ui.is_pressed(:char(' ')) { app.act(:throw) }
-  if ui.is_pressed(:char('p')) or ui.is_pressed(:escape) { app.pause() }
+  if is_typed('p') or ui.is_pressed(:escape) { app.pause() }
 }
 
 // None of these keys is one that's used in play, so a late press can't dismiss the report.
 fn wait_for_choice(edit app: App) {
-  if ui.is_pressed(:enter) or ui.is_pressed(:char('p')) { app.resume() }
-  if ui.is_pressed(:char('r')) { app.start_sky(app.sky_number) }
-  if ui.is_pressed(:char('n')) { app.start_sky(app.sky_number +% 1) }
+  if ui.is_pressed(:enter) or is_typed('p') { app.resume() }
+  if is_typed('r') { app.start_sky(app.sky_number) }
+  if is_typed('n') { app.start_sky(app.sky_number +% 1) }
 }
 
 fn draw_card(edit frame: Frame, app: App) {

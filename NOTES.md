@@ -1,7 +1,9 @@
 # Notes
 
 ## Open questions
-None.
+1. **Should the last moment of a leap be a Shooting Star?** Today that takes the speed of an 11-row
+   fall, which a leap to its cloud doesn't reach, so two of a sky's 14 hooks can't earn it. Going by
+   how nearly the cloud is out of reach would let them, and would raise some scores.
 
 ## Rules that must always hold
 1. **Nothing comes for free.** Height, speed and spin trade against one another, and only a fall or
@@ -44,6 +46,7 @@ None.
 - The child catches only a yo-yo that's wound up. A catch in the very last tick counts.
 - Each trick counts once between two clouds, when the second is first reached. A miss or a bird
   before then loses it.
+- A Shooting Star is a hook made with the speed of a free fall of 11 rows or more.
 - The score is the tricks' points, and 10 for each whole second left. Nothing is saved.
 - Every sky has 15 clouds, and its first seven stages come in the same order, to teach the game.
 - The clock counts the game's own ticks, so a pause or a slow terminal costs no time.

@@ -335,6 +335,24 @@ test "spinning up, climbing back and leaping are three tricks" {
   expect game.tricks.points() == 190
 }
 
+test "a leap's fall is too short for a Shooting Star, even with the last throw that hooks" {
+  var course = with_gust()
+  course.clouds[1] = Cloud { x: -20 * pixel, height: -13 * pixel }
+  var leaping = unwound_in(course), hooking_delays = List<Int>()
+  leaping.wait(3 * second)
+  leaping.act(:climb)
+  leaping.wait_for(:perched)
+  leaping.act(:push(:left))
+  for delay in 0..2 * second {
+    var game = copy leaping
+    game.let_go_and_throw(delay)
+    if game.last_cloud == 1 { hooking_delays.push(delay) }
+    expect not game.tricks.landed.has(:shooting_star)
+  }
+
+  expect hooking_delays.last() == 33
+}
+
 test "only a long roll is Walk the Dog" {
   for length in [15, 22] {
     var course = with_ledge()

@@ -11,7 +11,7 @@ pub table Trick | title: Str      | points: Int | how: Str {
   pinwheel      | "Pinwheel"      | 30          | "fill up with spin in a gust"
   close_shave   | "Close Shave"   | 100         | "just miss a bird"
   last_gasp     | "Last Gasp"     | 100         | "stay till a pink cloud is nearly gone"
-  shooting_star | "Shooting Star" | 120         | "hook at the last moment"
+  shooting_star | "Shooting Star" | 120         | "hook at the very end of a long fall"
 }
 
 const long_hold = 2 * second

@@ -30,7 +30,8 @@
 - The yo-yo can let go of its cloud, and its spin then pays to wind the loose string in. That takes
   a third of the spin that climbing it would.
 - A scoot or a leap lets go of the cloud. The cloud that it last left can't be hooked again.
-- A throw stays out for about half a second. A cloud turns yellow while a throw would hook it.
+- A throw stays out for about half a second, and can be made only in midair, off the cloud. A cloud
+  turns yellow while a throw would hook it.
 - A miss is a free fall of 14 rows, running out of speed and spin on a ledge, or reaching the ground.
 - A miss costs time, all spin and the tricks not yet landed, and never the game: the rescuing gust
   carries the yo-yo back to its last firm cloud.

@@ -74,14 +74,15 @@ cloud is firm.
 - **That the screen is true.** All through careless games in generated skies, and over each whole
   sky, it's compared with the game, both ways: every gust is marked and calm air isn't, and the
   rainbows, clouds and birds are just where the yo-yo would meet them. So are the yo-yo, its string
-  and its rescuing gust, and, in a few set skies, the child's hand and a pink cloud's fading.
+  and its rescuing gust, and, in a few set skies, the child's hand, the thrown loop, which way a bird
+  faces and a pink cloud's fading.
 - **That the screen's size doesn't change the game,** and that the clock keeps real time.
-- **The report and the gauges.** The count of birds is compared with an onlooker's, which shows
-  that each hit is counted.
+- **The report, the gauges and the track's marker.** The count of birds is compared with an
+  onlooker's, which shows that each hit is counted.
 - What each key does, how long a throw stays out, how fast the yo-yo goes, what makes each trick,
   and how a sky is laid out.
 
-Nothing checks the scenery's looks, the marker on the track, or most of the hints' words.
+Nothing checks the scenery's looks, or most of the hints' words.
 
 ## The code
 | In src/ | What it has |

@@ -50,6 +50,13 @@ test "a throw hooks the next cloud at any time in a window of three quarters of 
   }
 }
 
+test "a throw that's pressed before letting go does nothing" {
+  var game = unwound_in(two_clouds())
+  before = copy game
+  game.act(:throw)
+  expect game == before
+}
+
 test "holding too long leaves no spin to wind up with" {
   var game = unwound_in(two_clouds())
   game.wait(7 * second)

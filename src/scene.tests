@@ -2,6 +2,8 @@ import random { Rng }
 import ./app { App }
 import ./coach
 import ./game { Action }
+import ./layout
+import ./pilot
 import ./sight { Cell, Cells }
 import ./sky { Bird }
 import ./units { Heading, second }
@@ -304,6 +306,16 @@ test "the tip of a bird shows at either edge of a picture" {
   expect frame.text().trim_end() == "▀{" ".repeat(38)}▀"
 }
 
+test "a bird's beak points the way that it flies, all through its flap" {
+  (heading, now) = (each(Heading.all), each(0..10))
+  start = 20 * pixel - heading.sign * now * pixel / 2
+  var picture = Picture.new(40, 1, left: 0, top: -1), frame = Frame.new((40, 1))
+  draw_flock(edit picture, Flock { height: 0, heading, spacing: 45 * pixel, start }, now)
+  picture.show(edit frame, _ => :blue)
+  beak = sight.cells(frame)[0].find_where(cell => cell.halves()[0] == sprites.paint('o'))
+  expect beak == 20 + 3 * heading.sign
+}
+
 test "the yo-yo is drawn where the game has it, with all of its unwound string" (number: u32) {
   look_all_over(number, look => {
     toy = look.game.yoyo
@@ -346,4 +358,43 @@ test "the child's hand is drawn where it catches, and follows the yo-yo" {
   look.each_clear_pixel((column, level, color) => if level >= height {
     expect (color == sprites.paint('f')) == (level == height and (column - x).abs() <= 1)
   })
+}
+
+test "the thrown loop shows just while a throw could hook, and no higher than it reaches" {
+  // There's no other cloud, so the throw stays out for all of its time.
+  var descent =
+    Game.new(sky.Sky { clouds: [Cloud { x: 40 * pixel, height: 0 }], ground: -200 * pixel })
+  descent.act(:drop)
+  while descent.yoyo.state is not :holding { descent.advance() }
+  descent.act(:drop)
+
+  // The string is wound in by tick 24, halfway through the throw.
+  for tick in 0..36 {
+    if tick == 18 { descent.act(:throw) }
+    look = Look.of(descent, 7 * pixel, (80, 50))
+    row = look.screen.find_where(line => line[40].char == 'o')
+    expect (row is not none) == (24 <= tick < 30)
+    if row is some(at) {
+      expect 8 <= look.top - 2 * at - descent.yoyo.height / pixel <= 10
+    }
+
+    descent.advance()
+  }
+}
+
+test "the track's marker goes from the top row to the bottom, in step with the yo-yo" (
+  number: u32,
+) {
+  var descent = Game.new(layout.new_sky(number)), rehearsal = copy descent, marked = List<Int>()
+  for move in pilot.finish(edit rehearsal, 0) {
+    pilot.play(edit descent, [move])
+    if descent.now % second != 1 and descent.ending is none { continue }
+    screen = Look.of(descent, descent.yoyo.height + 20 * pixel, (60, 21)).screen
+    row = screen.find_where(line => line[59].char == '●') else panic("there's no marker")
+    percent_down = 100 * descent.yoyo.height / descent.sky.hand_height()
+    expect 5 * row <= percent_down < 5 * row + 5
+    marked.push(row)
+  }
+
+  expect (marked.first(), marked.last()) == (0, 20)
 }

@@ -54,7 +54,7 @@ For any sky and any keys:
 - The game is won exactly when the loose, wound-up yo-yo comes to the child's hand by bedtime, and
   is lost only at bedtime. After either, its time and tricks never change.
 - Tricks count only on hooking a cloud that's farther on than any before, or on landing. A miss or
-  a new bird's hit loses those that haven't counted.
+  a bird's hit loses those that haven't counted, and nothing loses those that have.
 - A Close Shave takes a bird that's near, and that hasn't hit the yo-yo.
 - While the game is paused, no tick or move changes it.
 

@@ -78,6 +78,7 @@ pub type Game {
   claim every pub method { rescues_only_back(old self, self) }
   claim every pub method { counts_only_hits(old self, self) }
   claim every pub method { counts_tricks_fairly(old self, self) }
+  claim every pub method { keeps_counted_tricks(old self, self) }
   claim every pub method { shaves_only_by_missing(old self, self) }
   claim every pub method { lands_truly(old self, self) }
 
@@ -164,7 +165,7 @@ fn Game.move_yoyo(edit self) {
   claim keeps_wisps_time(old self, self) and remembers_firm_cloud(old self, self)
   claim rescues_only_misses(old self, self) and nothing_is_passed_over(old self, self)
   claim counts_only_hits(old self, self) and counts_tricks_fairly(old self, self)
-  claim shaves_only_by_missing(old self, self)
+  claim keeps_counted_tricks(old self, self) and shaves_only_by_missing(old self, self)
   claim @yoyo.height - old @yoyo.height <= pixel
 
   wind = @sky.wind_at(@yoyo.x, @yoyo.height)
@@ -250,6 +251,11 @@ fn Game.meet_birds(edit self) {
   claim every bird: Bird {
     @birds_bumped.has(bird)
       == ((old @birds_bumped).has(bird) or (can_be_hit and touches(bird, self, self)))
+  }
+
+  // Any hit loses the tricks that haven't counted, even from a bird that has hit before.
+  claim every bird: Bird {
+    if can_be_hit and touches(bird, self, self) { @tricks.pending.is_empty() }
   }
 
   has_something_to_lose = @yoyo.state.is_hooked or @yoyo.spin > 0

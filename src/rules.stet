@@ -239,6 +239,11 @@ spec fn shaves_only_by_missing(before: Game, after: Game) -> Bool {
   }
 }
 
+// A trick that has counted is never taken away.
+spec fn keeps_counted_tricks(before: Game, after: Game) -> Bool {
+  every at, trick in before.tricks.landed { after.tricks.landed.get(at) == trick }
+}
+
 spec fn is_at_hand(descent: Game) -> Bool {
   hand = descent.sky.ground + 14 * pixel
   descent.yoyo.state is :loose

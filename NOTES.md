@@ -4,6 +4,16 @@
 1. **Should the last moment of a leap be a Shooting Star?** Today that takes the speed of an 11-row
    fall, which a leap to its cloud doesn't reach, so two of a sky's 14 hooks can't earn it. Going by
    how nearly the cloud is out of reach would let them, and would raise some scores.
+2. **Should a bird that flies through the yo-yo be a Close Shave?** A yo-yo that runs out of spin on
+   a rainbow isn't hit, so it keeps the trick that it earned as the bird came near. The touch could
+   take the trick away, without counting as a hit.
+3. **Should the words fit a 60 by 16 screen?** The yo-yo does, but the lines are laid out for 80 by
+   24. At 60 by 16 the WOUND gauge is cut to three cells, so a yo-yo that's a third wound looks wound
+   up. The tricks' points, "q quits" and four of the eight tricks aren't shown. That would take
+   shorter gauges and a second card.
+4. **Should the hints say when a miss can't be helped?** They say "Nearly home…" all through a leap
+   away from the last cloud, and offer a scoot when there's too little spin to finish it. They could
+   look ahead, and say that a miss is coming.
 
 ## Rules that must always hold
 1. **Nothing comes for free.** Height, speed and spin trade against one another, and only a fall or

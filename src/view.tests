@@ -447,3 +447,35 @@ test "each letter does the same in either case, in play, in a pause and at the e
   upper.press(letter.upper_ascii())
   expect upper.app == lower.app and upper.session.has_quit() == lower.session.has_quit()
 }
+
+// Plays until the game's clock shows this many tenths of a second.
+fn Player.play_until(edit self, script: Str, tenths: Int) {
+  while @app.is_playing() and @app.game.now < tenths * units.second / 10 { @play_tick(script) }
+}
+
+fn Player.last_line(edit self) -> Text {
+  screen = @screen()
+  (screen.lines().last() else panic("the screen has no rows")).trim()
+}
+
+// In sky 1, this leaves the yo-yo spinning on the first rainbow.
+const to_first_rainbow = "0.2↓ 2.0↓ 3.0_"
+
+test "a long wait on a rainbow ends the offer of a scoot as soon as it's hopeless" {
+  var player = Player.in_sky(1)
+  player.play_until(to_first_rainbow, tenths: 172)
+  expect player.last_line() == "← scoots along the rainbow, and off its end."
+  for tenths in [176, 180, 200] {
+    player.play_until(to_first_rainbow, tenths)
+    expect player.last_line().starts_with("Too little spin")
+    expect not player.last_line().contains("←")
+  }
+}
+
+test "a scoot that's offered late still gets there, and a later one doesn't" {
+  var in_time = Player.in_sky(1), too_late = Player.in_sky(1)
+  in_time.play_until("{to_first_rainbow} 17.2← 19.8_", tenths: 210)
+  too_late.play_until("{to_first_rainbow} 18.0← 20.6_", tenths: 220)
+  expect (in_time.app.game.last_cloud, in_time.app.game.tumbles) == (2, 0)
+  expect (too_late.app.game.last_cloud, too_late.app.game.tumbles) == (1, 1)
+}

@@ -1,5 +1,7 @@
+import random
 import ./layout
 import ./pilot
+import ./sky { Sky, Stage }
 import ./units { second }
 
 test "the hints lead home in any sky with no mishap, for a quick player or a slow one" (
@@ -30,4 +32,84 @@ test "whatever is pressed, wherever it is, there's still a way home" (
 
   _ = pilot.finish(edit descent, 0)
   expect descent.ending == :landed
+}
+
+// A sky with its birds taken out, and every cloud firm.
+fn clear_sky(number: u32) -> Sky {
+  var course = layout.new_sky(number)
+  course.flocks.clear()
+  for edit cloud in course.clouds { cloud.is_wisp = false }
+  course
+}
+
+// Plays each of these stages of a clear sky several times, with a long wait and some wrong keys. It
+// looks on both sides of each change of hint, and now and then in between.
+fn look_at_fumbles(number: u32, stages: [Stage], look: fn(Game)) {
+  slips: [Action; 5] = [:drop, :climb, :throw, :push(:left), :push(:right)]
+  var rng = random.new(number), descent = Game.new(clear_sky(number)), rehearsal = copy descent
+  for move in pilot.finish(edit rehearsal, 0) {
+    cloud = descent.last_cloud
+    pilot.play(edit descent, [move])
+    if descent.last_cloud == cloud or not stages.has(descent.cloud().stage) { continue }
+    for dawdle in [1, 5, 25] {
+      var fumbled = copy descent, shown = hint(fumbled)
+      wait_ends = fumbled.now + rng.below(18 * second)
+      while not is_stage_over(descent, fumbled) {
+        before = copy fumbled
+        if fumbled.now >= wait_ends {
+          if shown.action is some(action) and rng.below(dawdle) == 0 { fumbled.act(action) }
+          if rng.below(2 * second) == 0 { fumbled.act(slips[rng.below(slips.size)]) }
+        }
+
+        fumbled.advance()
+        next = hint(fumbled)
+        if next != shown or rng.below(second) == 0 {
+          look(before)
+          if fumbled.ending is none { look(fumbled) }
+        }
+
+        shown = next
+      }
+    }
+  }
+}
+
+fn is_stage_over(start: Game, now: Game) -> Bool {
+  now.last_cloud != start.last_cloud or now.tumbles > start.tumbles or now.ending is not none
+}
+
+// Whether a scoot gets to the next cloud, if this player takes over after it.
+fn scoot_then(descent: Game, heading: Heading, player: fn(Game) -> Action?) -> Bool {
+  var trial = copy descent
+  pilot.play(edit trial, [:push(heading)])
+  while not is_stage_over(descent, trial) { pilot.play(edit trial, [player(trial)]) }
+  trial.last_cloud == descent.last_cloud + 1
+}
+
+// The way off the rainbow that the yo-yo is on, unless it's already rolling that way.
+fn way_to_scoot(descent: Game) -> Heading? {
+  toy = descent.yoyo
+  ledge = try descent.sky.ledges.first_where(ledge => ledge.height == toy.height)
+  is_on_its_way = toy.glide > 0 and toy.heading == ledge.exit
+  if toy.state is :holding | :rolling and not is_on_its_way { ledge.exit } else { none }
+}
+
+// A player who reads no hints.
+fn scoot_regardless(descent: Game) -> Action? {
+  if way_to_scoot(descent) is some(heading) { return :push(heading) }
+  if descent.yoyo.unwound == 0 { :throw } else { none }
+}
+
+test "a scoot is offered just when it would get to the next cloud" (number: u32) {
+  look_at_fumbles(number, [:ledge, :switchback], descent => {
+    heading = way_to_scoot(descent) else return
+    shown = hint(descent)
+    gets_there = scoot_then(descent, heading, now => hint(now).action)
+    expect (shown.action == :push(heading)) == gets_there
+    expect shown.text.contains(heading.arrow) == gets_there
+    if not gets_there {
+      expect shown.text.starts_with("Too little spin")
+      expect not scoot_then(descent, heading, scoot_regardless)
+    }
+  })
 }

@@ -11,9 +11,6 @@
    24. At 60 by 16 the WOUND gauge is cut to three cells, so a yo-yo that's a third wound looks wound
    up. The tricks' points, "q quits" and four of the eight tricks aren't shown. That would take
    shorter gauges and a second card.
-4. **Should the hints say when a miss can't be helped?** They say "Nearly home…" all through a leap
-   away from the last cloud, and offer a scoot when there's too little spin to finish it. They could
-   look ahead, and say that a miss is coming.
 
 ## Rules that must always hold
 1. **Nothing comes for free.** Height, speed and spin trade against one another, and only a fall or
@@ -29,6 +26,8 @@
    or larger, all of the yo-yo is on the screen in play, clear of the track down the right edge.
 8. **The screen doesn't change the game.** The same keys at the same moments give the same flight,
    time and score at any size.
+9. **A hint never offers a scoot that can't be had** by following it, leaving birds, dissolving
+   clouds and bedtime out of account.
 
 ## Other rules
 - The sky has no walls. The view follows the yo-yo out past either side and back, sliding just
@@ -62,3 +61,6 @@
 - Every sky has 15 clouds, and its first seven stages come in the same order, to teach the game.
 - The clock counts the game's own ticks, so a pause or a slow terminal costs no time.
 - The letter keys work in either case.
+- A scoot is offered just when making it at once, and then following the hints at once, would hook
+  a cloud that's farther on. Otherwise the hint says that there's too little spin. The offer can
+  come back, since winding up first and scooting afterward sometimes works with less.

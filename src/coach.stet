@@ -10,6 +10,11 @@ const out_of_spin = Hint {
   action: :drop,
 }
 
+const too_late_to_scoot = Hint {
+  text: "Too little spin to scoot. ↓ lets go, for another try.",
+  action: :drop,
+}
+
 pub fn hint(descent: Game) -> Hint {
   next = next_move(descent)
   Hint { ..next, text: warning(descent) + next.text }
@@ -71,16 +76,32 @@ fn at_strings_end(descent: Game) -> Hint {
     } else {
       out_of_spin
     }
-    :ledge | :switchback => if can_wind { scoot(cloud.heading) } else { out_of_spin }
+    :ledge | :switchback => scoot(descent, cloud.heading)
+      else if can_wind { too_late_to_scoot } else { out_of_spin }
     :gust if can_wind => Hint { text: "↓ lets go, and the gust blows you across.", action: :drop }
     :gust | :leap => Hint { text: "Hold here, while the gust spins you up." }
   }
 }
 
-fn scoot(heading: Heading) -> Hint {
+// The offer of a scoot, unless it would end in a tumble.
+fn scoot(descent: Game, heading: Heading) -> Hint? {
+  if not scoot_gets_there(descent, heading) { return none }
   Hint {
     text: "{heading.arrow} scoots along the rainbow, and off its end.",
     action: :push(heading),
+  }
+}
+
+// Finds out by scooting, and then following each hint at once. Those hints look ahead too, but only
+// on a lower rainbow, since a scoot rolls on until it's off this one or stranded.
+fn scoot_gets_there(descent: Game, heading: Heading) -> Bool {
+  var trial = descent.rehearsal()
+  trial.act(:push(heading))
+  loop {
+    trial.advance()
+    if trial.last_cloud != descent.last_cloud { return true }
+    if trial.tumbles > 0 or trial.ending is not none { return false }
+    if next_move(trial).action is some(action) { trial.act(action) }
   }
 }
 
@@ -89,7 +110,7 @@ fn on_ledge(descent: Game) -> Hint {
   ledge = descent.sky.ledges.first_where(ledge => ledge.height == toy.height)
     else panic("a rolling yo-yo is level with a ledge")
   if toy.glide == 0 or toy.heading != ledge.exit {
-    scoot(ledge.exit)
+    scoot(descent, ledge.exit) else Hint { text: "Too little spin to scoot." }
   } else {
     Hint { text: "Rolling. ↓ brakes." }
   }

@@ -113,3 +113,23 @@ test "a scoot is offered just when it would get to the next cloud" (number: u32)
     }
   })
 }
+
+test "birds, pink clouds and bedtime make no difference to a hint, but for its warning" (
+  number: u32,
+) {
+  var descent = Game.new(layout.new_sky(number)), clear = Game.new(clear_sky(number))
+  var rehearsal = copy descent, late = copy clear
+  moves = pilot.finish(edit rehearsal, 6)
+
+  // Bedtime comes at a different point of the way in each sky.
+  for _ in 0..game.bedtime - 1 - number % moves.size { late.advance() }
+  for move in moves {
+    if descent.yoyo != clear.yoyo { break }  // A pink cloud has dropped it.
+    expected = hint(clear)
+    expect hint(descent).action == expected.action and hint(descent).text.ends_with(expected.text)
+    if late.ending is none { expect hint(late) == expected }
+    pilot.play(edit descent, [move])
+    pilot.play(edit clear, [move])
+    pilot.play(edit late, [move])
+  }
+}

@@ -93,6 +93,20 @@ pub fn Game.new(take course: Sky) -> Game {
   Game { yoyo: Yoyo.perched_at(first.x, first.height), hand_x: course.final_cloud().x, sky: course }
 }
 
+// A game for looking ahead in. It has the yo-yo and the child just as they are, but no birds, no
+// cloud that dissolves, and all of its time.
+pub fn Game.rehearsal(self) -> Game {
+  clouds = @sky.clouds.map(cloud => Cloud { ..cloud, is_wisp: false })
+  Game {
+    sky: Sky { clouds, ledges: @sky.ledges, gusts: @sky.gusts, ground: @sky.ground },
+    yoyo: @yoyo,
+    last_cloud: @last_cloud,
+    hand_x: @hand_x,
+    throw_ends: @throw_ends - @now,
+    last_firm_cloud: @last_cloud,
+  }
+}
+
 pub fn Game.cloud(self) -> Cloud { @sky.clouds[@last_cloud] }
 
 pub fn Game.floor(self) -> Int { @sky.floor_under(@yoyo.x, @yoyo.height) }

@@ -479,3 +479,9 @@ test "a scoot that's offered late still gets there, and a later one doesn't" {
   expect (in_time.app.game.last_cloud, in_time.app.game.tumbles) == (2, 0)
   expect (too_late.app.game.last_cloud, too_late.app.game.tumbles) == (1, 1)
 }
+
+test "a scoot is still offered just before bedtime" {
+  var player = Player.in_sky(1)
+  player.play_until("145.2↓ 147.0↓ 148.0_", tenths: 1498)
+  expect player.last_line() == "← scoots along the rainbow, and off its end."
+}

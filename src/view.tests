@@ -485,3 +485,32 @@ test "a scoot is still offered just before bedtime" {
   player.play_until("145.2↓ 147.0↓ 148.0_", tenths: 1498)
   expect player.last_line() == "← scoots along the rainbow, and off its end."
 }
+
+const to_last_cloud_of_sky_3 = """
+  0.2↓ 2.0↓ 3.0_ 4.0→ 6.4_ 7.6↓ 8.6_ 9.6↓ 10.6_ 10.8↑ 11.0→ 11.8_ 13.0↓ 14.0_ 15.0← 17.2→ 19.2_
+  20.4↓ 21.4_ 22.4← 25.8_ 26.8→ 29.2← 31.4_ 31.8↑ 32.0→ 32.8_ 34.0↓ 35.0_ 36.0↓ 37.0_ 38.0↓ 39.0_
+  """
+
+test "all through a leap away from the child, the hint says that the yo-yo will miss" {
+  var player = Player.in_sky(3)
+  player.play_until("{to_last_cloud_of_sky_3} 39.4↑", tenths: 400)
+  player.press(keys_for(:push(:right)))
+  while player.app.game.yoyo.state is not :carried {
+    expect player.last_line() == "It will miss the child's hand."
+    player.wait(1)
+  }
+
+  expect (player.app.game.last_cloud, player.app.game.now) == (14, 1038)
+}
+
+test "all through a drop into the child's hand, the hint says that it's nearly home" {
+  var player = Player.in_sky(3)
+  player.play_until(to_last_cloud_of_sky_3, tenths: 400)
+  player.press(down)
+  while player.app.is_playing() {
+    expect player.last_line() == "Nearly home…"
+    player.wait(1)
+  }
+
+  expect player.screen().contains("Caught, in 0:41.08!")
+}

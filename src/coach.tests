@@ -133,3 +133,46 @@ test "birds, pink clouds and bedtime make no difference to a hint, but for its w
     pilot.play(edit late, [move])
   }
 }
+
+// Leaves the yo-yo alone in its fall from the last cloud, and reads the hint in each tick of it.
+// Returns whether it's caught.
+fn expect_true_forecast(descent: Game) -> Bool {
+  var falling = copy descent, forecasts = List<Text>()
+  while not is_stage_over(descent, falling) {
+    forecasts.push(hint(falling).text)
+    falling.advance()
+  }
+
+  is_caught = falling.ending == :landed
+  for text in forecasts {
+    expect (text == "Nearly home…") == is_caught and text.contains("will miss") != is_caught
+  }
+
+  is_caught
+}
+
+test "a landing is promised just when it's coming, after any hold or leap" (number: u32) {
+  var descent = Game.new(clear_sky(number)), rehearsal = copy descent
+  for move in pilot.finish(edit rehearsal, 0) {
+    if descent.cloud().stage is :home { break }
+    pilot.play(edit descent, [move])
+  }
+
+  // It goes on down, or climbs back as soon as it has hooked the cloud.
+  for opening in [Action.drop, :climb] {
+    var hanging = copy descent
+    hanging.act(opening)
+    for _ in 0..15 * second {
+      hanging.advance()
+      if hanging.now % 7 != number % 7 { continue }
+      is_offered = hint(hanging).text.contains("into the child's hand")
+      for action in [Action.drop, :push(:left), :push(:right)] {
+        var falling = copy hanging
+        falling.act(action)
+        if falling.yoyo.state is not :loose { continue }
+        is_caught = expect_true_forecast(falling)
+        if action is :drop { expect is_offered == is_caught }
+      }
+    }
+  }
+}

@@ -26,8 +26,8 @@
    or larger, all of the yo-yo is on the screen in play, clear of the track down the right edge.
 8. **The screen doesn't change the game.** The same keys at the same moments give the same flight,
    time and score at any size.
-9. **A hint never offers a scoot that can't be had** by following it, leaving birds, dissolving
-   clouds and bedtime out of account.
+9. **A hint never offers a scoot or a landing that can't be had** by following it, leaving birds,
+   dissolving clouds and bedtime out of account.
 
 ## Other rules
 - The sky has no walls. The view follows the yo-yo out past either side and back, sliding just
@@ -64,3 +64,5 @@
 - A scoot is offered just when making it at once, and then following the hints at once, would hook
   a cloud that's farther on. Otherwise the hint says that there's too little spin. The offer can
   come back, since winding up first and scooting afterward sometimes works with less.
+- In a fall from the last cloud, the hint says "Nearly home…" just when the yo-yo, left alone, would
+  come to the hand. Otherwise it says that it will miss.

@@ -117,11 +117,8 @@ fn on_ledge(descent: Game) -> Hint {
 }
 
 fn in_midair(descent: Game) -> Hint {
+  if descent.cloud().stage is :home { return above_child(descent) }
   toy = descent.yoyo
-  if descent.cloud().stage is :home and toy.spin >= toy.spin_to_wind() {
-    return Hint { text: "Nearly home…" }
-  }
-
   if toy.unwound == 0 {
     return Hint { text: "Wound up! Space hooks a cloud as you pass it.", action: :throw }
   }
@@ -133,4 +130,20 @@ fn in_midair(descent: Game) -> Hint {
       "Winding in. Get ready with Space…"
     },
   }
+}
+
+fn above_child(descent: Game) -> Hint {
+  if comes_to_hand(descent) { return Hint { text: "Nearly home…" } }
+  if descent.yoyo.spin == 0 and descent.yoyo.unwound > 0 {
+    return Hint { text: "No spin is left to wind the string in, so it will miss." }
+  }
+
+  Hint { text: "It will miss the child's hand." }
+}
+
+// Finds out by leaving the yo-yo alone.
+fn comes_to_hand(descent: Game) -> Bool {
+  var trial = descent.rehearsal()
+  while trial.tumbles == 0 and trial.ending is none { trial.advance() }
+  trial.ending == :landed
 }

@@ -514,3 +514,12 @@ test "all through a drop into the child's hand, the hint says that it's nearly h
 
   expect player.screen().contains("Caught, in 0:41.08!")
 }
+
+test "it's nearly home with a bird in the way, until the bird hits" {
+  var player = Player.in_sky(3)
+  player.play_until("{to_last_cloud_of_sky_3} 41.8↓", tenths: 420)
+  expect player.last_line() == "Nearly home…"
+  player.wait(units.second)
+  expect player.app.game.birds_bumped.size == 1
+  expect player.last_line() == "No spin is left to wind the string in, so it will miss."
+}

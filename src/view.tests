@@ -3,6 +3,7 @@
 import ./game { Action }
 import ./pilot
 import ./sight
+import ./tricks { Trick }
 
 const down = "\x1b[B"
 
@@ -522,4 +523,64 @@ test "it's nearly home with a bird in the way, until the bird hits" {
   player.wait(units.second)
   expect player.app.game.birds_bumped.size == 1
   expect player.last_line() == "No spin is left to wind the string in, so it will miss."
+}
+
+fn Player.first_line(edit self) -> Text {
+  screen = @screen()
+  (screen.lines().first() else panic("the screen has no rows")).trim()
+}
+
+test "at 60 by 16, a third of the string doesn't look like all of it, and the points show" {
+  var player = Player.new()
+  player.session.resize((60, 16))
+  player.play_until("0.2↓", tenths: 10)
+  expect player.first_line() == "BEDTIME 2:29  SPIN ■■···· SPEED ■··· WOUND ■■··  TRICKS 0"
+}
+
+test "at 60 by 16, a hint with a warning is whole" {
+  var player = Player.in_sky(3)
+  player.session.resize((60, 16))
+  player.play_until(to_last_cloud_of_sky_3, tenths: 600)
+  expect player.last_line() == "Mind the birds! Too little spin to wind up. ↓ lets go."
+}
+
+// The card that's showing, and any other that it says how to reach.
+fn Player.read_cards(edit self) -> Text {
+  first = @screen()
+  if not first.contains("Tab shows") { return first }
+  @press("\t")
+  first + @screen()
+}
+
+fn Player.expect_whole_instructions(edit self) {
+  before = copy @app.game
+  shown = @read_cards()
+  expect shown.contains("no. {@app.sky_number}")
+  for key in ["↓      unwind", "↑      spend", "← →    spend", "Space  hook"] {
+    expect shown.contains(key)
+  }
+
+  for trick in Trick.all {
+    expect shown.contains("★ {trick.title.pad_end(15)}{trick.how} ")
+  }
+
+  expect @last_line().split_text(" · ").map(choice => "{choice.words().first() else ""}")
+    == ["Enter", "p", "r", "n", "q"]
+  expect @last_line().ends_with("q quits")
+  @wait(2)
+  expect @app.game == before
+}
+
+test "a small screen has all of the instructions, before Enter and in a pause" {
+  var player = Player {
+    app: App.new(each(1, 4294967295)),
+    session: ui.Session.new(each((60, 16), (70, 20), (79, 23))),
+  }
+
+  player.expect_whole_instructions()
+  player.press("\r")
+  player.wait(10)
+  player.press("p")
+  player.expect_whole_instructions()
+  expect player.app.game.now == 10
 }

@@ -1,5 +1,6 @@
 // A Session runs the view with no terminal.
 
+import random { Rng }
 import ./game { Action }
 import ./pilot
 import ./sight
@@ -583,4 +584,121 @@ test "a small screen has all of the instructions, before Enter and in a pause" {
   player.press("p")
   player.expect_whole_instructions()
   expect player.app.game.now == 10
+}
+
+type Columns = Int where 60 <= it <= 100
+type Rows = Int where 16 <= it <= 30
+
+// Half of the looks are at the smallest screen.
+fn any_size(edit rng: Rng) -> (Int, Int) {
+  if rng.below(2) == 0 { (60, 16) } else { (rng.between(60, 100), rng.between(16, 30)) }
+}
+
+// Plays a game with long waits and wrong keys. It stops to look at each hint that's new, and now
+// and then besides, on a screen of 60 by 16 or larger.
+fn look_at_any_size(number: u32, look: fn(edit Player)) {
+  slips: [Action; 5] = [:drop, :climb, :throw, :push(:left), :push(:right)]
+  var rng = random.new(number), player = Player.in_sky(number), seen = Set<Text>(), wait_ends = 0
+  while player.app.is_playing() {
+    hint = coach.hint(player.app.game)
+    if not seen.has(hint.text) or rng.below(5 * units.second) == 0 {
+      seen.add(hint.text)
+      player.session.resize(any_size(edit rng))
+      look(edit player)
+    }
+
+    now = player.app.game.now
+    if now >= wait_ends {
+      if hint.action is some(action) and rng.below(3) == 0 { player.app.act(action) }
+      if rng.below(4 * units.second) == 0 { player.app.act(slips[rng.below(slips.size)]) }
+      if rng.below(15 * units.second) == 0 { wait_ends = now + rng.below(18 * units.second) }
+    }
+
+    player.app.advance()
+  }
+}
+
+fn expect_true_gauge(cells: Str, is_empty: Bool, is_full: Bool) {
+  expect cells.char_count() >= 4 and cells.char_list().all(cell => cell is '■' | '·')
+  expect cells.contains("■") != is_empty and cells.contains("·") != is_full
+}
+
+test "at any size, the top line is whole, and no gauge misleads" (number: u32) {
+  look_at_any_size(number, (edit player) => {
+    (line, descent) = (player.first_line(), player.app.game)
+    (words, toy) = (line.words().list(), descent.yoyo)
+    ["BEDTIME", clock, "SPIN", spin, "SPEED", speed, "WOUND", wound, "TRICKS", points] =
+      words else panic("the top line isn't whole: {line}")
+    seconds = 150 - descent.now / units.second
+    expect clock == "{seconds / 60}:{(seconds % 60).zero_pad(2)}"
+    expect_true_gauge(spin, toy.spin == 0, toy.spin == 30 * units.pixel)
+    expect_true_gauge(speed, toy.fall + toy.glide == 0, toy.fall + toy.glide >= 28 * units.pixel)
+    expect_true_gauge(wound, toy.wound == 0, toy.unwound == 0)
+    expect points == "{descent.tricks.points()}"
+  })
+}
+
+test "at any size, a hint is whole, and has the warning and the keys of its longest form" (
+  number: u32,
+) {
+  look_at_any_size(number, (edit player) => {
+    (shown, longest) = (player.last_line(), coach.hint(player.app.game).text)
+    expect shown == longest or (shown.ends_with(".") and player.frame().columns < 80)
+    for part in ["Mind the birds!", "It's dissolving!", "Too little spin", "↓", "↑", "←", "→"] {
+      expect shown.contains(part) == longest.contains(part)
+    }
+  })
+}
+
+// The lines of the card that's showing, which has to have all four of its sides.
+fn Player.card(edit self) -> List<Text> {
+  screen = @screen()
+  lines = screen.lines()
+  top = lines.find_where(line => line.contains("╭")) else panic("there's no card in {screen}")
+  bottom = lines.find_where(line => line.contains("╯")) else panic("it's cut off in {screen}")
+  left = lines[top].char_list().find('╭') else panic("it has no left side in {screen}")
+  right = lines[bottom].char_list().find('╯') else panic("it has no right side in {screen}")
+  lines[top + 1..bottom].map(line => {
+    cells = line.char_list()
+    expect cells[left] == '│' and cells[right] == '│'
+    cells[left + 1..right].map(cell => "{cell}").join("").trim()
+  })
+}
+
+test "at any size, the instructions and the choices are whole" (
+  number: u32,
+  columns: Columns,
+  rows: Rows,
+) {
+  var player = Player { app: App.new(number), session: ui.Session.new((columns, rows)) }
+  for _ in 0..2 {
+    first = player.card()
+    player.expect_whole_instructions()
+    expect (player.card() == first) == not first.any(line => line.contains("Tab shows"))
+    player.press("\r")
+    expect player.app.is_playing()
+    player.wait(1)
+    player.press("p")
+  }
+}
+
+test "at any size, a game ends with the card and the choices that it has at 80 by 24" (
+  number: u32,
+  columns: Columns,
+  rows: Rows,
+) {
+  var caught = Player.in_sky(number), rehearsal = copy caught.app.game, late = Player.in_sky(number)
+  for move in pilot.finish(edit rehearsal, 0) {
+    if move is some(action) { caught.app.act(action) }
+    caught.app.advance()
+  }
+
+  for _ in 0..game.bedtime { late.app.advance() }
+  for ended in [caught.app, late.app] {
+    var usual = Player { app: ended, session: ui.Session.new((80, 24)) }
+    for size in [(60, 16), (columns, rows)] {
+      var other = Player { app: ended, session: ui.Session.new(size) }
+      expect other.card() == usual.card() and other.last_line() == usual.last_line()
+    }
+  }
 }

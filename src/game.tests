@@ -2,6 +2,7 @@ import random
 import extra/tui
 import ./cards
 import ./coach
+import ./gauges
 import ./layout
 import ./pilot
 import ./tricks { Trick }
@@ -558,4 +559,16 @@ test "the longest report, and the shortest, fit on the smallest screen" {
   ticks = each(1, second, 60 * second - 1, 120 * second, 150 * second)
   expect_true_report(ticks, 99, Trick.all.flat_map(trick => List.filled(15, trick)))
   expect_true_report(ticks, 0, [])
+}
+
+test "the top line fits at every width from 60, with the most points that a sky can give" {
+  var game = Game.new(last_cloud_only())
+  for _ in 0..15 {
+    for trick in Trick.all { game.tricks.note(trick) }
+    game.tricks.land_pending()
+  }
+
+  for columns in 60..=100 {
+    expect gauges.of_game(game, columns).sum(run => run.text.char_count()) <= columns
+  }
 }

@@ -14,15 +14,15 @@ pub fn show(edit app: App) {
   if app.is_playing() { play(edit app) } else { wait_for_choice(edit app) }
   if is_typed('q') { ui.quit() }
 
-  ui.column(height: :fill, style: gauges.plain, () => {
-    ui.styled_text(gauges.of_game(app.game), wraps: false, align: :center)
+  ui.with_size((columns, _) => ui.column(height: :fill, style: gauges.plain, () => {
+    ui.styled_text(gauges.of_game(app.game, columns), wraps: false, align: :center)
     ui.canvas((edit frame) => {
       scene.draw(edit frame, app.game, app.camera)
       draw_card(edit frame, app)
     })
 
     ui.label(bottom_line(app), align: :center)
-  })
+  }))
 }
 
 // A letter counts in either case, since Caps Lock may be on.

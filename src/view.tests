@@ -53,7 +53,7 @@ test "the gauges show speed both down and sideways, and the tricks that have cou
     if move is some(action) { player.app.act(action) }
     player.app.advance()
     (descent, toy) = (player.app.game, player.app.game.yoyo)
-    shown = gauges.of_game(descent).map(run => run.text).join("")
+    shown = gauges.of_game(descent, 80).map(run => run.text).join("")
     expect shown.contains("SPEED ■") == (toy.fall > 0 or toy.glide > 0)
     expect shown.contains("SPIN ■") == (toy.spin > 0)
     expect shown.contains("WOUND ■■■■■■■■") == (toy.unwound == 0)
@@ -531,11 +531,11 @@ fn Player.first_line(edit self) -> Text {
   (screen.lines().first() else panic("the screen has no rows")).trim()
 }
 
-test "at 60 by 16, a third of the string doesn't look like all of it, and the points show" {
+test "at 60 by 16, a string that's partly wound looks so, and the points show" {
   var player = Player.new()
   player.session.resize((60, 16))
   player.play_until("0.2↓", tenths: 10)
-  expect player.first_line() == "BEDTIME 2:29  SPIN ■■···· SPEED ■··· WOUND ■■··  TRICKS 0"
+  expect player.first_line() == "BEDTIME 2:29  SPIN ■····· SPEED ■··· WOUND ■■■·  TRICKS 0"
 }
 
 test "at 60 by 16, a hint with a warning is whole" {

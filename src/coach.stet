@@ -3,21 +3,24 @@ import ./game { Action, Game }
 import ./units { Heading }
 import ./yoyo
 
-pub data Hint { text: Text, action: Action? = none }
+// `brief` says the same in fewer words, if a narrow screen has no room for `text` and a warning.
+pub data Hint { text: Text, brief: Text? = none, action: Action? = none }
 
 const out_of_spin = Hint {
   text: "Too little spin to wind up. ↓ lets go, for another try.",
+  brief: "Too little spin to wind up. ↓ lets go.",
   action: :drop,
 }
 
 const too_late_to_scoot = Hint {
   text: "Too little spin to scoot. ↓ lets go, for another try.",
+  brief: "Too little spin to scoot. ↓ lets go.",
   action: :drop,
 }
 
 pub fn hint(descent: Game) -> Hint {
-  next = next_move(descent)
-  Hint { ..next, text: warning(descent) + next.text }
+  (caution, next) = (warning(descent), next_move(descent))
+  Hint { ..next, text: caution + next.text, brief: next.brief.map(brief => caution + brief) }
 }
 
 fn warning(descent: Game) -> Str {
@@ -45,6 +48,7 @@ fn next_move(descent: Game) -> Hint {
 
 const climb_back = Hint {
   text: "That's spin enough for a leap. ↑ climbs back first.",
+  brief: "Spin enough for a leap. ↑ climbs back.",
   action: :climb,
 }
 
@@ -88,6 +92,7 @@ fn scoot(descent: Game, heading: Heading) -> Hint? {
   if not scoot_gets_there(descent, heading) { return none }
   Hint {
     text: "{heading.arrow} scoots along the rainbow, and off its end.",
+    brief: "{heading.arrow} scoots off the end of the rainbow.",
     action: :push(heading),
   }
 }

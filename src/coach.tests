@@ -176,3 +176,13 @@ test "a landing is promised just when it's coming, after any hold or leap" (numb
     }
   }
 }
+
+test "every hint has a form that fits 60 columns, with room for any warning on the string" (
+  number: u32,
+) {
+  look_at_fumbles(number, Stage.all, descent => {
+    next = next_move(descent)
+    longest_warning = if descent.yoyo.state.is_hooked { "It's dissolving! " } else { "" }
+    expect (longest_warning + (next.brief else next.text)).char_count() <= 60
+  })
+}

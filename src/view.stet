@@ -21,7 +21,7 @@ pub fn show(edit app: App) {
       draw_card(edit frame, app)
     })
 
-    ui.label(bottom_line(app), align: :center)
+    ui.label(bottom_line(app, columns), align: :center)
   }))
 }
 
@@ -61,8 +61,15 @@ fn draw_card(edit frame: Frame, app: App) {
   }
 }
 
-fn bottom_line(app: App) -> Text {
-  if app.is_playing() { return coach.hint(app.game).text }
+fn bottom_line(app: App, columns: Size) -> Text {
+  if app.is_playing() {
+    hint = coach.hint(app.game)
+    return if hint.text.char_count() <= columns { hint.text } else { hint.brief else hint.text }
+  }
+
   choices = "r starts again · n is the next sky · q quits"
-  if app.game.ending is none { "Enter plays · p pauses · {choices}" } else { choices }
+  if app.game.ending is not none { return choices }
+  in_full = "Enter plays · p pauses · {choices}"
+  if in_full.char_count() <= columns { return in_full }
+  "Enter plays · p pauses · r restarts · n next sky · q quits"
 }

@@ -7,10 +7,6 @@
 2. **Should a bird that flies through the yo-yo be a Close Shave?** A yo-yo that runs out of spin on
    a rainbow isn't hit, so it keeps the trick that it earned as the bird came near. The touch could
    take the trick away, without counting as a hit.
-3. **Should the words fit a 60 by 16 screen?** The yo-yo does, but the lines are laid out for 80 by
-   24. At 60 by 16 the WOUND gauge is cut to three cells, so a yo-yo that's a third wound looks wound
-   up. The tricks' points, "q quits" and four of the eight tricks aren't shown. That would take
-   shorter gauges and a second card.
 
 ## Rules that must always hold
 1. **Nothing comes for free.** Height, speed and spin trade against one another, and only a fall or
@@ -28,6 +24,8 @@
    time and score at any size.
 9. **A hint never offers a scoot or a landing that can't be had** by following it, leaving birds,
    dissolving clouds and bedtime out of account.
+10. **At 60 by 16 or larger, no gauge misleads and no words are cut off.** A gauge looks full only
+    when it's full, and empty only when it's empty.
 
 ## Other rules
 - The sky has no walls. The view follows the yo-yo out past either side and back, sliding just
@@ -66,3 +64,6 @@
   come back, since winding up first and scooting afterward sometimes works with less.
 - In a fall from the last cloud, the hint says "Nearly home…" just when the yo-yo, left alone, would
   come to the hand. Otherwise it says that it will miss.
+- Where the usual words or gauges wouldn't fit, shorter ones show. Instructions that wouldn't fit
+  take two cards, of the keys and of the tricks. Each pause opens at the keys, Tab turns the card
+  without starting the clock, and Enter plays from either.

@@ -7,7 +7,8 @@ minutes before bedtime, by turning each fall into spin and spending it well.
     tmp/main              # the first sky
     tmp/main --sky 7      # each number is another
 
-It's best at 80 by 24 or larger, in a terminal with full color.
+It's best at 80 by 24 or larger, in a terminal with full color. It fits 60 by 16, with shorter gauges
+and words.
 
 ## How to play
 | Key | What it does |
@@ -17,6 +18,7 @@ It's best at 80 by 24 or larger, in a terminal with full color.
 | ← → | Spends spin on a scoot along a rainbow ledge, or on a leap when wound up under a cloud |
 | Space | Hooks a new cloud just overhead, once the yo-yo is wound up. A little early is fine |
 | p, Esc | Pauses, and shows the keys and the eight tricks. Then r starts again, and n is the next sky |
+| Tab | On a small screen, turns the card between the keys and the tricks |
 | q | Quits |
 
 Once you let go, spin winds the string in, so don't hold on till it has all run down. Birds knock

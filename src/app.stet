@@ -1,4 +1,5 @@
 // What the program holds between keys: the game, whether it's running, and where the camera is.
+import ./cards { Side }
 import ./game { Action, Game }
 import ./layout
 import ./units { pixel }
@@ -8,6 +9,7 @@ pub type App {
   pub readonly game: Game,
   pub readonly camera: Int,  // the height at the top of the screen
   pub readonly is_paused: Bool = true,
+  pub readonly card_side: Side = :keys,  // on a screen that can show only one
 }
   // The camera lags, but never so far that the yo-yo's rim is above it.
   claim @camera >= @game.yoyo.height + 2 * pixel
@@ -26,7 +28,11 @@ fn best_camera(descent: Game) -> Int {
 
 pub fn App.is_playing(self) -> Bool { not @is_paused and @game.ending is none }
 
-pub fn App.pause(edit self) { @is_paused = true }
+pub fn App.pause(edit self) { (@is_paused, @card_side) = (true, :keys) }
+
+pub fn App.turn_card(edit self) {
+  @card_side = if @card_side is :keys { :tricks } else { :keys }
+}
 
 pub fn App.resume(edit self) { @is_paused = false }
 

@@ -12,10 +12,20 @@ fn heading(text: Str) -> Run { Run { text, style: heading_style } }
 
 fn line(text: Str) -> Run { Run { text, style: plain } }
 
+fn game_title(sky_number: u32) -> Text { "YO-YO DOWN THE SKY, no. {sky_number}" }
+
+fn enter_choice(has_begun: Bool) -> Str {
+  if has_begun { "Enter goes on" } else { "Enter starts" }
+}
+
+fn trick_lines() -> List<Run> {
+  Trick.all.map(trick => line("★ {trick.title.pad_end(15)}{trick.how}"))
+}
+
 pub fn instructions(sky_number: u32, has_begun: Bool) -> List<Run> {
   state = if has_begun { "paused" } else { "get to the child's hand before bedtime" }
   keys: List<Run> = [
-    heading("YO-YO DOWN THE SKY, no. {sky_number}: {state}"),
+    heading("{game_title(sky_number)}: {state}"),
     line(""),
     line("↓      unwind, and turn the fall into spin; again to let go"),
     line("↑      spend spin on climbing back"),
@@ -26,9 +36,33 @@ pub fn instructions(sky_number: u32, has_begun: Bool) -> List<Run> {
     line(""),
   ]
 
-  keys
-    + Trick.all.map(trick => line("★ {trick.title.pad_end(15)}{trick.how}"))
-    + [line(""), heading(if has_begun { "Enter goes on" } else { "Enter starts" })]
+  keys + trick_lines() + [line(""), heading(enter_choice(has_begun))]
+}
+
+// A screen that has no room for all of the instructions shows them a side at a time.
+pub type Side = keys | tricks
+
+pub fn side_of_instructions(side: Side, sky_number: u32, has_begun: Bool) -> List<Run> {
+  top = heading(game_title(sky_number) + if has_begun { ": paused" } else { "" })
+  (body, other_side) = match side {
+    :keys => (brief_key_lines(), "the tricks")
+    :tricks => (trick_lines(), "the keys")
+  }
+
+  bottom = heading("{enter_choice(has_begun)} · Tab shows {other_side}")
+  [top, line("")] + body + [line(""), bottom]
+}
+
+fn brief_key_lines() -> List<Run> {
+  [
+    line("↓      unwind, turning fall into spin; again to let go"),
+    line("↑      spend spin on climbing back"),
+    line("← →    spend spin on a scoot, or on a leap from the top"),
+    line("Space  hook a new cloud, once the string is wound in"),
+    line(""),
+    line("Get to the child's hand before bedtime. Birds knock you"),
+    line("off, pink clouds dissolve, and ~~> is a gust."),
+  ]
 }
 
 fn stopwatch(ticks: Int) -> Text {
@@ -67,6 +101,11 @@ pub fn too_late(descent: Game) -> List<Run> {
     line("The yo-yo was at cloud {descent.last_cloud + 1} of {descent.sky.clouds.size}."),
     line("The child will look again tomorrow."),
   ]
+}
+
+// Whether there's room for a card and its box.
+pub fn fits(frame: Frame, lines: [Run]) -> Bool {
+  lines.size + 2 <= frame.rows and lines.all(run => run.text.char_count() + 4 <= frame.columns)
 }
 
 // Draws a card in a box. `across` and `down` say what percentage of the spare room comes before it.

@@ -43,6 +43,7 @@ fn play(edit app: App) {
 // None of these keys is one that's used in play, so a late press can't dismiss the report.
 fn wait_for_choice(edit app: App) {
   if ui.is_pressed(:enter) or is_typed('p') { app.resume() }
+  if ui.is_pressed(:tab) { app.turn_card() }
   if is_typed('r') { app.start_sky(app.sky_number) }
   if is_typed('n') { app.start_sky(app.sky_number +% 1) }
 }
@@ -55,7 +56,14 @@ fn draw_card(edit frame: Frame, app: App) {
     }
     some(:too_late) => cards.draw(edit frame, cards.too_late(app.game), across: 50, down: 50)
     none => if app.is_paused {
-      card = cards.instructions(app.sky_number, has_begun: app.game.now > 0)
+      has_begun = app.game.now > 0
+      whole = cards.instructions(app.sky_number, has_begun)
+      card = if cards.fits(frame, whole) {
+        whole
+      } else {
+        cards.side_of_instructions(app.card_side, app.sky_number, has_begun)
+      }
+
       cards.draw(edit frame, card, across: 50, down: 50)
     }
   }

@@ -702,3 +702,22 @@ test "at any size, a game ends with the card and the choices that it has at 80 b
     }
   }
 }
+
+test "Tab turns a small screen's card both ways, and a pause opens at the keys" {
+  var player = Player.at_title((60, 16))
+  keys = player.card()
+  expect keys.last() == "Enter starts · Tab shows the tricks"
+  player.press("\t")
+  expect player.card().last() == "Enter starts · Tab shows the keys"
+  player.press("\t")
+  expect player.card() == keys
+  player.press("\t\r")
+  player.wait(1)
+  player.press("p")
+  expect player.card().last() == "Enter goes on · Tab shows the tricks"
+}
+
+test "at 80 by 24 the instructions are one card, in any sky" {
+  var player = Player { app: App.new(each(1, 4294967295)), session: ui.Session.new((80, 24)) }
+  expect player.card().size == 19 and player.card().last() == "Enter starts"
+}

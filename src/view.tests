@@ -721,3 +721,26 @@ test "at 80 by 24 the instructions are one card, in any sky" {
   var player = Player { app: App.new(each(1, 4294967295)), session: ui.Session.new((80, 24)) }
   expect player.card().size == 19 and player.card().last() == "Enter starts"
 }
+
+// In sky 28, a bird flies through the yo-yo at 68.0, as it rolls along a rainbow with no spin.
+const flown_through = """
+  0.4↓ 2.2↓ 3.2_ 4.8→ 7.2_ 7.4_ 8.4↓ 9.4_ 10.8↓ 11.8_ 12.6↑ 13.8→ 14.6_ 14.8_ 15.8↓ 16.8_ 19.6←
+  21.8→ 23.8_ 24.0_ 24.4↑ 26.6← 27.4_ 27.6_ 28.8↓ 29.8_ 30.8↓ 31.8_ 32.8← 42.6↓ 46.6↑ 48.2← 49.0_
+  49.2_ 51.2↓ 52.2_ 53.8↓ 54.8_ 56.0← 58.2→ 60.6_ 63.2↓ 66.2← 69.2_ 70.2↓ 71.2_ 72.4↓ 76.4↓ 79.0↓
+  80.0_ 81.2↓
+  """
+
+test "the landing has no Close Shave for a bird that flew through the yo-yo" {
+  var player = Player.in_sky(28)
+  _ = player.replay(flown_through)
+  expect player.card() == [
+    "Caught, in 1:22.28!",
+    "3 tumbles, 2 birds bumped",
+    "67 s before bedtime        670",
+    "★ Walk the Dog ×2          100",
+    "★ Breakaway ×2             160",
+    "★ Pinwheel ×2               60",
+    "★ Close Shave ×2           200",
+    "Score                     1190",
+  ]
+}

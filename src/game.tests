@@ -1,4 +1,4 @@
-import random
+import random { Rng }
 import extra/tui
 import ./cards
 import ./coach
@@ -570,5 +570,73 @@ test "the top line fits at every width from 60, with the most points that a sky 
 
   for columns in 60..=100 {
     expect gauges.of_game(game, columns).sum(run => run.text.char_count()) <= columns
+  }
+}
+
+// A long rainbow, with one line of birds that's level with a yo-yo on it, and one that just misses.
+fn ledge_among_birds(edit rng: Rng) -> Sky {
+  var course = with_ledge()
+  (course.ledges[0].left, course.ledges[0].right) = (-60 * pixel, 60 * pixel)
+  for depth in [16, 12] {
+    course.flocks.push(sky.Flock {
+      height: -depth * pixel,
+      heading: if rng.below(2) == 0 { :left } else { :right },
+      spacing: rng.between(40, 120) * pixel,
+      start: rng.below(120) * pixel,
+    })
+  }
+
+  course
+}
+
+// The birds that an onlooker sees this close to the yo-yo, in the tick that has just been played.
+fn Game.birds_seen_within(self, distance: Int) -> Sightings {
+  var seen = Sightings()
+  for flock in @sky.flocks {
+    if (flock.height - @yoyo.height).abs() > distance { continue }
+    for place in -20..=20 {
+      start = flock.start + place * flock.spacing
+      x = start + flock.heading.sign * (@now - 1) * pixel / 2
+      if (x - @yoyo.x).abs() <= distance { seen.add((flock.height, start)) }
+    }
+  }
+
+  seen
+}
+
+// Plays a tick, and compares it with the same tick without the birds.
+fn Game.advance_judging_shaves(edit self, edit touched: Sightings) {
+  (is_rescued, can_be_hit) = (@yoyo.state is :carried, @can_be_hit())
+  var birdless = copy self
+  birdless.sky.flocks.clear()
+  birdless.advance()
+  @advance()
+
+  touching = if is_rescued { Sightings() } else { @birds_seen_within(3 * pixel) }
+  touched.add_all(touching)
+  is_near_miss = can_be_hit and @birds_seen_within(4500).any(bird => not touched.has(bird))
+  is_earned = birdless.tricks.pending.has(:close_shave) or is_near_miss
+  expect @tricks.pending.has(:close_shave)
+    == (is_earned and touching.is_empty() and @yoyo.state is not :carried)
+
+  // Short of a hit, a bird changes nothing else.
+  if touching.is_empty() or not can_be_hit {
+    expect @yoyo == birdless.yoyo and @birds_bumped == birdless.birds_bumped
+    expect @tricks.landed == birdless.tricks.landed
+    expect @tricks.pending.filter(trick => trick != :close_shave)
+      == birdless.tricks.pending.filter(trick => trick != :close_shave)
+  }
+}
+
+test "any touch spoils a Close Shave, and a bird that has touched earns none" (seed: u32) {
+  // Rolling to and fro uses up the spin, and braking gives some back.
+  keys: [Action; 3] = [:drop, :push(:left), :push(:right)]
+  var rng = random.new(seed)
+  for _ in 0..10 {
+    var game = Game.new(ledge_among_birds(edit rng)), touched = Sightings()
+    for _ in 0..20 * second {
+      if rng.below(10) == 0 { game.act(keys[rng.below(keys.size)]) }
+      game.advance_judging_shaves(edit touched)
+    }
   }
 }

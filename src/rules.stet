@@ -190,8 +190,13 @@ spec fn nothing_is_passed_over(before: Game, after: Game) -> Bool {
     if touches(bird, before, after) { not after.yoyo.state.is_hooked and after.yoyo.spin == 0 }
   }
 
+  // A touch spoils a Close Shave even when it isn't a hit.
+  birds_spoil_shave = every bird: Bird {
+    if touches(bird, before, after) { not after.tricks.pending.has(:close_shave) }
+  }
+
   miss_is_rescued = after.yoyo.state is :carried or not has_missed(after.sky, after.yoyo)
-  throw_hooks and birds_knock and miss_is_rescued
+  throw_hooks and birds_knock and birds_spoil_shave and miss_is_rescued
 }
 
 // Unless the player lets go, only a bird, a wisp's end or the ground takes the yo-yo off a cloud.

@@ -4,9 +4,6 @@
 1. **Should the last moment of a leap be a Shooting Star?** Today that takes the speed of an 11-row
    fall, which a leap to its cloud doesn't reach, so two of a sky's 14 hooks can't earn it. Going by
    how nearly the cloud is out of reach would let them, and would raise some scores.
-2. **Should a bird that flies through the yo-yo be a Close Shave?** A yo-yo that runs out of spin on
-   a rainbow isn't hit, so it keeps the trick that it earned as the bird came near. The touch could
-   take the trick away, without counting as a hit.
 
 ## Rules that must always hold
 1. **Nothing comes for free.** Height, speed and spin trade against one another, and only a fall or
@@ -26,6 +23,8 @@
    dissolving clouds and bedtime out of account.
 10. **At 60 by 16 or larger, no gauge misleads and no words are cut off.** A gauge looks full only
     when it's full, and empty only when it's empty.
+11. **A bird that has touched the yo-yo earns no Close Shave** for the rest of that descent. A touch
+    is a bird coming as close as a hit takes, outside a rescue.
 
 ## Other rules
 - The sky has no walls. The view follows the yo-yo out past either side and back, sliding just
@@ -47,13 +46,14 @@
   the same line. Starting again, or going to the next sky, counts from none.
 - A bird doesn't hit a yo-yo that's being rescued, or that's off its cloud with no spin, and so
   isn't counted.
-- A bird that has hit the yo-yo earns no Close Shave. Nor does one that passes while the yo-yo is
-  off its cloud with no spin, but that takes away none that's been earned.
+- Any touch takes away a Close Shave that's waiting to count, whichever bird earned it. A touch that
+  isn't a hit takes away no other trick.
+- A bird that passes while the yo-yo is off its cloud with no spin earns no Close Shave.
 - A pink cloud lasts three seconds from when it's first hooked. Once it's gone it can't be hooked,
   until it forms again after a miss. A sky's first cloud is never pink.
 - The child catches only a yo-yo that's wound up. A catch in the very last tick counts.
-- Each trick counts once between two clouds, when the second is first reached. A miss or a bird
-  before then loses it.
+- Each trick counts once between two clouds, when the second is first reached. A miss or a bird's
+  hit before then loses it.
 - A Shooting Star is a hook made with the speed of a free fall of 11 rows or more.
 - The score is the tricks' points, and 10 for each whole second left. Nothing is saved.
 - Every sky has 15 clouds, and its first seven stages come in the same order, to teach the game.

@@ -57,7 +57,8 @@ For any sky and any keys:
   is lost only at bedtime. After either, its time and tricks never change.
 - Tricks count only on hooking a cloud that's farther on than any before, or on landing. A miss or
   a bird's hit loses those that haven't counted, and nothing loses those that have.
-- A Close Shave takes a bird that's near, and that hasn't hit the yo-yo.
+- A Close Shave takes a bird that's near, and that has never touched the yo-yo outside a rescue. Any
+  such touch, even one that isn't a hit, loses a Close Shave that hasn't counted.
 - While the game is paused, no tick or move changes it.
 
 **The view**

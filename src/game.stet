@@ -2,14 +2,14 @@
 part rules
 
 import ./sky { Bird, Cloud, Sky }
-import ./tricks { Tally }
+import ./tricks { Tally, Trick }
 import ./units { Heading, pixel, second }
 import ./yoyo { Yoyo, energy, is_paid_for, motion }
 
 // A throw stays out for this many ticks, so that pressing a little early still hooks.
 const throw_time = 12
 
-// A bird hits the yo-yo if their middles are this close.
+// A bird touches the yo-yo if their middles are this close.
 const bird_radius = 3 * pixel
 const close_shave_radius = 4500
 
@@ -38,6 +38,7 @@ pub type Game {
   throw_ends: Int = 0,
   last_firm_cloud: Size = 0,
   lowest_cloud: Size = 0,
+  birds_touched: Set<Bird> = Set(),  // whether or not the touch was a hit
   wisp_ends: Map<Int, Int> = Map(),  // when each wisp that it has hooked is gone
 }
   // Play never goes on past bedtime, and is never called off before it.
@@ -65,6 +66,11 @@ pub type Game {
   claim if not @sky.clouds[@last_cloud].is_wisp { @last_firm_cloud == @last_cloud }
   claim if @yoyo.state is :carried { motion(@yoyo) == 0 }
 
+  // Every hit is a touch.
+  claim every bird: Bird {
+    if @birds_bumped.has(bird) { @birds_touched.has(bird) }
+  }
+
   // These hold for each key and each tick, and for any other way to change a game that's added.
   // They're spelled out in rules.stet.
   claim every pub method { identical(@sky, old @sky) }
@@ -77,6 +83,7 @@ pub type Game {
   claim every pub method { rescues_only_misses(old self, self) }
   claim every pub method { rescues_only_back(old self, self) }
   claim every pub method { counts_only_hits(old self, self) }
+  claim every pub method { remembers_touches(old self, self) }
   claim every pub method { counts_tricks_fairly(old self, self) }
   claim every pub method { keeps_counted_tricks(old self, self) }
   claim every pub method { shaves_only_by_missing(old self, self) }
@@ -180,6 +187,7 @@ fn Game.move_yoyo(edit self) {
   claim rescues_only_misses(old self, self) and nothing_is_passed_over(old self, self)
   claim counts_only_hits(old self, self) and counts_tricks_fairly(old self, self)
   claim keeps_counted_tricks(old self, self) and shaves_only_by_missing(old self, self)
+  claim remembers_touches(old self, self)
   claim @yoyo.height - old @yoyo.height <= pixel
 
   wind = @sky.wind_at(@yoyo.x, @yoyo.height)
@@ -257,8 +265,8 @@ fn Game.dissolve_cloud(edit self) {
   if life == 0 { @yoyo.let_go() }
 }
 
-// A bird flies past a yo-yo that has nothing to lose. A knocked one gains spin if it lands on a
-// ledge, so the same bird can hit it again.
+// A bird flies through a yo-yo that has nothing to lose, and spoils only a Close Shave. A knocked
+// one gains spin if it lands on a ledge, so the same bird can hit it again.
 fn Game.meet_birds(edit self) {
   // Each bird that hits is counted, and no other.
   spec can_be_hit = (old @yoyo).state.is_hooked or old @yoyo.spin > 0
@@ -272,18 +280,30 @@ fn Game.meet_birds(edit self) {
     if can_be_hit and touches(bird, self, self) { @tricks.pending.is_empty() }
   }
 
-  has_something_to_lose = @yoyo.state.is_hooked or @yoyo.spin > 0
-  if not has_something_to_lose { return }
-  hitting = @sky.birds_within(bird_radius, @yoyo.x, @yoyo.height, @now)
-  if not hitting.is_empty() {
-    @yoyo.knock()
-    @birds_bumped.extend(hitting)
-    @tricks.lose_pending()
-    return
+  // A touch that's no hit leaves the other tricks waiting.
+  claim every trick: Trick {
+    if not can_be_hit and trick is not :close_shave {
+      @tricks.pending.has(trick) == (old @tricks).pending.has(trick)
+    }
   }
 
+  has_something_to_lose = @yoyo.state.is_hooked or @yoyo.spin > 0
+  touching = @sky.birds_within(bird_radius, @yoyo.x, @yoyo.height, @now)
+  @birds_touched.extend(touching)
+  if touching.is_empty() {
+    if has_something_to_lose and @is_near_untouched_bird() { @tricks.note(:close_shave) }
+  } else if has_something_to_lose {
+    @yoyo.knock()
+    @birds_bumped.extend(touching)
+    @tricks.lose_pending()
+  } else {
+    @tricks.lose(:close_shave)
+  }
+}
+
+fn Game.is_near_untouched_bird(self) -> Bool {
   passing = @sky.birds_within(close_shave_radius, @yoyo.x, @yoyo.height, @now)
-  if passing.any(bird => not @birds_bumped.has(bird)) { @tricks.note(:close_shave) }
+  passing.any(bird => not @birds_touched.has(bird))
 }
 
 fn Game.carry_back(edit self) {

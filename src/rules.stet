@@ -190,9 +190,11 @@ spec fn nothing_is_passed_over(before: Game, after: Game) -> Bool {
     if touches(bird, before, after) { not after.yoyo.state.is_hooked and after.yoyo.spin == 0 }
   }
 
-  // A touch spoils a Close Shave even when it isn't a hit.
+  // A touch is remembered, and spoils a Close Shave, even when it isn't a hit.
   birds_spoil_shave = every bird: Bird {
-    if touches(bird, before, after) { not after.tricks.pending.has(:close_shave) }
+    if touches(bird, before, after) {
+      after.birds_touched.has(bird) and not after.tricks.pending.has(:close_shave)
+    }
   }
 
   miss_is_rescued = after.yoyo.state is :carried or not has_missed(after.sky, after.yoyo)
@@ -221,6 +223,19 @@ spec fn counts_only_hits(before: Game, after: Game) -> Bool {
   }
 }
 
+// No touch is forgotten or made up, and there's none in a rescue.
+spec fn remembers_touches(before: Game, after: Game) -> Bool {
+  every bird: Bird {
+    if before.birds_touched.has(bird) {
+      after.birds_touched.has(bird)
+    } else if after.birds_touched.has(bird) {
+      before.yoyo.state is not :carried and touches(bird, before, after)
+    } else {
+      true
+    }
+  }
+}
+
 // Tricks count only when the yo-yo first gets this far down, or lands. A miss, or a bird's first
 // hit, loses those that haven't counted yet.
 spec fn counts_tricks_fairly(before: Game, after: Game) -> Bool {
@@ -233,13 +248,13 @@ spec fn counts_tricks_fairly(before: Game, after: Game) -> Bool {
     and (not has_mishap or after.tricks.pending.is_empty())
 }
 
-// A Close Shave takes a bird that's near, and that has never hit. If the bird hits later, the rule
-// above loses the trick.
+// A Close Shave takes a bird that's near, and that has never touched the yo-yo. If any bird touches
+// it later, `nothing_is_passed_over` loses the trick.
 spec fn shaves_only_by_missing(before: Game, after: Game) -> Bool {
   if after.tricks.pending.has(:close_shave) and not before.tricks.pending.has(:close_shave) {
     any bird: Bird {
       before.sky.is_near(bird, 4500, after.yoyo.x, after.yoyo.height, before.now)
-        and not after.birds_bumped.has(bird)
+        and not after.birds_touched.has(bird)
     }
   }
 }

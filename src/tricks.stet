@@ -34,6 +34,8 @@ pub fn Tally.points(self) -> Int { @landed.sum(trick => trick.points) }
 
 pub fn Tally.note(edit self, trick: Trick) { @pending.push_unique(trick) }
 
+pub fn Tally.lose(edit self, trick: Trick) { @pending.retain(other => other != trick) }
+
 // Looks for the tricks that show in one tick of the yo-yo's motion.
 pub fn Tally.watch(edit self, before: Yoyo, after: Yoyo, is_in_gust: Bool) {
   @ticks_held = if after.state is :holding and after.spin > 0 and not is_in_gust {

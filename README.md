@@ -26,6 +26,17 @@ you off, pink clouds dissolve, and a gust (`~~>`) spins you up or blows you alon
 gust carries you back to your last firm cloud while the clock runs. The bottom line hints at what to
 do next, and the landing reports your time and tricks.
 
+| Trick | Points | How it's made |
+|-|-:|-|
+| Sleeper | 50 | Hold for 2 seconds, out of the wind |
+| Walk the Dog | 50 | Roll a long way on a rainbow |
+| Gravity Pull | 80 | Climb all of the string |
+| Breakaway | 80 | Leap from the top of the string |
+| Pinwheel | 30 | Fill up with spin in a gust |
+| Close Shave | 100 | Just miss a bird |
+| Last Gasp | 100 | Stay till a pink cloud is nearly gone |
+| Shooting Star | 120 | Hook at the very end of a long fall |
+
 ## What's proved
 For any sky and any keys:
 

@@ -74,3 +74,16 @@ pub fn Tally.lose_pending(edit self) {
 
   self = Tally { landed: @landed }
 }
+
+test "each trick is worth what README.md says" {
+  expect Trick.all.map(trick => "{trick.title} {trick.points}") == [
+    "Sleeper 50",
+    "Walk the Dog 50",
+    "Gravity Pull 80",
+    "Breakaway 80",
+    "Pinwheel 30",
+    "Close Shave 100",
+    "Last Gasp 100",
+    "Shooting Star 120",
+  ]
+}

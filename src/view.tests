@@ -744,3 +744,21 @@ test "the landing has no Close Shave for a bird that flew through the yo-yo" {
     "Score                     1190",
   ]
 }
+
+test "the top line gives 50 for a Sleeper, 120 for a Shooting Star and 100 for a Last Gasp" {
+  to_pink_cloud = "0.2↓ 2.0↓ 3.0_ 4.0→ 6.4_ 7.6↓ 8.6_ 9.6↓ 10.6_ 10.8↑ 11.0→ 11.8_"
+
+  // The sky, the keys, when to look, the last trick that has counted, and the points.
+  cases: List<(u32, Text, Int, Trick, Int)> = [
+    (1, "0.2↓ 4.0↓ 5.0_", 56, :sleeper, 50),
+    (1, "0.2↓ 2.0↓ 3.4_", 40, :shooting_star, 120),
+    (3, to_pink_cloud, 124, :breakaway, 210),
+    (3, "{to_pink_cloud} 14.6↓ 15.6_", 162, :last_gasp, 310),
+  ]
+
+  (number, script, tenths, trick, points) = cases[each(0..4)]
+  var player = Player.in_sky(number)
+  player.play_until(script, tenths)
+  expect player.app.game.tricks.landed.last() == trick
+  expect player.first_line().ends_with("TRICKS {points}")
+}

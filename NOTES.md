@@ -1,9 +1,7 @@
 # Notes
 
 ## Open questions
-1. **Should the last moment of a leap be a Shooting Star?** Today that takes the speed of an 11-row
-   fall, which a leap to its cloud doesn't reach, so two of a sky's 14 hooks can't earn it. Going by
-   how nearly the cloud is out of reach would let them, and would raise some scores.
+None.
 
 ## Rules that must always hold
 1. **Nothing comes for free.** Height, speed and spin trade against one another, and only a fall or
@@ -54,11 +52,12 @@
 - The child catches only a yo-yo that's wound up. A catch in the very last tick counts.
 - Each trick counts once between two clouds, when the second is first reached. A miss or a bird's
   hit before then loses it.
-- A Shooting Star is a hook made with the speed of a free fall of 11 rows or more.
+- A Shooting Star is a hook made with the speed of a free fall of 11 rows or more, so a leap's last
+  moment earns none.
 - The score is the tricks' points, and 10 for each whole second left. Nothing is saved.
 - Every sky has 15 clouds, and its first seven stages come in the same order, to teach the game.
 - The clock counts the game's own ticks, so a pause or a slow terminal costs no time.
-- The letter keys work in either case.
+- The letter keys work in either case. Esc followed at once by another key may be read as Alt.
 - A scoot is offered just when making it at once, and then following the hints at once, would hook
   a cloud that's farther on. Otherwise the hint says that there's too little spin. The offer can
   come back, since winding up first and scooting afterward sometimes works with less.

@@ -77,14 +77,20 @@ For any sky and any keys:
   is off any edge of the view or under the track, and there's room below it for the first two rows
   of a rescuing gust.
 - Sideways, the view moves only the way that the yo-yo does, and never farther.
+- The count of a gauge's lit cells is all of them just when its value is full, and none just when
+  that's 0. Which value it's given, and drawing it, are only tested.
 
-The proofs stop at the game's state and the view's edges, and say nothing of what's drawn. Nor do
-they rule out a panic, such as an overflow. That's checked at run time, as is that a sky's first
-cloud is firm.
+The proofs stop at the game's state, the view's edges and that count, and say nothing of what's
+drawn. Nor do they rule out a panic, such as an overflow. That's checked at run time, as is that a
+sky's first cloud is firm.
 
 ## What's only tested
 - **That a sky can be won,** even after a run of blunders. A test pilot plays generated skies by the
   hints.
+- **That the hints' offers are true,** birds, pink clouds and bedtime aside. After long waits and
+  wrong keys in generated skies, a scoot is offered just when it gets to the next cloud, and a
+  landing is promised just when it comes.
+- **That no words or gauges are cut off,** at generated sizes from 60 by 16 up.
 - **That the screen is true.** All through careless games in generated skies, and over each whole
   sky, it's compared with the game, both ways: every gust is marked and calm air isn't, and the
   rainbows, clouds and birds are just where the yo-yo would meet them. So are the yo-yo, its string
@@ -93,10 +99,10 @@ cloud is firm.
 - **That the screen's size doesn't change the game,** and that the clock keeps real time.
 - **The report, the gauges and the track's marker.** The count of birds is compared with an
   onlooker's, which shows that each hit is counted.
-- What each key does, how long a throw stays out, how fast the yo-yo goes, what makes each trick,
-  and how a sky is laid out.
+- What each key does, how long a throw stays out, how fast the yo-yo goes, what makes each trick
+  and what it's worth, and how a sky is laid out.
 
-Nothing checks the scenery's looks, or most of the hints' words.
+Nothing checks the scenery's looks, or the other hints' wording.
 
 ## The code
 | In src/ | What it has |
@@ -105,6 +111,6 @@ Nothing checks the scenery's looks, or most of the hints' words.
 | sky, layout | What a sky holds, and how a numbered one is laid out |
 | game, tricks | One descent, and its tricks |
 | rules | The words that the game's claims are written in |
-| coach | The hints, which pilot.tests plays by |
+| coach | The hints, which look ahead in a rehearsal of the game. pilot.tests plays by them |
 | app, view, main | Pausing and the camera, the keys, and the terminal |
 | scene, scenery, sprites, picture, gauges, cards | The drawing |

@@ -4,13 +4,16 @@
 None.
 
 ## Rules that must always hold
+They hold on every night.
+
 1. **Nothing comes for free.** Height, speed and spin trade against one another, and only a fall or
    a marked gust adds to the motion.
 2. **The string is always the same length,** counting what's wound and what's unwound.
 3. **The yo-yo climbs only as far as its spin can pay for.** The rescuing gust is always drawn,
    and is the only thing that lifts the yo-yo without spin.
 4. **It hooks a new cloud only when it's wound up.**
-5. **Every sky can be won before bedtime,** and no mistake leaves the yo-yo stuck.
+5. **Every night of every sky can be won** with no tumble or bump, and ten seconds to spare, taking
+   a third of a second to react. No mistake leaves the yo-yo stuck.
 6. **The landing tells the truth.** It comes only at the child's hand, by bedtime, and its time
    and tricks don't change afterward. It reports exactly as many birds as hit the yo-yo.
 7. **The player can always see the yo-yo,** and any gust that's rescuing it. On a screen of 60 by 16
@@ -23,6 +26,10 @@ None.
     when it's full, and empty only when it's empty.
 11. **A bird that has touched the yo-yo earns no Close Shave** for the rest of that descent. A touch
     is a bird coming as close as a hit takes, outside a rescue.
+12. **A sky and a night always give the same layout,** or their records would mean nothing.
+13. **Every record comes from a real landing** on that sky and night.
+14. **No saved record is ever lost or made worse,** even if two games share the book or one is
+    killed while saving. A file that can't be read as a book is never changed.
 
 ## Other rules
 - The sky has no walls. The view follows the yo-yo out past either side and back, sliding just
@@ -54,8 +61,21 @@ None.
   hit before then loses it.
 - A Shooting Star is a hook made with the speed of a free fall of 11 rows or more, so a leap's last
   moment earns none.
-- The score is the tricks' points, and 10 for each whole second left. Nothing is saved.
-- Every sky has 15 clouds, and its first seven stages come in the same order, to teach the game.
+- The score is the tricks' points, and 10 for each whole second left before that night's bedtime.
+- Every night has the same 15 stages, with the child last. On night 1 the first seven come in the
+  same order, to teach the game. Later nights have no fixed opening.
+- A stage has one line of birds at most, and it crosses the yo-yo's way. A leap has none. On nights
+  2 to 7 any cloud but the first may be pink, even the last.
+- Dusk falls by the night's own bedtime.
+- A night is won if the book has a record for it. The book is read afresh for each b and each n, so
+  they see another game's landings. If it can't be read, a sky opens on night 1.
+- A new best is one that beats the book as it is at the landing. A landing that wasn't saved has no
+  new bests, and isn't saved later, but Enter still starts the next night.
+- A save gives up if another game keeps the book to itself for five seconds.
+- With neither `--book` nor a home folder, the book can't be read or saved.
+- `--night` chooses only the first night played. Enter, r, n and the page's digits start the clock
+  at once.
+- On the book's page, only 1 to 7, b and q do anything.
 - The clock counts the game's own ticks, so a pause or a slow terminal costs no time.
 - The letter keys work in either case. Esc followed at once by another key may be read as Alt.
 - A scoot is offered just when making it at once, and then following the hints at once, would hook

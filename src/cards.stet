@@ -1,6 +1,6 @@
 // The cards that are laid over the sky: the instructions, and the report at the end.
 import extra/tui { Frame, Run, Style }
-import ./game { Game, bedtime }
+import ./game { Game }
 import ./gauges { plain }
 import ./tricks { Trick }
 import ./units { second }
@@ -75,7 +75,7 @@ expect stopwatch(0) == "0:00.00" and stopwatch(1499) == "0:59.96" and stopwatch(
 fn entry(title: Str, points: Int) -> Text { title.pad_end(24) + "{points}".pad_start(6) }
 
 pub fn landing(descent: Game) -> List<Run> {
-  spare_seconds = (bedtime - descent.now) / second
+  spare_seconds = descent.ticks_to_bedtime() / second
   time_points = spare_seconds * points_per_spare_second
   birds = descent.birds_bumped.size.with_noun("bird", "birds")
   var lines: List<Run> = [

@@ -122,7 +122,7 @@ test "birds, pink clouds and bedtime make no difference to a hint, but for its w
   moves = pilot.finish(edit rehearsal, 6)
 
   // Bedtime comes at a different point of the way in each sky.
-  for _ in 0..game.bedtime - 1 - number % moves.size { late.advance() }
+  for _ in 0..late.sky.bedtime() - 1 - number % moves.size { late.advance() }
   for move in moves {
     if descent.yoyo != clear.yoyo { break }  // A pink cloud has dropped it.
     expected = hint(clear)

@@ -16,7 +16,6 @@ const close_shave_radius = 4500
 // How long a wisp lasts once it's hooked.
 pub const wisp_life = 3 * second
 const last_gasp_time = 15
-pub const bedtime = 150 * second
 
 // The yo-yo never falls this far in a tick, so it can't slip through the hand.
 const hand_size = 3 * pixel
@@ -42,9 +41,9 @@ pub type Game {
   wisp_ends: Map<Int, Int> = Map(),  // when each wisp that it has hooked is gone
 }
   // Play never goes on past bedtime, and is never called off before it.
-  claim @now <= bedtime
-  claim if @ending is none { @now < bedtime }
-  claim if @ending == :too_late { @now == bedtime }
+  claim @now <= @sky.bedtime()
+  claim if @ending is none { @now < @sky.bedtime() }
+  claim if @ending == :too_late { @now == @sky.bedtime() }
 
   // The child's hand stays under the last cloud.
   claim (@hand_x - @sky.clouds[@sky.clouds.size - 1].x).abs() <= 9 * pixel
@@ -116,6 +115,8 @@ pub fn Game.rehearsal(self) -> Game {
 
 pub fn Game.cloud(self) -> Cloud { @sky.clouds[@last_cloud] }
 
+pub fn Game.ticks_to_bedtime(self) -> Int { @sky.bedtime() - @now }
+
 pub fn Game.floor(self) -> Int { @sky.floor_under(@yoyo.x, @yoyo.height) }
 
 // The ticks until a cloud is gone, if it has begun to dissolve.
@@ -172,7 +173,7 @@ pub fn Game.advance(edit self) {
   if is_caught {
     @tricks.land_pending()
     @ending = :landed
-  } else if @now == bedtime {
+  } else if @now == @sky.bedtime() {
     @ending = :too_late
   }
 }

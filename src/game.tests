@@ -257,15 +257,19 @@ test "the child catches a yo-yo that has wound up, and no other" {
   expect spent.ending is none and spent.tumbles == 1
 }
 
-test "a catch in the last tick counts, and one tick later is too late" {
+const seconds_of_night = [150, 130, 115, 100, 90, 80, 75]
+
+test "a catch in the last tick counts, and one tick later is too late, on each night" {
+  night = each(1..=7)
+  bedtime = seconds_of_night[night - 1] * second
   for (late, ending) in [(0, Ending.landed), (1, Ending.too_late)] {
-    var game = Game.new(last_cloud_only())
-    game.wait(150 * second - 72 + late)
+    var game = Game.new(Sky { ..last_cloud_only(), night })
+    game.wait(bedtime - 72 + late)
     game.act(:drop)
     game.wait_for(:holding)
     game.act(:drop)
     game.wait(3 * second)
-    expect game.ending == ending and game.now == 150 * second
+    expect game.ending == ending and game.now == bedtime
   }
 }
 
@@ -559,6 +563,14 @@ test "the longest report, and the shortest, fit on the smallest screen" {
   ticks = each(1, second, 60 * second - 1, 120 * second, 150 * second)
   expect_true_report(ticks, 99, Trick.all.flat_map(trick => List.filled(15, trick)))
   expect_true_report(ticks, 0, [])
+}
+
+test "the clock and the points for seconds left go by the night's bedtime" {
+  var game = Game.new(Sky { ..last_cloud_only(), night: 7 })
+  expect gauges.of_game(game, 80)[0].text == "BEDTIME 1:15 "
+  (game.now, game.ending) = (1501, :landed)
+  expect game.report()[0].starts_with("Caught, in 1:00.04!")
+  expect game.report()[2..] == ["14 s before bedtime 140", "No tricks", "Score 140"]
 }
 
 test "the top line fits at every width from 60, with the most points that a sky can give" {

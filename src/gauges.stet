@@ -1,6 +1,6 @@
 // The row of gauges above the sky.
 import extra/tui { Color, Run, Style }
-import ./game { Game, bedtime }
+import ./game { Game }
 import ./units { second }
 import ./yoyo { Yoyo, max_fall, max_spin, string_length }
 
@@ -31,7 +31,7 @@ fn gauge(title: Str, value: Int, full: Int, cells: Size, color: Color) -> List<R
 }
 
 pub fn of_game(descent: Game, columns: Size) -> List<Run> {
-  seconds = (bedtime - descent.now).ceil_div(second)
+  seconds = descent.ticks_to_bedtime().ceil_div(second)
   style = if seconds <= 20 {
     Style { ..plain, color: :rgb(255, 110, 110), bold: true }
   } else {

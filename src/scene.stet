@@ -28,7 +28,8 @@ pub fn draw(edit frame: Frame, descent: Game, camera: Int) {
 
   var picture = window(frame.columns, frame.rows, descent, camera)
   ground = pixels(descent.sky.ground) - rim - 1
-  scenery.draw_heavens(edit picture, descent.now)
+  dusk = scenery.dusk_at(descent.now, descent.sky.bedtime())
+  scenery.draw_heavens(edit picture, dusk)
   home = pixels(descent.sky.final_cloud().x)
   scenery.draw_garden(edit picture, ground, home, is_lit: descent.ending != :too_late)
   draw_child(edit picture, descent)
@@ -41,7 +42,7 @@ pub fn draw(edit frame: Frame, descent: Game, camera: Int) {
   for flock in descent.sky.flocks { draw_flock(edit picture, flock, descent.now) }
   draw_pending_tricks(edit picture, descent)
   draw_progress(edit picture, descent)
-  picture.show(edit frame, row => scenery.backdrop(picture, row, ground, descent.now))
+  picture.show(edit frame, row => scenery.backdrop(picture, row, ground, dusk))
 }
 
 // A small screen follows the yo-yo, and a large one shows more all around.

@@ -1,6 +1,5 @@
 // What's only there to look at: the evening sky, and the child's garden.
 import extra/tui { Color }
-import ./game { bedtime }
 import ./picture { Picture }
 import ./sprites
 
@@ -26,14 +25,14 @@ fn color(rgb: Rgb) -> Color { :rgb(u8(rgb[0]), u8(rgb[1]), u8(rgb[2])) }
 // Night falls in steps, so that the whole screen needn't be sent for each tick.
 const dusk_steps = 30
 
-fn dusk(now: Int) -> Int { now * dusk_steps / bedtime }
+pub fn dusk_at(now: Int, bedtime: Int) -> Int { now * dusk_steps / bedtime }
 
 // The sky is paler toward the bottom of the screen, and glows near the ground.
-fn shade(picture: Picture, row: Int, ground: Int, now: Int) -> Rgb {
-  top = mix(evening.0, night.0, dusk(now), dusk_steps)
-  bottom = mix(evening.1, night.1, dusk(now), dusk_steps)
+fn shade(picture: Picture, row: Int, ground: Int, dusk: Int) -> Rgb {
+  top = mix(evening.0, night.0, dusk, dusk_steps)
+  bottom = mix(evening.1, night.1, dusk, dusk_steps)
   nearness = (glow_height - (picture.top - 2 * row - ground)).clamp(0, glow_height)
-  glow = nearness * nearness * (dusk_steps + 8 - dusk(now))
+  glow = nearness * nearness * (dusk_steps + 8 - dusk)
   mix(
     mix(top, bottom, row, picture.rows),
     sunset_glow,
@@ -42,8 +41,8 @@ fn shade(picture: Picture, row: Int, ground: Int, now: Int) -> Rgb {
   )
 }
 
-pub fn backdrop(picture: Picture, row: Int, ground: Int, now: Int) -> Color {
-  color(shade(picture, row, ground, now))
+pub fn backdrop(picture: Picture, row: Int, ground: Int, dusk: Int) -> Color {
+  color(shade(picture, row, ground, dusk))
 }
 
 // A number below 1000 that looks random, but is always the same for a place.
@@ -53,12 +52,12 @@ pub fn speckle(x: Int, y: Int) -> Int {
 }
 
 // They're far away, so they go by slowly. More stars come out toward bedtime.
-pub fn draw_heavens(edit picture: Picture, now: Int) {
+pub fn draw_heavens(edit picture: Picture, dusk: Int) {
   scroll = picture.top.floor_div(8)
   for row in 0..picture.rows {
     for x in picture.left..picture.left + picture.columns {
       brightness = speckle(x, row - scroll)
-      if brightness < 3 + dusk(now) {
+      if brightness < 3 + dusk {
         picture.write(x, picture.top - 2 * row, if brightness < 2 { "+" } else { "·" }, star_color)
       }
     }
@@ -89,6 +88,6 @@ pub fn draw_garden(edit picture: Picture, ground: Int, child_x: Int, is_lit: Boo
 
 test "the sky is darker at bedtime, and redder near the ground" {
   high = Picture.new(80, 22, left: 0, top: 0)
-  expect shade(high, 5, -500, bedtime).sum() < shade(high, 5, -500, 0).sum()
+  expect shade(high, 5, -500, dusk_steps).sum() < shade(high, 5, -500, 0).sum()
   expect shade(high, 21, -44, 0)[0] > shade(high, 21, -500, 0)[0]
 }

@@ -1,4 +1,5 @@
 // The course: where everything is. Heights start from 0 at the first cloud, and go down.
+import ./nights { Night }
 import ./units { Heading, pixel }
 
 pub const width = 80 * pixel
@@ -56,10 +57,13 @@ pub data Sky {
   gusts: List<Gust> = [],
   flocks: List<Flock> = [],
   ground: Int,
+  night: Night = 1,
 } where clouds.size > 0 and not clouds[0].is_wisp
 
 // The child stands on the ground below the last cloud, and holds a hand this far up.
 pub const child_reach = 14 * pixel
+
+pub fn Sky.bedtime(self) -> Int { nights.bedtime(@night) }
 
 pub fn Sky.final_cloud(self) -> Cloud { @clouds[@clouds.size - 1] }
 

@@ -156,7 +156,7 @@ test "a whole game, played by its keys, ends in a report of its time and tricks"
 
 test "at bedtime the game is lost, and r starts the same sky again" {
   var player = Player.new()
-  for _ in 0..game.bedtime { player.app.advance() }
+  for _ in 0..150 * units.second { player.app.advance() }
   expect player.screen().contains("BEDTIME 0:00") and player.screen().contains("at cloud 1 of 15")
   player.press("r")
   expect player.app.game == App.new(1).game and player.app.is_playing()
@@ -440,7 +440,7 @@ test "each letter does the same in either case, in play, in a pause and at the e
   match each(0..3) {
     0 => {}
     1 => lower.app.pause()
-    else => for _ in 0..game.bedtime { lower.app.advance() }
+    else => for _ in 0..150 * units.second { lower.app.advance() }
   }
 
   var upper = Player { app: lower.app, session: ui.Session.new((80, 24)) }
@@ -693,7 +693,7 @@ test "at any size, a game ends with the card and the choices that it has at 80 b
     caught.app.advance()
   }
 
-  for _ in 0..game.bedtime { late.app.advance() }
+  for _ in 0..150 * units.second { late.app.advance() }
   for ended in [caught.app, late.app] {
     var usual = Player { app: ended, session: ui.Session.new((80, 24)) }
     for size in [(60, 16), (columns, rows)] {

@@ -1,5 +1,6 @@
 // Lays out a sky, as a chain of stages that each lead from one cloud to the next.
 import random { Rng }
+import ./nights { Night }
 import ./sky { Cloud, Flock, Gust, Ledge, Sky, Stage }
 import ./units { Heading, pixel }
 import ./yoyo
@@ -10,7 +11,7 @@ type Birds = clear | level | below
 
 data Plan { stage: Stage, birds: Birds = :clear, is_wisp: Bool = false }
 
-// Every sky opens with these, to teach one thing at a time.
+// The first night opens with these, to teach one thing at a time.
 const lessons: List<Plan> = [
   Plan { stage: :drop },
   Plan { stage: :ledge },
@@ -41,13 +42,40 @@ const ledge_depth = 16 * pixel
 // A scoot off a ledge carries the yo-yo at least this far before it can hook.
 const overshoot = 10 * pixel
 
-// The same number always gives the same sky.
-pub fn new_sky(number: u32) -> Sky {
-  var rng = random.new(number), shuffled = copy trials
-  rng.shuffle(edit shuffled)
+// The same number and night always give the same sky.
+pub fn new_sky(number: u32, night: Night = 1) -> Sky {
+  var rng = random.new(((night - 1) << 32) + number)
+  plans = if night == 1 { first_night(edit rng) } else { later_night(night, edit rng) }
+  lay_out(plans, night, edit rng)
+}
 
+fn first_night(edit rng: Rng) -> List<Plan> {
+  var shuffled = copy trials
+  rng.shuffle(edit shuffled)
+  lessons + shuffled + [finale]
+}
+
+// The first night's stages in any order, with the birds and the wisps dealt out afresh.
+fn later_night(night: Night, edit rng: Rng) -> List<Plan> {
+  var plans = (lessons + trials).map(plan => Plan { stage: plan.stage })
+  rng.shuffle(edit plans)
+  plans.push(Plan { stage: finale.stage })
+
+  // A leap is too shallow to have birds of its own.
+  (terms, places) = (nights.terms(night), List.filled_by(plans.size, at => at))
+  for at in rng.sample(places.filter(at => plans[at].stage is not :leap), terms.flocks) {
+    // Birds below a switchback's first ledge would sweep its second one, against the yo-yo.
+    is_level = plans[at].stage is :switchback or rng.below(2) == 0
+    plans[at].birds = if is_level { :level } else { :below }
+  }
+
+  for at in rng.sample(places[1..], terms.wisps) { plans[at].is_wisp = true }
+  plans
+}
+
+fn lay_out(plans: [Plan], night: Night, edit rng: Rng) -> Sky {
   var parts = Parts {}, x = sky.width / 2, height = 0
-  for plan in lessons + shuffled + [finale] {
+  for plan in plans {
     stage = plan.stage
     heading = heading_with_room(x, stage.room, edit rng)
     cloud = Cloud { x, height, stage, heading, is_wisp: plan.is_wisp }
@@ -57,7 +85,7 @@ pub fn new_sky(number: u32) -> Sky {
   }
 
   Parts { clouds, ledges, gusts, flocks } = take parts
-  Sky { clouds, ledges, gusts, flocks, ground: height - sky.child_reach }
+  Sky { clouds, ledges, gusts, flocks, ground: height - sky.child_reach, night }
 }
 
 fn room_toward(x: Int, heading: Heading) -> Int {
@@ -108,10 +136,10 @@ fn Parts.add_stage(edit self, cloud: Cloud, edit rng: Rng) -> Int {
 
 // They fly the way that the yo-yo has to go, so that it can roll along between two of them.
 fn Parts.add_birds(edit self, cloud: Cloud, birds: Birds, edit rng: Rng) {
+  has_ledge = cloud.stage is :ledge | :switchback
   (depth, gap) = match birds {
     :clear => return
-    :level =>
-      (if cloud.stage is :ledge { ledge_depth } else { yoyo.string_length }, rng.between(46, 56))
+    :level => (if has_ledge { ledge_depth } else { yoyo.string_length }, rng.between(46, 56))
     :below => (23 * pixel, rng.between(28, 36))
   }
 
@@ -130,25 +158,4 @@ fn ledge_under(cloud: Cloud, from: Int, to: Int, depth: Int, exit: Heading) -> L
 fn gust_under(cloud: Cloud, radius: Int, heading: Heading) -> Gust {
   (bottom, top) = (cloud.height - 25 * pixel, cloud.height - 15 * pixel)
   Gust { left: cloud.x - radius, right: cloud.x + radius, bottom, top, heading }
-}
-
-test "everything is within the sky's width, and the clouds go down" (number: u32) {
-  course = new_sky(number)
-  for cloud in course.clouds {
-    expect sky.cloud_radius <= cloud.x <= sky.width - sky.cloud_radius
-  }
-
-  for ledge in course.ledges { expect 0 <= ledge.left < ledge.right < sky.width }
-  expect course.clouds.map(cloud => -cloud.height).is_sorted()
-}
-
-test "a number always gives the same sky, and the next gives another" {
-  expect new_sky(1) == new_sky(1) and new_sky(1) != new_sky(2)
-}
-
-test "every sky has 15 clouds, and opens with the same seven lessons" (number: u32) {
-  clouds = new_sky(number).clouds
-  opening: List<Stage> = [:drop, :ledge, :gust, :drop, :leap, :drop, :switchback]
-  expect clouds.size == 15 and clouds[..7].map(cloud => cloud.stage) == opening
-  expect clouds[14].stage == :home and not clouds[14].is_wisp
 }

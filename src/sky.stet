@@ -63,7 +63,7 @@ pub data Sky {
 // The child stands on the ground below the last cloud, and holds a hand this far up.
 pub const child_reach = 14 * pixel
 
-pub fn Sky.bedtime(self) -> Int { nights.bedtime(@night) }
+pub fn Sky.bedtime(self) -> Int { nights.terms(@night).bedtime }
 
 pub fn Sky.final_cloud(self) -> Cloud { @clouds[@clouds.size - 1] }
 

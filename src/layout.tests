@@ -1,0 +1,71 @@
+import ./game { Game }
+import ./pilot
+
+test "everything is within the sky's width, and the clouds go down" (number: u32, night: Night) {
+  course = new_sky(number, night)
+  for cloud in course.clouds {
+    expect sky.cloud_radius <= cloud.x <= sky.width - sky.cloud_radius
+  }
+
+  for ledge in course.ledges { expect 0 <= ledge.left < ledge.right < sky.width }
+  expect course.clouds.map(cloud => -cloud.height).is_sorted()
+}
+
+test "a number always gives the same sky, and the next gives another" {
+  expect new_sky(1) == new_sky(1) and new_sky(1) != new_sky(2)
+}
+
+test "every first night has 15 clouds, and opens with the same seven lessons" (number: u32) {
+  clouds = new_sky(number).clouds
+  opening: List<Stage> = [:drop, :ledge, :gust, :drop, :leap, :drop, :switchback]
+  expect clouds.size == 15 and clouds[..7].map(cloud => cloud.stage) == opening
+  expect clouds[14].stage == :home and not clouds[14].is_wisp
+}
+
+fn stages(course: Sky) -> List<Stage> { course.clouds.map(cloud => cloud.stage) }
+
+test "each night has the first one's stages, and its own count of birds and pink clouds" (
+  number: u32,
+  night: Night,
+) {
+  course = new_sky(number, night)
+  expect course.night == night and course.flocks.size == [6, 7, 8, 9, 10, 11, 12][night - 1]
+  expect course.clouds.count(cloud => cloud.is_wisp) == [4, 4, 5, 5, 6, 6, 7][night - 1]
+  expect not course.clouds[0].is_wisp and course.final_cloud().stage == :home
+  expect stages(course).sorted_by(stage => Int(stage))
+    == stages(new_sky(1)).sorted_by(stage => Int(stage))
+}
+
+test "each sky and night has its own layout, and a later night can open with any stage" {
+  var layouts = Set<List<Cloud>>(), openings = Set<Stage>()
+  for number in 0..10 {
+    for night in 1..=7 {
+      course = new_sky(u32(number), night)
+      layouts.add(course.clouds)
+      openings.add(course.clouds[0].stage)
+    }
+  }
+
+  expect layouts.size == 70 and openings.size == 5 and not openings.has(:home)
+}
+
+test "each line of birds crosses the yo-yo's way in a stage of its own" (
+  number: u32,
+  night: Night,
+) {
+  course = new_sky(number, night)
+  var descent = Game.new(course), rehearsal = copy descent, crossings = Set<(Int, Int)>()
+  for move in pilot.finish(edit rehearsal, 0) {
+    pilot.play(edit descent, [move])
+    for index, flock in course.flocks {
+      if (flock.height - descent.yoyo.height).abs() <= pixel {
+        crossings.add((descent.last_cloud, index))
+      }
+    }
+  }
+
+  // No stage and no line is in two crossings, and no line is left out.
+  expect crossings.size == course.flocks.size
+  expect Set.of(crossings.map(crossing => crossing.0)).size == course.flocks.size
+  expect Set.of(crossings.map(crossing => crossing.1)).size == course.flocks.size
+}

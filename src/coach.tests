@@ -4,11 +4,12 @@ import ./pilot
 import ./sky { Sky, Stage }
 import ./units { second }
 
-test "the hints lead home in any sky with no mishap, for a quick player or a slow one" (
+test "the hints lead home on any night with no mishap, for a quick player or a slow one" (
   number: u32,
 ) {
+  course = layout.new_sky(number, each(1..=7))
   for reaction in [0, 6, 12] {
-    var descent = Game.new(layout.new_sky(number))
+    var descent = Game.new(course)
     _ = pilot.finish(edit descent, reaction)
     expect descent.ending == :landed and descent.now <= 90 * second
     expect (descent.tumbles, descent.birds_bumped.size) == (0, 0)

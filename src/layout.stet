@@ -2,6 +2,7 @@
 import random { Rng }
 import ./nights { Night }
 import ./sky { Cloud, Flock, Gust, Ledge, Sky, Stage }
+import ./tryout
 import ./units { Heading, pixel }
 import ./yoyo
 
@@ -45,8 +46,13 @@ const overshoot = 10 * pixel
 // The same number and night always give the same sky.
 pub fn new_sky(number: u32, night: Night = 1) -> Sky {
   var rng = random.new(((night - 1) << 32) + number)
-  plans = if night == 1 { first_night(edit rng) } else { later_night(night, edit rng) }
-  lay_out(plans, night, edit rng)
+  if night == 1 { return lay_out(first_night(edit rng), night, edit rng) }
+
+  // A later night leaves little time, so it's dealt until it can be won. Most deals can.
+  loop {
+    course = lay_out(later_night(night, edit rng), night, edit rng)
+    if tryout.winning_keys(course) is not none { return course }
+  }
 }
 
 fn first_night(edit rng: Rng) -> List<Plan> {

@@ -1,3 +1,5 @@
+import codec
+import sha256
 import ./game { Game }
 import ./pilot
 
@@ -68,4 +70,19 @@ test "each line of birds crosses the yo-yo's way in a stage of its own" (
   expect crossings.size == course.flocks.size
   expect Set.of(crossings.map(crossing => crossing.0)).size == course.flocks.size
   expect Set.of(crossings.map(crossing => crossing.1)).size == course.flocks.size
+}
+
+// Saved records stand for these layouts, so they have to stay as they are.
+test "the layouts don't change" {
+  fingerprints = List.filled_by(7, index => {
+    var described = ""
+    for number in 0..30 {
+      course = new_sky(u32(number), index + 1)
+      described.add("{course.clouds} {course.ledges} {course.gusts} {course.flocks}")
+    }
+
+    codec.hex(sha256.sha256(described)[..4])
+  })
+
+  expect fingerprints.join(" ") == "bf25ff72 c958a47a 18fff088 4fcbc218 1409b41f d2fab22e 2689a7e7"
 }

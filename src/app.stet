@@ -2,6 +2,7 @@
 import ./cards { Side }
 import ./game { Action, Game }
 import ./layout
+import ./nights { Night }
 import ./units { pixel }
 
 pub type App {
@@ -15,8 +16,8 @@ pub type App {
   claim @camera >= @game.yoyo.height + 2 * pixel
 
 // It starts paused, which shows the instructions.
-pub fn App.new(sky_number: u32) -> App {
-  descent = Game.new(layout.new_sky(sky_number))
+pub fn App.new(sky_number: u32, night: Night = 1) -> App {
+  descent = Game.new(layout.new_sky(sky_number, night))
   App { sky_number, camera: best_camera(descent), game: descent }
 }
 
@@ -24,6 +25,13 @@ pub fn App.new(sky_number: u32) -> App {
 fn best_camera(descent: Game) -> Int {
   if descent.yoyo.state.is_hooked { return descent.cloud().height + 7 * pixel }
   descent.yoyo.height + 20 * pixel
+}
+
+pub fn App.night(self) -> Night { @game.sky.night }
+
+// The night that a landing leads on to.
+pub fn App.next_night(self) -> Night? {
+  if @game.ending == :landed { Night.of(@night() + 1) } else { none }
 }
 
 pub fn App.is_playing(self) -> Bool { not @is_paused and @game.ending is none }
@@ -36,7 +44,9 @@ pub fn App.turn_card(edit self) {
 
 pub fn App.resume(edit self) { @is_paused = false }
 
-pub fn App.start_sky(edit self, number: u32) { self = App { ..App.new(number), is_paused: false } }
+pub fn App.start(edit self, sky_number: u32, night: Night) {
+  self = App { ..App.new(sky_number, night), is_paused: false }
+}
 
 pub fn App.act(edit self, action: Action) {
   claim if old @is_paused { identical(self, old self) }

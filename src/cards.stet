@@ -2,17 +2,26 @@
 import extra/tui { Frame, Run, Style }
 import ./game { Game }
 import ./gauges { plain }
+import ./nights { Night }
 import ./tricks { Trick }
 import ./units { second }
 
 const points_per_spare_second = 10
 const heading_style = Style { ..plain, color: :rgb(255, 205, 84), bold: true }
 
+// The title is set into the top of the box, since a full report leaves the smallest screen no row
+// to spare.
+pub data Card { title: Text = "", lines: List<Run> }
+
 fn heading(text: Str) -> Run { Run { text, style: heading_style } }
 
 fn line(text: Str) -> Run { Run { text, style: plain } }
 
-fn game_title(sky_number: u32) -> Text { "YO-YO DOWN THE SKY, no. {sky_number}" }
+fn game_title(sky_number: u32, night: Night) -> Text {
+  "YO-YO DOWN THE SKY, no. {sky_number}, night {night}"
+}
+
+fn end_title(sky_number: u32, night: Night) -> Text { "Sky {sky_number}, night {night}" }
 
 fn enter_choice(has_begun: Bool) -> Str {
   if has_begun { "Enter goes on" } else { "Enter starts" }
@@ -22,10 +31,10 @@ fn trick_lines() -> List<Run> {
   Trick.all.map(trick => line("★ {trick.title.pad_end(15)}{trick.how}"))
 }
 
-pub fn instructions(sky_number: u32, has_begun: Bool) -> List<Run> {
-  state = if has_begun { "paused" } else { "get to the child's hand before bedtime" }
+pub fn instructions(sky_number: u32, night: Night, has_begun: Bool) -> Card {
+  state = if has_begun { "paused" } else { "reach the child by bedtime" }
   keys: List<Run> = [
-    heading("{game_title(sky_number)}: {state}"),
+    heading("{game_title(sky_number, night)}: {state}"),
     line(""),
     line("↓      unwind, and turn the fall into spin; again to let go"),
     line("↑      spend spin on climbing back"),
@@ -36,21 +45,21 @@ pub fn instructions(sky_number: u32, has_begun: Bool) -> List<Run> {
     line(""),
   ]
 
-  keys + trick_lines() + [line(""), heading(enter_choice(has_begun))]
+  Card { lines: keys + trick_lines() + [line(""), heading(enter_choice(has_begun))] }
 }
 
 // A screen that has no room for all of the instructions shows them a side at a time.
 pub type Side = keys | tricks
 
-pub fn side_of_instructions(side: Side, sky_number: u32, has_begun: Bool) -> List<Run> {
-  top = heading(game_title(sky_number) + if has_begun { ": paused" } else { "" })
+pub fn side_of_instructions(side: Side, sky_number: u32, night: Night, has_begun: Bool) -> Card {
+  top = heading(game_title(sky_number, night) + if has_begun { ": paused" } else { "" })
   (body, other_side) = match side {
     :keys => (brief_key_lines(), "the tricks")
     :tricks => (trick_lines(), "the keys")
   }
 
   bottom = heading("{enter_choice(has_begun)} · Tab shows {other_side}")
-  [top, line("")] + body + [line(""), bottom]
+  Card { lines: [top, line("")] + body + [line(""), bottom] }
 }
 
 fn brief_key_lines() -> List<Run> {
@@ -74,7 +83,7 @@ expect stopwatch(0) == "0:00.00" and stopwatch(1499) == "0:59.96" and stopwatch(
 
 fn entry(title: Str, points: Int) -> Text { title.pad_end(24) + "{points}".pad_start(6) }
 
-pub fn landing(descent: Game) -> List<Run> {
+pub fn landing(sky_number: u32, descent: Game) -> Card {
   spare_seconds = descent.ticks_to_bedtime() / second
   time_points = spare_seconds * points_per_spare_second
   birds = descent.birds_bumped.size.with_noun("bird", "birds")
@@ -92,33 +101,46 @@ pub fn landing(descent: Game) -> List<Run> {
   }
 
   if descent.tricks.landed.is_empty() { lines.push(line("No tricks")) }
-  lines + [heading(entry("Score", time_points + descent.tricks.points()))]
+  lines.push(heading(entry("Score", time_points + descent.tricks.points())))
+  Card { title: end_title(sky_number, descent.sky.night), lines }
 }
 
-pub fn too_late(descent: Game) -> List<Run> {
-  [
+pub fn too_late(sky_number: u32, descent: Game) -> Card {
+  lines: List<Run> = [
     heading("It's bedtime."),
     line("The yo-yo was at cloud {descent.last_cloud + 1} of {descent.sky.clouds.size}."),
     line("The child will look again tomorrow."),
   ]
+
+  Card { title: end_title(sky_number, descent.sky.night), lines }
+}
+
+// The columns that it takes inside its box.
+fn Card.width(self) -> Int {
+  widest_line = @lines.map(run => run.text.char_count()).max() else 0
+  max(widest_line, @title.char_count() + 2)
 }
 
 // Whether there's room for a card and its box.
-pub fn fits(frame: Frame, lines: [Run]) -> Bool {
-  lines.size + 2 <= frame.rows and lines.all(run => run.text.char_count() + 4 <= frame.columns)
+pub fn fits(frame: Frame, card: Card) -> Bool {
+  card.lines.size + 2 <= frame.rows and card.width() + 4 <= frame.columns
+}
+
+fn edge(words: Str, width: Int) -> Text {
+  if words.is_empty() { return "─".repeat(width + 2) }
+  "─ {words} " + "─".repeat(width - words.char_count() - 1)
 }
 
 // Draws a card in a box. `across` and `down` say what percentage of the spare room comes before it.
-pub fn draw(edit frame: Frame, lines: [Run], across: Int, down: Int) {
-  width = lines.map(run => run.text.char_count()).max() else return
+pub fn draw(edit frame: Frame, card: Card, across: Int, down: Int) {
+  (lines, width) = (card.lines, card.width())
   left = max(frame.columns - width - 4, 0) * across / 100
   top = max(frame.rows - lines.size - 2, 0) * down / 100
-  edge = "─".repeat(width + 2)
-  frame.put(left, top, "╭{edge}╮", plain)
+  frame.put(left, top, "╭{edge(card.title, width)}╮", plain)
   for index, run in lines {
     frame.put(left, top + 1 + index, "│{" ".repeat(width + 2)}│", plain)
     frame.put(left + 2, top + 1 + index, run.text, run.style)
   }
 
-  frame.put(left, top + 1 + lines.size, "╰{edge}╯", plain)
+  frame.put(left, top + 1 + lines.size, "╰{edge("", width)}╯", plain)
 }

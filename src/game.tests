@@ -455,7 +455,7 @@ fn Game.advance_watched(edit self, edit hits: Sightings) {
 }
 
 fn Game.birds_reported(self) -> Int {
-  mishaps = cards.landing(self)[1].text
+  mishaps = cards.landing(1, self).lines[1].text
   mishaps.words().get(2)?.to_int() else panic("no number of birds is in: {mishaps}")
 }
 
@@ -507,7 +507,8 @@ test "two birds of the same line count as two, in any sky" (number: u32) {
   game.drop_onto_bird()
   game.drop_onto_bird()
   _ = pilot.finish(edit game, 0)
-  expect game.ending == :landed and cards.landing(game)[1].text == "2 tumbles, 2 birds bumped"
+  expect game.ending == :landed
+    and cards.landing(number, game).lines[1].text == "2 tumbles, 2 birds bumped"
 }
 
 type Ticks = Int where 1 <= it <= 150 * second
@@ -515,7 +516,7 @@ type Ticks = Int where 1 <= it <= 150 * second
 // The lines of the report as the smallest screen shows it, each with single spaces.
 fn Game.report(self) -> List<Text> {
   var frame = tui.Frame.new((60, 14))
-  cards.draw(edit frame, cards.landing(self), across: 90, down: 10)
+  cards.draw(edit frame, cards.landing(1, self), across: 90, down: 10)
   frame.text().lines().filter_map(line => {
     inside = try (try line.trim().strip_prefix("│")).strip_suffix("│")
     inside.words().map(word => "{word}").join(" ")

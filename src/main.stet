@@ -7,14 +7,16 @@ import screen_io { ScreenIo }
 import terminal
 import extra/term_ui as ui
 import ./app { App }
+import ./nights { Night }
 import ./view
 
 // Get a yo-yo from the top of the sky to a child's hand before bedtime.
 data Options {
-  sky: u32 = 1,  // which sky to start in
+  sky: u32 = 1,      // which sky to start in
+  night: Night = 1,  // which of its nights, from 1 to 7
 }
 
-Options is cli.Cli { sky as "--sky N" }
+Options is cli.Cli { sky as "--sky N", night as "--night N" }
 
 // How long the program has to finish after a signal such as SIGTERM.
 const time_to_stop = 5s
@@ -35,7 +37,7 @@ fn run_on_screen(edit app: App) -> ui.Ending {
 
 fn main() -> u8 {
   options = cli.read<Options>("yoyo") catch e { return cli.report(e) }
-  var app = App.new(options.sky)
+  var app = App.new(options.sky, options.night)
   ending = run_on_screen(edit app) catch e {
     return io.report(1, "yoyo: can't use the terminal: {e}")
   }

@@ -44,3 +44,17 @@ test "--sky chooses the sky" {
   Stdin.after(2s, "q")
   expect main() == 0 and Stdout.out.contains("no. 4294967295") and Stdout.out.contains("no. 0")
 }
+
+test "--night chooses the night" {
+  run_as_written()
+  Env.arguments = ["--sky", "3", "--night", "7"]
+  Stdin.after(1s, "q")
+  expect main() == 0 and Stdout.out.contains("no. 3, night 7")
+  expect Stdout.out.contains("BEDTIME 1:15")
+}
+
+test "a night that isn't 1 to 7 is refused, as a bad sky is" {
+  (option, value) = each(("--night", "0"), ("--night", "8"), ("--night", "x"), ("--sky", "x"))
+  Env.arguments = [option, value]
+  expect main() == 2 and Stdout.out.is_empty() and Log.lines.any(line => line.contains(option))
+}

@@ -42,26 +42,30 @@ fn play(edit app: App) {
 
 // None of these keys is one that's used in play, so a late press can't dismiss the report.
 fn wait_for_choice(edit app: App) {
-  if ui.is_pressed(:enter) or is_typed('p') { app.resume() }
+  if app.next_night() is some(night) and ui.is_pressed(:enter) { app.start(app.sky_number, night) }
+  if app.is_paused and (ui.is_pressed(:enter) or is_typed('p')) { app.resume() }
   if ui.is_pressed(:tab) { app.turn_card() }
-  if is_typed('r') { app.start_sky(app.sky_number) }
-  if is_typed('n') { app.start_sky(app.sky_number +% 1) }
+  if is_typed('r') { app.start(app.sky_number, app.night()) }
+  if is_typed('n') { app.start(app.sky_number +% 1, 1) }
 }
 
 fn draw_card(edit frame: Frame, app: App) {
   match app.game.ending {
     some(:landed) => {
       away_from_child = if app.game.hand_x < sky.width / 2 { 90 } else { 10 }
-      cards.draw(edit frame, cards.landing(app.game), across: away_from_child, down: 10)
+      card = cards.landing(app.sky_number, app.game)
+      cards.draw(edit frame, card, across: away_from_child, down: 10)
     }
-    some(:too_late) => cards.draw(edit frame, cards.too_late(app.game), across: 50, down: 50)
+    some(:too_late) => {
+      cards.draw(edit frame, cards.too_late(app.sky_number, app.game), across: 50, down: 50)
+    }
     none => if app.is_paused {
       has_begun = app.game.now > 0
-      whole = cards.instructions(app.sky_number, has_begun)
+      whole = cards.instructions(app.sky_number, app.night(), has_begun)
       card = if cards.fits(frame, whole) {
         whole
       } else {
-        cards.side_of_instructions(app.card_side, app.sky_number, has_begun)
+        cards.side_of_instructions(app.card_side, app.sky_number, app.night(), has_begun)
       }
 
       cards.draw(edit frame, card, across: 50, down: 50)
@@ -76,8 +80,14 @@ fn bottom_line(app: App, columns: Size) -> Text {
   }
 
   choices = "r starts again · n is the next sky · q quits"
-  if app.game.ending is not none { return choices }
-  in_full = "Enter plays · p pauses · {choices}"
-  if in_full.char_count() <= columns { return in_full }
-  "Enter plays · p pauses · r restarts · n next sky · q quits"
+  brief_choices = "r restarts · n next sky · q quits"
+  (in_full, brief) = if app.next_night() is some(night) {
+    ("Enter starts night {night} · {choices}", "Enter night {night} · {brief_choices}")
+  } else if app.game.ending is none {
+    ("Enter plays · p pauses · {choices}", "Enter plays · p pauses · {brief_choices}")
+  } else {
+    return choices
+  }
+
+  if in_full.char_count() <= columns { in_full } else { brief }
 }

@@ -2,6 +2,7 @@
 
 import random { Rng }
 import ./game { Action }
+import ./nights { Night }
 import ./pilot
 import ./sight
 import ./tricks { Trick }
@@ -147,7 +148,7 @@ test "a whole game, played by its keys, ends in a report of its time and tricks"
   ]
 
   for line in lines { expect report.contains(line) }
-  player.press(" \r{down}")
+  player.press(" p{down}")
   player.wait(50)
   expect player.screen() == report
   player.press("n")
@@ -185,9 +186,9 @@ table action_for(key: Char) -> Action {
   else => :throw
 }
 
-fn Player.in_sky(number: u32) -> Player {
+fn Player.in_sky(number: u32, night: Night = 1) -> Player {
   var player = Player.new()
-  player.app.start_sky(number)
+  player.app.start(number, night)
   player
 }
 
@@ -556,7 +557,7 @@ fn Player.read_cards(edit self) -> Text {
 fn Player.expect_whole_instructions(edit self) {
   before = copy @app.game
   shown = @read_cards()
-  expect shown.contains("no. {@app.sky_number}")
+  expect shown.contains("no. {@app.sky_number}, night {@app.night()}")
   for key in ["↓      unwind", "↑      spend", "← →    spend", "Space  hook"] {
     expect shown.contains(key)
   }
@@ -698,7 +699,12 @@ test "at any size, a game ends with the card and the choices that it has at 80 b
     var usual = Player { app: ended, session: ui.Session.new((80, 24)) }
     for size in [(60, 16), (columns, rows)] {
       var other = Player { app: ended, session: ui.Session.new(size) }
-      expect other.card() == usual.card() and other.last_line() == usual.last_line()
+      expect other.card() == usual.card() and other.screen().contains("─ Sky {number}, night 1 ─")
+      if usual.last_line().char_count() <= size.0 {
+        expect other.last_line() == usual.last_line()
+      } else {
+        expect other.last_line() == "Enter night 2 · r restarts · n next sky · q quits"
+      }
     }
   }
 }
@@ -761,4 +767,54 @@ test "the top line gives 50 for a Sleeper, 120 for a Shooting Star and 100 for a
   player.play_until(script, tenths)
   expect player.app.game.tricks.landed.last() == trick
   expect player.first_line().ends_with("TRICKS {points}")
+}
+
+// Three runs through night 1 of sky 3.
+const quick = "{to_last_cloud_of_sky_3} 40.0↓"
+const clumsy = "{to_last_cloud_of_sky_3} 39.4↑ 40.0→ 43.0↓ 45.8↓"
+
+test "after a landing, Enter starts the next night, and r repeats that one" {
+  var player = Player.in_sky(3)
+  _ = player.replay(quick)
+  expect player.last_line().starts_with("Enter starts night 2 · ")
+  player.press("\r")
+  expect player.app.game == App.new(3, 2).game and player.app.is_playing()
+  expect player.first_line().starts_with("BEDTIME 2:10")
+  expect player.first_line().ends_with("TRICKS 0")
+  player.wait(10)
+  player.press("p")
+  expect player.screen().contains("no. 3, night 2: paused")
+  player.press("r")
+  expect player.app.game == App.new(3, 2).game and player.app.is_playing()
+}
+
+// Lets the pilot play, and returns the last screen.
+fn Player.land(edit self) -> Text {
+  var rehearsal = copy @app.game
+  for move in pilot.finish(edit rehearsal, 0) {
+    if move is some(action) { @app.act(action) }
+    @tick()
+  }
+
+  @screen()
+}
+
+fn Player.tick(edit self) { @app.advance() }
+
+test "after night 7 or bedtime, Enter does nothing and isn't offered" {
+  var caught = Player.in_sky(3, 7), late = Player.in_sky(3, each(1, 7))
+  expect caught.first_line().starts_with("BEDTIME 1:15")
+  expect caught.land().contains("Caught")
+  expect late.replay("").contains("It's bedtime.")
+  expect late.app.game.now == (if late.app.night() == 7 { 75 } else { 150 }) * units.second
+  expect_enter_ignored(edit caught)
+  expect_enter_ignored(edit late)
+}
+
+fn expect_enter_ignored(edit player: Player) {
+  before = player.screen()
+  expect before.contains("Sky 3, night {player.app.night()}") and not before.contains("Enter")
+  player.press("\r")
+  player.wait(10)
+  expect player.screen() == before
 }

@@ -64,8 +64,8 @@ They hold on every night.
 - The score is the tricks' points, and 10 for each whole second left before that night's bedtime.
 - Every night has the same 15 stages, with the child last. On night 1 the first seven come in the
   same order, to teach the game. Later nights have no fixed opening.
-- A stage has one line of birds at most, and it crosses the yo-yo's way. A leap has none. On nights
-  2 to 7 any cloud but the first may be pink, even the last.
+- A stage has one line of birds at most, and it crosses the yo-yo's way. A leap has none, and
+  never follows another leap. On nights 2 to 7 any cloud but the first may be pink, even the last.
 - Dusk falls by the night's own bedtime.
 - A night is won if the book has a record for it. The book is read afresh for each b and each n, so
   they see another game's landings. If it can't be read, a sky opens on night 1.

@@ -65,6 +65,7 @@ fn first_night(edit rng: Rng) -> List<Plan> {
 fn later_night(night: Night, edit rng: Rng) -> List<Plan> {
   var plans = (lessons + trials).map(plan => Plan { stage: plan.stage })
   rng.shuffle(edit plans)
+  while has_double_leap(plans) { rng.shuffle(edit plans) }
   plans.push(Plan { stage: finale.stage })
 
   // A leap is too shallow to have birds of its own.
@@ -77,6 +78,11 @@ fn later_night(night: Night, edit rng: Rng) -> List<Plan> {
 
   for at in rng.sample(places[1..], terms.wisps) { plans[at].is_wisp = true }
   plans
+}
+
+// The second leap could end at a cloud that hides the first one's gust.
+fn has_double_leap(plans: [Plan]) -> Bool {
+  any at in 1..plans.size { plans[at - 1].stage is :leap and plans[at].stage is :leap }
 }
 
 fn lay_out(plans: [Plan], night: Night, edit rng: Rng) -> Sky {

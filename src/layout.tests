@@ -72,6 +72,25 @@ test "each line of birds crosses the yo-yo's way in a stage of its own" (
   expect Set.of(crossings.map(crossing => crossing.1)).size == course.flocks.size
 }
 
+fn expect_gusts_uncovered(course: Sky) {
+  for cloud in course.clouds {
+    // A cloud is drawn from 3 to 7 pixels above where the yo-yo hangs.
+    for gust in course.gusts {
+      is_level = cloud.height + 3 * pixel <= gust.top and gust.bottom <= cloud.height + 7 * pixel
+      is_beside = cloud.x + 9 * pixel < gust.left or gust.right < cloud.x - 9 * pixel
+      expect is_beside or not is_level
+    }
+  }
+}
+
+test "no cloud covers a gust" (number: u32, night: Night) {
+  expect_gusts_uncovered(new_sky(number, night))
+}
+
+test "no cloud covers a gust in a sky that was once dealt two leaps in a row" {
+  expect_gusts_uncovered(new_sky(1421163981, 5))
+}
+
 // Saved records stand for these layouts, so they have to stay as they are.
 test "the layouts don't change" {
   fingerprints = List.filled_by(7, index => {
@@ -84,5 +103,5 @@ test "the layouts don't change" {
     codec.hex(sha256.sha256(described)[..4])
   })
 
-  expect fingerprints.join(" ") == "bf25ff72 c958a47a 18fff088 4fcbc218 1409b41f d2fab22e 2689a7e7"
+  expect fingerprints.join(" ") == "bf25ff72 c5015cc7 89d7548d 17bbcdc5 e6ee059f 6038cfec 61d50ad4"
 }

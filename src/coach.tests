@@ -1,5 +1,6 @@
 import random
 import ./layout
+import ./nights { Night }
 import ./pilot
 import ./sky { Sky, Stage }
 import ./units { second }
@@ -23,7 +24,9 @@ test "whatever is pressed, wherever it is, there's still a way home" (
   progress: u8,
   blunders: [Blunder; 12],
 ) {
-  var descent = Game.new(layout.new_sky(number)), rehearsal = copy descent
+  // The blunders can use up a later night, so each layout gets the first night's time.
+  course = Sky { ..layout.new_sky(number, pilot.any_night(number)), night: 1 }
+  var descent = Game.new(course), rehearsal = copy descent
   moves = pilot.finish(edit rehearsal, 0)
   pilot.play(edit descent, copy moves[..moves.size * progress / 256])
   for blunder in blunders {
@@ -35,9 +38,9 @@ test "whatever is pressed, wherever it is, there's still a way home" (
   expect descent.ending == :landed
 }
 
-// A sky with its birds taken out, and every cloud firm.
-fn clear_sky(number: u32) -> Sky {
-  var course = layout.new_sky(number)
+// A sky with its birds taken out, every cloud firm, and the first night's time.
+fn clear_sky(number: u32, night: Night) -> Sky {
+  var course = Sky { ..layout.new_sky(number, night), night: 1 }
   course.flocks.clear()
   for edit cloud in course.clouds { cloud.is_wisp = false }
   course
@@ -47,7 +50,8 @@ fn clear_sky(number: u32) -> Sky {
 // looks on both sides of each change of hint, and now and then in between.
 fn look_at_fumbles(number: u32, stages: [Stage], look: fn(Game)) {
   slips: [Action; 5] = [:drop, :climb, :throw, :push(:left), :push(:right)]
-  var rng = random.new(number), descent = Game.new(clear_sky(number)), rehearsal = copy descent
+  course = clear_sky(number, pilot.any_night(number))
+  var rng = random.new(number), descent = Game.new(course), rehearsal = copy descent
   for move in pilot.finish(edit rehearsal, 0) {
     cloud = descent.last_cloud
     pilot.play(edit descent, [move])
@@ -118,8 +122,9 @@ test "a scoot is offered just when it would get to the next cloud" (number: u32)
 test "birds, pink clouds and bedtime make no difference to a hint, but for its warning" (
   number: u32,
 ) {
-  var descent = Game.new(layout.new_sky(number)), clear = Game.new(clear_sky(number))
-  var rehearsal = copy descent, late = copy clear
+  night = pilot.any_night(number)
+  var descent = Game.new(layout.new_sky(number, night)), clear = Game.new(clear_sky(number, night))
+  var rehearsal = copy descent, late = Game.new(Sky { ..clear.sky, night })
   moves = pilot.finish(edit rehearsal, 6)
 
   // Bedtime comes at a different point of the way in each sky.
@@ -153,7 +158,7 @@ fn expect_true_forecast(descent: Game) -> Bool {
 }
 
 test "a landing is promised just when it's coming, after any hold or leap" (number: u32) {
-  var descent = Game.new(clear_sky(number)), rehearsal = copy descent
+  var descent = Game.new(clear_sky(number, pilot.any_night(number))), rehearsal = copy descent
   for move in pilot.finish(edit rehearsal, 0) {
     if descent.cloud().stage is :home { break }
     pilot.play(edit descent, [move])

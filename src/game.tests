@@ -86,7 +86,9 @@ test "after a miss, the gust puts it back as it began, whatever is pressed" (act
 }
 
 test "a miss from any cloud of any sky ends on the last firm cloud" (number: u32) {
-  var game = Game.new(layout.new_sky(number)), rehearsal = copy game, firm = 0, misses = 0
+  // Each layout gets the first night's time, so that no rescue is cut short.
+  course = Sky { ..layout.new_sky(number, pilot.any_night(number)), night: 1 }
+  var game = Game.new(course), rehearsal = copy game, firm = 0, misses = 0
   for move in pilot.finish(edit rehearsal, 0) {
     pilot.play(edit game, [move])
     if game.last_cloud == misses and game.last_cloud < 14 {
@@ -462,9 +464,10 @@ fn Game.birds_reported(self) -> Int {
 test "the landing reports exactly the birds that an onlooker saw hit the yo-yo" (number: u32) {
   // Each player ignores the birds, dawdles over the hints, and now and then presses any key.
   slips: [Action; 5] = [:drop, :climb, :throw, :push(:left), :push(:right)]
+  course = layout.new_sky(number, pilot.any_night(number))
   var rng = random.new(number)
   for dawdle in [2, 5, 10, 20] {
-    var game = Game.new(layout.new_sky(number)), hits = Sightings()
+    var game = Game.new(course), hits = Sightings()
     while game.ending is none {
       if coach.hint(game).action is some(action) and (action is :throw or rng.below(dawdle) == 0) {
         game.act(action)

@@ -1,7 +1,11 @@
 // A player for tests. It follows the hints, and tries out waits until one gets it past the birds.
 import ./coach
 import ./game { Action, Game }
+import ./nights { Night }
 import ./units { second }
+
+// Has a test run twice: on the first night, and on a later one that goes by the sky's number.
+pub fn any_night(number: u32) -> Night { each(1, 2 + Int(number) % 6) }
 
 // What's pressed in each tick.
 pub type Moves = List<Action?>

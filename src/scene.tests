@@ -32,7 +32,7 @@ fn is_near_side(state: App) -> Bool { not 8 * pixel < state.game.yoyo.x < 72 * p
 // Plays a minute of a careless game, and stops to look at some of its moments, most often near or
 // past the sky's sides. Each look has its own size of picture, from that of a 60 by 16 screen up.
 fn look_in_on_game(number: u32, look: fn(App, (Int, Int))) {
-  var rng = random.new(number), state = App.new(number)
+  var rng = random.new(number), state = App.new(number, pilot.any_night(number))
   state.resume()
   for _ in 0..60 * second {
     play_carelessly(edit state, edit rng)
@@ -81,12 +81,12 @@ fn Look.bottom(self) -> Int { @top - 2 * @screen.size + 1 }
 // Looks at moments from all through a careless game, most often as it passes a cloud, and once at
 // the whole of its sky.
 fn look_all_over(number: u32, check: fn(Look)) {
-  var rng = random.new(number), state = App.new(number)
+  var rng = random.new(number), state = App.new(number, pilot.any_night(number))
   moment_for_whole_sky = rng.below(10 * second)
   state.resume()
   while state.is_playing() and state.game.now < 90 * second {
     if state.game.now == moment_for_whole_sky {
-      whole = Look.of(state.game, state.camera, (84, 330))
+      whole = Look.of(state.game, state.camera, (84, 340))
       expect whole.top >= 7 and whole.bottom() * pixel <= state.game.sky.ground
       check(whole)
     }
@@ -385,7 +385,8 @@ test "the thrown loop shows just while a throw could hook, and no higher than it
 test "the track's marker goes from the top row to the bottom, in step with the yo-yo" (
   number: u32,
 ) {
-  var descent = Game.new(layout.new_sky(number)), rehearsal = copy descent, marked = List<Int>()
+  course = layout.new_sky(number, pilot.any_night(number))
+  var descent = Game.new(course), rehearsal = copy descent, marked = List<Int>()
   for move in pilot.finish(edit rehearsal, 0) {
     pilot.play(edit descent, [move])
     if descent.now % second != 1 and descent.ending is none { continue }

@@ -575,7 +575,7 @@ fn Player.expect_whole_instructions(edit self) {
 
 test "a small screen has all of the instructions, before Enter and in a pause" {
   var player = Player {
-    app: App.new(each(1, 4294967295)),
+    app: App.new(each(1, 4294967295), each(1, 7)),
     session: ui.Session.new(each((60, 16), (70, 20), (79, 23))),
   }
 
@@ -599,7 +599,8 @@ fn any_size(edit rng: Rng) -> (Int, Int) {
 // and then besides, on a screen of 60 by 16 or larger.
 fn look_at_any_size(number: u32, look: fn(edit Player)) {
   slips: [Action; 5] = [:drop, :climb, :throw, :push(:left), :push(:right)]
-  var rng = random.new(number), player = Player.in_sky(number), seen = Set<Text>(), wait_ends = 0
+  var player = Player.in_sky(number, pilot.any_night(number))
+  var rng = random.new(number), seen = Set<Text>(), wait_ends = 0
   while player.app.is_playing() {
     hint = coach.hint(player.app.game)
     if not seen.has(hint.text) or rng.below(5 * units.second) == 0 {
@@ -630,7 +631,7 @@ test "at any size, the top line is whole, and no gauge misleads" (number: u32) {
     (words, toy) = (line.words().list(), descent.yoyo)
     ["BEDTIME", clock, "SPIN", spin, "SPEED", speed, "WOUND", wound, "TRICKS", points] =
       words else panic("the top line isn't whole: {line}")
-    seconds = 150 - descent.now / units.second
+    seconds = [150, 130, 115, 100, 90, 80, 75][descent.sky.night - 1] - descent.now / units.second
     expect clock == "{seconds / 60}:{(seconds % 60).zero_pad(2)}"
     expect_true_gauge(spin, toy.spin == 0, toy.spin == 30 * units.pixel)
     expect_true_gauge(speed, toy.fall + toy.glide == 0, toy.fall + toy.glide >= 28 * units.pixel)
@@ -671,7 +672,8 @@ test "at any size, the instructions and the choices are whole" (
   columns: Columns,
   rows: Rows,
 ) {
-  var player = Player { app: App.new(number), session: ui.Session.new((columns, rows)) }
+  night = pilot.any_night(number)
+  var player = Player { app: App.new(number, night), session: ui.Session.new((columns, rows)) }
   for _ in 0..2 {
     first = player.card()
     player.expect_whole_instructions()
@@ -724,7 +726,11 @@ test "Tab turns a small screen's card both ways, and a pause opens at the keys" 
 }
 
 test "at 80 by 24 the instructions are one card, in any sky" {
-  var player = Player { app: App.new(each(1, 4294967295)), session: ui.Session.new((80, 24)) }
+  var player = Player {
+    app: App.new(each(1, 4294967295), each(1, 7)),
+    session: ui.Session.new((80, 24)),
+  }
+
   expect player.card().size == 19 and player.card().last() == "Enter starts"
 }
 

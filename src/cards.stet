@@ -2,11 +2,11 @@
 import extra/tui { Frame, Run, Style }
 import ./game { Game }
 import ./gauges { plain }
+import ./marks
 import ./nights { Night }
 import ./tricks { Trick }
 import ./units { second }
 
-const points_per_spare_second = 10
 const heading_style = Style { ..plain, color: :rgb(255, 205, 84), bold: true }
 
 // The title is set into the top of the box, since a full report leaves the smallest screen no row
@@ -81,27 +81,26 @@ fn stopwatch(ticks: Int) -> Text {
 
 expect stopwatch(0) == "0:00.00" and stopwatch(1499) == "0:59.96" and stopwatch(1501) == "1:00.04"
 
-fn entry(title: Str, points: Int) -> Text { title.pad_end(24) + "{points}".pad_start(6) }
+fn entry(title: Str, value: Str) -> Text { title.pad_end(24) + value.pad_start(6) }
 
 pub fn landing(sky_number: u32, descent: Game) -> Card {
-  spare_seconds = descent.ticks_to_bedtime() / second
-  time_points = spare_seconds * points_per_spare_second
+  earned = marks.of_landing(descent)
   birds = descent.birds_bumped.size.with_noun("bird", "birds")
   var lines: List<Run> = [
-    heading("Caught, in {stopwatch(descent.now)}!"),
+    heading(entry("Caught, in {stopwatch(earned.ticks)}!", earned.medal.title)),
     line("{descent.tumbles.with_noun("tumble", "tumbles")}, {birds} bumped"),
-    line(entry("{spare_seconds} s before bedtime", time_points)),
+    line(entry("{marks.spare_seconds(descent)} s before bedtime", "{marks.time_points(descent)}")),
   ]
 
   for trick in Trick.all {
     count = descent.tricks.landed.count(landed => landed == trick)
     if count > 0 {
-      lines.push(line(entry("★ {trick.title} ×{count}", count * trick.points)))
+      lines.push(line(entry("★ {trick.title} ×{count}", "{count * trick.points}")))
     }
   }
 
   if descent.tricks.landed.is_empty() { lines.push(line("No tricks")) }
-  lines.push(heading(entry("Score", time_points + descent.tricks.points())))
+  lines.push(heading(entry("Score", "{earned.score}")))
   Card { title: end_title(sky_number, descent.sky.night), lines }
 }
 

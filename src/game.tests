@@ -538,8 +538,10 @@ fn expect_true_report(ticks: Ticks, tumbles: u8, landed: [Trick]) {
   ms = ticks * 40
   spare_seconds = (150_000 - ms) / 1000
   var score = 10 * spare_seconds
+  time = "{ms / 60_000}:{(ms % 60_000 / 1000).zero_pad(2)}.{(ms % 1000 / 10).zero_pad(2)}"
+  medal = if tumbles > 0 { "Bronze" } else if Set.of(landed).size < 6 { "Silver" } else { "Gold" }
   var expected: List<Text> = [
-    "Caught, in {ms / 60_000}:{(ms % 60_000 / 1000).zero_pad(2)}.{(ms % 1000 / 10).zero_pad(2)}!",
+    "Caught, in {time}! {medal}",
     "{tumbles} tumble{if tumbles == 1 { "" } else { "s" }}, 0 birds bumped",
     "{spare_seconds} s before bedtime {score}",
   ]
@@ -555,12 +557,17 @@ fn expect_true_report(ticks: Ticks, tumbles: u8, landed: [Trick]) {
   expect game.report() == expected + ["Score {score}"]
 }
 
-test "the report gives the true time, tumbles, tricks and score" (
+test "the report gives the true time, medal, tumbles, tricks and score" (
   ticks: Ticks,
   tumbles: u8,
   landed: List<Trick>,
 ) {
   expect_true_report(ticks, tumbles, landed)
+}
+
+test "gold takes six different tricks, however many there are of five" {
+  kinds = each(0..=8)
+  expect_true_report(1000, each(0, 1), Trick.all[..kinds].flat_map(trick => List.filled(3, trick)))
 }
 
 test "the longest report, and the shortest, fit on the smallest screen" {

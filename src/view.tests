@@ -746,7 +746,7 @@ test "the landing has no Close Shave for a bird that flew through the yo-yo" {
   var player = Player.in_sky(28)
   _ = player.replay(flown_through)
   expect player.card() == [
-    "Caught, in 1:22.28!",
+    "Caught, in 1:22.28!     Bronze",
     "3 tumbles, 2 birds bumped",
     "67 s before bedtime        670",
     "★ Walk the Dog ×2          100",
@@ -778,6 +778,25 @@ test "the top line gives 50 for a Sleeper, 120 for a Shooting Star and 100 for a
 // Three runs through night 1 of sky 3.
 const quick = "{to_last_cloud_of_sky_3} 40.0↓"
 const clumsy = "{to_last_cloud_of_sky_3} 39.4↑ 40.0→ 43.0↓ 45.8↓"
+const showy = """
+  0.2↓ 4.0↓ 5.4_ 6.0→ 8.4_ 9.6↓ 10.6_ 11.6↓ 12.6_ 12.8↑ 13.0→ 13.8_ 15.0↓ 16.0_ 17.0← 19.2→ 21.2_
+  22.4↓ 23.4_ 24.4← 27.8_ 28.8→ 31.2← 33.4_ 33.8↑ 34.0→ 34.8_ 36.0↓ 37.0_ 38.0↓ 39.0_ 40.0↓ 41.0_
+  42.4↓
+  """
+
+test "a tumble or a bump earns bronze, a clean run silver, and one with six kinds of trick gold" {
+  cases: List<(u32, Str, Str, Int)> = [
+    (3, clumsy, "Caught, in 0:46.88!     Bronze", 1430),
+    (1, hit_and_then_brake, "Caught, in 0:41.28!     Bronze", 1380),
+    (3, quick, "Caught, in 0:41.08!     Silver", 1580),
+    (3, showy, "Caught, in 0:43.48!       Gold", 1730),
+  ]
+
+  (number, script, heading, score) = cases[each(0..4)]
+  var player = Player.in_sky(number)
+  report = player.replay(script)
+  expect report.contains(heading) and report.contains("Score                     {score}")
+}
 
 test "after a landing, Enter starts the next night, and r repeats that one" {
   var player = Player.in_sky(3)

@@ -1,6 +1,7 @@
 // A player for tests. It follows the hints, and tries out waits until one gets it past the birds.
 import ./coach
 import ./game { Action, Game }
+import ./layout
 import ./nights { Night }
 import ./units { second }
 
@@ -71,4 +72,10 @@ pub fn finish(edit descent: Game, reaction: Int) -> Moves {
   }
 
   moves
+}
+
+pub fn landing(number: u32, night: Night, reaction: Int = 0) -> Game {
+  var descent = Game.new(layout.new_sky(number, night))
+  _ = finish(edit descent, reaction)
+  descent
 }

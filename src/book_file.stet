@@ -1,0 +1,58 @@
+// The file that the record book is kept in. Other games may be using it too.
+import io
+import json
+import ./book { Book, News, keeps_records }
+import ./game { Game }
+
+// The screen waits during a save, so it can't wait for good on a game that's been suspended.
+const longest_wait = 5s
+
+// It has no path if there's no home folder.
+pub data BookFile { path: Path? }
+
+fn parse(contents: [u8]) -> Book {
+  if contents.is_empty() { Book.new() } else { json.decode_saved<Book>(contents) }
+}
+
+// Returns none if the file can't be read as a book.
+pub fn BookFile.read(self) -> Book? {
+  claim never uses files except [files.read]
+
+  contents = io.read(try @path) catch e {
+    return if e.reason is :missing { Book.new() } else { none }
+  }
+
+  parse(contents) catch _ { none }
+}
+
+// Adds a landing to the book as it is now. Returns none if it wasn't saved.
+pub fn BookFile.record(self, sky_number: u32, descent: Game) -> News? {
+  proved require descent.ending == :landed
+  claim never uses files except [io.update]
+
+  path = try @path
+  var news: News? = none
+
+  // As a cleanup, it finishes even if a signal is stopping the program.
+  as_cleanup(() => io.update(path, wait: longest_wait, f: contents => {
+    (updated, found) = with_landing(contents else [], sky_number, descent)
+    news = found
+    updated.into_bytes()
+  })) catch _ {
+    return none
+  }
+
+  news
+}
+
+// What the file is to hold after a landing. It fails unless the file held a book.
+fn with_landing(contents: [u8], sky_number: u32, descent: Game) -> (Text, News) {
+  proved require descent.ending == :landed
+
+  // What's written reads back as a book that has every record of the old one, or a better one.
+  claim if succeeds { keeps_records(parse(contents), parse(result.0)) }
+
+  var records = parse(contents)
+  news = records.record(sky_number, descent)
+  (json.encode(records), news)
+}

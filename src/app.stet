@@ -1,5 +1,7 @@
 // What the program holds between keys: the game, whether it's running, and where the camera is.
-import ./cards { Side }
+import ./book { News }
+import ./book_file { BookFile }
+import ./cards { Page, Side }
 import ./game { Action, Game }
 import ./layout
 import ./nights { Night }
@@ -11,6 +13,8 @@ pub type App {
   pub readonly camera: Int,  // the height at the top of the screen
   pub readonly is_paused: Bool = true,
   pub readonly card_side: Side = :keys,  // on a screen that can show only one
+  pub readonly news: News? = none,       // once a landing has been saved
+  pub readonly page: Page? = none,       // while the book is open
 }
   // The camera lags, but never so far that the yo-yo's rim is above it.
   claim @camera >= @game.yoyo.height + 2 * pixel
@@ -42,6 +46,15 @@ pub fn App.turn_card(edit self) {
   @card_side = if @card_side is :keys { :tricks } else { :keys }
 }
 
+pub fn App.open_book(edit self, file: BookFile) {
+  @page = match file.read() {
+    some(book) => :bests(List.filled_by(nights.last, at => book.best(@sky_number, at + 1)))
+    none => :unreadable
+  }
+}
+
+pub fn App.close_book(edit self) { @page = none }
+
 pub fn App.resume(edit self) { @is_paused = false }
 
 pub fn App.start(edit self, sky_number: u32, night: Night) {
@@ -65,4 +78,11 @@ pub fn App.advance(edit self) {
   if not @is_playing() { return }
   @game.advance()
   @camera += (best_camera(@game) - @camera) / 6
+}
+
+// One tick of play. A landing is saved before its report is drawn.
+pub fn App.tick(edit self, file: BookFile) {
+  if not @is_playing() { return }
+  @advance()
+  if @game.ending == :landed { @news = file.record(@sky_number, @game) }
 }

@@ -3,6 +3,7 @@ import io
 import json
 import ./book { Book, News, keeps_records }
 import ./game { Game }
+import ./nights { Night }
 
 // The screen waits during a save, so it can't wait for good on a game that's been suspended.
 const longest_wait = 5s
@@ -23,6 +24,10 @@ pub fn BookFile.read(self) -> Book? {
   }
 
   parse(contents) catch _ { none }
+}
+
+pub fn BookFile.opening_night(self, sky_number: u32) -> Night {
+  @read()?.opening_night(sky_number) else 1
 }
 
 // Adds a landing to the book as it is now. Returns none if it wasn't saved.

@@ -1,17 +1,19 @@
-// The cards that are laid over the sky: the instructions, and the report at the end.
+// The cards that are laid over the sky: the instructions, the report at the end, and a page of the
+// record book.
 import extra/tui { Frame, Run, Style }
+import ./book { News }
 import ./game { Game }
 import ./gauges { plain }
-import ./marks
+import ./marks { Marks, Medal }
 import ./nights { Night }
 import ./tricks { Trick }
 import ./units { second }
 
 const heading_style = Style { ..plain, color: :rgb(255, 205, 84), bold: true }
 
-// The title is set into the top of the box, since a full report leaves the smallest screen no row
-// to spare.
-pub data Card { title: Text = "", lines: List<Run> }
+// The title and the footnote are set into the box, since a full report leaves the smallest screen
+// no row to spare.
+pub data Card { title: Text = "", lines: List<Run>, footnote: Text = "" }
 
 fn heading(text: Str) -> Run { Run { text, style: heading_style } }
 
@@ -23,8 +25,8 @@ fn game_title(sky_number: u32, night: Night) -> Text {
 
 fn end_title(sky_number: u32, night: Night) -> Text { "Sky {sky_number}, night {night}" }
 
-fn enter_choice(has_begun: Bool) -> Str {
-  if has_begun { "Enter goes on" } else { "Enter starts" }
+fn choices(has_begun: Bool) -> Text {
+  (if has_begun { "Enter goes on" } else { "Enter starts" }) + " · b shows the book"
 }
 
 fn trick_lines() -> List<Run> {
@@ -45,7 +47,7 @@ pub fn instructions(sky_number: u32, night: Night, has_begun: Bool) -> Card {
     line(""),
   ]
 
-  Card { lines: keys + trick_lines() + [line(""), heading(enter_choice(has_begun))] }
+  Card { lines: keys + trick_lines() + [line(""), heading(choices(has_begun))] }
 }
 
 // A screen that has no room for all of the instructions shows them a side at a time.
@@ -58,7 +60,7 @@ pub fn side_of_instructions(side: Side, sky_number: u32, night: Night, has_begun
     :tricks => (trick_lines(), "the keys")
   }
 
-  bottom = heading("{enter_choice(has_begun)} · Tab shows {other_side}")
+  bottom = heading("{choices(has_begun)} · Tab shows {other_side}")
   Card { lines: [top, line("")] + body + [line(""), bottom] }
 }
 
@@ -83,7 +85,14 @@ expect stopwatch(0) == "0:00.00" and stopwatch(1499) == "0:59.96" and stopwatch(
 
 fn entry(title: Str, value: Str) -> Text { title.pad_end(24) + value.pad_start(6) }
 
-pub fn landing(sky_number: u32, descent: Game) -> Card {
+fn new_bests(news: News) -> Text {
+  kinds: List<(Bool, Text)> = [(news.time, "time"), (news.score, "score"), (news.medal, "medal")]
+  names = kinds.filter_map(((is_new, name)) => if is_new { name } else { none })
+  if names.is_empty() { "No new bests" } else { "New best: {names.join(", ")}" }
+}
+
+// `news` is none if the landing wasn't saved.
+pub fn landing(sky_number: u32, descent: Game, news: News?) -> Card {
   earned = marks.of_landing(descent)
   birds = descent.birds_bumped.size.with_noun("bird", "birds")
   var lines: List<Run> = [
@@ -101,7 +110,8 @@ pub fn landing(sky_number: u32, descent: Game) -> Card {
 
   if descent.tricks.landed.is_empty() { lines.push(line("No tricks")) }
   lines.push(heading(entry("Score", "{earned.score}")))
-  Card { title: end_title(sky_number, descent.sky.night), lines }
+  footnote = if news is some(bests) { new_bests(bests) } else { "This landing wasn't saved" }
+  Card { title: end_title(sky_number, descent.sky.night), lines, footnote }
 }
 
 pub fn too_late(sky_number: u32, descent: Game) -> Card {
@@ -114,10 +124,46 @@ pub fn too_late(sky_number: u32, descent: Game) -> Card {
   Card { title: end_title(sky_number, descent.sky.night), lines }
 }
 
+// One sky's page, with the bests of each night that has been won.
+pub type Page = bests(List<Marks?>) | unreadable
+
+fn page_row(night: Str, bedtime: Str, bests: Str) -> Text {
+  night.pad_end(7) + bedtime.pad_end(10) + bests
+}
+
+fn best_columns(time: Str, score: Str, medal: Str) -> Text {
+  "{time.pad_end(7)}   {score.pad_start(5)}   {medal}"
+}
+
+pub fn book_page(sky_number: u32, page: Page) -> Card {
+  var lines: List<Run> = [
+    heading(page_row("Night", "Bedtime", best_columns("Time", "Score", "Medal"))),
+  ]
+
+  for night in 1..=nights.last {
+    bests: Text = match page {
+      :bests(all) => if all[night - 1] is some(best) {
+        best_columns(stopwatch(best.ticks), "{best.score}", best.medal.title)
+      } else {
+        "no record"
+      }
+      :unreadable => "?"
+    }
+
+    bedtime = gauges.clock_face(nights.terms(night).bedtime)
+    lines.push(line(page_row("{night}", bedtime, bests)))
+  }
+
+  lines.push(line(""))
+  for medal in Medal.all { lines.push(line("{medal.title.pad_end(7)}{medal.how}")) }
+  footnote = if page is :unreadable { "The book can't be read" } else { "" }
+  Card { title: "Sky {sky_number} in the record book", lines, footnote }
+}
+
 // The columns that it takes inside its box.
 fn Card.width(self) -> Int {
   widest_line = @lines.map(run => run.text.char_count()).max() else 0
-  max(widest_line, @title.char_count() + 2)
+  max(widest_line, max(@title.char_count(), @footnote.char_count()) + 2)
 }
 
 // Whether there's room for a card and its box.
@@ -141,5 +187,5 @@ pub fn draw(edit frame: Frame, card: Card, across: Int, down: Int) {
     frame.put(left + 2, top + 1 + index, run.text, run.style)
   }
 
-  frame.put(left, top + 1 + lines.size, "╰{edge("", width)}╯", plain)
+  frame.put(left, top + 1 + lines.size, "╰{edge(card.footnote, width)}╯", plain)
 }

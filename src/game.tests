@@ -1,5 +1,6 @@
 import random { Rng }
 import extra/tui
+import ./book { News }
 import ./cards
 import ./coach
 import ./gauges
@@ -457,7 +458,7 @@ fn Game.advance_watched(edit self, edit hits: Sightings) {
 }
 
 fn Game.birds_reported(self) -> Int {
-  mishaps = cards.landing(1, self).lines[1].text
+  mishaps = cards.landing(1, self, none).lines[1].text
   mishaps.words().get(2)?.to_int() else panic("no number of birds is in: {mishaps}")
 }
 
@@ -511,7 +512,7 @@ test "two birds of the same line count as two, in any sky" (number: u32) {
   game.drop_onto_bird()
   _ = pilot.finish(edit game, 0)
   expect game.ending == :landed
-    and cards.landing(number, game).lines[1].text == "2 tumbles, 2 birds bumped"
+    and cards.landing(number, game, none).lines[1].text == "2 tumbles, 2 birds bumped"
 }
 
 type Ticks = Int where 1 <= it <= 150 * second
@@ -519,7 +520,7 @@ type Ticks = Int where 1 <= it <= 150 * second
 // The lines of the report as the smallest screen shows it, each with single spaces.
 fn Game.report(self) -> List<Text> {
   var frame = tui.Frame.new((60, 14))
-  cards.draw(edit frame, cards.landing(1, self), across: 90, down: 10)
+  cards.draw(edit frame, cards.landing(1, self, none), across: 90, down: 10)
   frame.text().lines().filter_map(line => {
     inside = try (try line.trim().strip_prefix("│")).strip_suffix("│")
     inside.words().map(word => "{word}").join(" ")
@@ -574,6 +575,27 @@ test "the longest report, and the shortest, fit on the smallest screen" {
   ticks = each(1, second, 60 * second - 1, 120 * second, 150 * second)
   expect_true_report(ticks, 99, Trick.all.flat_map(trick => List.filled(15, trick)))
   expect_true_report(ticks, 0, [])
+}
+
+test "at 60 by 16, a report with all eight tricks has room for the sky, the medal and the bests" {
+  var game = Game.new(Sky { ..last_cloud_only(), night: 7 }), frame = tui.Frame.new((60, 14))
+  (game.now, game.ending) = (1501, :landed)
+  for trick in Trick.all { game.tricks.note(trick) }
+  game.tricks.land_pending()
+  news: News? = if each(true, false) { News { time: true, score: true, medal: true } } else { none }
+  cards.draw(edit frame, cards.landing(4294967295, game, news), across: each(10, 90), down: 10)
+  screen = frame.text()
+  lines = screen.lines().map(line => line.trim())
+  expect lines[0] == "╭─ Sky 4294967295, night 7 ──────╮"
+  expect lines[1] == "│ Caught, in 1:00.04!       Gold │"
+  for at, trick in Trick.all { expect lines[4 + at].contains("★ {trick.title} ×1") }
+  expect lines[12] == "│ Score                      750 │"
+  expect lines[13]
+    == if news is none {
+      "╰─ This landing wasn't saved ────╯"
+    } else {
+      "╰─ New best: time, score, medal ─╯"
+    }
 }
 
 test "the clock and the points for seconds left go by the night's bedtime" {

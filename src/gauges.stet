@@ -30,15 +30,20 @@ fn gauge(title: Str, value: Int, full: Int, cells: Size, color: Color) -> List<R
   ]
 }
 
+pub fn clock_face(ticks: Int) -> Text {
+  seconds = ticks.ceil_div(second)
+  "{seconds / 60}:{(seconds % 60).zero_pad(2)}"
+}
+
 pub fn of_game(descent: Game, columns: Size) -> List<Run> {
-  seconds = descent.ticks_to_bedtime().ceil_div(second)
-  style = if seconds <= 20 {
+  ticks = descent.ticks_to_bedtime()
+  style = if ticks <= 20 * second {
     Style { ..plain, color: :rgb(255, 110, 110), bold: true }
   } else {
     plain
   }
 
-  clock = Run { text: "BEDTIME {seconds / 60}:{(seconds % 60).zero_pad(2)} ", style }
+  clock = Run { text: "BEDTIME {clock_face(ticks)} ", style }
   tricks = Run { text: "  TRICKS {descent.tricks.points()}", style: plain }
   [clock] + of_yoyo(descent.yoyo, columns) + [tricks]
 }

@@ -4,29 +4,34 @@
 import cli
 import io
 import screen_io { ScreenIo }
+import settings
 import terminal
 import extra/term_ui as ui
 import ./app { App }
+import ./book_file { BookFile }
 import ./nights { Night }
 import ./view
 
 // Get a yo-yo from the top of the sky to a child's hand before bedtime.
 data Options {
-  sky: u32 = 1,      // which sky to start in
-  night: Night = 1,  // which of its nights, from 1 to 7
+  sky: u32 = 1,     // which sky to start in
+  night: Night?,    // which night, from 1 to 7, if not the first that isn't yet won
+  book: cli.File?,  // the record book, if not .yoyo-book in the home folder
 }
 
-Options is cli.Cli { sky as "--sky N", night as "--night N" }
+Options is cli.Cli {
+  sky as "--sky N", night as "--night N", book as "--book FILE"
+}
 
 // How long the program has to finish after a signal such as SIGTERM.
 const time_to_stop = 5s
 
 // Takes over the terminal, runs the view until it ends, and then puts the terminal back.
-fn run_on_screen(edit app: App) -> ui.Ending {
+fn run_on_screen(edit app: App, file: BookFile) -> ui.Ending {
   (ending, received) = terminal.full_screen(time_to_stop, screen => with ScreenIo = screen.io() {
     options = ui.Options { uses_mouse: false }
     ui.run(edit app, options, (edit draft, edit provider) => with ui.View = edit provider {
-      view.show(edit draft)
+      view.show(edit draft, file)
     })
   })
 
@@ -35,10 +40,15 @@ fn run_on_screen(edit app: App) -> ui.Ending {
   ending
 }
 
+fn book_at_home() -> Path? {
+  settings.path("HOME/.yoyo-book") catch _ { none }
+}
+
 fn main() -> u8 {
   options = cli.read<Options>("yoyo") catch e { return cli.report(e) }
-  var app = App.new(options.sky, options.night)
-  ending = run_on_screen(edit app) catch e {
+  file = BookFile { path: options.book?.path() else book_at_home() }
+  var app = App.new(options.sky, options.night else file.opening_night(options.sky))
+  ending = run_on_screen(edit app, file) catch e {
     return io.report(1, "yoyo: can't use the terminal: {e}")
   }
 

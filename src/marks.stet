@@ -8,7 +8,7 @@ const tricks_for_gold = 6
 
 pub table Medal | title: Str | rank: Int | how: Str {
   bronze        | "Bronze"   | 1         | "any landing"
-  silver        | "Silver"   | 2         | "with no tumble and no bird bumped"
+  silver        | "Silver"   | 2         | "a landing with no tumble and no bird bumped"
   gold          | "Gold"     | 3         | "silver, with six or more different tricks"
 }
 

@@ -2,16 +2,25 @@
 import extra/term_ui as ui
 import extra/tui { Frame }
 import ./app { App }
+import ./book_file { BookFile }
 import ./cards
 import ./coach
 import ./gauges
+import ./nights
 import ./scene
 import ./sky
 import ./units
 
 // This runs again after every key or timer, so the state changes only inside a handler.
-pub fn show(edit app: App) {
-  if app.is_playing() { play(edit app) } else { wait_for_choice(edit app) }
+pub fn show(edit app: App, file: BookFile) {
+  if app.is_playing() {
+    play(edit app, file)
+  } else if app.page is none {
+    wait_for_choice(edit app, file)
+  } else {
+    choose_night(edit app)
+  }
+
   if is_typed('q') { ui.quit() }
 
   ui.with_size((columns, _) => ui.column(height: :fill, style: gauges.plain, () => {
@@ -30,8 +39,8 @@ fn is_typed(letter: Char) -> Bool {
   ui.is_pressed(:char(letter)) or ui.is_pressed(:char(letter.upper_ascii()))
 }
 
-fn play(edit app: App) {
-  if ui.every("tick", units.tick) { app.advance() }
+fn play(edit app: App, file: BookFile) {
+  if ui.every("tick", units.tick) { app.tick(file) }
   if ui.is_pressed(:down) { app.act(:drop) }
   if ui.is_pressed(:up) { app.act(:climb) }
   if ui.is_pressed(:left) { app.act(:push(:left)) }
@@ -41,19 +50,34 @@ fn play(edit app: App) {
 }
 
 // None of these keys is one that's used in play, so a late press can't dismiss the report.
-fn wait_for_choice(edit app: App) {
+fn wait_for_choice(edit app: App, file: BookFile) {
   if app.next_night() is some(night) and ui.is_pressed(:enter) { app.start(app.sky_number, night) }
   if app.is_paused and (ui.is_pressed(:enter) or is_typed('p')) { app.resume() }
   if ui.is_pressed(:tab) { app.turn_card() }
+  if is_typed('b') { app.open_book(file) }
   if is_typed('r') { app.start(app.sky_number, app.night()) }
-  if is_typed('n') { app.start(app.sky_number +% 1, 1) }
+  if is_typed('n') {
+    next_sky = app.sky_number +% 1
+    app.start(next_sky, file.opening_night(next_sky))
+  }
+}
+
+fn choose_night(edit app: App) {
+  if is_typed('b') { app.close_book() }
+  for night in 1..=nights.last {
+    if ui.is_pressed(:char(Char(u8('0') + u8(night)))) { app.start(app.sky_number, night) }
+  }
 }
 
 fn draw_card(edit frame: Frame, app: App) {
+  if app.page is some(page) {
+    return cards.draw(edit frame, cards.book_page(app.sky_number, page), across: 50, down: 50)
+  }
+
   match app.game.ending {
     some(:landed) => {
       away_from_child = if app.game.hand_x < sky.width / 2 { 90 } else { 10 }
-      card = cards.landing(app.sky_number, app.game)
+      card = cards.landing(app.sky_number, app.game, app.news)
       cards.draw(edit frame, card, across: away_from_child, down: 10)
     }
     some(:too_late) => {
@@ -79,14 +103,22 @@ fn bottom_line(app: App, columns: Size) -> Text {
     return if hint.text.char_count() <= columns { hint.text } else { hint.brief else hint.text }
   }
 
-  choices = "r starts again · n is the next sky · q quits"
-  brief_choices = "r restarts · n next sky · q quits"
-  (in_full, brief) = if app.next_night() is some(night) {
-    ("Enter starts night {night} · {choices}", "Enter night {night} · {brief_choices}")
-  } else if app.game.ending is none {
-    ("Enter plays · p pauses · {choices}", "Enter plays · p pauses · {brief_choices}")
+  if app.page is not none { return "1 to 7 start that night · b goes back · q quits" }
+
+  // A pause has no room here for b, so the instructions show it.
+  (choices, brief_choices) = ("r starts again · n is the next sky", "r restarts · n next sky")
+  (in_full, brief) = if app.game.ending is none {
+    (
+      "Enter plays · p pauses · {choices} · q quits",
+      "Enter plays · p pauses · {brief_choices} · q quits",
+    )
+  } else if app.next_night() is some(night) {
+    (
+      "Enter starts night {night} · {choices} · b book · q quits",
+      "Enter night {night} · {brief_choices} · b book · q quits",
+    )
   } else {
-    return choices
+    return "{choices} · b book · q quits"
   }
 
   if in_full.char_count() <= columns { in_full } else { brief }

@@ -1,11 +1,16 @@
 // A Session runs the view with no terminal.
 
 import random { Rng }
+import system { FakeDisk, FakeLog }
 import ./game { Action }
 import ./nights { Night }
 import ./pilot
 import ./sight
 import ./tricks { Trick }
+
+with Fs, Disk, FileInfo, FileControl = FakeDisk.new(), Log = FakeLog.new()
+
+fn shelf() -> BookFile { BookFile { path: "book" } }
 
 const down = "\x1b[B"
 
@@ -23,7 +28,7 @@ fn Player.new() -> Player {
 
 fn Player.frame(edit self) -> Frame {
   edit app = @app
-  @session.render((edit provider) => with ui.View = edit provider { show(edit app) })
+  @session.render((edit provider) => with ui.View = edit provider { show(edit app, shelf()) })
 }
 
 fn Player.screen(edit self) -> Text { @frame().text() }
@@ -207,7 +212,7 @@ fn action_at(script: Str, now: Int) -> Action? {
 
 fn Player.play_tick(edit self, script: Str) {
   if action_at(script, @app.game.now) is some(action) { @press(keys_for(action)) }
-  @app.advance()
+  @app.tick(shelf())
 }
 
 // Plays to the end, and returns the last screen.
@@ -558,6 +563,7 @@ fn Player.expect_whole_instructions(edit self) {
   before = copy @app.game
   shown = @read_cards()
   expect shown.contains("no. {@app.sky_number}, night {@app.night()}")
+  expect shown.contains("b shows the book")
   for key in ["↓      unwind", "↑      spend", "← →    spend", "Space  hook"] {
     expect shown.contains(key)
   }
@@ -705,7 +711,7 @@ test "at any size, a game ends with the card and the choices that it has at 80 b
       if usual.last_line().char_count() <= size.0 {
         expect other.last_line() == usual.last_line()
       } else {
-        expect other.last_line() == "Enter night 2 · r restarts · n next sky · q quits"
+        expect other.last_line() == "Enter night 2 · r restarts · n next sky · b book · q quits"
       }
     }
   }
@@ -714,15 +720,15 @@ test "at any size, a game ends with the card and the choices that it has at 80 b
 test "Tab turns a small screen's card both ways, and a pause opens at the keys" {
   var player = Player.at_title((60, 16))
   keys = player.card()
-  expect keys.last() == "Enter starts · Tab shows the tricks"
+  expect keys.last() == "Enter starts · b shows the book · Tab shows the tricks"
   player.press("\t")
-  expect player.card().last() == "Enter starts · Tab shows the keys"
+  expect player.card().last() == "Enter starts · b shows the book · Tab shows the keys"
   player.press("\t")
   expect player.card() == keys
   player.press("\t\r")
   player.wait(1)
   player.press("p")
-  expect player.card().last() == "Enter goes on · Tab shows the tricks"
+  expect player.card().last() == "Enter goes on · b shows the book · Tab shows the tricks"
 }
 
 test "at 80 by 24 the instructions are one card, in any sky" {
@@ -731,7 +737,7 @@ test "at 80 by 24 the instructions are one card, in any sky" {
     session: ui.Session.new((80, 24)),
   }
 
-  expect player.card().size == 19 and player.card().last() == "Enter starts"
+  expect player.card().size == 19 and player.card().last() == "Enter starts · b shows the book"
 }
 
 // In sky 28, a bird flies through the yo-yo at 68.0, as it rolls along a rainbow with no spin.
@@ -818,13 +824,11 @@ fn Player.land(edit self) -> Text {
   var rehearsal = copy @app.game
   for move in pilot.finish(edit rehearsal, 0) {
     if move is some(action) { @app.act(action) }
-    @tick()
+    @app.tick(shelf())
   }
 
   @screen()
 }
-
-fn Player.tick(edit self) { @app.advance() }
 
 test "after night 7 or bedtime, Enter does nothing and isn't offered" {
   var caught = Player.in_sky(3, 7), late = Player.in_sky(3, each(1, 7))
@@ -842,4 +846,155 @@ fn expect_enter_ignored(edit player: Player) {
   player.press("\r")
   player.wait(10)
   expect player.screen() == before
+}
+
+test "the report says which bests are new, and a tie isn't" {
+  var player = Player.in_sky(3)
+  expect player.replay(clumsy).contains("─ New best: time, score, medal ─")
+  player.press("r")
+  expect player.replay(quick).contains("─ New best: time, score, medal ─")
+  player.press("r")
+  expect player.replay(quick).contains("─ No new bests ─")
+  player.press("r")
+  expect player.replay(showy).contains("─ New best: score, medal ─")
+}
+
+test "n opens the next sky on its first night that isn't won, even by another game" {
+  var player = Player.in_sky(2, 5), other = Player.in_sky(3)
+  player.press("p")
+  _ = other.replay(quick)
+  player.press("n")
+  expect player.app.game == App.new(3, 2).game and player.app.is_playing()
+  player.press("pn")
+  expect player.app.game == App.new(4, 1).game
+}
+
+test "nothing but a landing is recorded" {
+  var player = Player.in_sky(3, 7)
+  expect player.replay("0.2↓").contains("It's bedtime.")
+  for keys in ["\r", "r", "p", "n", "p", "q"] {
+    player.press(keys)
+    player.wait(5)
+  }
+
+  expect Fs.files.is_empty()
+}
+
+test "if a landing can't be saved, the report says so, and the game goes on" {
+  if each(false, true) { Fs.files["book"] = copy "buy milk".bytes } else { Fs.free_bytes = 0 }
+  var player = Player.in_sky(3)
+  report = player.replay(quick)
+  expect report.contains("Silver") and report.contains("─ This landing wasn't saved ─")
+  expect not report.contains("best")
+  player.press("\r")
+  expect player.app.night() == 2 and player.app.is_playing()
+}
+
+// The seven nights on this sky's page, each with single spaces.
+fn Player.page(edit self) -> List<Text> {
+  @press("b")
+  rows = @card()[1..8].map(row => row.words().map(word => "{word}").join(" "))
+  @press("b")
+  rows
+}
+
+const blank_page: List<Text> = [
+  "1 2:30 no record",
+  "2 2:10 no record",
+  "3 1:55 no record",
+  "4 1:40 no record",
+  "5 1:30 no record",
+  "6 1:20 no record",
+  "7 1:15 no record",
+]
+
+test "the page has the best of each kind, for this sky alone" {
+  var player = Player.in_sky(3)
+  for script in [quick, showy, clumsy] {
+    _ = player.replay(script)
+    player.press("r")
+  }
+
+  player.press("p")
+  expect player.page() == ["1 2:30 0:41.08 1730 Gold"] + blank_page[1..]
+  player.press("np")
+  expect player.app.sky_number == 4 and player.page() == blank_page
+}
+
+test "whenever the clock is stopped, b shows the page, and b goes back" {
+  var player = Player.in_sky(3)
+  match each(0..4) {
+    0 => player = Player.at_title()
+    1 => {
+      player.wait(10 * units.second)
+      player.press("p")
+    }
+    2 => _ = player.replay(quick)
+    else => _ = player.replay("")
+  }
+
+  (before, screen) = (copy player.app, player.screen())
+  expect screen.contains("b shows the book") or screen.contains("b book")
+  player.press("1234567")
+  player.press("b")
+  page = player.screen()
+  expect page.contains("Sky {player.app.sky_number} in the record book")
+  expect player.last_line() == "1 to 7 start that night · b goes back · q quits"
+  player.press("\r\tprn089 {down}")
+  player.wait(50)
+  expect player.screen() == page
+  player.press("b")
+  expect player.screen() == screen and player.app == before
+}
+
+test "on the page a digit starts that night, and in play b and the digits do nothing" {
+  night = each(1..=7)
+  var player = Player.in_sky(3)
+  player.wait(10)
+  before = copy player.app
+  player.press("b1234567")
+  expect player.app == before
+  player.press("pb{night}")
+  expect player.app == Player.in_sky(3, night).app and player.app.is_playing()
+  expect player.first_line().starts_with("BEDTIME {blank_page[night - 1][2..6]}")
+}
+
+test "the page says if the book can't be read" {
+  var player = Player.at_title(each((80, 24), (60, 16)))
+  Fs.files["book"] = copy "buy milk".bytes
+  player.press("b")
+  expect player.screen().contains("─ The book can't be read ─") and player.card().size == 12
+  expect not player.screen().contains("no record")
+  player.press("5")
+  expect player.app.night() == 5 and player.app.is_playing()
+}
+
+test "at 60 by 16 in the last sky, each night's ending and a full page are whole" {
+  var player = Player.in_sky(4294967295), rows = List<Text>()
+  player.session.resize((60, 16))
+  _ = player.replay("")
+  expect player.card().size == 3 and player.screen().contains("─ Sky 4294967295, night 1 ─")
+  choices = "r starts again · n is the next sky · b book · q quits"
+  expect player.last_line() == choices
+  player.press("r")
+  for night in 1..=7 {
+    expect player.land().contains("─ Sky 4294967295, night {night} ─")
+    report = player.card()
+    ["Caught,", "in", time, medal] = report[0].words().list() else panic("it's {report}")
+    ["Score", score] = report[report.size - 1].words().list() else panic("it's {report}")
+    rows.push("{blank_page[night - 1][..6]} {time.trim_suffix("!")} {score} {medal}")
+    onward = "Enter night {night + 1} · r restarts · n next sky · b book · q quits"
+    expect player.last_line() == if night < 7 { onward } else { choices }
+    player.press("\r")
+  }
+
+  expect player.page() == rows
+  player.press("b")
+  expect player.screen().contains("─ Sky 4294967295 in the record book ─")
+  expect player.last_line() == "1 to 7 start that night · b goes back · q quits"
+  expect player.card()[9..] == [
+    "Bronze any landing",
+    "Silver a landing with no tumble and no bird bumped",
+    "Gold   silver, with six or more different tricks",
+  ]
 }

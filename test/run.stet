@@ -22,6 +22,8 @@ fn main() {
     output: :terminal,
     rows: 24,
     columns: 80,
+    // so that it doesn't read the user's book
+    settings: [exec.EnvVar { name: "HOME", value: "." }],
     input_permit: exec.any_input(),
   }
 

@@ -5,6 +5,7 @@ import system { FakeDisk, FakeLog }
 import ./game { Action }
 import ./nights { Night }
 import ./pilot
+import ./scripts { action_at, clumsy, keys_for, quick, showy, to_last_cloud_of_sky_3 }
 import ./sight
 import ./tricks { Trick }
 
@@ -108,14 +109,6 @@ test "the clock counts down to bedtime" {
   expect player.screen().contains("BEDTIME 2:29")
 }
 
-table keys_for(action: Action) -> Str {
-  :drop         => down
-  :climb        => "\x1b[A"
-  :push(:right) => "\x1b[C"
-  :push(:left)  => "\x1b[D"
-  :throw        => " "
-}
-
 test "the clock waits for Enter, and stands still in a pause, as the yo-yo does" {
   var player = Player.at_title()
   player.wait(50)
@@ -183,31 +176,10 @@ test "it draws on a screen of any size, at any point in a game" (progress: u8) {
   }
 }
 
-table action_for(key: Char) -> Action {
-  '↓'  => :drop
-  '↑'  => :climb
-  '→'  => :push(:right)
-  '←'  => :push(:left)
-  else => :throw
-}
-
 fn Player.in_sky(number: u32, night: Night = 1) -> Player {
   var player = Player.new()
   player.app.start(number, night)
   player
-}
-
-// What `script` presses in this tick. Each of its keys follows its time on the game's clock, in
-// seconds, and _ is Space.
-fn action_at(script: Str, now: Int) -> Action? {
-  for word in script.words() {
-    var time: Text = word
-    key = time.pop() else panic("a word is never empty")
-    tenths = time.replace(".", "").to_int() else panic("{word} has no time")
-    if tenths * units.second / 10 == now { return action_for(key) }
-  }
-
-  none
 }
 
 fn Player.play_tick(edit self, script: Str) {
@@ -494,11 +466,6 @@ test "a scoot is still offered just before bedtime" {
   expect player.last_line() == "← scoots along the rainbow, and off its end."
 }
 
-const to_last_cloud_of_sky_3 = """
-  0.2↓ 2.0↓ 3.0_ 4.0→ 6.4_ 7.6↓ 8.6_ 9.6↓ 10.6_ 10.8↑ 11.0→ 11.8_ 13.0↓ 14.0_ 15.0← 17.2→ 19.2_
-  20.4↓ 21.4_ 22.4← 25.8_ 26.8→ 29.2← 31.4_ 31.8↑ 32.0→ 32.8_ 34.0↓ 35.0_ 36.0↓ 37.0_ 38.0↓ 39.0_
-  """
-
 test "all through a leap away from the child, the hint says that the yo-yo will miss" {
   var player = Player.in_sky(3)
   player.play_until("{to_last_cloud_of_sky_3} 39.4↑", tenths: 400)
@@ -780,15 +747,6 @@ test "the top line gives 50 for a Sleeper, 120 for a Shooting Star and 100 for a
   expect player.app.game.tricks.landed.last() == trick
   expect player.first_line().ends_with("TRICKS {points}")
 }
-
-// Three runs through night 1 of sky 3.
-const quick = "{to_last_cloud_of_sky_3} 40.0↓"
-const clumsy = "{to_last_cloud_of_sky_3} 39.4↑ 40.0→ 43.0↓ 45.8↓"
-const showy = """
-  0.2↓ 4.0↓ 5.4_ 6.0→ 8.4_ 9.6↓ 10.6_ 11.6↓ 12.6_ 12.8↑ 13.0→ 13.8_ 15.0↓ 16.0_ 17.0← 19.2→ 21.2_
-  22.4↓ 23.4_ 24.4← 27.8_ 28.8→ 31.2← 33.4_ 33.8↑ 34.0→ 34.8_ 36.0↓ 37.0_ 38.0↓ 39.0_ 40.0↓ 41.0_
-  42.4↓
-  """
 
 test "a tumble or a bump earns bronze, a clean run silver, and one with six kinds of trick gold" {
   cases: List<(u32, Str, Str, Int)> = [

@@ -1,0 +1,107 @@
+// These tests run the real main several times on one simulated machine, and share its disk.
+import extra/tui
+import server/scenarios { HostProcess, becomes_true, read_file, start_command, wait }
+import ./main
+import ./scripts { action_at, keys_for, quick, showy }
+import ./units { second, tick }
+
+fn screen(process: HostProcess) -> Text {
+  var pane = tui.Pane.new(80, 24, 0)
+  _ = pane.push(process.terminal_output().bytes)
+  pane.frame(0).text()
+}
+
+fn press(process: HostProcess, keys: Str) -> Text {
+  process.type_text(keys)
+  wait(10ms)
+  screen(process)
+}
+
+fn open_game(arguments: Str) -> HostProcess {
+  process = start_command(arguments, has_terminal: true)
+  expect becomes_true(1s, () => screen(process).contains("Enter starts"))
+  process
+}
+
+// Presses Enter, and then each of the script's keys in the middle of its tick.
+fn type_script(process: HostProcess, script: Str) {
+  process.type_text("\r")
+  start = Clock.monotonic()
+  for now in 0..60 * second {
+    action = action_at(script, now) else continue
+    wait(start + tick * now + tick / 2 - Clock.monotonic())
+    process.type_text(keys_for(action))
+  }
+}
+
+fn land(process: HostProcess, script: Str) -> Text {
+  type_script(process, script)
+  wait(1200ms)
+  screen(process)
+}
+
+test "a landing is in the book at home once its report shows" with scenarios {
+  scenarios.run(
+    main.main,
+    autostart: false,
+    settings: ["HOME=home"],
+    files: [("home/toy", "")],
+    () => {
+      first = open_game("--sky 3")
+      expect land(first, quick).contains("Caught, in 0:41.08!     Silver")
+      first.signal(:kill)
+      expect read_file("home/.yoyo-book") is not none
+      expect screen(open_game("--sky 3")).contains("no. 3, night 2")
+
+      earlier_sky = open_game("--sky 2")
+      expect screen(earlier_sky).contains("no. 2, night 1")
+      expect press(earlier_sky, "np").contains("no. 3, night 2")
+
+      again = open_game("--sky 3 --night 1")
+      report = land(again, showy)
+      expect report.contains("Gold") and report.contains("─ New best: score, medal ─")
+      page = press(again, "b")
+      expect page.contains("0:41.08    1730   Gold") and page.count("no record") == 6
+    },
+  )
+}
+
+test "two games that share a book keep each other's records" with scenarios {
+  scenarios.run(main.main, autostart: false, () => {
+    (one, other) = (open_game("--sky 3 --book ours"), open_game("--sky 3 --book ours"))
+    expect land(one, showy).contains("─ New best: time, score, medal ─")
+    expect land(other, quick).contains("─ New best: time ─")
+    expect press(open_game("--sky 3 --book ours"), "b").contains("0:41.08    1730   Gold")
+  })
+}
+
+test "a file that isn't a book is left as it is, and the game still plays" with scenarios {
+  scenarios.run(main.main, autostart: false, files: [("notes.txt", "buy milk")], () => {
+    player = open_game("--sky 3 --book notes.txt")
+    expect screen(player).contains("no. 3, night 1")
+    expect press(player, "b").contains("The book can't be read")
+    _ = press(player, "b")
+    report = land(player, quick)
+    expect report.contains("Silver") and report.contains("This landing wasn't saved")
+    expect read_file("notes.txt") == "buy milk"
+  })
+}
+
+test "a kill, a power cut or a bad disk during a save loses no earlier record" with scenarios {
+  set_time_limit(120s)
+  book = `{"bests":[[{"sky_number":3,"night":1},{"ticks":1087,"score":1730,"medal":"gold"}]]}`
+  scenarios.run(main.main, autostart: false, files: [("book", book)], () => {
+    player = open_game("--sky 3 --night 1 --book book")
+    player.resize(2, 2)  // This is played for each fault, and drawing takes most of the time.
+    type_script(player, quick)
+    wait(1s)
+    player.resize(80, 24)
+    simulate(() => wait(1s))
+    page = press(open_game("--sky 3 --book book"), "b")
+    if screen(player).contains("New best: time") {
+      expect page.contains("0:41.08    1730   Gold")
+    } else {
+      expect page.contains("0:41.08    1730   Gold") or page.contains("0:43.48    1730   Gold")
+    }
+  })
+}

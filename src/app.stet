@@ -19,8 +19,16 @@ pub type App {
   // The camera lags, but never so far that the yo-yo's rim is above it.
   claim @camera >= @game.yoyo.height + 2 * pixel
 
+  // Only starting afresh changes which sky and night are being played.
+  claim every pub method except [start] {
+    @sky_number == old @sky_number and identical(@game.sky, old @game.sky)
+  }
+
 // It starts paused, which shows the instructions.
 pub fn App.new(sky_number: u32, night: Night = 1) -> App {
+  claim result.sky_number == sky_number and result.game.now == 0
+  claim identical(result.game.sky, layout.new_sky(sky_number, night))
+
   descent = Game.new(layout.new_sky(sky_number, night))
   App { sky_number, camera: best_camera(descent), game: descent }
 }
@@ -58,6 +66,8 @@ pub fn App.close_book(edit self) { @page = none }
 pub fn App.resume(edit self) { @is_paused = false }
 
 pub fn App.start(edit self, sky_number: u32, night: Night) {
+  claim @sky_number == sky_number and identical(@game.sky, layout.new_sky(sky_number, night))
+
   self = App { ..App.new(sky_number, night), is_paused: false }
 }
 
@@ -82,6 +92,15 @@ pub fn App.advance(edit self) {
 
 // One tick of play. A landing is saved before its report is drawn.
 pub fn App.tick(edit self, file: BookFile) {
+  // A landing is recorded once, in the tick that it happens, and under this sky's number.
+  claim BookFile.record.calls.size
+    == if old @game.ending is none and @game.ending == :landed { 1 } else { 0 }
+  claim before BookFile.record(_, number, descent) {
+    number == old @sky_number and identical(descent.sky, old @game.sky)
+  }
+
+  claim never uses files except [BookFile.record]
+
   if not @is_playing() { return }
   @advance()
   if @game.ending == :landed { @news = file.record(@sky_number, @game) }

@@ -55,7 +55,11 @@ fn with_landing(contents: [u8], sky_number: u32, descent: Game) -> (Text, News) 
   proved require descent.ending == :landed
 
   // What's written reads back as a book that has every record of the old one, or a better one.
-  claim if succeeds { keeps_records(parse(contents), parse(result.0)) }
+  claim if succeeds {
+    any parse(read) returned had {
+      read == contents and any has: Book { json.spells(result.0, has) and keeps_records(had, has) }
+    }
+  }
 
   var records = parse(contents)
   news = records.record(sky_number, descent)

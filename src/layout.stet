@@ -45,6 +45,9 @@ const overshoot = 10 * pixel
 
 // The same number and night always give the same sky.
 pub fn new_sky(number: u32, night: Night = 1) -> Sky {
+  claim result.night == night
+  claim night == 1 or tryout.winning_keys(result) is not none
+
   var rng = random.new(((night - 1) << 32) + number)
   if night == 1 { return lay_out(first_night(edit rng), night, edit rng) }
 

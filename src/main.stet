@@ -12,6 +12,9 @@ import ./book_file { BookFile }
 import ./nights { Night }
 import ./view
 
+// Nothing is written but a landing.
+claim never uses files except [files.read, App.tick]
+
 // Get a yo-yo from the top of the sky to a child's hand before bedtime.
 data Options {
   sky: u32 = 1,     // which sky to start in

@@ -19,7 +19,12 @@ fn parse(contents: [u8]) -> Book {
 pub fn BookFile.read(self) -> Book? {
   claim never uses files except [files.read]
 
-  contents = io.read(try @path) catch e {
+  // A pipe or a device could keep a read waiting for good.
+  path = try @path
+  found = io.stat(path) catch _ { return none }
+  if found is some(stat) and stat.kind is not :file { return none }
+
+  contents = io.read(path) catch e {
     return if e.reason is :missing { Book.new() } else { none }
   }
 

@@ -45,6 +45,13 @@ test "a file that isn't a book can't be read, and is never changed" {
   expect io.read_text("book") == contents
 }
 
+test "a device or a folder isn't a book" {
+  Fs.files["/dev/printer"] = []
+  io.make_folders("folder")
+  file = BookFile { path: if each(true, false) { "/dev/printer" } else { "folder" } }
+  expect file.read() is none and file.record(3, pilot.landing(3, 1)) is none
+}
+
 test "a landing isn't saved on a full disk, in a forbidden file or with no path" {
   Fs.files["book"] = copy saved.bytes
   landing = pilot.landing(3, 2)

@@ -18,7 +18,7 @@ claim never uses files except [files.read, App.tick]
 // Get a yo-yo from the top of the sky to a child's hand before bedtime.
 data Options {
   sky: u32 = 1,     // which sky to start in
-  night: Night?,    // which night, from 1 to 7, if not the first that isn't yet won
+  night: Night?,    // which night, if not the first that isn't yet won
   book: cli.File?,  // the record book, if not .yoyo-book in the home folder
 }
 

@@ -26,7 +26,9 @@ They hold on every night.
     when it's full, and empty only when it's empty.
 11. **A bird that has touched the yo-yo earns no Close Shave** for the rest of that descent. A touch
     is a bird coming as close as a hit takes, outside a rescue.
-12. **A sky and a night always give the same layout,** or their records would mean nothing.
+12. **A sky and a night always give the same layout,** or their records would mean nothing. Nights
+    2 to 7 are dealt until a tryout wins by the hints, so a change to the physics, or to the keys
+    that the hints give, can change a layout.
 13. **Every record comes from a real landing** on that sky and night.
 14. **No saved record is ever lost or made worse,** even if two games share the book or one is
     killed while saving. A file that can't be read as a book is never changed.
@@ -72,9 +74,11 @@ They hold on every night.
 - A new best is one that beats the book as it is at the landing. A landing that wasn't saved has no
   new bests, and isn't saved later, but Enter still starts the next night.
 - A save gives up if another game keeps the book to itself for five seconds.
-- With neither `--book` nor a home folder, the book can't be read or saved.
+- With neither `--book` nor a home folder, the book can't be read or saved. Nor can a folder, a
+  pipe or a device. A missing folder isn't made for the book, so a landing there isn't saved.
 - `--night` chooses only the first night played. Enter, r, n and the page's digits start the clock
   at once.
+- The instructions' last line shows b, and after an ending the bottom line does.
 - On the book's page, only 1 to 7, b and q do anything.
 - The clock counts the game's own ticks, so a pause or a slow terminal costs no time.
 - The letter keys work in either case. Esc followed at once by another key may be read as Alt.

@@ -1,11 +1,13 @@
 # Yo-Yo Down the Sky
 
-A game for the terminal. Get a yo-yo from the top of the sky to a child's hand in the two and a half
-minutes before bedtime, by turning each fall into spin and spending it well.
+A game for the terminal. Get a yo-yo from the top of the sky to a child's hand before bedtime,
+by turning each fall into spin and spending it well. Each sky has a week of harder and harder nights.
 
     stet build
-    tmp/main              # the first sky
-    tmp/main --sky 7      # each number is another
+    tmp/main                # the first sky, on its first night that isn't yet won
+    tmp/main --sky 7        # each number is another
+    tmp/main --night 5      # any night from 1 to 7
+    tmp/main --book FILE    # another record book than .yoyo-book in the home folder
 
 It's best at 80 by 24 or larger, in a terminal with full color. It fits 60 by 16, with shorter gauges
 and words.
@@ -19,6 +21,8 @@ and words.
 | Space | Hooks a new cloud just overhead, once the yo-yo is wound up. A little early is fine |
 | p, Esc | Pauses, and shows the keys and the eight tricks. Then r starts again, and n is the next sky |
 | Tab | On a small screen, turns the card between the keys and the tricks |
+| Enter | Plays. After a landing, it starts the sky's next night |
+| b | While the clock is stopped, shows this sky's records. There, 1 to 7 start that night, and b goes back |
 | q | Quits |
 
 Once you let go, spin winds the string in, so don't hold on till it has all run down. Birds knock
@@ -37,8 +41,28 @@ do next, and the landing reports your time and tricks.
 | Last Gasp | 100 | Stay till a pink cloud is nearly gone |
 | Shooting Star | 120 | Hook at the very end of a long fall |
 
+## Nights, medals and the book
+| Night | 1 | 2 | 3 | 4 | 5 | 6 | 7 |
+|-|-|-|-|-|-|-|-|
+| Bedtime | 2:30 | 2:10 | 1:55 | 1:40 | 1:30 | 1:20 | 1:15 |
+| Lines of birds | 6 | 7 | 8 | 9 | 10 | 11 | 12 |
+| Pink clouds | 4 | 4 | 5 | 5 | 6 | 6 | 7 |
+
+Night 1 opens with lessons, and the others deal the same 15 stages in any order. Each sky and night
+has its own layout, the same every time. A sky opens on its first night that isn't yet won, or on
+night 7 if all are. That goes for n too, while r repeats the same night.
+
+Any landing earns **bronze**. One with no tumble and no bird bumped earns **silver**, and silver with
+six or more different tricks earns **gold**. The score is the tricks' points, and 10 for each whole
+second left.
+
+The book keeps the best time, score and medal for each sky and night, each separately. A landing is
+saved at once, and its report says which of the three are new bests. Several games can share a book.
+A missing or empty file is an empty book, and a file that can't be read as one is never changed.
+Then, or if saving fails, you can still play, and the report says that the landing wasn't saved.
+
 ## What's proved
-For any sky and any keys:
+For any sky, any night and any keys:
 
 **Motion**
 - Outside a gust, height, speed and spin never add up to more than they did before. A gust adds a
@@ -72,6 +96,17 @@ For any sky and any keys:
   such touch, even one that isn't a hit, loses a Close Shave that hasn't counted.
 - While the game is paused, no tick or move changes it.
 
+**Medals and the book**
+- A landing's medal follows the rules above, from its counts of tumbles, birds and tricks. Its score
+  is its tricks' points, and 10 for each whole second before the night's bedtime.
+- Only a landing is recorded, once, in the tick that it happens, and under the sky and night that
+  were started. The program writes no file in any other way.
+- Recording it changes no other sky or night. Each of the three bests becomes the landing's just if
+  that's better or is the first, and is new just then. None is lost or made worse.
+- What a save writes is a book with all the records that it read, or better ones. Reading the file
+  and replacing it safely are only tested.
+- The night that a book gives for opening a sky is the first with no record, or else night 7.
+
 **The view**
 - With a picture of at least 60 columns and 14 rows, as on a 60 by 16 screen, no part of the yo-yo
   is off any edge of the view or under the track, and there's room below it for the first two rows
@@ -84,9 +119,17 @@ The proofs stop at the game's state, the view's edges and that count, and say no
 drawn. Nor do they rule out a panic, such as an overflow. That's checked at run time, as is that a
 sky's first cloud is firm.
 
+**That nights 2 to 7 can be won** is checked each time that one is laid out. A tryout presses each
+key at least a third of a second after the last, and after its hint appears. It has to land with no
+tumble or bump and ten seconds to spare, or the night is dealt again. That a layout is kept only if
+the tryout passes it is proved, but the tryout itself is only tested, by replaying its keys.
+
 ## What's only tested
-- **That a sky can be won,** even after a run of blunders. A test pilot plays generated skies by the
-  hints.
+- **That night 1 can be won** with no mishap and time to spare, and that no run of blunders leaves
+  the yo-yo stuck on any night. A test pilot plays generated skies by the hints, and throws early.
+- **That the book's file is safe** through a kill, a power cut or a failing disk, that games which
+  share it lose none of each other's records, and that any other file is left alone.
+- **Each night's bedtime, birds and pink clouds,** and that the layouts of 30 skies haven't changed.
 - **That the hints' offers are true,** birds, pink clouds and bedtime aside. After long waits and
   wrong keys in generated skies, a scoot is offered just when it gets to the next cloud, and a
   landing is promised just when it comes.
@@ -97,8 +140,8 @@ sky's first cloud is firm.
   and its rescuing gust, and, in a few set skies, the child's hand, the thrown loop, which way a bird
   faces and a pink cloud's fading.
 - **That the screen's size doesn't change the game,** and that the clock keeps real time.
-- **The report, the gauges and the track's marker.** The count of birds is compared with an
-  onlooker's, which shows that each hit is counted.
+- **The report, the book's page, the gauges and the track's marker.** The count of birds is compared
+  with an onlooker's, which shows that each hit is counted.
 - What each key does, how long a throw stays out, how fast the yo-yo goes, what makes each trick
   and what it's worth, and how a sky is laid out.
 
@@ -108,9 +151,11 @@ Nothing checks the scenery's looks, or the other hints' wording.
 | In src/ | What it has |
 |-|-|
 | units, yoyo | The measures, and the yo-yo's physics |
-| sky, layout | What a sky holds, and how a numbered one is laid out |
+| sky, nights | What a sky holds, and what each night asks |
+| layout, tryout | How a sky's night is laid out, and the check that it can be won |
 | game, tricks | One descent, and its tricks |
 | rules | The words that the game's claims are written in |
 | coach | The hints, which look ahead in a rehearsal of the game. pilot.tests plays by them |
-| app, view, main | Pausing and the camera, the keys, and the terminal |
+| marks, book, book_file | What a landing earns, the bests, and the file that keeps them |
+| app, view, main | Pausing, the camera and when to save, the keys, and the terminal |
 | scene, scenery, sprites, picture, gauges, cards | The drawing |

@@ -103,8 +103,8 @@ For any sky, any night and any keys:
   were started. The program writes no file in any other way.
 - Recording it changes no other sky or night. Each of the three bests becomes the landing's just if
   that's better or is the first, and is new just then. None is lost or made worse.
-- What a save writes is a book with all the records that it read, or better ones. Reading the file
-  and replacing it safely are only tested.
+- The text that's made for a save is a book with all the records of the one that was read, or
+  better ones. Reading the file, and putting that text safely in its place, are only tested.
 - The night that a book gives for opening a sky is the first with no record, or else night 7.
 
 **The view**

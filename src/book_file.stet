@@ -39,6 +39,9 @@ pub fn BookFile.opening_night(self, sky_number: u32) -> Night {
 pub fn BookFile.record(self, sky_number: u32, descent: Game) -> News? {
   proved require descent.ending == :landed
   claim never uses files except [io.update]
+  claim before with_landing(_, number, landing) {
+    number == sky_number and identical(landing, descent)
+  }
 
   path = try @path
   var news: News? = none
@@ -64,6 +67,10 @@ fn with_landing(contents: [u8], sky_number: u32, descent: Game) -> (Text, News) 
     any parse(read) returned had {
       read == contents and any has: Book { json.spells(result.0, has) and keeps_records(had, has) }
     }
+  }
+
+  claim before Book.record(_, number, landing) {
+    number == sky_number and identical(landing, descent)
   }
 
   var records = parse(contents)

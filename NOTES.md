@@ -1,13 +1,16 @@
 # Notes
 
 ## Open questions
-None.
+- **Should a landing from a lower cloud go in the book?** The ticket for `--cloud` doesn't say. A
+  three-second drop from cloud 15 would replace the best time of a whole descent for good, and count
+  the night as won, against rules 13 and 14. So it's practice: its report has a time, a score and a
+  medal as usual, but nothing is saved.
 
 ## Rules that must always hold
-They hold on every night.
+They hold on every night, and from whichever cloud the yo-yo starts.
 
 1. **Nothing comes for free.** Height, speed and spin trade against one another, and only a fall or
-   a marked gust adds to the motion.
+   a marked gust adds to the motion. It starts with no speed or spin.
 2. **The string is always the same length,** counting what's wound and what's unwound.
 3. **The yo-yo climbs only as far as its spin can pay for.** The rescuing gust is always drawn,
    and is the only thing that lifts the yo-yo without spin.
@@ -29,7 +32,8 @@ They hold on every night.
 12. **A sky and a night always give the same layout,** or their records would mean nothing. Nights
     2 to 7 are dealt until a tryout wins by the hints, so a change to the physics, or to the keys
     that the hints give, can change a layout.
-13. **Every record comes from a real landing** on that sky and night.
+13. **Every record comes from a real landing** on that sky and night, all the way from the first
+    cloud.
 14. **No saved record is ever lost or made worse,** even if two games share the book or one is
     killed while saving. A file that can't be read as a book is never changed.
 
@@ -47,7 +51,7 @@ They hold on every night.
   turns yellow while a throw would hook it.
 - A miss is a free fall of 14 rows, running out of speed and spin on a ledge, or reaching the ground.
 - A miss costs time, all spin and the tricks not yet landed, and never the game: the rescuing gust
-  carries the yo-yo back to its last firm cloud.
+  carries the yo-yo back to its last firm cloud, which at first is the one that it started under.
 - A bird takes all of the spin. It hits only the yo-yo, and flies through the string.
 - A bird counts once in a descent, however often it hits. Each other bird counts too, even one from
   the same line. Starting again, or going to the next sky, counts from none.
@@ -78,6 +82,13 @@ They hold on every night.
   pipe or a device. A missing folder isn't made for the book, so a landing there isn't saved.
 - `--night` chooses only the first night played. Enter, r, n and the page's digits start the clock
   at once.
+- `--cloud` lasts through r, and no further. Once Enter after a landing, n or a digit has started at
+  the top, r does too.
+- A game is practice if it really starts below the first cloud. One that pink clouds move up to the
+  first is an ordinary game, and its landing is saved.
+- In practice, the instructions and the report name the starting cloud, and say that the landing
+  isn't saved. Enter after it still starts the next night.
+- The track and the bedtime card measure the whole sky, wherever the yo-yo started.
 - The instructions' last line shows b, and after an ending the bottom line does.
 - On the book's page, only 1 to 7, b and q do anything.
 - The clock counts the game's own ticks, so a pause or a slow terminal costs no time.

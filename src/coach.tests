@@ -17,6 +17,16 @@ test "the hints lead home on any night with no mishap, for a quick player or a s
   }
 }
 
+test "from any cloud, the hints lead home with no mishap and ten seconds to spare" (number: u32) {
+  course = layout.new_sky(number, pilot.any_night(number))
+  for chosen in 0..15 {
+    var descent = Game.new(course, chosen)
+    _ = pilot.finish(edit descent, reaction: second.ceil_div(3))
+    expect descent.ending == :landed and descent.ticks_to_bedtime() >= 10 * second
+    expect (descent.tumbles, descent.birds_bumped.size) == (0, 0)
+  }
+}
+
 type Blunder { action: Action, then_wait: Int where 0 <= it <= 100 }
 
 test "whatever is pressed, wherever it is, there's still a way home" (

@@ -28,6 +28,7 @@ pub type Game {
   pub readonly sky: Sky,
   pub readonly yoyo: Yoyo,
   pub readonly now: Size = 0,
+  pub readonly start_cloud: Size = 0,
   pub readonly last_cloud: Size = 0,  // the one that it hooked most recently
   pub readonly tumbles: Size = 0,
   pub readonly birds_bumped: Set<Bird> = Set(),
@@ -73,6 +74,7 @@ pub type Game {
   // These hold for each key and each tick, and for any other way to change a game that's added.
   // They're spelled out in rules.stet.
   claim every pub method { identical(@sky, old @sky) }
+  claim every pub method { @start_cloud == old @start_cloud }
   claim every pub method { nothing_is_free(old self, self) }
   claim every pub method { moves_by_its_speed(old self, self) }
   claim every pub method { winds_up_first(old self, self) }
@@ -88,15 +90,31 @@ pub type Game {
   claim every pub method { shaves_only_by_missing(old self, self) }
   claim every pub method { lands_truly(old self, self) }
 
-pub fn Game.new(take course: Sky) -> Game {
-  // It starts wound up and at rest under the first cloud, with all of its time and nothing counted.
+pub fn Game.new(take course: Sky, chosen_cloud: Size = 0) -> Game {
+  require chosen_cloud < course.clouds.size
+
+  // It starts under the chosen cloud, or the nearest firm one above it.
+  claim result.start_cloud <= chosen_cloud and not result.sky.clouds[result.start_cloud].is_wisp
+  claim every index in result.start_cloud + 1..=chosen_cloud { result.sky.clouds[index].is_wisp }
+
+  // It's wound up and at rest there, with all of its time and nothing counted.
   claim identical(result.sky, old course) and result.now == 0 and result.tricks.landed.is_empty()
   claim result.birds_bumped.is_empty() and result.tumbles == 0
-  claim result.last_cloud == 0 and result.lowest_cloud == 0
-  claim rests_on(result.yoyo, result.sky.clouds[0])
+  claim result.last_cloud == result.start_cloud and result.lowest_cloud == result.start_cloud
+  claim rests_on(result.yoyo, result.sky.clouds[result.start_cloud])
 
-  first = course.clouds[0]
-  Game { yoyo: Yoyo.perched_at(first.x, first.height), hand_x: course.final_cloud().x, sky: course }
+  start = course.clouds[..=chosen_cloud].find_last_where(cloud => not cloud.is_wisp)
+    else panic("the first cloud is firm")
+  perch = course.clouds[start]
+  Game {
+    yoyo: Yoyo.perched_at(perch.x, perch.height),
+    start_cloud: start,
+    last_cloud: start,
+    last_firm_cloud: start,
+    lowest_cloud: start,
+    hand_x: course.final_cloud().x,
+    sky: course,
+  }
 }
 
 // A game for looking ahead in. It has the yo-yo and the child just as they are, but no birds, no

@@ -685,3 +685,39 @@ test "any touch spoils a Close Shave, and a bird that has touched earns none" (s
     }
   }
 }
+
+test "it starts under the chosen cloud, or the nearest firm one above a pink one" {
+  course = layout.new_sky(6, 7)
+  starts = List.filled_by(15, chosen => Game.new(course, chosen).start_cloud + 1)
+  expect starts == [1, 2, 2, 2, 2, 6, 6, 8, 9, 9, 9, 9, 13, 14, 15]
+}
+
+// A gust or a bird that reached a perch would break this, though the game's claims allow both.
+test "wherever it starts, it gains nothing by waiting, or by any key but a drop" (number: u32) {
+  keys: [Action; 4] = [:climb, :throw, :push(:left), :push(:right)]
+  course = layout.new_sky(number, pilot.any_night(number))
+  for chosen in 0..15 {
+    var game = Game.new(course, chosen)
+    at_rest = Yoyo.perched_at(game.cloud().x, game.cloud().height)
+    for now in 0..6 * second {
+      pilot.play(edit game, [keys[now % keys.size]])
+      expect game.yoyo == at_rest and game.tricks == Tally.new()
+    }
+  }
+}
+
+test "wherever it starts, a miss brings it back there" (number: u32) {
+  course = layout.new_sky(number, pilot.any_night(number))
+  for chosen in 0..15 {
+    start = Game.new(course, chosen)
+    var game = copy start
+
+    // It holds until its spin is gone, so that even the child can't catch it.
+    game.act(:drop)
+    game.wait(12 * second)
+    while game.tumbles == 0 { pilot.play(edit game, [:drop]) }
+    game.wait_for(:perched)
+    expect game.last_cloud == start.last_cloud
+    expect (game.yoyo.x, game.yoyo.height, game.yoyo.spin) == (start.yoyo.x, start.yoyo.height, 0)
+  }
+}

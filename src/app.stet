@@ -19,17 +19,20 @@ pub type App {
   // The camera lags, but never so far that the yo-yo's rim is above it.
   claim @camera >= @game.yoyo.height + 2 * pixel
 
-  // Only starting afresh changes which sky and night are being played.
+  // Only starting afresh changes which sky and night are being played, or from where.
   claim every pub method except [start] {
-    @sky_number == old @sky_number and identical(@game.sky, old @game.sky)
+    @sky_number == old @sky_number
+      and identical(@game.sky, old @game.sky)
+      and @game.start_cloud == old @game.start_cloud
   }
 
 // It starts paused, which shows the instructions.
-pub fn App.new(sky_number: u32, night: Night = 1) -> App {
+pub fn App.new(sky_number: u32, night: Night = 1, cloud: Size = 0) -> App {
   claim result.sky_number == sky_number and result.game.now == 0
   claim identical(result.game.sky, layout.new_sky(sky_number, night))
+  claim identical(result.game, Game.new(layout.new_sky(sky_number, night), cloud))
 
-  descent = Game.new(layout.new_sky(sky_number, night))
+  descent = Game.new(layout.new_sky(sky_number, night), cloud)
   App { sky_number, camera: best_camera(descent), game: descent }
 }
 
@@ -65,10 +68,11 @@ pub fn App.close_book(edit self) { @page = none }
 
 pub fn App.resume(edit self) { @is_paused = false }
 
-pub fn App.start(edit self, sky_number: u32, night: Night) {
+pub fn App.start(edit self, sky_number: u32, night: Night, cloud: Size = 0) {
   claim @sky_number == sky_number and identical(@game.sky, layout.new_sky(sky_number, night))
+  claim identical(@game, Game.new(layout.new_sky(sky_number, night), cloud))
 
-  self = App { ..App.new(sky_number, night), is_paused: false }
+  self = App { ..App.new(sky_number, night, cloud), is_paused: false }
 }
 
 pub fn App.act(edit self, action: Action) {
@@ -92,9 +96,10 @@ pub fn App.advance(edit self) {
 
 // One tick of play. A landing is saved before its report is drawn.
 pub fn App.tick(edit self, file: BookFile) {
-  // A landing is recorded once, in the tick that it happens, and under this sky's number.
-  claim BookFile.record.calls.size
-    == if old @game.ending is none and @game.ending == :landed { 1 } else { 0 }
+  // A landing from the first cloud is recorded once, in the tick that it happens, and under this
+  // sky's number. No other is.
+  spec can_set_record = old @game.ending is none and old @game.start_cloud == 0
+  claim BookFile.record.calls.size == if can_set_record and @game.ending == :landed { 1 } else { 0 }
   claim before BookFile.record(_, number, descent) {
     number == old @sky_number and identical(descent.sky, old @game.sky)
   }
@@ -103,5 +108,5 @@ pub fn App.tick(edit self, file: BookFile) {
 
   if not @is_playing() { return }
   @advance()
-  if @game.ending == :landed { @news = file.record(@sky_number, @game) }
+  if @game.ending == :landed and not @game.is_practice() { @news = file.record(@sky_number, @game) }
 }

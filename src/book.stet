@@ -48,7 +48,8 @@ pub fn Book.opening_night(self, sky_number: u32) -> Night {
 }
 
 pub fn Book.record(edit self, sky_number: u32, descent: Game) -> News {
-  proved require descent.ending == :landed
+  // A shorter descent would replace the bests of a whole one.
+  proved require descent.ending == :landed and descent.start_cloud == 0
 
   // **Only real landings.** Each best is the one that it had or this landing's, and no other sky or
   // night changes.

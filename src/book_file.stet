@@ -37,7 +37,7 @@ pub fn BookFile.opening_night(self, sky_number: u32) -> Night {
 
 // Adds a landing to the book as it is now. Returns none if it wasn't saved.
 pub fn BookFile.record(self, sky_number: u32, descent: Game) -> News? {
-  proved require descent.ending == :landed
+  proved require descent.ending == :landed and descent.start_cloud == 0
   claim never uses files except [io.update]
   claim before with_landing(_, number, landing) {
     number == sky_number and identical(landing, descent)
@@ -60,7 +60,7 @@ pub fn BookFile.record(self, sky_number: u32, descent: Game) -> News? {
 
 // What the file is to hold after a landing. It fails unless the file held a book.
 fn with_landing(contents: [u8], sky_number: u32, descent: Game) -> (Text, News) {
-  proved require descent.ending == :landed
+  proved require descent.ending == :landed and descent.start_cloud == 0
 
   // What's written reads back as a book that has every record of the old one, or a better one.
   claim if succeeds {

@@ -131,6 +131,9 @@ pub fn Game.rehearsal(self) -> Game {
   }
 }
 
+// Whether it skipped the top of the sky.
+pub fn Game.is_practice(self) -> Bool { @start_cloud > 0 }
+
 pub fn Game.cloud(self) -> Cloud { @sky.clouds[@last_cloud] }
 
 pub fn Game.ticks_to_bedtime(self) -> Int { @sky.bedtime() - @now }

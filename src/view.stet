@@ -55,7 +55,7 @@ fn wait_for_choice(edit app: App, file: BookFile) {
   if app.is_paused and (ui.is_pressed(:enter) or is_typed('p')) { app.resume() }
   if ui.is_pressed(:tab) { app.turn_card() }
   if is_typed('b') { app.open_book(file) }
-  if is_typed('r') { app.start(app.sky_number, app.night()) }
+  if is_typed('r') { app.start(app.sky_number, app.night(), app.game.start_cloud) }
   if is_typed('n') {
     next_sky = app.sky_number +% 1
     app.start(next_sky, file.opening_night(next_sky))

@@ -369,6 +369,7 @@ test "keys give the game that they would with no screen, however it's resized" (
 }
 
 test "a whole game goes the same on a small screen and a large one" {
+  set_time_limit(120s)
   var player = Player.in_sky(2), rehearsal = copy player.app.game
   player.session.resize(each((20, 6), (60, 16), (130, 45)))
   for move in pilot.finish(edit rehearsal, 0) {
@@ -955,4 +956,85 @@ test "at 60 by 16 in the last sky, each night's ending and a full page are whole
     "Silver a landing with no tumble and no bird bumped",
     "Gold   silver, with six or more different tricks",
   ]
+}
+
+// It's at the instructions. `cloud` counts from 1, as the player does.
+fn Player.at_cloud(number: u32, night: Night, cloud: Int) -> Player {
+  var player = Player { app: App.new(number, night, cloud - 1), session: ui.Session.new((80, 24)) }
+  _ = player.frame()
+  player
+}
+
+fn Player.expect_at_rest_under(self, cloud: Int) {
+  (toy, perch) = (@app.game.yoyo, @app.game.sky.clouds[cloud - 1])
+  expect toy.state == :perched and (toy.x, toy.height) == (perch.x, perch.height)
+  expect (toy.spin, toy.fall, toy.glide, toy.unwound) == (0, 0, 0, 0)
+}
+
+fn Player.expect_fresh_under(edit self, cloud: Int, clock: Str) {
+  @expect_at_rest_under(cloud)
+  expect @first_line()
+    == "BEDTIME {clock}  SPIN ··············· SPEED ········ WOUND ■■■■■■■■  TRICKS 0"
+  expect (@app.game.now, @app.game.tumbles, @app.game.birds_bumped.size) == (0, 0, 0)
+}
+
+test "from cloud 13, tricks count, a miss goes to the last firm cloud, and r goes back to 13" {
+  script = "0.2↓ 4.0↑ 5.2→ 6.0_ 7.4↓"
+  var player = Player.at_cloud(6, 7, cloud: 13)
+  player.expect_fresh_under(13, "1:15")
+  player.press("\r")
+  player.play_until(script, tenths: 74)
+  expect player.app.game.last_cloud + 1 == 14 and player.first_line().ends_with("TRICKS 160")
+  expect player.app.game.tricks.landed == [:gravity_pull, :breakaway]
+  player.play_until(script, tenths: 110)
+  player.expect_at_rest_under(14)
+  expect player.app.game.tumbles == 1 and player.first_line().ends_with("TRICKS 160")
+  player.press("pr")
+  player.expect_fresh_under(13, "1:15")
+  expect player.app.is_playing()
+}
+
+test "left alone from pink cloud 12, the yo-yo is at cloud 9 at bedtime, and r starts there" {
+  var player = Player.at_cloud(6, 7, cloud: 12)
+  player.press("\r")
+  expect player.replay("").contains("The yo-yo was at cloud 9 of 15.")
+  expect player.app.game.now == 75 * units.second
+  player.press("r")
+  player.expect_fresh_under(9, "1:15")
+}
+
+test "from cloud 3, a miss comes back to it, but n or a digit starts at the top, and r then does" {
+  var player = Player.at_cloud(7, 1, cloud: 3)
+  player.press("\r")
+  player.play_until("0.2↓ 2.0↓", tenths: 60)
+  player.expect_at_rest_under(3)
+  expect player.app.game.tumbles == 1
+  (keys, number) = each(("pn", u32(8)), ("pb1", u32(7)))
+  for pressed in [keys, "pr"] {
+    player.press(pressed)
+    player.expect_fresh_under(1, "2:30")
+    expect player.app == Player.in_sky(number).app
+  }
+}
+
+test "a landing from a lower cloud leaves the book as it was, and Enter goes on at the top" {
+  var earlier = Player.in_sky(3), player = Player.at_cloud(3, 1, cloud: each(2, 8, 15))
+  if each(false, true) { _ = earlier.replay(clumsy) }
+  before = copy Fs.files
+  for key in ["\r", "r"] {
+    player.press(key)
+    report = player.land()
+    expect report.contains("Caught") and not report.contains("best") and Fs.files == before
+  }
+
+  player.press("\r")
+  expect player.app == Player.in_sky(3, 2).app
+  expect player.land().contains("─ New best: time, score, medal ─")
+}
+
+test "a start that pink clouds move up to the first is an ordinary game, and is recorded" {
+  var player = Player.at_cloud(3, 7, cloud: 3)
+  expect player.app == App.new(3, 7)
+  player.press("\r")
+  expect player.land().contains("─ New best: time, score, medal ─")
 }

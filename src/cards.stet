@@ -33,11 +33,18 @@ fn trick_lines() -> List<Run> {
   Trick.all.map(trick => line("★ {trick.title.pad_end(15)}{trick.how}"))
 }
 
-pub fn instructions(sky_number: u32, night: Night, has_begun: Bool) -> Card {
+// It takes the blank row under the title, since the smallest screen has no room for a longer title.
+fn practice_line(descent: Game) -> Run {
+  if not descent.is_practice() { return line("") }
+  line("Practice from cloud {descent.start_cloud + 1}. A landing won't be saved.")
+}
+
+pub fn instructions(sky_number: u32, descent: Game) -> Card {
+  (night, has_begun) = (descent.sky.night, descent.now > 0)
   state = if has_begun { "paused" } else { "reach the child by bedtime" }
   keys: List<Run> = [
     heading("{game_title(sky_number, night)}: {state}"),
-    line(""),
+    practice_line(descent),
     line("↓      unwind, and turn the fall into spin; again to let go"),
     line("↑      spend spin on climbing back"),
     line("← →    spend spin on a scoot, or on a leap from the top"),
@@ -53,7 +60,8 @@ pub fn instructions(sky_number: u32, night: Night, has_begun: Bool) -> Card {
 // A screen that has no room for all of the instructions shows them a side at a time.
 pub type Side = keys | tricks
 
-pub fn side_of_instructions(side: Side, sky_number: u32, night: Night, has_begun: Bool) -> Card {
+pub fn side_of_instructions(side: Side, sky_number: u32, descent: Game) -> Card {
+  (night, has_begun) = (descent.sky.night, descent.now > 0)
   top = heading(game_title(sky_number, night) + if has_begun { ": paused" } else { "" })
   (body, other_side) = match side {
     :keys => (brief_key_lines(), "the tricks")
@@ -61,7 +69,7 @@ pub fn side_of_instructions(side: Side, sky_number: u32, night: Night, has_begun
   }
 
   bottom = heading("{choices(has_begun)} · Tab shows {other_side}")
-  Card { lines: [top, line("")] + body + [line(""), bottom] }
+  Card { lines: [top, practice_line(descent)] + body + [line(""), bottom] }
 }
 
 fn brief_key_lines() -> List<Run> {
@@ -110,7 +118,12 @@ pub fn landing(sky_number: u32, descent: Game, news: News?) -> Card {
 
   if descent.tricks.landed.is_empty() { lines.push(line("No tricks")) }
   lines.push(heading(entry("Score", "{earned.score}")))
-  footnote = if news is some(bests) { new_bests(bests) } else { "This landing wasn't saved" }
+  footnote = match news {
+    some(bests) => new_bests(bests)
+    none if descent.is_practice() => "From cloud {descent.start_cloud + 1}, so not saved"
+    none => "This landing wasn't saved"
+  }
+
   Card { title: end_title(sky_number, descent.sky.night), lines, footnote }
 }
 

@@ -84,12 +84,11 @@ fn draw_card(edit frame: Frame, app: App) {
       cards.draw(edit frame, cards.too_late(app.sky_number, app.game), across: 50, down: 50)
     }
     none => if app.is_paused {
-      has_begun = app.game.now > 0
-      whole = cards.instructions(app.sky_number, app.night(), has_begun)
+      whole = cards.instructions(app.sky_number, app.game)
       card = if cards.fits(frame, whole) {
         whole
       } else {
-        cards.side_of_instructions(app.card_side, app.sky_number, app.night(), has_begun)
+        cards.side_of_instructions(app.card_side, app.sky_number, app.game)
       }
 
       cards.draw(edit frame, card, across: 50, down: 50)

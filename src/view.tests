@@ -1038,3 +1038,63 @@ test "a start that pink clouds move up to the first is an ordinary game, and is 
   player.press("\r")
   expect player.land().contains("─ New best: time, score, medal ─")
 }
+
+test "the instructions name the cloud that it really starts under, unless that's the first" {
+  (chosen, named) = each((13, 13), (12, 9), (2, 2), (1, 1))
+  var player = Player.at_cloud(6, 7, chosen)
+  player.session.resize(each((80, 24), (60, 16)))
+  expected: Text = if named == 1 {
+    ""
+  } else {
+    "Practice from cloud {named}. A landing won't be saved."
+  }
+
+  for keys in ["", "\t", "\rp", "rp"] {
+    player.press(keys)
+    expect player.card()[1] == expected
+  }
+
+  player.press("np")
+  expect player.card()[1] == ""
+}
+
+test "in practice, at any size, the instructions and the report are whole" (
+  columns: Columns,
+  rows: Rows,
+) {
+  var player = Player.at_cloud(4294967295, 1, cloud: each(2, 10, 15))
+  cloud = player.app.game.last_cloud + 1
+  player.session.resize(each((60, 16), (columns, rows)))
+  for _ in 0..2 {
+    expect player.card()[1] == "Practice from cloud {cloud}. A landing won't be saved."
+    player.expect_whole_instructions()
+    player.press("\r")
+    player.wait(1)
+    player.press("p")
+  }
+
+  player.press("\r")
+  expect player.land().contains("─ From cloud {cloud}, so not saved ─")
+  expect player.card()[0].starts_with("Caught")
+}
+
+fn Player.marker_row(edit self) -> Int? {
+  @screen().lines().find_where(line => line.ends_with("●"))
+}
+
+test "from any cloud, the view and the track's marker are there from the first picture" (
+  number: u32,
+) {
+  (night, (columns, rows)) = (pilot.any_night(number), each((60, 16), (80, 24)))
+  for cloud in 1..=15 {
+    var player = Player.at_cloud(number, night, cloud)
+    player.session.resize((columns, rows))
+    (descent, camera) = (copy player.app.game, player.app.camera)
+    row = 1 + descent.yoyo.height * (rows - 3) / descent.sky.hand_height()
+    expect player.marker_row() == row
+    player.press("\r")
+    sight.expect_in_sight(sight.cells(player.frame()), descent)
+    for _ in 0..units.second { player.app.advance() }
+    expect player.app.camera == camera and player.marker_row() == row
+  }
+}

@@ -7,6 +7,7 @@ by turning each fall into spin and spending it well. Each sky has a week of hard
     tmp/main                # the first sky, on its first night that isn't yet won
     tmp/main --sky 7        # each number is another
     tmp/main --night 5      # any night from 1 to 7
+    tmp/main --cloud 13     # practice, starting under any cloud from 1 to 15
     tmp/main --book FILE    # another record book than .yoyo-book in the home folder
 
 It's best at 80 by 24 or larger, in a terminal with full color. It fits 60 by 16, with shorter gauges
@@ -56,10 +57,20 @@ Any landing earns **bronze**. One with no tumble and no bird bumped earns **silv
 six or more different tricks earns **gold**. The score is the tricks' points, and 10 for each whole
 second left.
 
-The book keeps the best time, score and medal for each sky and night, each separately. A landing is
-saved at once, and its report says which of the three are new bests. Several games can share a book.
+The book keeps the best time, score and medal for each sky and night, each separately. A landing from
+the top is saved at once, and its report says which are new bests. Several games can share a book.
 A missing or empty file is an empty book, and a file that can't be read as one is never changed.
 Then, or if saving fails, you can still play, and the report says that the landing wasn't saved.
+
+## Practice
+`--cloud N` starts under the Nth cloud from the top, as the bedtime card counts them, or under the
+nearest firm one above it if that's pink. It goes with the other options. The yo-yo is wound up and
+at rest, with all of the night's time, and a miss brings it back there until it hooks another firm
+cloud. r starts again from the same cloud, while Enter after a landing, n and the book's digits start
+at the top.
+
+A landing from below the first cloud gets its report, but **isn't saved in the book** and doesn't
+win the night. The instructions and the report both say so.
 
 ## What's proved
 For any sky, any night and any keys:

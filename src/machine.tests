@@ -1,6 +1,6 @@
 // These tests run the real main several times on one simulated machine, and share its disk.
 import extra/tui
-import server/scenarios { HostProcess, becomes_true, read_file, start_command, wait }
+import server/scenarios { HostProcess, becomes_true, read_file, run_command, start_command, wait }
 import ./main
 import ./scripts { action_at, keys_for, quick, showy }
 import ./units { second, tick }
@@ -103,5 +103,31 @@ test "a kill, a power cut or a bad disk during a save loses no earlier record" w
     } else {
       expect page.contains("0:41.08    1730   Gold") or page.contains("0:43.48    1730   Gold")
     }
+  })
+}
+
+test "--cloud 1 is an ordinary game, and a lower cloud never changes the book" with scenarios {
+  scenarios.run(main.main, autostart: false, () => {
+    expect screen(open_game("--sky 7 --cloud 3 --book ours")).contains("no. 7, night 1")
+    expect land(open_game("--sky 3 --cloud 15 --book ours"), "0.2↓ 2.0↓").contains("Caught")
+    expect read_file("ours") is none
+
+    whole = open_game("--sky 3 --cloud 1 --book ours")
+    expect screen(whole) == screen(open_game("--sky 3 --book ours"))
+    report = land(whole, quick)
+    expect report.contains("Caught, in 0:41.08!     Silver")
+      and report.contains("Score                     1580")
+    expect report.contains("─ New best: time, score, medal ─")
+    expect screen(open_game("--sky 3 --cloud 15 --book ours")).contains("no. 3, night 2")
+
+    practice = open_game("--sky 3 --night 1 --cloud 15 --book ours")
+    expect land(practice, "0.2↓ 2.0↓").contains("─ From cloud 15, so not saved ─")
+    expect press(practice, "b").contains("0:41.08    1580   Silver")
+  })
+}
+
+test "--help gives --cloud" with scenarios {
+  scenarios.run(main.main, autostart: false, () => {
+    expect run_command("--help").stdout.contains("--cloud N")
   })
 }

@@ -15,15 +15,19 @@ import ./view
 // Nothing is written but a landing.
 claim never uses files except [files.read, App.tick]
 
+// Clouds are counted from the top, as on the bedtime card.
+type CloudNumber = Int where 1 <= it <= 15
+
 // Get a yo-yo from the top of the sky to a child's hand before bedtime.
 data Options {
-  sky: u32 = 1,     // which sky to start in
-  night: Night?,    // which night, if not the first that isn't yet won
-  book: cli.File?,  // the record book, if not .yoyo-book in the home folder
+  sky: u32 = 1,            // which sky to start in
+  night: Night?,           // which night, if not the first that isn't yet won
+  cloud: CloudNumber = 1,  // which cloud to start under, for practice
+  book: cli.File?,         // the record book, if not .yoyo-book in the home folder
 }
 
 Options is cli.Cli {
-  sky as "--sky N", night as "--night N", book as "--book FILE"
+  sky as "--sky N", night as "--night N", cloud as "--cloud N", book as "--book FILE"
 }
 
 // How long the program has to finish after a signal such as SIGTERM.
@@ -50,7 +54,8 @@ fn book_at_home() -> Path? {
 fn main() -> u8 {
   options = cli.read<Options>("yoyo") catch e { return cli.report(e) }
   file = BookFile { path: options.book?.path() else book_at_home() }
-  var app = App.new(options.sky, options.night else file.opening_night(options.sky))
+  night = options.night else file.opening_night(options.sky)
+  var app = App.new(options.sky, night, options.cloud - 1)
   ending = run_on_screen(edit app, file) catch e {
     return io.report(1, "yoyo: can't use the terminal: {e}")
   }

@@ -59,3 +59,17 @@ test "a night that isn't 1 to 7 is refused, as a bad sky is" {
   Env.arguments = [option, value]
   expect main() == 2 and Stdout.out.is_empty() and Log.lines.any(line => line.contains(option))
 }
+
+test "--cloud chooses the cloud, or the nearest firm one above it" {
+  run_as_written()
+  (chosen, named) = each(("13", 13), ("12", 9), ("15", 15))
+  Env.arguments = ["--sky", "6", "--night", "7", "--cloud", chosen]
+  Stdin.after(1s, "q")
+  expect main() == 0 and Stdout.out.contains("Practice from cloud {named}.")
+  expect Stdout.out.contains("no. 6, night 7") and Stdout.out.contains("BEDTIME 1:15")
+}
+
+test "a cloud that isn't 1 to 15 is refused, as a bad night is" {
+  Env.arguments = ["--cloud", each("0", "16", "x", "-1", "")]
+  expect main() == 2 and Stdout.out.is_empty() and Log.lines.any(line => line.contains("--cloud"))
+}

@@ -73,9 +73,12 @@ A landing from below the first cloud gets its report, but **isn't saved in the b
 win the night. The instructions and the report both say so.
 
 ## What's proved
-For any sky, any night and any keys:
+For any sky, any night, any starting cloud and any keys:
 
 **Motion**
+- A game starts under the cloud that it's given, or the nearest firm one above it. The yo-yo is wound
+  up with no speed or spin, no time has gone, and there are no points, tumbles or birds bumped.
+  Which cloud the option and each key give it is only tested.
 - Outside a gust, height, speed and spin never add up to more than they did before. A gust adds a
   fixed amount at most in each tick. The rescuing gust lifts, but adds no speed or spin.
 - Wound and unwound string always total the same length, and a hooked yo-yo hangs under its cloud
@@ -95,8 +98,8 @@ For any sky, any night and any keys:
 - A miss is rescued in the same tick, and counts as one tumble. A rescue begins only on the ground,
   at more than the speed of a 14-row fall, or on a ledge where the yo-yo has all but stopped or has
   met a bird.
-- A rescue moves the yo-yo only toward the last firm cloud that it hooked, never stalls, and ends
-  with it wound up and at rest under that cloud.
+- A rescue moves the yo-yo only toward the last firm cloud that it hooked or started under, never
+  stalls, and ends with it wound up and at rest under that cloud.
 
 **The landing**
 - The game is won exactly when the loose, wound-up yo-yo comes to the child's hand by bedtime, and
@@ -110,8 +113,8 @@ For any sky, any night and any keys:
 **Medals and the book**
 - A landing's medal follows the rules above, from its counts of tumbles, birds and tricks. Its score
   is its tricks' points, and 10 for each whole second before the night's bedtime.
-- Only a landing is recorded, once, in the tick that it happens, and under the sky and night that
-  were started. The program writes no file in any other way.
+- Only a landing from the first cloud is recorded, once, in the tick that it happens, and under the
+  sky and night that were started. The program writes no file in any other way.
 - Recording it changes no other sky or night. Each of the three bests becomes the landing's just if
   that's better or is the first, and is new just then. None is lost or made worse.
 - The text that's made for a save is a book with all the records of the one that was read, or
@@ -130,14 +133,17 @@ The proofs stop at the game's state, the view's edges and that count, and say no
 drawn. Nor do they rule out a panic, such as an overflow. That's checked at run time, as is that a
 sky's first cloud is firm.
 
-**That nights 2 to 7 can be won** is checked each time that one is laid out. A tryout presses each
-key at least a third of a second after the last, and after its hint appears. It has to land with no
-tumble or bump and ten seconds to spare, or the night is dealt again. That a layout is kept only if
-the tryout passes it is proved, but the tryout itself is only tested, by replaying its keys.
+**That nights 2 to 7 can be won** from the top is checked each time that one is laid out. A tryout
+presses each key at least a third of a second after the last, and after its hint appears. It has to
+land with no tumble or bump and ten seconds to spare, or the night is dealt again. That a layout is
+kept only if the tryout passes it is proved, but the tryout itself is only tested, by replaying its
+keys.
 
 ## What's only tested
 - **That night 1 can be won** with no mishap and time to spare, and that no run of blunders leaves
   the yo-yo stuck on any night. A test pilot plays generated skies by the hints, and throws early.
+- **That a night can be won from any lower cloud** in the same way, that no gust or bird reaches a
+  yo-yo that waits there, and that the view and the track's marker are there from the start.
 - **That the book's file is safe** through a kill, a power cut or a failing disk, that games which
   share it lose none of each other's records, and that any other file is left alone.
 - **Each night's bedtime, birds and pink clouds,** and that the layouts of 30 skies haven't changed.

@@ -91,8 +91,8 @@ For any sky, any night, any starting cloud and any keys:
   is in reach overhead, and never one that has dissolved or that the yo-yo last left.
 - A pink cloud lasts three seconds from when it's first hooked, and forms again after a miss.
 - Apart from a key, only a bird, the ground or a pink cloud's end takes the yo-yo off its cloud.
-- Outside a rescue, a bird that touches the yo-yo leaves it no cloud and no spin. No other bird is
-  counted, and none is counted twice or forgotten.
+- Outside a rescue, a bird that touches the yo-yo leaves it no cloud and no spin. Only such a bird
+  is counted as bumped, never twice, and it then stays counted.
 
 **Rescues**
 - A miss is rescued in the same tick, and counts as one tumble. A rescue begins only on the ground,
@@ -105,33 +105,35 @@ For any sky, any night, any starting cloud and any keys:
 - The game is won exactly when the loose, wound-up yo-yo comes to the child's hand by bedtime, and
   is lost only at bedtime. After either, its time and tricks never change.
 - Tricks count only on hooking a cloud that's farther on than any before, or on landing. A miss or
-  a bird's hit loses those that haven't counted, and nothing loses those that have.
-- A Close Shave takes a bird that's near, and that has never touched the yo-yo outside a rescue. Any
-  such touch, even one that isn't a hit, loses a Close Shave that hasn't counted.
-- While the game is paused, no tick or move changes it.
+  a bird's hit loses those that haven't counted, and nothing loses those that have. That a trick
+  which was made does get counted is only tested.
+- A Close Shave needs a nearby bird that has never touched the yo-yo. Any bird's touch, even one
+  that isn't a hit, loses a Close Shave that hasn't counted. Touches during a rescue are ignored.
+- While the game is paused, no move changes it. That its clock stands still is only tested.
 
 **Medals and the book**
 - A landing's medal follows the rules above, from its counts of tumbles, birds and tricks. Its score
   is its tricks' points, and 10 for each whole second before the night's bedtime.
-- Only a landing from the first cloud is recorded, once, in the tick that it happens, and under the
-  sky and night that were started. The program writes no file in any other way.
-- Recording it changes no other sky or night. Each of the three bests becomes the landing's just if
-  that's better or is the first, and is new just then. None is lost or made worse.
-- The text that's made for a save is a book with all the records of the one that was read, or
-  better ones. Reading the file, and putting that text safely in its place, are only tested.
-- The night that a book gives for opening a sky is the first with no record, or else night 7.
+- A landing from the first cloud starts one save, at once, under the sky and night being played.
+  Nothing else starts a save or writes a file.
+- Adding a landing to a book changes no other sky or night. Its time, score and medal each become
+  the new best exactly when they beat the old one, or there was none.
+- What's prepared for saving keeps every record that was read from the book, or a better one.
+- A book's opening night for a sky is the first with no record, or else night 7.
+
+These stop short of the file. Reading it, and that the new landing really gets into it, are only
+tested.
 
 **The view**
 - With a picture of at least 60 columns and 14 rows, as on a 60 by 16 screen, no part of the yo-yo
   is off any edge of the view or under the track, and there's room below it for the first two rows
   of a rescuing gust.
 - Sideways, the view moves only the way that the yo-yo does, and never farther.
-- The count of a gauge's lit cells is all of them just when its value is full, and none just when
-  that's 0. Which value it's given, and drawing it, are only tested.
+- A gauge has all of its cells lit exactly when its value is full, and none exactly when that's 0.
+  Which value it's given is only tested.
 
-The proofs stop at the game's state, the view's edges and that count, and say nothing of what's
-drawn. Nor do they rule out a panic, such as an overflow. That's checked at run time, as is that a
-sky's first cloud is firm.
+The proofs cover the numbers behind the picture, and not the drawing itself. Nor do they rule out a
+crash: an overflow, or a sky whose first cloud is pink, would be caught only at run time.
 
 **That nights 2 to 7 can be won** from the top is checked each time that one is laid out. A tryout
 presses each key at least a third of a second after the last, and after its hint appears. It has to

@@ -3,13 +3,18 @@ import extra/tui
 import server/scenarios { HostProcess, becomes_true, read_file, run_command, start_command, wait }
 import ./main
 import ./scripts { action_at, keys_for, quick, showy }
+import ./sight { Cells }
 import ./units { second, tick }
 
-fn screen(process: HostProcess) -> Text {
+fn frame(process: HostProcess) -> tui.Frame {
   var pane = tui.Pane.new(80, 24, 0)
   _ = pane.push(process.terminal_output().bytes)
-  pane.frame(0).text()
+  pane.frame(0)
 }
+
+fn screen(process: HostProcess) -> Text { frame(process).text() }
+
+fn cells(process: HostProcess) -> Cells { sight.cells(frame(process)) }
 
 fn press(process: HostProcess, keys: Str) -> Text {
   process.type_text(keys)
@@ -129,5 +134,52 @@ test "--cloud 1 is an ordinary game, and a lower cloud never changes the book" w
 test "--help gives --cloud" with scenarios {
   scenarios.run(main.main, autostart: false, () => {
     expect run_command("--help").stdout.contains("--cloud N")
+  })
+}
+
+const in_16_colors = "TERM=xterm"
+const in_full_color = "TERM=xterm COLORTERM=truecolor"
+
+// Plays for three seconds, until the yo-yo is just above the hand, and returns that screen. Then it
+// lands, and all of the words on the way have to be legible.
+fn drop_to_hand(terminal: Str) -> Cells {
+  player = open_game("{terminal} --sky 3 --cloud 15")
+  sight.expect_legible(cells(player))
+  type_script(player, "0.2↓ 2.2↓")
+  wait(800ms)
+  above_hand = cells(player)
+  sight.expect_legible(above_hand)
+  wait(1s)
+  expect screen(player).contains("Caught, in 0:03.28!     Silver")
+  expect screen(player).contains("Score                     1560")
+  sight.expect_legible(cells(player))
+  above_hand
+}
+
+test "in 16 colors, the words can be read, and the yo-yo shows on its way to the hand"
+    with scenarios {
+  scenarios.run(main.main, autostart: false, () => {
+    (full, shown) = (drop_to_hand(in_full_color), drop_to_hand(in_16_colors))
+    marks = sight.marks_of(shown, full, color => sight.is_one_of(color, "rRYWf"))
+    expect marks.size >= 25 and marks.all(mark => mark.color != mark.sky)
+  })
+}
+
+test "in 16 colors, all that matters shows through dusk, up to the bedtime card" with scenarios {
+  scenarios.run(main.main, autostart: false, () => {
+    options = "--sky 6 --night 7 --cloud 15"
+    (full, player) = (open_game("{in_full_color} {options}"), open_game("{in_16_colors} {options}"))
+    full.type_text("\r")
+    player.type_text("\r")
+    wait(tick / 2)
+    for _ in 0..15 {
+      marks =
+        sight.marks_of(cells(player), cells(full), color => sight.is_one_of(color, "rRYWcsko"))
+      expect marks.size >= 80 and marks.all(mark => mark.color != mark.sky)
+      wait(5s)
+      sight.expect_legible(cells(player))
+    }
+
+    expect screen(player).contains("It's bedtime.")
   })
 }

@@ -1,4 +1,5 @@
 // Reads a screen as a player would, knowing only what things look like.
+import colors
 import extra/tui { Color, Frame, Style }
 import ./game { Game }
 import ./sprites
@@ -24,7 +25,9 @@ pub fn Cell.halves(self) -> [Color; 2] {
 }
 
 // Whether it's one of these colors, named as in the sprites.
-fn is_one_of(color: Color, codes: [u8]) -> Bool { codes.any(code => color == sprites.paint(code)) }
+pub fn is_one_of(color: Color, codes: [u8]) -> Bool {
+  codes.any(code => color == sprites.paint(code))
+}
 
 pub fn is_bird_color(color: Color) -> Bool { is_one_of(color, "ko") }
 
@@ -76,4 +79,87 @@ pub fn expect_in_sight(screen: Cells, descent: Game) {
   }
 
   expect has_gust_under(screen, toy) == (descent.yoyo.state is :carried)
+}
+
+// xterm's own values for its first 16 colors.
+const xterm_colors: [Int; 16] = [
+  0x000000, 0xcd0000, 0x00cd00, 0xcdcd00, 0x0000ee, 0xcd00cd, 0x00cdcd, 0xe5e5e5,
+  0x7f7f7f, 0xff0000, 0x00ff00, 0xffff00, 0x5c5cff, 0xff00ff, 0x00ffff, 0xffffff,
+]
+
+fn numbered_channels(number: Int) -> [Int; 3] {
+  if number >= 232 { return [8 + 10 * (number - 232); 3] }
+  if number < 16 {
+    rgb = xterm_colors[number]
+    return [rgb >> 16, (rgb >> 8) & 255, rgb & 255]
+  }
+
+  (levels, at) = ([0, 95, 135, 175, 215, 255], number - 16)
+  [levels[at / 36], levels[at / 6 % 6], levels[at % 6]]
+}
+
+fn channels(color: Color) -> [Int; 3] {
+  named: [Color; 8] = [:black, :red, :green, :yellow, :blue, :magenta, :cyan, :white]
+  match color {
+    :rgb(red, green, blue) => [red, green, blue]
+    :numbered(number) => numbered_channels(number)
+    else => numbered_channels(named.find(color) else panic("it's left to the terminal's theme"))
+  }
+}
+
+fn luminance(color: Color) -> F64 {
+  light = channels(color).map(channel => colors.srgb_to_linear(F64(channel) / 255.0))
+  0.2126 * light[0] + 0.7152 * light[1] + 0.0722 * light[2]
+}
+
+// How many times brighter one color looks than another, as the web's accessibility guidelines have
+// it. They ask for 4.5 in text.
+pub fn contrast(color: Color, behind: Color) -> F64 {
+  (luminance(color) + 0.05) / (luminance(behind) + 0.05)
+}
+
+// The top and bottom lines, and any card, are light on dark.
+pub fn expect_legible(screen: Cells) {
+  for row, line in screen {
+    is_all_words = row == 0 or row == screen.size - 1
+    for cell in if is_all_words { line } else { card_in(screen, row) } {
+      if cell.char != ' ' {
+        expect contrast(cell.style.color, cell.style.background) >= 4.5
+      }
+    }
+  }
+}
+
+fn card_in(screen: Cells, row: Int) -> [Cell] {
+  top = screen.find_where(line => line.any(cell => cell.char == '╭')) else return []
+  bottom = screen.find_where(line => line.any(cell => cell.char == '╯')) else panic("it's cut off")
+  left = screen[top].find_where(cell => cell.char == '╭') else panic("it was just found")
+  right = screen[bottom].find_where(cell => cell.char == '╯') else panic("it was just found")
+  if top <= row <= bottom { screen[row][left..=right] } else { [] }
+}
+
+// Like `halves`, but a letter counts as both.
+fn Cell.marks(self) -> [Color; 2] {
+  if @char is ' ' | '█' | '▀' | '▄' { @halves() } else { [@style.color, @style.color] }
+}
+
+// A pixel or a letter, as some terminal shows it.
+pub data Mark { color: Color, sky: Color }
+
+// How some things look on `screen`. They're found by their colors in `full`, which is the same
+// moment in full color.
+pub fn marks_of(screen: Cells, full: Cells, is_wanted: fn(Color) -> Bool) -> List<Mark> {
+  var marks = List<Mark>()
+  for row, line in full {
+    bare = line.find_where(cell => cell.char == ' ') else continue
+    for column, cell in line {
+      for half, color in cell.marks() {
+        if color == line[bare].style.background or not is_wanted(color) { continue }
+        shown = screen[row]
+        marks.push(Mark { color: shown[column].marks()[half], sky: shown[bare].style.background })
+      }
+    }
+  }
+
+  marks
 }

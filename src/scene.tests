@@ -1,3 +1,4 @@
+import colors { ColorSupport }
 import random { Rng }
 import ./app { App }
 import ./coach
@@ -398,4 +399,63 @@ test "the track's marker goes from the top row to the bottom, in step with the y
   }
 
   expect (marked.first(), marked.last()) == (0, 20)
+}
+
+// The yo-yo, its string, the hand, a bird, a cloud, a rainbow or a gust's marks.
+fn is_in_play(color: Color) -> Bool {
+  sight.is_one_of(color, "rRYWcskof")
+    or sprites.rainbow.has(color)
+    or [string_color, gust_color, wisp_color, lit_cloud_color].has(color)
+}
+
+fn marks_in(
+  state: App,
+  size: (Int, Int),
+  palette: ColorSupport,
+  is_wanted: fn(Color) -> Bool,
+) -> List<sight.Mark> {
+  var frame = Frame.new(size)
+  draw(edit frame, state.game, state.camera)
+  sight.marks_of(sight.on_terminal(frame, palette), screen_of(state, size), is_wanted)
+}
+
+test "at any height and hour, nothing in play has the color of the sky behind it" (number: u32) {
+  (night, palette) = (pilot.any_night(number), ColorSupport.ansi16)
+  var rng = random.new(number)
+  for cloud in [0, rng.between(1, 13), 14] {
+    var state = App.new(number, night, cloud)
+    state.resume()
+    for _ in 0..rng.below(state.game.sky.bedtime()) { state.advance() }
+    for _ in 0..6 {
+      marks = marks_in(state, (rng.between(60, 100), rng.between(14, 40)), palette, is_in_play)
+      expect not marks.is_empty() and marks.all(mark => mark.color != mark.sky)
+      for _ in 0..rng.below(2 * second) { play_carelessly(edit state, edit rng) }
+    }
+  }
+}
+
+// The colors that a picture's pixels get on a terminal with only 16.
+fn in_16_colors(picture: Picture) -> List<Color> {
+  var frame = Frame.new((picture.columns, picture.rows))
+  picture.show(edit frame, _ => :usual)
+  var shown = List<Color>()
+  for line in sight.on_terminal(frame, :ansi16) {
+    for cell in line {
+      for color in cell.halves() {
+        if color is not :usual { shown.push_unique(color) }
+      }
+    }
+  }
+
+  shown
+}
+
+test "in 16 colors, the house and the rest of the scenery have none of the yo-yo's" {
+  var toy = Picture.new(80, 22, left: 0, top: 10), behind = copy toy
+  draw_yoyo(edit toy, App.new(1).game)
+  scenery.draw_heavens(edit behind, dusk: 0)
+  scenery.draw_garden(edit behind, ground: -28, child_x: 30, is_lit: each(true, false))
+  (yoyo_colors, scenery_colors) = (in_16_colors(toy), in_16_colors(behind))
+  expect yoyo_colors.size == 4 and scenery_colors.size >= 4
+  expect not scenery_colors.any(color => yoyo_colors.has(color))
 }

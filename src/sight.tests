@@ -1,5 +1,5 @@
 // Reads a screen as a player would, knowing only what things look like.
-import colors
+import colors { ColorSupport }
 import extra/tui { Color, Frame, Style }
 import ./game { Game }
 import ./sprites
@@ -12,6 +12,14 @@ pub fn cells(frame: Frame) -> Cells {
   frame.runs().map(runs => {
     runs.flat_map(run => run.text.char_list().map(char => Cell { char, style: run.style }))
   })
+}
+
+// What a terminal with these colors makes of a frame.
+pub fn on_terminal(frame: Frame, palette: ColorSupport) -> Cells {
+  var display = tui.Display.new(tui.Modes { palette })
+  var pane = tui.Pane.new(frame.columns, frame.rows, 0)
+  _ = pane.push(display.draw(frame).bytes)
+  cells(pane.frame(0))
 }
 
 // The colors of its upper and lower pixels.

@@ -1,5 +1,6 @@
 // A Session runs the view with no terminal.
 
+import colors { ColorSupport }
 import random { Rng }
 import system { FakeDisk, FakeLog }
 import ./game { Action }
@@ -1096,5 +1097,27 @@ test "from any cloud, the view and the track's marker are there from the first p
     sight.expect_in_sight(sight.cells(player.frame()), descent)
     for _ in 0..units.second { player.app.advance() }
     expect player.app.camera == camera and player.marker_row() == row
+  }
+}
+
+fn Player.expect_legible(edit self, palette: ColorSupport) {
+  sight.expect_legible(sight.on_terminal(@frame(), palette))
+}
+
+test "in any colors, the gauges, the hints and every card are light on dark" {
+  palette = each(ColorSupport.ansi16, :ansi256, :true_color)
+  var player = Player.at_title(each((80, 24), (60, 16)))
+  for keys in ["", "\t", "b", "1"] {
+    player.press(keys)
+    player.expect_legible(palette)
+  }
+
+  // One game lands, and the other runs out of time.
+  for script in [quick, ""] {
+    player.app.start(3, 1)
+    while player.app.is_playing() {
+      player.play_until(script, tenths: player.app.game.now * 10 / units.second + 34)
+      player.expect_legible(palette)
+    }
   }
 }

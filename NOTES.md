@@ -36,6 +36,8 @@ They hold on every night, and from whichever cloud the yo-yo starts.
     cloud.
 14. **No saved record is ever lost or made worse,** even if two games share the book or one is
     killed while saving. A file that can't be read as a book is never changed.
+15. **Nothing in play has the color of the sky behind it,** in 16 colors, at any height and hour.
+    That's the yo-yo, its string, the child's hand, a bird, a cloud, a rainbow and a gust's marks.
 
 ## Other rules
 - The sky has no walls. The view follows the yo-yo out past either side and back, sliding just
@@ -73,6 +75,8 @@ They hold on every night, and from whichever cloud the yo-yo starts.
 - A stage has one line of birds at most, and it crosses the yo-yo's way. A leap has none, and
   never follows another leap. On nights 2 to 7 any cloud but the first may be pink, even the last.
 - Dusk falls by the night's own bedtime.
+- In 16 colors the sky is plain blue, with no sunset, and dusk only brings out stars. The words are
+  light on black. The house is a black shape, and no scenery has any of the yo-yo's colors.
 - A night is won if the book has a record for it. The book is read afresh for each b and each n, so
   they see another game's landings. If it can't be read, a sky opens on night 1.
 - A new best is one that beats the book as it is at the landing. A landing that wasn't saved has no

@@ -11,7 +11,7 @@ by turning each fall into spin and spending it well. Each sky has a week of hard
     tmp/main --book FILE    # another record book than .yoyo-book in the home folder
 
 It's best at 80 by 24 or larger, in a terminal with full color. It fits 60 by 16, with shorter gauges
-and words.
+and words, and it plays in 256 colors, or in 16 with a plain blue sky.
 
 ## How to play
 | Key | What it does |
@@ -178,3 +178,4 @@ Nothing checks the scenery's looks, or the other hints' wording.
 | marks, book, book_file | What a landing earns, the bests, and the file that keeps them |
 | app, view, main | Pausing, the camera and when to save, the keys, and the terminal |
 | scene, scenery, sprites, picture, gauges, cards | The drawing |
+| inks | Each color, and the one that stands for it among 16 |

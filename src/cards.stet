@@ -1,23 +1,24 @@
 // The cards that are laid over the sky: the instructions, the report at the end, and a page of the
 // record book.
-import extra/tui { Frame, Run, Style }
+import colors { ColorSupport }
+import extra/tui { Frame, Style }
 import ./book { News }
 import ./game { Game }
-import ./gauges { plain }
+import ./gauges
 import ./marks { Marks, Medal }
 import ./nights { Night }
 import ./tricks { Trick }
 import ./units { second }
 
-const heading_style = Style { ..plain, color: :rgb(255, 205, 84), bold: true }
+pub data Line { text: Text, is_heading: Bool }
 
 // The title and the footnote are set into the box, since a full report leaves the smallest screen
 // no row to spare.
-pub data Card { title: Text = "", lines: List<Run>, footnote: Text = "" }
+pub data Card { title: Text = "", lines: List<Line>, footnote: Text = "" }
 
-fn heading(text: Str) -> Run { Run { text, style: heading_style } }
+fn heading(text: Str) -> Line { Line { text, is_heading: true } }
 
-fn line(text: Str) -> Run { Run { text, style: plain } }
+fn line(text: Str) -> Line { Line { text, is_heading: false } }
 
 fn game_title(sky_number: u32, night: Night) -> Text {
   "YO-YO DOWN THE SKY, no. {sky_number}, night {night}"
@@ -29,12 +30,12 @@ fn choices(has_begun: Bool) -> Text {
   (if has_begun { "Enter goes on" } else { "Enter starts" }) + " · b shows the book"
 }
 
-fn trick_lines() -> List<Run> {
+fn trick_lines() -> List<Line> {
   Trick.all.map(trick => line("★ {trick.title.pad_end(15)}{trick.how}"))
 }
 
 // It takes the blank row under the title, since the smallest screen has no room for a longer title.
-fn practice_line(descent: Game) -> Run {
+fn practice_line(descent: Game) -> Line {
   if not descent.is_practice() { return line("") }
   line("Practice from cloud {descent.start_cloud + 1}. A landing won't be saved.")
 }
@@ -42,7 +43,7 @@ fn practice_line(descent: Game) -> Run {
 pub fn instructions(sky_number: u32, descent: Game) -> Card {
   (night, has_begun) = (descent.sky.night, descent.now > 0)
   state = if has_begun { "paused" } else { "reach the child by bedtime" }
-  keys: List<Run> = [
+  keys: List<Line> = [
     heading("{game_title(sky_number, night)}: {state}"),
     practice_line(descent),
     line("↓      unwind, and turn the fall into spin; again to let go"),
@@ -72,7 +73,7 @@ pub fn side_of_instructions(side: Side, sky_number: u32, descent: Game) -> Card 
   Card { lines: [top, practice_line(descent)] + body + [line(""), bottom] }
 }
 
-fn brief_key_lines() -> List<Run> {
+fn brief_key_lines() -> List<Line> {
   [
     line("↓      unwind, turning fall into spin; again to let go"),
     line("↑      spend spin on climbing back"),
@@ -103,7 +104,7 @@ fn new_bests(news: News) -> Text {
 pub fn landing(sky_number: u32, descent: Game, news: News?) -> Card {
   earned = marks.of_landing(descent)
   birds = descent.birds_bumped.size.with_noun("bird", "birds")
-  var lines: List<Run> = [
+  var lines: List<Line> = [
     heading(entry("Caught, in {stopwatch(earned.ticks)}!", earned.medal.title)),
     line("{descent.tumbles.with_noun("tumble", "tumbles")}, {birds} bumped"),
     line(entry("{marks.spare_seconds(descent)} s before bedtime", "{marks.time_points(descent)}")),
@@ -128,7 +129,7 @@ pub fn landing(sky_number: u32, descent: Game, news: News?) -> Card {
 }
 
 pub fn too_late(sky_number: u32, descent: Game) -> Card {
-  lines: List<Run> = [
+  lines: List<Line> = [
     heading("It's bedtime."),
     line("The yo-yo was at cloud {descent.last_cloud + 1} of {descent.sky.clouds.size}."),
     line("The child will look again tomorrow."),
@@ -149,7 +150,7 @@ fn best_columns(time: Str, score: Str, medal: Str) -> Text {
 }
 
 pub fn book_page(sky_number: u32, page: Page) -> Card {
-  var lines: List<Run> = [
+  var lines: List<Line> = [
     heading(page_row("Night", "Bedtime", best_columns("Time", "Score", "Medal"))),
   ]
 
@@ -175,7 +176,7 @@ pub fn book_page(sky_number: u32, page: Page) -> Card {
 
 // The columns that it takes inside its box.
 fn Card.width(self) -> Int {
-  widest_line = @lines.map(run => run.text.char_count()).max() else 0
+  widest_line = @lines.map(row => row.text.char_count()).max() else 0
   max(widest_line, max(@title.char_count(), @footnote.char_count()) + 2)
 }
 
@@ -190,14 +191,16 @@ fn edge(words: Str, width: Int) -> Text {
 }
 
 // Draws a card in a box. `across` and `down` say what percentage of the spare room comes before it.
-pub fn draw(edit frame: Frame, card: Card, across: Int, down: Int) {
+pub fn draw(edit frame: Frame, card: Card, palette: ColorSupport, across: Int, down: Int) {
+  plain = gauges.on_panel(:words, palette)
+  bold = Style { ..gauges.on_panel(:gold, palette), bold: true }
   (lines, width) = (card.lines, card.width())
   left = max(frame.columns - width - 4, 0) * across / 100
   top = max(frame.rows - lines.size - 2, 0) * down / 100
   frame.put(left, top, "╭{edge(card.title, width)}╮", plain)
-  for index, run in lines {
+  for index, row in lines {
     frame.put(left, top + 1 + index, "│{" ".repeat(width + 2)}│", plain)
-    frame.put(left + 2, top + 1 + index, run.text, run.style)
+    frame.put(left + 2, top + 1 + index, row.text, if row.is_heading { bold } else { plain })
   }
 
   frame.put(left, top + 1 + lines.size, "╰{edge(card.footnote, width)}╯", plain)

@@ -520,7 +520,7 @@ type Ticks = Int where 1 <= it <= 150 * second
 // The lines of the report as the smallest screen shows it, each with single spaces.
 fn Game.report(self) -> List<Text> {
   var frame = tui.Frame.new((60, 14))
-  cards.draw(edit frame, cards.landing(1, self, none), across: 90, down: 10)
+  cards.draw(edit frame, cards.landing(1, self, none), :true_color, across: 90, down: 10)
   frame.text().lines().filter_map(line => {
     inside = try (try line.trim().strip_prefix("│")).strip_suffix("│")
     inside.words().map(word => "{word}").join(" ")
@@ -583,7 +583,13 @@ test "at 60 by 16, a report with all eight tricks has room for the sky, the meda
   for trick in Trick.all { game.tricks.note(trick) }
   game.tricks.land_pending()
   news: News? = if each(true, false) { News { time: true, score: true, medal: true } } else { none }
-  cards.draw(edit frame, cards.landing(4294967295, game, news), across: each(10, 90), down: 10)
+  cards.draw(
+    edit frame,
+    cards.landing(4294967295, game, news),
+    :true_color,
+    across: each(10, 90),
+    down: 10,
+  )
   screen = frame.text()
   lines = screen.lines().map(line => line.trim())
   expect lines[0] == "╭─ Sky 4294967295, night 7 ──────╮"
@@ -600,7 +606,7 @@ test "at 60 by 16, a report with all eight tricks has room for the sky, the meda
 
 test "the clock and the points for seconds left go by the night's bedtime" {
   var game = Game.new(Sky { ..last_cloud_only(), night: 7 })
-  expect gauges.of_game(game, 80)[0].text == "BEDTIME 1:15 "
+  expect gauges.of_game(game, 80, :true_color)[0].text == "BEDTIME 1:15 "
   (game.now, game.ending) = (1501, :landed)
   expect game.report()[0].starts_with("Caught, in 1:00.04!")
   expect game.report()[2..] == ["14 s before bedtime 140", "No tricks", "Score 140"]
@@ -614,7 +620,7 @@ test "the top line fits at every width from 60, with the most points that a sky 
   }
 
   for columns in 60..=100 {
-    expect gauges.of_game(game, columns).sum(run => run.text.char_count()) <= columns
+    expect gauges.of_game(game, columns, :true_color).sum(run => run.text.char_count()) <= columns
   }
 }
 

@@ -1,11 +1,14 @@
 // The row of gauges above the sky.
-import extra/tui { Color, Run, Style }
+import colors { ColorSupport }
+import extra/tui { Run, Style }
 import ./game { Game }
+import ./inks { Ink }
 import ./units { second }
 import ./yoyo { Yoyo, max_fall, max_spin, string_length }
 
-const panel: Color = :rgb(22, 20, 48)
-pub const plain = Style { color: :rgb(214, 210, 236), background: panel }
+pub fn on_panel(ink: Ink, palette: ColorSupport) -> Style {
+  Style { color: ink.color(palette), background: Ink.panel.color(palette) }
+}
 
 // The columns that the line needs beside its bars, with four digits for the tricks' points.
 const columns_of_words = 46
@@ -19,13 +22,20 @@ fn filled_cells(value: Int, full: Int, cells: Size) -> Int {
   if value >= full { cells } else { (value * (cells - 1)).ceil_div(full) }
 }
 
-fn gauge(title: Str, value: Int, full: Int, cells: Size, color: Color) -> List<Run> {
+fn gauge(
+  title: Str,
+  value: Int,
+  full: Int,
+  cells: Size,
+  ink: Ink,
+  palette: ColorSupport,
+) -> List<Run> {
   proved require value >= 0 and full > 0 and cells >= 2
 
-  filled = filled_cells(value, full, cells)
+  (filled, plain) = (filled_cells(value, full, cells), on_panel(:words, palette))
   [
     Run { text: " {title} ", style: plain },
-    Run { text: "■".repeat(filled), style: Style { ..plain, color } },
+    Run { text: "■".repeat(filled), style: on_panel(ink, palette) },
     Run { text: "·".repeat(cells - filled), style: Style { ..plain, dim: true } },
   ]
 }
@@ -35,29 +45,29 @@ pub fn clock_face(ticks: Int) -> Text {
   "{seconds / 60}:{(seconds % 60).zero_pad(2)}"
 }
 
-pub fn of_game(descent: Game, columns: Size) -> List<Run> {
-  ticks = descent.ticks_to_bedtime()
+pub fn of_game(descent: Game, columns: Size, palette: ColorSupport) -> List<Run> {
+  (ticks, plain) = (descent.ticks_to_bedtime(), on_panel(:words, palette))
   style = if ticks <= 20 * second {
-    Style { ..plain, color: :rgb(255, 110, 110), bold: true }
+    Style { ..on_panel(:alarm, palette), bold: true }
   } else {
     plain
   }
 
   clock = Run { text: "BEDTIME {clock_face(ticks)} ", style }
   tricks = Run { text: "  TRICKS {descent.tricks.points()}", style: plain }
-  [clock] + of_yoyo(descent.yoyo, columns) + [tricks]
+  [clock] + of_yoyo(descent.yoyo, columns, palette) + [tricks]
 }
 
 // The bars share the room that there is, from 6, 4 and 4 cells at 60 columns up to 15, 8 and 8.
-fn of_yoyo(yoyo: Yoyo, columns: Size) -> List<Run> {
+fn of_yoyo(yoyo: Yoyo, columns: Size, palette: ColorSupport) -> List<Run> {
   room = (columns - columns_of_words).clamp(14, 31)
   short = room.ceil_div(4)
-  gauge("SPIN", yoyo.spin, max_spin, room - 2 * short, :rgb(255, 205, 84))
-    + gauge("SPEED", yoyo.fall + yoyo.glide, max_fall, short, :rgb(130, 200, 255))
-    + gauge("WOUND", yoyo.wound, string_length, short, :rgb(132, 232, 160))
+  gauge("SPIN", yoyo.spin, max_spin, room - 2 * short, :gold, palette)
+    + gauge("SPEED", yoyo.fall + yoyo.glide, max_fall, short, :speed, palette)
+    + gauge("WOUND", yoyo.wound, string_length, short, :wound, palette)
 }
 
-expect gauge("A", 0, 100, 4, :red)[1].text == ""
-expect gauge("A", 1, 100, 4, :red)[1].text == "■"
-expect gauge("A", 99, 100, 4, :red)[1].text == "■■■"
-expect gauge("A", 250, 100, 4, :red)[1].text == "■■■■"
+expect gauge("A", 0, 100, 4, :red, :true_color)[1].text == ""
+expect gauge("A", 1, 100, 4, :red, :true_color)[1].text == "■"
+expect gauge("A", 99, 100, 4, :red, :true_color)[1].text == "■■■"
+expect gauge("A", 250, 100, 4, :red, :true_color)[1].text == "■■■■"

@@ -36,9 +36,9 @@ const time_to_stop = 5s
 // Takes over the terminal, runs the view until it ends, and then puts the terminal back.
 fn run_on_screen(edit app: App, file: BookFile) -> ui.Ending {
   (ending, received) = terminal.full_screen(time_to_stop, screen => with ScreenIo = screen.io() {
-    options = ui.Options { uses_mouse: false }
+    (options, palette) = (ui.Options { uses_mouse: false }, ScreenIo.palette())
     ui.run(edit app, options, (edit draft, edit provider) => with ui.View = edit provider {
-      view.show(edit draft, file)
+      view.show(edit draft, file, palette)
     })
   })
 

@@ -1,9 +1,11 @@
 // A window on the sky, drawn with two square pixels in each of the terminal's cells.
+import colors { ColorSupport }
 import extra/tui { Color, Frame, Style }
+import ./inks { Ink }
 
 // A letter is thinner than a pixel, and takes a whole cell.
-data Letter { char: Char, color: Color }
-data Cell { upper: Color? = none, lower: Color? = none, letter: Letter? = none }
+data Letter { char: Char, ink: Ink }
+data Cell { upper: Ink? = none, lower: Ink? = none, letter: Letter? = none }
 
 // `left` and `top` place its top left pixel in the sky, where heights go upward.
 pub type Picture {
@@ -24,37 +26,38 @@ fn Picture.cell_at(self, x: Int, height: Int) -> Int? {
 }
 
 // Whatever falls outside the window is left out, here and below.
-pub fn Picture.dot(edit self, x: Int, height: Int, color: Color) {
+pub fn Picture.dot(edit self, x: Int, height: Int, ink: Ink) {
   at = @cell_at(x, height) else return
   is_upper = (@top - height) % 2 == 0
   edit cell = @cells[at]
-  if is_upper { cell.upper = color } else { cell.lower = color }
+  if is_upper { cell.upper = ink } else { cell.lower = ink }
   cell.letter = none
 }
 
-pub fn Picture.write(edit self, x: Int, height: Int, text: Str, color: Color) {
+pub fn Picture.write(edit self, x: Int, height: Int, text: Str, ink: Ink) {
   for offset, char in text.char_list() {
-    if @cell_at(x + offset, height) is some(at) { @cells[at].letter = Letter { char, color } }
+    if @cell_at(x + offset, height) is some(at) { @cells[at].letter = Letter { char, ink } }
   }
 }
 
-// Draws a sprite from its top left pixel. Each byte stands for a color, or for none.
-pub fn Picture.stamp(edit self, x: Int, height: Int, sprite: [Str], palette: fn(u8) -> Color?) {
+// Draws a sprite from its top left pixel. Each byte stands for an ink, or for none.
+pub fn Picture.stamp(edit self, x: Int, height: Int, sprite: [Str], paint: fn(u8) -> Ink?) {
   for down, line in sprite {
     for across, code in line.bytes {
-      if palette(code) is some(color) { @dot(x + across, height - down, color) }
+      if paint(code) is some(ink) { @dot(x + across, height - down, ink) }
     }
   }
 }
 
 // The backdrop is only ever a background, so that shapes still show on a terminal with no colors.
-fn Cell.look(self, backdrop: Color) -> (Char, Style) {
+fn Cell.look(self, palette: ColorSupport, backdrop: Color) -> (Char, Style) {
+  halves = (@upper?.color(palette), @lower?.color(palette))
   if @letter is some(letter) {
-    background = if (@upper, @lower) is (some(upper), some(_)) { upper } else { backdrop }
-    return (letter.char, Style { color: letter.color, background })
+    background = if halves is (some(upper), some(_)) { upper } else { backdrop }
+    return (letter.char, Style { color: letter.ink.color(palette), background })
   }
 
-  match (@upper, @lower) {
+  match halves {
     (none, none) => (' ', Style { background: backdrop })
     (some(upper), none) => ('▀', Style { color: upper, background: backdrop })
     (none, some(lower)) => ('▄', Style { color: lower, background: backdrop })
@@ -64,11 +67,11 @@ fn Cell.look(self, backdrop: Color) -> (Char, Style) {
 }
 
 // `backdrop` gives the color behind each row.
-pub fn Picture.show(self, edit frame: Frame, backdrop: fn(Int) -> Color) {
+pub fn Picture.show(self, edit frame: Frame, palette: ColorSupport, backdrop: fn(Int) -> Color) {
   for row in 0..@rows {
     behind = backdrop(row)
     for column in 0..@columns {
-      (char, style) = @cells[row * @columns + column].look(behind)
+      (char, style) = @cells[row * @columns + column].look(palette, behind)
       frame.put(column, row, "{char}", style)
     }
   }
@@ -81,6 +84,6 @@ test "pixels pair up in cells, and what's outside is left out" {
   })
 
   picture.write(12, 47, "abc", :red)
-  picture.show(edit frame, _ => :blue)
+  picture.show(edit frame, :true_color, _ => :blue)
   expect frame.text().lines().map(line => line.trim_end()) == ["▀▄█", "  ab"]
 }

@@ -1,5 +1,6 @@
 // Draws the sky and everything in it.
-import extra/tui { Color, Frame }
+import colors { ColorSupport }
+import extra/tui { Frame }
 import ./game { Game, wisp_life }
 import ./picture { Picture }
 import ./scenery
@@ -7,12 +8,6 @@ import ./sky { Cloud, Flock, Gust, Ledge }
 import ./sprites
 import ./units { pixel }
 import ./yoyo
-
-const string_color: Color = :rgb(255, 244, 214)
-const gust_color: Color = :rgb(150, 255, 232)
-const wisp_color: Color = :rgb(255, 190, 226)
-const notice_color: Color = :rgb(255, 226, 110)
-const lit_cloud_color: Color = :rgb(255, 236, 150)
 
 // How far the yo-yo's rim is from its axle, in pixels.
 const rim = 2
@@ -23,7 +18,7 @@ const side_margin = 6
 // The nearest pixel.
 fn pixels(length: Int) -> Int { (length + pixel / 2).floor_div(pixel) }
 
-pub fn draw(edit frame: Frame, descent: Game, camera: Int) {
+pub fn draw(edit frame: Frame, descent: Game, camera: Int, palette: ColorSupport) {
   proved require camera >= descent.yoyo.height + 2 * pixel
 
   var picture = window(frame.columns, frame.rows, descent, camera)
@@ -42,7 +37,7 @@ pub fn draw(edit frame: Frame, descent: Game, camera: Int) {
   for flock in descent.sky.flocks { draw_flock(edit picture, flock, descent.now) }
   draw_pending_tricks(edit picture, descent)
   draw_progress(edit picture, descent)
-  picture.show(edit frame, row => scenery.backdrop(picture, row, ground, dusk))
+  picture.show(edit frame, palette, row => scenery.backdrop(picture, row, ground, dusk, palette))
 }
 
 // A small screen follows the yo-yo, and a large one shows more all around.
@@ -108,9 +103,9 @@ fn draw_cloud(edit picture: Picture, descent: Game, index: Int) {
   top = pixels(cloud.height) + rim + sprites.cloud.size
   for down, line in sprites.cloud {
     for across, code in line.bytes {
-      color = sprites.paint(code) else continue
+      ink = sprites.paint(code) else continue
       if scenery.speckle(across, down) % 100 >= percent_left { continue }
-      tint = if is_lit { lit_cloud_color } else if cloud.is_wisp { wisp_color } else { color }
+      tint = if is_lit { :lit_cloud } else if cloud.is_wisp { :wisp } else { ink }
       picture.dot(left + across, top - down, tint)
     }
   }
@@ -122,9 +117,7 @@ fn draw_gust(edit picture: Picture, gust: Gust, now: Int) {
   for height in pixels(gust.bottom) + 1..=pixels(gust.top) by 2 {
     for x in pixels(gust.left)..=pixels(gust.right) {
       along = (x * gust.heading.sign - now * 2 / 3 + height * 3 / 2).floor_mod(streak.size)
-      if streak[along] != ' ' {
-        picture.write(x, height, streak[along..along + 1], gust_color)
-      }
+      if streak[along] != ' ' { picture.write(x, height, streak[along..along + 1], :gust) }
     }
   }
 }
@@ -137,8 +130,8 @@ fn draw_child(edit picture: Picture, descent: Game) {
 // A ledge is a strip of rainbow.
 fn draw_ledge(edit picture: Picture, ledge: Ledge) {
   top = pixels(ledge.height) - rim - 1
-  for stripe, color in sprites.rainbow {
-    for x in pixels(ledge.left)..=pixels(ledge.right) { picture.dot(x, top - stripe, color) }
+  for stripe, ink in sprites.rainbow {
+    for x in pixels(ledge.left)..=pixels(ledge.right) { picture.dot(x, top - stripe, ink) }
   }
 }
 
@@ -159,16 +152,16 @@ fn draw_string(edit picture: Picture, descent: Game) {
   (x, bottom) = (pixels(descent.yoyo.x), pixels(descent.yoyo.height) + rim + 1)
   if descent.yoyo.state.is_hooked {
     for height in bottom..=pixels(descent.cloud().height) + rim {
-      picture.write(x, height, "│", string_color)
+      picture.write(x, height, "│", :string)
     }
   } else if descent.is_throwing() and descent.yoyo.unwound == 0 {
     loop_height = bottom + pixels(yoyo.reach) - rim - 1
-    for height in bottom..loop_height { picture.write(x, height, "┊", string_color) }
-    picture.write(x, loop_height, "o", string_color)
+    for height in bottom..loop_height { picture.write(x, height, "┊", :string) }
+    picture.write(x, loop_height, "o", :string)
   } else {
     for along in 0..pixels(descent.yoyo.unwound) by 2 {
       curl = if (along / 2 + descent.now / 3) % 2 == 0 { "(" } else { ")" }
-      picture.write(x, bottom + along, curl, string_color)
+      picture.write(x, bottom + along, curl, :string)
     }
   }
 }
@@ -184,7 +177,7 @@ fn draw_rescue(edit picture: Picture, descent: Game) {
   (x, height) = (pixels(descent.yoyo.x), pixels(descent.yoyo.height))
   for row, marks in ["^ ^ ^ ^ ^", " ^ ^ ^ ^ ", "  ^ ^ ^  ", "   ^ ^   "] {
     sway = (descent.now / 2 + row) % 2
-    picture.write(x - 4 + sway, height - rim - 2 - 2 * row, marks, gust_color)
+    picture.write(x - 4 + sway, height - rim - 2 - 2 * row, marks, :gust)
   }
 }
 
@@ -193,7 +186,7 @@ fn draw_pending_tricks(edit picture: Picture, descent: Game) {
   is_on_left = pixels(descent.yoyo.x) < picture.left + picture.columns / 2
   x = picture.left + if is_on_left { picture.columns - 26 } else { 1 }
   for row, trick in descent.tricks.pending {
-    picture.write(x, picture.top - 2 - 2 * row, "★ {trick.title}", notice_color)
+    picture.write(x, picture.top - 2 - 2 * row, "★ {trick.title}", :notice)
   }
 }
 
@@ -205,6 +198,6 @@ fn draw_progress(edit picture: Picture, descent: Game) {
     min((start - descent.yoyo.height) * last_row / (start - descent.sky.hand_height()), last_row)
   for row in 0..picture.rows {
     mark = if row == marker { "●" } else if row == last_row { "⌂" } else { "┆" }
-    picture.write(x, picture.top - 2 * row, mark, notice_color)
+    picture.write(x, picture.top - 2 * row, mark, :notice)
   }
 }

@@ -1,8 +1,10 @@
 import colors { ColorSupport }
 import random { Rng }
+import extra/tui { Color }
 import ./app { App }
 import ./coach
 import ./game { Action }
+import ./inks { Ink }
 import ./layout
 import ./pilot
 import ./sight { Cell, Cells }
@@ -11,7 +13,7 @@ import ./units { Heading, second }
 
 fn screen_of(state: App, size: (Int, Int)) -> Cells {
   var frame = Frame.new(size)
-  draw(edit frame, state.game, state.camera)
+  draw(edit frame, state.game, state.camera, :true_color)
   sight.cells(frame)
 }
 
@@ -70,7 +72,7 @@ data Look { game: Game, screen: Cells, left: Int, top: Int }
 
 fn Look.of(descent: Game, camera: Int, size: (Int, Int)) -> Look {
   var frame = Frame.new(size)
-  draw(edit frame, descent, camera)
+  draw(edit frame, descent, camera, :true_color)
   picture = window(size.0, size.1, descent, camera)
   Look { game: descent, screen: sight.cells(frame), left: picture.left, top: picture.top }
 }
@@ -105,9 +107,9 @@ fn is_in_front(cell: Cell) -> Bool {
   if cell.style.color is :usual { return false }  // Most cells are bare sky, so this saves time.
   cell.has_yoyo_color()
     or cell.has_bird_color()
-    or cell.style.color == string_color
-    or cell.style.color == notice_color
-    or (cell.style.color == gust_color and cell.char is '^' | ' ')
+    or cell.style.color == Ink.string.full
+    or cell.style.color == Ink.notice.full
+    or (cell.style.color == Ink.gust.full and cell.char is '^' | ' ')
 }
 
 fn Look.wind_at(self, x: Int, height: Int) -> Heading? {
@@ -166,7 +168,7 @@ test "a rainbow's top is drawn just where there's a ledge to land on" (number: u
     // The axle of a yo-yo that's resting on this pixel is three pixels above it.
     (course, axle) = (look.game.sky, (height + 3) * pixel)
     is_ledge = axle > course.ground and course.floor_under(x * pixel, axle) == axle
-    expect (color == sprites.rainbow[0]) == is_ledge
+    expect (color == sprites.rainbow[0].full) == is_ledge
   }))
 }
 
@@ -183,8 +185,8 @@ type CloudLook = firm | pink | yellow
 
 // White is left out, since birds and the yo-yo have it too.
 fn cloud_look(color: Color) -> CloudLook? {
-  if color == sprites.paint('c') or color == sprites.paint('s') { return :firm }
-  if color == wisp_color { :pink } else if color == lit_cloud_color { :yellow } else { none }
+  if color == Ink.cloud.full or color == Ink.cloud_shadow.full { return :firm }
+  if color == Ink.wisp.full { :pink } else if color == Ink.lit_cloud.full { :yellow } else { none }
 }
 
 // A cloud is drawn from three to seven pixels above the axle of a yo-yo that's perched there.
@@ -287,7 +289,7 @@ test "each bird is drawn where it would hit, and no other is drawn" (number: u32
       // The garden has a bird's colors too.
       if height * pixel < look.game.sky.ground + 21 * pixel { continue }
       for x in look.left..=look.right() {
-        if look.cell(x, height).style.color == notice_color { continue }
+        if look.cell(x, height).style.color == Ink.notice.full { continue }
         is_drawn = sight.is_bird_color(look.color(x, height))
         if look.bird_at(x, height) is not none { expect is_drawn }
         if is_drawn {
@@ -303,7 +305,7 @@ test "the tip of a bird shows at either edge of a picture" {
   flock = Flock { height: 0, heading: :right, spacing: 45 * pixel, start: -3500 }
   var picture = Picture.new(40, 1, left: 0, top: -1), frame = Frame.new((40, 1))
   draw_flock(edit picture, flock, now: 0)
-  picture.show(edit frame, _ => :blue)
+  picture.show(edit frame, :true_color, _ => :blue)
   expect frame.text().trim_end() == "▀{" ".repeat(38)}▀"
 }
 
@@ -312,8 +314,8 @@ test "a bird's beak points the way that it flies, all through its flap" {
   start = 20 * pixel - heading.sign * now * pixel / 2
   var picture = Picture.new(40, 1, left: 0, top: -1), frame = Frame.new((40, 1))
   draw_flock(edit picture, Flock { height: 0, heading, spacing: 45 * pixel, start }, now)
-  picture.show(edit frame, _ => :blue)
-  beak = sight.cells(frame)[0].find_where(cell => cell.halves()[0] == sprites.paint('o'))
+  picture.show(edit frame, :true_color, _ => :blue)
+  beak = sight.cells(frame)[0].find_where(cell => cell.halves()[0] == Ink.beak.full)
   expect beak == 20 + 3 * heading.sign
 }
 
@@ -332,7 +334,7 @@ test "the yo-yo is drawn where the game has it, with all of its unwound string" 
     for along in 0..toy.unwound / pixel - 1 {
       if not look.has(x, height + 3 + along) { break }
       cell = look.cell(x, height + 3 + along)
-      expect cell.style.color == string_color or cell.has_yoyo_color() or cell.has_bird_color()
+      expect cell.style.color == Ink.string.full or cell.has_yoyo_color() or cell.has_bird_color()
     }
 
     rows_of_string = look.screen.count(line => line.any(cell => cell.char is '│' | '(' | ')'))
@@ -357,7 +359,7 @@ test "the child's hand is drawn where it catches, and follows the yo-yo" {
   look = Look.of(descent, 7 * pixel, (80, 30))
   expect look.has(x, height)
   look.each_clear_pixel((column, level, color) => if level >= height {
-    expect (color == sprites.paint('f')) == (level == height and (column - x).abs() <= 1)
+    expect (color == Ink.skin.full) == (level == height and (column - x).abs() <= 1)
   })
 }
 
@@ -404,8 +406,8 @@ test "the track's marker goes from the top row to the bottom, in step with the y
 // The yo-yo, its string, the hand, a bird, a cloud, a rainbow or a gust's marks.
 fn is_in_play(color: Color) -> Bool {
   sight.is_one_of(color, "rRYWcskof")
-    or sprites.rainbow.has(color)
-    or [string_color, gust_color, wisp_color, lit_cloud_color].has(color)
+    or sprites.rainbow.any(ink => ink.full == color)
+    or [Ink.string, :gust, :wisp, :lit_cloud].any(ink => ink.full == color)
 }
 
 fn marks_in(
@@ -415,7 +417,7 @@ fn marks_in(
   is_wanted: fn(Color) -> Bool,
 ) -> List<sight.Mark> {
   var frame = Frame.new(size)
-  draw(edit frame, state.game, state.camera)
+  draw(edit frame, state.game, state.camera, palette)
   sight.marks_of(sight.on_terminal(frame, palette), screen_of(state, size), is_wanted)
 }
 
@@ -437,7 +439,7 @@ test "at any height and hour, nothing in play has the color of the sky behind it
 // The colors that a picture's pixels get on a terminal with only 16.
 fn in_16_colors(picture: Picture) -> List<Color> {
   var frame = Frame.new((picture.columns, picture.rows))
-  picture.show(edit frame, _ => :usual)
+  picture.show(edit frame, :ansi16, _ => :usual)
   var shown = List<Color>()
   for line in sight.on_terminal(frame, :ansi16) {
     for cell in line {

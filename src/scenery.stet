@@ -1,5 +1,7 @@
 // What's only there to look at: the evening sky, and the child's garden.
+import colors { ColorSupport }
 import extra/tui { Color }
+import ./inks { Ink }
 import ./picture { Picture }
 import ./sprites
 
@@ -8,8 +10,7 @@ type Rgb = [Int; 3]
 const evening: (Rgb, Rgb) = ([58, 110, 200], [132, 150, 220])
 const night: (Rgb, Rgb) = ([40, 42, 104], [70, 62, 136])
 const sunset_glow: Rgb = [255, 166, 120]
-const star_color: Color = :rgb(226, 226, 255)
-const grass: [Color; 2] = [:rgb(84, 170, 96), :rgb(44, 116, 76)]
+const grass: [Ink; 2] = [:light_green, :dark_green]
 
 // The glow reaches this many pixels above the ground.
 const glow_height = 130
@@ -41,8 +42,14 @@ fn shade(picture: Picture, row: Int, ground: Int, dusk: Int) -> Rgb {
   )
 }
 
-pub fn backdrop(picture: Picture, row: Int, ground: Int, dusk: Int) -> Color {
-  color(shade(picture, row, ground, dusk))
+pub fn backdrop(
+  picture: Picture,
+  row: Int,
+  ground: Int,
+  dusk: Int,
+  palette: ColorSupport,
+) -> Color {
+  if palette is :ansi16 { inks.basic_sky } else { color(shade(picture, row, ground, dusk)) }
 }
 
 // A number below 1000 that looks random, but is always the same for a place.
@@ -58,7 +65,7 @@ pub fn draw_heavens(edit picture: Picture, dusk: Int) {
     for x in picture.left..picture.left + picture.columns {
       brightness = speckle(x, row - scroll)
       if brightness < 3 + dusk {
-        picture.write(x, picture.top - 2 * row, if brightness < 2 { "+" } else { "·" }, star_color)
+        picture.write(x, picture.top - 2 * row, if brightness < 2 { "+" } else { "·" }, :star)
       }
     }
   }
@@ -76,7 +83,7 @@ pub fn draw_garden(edit picture: Picture, ground: Int, child_x: Int, is_lit: Boo
 
   picture.stamp(tree_x, ground + sprites.tree.size, sprites.tree, sprites.paint)
   picture.stamp(house_x, ground + sprites.house.size, sprites.house, code => {
-    sprites.paint(if code == 'Y' and not is_lit { 'k' } else { code })
+    sprites.paint(if code == 'y' and not is_lit { 'k' } else { code })
   })
 
   for height in picture.top - 2 * picture.rows..=ground {

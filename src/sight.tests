@@ -2,6 +2,7 @@
 import colors { ColorSupport }
 import extra/tui { Color, Frame, Style }
 import ./game { Game }
+import ./inks { Ink }
 import ./sprites
 import ./units { pixel }
 
@@ -34,7 +35,7 @@ pub fn Cell.halves(self) -> [Color; 2] {
 
 // Whether it's one of these colors, named as in the sprites.
 pub fn is_one_of(color: Color, codes: [u8]) -> Bool {
-  codes.any(code => color == sprites.paint(code))
+  codes.any(code => color == sprites.paint(code)?.full)
 }
 
 pub fn is_bird_color(color: Color) -> Bool { is_one_of(color, "ko") }
@@ -48,7 +49,7 @@ pub data Extent { left: Int, right: Int, top: Int, bottom: Int }
 
 // Nothing else has the color of the yo-yo's rim.
 pub fn yoyo_in(screen: Cells) -> Extent {
-  rim = sprites.paint('r')
+  rim = Ink.rim.full
   var across = List<Int>(), down = List<Int>()
   for row, line in screen {
     for column, cell in line {

@@ -1,23 +1,26 @@
-// The pictures. Each letter is a pixel, whose color is in `paint`.
-import extra/tui { Color }
+// The pictures. Each letter is a pixel, whose ink is in `paint`.
+import ./inks { Ink }
 
-pub table paint(code: u8) -> Color? {
-  'r'  => :rgb(204, 32, 56)
-  'R'  => :rgb(250, 70, 70)
-  'Y'  => :rgb(255, 214, 80)
-  'W'  => :rgb(255, 255, 255)
-  'c'  => :rgb(238, 234, 250)
-  's'  => :rgb(196, 186, 226)
-  'k'  => :rgb(16, 12, 28)
-  'o'  => :rgb(255, 160, 40)
-  'f'  => :rgb(232, 176, 132)
-  'h'  => :rgb(110, 62, 36)
-  'p'  => :rgb(110, 200, 250)
-  'm'  => :rgb(250, 240, 200)
-  'b'  => :rgb(150, 62, 66)
-  'w'  => :rgb(206, 178, 156)
-  'g'  => :rgb(52, 132, 88)
-  'G'  => :rgb(84, 170, 96)
+pub table paint(code: u8) -> Ink? {
+  'r'  => :rim
+  'R'  => :red
+  'Y'  => :stripe
+  'W'  => :white
+  'c'  => :cloud
+  's'  => :cloud_shadow
+  'k'  => :black
+  'o'  => :beak
+  'f'  => :skin
+  'h'  => :brown
+  'p'  => :pajamas
+  'm'  => :moon
+  'b'  => :roof
+  'w'  => :wall
+  'y'  => :lamplight
+  'n'  => :doorknob
+  'a'  => :apple
+  'g'  => :green
+  'G'  => :light_green
   else => none
 }
 
@@ -37,12 +40,7 @@ pub const cloud: [Str; 5] = [
   ".sssssssssssssssss.",
 ]
 
-pub const rainbow: [Color; 4] = [
-  :rgb(255, 140, 160),
-  :rgb(255, 214, 120),
-  :rgb(140, 226, 170),
-  :rgb(150, 170, 255),
-]
+pub const rainbow: [Ink; 4] = [:rainbow_red, :rainbow_yellow, :rainbow_green, :rainbow_blue]
 
 pub const bird_flying_right: [[Str; 4]; 2] = [
   [".kk....", "..kk.k.", "kkkkkko", "..WWW.."],
@@ -79,11 +77,11 @@ pub const tree: [Str; 18] = [
   "..GGGGGgg..",
   ".GGGgGGggg.",
   ".GGGGGgggg.",
-  "GGgGGGggRgg",
+  "GGgGGGggagg",
   "GGGGgGggggg",
-  "GGRGGgggggg",
+  "GGaGGgggggg",
   "GGGGggggGgg",
-  ".gGgggRggg.",
+  ".gGgggaggg.",
   "..ggggggg..",
   "....ghg....",
   "....hh.....",
@@ -104,18 +102,18 @@ pub const house: [Str; 23] = [
   ".bbbbbbbbbbbbbbbbbbbbbbb.",
   "bbbbbbbbbbbbbbbbbbbbbbbbb",
   "..wwwwwwwwwwwwwwwwwwwww..",
-  "..wwwYYkYYwwwwwYYkYYwww..",
-  "..wwwYYkYYwwwwwYYkYYwww..",
+  "..wwwyykyywwwwwyykyywww..",
+  "..wwwyykyywwwwwyykyywww..",
   "..wwwkkkkkwwwwwkkkkkwww..",
-  "..wwwYYkYYwwwwwYYkYYwww..",
-  "..wwwYYkYYwwwwwYYkYYwww..",
+  "..wwwyykyywwwwwyykyywww..",
+  "..wwwyykyywwwwwyykyywww..",
   "..wwwwwwwwwwwwwwwwwwwww..",
   "..wwwwwwwwwwwwwwwwwwwww..",
-  "..wwwYYkYYwwwwwhhhhhwww..",
-  "..wwwYYkYYwwwwwhhhhhwww..",
+  "..wwwyykyywwwwwhhhhhwww..",
+  "..wwwyykyywwwwwhhhhhwww..",
   "..wwwkkkkkwwwwwhhhhhwww..",
-  "..wwwYYkYYwwwwwhhhhhwww..",
-  "..wwwYYkYYwwwwwhohhhwww..",
+  "..wwwyykyywwwwwhhhhhwww..",
+  "..wwwyykyywwwwwhnhhhwww..",
   "..wwwwwwwwwwwwwhhhhhwww..",
   "..wwwwwwwwwwwwwhhhhhwww..",
   "..wwwwwwwwwwwwwhhhhhwww..",

@@ -1,4 +1,5 @@
 // What the screen shows, and what each key does.
+import colors { ColorSupport }
 import extra/term_ui as ui
 import extra/tui { Frame }
 import ./app { App }
@@ -12,7 +13,7 @@ import ./sky
 import ./units
 
 // This runs again after every key or timer, so the state changes only inside a handler.
-pub fn show(edit app: App, file: BookFile) {
+pub fn show(edit app: App, file: BookFile, palette: ColorSupport) {
   if app.is_playing() {
     play(edit app, file)
   } else if app.page is none {
@@ -23,11 +24,12 @@ pub fn show(edit app: App, file: BookFile) {
 
   if is_typed('q') { ui.quit() }
 
-  ui.with_size((columns, _) => ui.column(height: :fill, style: gauges.plain, () => {
-    ui.styled_text(gauges.of_game(app.game, columns), wraps: false, align: :center)
+  plain = gauges.on_panel(:words, palette)
+  ui.with_size((columns, _) => ui.column(height: :fill, style: plain, () => {
+    ui.styled_text(gauges.of_game(app.game, columns, palette), wraps: false, align: :center)
     ui.canvas((edit frame) => {
-      scene.draw(edit frame, app.game, app.camera)
-      draw_card(edit frame, app)
+      scene.draw(edit frame, app.game, app.camera, palette)
+      draw_card(edit frame, app, palette)
     })
 
     ui.label(bottom_line(app, columns), align: :center)
@@ -69,19 +71,31 @@ fn choose_night(edit app: App) {
   }
 }
 
-fn draw_card(edit frame: Frame, app: App) {
+fn draw_card(edit frame: Frame, app: App, palette: ColorSupport) {
   if app.page is some(page) {
-    return cards.draw(edit frame, cards.book_page(app.sky_number, page), across: 50, down: 50)
+    return cards.draw(
+      edit frame,
+      cards.book_page(app.sky_number, page),
+      palette,
+      across: 50,
+      down: 50,
+    )
   }
 
   match app.game.ending {
     some(:landed) => {
       away_from_child = if app.game.hand_x < sky.width / 2 { 90 } else { 10 }
       card = cards.landing(app.sky_number, app.game, app.news)
-      cards.draw(edit frame, card, across: away_from_child, down: 10)
+      cards.draw(edit frame, card, palette, across: away_from_child, down: 10)
     }
     some(:too_late) => {
-      cards.draw(edit frame, cards.too_late(app.sky_number, app.game), across: 50, down: 50)
+      cards.draw(
+        edit frame,
+        cards.too_late(app.sky_number, app.game),
+        palette,
+        across: 50,
+        down: 50,
+      )
     }
     none => if app.is_paused {
       whole = cards.instructions(app.sky_number, app.game)
@@ -91,7 +105,7 @@ fn draw_card(edit frame: Frame, app: App) {
         cards.side_of_instructions(app.card_side, app.sky_number, app.game)
       }
 
-      cards.draw(edit frame, card, across: 50, down: 50)
+      cards.draw(edit frame, card, palette, across: 50, down: 50)
     }
   }
 }

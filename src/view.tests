@@ -16,7 +16,7 @@ fn shelf() -> BookFile { BookFile { path: "book" } }
 
 const down = "\x1b[B"
 
-type Player { app: App, session: ui.Session }
+type Player { app: App, session: ui.Session, palette: ColorSupport = :true_color }
 
 fn Player.at_title(size: (Int, Int) = (80, 24)) -> Player {
   Player { app: App.new(1), session: ui.Session.new(size) }
@@ -29,8 +29,11 @@ fn Player.new() -> Player {
 }
 
 fn Player.frame(edit self) -> Frame {
+  palette = @palette
   edit app = @app
-  @session.render((edit provider) => with ui.View = edit provider { show(edit app, shelf()) })
+  @session.render((edit provider) => with ui.View = edit provider {
+    show(edit app, shelf(), palette)
+  })
 }
 
 fn Player.screen(edit self) -> Text { @frame().text() }
@@ -61,7 +64,7 @@ test "the gauges show speed both down and sideways, and the tricks that have cou
     if move is some(action) { player.app.act(action) }
     player.app.advance()
     (descent, toy) = (player.app.game, player.app.game.yoyo)
-    shown = gauges.of_game(descent, 80).map(run => run.text).join("")
+    shown = gauges.of_game(descent, 80, :true_color).map(run => run.text).join("")
     expect shown.contains("SPEED ■") == (toy.fall > 0 or toy.glide > 0)
     expect shown.contains("SPIN ■") == (toy.spin > 0)
     expect shown.contains("WOUND ■■■■■■■■") == (toy.unwound == 0)
@@ -1100,16 +1103,14 @@ test "from any cloud, the view and the track's marker are there from the first p
   }
 }
 
-fn Player.expect_legible(edit self, palette: ColorSupport) {
-  sight.expect_legible(sight.on_terminal(@frame(), palette))
-}
+fn Player.expect_legible(edit self) { sight.expect_legible(sight.on_terminal(@frame(), @palette)) }
 
 test "in any colors, the gauges, the hints and every card are light on dark" {
-  palette = each(ColorSupport.ansi16, :ansi256, :true_color)
   var player = Player.at_title(each((80, 24), (60, 16)))
+  player.palette = each(:ansi16, :ansi256, :true_color)
   for keys in ["", "\t", "b", "1"] {
     player.press(keys)
-    player.expect_legible(palette)
+    player.expect_legible()
   }
 
   // One game lands, and the other runs out of time.
@@ -1117,7 +1118,7 @@ test "in any colors, the gauges, the hints and every card are light on dark" {
     player.app.start(3, 1)
     while player.app.is_playing() {
       player.play_until(script, tenths: player.app.game.now * 10 / units.second + 34)
-      player.expect_legible(palette)
+      player.expect_legible()
     }
   }
 }

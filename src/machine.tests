@@ -138,6 +138,7 @@ test "--help gives --cloud" with scenarios {
 }
 
 const in_16_colors = "TERM=xterm"
+const in_256_colors = "TERM=xterm-256color"
 const in_full_color = "TERM=xterm COLORTERM=truecolor"
 
 // Plays for three seconds, until the yo-yo is just above the hand, and returns that screen. Then it
@@ -181,5 +182,15 @@ test "in 16 colors, all that matters shows through dusk, up to the bedtime card"
     }
 
     expect screen(player).contains("It's bedtime.")
+  })
+}
+
+test "in any colors, the hand and face are plain to see as the yo-yo comes down" with scenarios {
+  scenarios.run(main.main, autostart: false, () => {
+    full = drop_to_hand(in_full_color)
+    for shown in [drop_to_hand(in_16_colors), drop_to_hand(in_256_colors), full] {
+      skin = sight.marks_of(shown, full, color => sight.is_one_of(color, "f"))
+      expect skin.size == 13 and skin.all(mark => mark.is_plain_to_see())
+    }
   })
 }

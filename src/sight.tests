@@ -155,6 +155,11 @@ fn Cell.marks(self) -> [Color; 2] {
 // A pixel or a letter, as some terminal shows it.
 pub data Mark { color: Color, sky: Color }
 
+// A shape needs less contrast than a word does.
+pub fn Mark.is_plain_to_see(self) -> Bool {
+  max(contrast(@color, @sky), contrast(@sky, @color)) >= 1.8
+}
+
 // How some things look on `screen`. They're found by their colors in `full`, which is the same
 // moment in full color.
 pub fn marks_of(screen: Cells, full: Cells, is_wanted: fn(Color) -> Bool) -> List<Mark> {

@@ -422,7 +422,7 @@ fn marks_in(
 }
 
 test "at any height and hour, nothing in play has the color of the sky behind it" (number: u32) {
-  (night, palette) = (pilot.any_night(number), ColorSupport.ansi16)
+  (night, palette) = (pilot.any_night(number), sight.any_palette())
   var rng = random.new(number)
   for cloud in [0, rng.between(1, 13), 14] {
     var state = App.new(number, night, cloud)
@@ -434,6 +434,46 @@ test "at any height and hour, nothing in play has the color of the sky behind it
       for _ in 0..rng.below(2 * second) { play_carelessly(edit state, edit rng) }
     }
   }
+}
+
+test "at every hour, the child's hand and face are plain to see, wherever on the screen" {
+  palette = sight.any_palette()
+  var state = App.new(6, 7, cloud: 14)
+  state.resume()
+  for _ in 0..=state.game.sky.bedtime() + 2 * second by 2 * second {
+    for rows in [27, 34, 90] {
+      skin = marks_in(state, (80, rows), palette, color => color == Ink.skin.full)
+      expect skin.size >= 4 and skin.all(mark => mark.is_plain_to_see())
+    }
+
+    for _ in 0..2 * second { state.advance() }
+  }
+}
+
+// The ground is moved from the top of a picture to far below it, so each row gets all of the glow.
+test "no shade that the sky takes is the color of anything in play" {
+  palette = sight.any_palette()
+  picture = Picture.new(1, 40, left: 0, top: 0)
+  var shades = Set<Color>()
+  for dusk in 0..=scenery.dusk_at(1, bedtime: 1) {
+    for ground in -210..=0 {
+      for row in 0..picture.rows {
+        shades.add(scenery.backdrop(picture, row, ground, dusk, palette))
+      }
+    }
+  }
+
+  var taken = Set<Text>()
+  for ink in Ink.all {
+    if is_in_play(ink.full) { taken.add(code_for(ink.color(palette), palette)) }
+  }
+
+  for shade in shades { expect not taken.has(code_for(shade, palette)) }
+}
+
+// What's sent to a terminal for this color.
+fn code_for(color: Color, palette: ColorSupport) -> Text {
+  tui.format_runs([tui.Run { text: "x", style: tui.Style { color } }], palette)
 }
 
 // The colors that a picture's pixels get on a terminal with only 16.

@@ -15,6 +15,9 @@ pub fn cells(frame: Frame) -> Cells {
   })
 }
 
+// Has a test run once for each kind of terminal that has colors.
+pub fn any_palette() -> ColorSupport { each(:ansi16, :ansi256, :true_color) }
+
 // What a terminal with these colors makes of a frame.
 pub fn on_terminal(frame: Frame, palette: ColorSupport) -> Cells {
   var display = tui.Display.new(tui.Modes { palette })

@@ -1107,7 +1107,7 @@ fn Player.expect_legible(edit self) { sight.expect_legible(sight.on_terminal(@fr
 
 test "in any colors, the gauges, the hints and every card are light on dark" {
   var player = Player.at_title(each((80, 24), (60, 16)))
-  player.palette = each(:ansi16, :ansi256, :true_color)
+  player.palette = sight.any_palette()
   for keys in ["", "\t", "b", "1"] {
     player.press(keys)
     player.expect_legible()

@@ -36,8 +36,9 @@ They hold on every night, and from whichever cloud the yo-yo starts.
     cloud.
 14. **No saved record is ever lost or made worse,** even if two games share the book or one is
     killed while saving. A file that can't be read as a book is never changed.
-15. **Nothing in play has the color of the sky behind it,** in 16 colors, at any height and hour.
-    That's the yo-yo, its string, the child's hand, a bird, a cloud, a rainbow and a gust's marks.
+15. **Nothing in play has the color of the sky behind it,** in full color, 256 or 16, at any
+    height and hour. That's the yo-yo, its string, the child's hand, a bird, a cloud, a rainbow and
+    a gust's marks. The hand and face are plain to see, even against the sunset.
 
 ## Other rules
 - The sky has no walls. The view follows the yo-yo out past either side and back, sliding just

@@ -32,7 +32,7 @@ pub table Ink    | full: Color         | basic: Color {
   gust           | :rgb(150, 255, 232) | bright_cyan
   black          | :rgb(16, 12, 28)    | :black
   beak           | :rgb(255, 160, 40)  | bright_yellow
-  skin           | :rgb(232, 176, 132) | bright_yellow
+  skin           | :rgb(255, 245, 225) | bright_yellow
   pajamas        | :rgb(110, 200, 250) | bright_cyan
 
   // The scenery

@@ -1,6 +1,8 @@
 // A Session runs the view with no terminal.
 
 import colors { ColorSupport }
+import file_details
+import io
 import random { Rng }
 import system { FakeDisk, FakeLog }
 import ./game { Action }
@@ -16,7 +18,12 @@ fn shelf() -> BookFile { BookFile { path: "book" } }
 
 const down = "\x1b[B"
 
-type Player { app: App, session: ui.Session, palette: ColorSupport = :true_color }
+type Player {
+  app: App,
+  session: ui.Session,
+  palette: ColorSupport = :true_color,
+  file: BookFile = shelf(),
+}
 
 fn Player.at_title(size: (Int, Int) = (80, 24)) -> Player {
   Player { app: App.new(1), session: ui.Session.new(size) }
@@ -29,11 +36,9 @@ fn Player.new() -> Player {
 }
 
 fn Player.frame(edit self) -> Frame {
-  palette = @palette
+  (file, palette) = (@file, @palette)
   edit app = @app
-  @session.render((edit provider) => with ui.View = edit provider {
-    show(edit app, shelf(), palette)
-  })
+  @session.render((edit provider) => with ui.View = edit provider { show(edit app, file, palette) })
 }
 
 fn Player.screen(edit self) -> Text { @frame().text() }
@@ -188,7 +193,7 @@ fn Player.in_sky(number: u32, night: Night = 1) -> Player {
 
 fn Player.play_tick(edit self, script: Str) {
   if action_at(script, @app.game.now) is some(action) { @press(keys_for(action)) }
-  @app.tick(shelf())
+  @app.tick(@file)
 }
 
 // Plays to the end, and returns the last screen.
@@ -787,7 +792,7 @@ fn Player.land(edit self) -> Text {
   var rehearsal = copy @app.game
   for move in pilot.finish(edit rehearsal, 0) {
     if move is some(action) { @app.act(action) }
-    @app.tick(shelf())
+    @app.tick(@file)
   }
 
   @screen()
@@ -1120,5 +1125,57 @@ test "in any colors, the gauges, the hints and every card are light on dark" {
       player.play_until(script, tenths: player.app.game.now * 10 / units.second + 34)
       player.expect_legible()
     }
+  }
+}
+
+// What may be found at den/book, and why a landing can't be saved there.
+table Den                | reason: Str {
+  missing                | "the book's folder is missing"
+  bare                   | ""
+  empty_file             | ""
+  book                   | ""
+  shopping_list          | "the book can't be read"
+  folder                 | "the book can't be read"
+  is_a_file              | "the book can't be read"
+  link_to_new_file       | ""
+  link_to_missing_folder | "the book's folder is missing"
+}
+
+fn arrange(den: Den) {
+  io.remove_tree("den")
+  if den is not :missing | :is_a_file { io.make_folders("den") }
+  match den {
+    :missing | :bare => {}
+    :empty_file => io.save("den/book", "")
+    :book => io.save("den/book", `{"bests":[]}`)
+    :shopping_list => io.save("den/book", "buy milk")
+    :folder => io.make_folders("den/book")
+    :is_a_file => io.save("den", "")
+    :link_to_new_file => file_details.make_symlink("other", "den/book")
+    :link_to_missing_folder => file_details.make_symlink("attic/book", "den/book")
+  }
+}
+
+test "at any size, each pause warns just when a save would then fail, and changes no file" (
+  dens: [Den; 4],
+  columns: Columns,
+  rows: Rows,
+) {
+  var player = Player.at_title(each((60, 16), (columns, rows)))
+  player.file = BookFile { path: "den/book" }
+  landing = pilot.landing(3, 1)
+  for den in dens {
+    player.press("\r")
+    arrange(den)
+    changes = Fs.changes_tried
+    warning: Text = if den.reason == "" { "" } else { "A landing won't be saved: {den.reason}." }
+    for keys in ["p", "\t", "bb"] {
+      player.press(keys)
+      expect player.card()[1] == warning
+    }
+
+    player.expect_whole_instructions()
+    expect Fs.changes_tried == changes
+    expect (player.file.record(3, landing) is none) == (warning != "")
   }
 }

@@ -25,8 +25,8 @@ They hold on every night, and from whichever cloud the yo-yo starts.
    time and score at any size.
 9. **A hint never offers a scoot or a landing that can't be had** by following it, leaving birds,
    dissolving clouds and bedtime out of account.
-10. **At 60 by 16 or larger, no gauge misleads and no words are cut off.** A gauge looks full only
-    when it's full, and empty only when it's empty.
+10. **At 60 by 16 or larger, no gauge misleads, no warning is left out and no words are cut off.** A
+    gauge looks full only when it's full, and empty only when it's empty.
 11. **A bird that has touched the yo-yo earns no Close Shave** for the rest of that descent. A touch
     is a bird coming as close as a hit takes, outside a rescue.
 12. **A sky and a night always give the same layout,** or their records would mean nothing. Nights
@@ -85,6 +85,11 @@ They hold on every night, and from whichever cloud the yo-yo starts.
 - A save gives up if another game keeps the book to itself for five seconds.
 - With neither `--book` nor a home folder, the book can't be read or saved. Nor can a folder, a
   pipe or a device. A missing folder isn't made for the book, so a landing there isn't saved.
+- A link to a book in a missing folder counts as a missing folder, and so does a home folder that's
+  named but isn't there. With no home folder at all, the book's page says that it can't be read.
+- The warning that a landing won't be saved is under the title, on both of a small screen's cards.
+  In practice, the line that names the starting cloud is there instead. Looking at the book creates
+  and changes nothing.
 - `--night` chooses only the first night played. Enter, r, n and the page's digits start the clock
   at once.
 - `--cloud` lasts through r, and no further. Once Enter after a landing, n or a digit has started at

@@ -60,7 +60,12 @@ second left.
 The book keeps the best time, score and medal for each sky and night, each separately. A landing from
 the top is saved at once, and its report says which are new bests. Several games can share a book.
 A missing or empty file is an empty book, and a file that can't be read as one is never changed.
-Then, or if saving fails, you can still play, and the report says that the landing wasn't saved.
+
+The instructions warn that a landing won't be saved, and say why, if the book can't be read, its
+folder is missing, or there's neither `--book` nor a home folder. They go by how things are when the
+game opens, and afresh at each pause, and you can always play. Other failures, such as a full disk or
+a folder that you may not write in, show only in the landing's report. **A failed save isn't tried
+again.**
 
 ## Practice
 `--cloud N` starts under the Nth cloud from the top, as the bedtime card counts them, or under the

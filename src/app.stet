@@ -1,6 +1,6 @@
 // What the program holds between keys: the game, whether it's running, and where the camera is.
 import ./book { News }
-import ./book_file { BookFile }
+import ./book_file { BookFile, Trouble }
 import ./cards { Page, Side }
 import ./game { Action, Game }
 import ./layout
@@ -12,9 +12,10 @@ pub type App {
   pub readonly game: Game,
   pub readonly camera: Int,  // the height at the top of the screen
   pub readonly is_paused: Bool = true,
-  pub readonly card_side: Side = :keys,  // on a screen that can show only one
-  pub readonly news: News? = none,       // once a landing has been saved
-  pub readonly page: Page? = none,       // while the book is open
+  pub readonly card_side: Side = :keys,   // on a screen that can show only one
+  pub readonly trouble: Trouble? = none,  // with the book, as of the last pause
+  pub readonly news: News? = none,        // once a landing has been saved
+  pub readonly page: Page? = none,        // while the book is open
 }
   // The camera lags, but never so far that the yo-yo's rim is above it.
   claim @camera >= @game.yoyo.height + 2 * pixel
@@ -51,17 +52,22 @@ pub fn App.next_night(self) -> Night? {
 
 pub fn App.is_playing(self) -> Bool { not @is_paused and @game.ending is none }
 
-pub fn App.pause(edit self) { (@is_paused, @card_side) = (true, :keys) }
+// The book is looked at afresh, so that the instructions can warn of any trouble.
+pub fn App.pause(edit self, file: BookFile) {
+  (@is_paused, @card_side, @trouble) = (true, :keys, file.trouble())
+}
 
 pub fn App.turn_card(edit self) {
   @card_side = if @card_side is :keys { :tricks } else { :keys }
 }
 
 pub fn App.open_book(edit self, file: BookFile) {
-  @page = match file.read() {
-    some(book) => :bests(List.filled_by(nights.last, at => book.best(@sky_number, at + 1)))
-    none => :unreadable
+  records = file.read() catch trouble {
+    @page = :no_book(trouble)
+    return
   }
+
+  @page = :bests(List.filled_by(nights.last, at => records.best(@sky_number, at + 1)))
 }
 
 pub fn App.close_book(edit self) { @page = none }

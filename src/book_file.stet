@@ -1,4 +1,5 @@
 // The file that the record book is kept in. Other games may be using it too.
+import file_details
 import io
 import json
 import ./book { Book, News, keeps_records }
@@ -15,24 +16,42 @@ fn parse(contents: [u8]) -> Book {
   if contents.is_empty() { Book.new() } else { json.decode_saved<Book>(contents) }
 }
 
-// Returns none if the file can't be read as a book.
-pub fn BookFile.read(self) -> Book? {
+// Why there's no book to show or to add to.
+pub type Trouble = no_home | no_folder | unreadable
+
+// A missing file is an empty book, if there's a folder to make it in.
+pub fn BookFile.read(self) -> Book fails Trouble {
   claim never uses files except [files.read]
 
   // A pipe or a device could keep a read waiting for good.
-  path = try @path
-  found = io.stat(path) catch _ { return none }
-  if found is some(stat) and stat.kind is not :file { return none }
+  path = @path else fail Trouble.no_home
+  found = io.stat(path) catch _ { fail Trouble.unreadable }
+  if found is some(stat) and stat.kind is not :file { fail Trouble.unreadable }
 
   contents = io.read(path) catch e {
-    return if e.reason is :missing { Book.new() } else { none }
+    if e.reason is not :missing { fail Trouble.unreadable }
+    if is_folder_missing(path) { fail Trouble.no_folder }
+    return Book.new()
   }
 
-  parse(contents) catch _ { none }
+  parse(contents) catch _ { fail Trouble.unreadable }
+}
+
+// This is for a path at which nothing was found. The limits list the book and not its folder, so
+// `io.stat` can't be asked about that, and a link is followed only into a folder that's there.
+fn is_folder_missing(path: Path) -> Bool {
+  target = file_details.resolve_link(path) catch e { return e.reason is :denied }
+  target.display().ends_with("/") or FileInfo.open_parent(target, :read) is :failed(:missing)
+}
+
+// What would keep a landing from being saved, as far as looking can tell.
+pub fn BookFile.trouble(self) -> Trouble? {
+  _ = @read() catch trouble { return trouble }
+  none
 }
 
 pub fn BookFile.opening_night(self, sky_number: u32) -> Night {
-  @read()?.opening_night(sky_number) else 1
+  @read().opening_night(sky_number) catch _ { 1 }
 }
 
 // Adds a landing to the book as it is now. Returns none if it wasn't saved.

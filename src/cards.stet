@@ -3,6 +3,7 @@
 import colors { ColorSupport }
 import extra/tui { Frame, Style }
 import ./book { News }
+import ./book_file { Trouble }
 import ./game { Game }
 import ./gauges
 import ./marks { Marks, Medal }
@@ -34,18 +35,27 @@ fn trick_lines() -> List<Line> {
   Trick.all.map(trick => line("★ {trick.title.pad_end(15)}{trick.how}"))
 }
 
-// It takes the blank row under the title, since the smallest screen has no room for a longer title.
-fn practice_line(descent: Game) -> Line {
-  if not descent.is_practice() { return line("") }
-  line("Practice from cloud {descent.start_cloud + 1}. A landing won't be saved.")
+table reason(trouble: Trouble) -> Str {
+  :no_home    => "no --book, and no home folder"
+  :no_folder  => "the book's folder is missing"
+  :unreadable => "the book can't be read"
 }
 
-pub fn instructions(sky_number: u32, descent: Game) -> Card {
+// It takes the blank row under the title, since the smallest screen has no room for a longer title.
+fn saving_line(descent: Game, trouble: Trouble?) -> Line {
+  if descent.is_practice() {
+    return line("Practice from cloud {descent.start_cloud + 1}. A landing won't be saved.")
+  }
+
+  line(if trouble is some(found) { "A landing won't be saved: {reason(found)}." } else { "" })
+}
+
+pub fn instructions(sky_number: u32, descent: Game, trouble: Trouble?) -> Card {
   (night, has_begun) = (descent.sky.night, descent.now > 0)
   state = if has_begun { "paused" } else { "reach the child by bedtime" }
   keys: List<Line> = [
     heading("{game_title(sky_number, night)}: {state}"),
-    practice_line(descent),
+    saving_line(descent, trouble),
     line("↓      unwind, and turn the fall into spin; again to let go"),
     line("↑      spend spin on climbing back"),
     line("← →    spend spin on a scoot, or on a leap from the top"),
@@ -61,7 +71,7 @@ pub fn instructions(sky_number: u32, descent: Game) -> Card {
 // A screen that has no room for all of the instructions shows them a side at a time.
 pub type Side = keys | tricks
 
-pub fn side_of_instructions(side: Side, sky_number: u32, descent: Game) -> Card {
+pub fn side_of_instructions(side: Side, sky_number: u32, descent: Game, trouble: Trouble?) -> Card {
   (night, has_begun) = (descent.sky.night, descent.now > 0)
   top = heading(game_title(sky_number, night) + if has_begun { ": paused" } else { "" })
   (body, other_side) = match side {
@@ -70,7 +80,7 @@ pub fn side_of_instructions(side: Side, sky_number: u32, descent: Game) -> Card 
   }
 
   bottom = heading("{choices(has_begun)} · Tab shows {other_side}")
-  Card { lines: [top, practice_line(descent)] + body + [line(""), bottom] }
+  Card { lines: [top, saving_line(descent, trouble)] + body + [line(""), bottom] }
 }
 
 fn brief_key_lines() -> List<Line> {
@@ -139,7 +149,7 @@ pub fn too_late(sky_number: u32, descent: Game) -> Card {
 }
 
 // One sky's page, with the bests of each night that has been won.
-pub type Page = bests(List<Marks?>) | unreadable
+pub type Page = bests(List<Marks?>) | no_book(Trouble)
 
 fn page_row(night: Str, bedtime: Str, bests: Str) -> Text {
   night.pad_end(7) + bedtime.pad_end(10) + bests
@@ -161,7 +171,7 @@ pub fn book_page(sky_number: u32, page: Page) -> Card {
       } else {
         "no record"
       }
-      :unreadable => "?"
+      :no_book(_) => "?"
     }
 
     bedtime = gauges.clock_face(nights.terms(night).bedtime)
@@ -170,7 +180,12 @@ pub fn book_page(sky_number: u32, page: Page) -> Card {
 
   lines.push(line(""))
   for medal in Medal.all { lines.push(line("{medal.title.pad_end(7)}{medal.how}")) }
-  footnote = if page is :unreadable { "The book can't be read" } else { "" }
+  footnote = match page {
+    :bests(_) => ""
+    :no_book(:no_folder) => "The book's folder is missing"
+    :no_book(:no_home | :unreadable) => "The book can't be read"
+  }
+
   Card { title: "Sky {sky_number} in the record book", lines, footnote }
 }
 

@@ -56,6 +56,7 @@ fn main() -> u8 {
   file = BookFile { path: options.book?.path() else book_at_home() }
   night = options.night else file.opening_night(options.sky)
   var app = App.new(options.sky, night, options.cloud - 1)
+  app.pause(file)
   ending = run_on_screen(edit app, file) catch e {
     return io.report(1, "yoyo: can't use the terminal: {e}")
   }

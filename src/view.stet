@@ -48,7 +48,7 @@ fn play(edit app: App, file: BookFile) {
   if ui.is_pressed(:left) { app.act(:push(:left)) }
   if ui.is_pressed(:right) { app.act(:push(:right)) }
   if ui.is_pressed(:char(' ')) { app.act(:throw) }
-  if is_typed('p') or ui.is_pressed(:escape) { app.pause() }
+  if is_typed('p') or ui.is_pressed(:escape) { app.pause(file) }
 }
 
 // None of these keys is one that's used in play, so a late press can't dismiss the report.
@@ -98,11 +98,11 @@ fn draw_card(edit frame: Frame, app: App, palette: ColorSupport) {
       )
     }
     none => if app.is_paused {
-      whole = cards.instructions(app.sky_number, app.game)
+      whole = cards.instructions(app.sky_number, app.game, app.trouble)
       card = if cards.fits(frame, whole) {
         whole
       } else {
-        cards.side_of_instructions(app.card_side, app.sky_number, app.game)
+        cards.side_of_instructions(app.card_side, app.sky_number, app.game, app.trouble)
       }
 
       cards.draw(edit frame, card, palette, across: 50, down: 50)

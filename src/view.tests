@@ -427,7 +427,7 @@ test "each letter does the same in either case, in play, in a pause and at the e
   lower.wait(10)
   match each(0..3) {
     0 => {}
-    1 => lower.app.pause()
+    1 => lower.app.pause(shelf())
     else => for _ in 0..150 * units.second { lower.app.advance() }
   }
 

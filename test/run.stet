@@ -15,15 +15,15 @@ fn wait_for(terminal: net.Conn, edit screen: tui.Pane, text: Str) {
   }
 }
 
-fn main() {
+// `home` keeps it from reading the user's book.
+fn play(home: Setting, is_missing: Bool) {
   program = settings.program("PROGRAM") else panic("PROGRAM isn't set")
   options = exec.Start {
     input: :terminal,
     output: :terminal,
     rows: 24,
     columns: 80,
-    // so that it doesn't read the user's book
-    settings: [exec.EnvVar { name: "HOME", value: "." }],
+    settings: [exec.EnvVar { name: "HOME", value: home }],
     input_permit: exec.any_input(),
   }
 
@@ -31,6 +31,8 @@ fn main() {
   terminal = Exec.stream(child, :input) else panic("it has no terminal")
   var screen = tui.Pane.new(80, 24, 0)
   wait_for(terminal, edit screen, "Enter starts")
+  shown = screen.frame(0).text()
+  if shown.contains("folder is missing") != is_missing { panic("it's wrong about {home}: {shown}") }
   terminal.add("\r".bytes)
   wait_for(terminal, edit screen, "↓ unwinds")
   terminal.add("\x1b[B".bytes)
@@ -40,4 +42,10 @@ fn main() {
   // Read to the end, since it can't end while the terminal's buffer is full.
   while tasks.limit_waits(10s, () => terminal.next()) is not none {}
   if not exec.wait_for_end(child) is :exited(0) { panic("it didn't end cleanly") }
+}
+
+// The real limits list only the book, and it has to tell within them whether its folder is there.
+fn main() {
+  play(".", is_missing: false)
+  play("nodir", is_missing: true)
 }

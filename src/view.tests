@@ -1179,3 +1179,30 @@ test "at any size, each pause warns just when a save would then fail, and change
     expect (player.file.record(3, landing) is none) == (warning != "")
   }
 }
+
+const to_next_cloud = "0.2↓ 2.0↓ 3.2_"
+
+test "a pink cloud with birds warns of both until it's gone, and still offers the scoot" {
+  var player = Player.at_cloud(1, 2, cloud: 2), hints = List<Text>()
+  player.session.resize(each((80, 24), (60, 16)))
+  player.press("\r")
+  while player.app.game.last_cloud + 1 != 3 { player.play_tick(to_next_cloud) }
+  while player.app.game.yoyo.state.is_hooked {
+    expect player.last_line().starts_with("Dissolving! Birds! ")
+    if player.app.game.now == 42 * units.second / 10 { hints.push(player.last_line()) }
+    player.play_tick(to_next_cloud)
+  }
+
+  expect hints.size == 1 and hints[0].contains("← scoots")
+  expect player.app.game.time_left_in(2) == 0 and player.app.game.now * 10 / units.second == 62
+}
+
+test "one danger alone has its own warning" {
+  var pink = Player.at_cloud(1, 2, cloud: 7), firm = Player.at_cloud(3, 1, cloud: 15)
+  pink.press("\r")
+  pink.play_until(to_next_cloud, tenths: 42)
+  expect pink.app.game.last_cloud + 1 == 8 and pink.last_line().starts_with("It's dissolving! ")
+  expect not pink.last_line().lower_ascii().contains("bird")
+  firm.press("\r")
+  expect firm.last_line() == "Mind the birds! ↓ unwinds, and turns the fall into spin."
+}

@@ -635,6 +635,27 @@ test "at any size, a hint is whole, and has the warning and the keys of its long
   })
 }
 
+test "at any size, a hint warns of just the dangers that there are, and names its key" (
+  number: u32,
+) {
+  look_at_any_size(number, (edit player) => {
+    (shown, descent) = (player.last_line().lower_ascii(), player.app.game)
+    (course, is_on_cloud) = (descent.sky, descent.yoyo.state.is_hooked)
+    goal = course.clouds.get(descent.last_cloud + 1)?.height else course.hand_height()
+    has_birds = course.flocks.any(flock => goal < flock.height < descent.cloud().height)
+    is_dissolving = descent.time_left_in(descent.last_cloud) is not none
+    expect shown.contains("birds!") == (is_on_cloud and has_birds)
+    expect shown.contains("dissolving!") == (is_on_cloud and is_dissolving)
+    expect shown.contains(match coach.hint(descent).action {
+      some(:drop) => "↓"
+      some(:climb) => "↑"
+      some(:push(heading)) => heading.arrow
+      some(:throw) => "space"
+      none => ""
+    })
+  })
+}
+
 // The lines of the card that's showing, which has to have all four of its sides.
 fn Player.card(edit self) -> List<Text> {
   screen = @screen()

@@ -108,6 +108,8 @@ They hold on every night, and from whichever cloud the yo-yo starts.
   come back, since winding up first and scooting afterward sometimes works with less.
 - In a fall from the last cloud, the hint says "Nearly home…" just when the yo-yo, left alone, would
   come to the hand. Otherwise it says that it will miss.
+- While the yo-yo is on a cloud, the hint begins with a warning of each danger there: "It's
+  dissolving!", "Mind the birds!", or for both, "Dissolving! Birds!"
 - Where the usual words or gauges wouldn't fit, shorter ones show. Instructions that wouldn't fit
   take two cards, of the keys and of the tricks. Each pause opens at the keys, Tab turns the card
   without starting the clock, and Enter plays from either.

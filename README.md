@@ -28,8 +28,8 @@ and words, and it plays in 256 colors, or in 16 with a plain blue sky.
 
 Once you let go, spin winds the string in, so don't hold on till it has all run down. Birds knock
 you off, pink clouds dissolve, and a gust (`~~>`) spins you up or blows you along. After a miss, a
-gust carries you back to your last firm cloud while the clock runs. The bottom line hints at what to
-do next, and the landing reports your time and tricks.
+gust carries you back to your last firm cloud while the clock runs. The bottom line warns of birds and
+of a dissolving cloud, and hints at what to do next. The landing reports your time and tricks.
 
 | Trick | Points | How it's made |
 |-|-:|-|

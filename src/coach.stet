@@ -27,7 +27,14 @@ fn warning(descent: Game) -> Str {
   if not descent.yoyo.state.is_hooked { return "" }
   cloud = descent.cloud()
   has_birds = descent.sky.flocks.any(flock => 0 < cloud.height - flock.height < cloud.stage.depth)
-  if has_birds { "Mind the birds! " } else if cloud.is_wisp { "It's dissolving! " } else { "" }
+  warning_of(cloud.is_wisp, has_birds)
+}
+
+table warning_of(is_dissolving: Bool, has_birds: Bool) -> Str {
+  true  | true  => "Dissolving! Birds! "
+  true  | false => "It's dissolving! "
+  false | true  => "Mind the birds! "
+  false | false => ""
 }
 
 fn next_move(descent: Game) -> Hint {
@@ -68,13 +75,18 @@ fn on_perch(descent: Game) -> Hint {
   Hint { text: "↓ unwinds, and turns the fall into spin.", action: :drop }
 }
 
+const let_go = Hint {
+  text: "↓ lets go. Then Space hooks the next cloud.",
+  brief: "↓ lets go. Space hooks the next cloud.",
+  action: :drop,
+}
+
 fn at_strings_end(descent: Game) -> Hint {
   if is_ready_to_climb(descent) { return climb_back }
   cloud = descent.cloud()
   can_wind = descent.yoyo.spin >= descent.yoyo.spin_to_wind()
-  let_go = "↓ lets go. Then Space hooks the next cloud."
   match cloud.stage {
-    :drop => if can_wind { Hint { text: let_go, action: :drop } } else { out_of_spin }
+    :drop => if can_wind { let_go } else { out_of_spin }
     :home => if can_wind {
       Hint { text: "↓ lets go, into the child's hand.", action: :drop }
     } else {

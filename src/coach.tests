@@ -198,7 +198,7 @@ test "every hint has a form that fits 60 columns, with room for any warning on t
 ) {
   look_at_fumbles(number, Stage.all, descent => {
     next = next_move(descent)
-    longest_warning = if descent.yoyo.state.is_hooked { "It's dissolving! " } else { "" }
+    longest_warning = if descent.yoyo.state.is_hooked { warning_of(true, true) } else { "" }
     expect (longest_warning + (next.brief else next.text)).char_count() <= 60
   })
 }

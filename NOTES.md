@@ -1,10 +1,7 @@
 # Notes
 
 ## Open questions
-- **Should a landing from a lower cloud go in the book?** The ticket for `--cloud` doesn't say. A
-  three-second drop from cloud 15 would replace the best time of a whole descent for good, and count
-  the night as won, against rules 13 and 14. So it's practice: its report has a time, a score and a
-  medal as usual, but nothing is saved.
+None.
 
 ## Rules that must always hold
 They hold on every night, and from whichever cloud the yo-yo starts.
@@ -16,7 +13,8 @@ They hold on every night, and from whichever cloud the yo-yo starts.
    and is the only thing that lifts the yo-yo without spin.
 4. **It hooks a new cloud only when it's wound up.**
 5. **Every night of every sky can be won** with no tumble or bump, and ten seconds to spare, taking
-   a third of a second to react. No mistake leaves the yo-yo stuck.
+   a third of a second to react. That allows for pressing Space early, as "Get ready with Space…"
+   invites. No mistake leaves the yo-yo stuck.
 6. **The landing tells the truth.** It comes only at the child's hand, by bedtime, and its time
    and tricks don't change afterward. It reports exactly as many birds as hit the yo-yo.
 7. **The player can always see the yo-yo,** and any gust that's rescuing it. On a screen of 60 by 16
@@ -33,7 +31,7 @@ They hold on every night, and from whichever cloud the yo-yo starts.
     2 to 7 are dealt until a tryout wins by the hints, so a change to the physics, or to the keys
     that the hints give, can change a layout.
 13. **Every record comes from a real landing** on that sky and night, all the way from the first
-    cloud.
+    cloud. A landing from below that isn't saved.
 14. **No saved record is ever lost or made worse,** even if two games share the book or one is
     killed while saving. A file that can't be read as a book is never changed.
 15. **Nothing in play has the color of the sky behind it,** in full color, 256 or 16, at any

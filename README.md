@@ -28,8 +28,8 @@ and words, and it plays in 256 colors, or in 16 with a plain blue sky.
 
 Once you let go, spin winds the string in, so don't hold on till it has all run down. Birds knock
 you off, pink clouds dissolve, and a gust (`~~>`) spins you up or blows you along. After a miss, a
-gust carries you back to your last firm cloud while the clock runs. The bottom line warns of birds and
-of a dissolving cloud, and hints at what to do next. The landing reports your time and tricks.
+gust carries you back to your last firm cloud while the clock runs. The bottom line warns of birds
+and of a dissolving cloud, and hints at what to do next. The landing reports your time and tricks.
 
 | Trick | Points | How it's made |
 |-|-:|-|
@@ -63,9 +63,9 @@ A missing or empty file is an empty book, and a file that can't be read as one i
 
 The instructions warn that a landing won't be saved, and say why, if the book can't be read, its
 folder is missing, or there's neither `--book` nor a home folder. They go by how things are when the
-game opens, and afresh at each pause, and you can always play. Other failures, such as a full disk or
-a folder that you may not write in, show only in the landing's report. **A failed save isn't tried
-again.**
+game opens, and afresh at each pause, and you can always play. Other failures, such as a full disk
+or a folder that you may not write in, show only in the landing's report. **A failed save isn't
+tried again.**
 
 ## Practice
 `--cloud N` starts under the Nth cloud from the top, as the bedtime card counts them, or under the
@@ -120,7 +120,7 @@ For any sky, any night, any starting cloud and any keys:
 - A landing's medal follows the rules above, from its counts of tumbles, birds and tricks. Its score
   is its tricks' points, and 10 for each whole second before the night's bedtime.
 - A landing from the first cloud starts one save, at once, under the sky and night being played.
-  Nothing else starts a save or writes a file.
+  Nothing else starts a save or writes a file, so looking at the book changes nothing.
 - Adding a landing to a book changes no other sky or night. Its time, score and medal each become
   the new best exactly when they beat the old one, or there was none.
 - What's prepared for saving keeps every record that was read from the book, or a better one.
@@ -157,6 +157,12 @@ keys.
 - **That the hints' offers are true,** birds, pink clouds and bedtime aside. After long waits and
   wrong keys in generated skies, a scoot is offered just when it gets to the next cloud, and a
   landing is promised just when it comes.
+- **That no warning is left out.** A hint warns of just the dangers that there are, and each pause's
+  warning about the book is compared with what a save then does.
+- **That things can be seen** in full color, 256 and 16. Nothing in play has the color of the sky at
+  any height or hour, the hand and face contrast with it, and the gauges, hints and cards are light
+  on dark. In 16 colors, the scenery has none of the yo-yo's. Contrast goes by xterm's own colors,
+  which a terminal's theme may change.
 - **That no words or gauges are cut off,** at generated sizes from 60 by 16 up.
 - **That the screen is true.** All through careless games in generated skies, and over each whole
   sky, it's compared with the game, both ways: every gust is marked and calm air isn't, and the
@@ -169,7 +175,7 @@ keys.
 - What each key does, how long a throw stays out, how fast the yo-yo goes, what makes each trick
   and what it's worth, and how a sky is laid out.
 
-Nothing checks the scenery's looks, or the other hints' wording.
+Nothing else checks the scenery's looks, or the other hints' wording.
 
 ## The code
 | In src/ | What it has |

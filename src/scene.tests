@@ -229,10 +229,11 @@ test "each cloud is drawn where it can be hooked, and is yellow just while it wo
 }
 
 // The yo-yo has just been let go from the top cloud, toward a pink one.
-fn drop_toward_wisp() -> Game {
+fn drop_toward_wisp(wait: Int = 0) -> Game {
   wisp = Cloud { x: 40 * pixel, height: -34 * pixel, is_wisp: true }
   clouds: List<Cloud> = [Cloud { x: 40 * pixel, height: 0 }, wisp]
   var descent = Game.new(sky.Sky { clouds, ground: -200 * pixel })
+  for _ in 0..wait { descent.advance() }
   descent.act(:drop)
   while descent.yoyo.state is not :holding { descent.advance() }
   descent.act(:drop)
@@ -255,6 +256,14 @@ test "in each tick of a fall past a cloud, it's yellow only if a throw would hoo
   }
 
   expect ticks_lit == 7
+}
+
+test "a cloud that's in reach when bedtime comes isn't left yellow" {
+  var early = drop_toward_wisp()
+  while cloud_hooked_by_throw(early) is none { early.advance() }
+  var late = drop_toward_wisp(wait: early.ticks_to_bedtime())
+  while late.ending is none { late.advance() }
+  expect late.yoyo == early.yoyo and cloud_pixels(late, :yellow) == 0
 }
 
 test "a pink cloud thins out while it holds the yo-yo, is gone when it drops it, and comes back" {

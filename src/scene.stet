@@ -95,8 +95,8 @@ pub proof fn view_slides(
 // A cloud lights up while a throw would hook it. A wisp has holes, and gets more as it dissolves.
 fn draw_cloud(edit picture: Picture, descent: Game, index: Int) {
   cloud = descent.sky.clouds[index]
-  is_lit =
-    descent.yoyo.state is :loose and descent.yoyo.unwound == 0 and descent.cloud_in_reach() == index
+  can_hook = descent.ending is none and descent.yoyo.state is :loose and descent.yoyo.unwound == 0
+  is_lit = can_hook and descent.cloud_in_reach() == index
   life = descent.time_left_in(index) else wisp_life
   percent_left = if cloud.is_wisp { (85 * life).ceil_div(wisp_life) } else { 100 }
   left = pixels(cloud.x - sky.cloud_radius)

@@ -5,7 +5,8 @@ import ./pilot
 
 with Fs, Disk, FileInfo, FileControl = FakeDisk.new(), Log = FakeLog.new()
 
-fn shelf() -> BookFile { BookFile { path: "book" } }
+// The book that tests keep on their fake disk.
+pub fn shelf() -> BookFile { BookFile { path: "book" } }
 
 test "a missing or empty file is an empty book, and takes a landing" {
   if each(false, true) { Fs.files["book"] = [] }

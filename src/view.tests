@@ -1,59 +1,22 @@
-// A Session runs the view with no terminal.
-
 import colors { ColorSupport }
 import file_details
 import io
 import random { Rng }
 import system { FakeDisk, FakeLog }
+import ./book_file { shelf }
 import ./game { Action }
 import ./nights { Night }
 import ./pilot
-import ./scripts { action_at, clumsy, keys_for, quick, showy, to_last_cloud_of_sky_3 }
+import ./player { Columns, Player, Rows }
+import ./scripts {
+  clumsy, down, flown_through, hit_and_then_brake, keys_for, one_bird, out_to_the_left,
+  out_to_the_right, quick, showy, to_first_rainbow, to_last_cloud_of_sky_3, to_next_cloud,
+  to_pink_cloud, two_birds, two_birds_and_two_in_rescues, two_close_shaves,
+}
 import ./sight
 import ./tricks { Trick }
 
 with Fs, Disk, FileInfo, FileControl = FakeDisk.new(), Log = FakeLog.new()
-
-fn shelf() -> BookFile { BookFile { path: "book" } }
-
-const down = "\x1b[B"
-
-type Player {
-  app: App,
-  session: ui.Session,
-  palette: ColorSupport = :true_color,
-  file: BookFile = shelf(),
-}
-
-fn Player.at_title(size: (Int, Int) = (80, 24)) -> Player {
-  Player { app: App.new(1), session: ui.Session.new(size) }
-}
-
-fn Player.new() -> Player {
-  var player = Player.at_title()
-  player.press("\r")
-  player
-}
-
-fn Player.frame(edit self) -> Frame {
-  (file, palette) = (@file, @palette)
-  edit app = @app
-  @session.render((edit provider) => with ui.View = edit provider { show(edit app, file, palette) })
-}
-
-fn Player.screen(edit self) -> Text { @frame().text() }
-
-fn Player.press(edit self, keys: Str) {
-  @session.send_keys(keys)
-  _ = @screen()
-}
-
-fn Player.wait(edit self, ticks: Int) {
-  for _ in 0..ticks {
-    @session.advance(units.tick)
-    _ = @screen()
-  }
-}
 
 test "the gauges show a drop turning string into spin" {
   var player = Player.new()
@@ -185,49 +148,6 @@ test "it draws on a screen of any size, at any point in a game" (progress: u8) {
   }
 }
 
-fn Player.in_sky(number: u32, night: Night = 1) -> Player {
-  var player = Player.new()
-  player.app.start(number, night)
-  player
-}
-
-fn Player.play_tick(edit self, script: Str) {
-  if action_at(script, @app.game.now) is some(action) { @press(keys_for(action)) }
-  @app.tick(@file)
-}
-
-// Plays to the end, and returns the last screen.
-fn Player.replay(edit self, script: Str) -> Text {
-  while @app.is_playing() { @play_tick(script) }
-  @screen()
-}
-
-// Four games in sky 3. In the first two, a bird touches the yo-yo again as it lands on a ledge.
-const one_bird = """
-  1.0↓ 3.2↓ 4.2_ 5.2→ 7.6_ 8.8↓ 9.8_ 10.8↓ 11.8_ 13.0↑ 14.2→ 15.0_ 17.0↓ 18.0_ 19.0← 21.6→ 24.0_
-  26.0↓ 27.0_ 29.2↓ 31.2← 34.0_ 35.2→ 38.0← 40.6_ 41.2↑ 42.2→ 43.0_ 44.6↓ 45.6_ 46.6↓ 47.6_ 48.6↓
-  49.6_ 50.6↓
-  """
-
-const two_birds = """
-  0.4↓ 2.6↓ 3.6_ 4.6→ 7.0_ 8.2↓ 9.2_ 10.2↓ 13.8↓ 16.2↓ 17.2_ 17.8↑ 18.6→ 19.4_ 21.2↓ 22.2_ 23.2←
-  25.8→ 28.8_ 30.4↓ 31.4_ 34.0↓ 36.0← 38.8_ 40.0→ 43.2← 46.2_ 47.2↑ 49.0→ 49.8_ 51.4↓ 52.4_ 53.4↓
-  54.4_ 55.4↓ 56.4_ 57.4↓
-  """
-
-// Two more birds fly by the yo-yo as it's being rescued.
-const two_birds_and_two_in_rescues = """
-  0.4↓ 2.8↓ 3.8_ 4.8→ 7.2_ 8.4↓ 9.4_ 10.4↓ 14.4↓ 16.6↓ 17.6_ 18.4↑ 19.4→ 20.2_ 22.0↓ 23.0_ 24.0←
-  26.6→ 29.6_ 30.8↓ 31.8_ 32.8← 36.2_ 37.2→ 40.4← 43.4_ 44.8↑ 46.0→ 46.8_ 48.2↓ 49.2_ 50.2↓ 51.2_
-  52.2↓ 57.2↓ 59.8↓ 60.8_ 61.8↓ 62.8_ 63.8↓
-  """
-
-const two_close_shaves = """
-  1.0↓ 3.2↓ 4.2_ 5.2→ 7.6_ 8.8↓ 9.8_ 10.8↓ 11.8_ 12.4↑ 13.8→ 14.6_ 16.0↓ 17.0_ 18.0← 20.8→ 23.4_
-  24.8↓ 25.8_ 26.8← 30.2_ 31.2→ 33.8← 36.2_ 36.8↑ 37.4→ 38.2_ 39.8↓ 40.8_ 41.8↓ 42.8_ 43.8↓ 44.8_
-  45.8↓
-  """
-
 test "the landing counts each bird that hit once, and no other" {
   cases: List<(Str, List<Str>, Int)> = [
     (one_bird, ["Caught, in 0:51.68!", "1 tumble, 1 bird bumped"], 1690),
@@ -257,41 +177,11 @@ test "starting again, or going to the next sky, counts birds from none" {
   expect player.app.game == App.new(4).game
 }
 
-// In sky 1, a bird hits the yo-yo on a rainbow, and is still near when braking gives back some
-// spin.
-const hit_and_then_brake = """
-  0.2↓ 2.0↓ 3.0_ 4.0← 6.6_ 7.6↓ 8.8_ 9.6↓ 10.6_ 11.0↑ 11.6→ 12.6_ 13.6↓ 14.6_ 15.8← 17.2→ 19.4_
-  20.4↓ 21.4_ 22.4← 22.8→ 23.6← 23.8→ 24.2↓ 24.4→ 25.6_ 26.6← 28.4→ 31.0_ 32.0↓ 33.2_ 33.4↑ 33.8←
-  34.8_ 35.8↓ 36.8_ 38.2↓ 39.2_ 40.2↓
-  """
-
 test "the landing has no Close Shave for a bird that it says was bumped" {
   var player = Player.in_sky(1)
   report = player.replay(hit_and_then_brake)
   expect report.contains("Caught, in 0:41.28!") and report.contains("0 tumbles, 1 bird bumped")
   expect not report.contains("Close Shave") and report.contains("Score                     1380")
-}
-
-// Two games in sky 3, which each end with one wrong arrow on a rainbow.
-const out_to_the_right = """
-  0.2↓ 2.0↓ 3.0_ 4.0→ 6.6_ 7.6↓ 8.6_ 9.6↓ 10.6_ 10.8↑ 11.0→ 12.0_ 13.0↓ 14.0_ 15.0→
-  """
-
-const out_to_the_left = """
-  0.2↓ 2.0↓ 3.0_ 4.0→ 6.6_ 7.6↓ 8.6_ 9.6↓ 10.6_ 10.8↑ 11.0→ 12.0_ 13.0↓ 14.0_ 15.0← 17.2→ 19.4_
-  20.4↓ 21.4_ 22.4← 26.0_ 26.8←
-  """
-
-// Plays up to this tick, looking for the yo-yo in every picture. Returns the ticks of any rescue.
-fn Player.watch(edit self, script: Str, until: Int) -> List<Int> {
-  var rescue = List<Int>()
-  while @app.game.now < until {
-    @play_tick(script)
-    sight.expect_in_sight(sight.cells(@frame()), @app.game)
-    if @app.game.yoyo.state is :carried { rescue.push(@app.game.now) }
-  }
-
-  rescue
 }
 
 test "the yo-yo and its gust stay in sight through a miss out of either side" {
@@ -306,14 +196,6 @@ test "the yo-yo and its gust stay in sight through a miss out of either side" {
   rescue = player.watch(script, until: ends + units.second)
   expect (rescue.first(), rescue.last()) == (begins, ends)
   expect player.app.game.yoyo.state == :perched and player.app.game.last_cloud == cloud
-}
-
-// It's 16.8 s into the game, and the yo-yo is far out to the right.
-fn Player.in_wide_miss(size: (Int, Int)) -> Player {
-  var player = Player.in_sky(3)
-  player.session.resize(size)
-  for _ in 0..420 { player.play_tick(out_to_the_right) }
-  player
 }
 
 test "the yo-yo stays in sight if the screen shrinks during a wide miss" {
@@ -438,19 +320,6 @@ test "each letter does the same in either case, in play, in a pause and at the e
   expect upper.app == lower.app and upper.session.has_quit() == lower.session.has_quit()
 }
 
-// Plays until the game's clock shows this many tenths of a second.
-fn Player.play_until(edit self, script: Str, tenths: Int) {
-  while @app.is_playing() and @app.game.now < tenths * units.second / 10 { @play_tick(script) }
-}
-
-fn Player.last_line(edit self) -> Text {
-  screen = @screen()
-  (screen.lines().last() else panic("the screen has no rows")).trim()
-}
-
-// In sky 1, this leaves the yo-yo spinning on the first rainbow.
-const to_first_rainbow = "0.2↓ 2.0↓ 3.0_"
-
 test "a long wait on a rainbow ends the offer of a scoot as soon as it's hopeless" {
   var player = Player.in_sky(1)
   player.play_until(to_first_rainbow, tenths: 172)
@@ -509,11 +378,6 @@ test "it's nearly home with a bird in the way, until the bird hits" {
   expect player.last_line() == "No spin is left to wind the string in, so it will miss."
 }
 
-fn Player.first_line(edit self) -> Text {
-  screen = @screen()
-  (screen.lines().first() else panic("the screen has no rows")).trim()
-}
-
 test "at 60 by 16, a string that's partly wound looks so, and the points show" {
   var player = Player.new()
   player.session.resize((60, 16))
@@ -526,34 +390,6 @@ test "at 60 by 16, a hint with a warning is whole" {
   player.session.resize((60, 16))
   player.play_until(to_last_cloud_of_sky_3, tenths: 600)
   expect player.last_line() == "Mind the birds! Too little spin to wind up. ↓ lets go."
-}
-
-// The card that's showing, and any other that it says how to reach.
-fn Player.read_cards(edit self) -> Text {
-  first = @screen()
-  if not first.contains("Tab shows") { return first }
-  @press("\t")
-  first + @screen()
-}
-
-fn Player.expect_whole_instructions(edit self) {
-  before = copy @app.game
-  shown = @read_cards()
-  expect shown.contains("no. {@app.sky_number}, night {@app.night()}")
-  expect shown.contains("b shows the book")
-  for key in ["↓      unwind", "↑      spend", "← →    spend", "Space  hook"] {
-    expect shown.contains(key)
-  }
-
-  for trick in Trick.all {
-    expect shown.contains("★ {trick.title.pad_end(15)}{trick.how} ")
-  }
-
-  expect @last_line().split_text(" · ").map(choice => "{choice.words().first() else ""}")
-    == ["Enter", "p", "r", "n", "q"]
-  expect @last_line().ends_with("q quits")
-  @wait(2)
-  expect @app.game == before
 }
 
 test "a small screen has all of the instructions, before Enter and in a pause" {
@@ -569,9 +405,6 @@ test "a small screen has all of the instructions, before Enter and in a pause" {
   player.expect_whole_instructions()
   expect player.app.game.now == 10
 }
-
-type Columns = Int where 60 <= it <= 100
-type Rows = Int where 16 <= it <= 30
 
 // Half of the looks are at the smallest screen.
 fn any_size(edit rng: Rng) -> (Int, Int) {
@@ -656,21 +489,6 @@ test "at any size, a hint warns of just the dangers that there are, and names it
   })
 }
 
-// The lines of the card that's showing, which has to have all four of its sides.
-fn Player.card(edit self) -> List<Text> {
-  screen = @screen()
-  lines = screen.lines()
-  top = lines.find_where(line => line.contains("╭")) else panic("there's no card in {screen}")
-  bottom = lines.find_where(line => line.contains("╯")) else panic("it's cut off in {screen}")
-  left = lines[top].char_list().find('╭') else panic("it has no left side in {screen}")
-  right = lines[bottom].char_list().find('╯') else panic("it has no right side in {screen}")
-  lines[top + 1..bottom].map(line => {
-    cells = line.char_list()
-    expect cells[left] == '│' and cells[right] == '│'
-    cells[left + 1..right].map(cell => "{cell}").join("").trim()
-  })
-}
-
 test "at any size, the instructions and the choices are whole" (
   number: u32,
   columns: Columns,
@@ -738,14 +556,6 @@ test "at 80 by 24 the instructions are one card, in any sky" {
   expect player.card().size == 19 and player.card().last() == "Enter starts · b shows the book"
 }
 
-// In sky 28, a bird flies through the yo-yo at 68.0, as it rolls along a rainbow with no spin.
-const flown_through = """
-  0.4↓ 2.2↓ 3.2_ 4.8→ 7.2_ 7.4_ 8.4↓ 9.4_ 10.8↓ 11.8_ 12.6↑ 13.8→ 14.6_ 14.8_ 15.8↓ 16.8_ 19.6←
-  21.8→ 23.8_ 24.0_ 24.4↑ 26.6← 27.4_ 27.6_ 28.8↓ 29.8_ 30.8↓ 31.8_ 32.8← 42.6↓ 46.6↑ 48.2← 49.0_
-  49.2_ 51.2↓ 52.2_ 53.8↓ 54.8_ 56.0← 58.2→ 60.6_ 63.2↓ 66.2← 69.2_ 70.2↓ 71.2_ 72.4↓ 76.4↓ 79.0↓
-  80.0_ 81.2↓
-  """
-
 test "the landing has no Close Shave for a bird that flew through the yo-yo" {
   var player = Player.in_sky(28)
   _ = player.replay(flown_through)
@@ -762,8 +572,6 @@ test "the landing has no Close Shave for a bird that flew through the yo-yo" {
 }
 
 test "the top line gives 50 for a Sleeper, 120 for a Shooting Star and 100 for a Last Gasp" {
-  to_pink_cloud = "0.2↓ 2.0↓ 3.0_ 4.0→ 6.4_ 7.6↓ 8.6_ 9.6↓ 10.6_ 10.8↑ 11.0→ 11.8_"
-
   // The sky, the keys, when to look, the last trick that has counted, and the points.
   cases: List<(u32, Text, Int, Trick, Int)> = [
     (1, "0.2↓ 4.0↓ 5.0_", 56, :sleeper, 50),
@@ -806,17 +614,6 @@ test "after a landing, Enter starts the next night, and r repeats that one" {
   expect player.screen().contains("no. 3, night 2: paused")
   player.press("r")
   expect player.app.game == App.new(3, 2).game and player.app.is_playing()
-}
-
-// Lets the pilot play, and returns the last screen.
-fn Player.land(edit self) -> Text {
-  var rehearsal = copy @app.game
-  for move in pilot.finish(edit rehearsal, 0) {
-    if move is some(action) { @app.act(action) }
-    @app.tick(@file)
-  }
-
-  @screen()
 }
 
 test "after night 7 or bedtime, Enter does nothing and isn't offered" {
@@ -877,14 +674,6 @@ test "if a landing can't be saved, the report says so, and the game goes on" {
   expect not report.contains("best")
   player.press("\r")
   expect player.app.night() == 2 and player.app.is_playing()
-}
-
-// The seven nights on this sky's page, each with single spaces.
-fn Player.page(edit self) -> List<Text> {
-  @press("b")
-  rows = @card()[1..8].map(row => row.words().map(word => "{word}").join(" "))
-  @press("b")
-  rows
 }
 
 const blank_page: List<Text> = [
@@ -988,26 +777,6 @@ test "at 60 by 16 in the last sky, each night's ending and a full page are whole
   ]
 }
 
-// It's at the instructions. `cloud` counts from 1, as the player does.
-fn Player.at_cloud(number: u32, night: Night, cloud: Int) -> Player {
-  var player = Player { app: App.new(number, night, cloud - 1), session: ui.Session.new((80, 24)) }
-  _ = player.frame()
-  player
-}
-
-fn Player.expect_at_rest_under(self, cloud: Int) {
-  (toy, perch) = (@app.game.yoyo, @app.game.sky.clouds[cloud - 1])
-  expect toy.state == :perched and (toy.x, toy.height) == (perch.x, perch.height)
-  expect (toy.spin, toy.fall, toy.glide, toy.unwound) == (0, 0, 0, 0)
-}
-
-fn Player.expect_fresh_under(edit self, cloud: Int, clock: Str) {
-  @expect_at_rest_under(cloud)
-  expect @first_line()
-    == "BEDTIME {clock}  SPIN ··············· SPEED ········ WOUND ■■■■■■■■  TRICKS 0"
-  expect (@app.game.now, @app.game.tumbles, @app.game.birds_bumped.size) == (0, 0, 0)
-}
-
 test "from cloud 13, tricks count, a miss goes to the last firm cloud, and r goes back to 13" {
   script = "0.2↓ 4.0↑ 5.2→ 6.0_ 7.4↓"
   var player = Player.at_cloud(6, 7, cloud: 13)
@@ -1108,10 +877,6 @@ test "in practice, at any size, the instructions and the report are whole" (
   expect player.card()[0].starts_with("Caught")
 }
 
-fn Player.marker_row(edit self) -> Int? {
-  @screen().lines().find_where(line => line.ends_with("●"))
-}
-
 test "from any cloud, the view and the track's marker are there from the first picture" (
   number: u32,
 ) {
@@ -1128,8 +893,6 @@ test "from any cloud, the view and the track's marker are there from the first p
     expect player.app.camera == camera and player.marker_row() == row
   }
 }
-
-fn Player.expect_legible(edit self) { sight.expect_legible(sight.on_terminal(@frame(), @palette)) }
 
 test "in any colors, the gauges, the hints and every card are light on dark" {
   var player = Player.at_title(each((80, 24), (60, 16)))
@@ -1200,8 +963,6 @@ test "at any size, each pause warns just when a save would then fail, and change
     expect (player.file.record(3, landing) is none) == (warning != "")
   }
 }
-
-const to_next_cloud = "0.2↓ 2.0↓ 3.2_"
 
 test "a pink cloud with birds warns of both until it's gone, and still offers the scoot" {
   var player = Player.at_cloud(1, 2, cloud: 2), hints = List<Text>()

@@ -36,8 +36,8 @@ test "whatever is pressed, wherever it is, there's still a way home" (
 ) {
   // The blunders can use up a later night, so each layout gets the first night's time.
   course = Sky { ..layout.new_sky(number, pilot.any_night(number)), night: 1 }
-  var descent = Game.new(course), rehearsal = copy descent
-  moves = pilot.finish(edit rehearsal, 0)
+  var descent = Game.new(course)
+  moves = pilot.plan(descent)
   pilot.play(edit descent, copy moves[..moves.size * progress / 256])
   for blunder in blunders {
     descent.act(blunder.action)
@@ -61,11 +61,11 @@ fn clear_sky(number: u32, night: Night) -> Sky {
 fn look_at_fumbles(number: u32, stages: [Stage], look: fn(Game)) {
   slips: [Action; 5] = [:drop, :climb, :throw, :push(:left), :push(:right)]
   course = clear_sky(number, pilot.any_night(number))
-  var rng = random.new(number), descent = Game.new(course), rehearsal = copy descent
-  for move in pilot.finish(edit rehearsal, 0) {
+  var rng = random.new(number), cloud = 0
+  pilot.watch(Game.new(course), reaction: 0, look: descent => {
+    if descent.last_cloud == cloud { return }
     cloud = descent.last_cloud
-    pilot.play(edit descent, [move])
-    if descent.last_cloud == cloud or not stages.has(descent.cloud().stage) { continue }
+    if not stages.has(descent.cloud().stage) { return }
     for dawdle in [1, 5, 25] {
       var fumbled = copy descent, shown = hint(fumbled)
       wait_ends = fumbled.now + rng.below(18 * second)
@@ -86,7 +86,7 @@ fn look_at_fumbles(number: u32, stages: [Stage], look: fn(Game)) {
         shown = next
       }
     }
-  }
+  })
 }
 
 fn is_stage_over(start: Game, now: Game) -> Bool {
@@ -134,8 +134,8 @@ test "birds, pink clouds and bedtime make no difference to a hint, but for its w
 ) {
   night = pilot.any_night(number)
   var descent = Game.new(layout.new_sky(number, night)), clear = Game.new(clear_sky(number, night))
-  var rehearsal = copy descent, late = Game.new(Sky { ..clear.sky, night })
-  moves = pilot.finish(edit rehearsal, 6)
+  var late = Game.new(Sky { ..clear.sky, night })
+  moves = pilot.plan(descent, reaction: 6)
 
   // Bedtime comes at a different point of the way in each sky.
   for _ in 0..late.sky.bedtime() - 1 - number % moves.size { late.advance() }
@@ -168,11 +168,7 @@ fn expect_true_forecast(descent: Game) -> Bool {
 }
 
 test "a landing is promised just when it's coming, after any hold or leap" (number: u32) {
-  var descent = Game.new(clear_sky(number, pilot.any_night(number))), rehearsal = copy descent
-  for move in pilot.finish(edit rehearsal, 0) {
-    if descent.cloud().stage is :home { break }
-    pilot.play(edit descent, [move])
-  }
+  descent = pilot.arrival(clear_sky(number, pilot.any_night(number)), cloud: 14)
 
   // It goes on down, or climbs back as soon as it has hooked the cloud.
   for opening in [Action.drop, :climb] {

@@ -89,9 +89,8 @@ test "after a miss, the gust puts it back as it began, whatever is pressed" (act
 test "a miss from any cloud of any sky ends on the last firm cloud" (number: u32) {
   // Each layout gets the first night's time, so that no rescue is cut short.
   course = Sky { ..layout.new_sky(number, pilot.any_night(number)), night: 1 }
-  var game = Game.new(course), rehearsal = copy game, firm = 0, misses = 0
-  for move in pilot.finish(edit rehearsal, 0) {
-    pilot.play(edit game, [move])
+  var firm = 0, misses = 0
+  pilot.watch(Game.new(course), reaction: 0, look: game => {
     if game.last_cloud == misses and game.last_cloud < 14 {
       if not game.cloud().is_wisp { firm = game.last_cloud }
       misses += 1
@@ -104,7 +103,7 @@ test "a miss from any cloud of any sky ends on the last firm cloud" (number: u32
       expect missed.last_cloud == firm
       expect (missed.yoyo.x, missed.yoyo.height, missed.yoyo.spin) == (cloud.x, cloud.height, 0)
     }
-  }
+  })
 
   expect misses == 14
 }
@@ -502,12 +501,7 @@ fn Game.drop_onto_bird(edit self) {
 }
 
 test "two birds of the same line count as two, in any sky" (number: u32) {
-  var game = Game.new(layout.new_sky(number)), rehearsal = copy game
-  for move in pilot.finish(edit rehearsal, 0) {
-    if game.last_cloud == 3 { break }
-    pilot.play(edit game, [move])
-  }
-
+  var game = pilot.arrival(layout.new_sky(number), cloud: 3)
   game.drop_onto_bird()
   game.drop_onto_bird()
   _ = pilot.finish(edit game, 0)

@@ -56,15 +56,14 @@ test "each line of birds crosses the yo-yo's way in a stage of its own" (
   night: Night,
 ) {
   course = new_sky(number, night)
-  var descent = Game.new(course), rehearsal = copy descent, crossings = Set<(Int, Int)>()
-  for move in pilot.finish(edit rehearsal, 0) {
-    pilot.play(edit descent, [move])
+  var crossings = Set<(Int, Int)>()
+  pilot.watch(Game.new(course), reaction: 0, look: descent => {
     for index, flock in course.flocks {
       if (flock.height - descent.yoyo.height).abs() <= pixel {
         crossings.add((descent.last_cloud, index))
       }
     }
-  }
+  })
 
   // No stage and no line is in two crossings, and no line is left out.
   expect crossings.size == course.flocks.size

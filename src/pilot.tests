@@ -3,6 +3,7 @@ import ./coach
 import ./game { Action, Game }
 import ./layout
 import ./nights { Night }
+import ./sky { Sky }
 import ./units { second }
 
 // Has a test run twice: on the first night, and on a later one that goes by the sky's number.
@@ -72,6 +73,32 @@ pub fn finish(edit descent: Game, reaction: Int) -> Moves {
   }
 
   moves
+}
+
+// The moves that would finish this game.
+pub fn plan(descent: Game, reaction: Int = 0) -> Moves {
+  var trial = copy descent
+  finish(edit trial, reaction)
+}
+
+// Shows `look` each tick of a flight from here to the end.
+pub fn watch(start: Game, reaction: Int, look: fn(Game)) {
+  var descent = copy start
+  for move in plan(start, reaction) {
+    play(edit descent, [move])
+    look(descent)
+  }
+}
+
+// The game as the yo-yo hooks this cloud, on its way from the top.
+pub fn arrival(take course: Sky, cloud: Int) -> Game {
+  var descent = Game.new(course)
+  while descent.last_cloud != cloud {
+    expect descent.ending is none
+    play(edit descent, plan_stage(descent, 0))
+  }
+
+  descent
 }
 
 pub fn landing(number: u32, night: Night, reaction: Int = 0) -> Game {

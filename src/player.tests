@@ -5,6 +5,7 @@ import extra/term_ui as ui
 import extra/tui { Frame }
 import ./app { App }
 import ./book_file { BookFile, shelf }
+import ./game { Action }
 import ./nights { Night }
 import ./pilot
 import ./scripts { action_at, keys_for, out_to_the_right }
@@ -87,14 +88,25 @@ pub fn Player.replay(edit self, script: Str) -> Text {
   @screen()
 }
 
-// Lets the pilot play, and returns the last screen.
-pub fn Player.land(edit self) -> Text {
-  var rehearsal = copy @app.game
-  for move in pilot.finish(edit rehearsal, 0) {
+// Makes each move by its key, and draws each tick.
+pub fn Player.type_moves(edit self, moves: [Action?]) {
+  for move in moves {
+    if move is some(action) { @press(keys_for(action)) }
+    @wait(1)
+  }
+}
+
+// This draws nothing, and so is much quicker.
+pub fn Player.play_moves(edit self, moves: [Action?]) {
+  for move in moves {
     if move is some(action) { @app.act(action) }
     @app.tick(@file)
   }
+}
 
+// Lets the pilot play, and returns the last screen.
+pub fn Player.land(edit self) -> Text {
+  @play_moves(pilot.plan(@app.game))
   @screen()
 }
 
@@ -202,4 +214,6 @@ pub fn Player.expect_fresh_under(edit self, cloud: Int, clock: Str) {
   expect (@app.game.now, @app.game.tumbles, @app.game.birds_bumped.size) == (0, 0, 0)
 }
 
-pub fn Player.expect_legible(edit self) { sight.expect_legible(sight.on_terminal(@frame(), @palette)) }
+pub fn Player.expect_legible(edit self) {
+  sight.expect_legible(sight.on_terminal(@frame(), @palette))
+}

@@ -398,16 +398,15 @@ test "the track's marker goes from the top row to the bottom, in step with the y
   number: u32,
 ) {
   course = layout.new_sky(number, pilot.any_night(number))
-  var descent = Game.new(course), rehearsal = copy descent, marked = List<Int>()
-  for move in pilot.finish(edit rehearsal, 0) {
-    pilot.play(edit descent, [move])
-    if descent.now % second != 1 and descent.ending is none { continue }
+  var marked = List<Int>()
+  pilot.watch(Game.new(course), reaction: 0, look: descent => {
+    if descent.now % second != 1 and descent.ending is none { return }
     screen = Look.of(descent, descent.yoyo.height + 20 * pixel, (60, 21)).screen
     row = screen.find_where(line => line[59].char == '●') else panic("there's no marker")
     percent_down = 100 * descent.yoyo.height / descent.sky.hand_height()
     expect 5 * row <= percent_down < 5 * row + 5
     marked.push(row)
-  }
+  })
 
   expect (marked.first(), marked.last()) == (0, 20)
 }

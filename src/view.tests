@@ -1,11 +1,9 @@
-import colors { ColorSupport }
 import file_details
 import io
 import random { Rng }
 import system { FakeDisk, FakeLog }
 import ./book_file { shelf }
 import ./game { Action }
-import ./nights { Night }
 import ./pilot
 import ./player { Columns, Player, Rows }
 import ./scripts {
@@ -27,17 +25,14 @@ test "the gauges show a drop turning string into spin" {
 }
 
 test "the gauges show speed both down and sideways, and the tricks that have counted" {
-  var player = Player.new(), rehearsal = copy player.app.game
-  for move in pilot.finish(edit rehearsal, 6) {
-    if move is some(action) { player.app.act(action) }
-    player.app.advance()
-    (descent, toy) = (player.app.game, player.app.game.yoyo)
+  pilot.watch(App.new(1).game, reaction: 6, look: descent => {
+    toy = descent.yoyo
     shown = gauges.of_game(descent, 80, :true_color).map(run => run.text).join("")
     expect shown.contains("SPEED ■") == (toy.fall > 0 or toy.glide > 0)
     expect shown.contains("SPIN ■") == (toy.spin > 0)
     expect shown.contains("WOUND ■■■■■■■■") == (toy.unwound == 0)
     expect shown.ends_with("TRICKS {descent.tricks.landed.sum(trick => trick.points)}")
-  }
+  })
 }
 
 test "the string shows once it's unwound" {
@@ -98,15 +93,11 @@ test "the clock waits for Enter, and stands still in a pause, as the yo-yo does"
 }
 
 test "a whole game, played by its keys, ends in a report of its time and tricks" {
-  var player = Player.new(), rehearsal = copy player.app.game
-  for move in pilot.finish(edit rehearsal, 6) {
-    if move is some(action) { player.press(keys_for(action)) }
-    player.wait(1)
-  }
-
-  expect player.app.game == rehearsal
+  var player = Player.new(), unseen = copy player.app.game
+  player.type_moves(pilot.finish(edit unseen, 6))
+  expect player.app.game == unseen
   report = player.screen()
-  expect rehearsal.now == 1093 and rehearsal.tricks.landed.size == 7
+  expect unseen.now == 1093 and unseen.tricks.landed.size == 7
   lines: List<Str> = [
     "Caught, in 0:43.72!",
     "0 tumbles, 0 birds bumped",
@@ -134,13 +125,9 @@ test "at bedtime the game is lost, and r starts the same sky again" {
 }
 
 test "it draws on a screen of any size, at any point in a game" (progress: u8) {
-  var player = Player.new(), rehearsal = copy player.app.game
-  moves = pilot.finish(edit rehearsal, 0)
-  for move in moves[..moves.size * progress / 255] {
-    if move is some(action) { player.app.act(action) }
-    player.app.advance()
-  }
-
+  var player = Player.new()
+  moves = pilot.plan(player.app.game)
+  player.play_moves(moves[..moves.size * progress / 255])
   for (columns, rows) in [(0, 0), (1, 1), (7, 3), (40, 12), (81, 25), (200, 60)] {
     player.session.resize((columns, rows))
     screen = player.screen()
@@ -261,14 +248,10 @@ test "keys give the game that they would with no screen, however it's resized" (
 
 test "a whole game goes the same on a small screen and a large one" {
   set_time_limit(120s)
-  var player = Player.in_sky(2), rehearsal = copy player.app.game
+  var player = Player.in_sky(2), unseen = copy player.app.game
   player.session.resize(each((20, 6), (60, 16), (130, 45)))
-  for move in pilot.finish(edit rehearsal, 0) {
-    if move is some(action) { player.press(keys_for(action)) }
-    player.wait(1)
-  }
-
-  expect player.app.game == rehearsal and rehearsal.ending == :landed
+  player.type_moves(pilot.finish(edit unseen, 0))
+  expect player.app.game == unseen and unseen.ending == :landed
 }
 
 test "the clock keeps real time, but a terminal that stalls costs only a tick" {
@@ -512,13 +495,9 @@ test "at any size, a game ends with the card and the choices that it has at 80 b
   columns: Columns,
   rows: Rows,
 ) {
-  var caught = Player.in_sky(number), rehearsal = copy caught.app.game, late = Player.in_sky(number)
-  for move in pilot.finish(edit rehearsal, 0) {
-    if move is some(action) { caught.app.act(action) }
-    caught.app.advance()
-  }
-
-  for _ in 0..150 * units.second { late.app.advance() }
+  var caught = Player.in_sky(number), late = Player.in_sky(number)
+  _ = caught.land()
+  _ = late.replay("")
   for ended in [caught.app, late.app] {
     var usual = Player { app: ended, session: ui.Session.new((80, 24)) }
     for size in [(60, 16), (columns, rows)] {

@@ -1,4 +1,5 @@
 import random
+import ./careless { Careless }
 import ./layout
 import ./nights { Night }
 import ./pilot
@@ -59,23 +60,19 @@ fn clear_sky(number: u32, night: Night) -> Sky {
 // Plays each of these stages of a clear sky several times, with a long wait and some wrong keys. It
 // looks on both sides of each change of hint, and now and then in between.
 fn look_at_fumbles(number: u32, stages: [Stage], look: fn(Game)) {
-  slips: [Action; 5] = [:drop, :climb, :throw, :push(:left), :push(:right)]
   course = clear_sky(number, pilot.any_night(number))
   var rng = random.new(number), cloud = 0
   pilot.watch(Game.new(course), reaction: 0, look: descent => {
     if descent.last_cloud == cloud { return }
     cloud = descent.last_cloud
     if not stages.has(descent.cloud().stage) { return }
-    for dawdle in [1, 5, 25] {
+    for hint_odds in [1, 5, 25] {
       var fumbled = copy descent, shown = hint(fumbled)
-      wait_ends = fumbled.now + rng.below(18 * second)
+      var hands = Careless { hint_odds, slip_odds: 2 * second }
+      hands.begin_long_wait(fumbled.now, edit rng)
       while not is_stage_over(descent, fumbled) {
         before = copy fumbled
-        if fumbled.now >= wait_ends {
-          if shown.action is some(action) and rng.below(dawdle) == 0 { fumbled.act(action) }
-          if rng.below(2 * second) == 0 { fumbled.act(slips[rng.below(slips.size)]) }
-        }
-
+        for action in hands.choose(shown.action, fumbled.now, edit rng) { fumbled.act(action) }
         fumbled.advance()
         next = hint(fumbled)
         if next != shown or rng.below(second) == 0 {

@@ -2,6 +2,7 @@ import random { Rng }
 import extra/tui
 import ./book { News }
 import ./cards
+import ./careless { Careless }
 import ./coach
 import ./gauges
 import ./layout
@@ -463,17 +464,13 @@ fn Game.birds_reported(self) -> Int {
 
 test "the landing reports exactly the birds that an onlooker saw hit the yo-yo" (number: u32) {
   // Each player ignores the birds, dawdles over the hints, and now and then presses any key.
-  slips: [Action; 5] = [:drop, :climb, :throw, :push(:left), :push(:right)]
   course = layout.new_sky(number, pilot.any_night(number))
   var rng = random.new(number)
-  for dawdle in [2, 5, 10, 20] {
+  for hint_odds in [2, 5, 10, 20] {
     var game = Game.new(course), hits = Sightings()
+    var hands = Careless { hint_odds, throws_at_once: true }
     while game.ending is none {
-      if coach.hint(game).action is some(action) and (action is :throw or rng.below(dawdle) == 0) {
-        game.act(action)
-      }
-
-      if rng.below(4 * second) == 0 { game.act(slips[rng.below(slips.size)]) }
+      for action in hands.choose(coach.hint(game).action, game.now, edit rng) { game.act(action) }
       game.advance_watched(edit hits)
     }
 

@@ -2,6 +2,7 @@ import colors { ColorSupport }
 import random { Rng }
 import extra/tui { Color }
 import ./app { App }
+import ./careless { Careless }
 import ./coach
 import ./game { Action }
 import ./inks { Ink }
@@ -19,14 +20,9 @@ fn screen_of(state: App, size: (Int, Int)) -> Cells {
 
 // Follows the hints, but often takes the wrong arrow, and now and then presses any key.
 fn play_carelessly(edit state: App, edit rng: Rng) {
-  slips: [Action; 5] = [:drop, :climb, :throw, :push(:left), :push(:right)]
-  match coach.hint(state.game).action {
-    some(:push(heading)) if rng.below(3) == 0 => state.act(:push(heading.reversed()))
-    some(action) => state.act(action)
-    none => {}
-  }
-
-  if rng.below(4 * second) == 0 { state.act(slips[rng.below(slips.size)]) }
+  var hands = Careless { wrong_arrow_odds: 3 }
+  hinted = coach.hint(state.game).action
+  for action in hands.choose(hinted, state.game.now, edit rng) { state.act(action) }
   state.advance()
 }
 

@@ -3,6 +3,7 @@ import io
 import random { Rng }
 import system { FakeDisk, FakeLog }
 import ./book_file { shelf }
+import ./careless { Careless }
 import ./game { Action }
 import ./pilot
 import ./player { Columns, Player, Rows }
@@ -397,9 +398,9 @@ fn any_size(edit rng: Rng) -> (Int, Int) {
 // Plays a game with long waits and wrong keys. It stops to look at each hint that's new, and now
 // and then besides, on a screen of 60 by 16 or larger.
 fn look_at_any_size(number: u32, look: fn(edit Player)) {
-  slips: [Action; 5] = [:drop, :climb, :throw, :push(:left), :push(:right)]
   var player = Player.in_sky(number, pilot.any_night(number))
-  var rng = random.new(number), seen = Set<Text>(), wait_ends = 0
+  var rng = random.new(number), seen = Set<Text>()
+  var hands = Careless { hint_odds: 3, long_wait_odds: 15 * units.second }
   while player.app.is_playing() {
     hint = coach.hint(player.app.game)
     if not seen.has(hint.text) or rng.below(5 * units.second) == 0 {
@@ -408,11 +409,8 @@ fn look_at_any_size(number: u32, look: fn(edit Player)) {
       look(edit player)
     }
 
-    now = player.app.game.now
-    if now >= wait_ends {
-      if hint.action is some(action) and rng.below(3) == 0 { player.app.act(action) }
-      if rng.below(4 * units.second) == 0 { player.app.act(slips[rng.below(slips.size)]) }
-      if rng.below(15 * units.second) == 0 { wait_ends = now + rng.below(18 * units.second) }
+    for action in hands.choose(hint.action, player.app.game.now, edit rng) {
+      player.app.act(action)
     }
 
     player.app.advance()

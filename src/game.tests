@@ -7,6 +7,7 @@ import ./coach
 import ./gauges
 import ./layout
 import ./pilot
+import ./sight
 import ./tricks { Trick }
 import ./units { pixel, second }
 import ./yoyo { State }
@@ -441,20 +442,28 @@ fn Game.can_be_hit(self) -> Bool {
   birdless.yoyo.state.is_hooked or birdless.yoyo.spin > 0 or toy.spin > 0
 }
 
-// Plays one tick for an onlooker, who follows every bird that can come by before bedtime.
+// The birds that an onlooker sees this close to the yo-yo, in the tick that has just been played.
+// They follow every bird that can come by before bedtime.
+fn Game.birds_seen_within(self, distance: Int) -> Sightings {
+  var seen = Sightings()
+  for flock in @sky.flocks {
+    if (flock.height - @yoyo.height).abs() > distance { continue }
+    for place in -80..=80 {
+      start = flock.start + place * flock.spacing
+      x = start + flock.heading.sign * (@now - 1) * pixel / 2
+      if (x - @yoyo.x).abs() <= distance { seen.add((flock.height, start)) }
+    }
+  }
+
+  seen
+}
+
+// Plays one tick, and notes the birds that the onlooker sees hit the yo-yo.
 fn Game.advance_watched(edit self, edit hits: Sightings) {
   before = copy self
   @advance()
-  for flock in @sky.flocks {
-    if (flock.height - @yoyo.height).abs() > 3 * pixel { continue }
-    for place in -80..=80 {
-      start = flock.start + place * flock.spacing
-      x = start + flock.heading.sign * before.now * pixel / 2
-      if (x - @yoyo.x).abs() <= 3 * pixel and before.can_be_hit() {
-        hits.add((flock.height, start))
-      }
-    }
-  }
+  touching = @birds_seen_within(3 * pixel)
+  if not touching.is_empty() and before.can_be_hit() { hits.add_all(touching) }
 }
 
 fn Game.birds_reported(self) -> Int {
@@ -512,10 +521,7 @@ type Ticks = Int where 1 <= it <= 150 * second
 fn Game.report(self) -> List<Text> {
   var frame = tui.Frame.new((60, 14))
   cards.draw(edit frame, cards.landing(1, self, none), :true_color, across: 90, down: 10)
-  frame.text().lines().filter_map(line => {
-    inside = try (try line.trim().strip_prefix("│")).strip_suffix("│")
-    inside.words().map(word => "{word}").join(" ")
-  })
+  sight.card_lines(frame).map(line => sight.with_single_spaces(line))
 }
 
 // A game's play is left out here, so that any time and any mix of tricks can come up.
@@ -629,21 +635,6 @@ fn ledge_among_birds(edit rng: Rng) -> Sky {
   }
 
   course
-}
-
-// The birds that an onlooker sees this close to the yo-yo, in the tick that has just been played.
-fn Game.birds_seen_within(self, distance: Int) -> Sightings {
-  var seen = Sightings()
-  for flock in @sky.flocks {
-    if (flock.height - @yoyo.height).abs() > distance { continue }
-    for place in -20..=20 {
-      start = flock.start + place * flock.spacing
-      x = start + flock.heading.sign * (@now - 1) * pixel / 2
-      if (x - @yoyo.x).abs() <= distance { seen.add((flock.height, start)) }
-    }
-  }
-
-  seen
 }
 
 // Plays a tick, and compares it with the same tick without the birds.

@@ -148,25 +148,12 @@ pub fn Player.marker_row(edit self) -> Int? {
   @screen().lines().find_where(line => line.ends_with("●"))
 }
 
-// The lines of the card that's showing, which has to have all four of its sides.
-pub fn Player.card(edit self) -> List<Text> {
-  screen = @screen()
-  lines = screen.lines()
-  top = lines.find_where(line => line.contains("╭")) else panic("there's no card in {screen}")
-  bottom = lines.find_where(line => line.contains("╯")) else panic("it's cut off in {screen}")
-  left = lines[top].char_list().find('╭') else panic("it has no left side in {screen}")
-  right = lines[bottom].char_list().find('╯') else panic("it has no right side in {screen}")
-  lines[top + 1..bottom].map(line => {
-    cells = line.char_list()
-    expect cells[left] == '│' and cells[right] == '│'
-    cells[left + 1..right].map(cell => "{cell}").join("").trim()
-  })
-}
+pub fn Player.card(edit self) -> List<Text> { sight.card_lines(@frame()) }
 
 // The seven nights on this sky's page, each with single spaces.
 pub fn Player.page(edit self) -> List<Text> {
   @press("b")
-  rows = @card()[1..8].map(row => row.words().map(word => "{word}").join(" "))
+  rows = @card()[1..8].map(row => sight.with_single_spaces(row))
   @press("b")
   rows
 }

@@ -93,6 +93,35 @@ pub fn expect_in_sight(screen: Cells, descent: Game) {
   expect has_gust_under(screen, toy) == (descent.yoyo.state is :carried)
 }
 
+// A card with its box, and the column and row of its top left corner.
+pub data SeenCard { left: Int, top: Int, rows: Cells }
+
+// The card that's showing, if one is. It has to have all four of its sides.
+pub fn card_in(screen: Cells) -> SeenCard? {
+  (left, top) = try place_of('╭', screen)
+  (right, bottom) = place_of('╯', screen) else panic("the card is cut off")
+  for line in screen[top + 1..bottom] { expect line[left].char == '│' and line[right].char == '│' }
+  SeenCard { left, top, rows: screen[top..=bottom].map(line => copy line[left..=right]) }
+}
+
+fn place_of(char: Char, screen: Cells) -> (Int, Int)? {
+  for row, line in screen {
+    if line.find_where(cell => cell.char == char) is some(column) { return (column, row) }
+  }
+
+  none
+}
+
+// The lines inside the box of a card that has to be showing.
+pub fn card_lines(frame: Frame) -> List<Text> {
+  card = card_in(cells(frame)) else panic("there's no card in {frame.text()}")
+  card.rows[1..card.rows.size - 1].map(line => {
+    line[1..line.size - 1].map(cell => "{cell.char}").join("").trim()
+  })
+}
+
+pub fn with_single_spaces(line: Str) -> Text { line.words().map(word => "{word}").join(" ") }
+
 // xterm's own values for its first 16 colors.
 const xterm_colors: [Int; 16] = [
   0x000000, 0xcd0000, 0x00cd00, 0xcdcd00, 0x0000ee, 0xcd00cd, 0x00cdcd, 0xe5e5e5,
@@ -132,22 +161,15 @@ pub fn contrast(color: Color, behind: Color) -> F64 {
 
 // The top and bottom lines, and any card, are light on dark.
 pub fn expect_legible(screen: Cells) {
-  for row, line in screen {
-    is_all_words = row == 0 or row == screen.size - 1
-    for cell in if is_all_words { line } else { card_in(screen, row) } {
+  var words: Cells = [screen[0], screen[screen.size - 1]]
+  if card_in(screen) is some(card) { words.extend(card.rows) }
+  for line in words {
+    for cell in line {
       if cell.char != ' ' {
         expect contrast(cell.style.color, cell.style.background) >= 4.5
       }
     }
   }
-}
-
-fn card_in(screen: Cells, row: Int) -> [Cell] {
-  top = screen.find_where(line => line.any(cell => cell.char == '╭')) else return []
-  bottom = screen.find_where(line => line.any(cell => cell.char == '╯')) else panic("it's cut off")
-  left = screen[top].find_where(cell => cell.char == '╭') else panic("it was just found")
-  right = screen[bottom].find_where(cell => cell.char == '╯') else panic("it was just found")
-  if top <= row <= bottom { screen[row][left..=right] } else { [] }
 }
 
 // Like `halves`, but a letter counts as both.

@@ -1,13 +1,10 @@
 import random { Rng }
-import extra/tui
-import ./book { News }
 import ./cards
 import ./careless { Careless }
 import ./coach
-import ./gauges
 import ./layout
+import ./nights { Night }
 import ./pilot
-import ./sight
 import ./tricks { Trick }
 import ./units { pixel, second }
 import ./yoyo { State }
@@ -248,6 +245,19 @@ test "a throw hooks a wisp that it has hooked before, but not once that has diss
 
 fn last_cloud_only() -> Sky {
   Sky { clouds: [Cloud { x: 0, height: 0 }], ground: -46 * pixel }
+}
+
+// A landing with no play behind it, so that any time and any mix of tricks can come up. It's for
+// the tests of the words, and is here because only this module can set a game's fields.
+pub fn made_up_landing(night: Night, ticks: Size, tumbles: Size, counted: [Trick]) -> Game {
+  var game = Game.new(Sky { ..last_cloud_only(), night })
+  (game.now, game.tumbles, game.ending) = (ticks, tumbles, :landed)
+  for trick in counted {
+    game.tricks.note(trick)
+    game.tricks.land_pending()
+  }
+
+  game
 }
 
 test "the child catches a yo-yo that has wound up, and no other" {
@@ -513,112 +523,6 @@ test "two birds of the same line count as two, in any sky" (number: u32) {
   _ = pilot.finish(edit game, 0)
   expect game.ending == :landed
     and cards.landing(number, game, none).lines[1].text == "2 tumbles, 2 birds bumped"
-}
-
-type Ticks = Int where 1 <= it <= 150 * second
-
-// The lines of the report as the smallest screen shows it, each with single spaces.
-fn Game.report(self) -> List<Text> {
-  var frame = tui.Frame.new((60, 14))
-  cards.draw(edit frame, cards.landing(1, self, none), :true_color, across: 90, down: 10)
-  sight.card_lines(frame).map(line => sight.with_single_spaces(line))
-}
-
-// A game's play is left out here, so that any time and any mix of tricks can come up.
-fn expect_true_report(ticks: Ticks, tumbles: u8, landed: [Trick]) {
-  var game = Game.new(last_cloud_only())
-  (game.now, game.tumbles, game.ending) = (ticks, tumbles, :landed)
-  for trick in landed {
-    game.tricks.note(trick)
-    game.tricks.land_pending()
-  }
-
-  ms = ticks * 40
-  spare_seconds = (150_000 - ms) / 1000
-  var score = 10 * spare_seconds
-  time = "{ms / 60_000}:{(ms % 60_000 / 1000).zero_pad(2)}.{(ms % 1000 / 10).zero_pad(2)}"
-  medal = if tumbles > 0 { "Bronze" } else if Set.of(landed).size < 6 { "Silver" } else { "Gold" }
-  var expected: List<Text> = [
-    "Caught, in {time}! {medal}",
-    "{tumbles} tumble{if tumbles == 1 { "" } else { "s" }}, 0 birds bumped",
-    "{spare_seconds} s before bedtime {score}",
-  ]
-
-  for kind in Trick.all {
-    times = landed.filter(trick => trick == kind)
-    points = times.sum(trick => trick.points)
-    if not times.is_empty() { expected.push("★ {kind.title} ×{times.size} {points}") }
-    score += points
-  }
-
-  if landed.is_empty() { expected.push("No tricks") }
-  expect game.report() == expected + ["Score {score}"]
-}
-
-test "the report gives the true time, medal, tumbles, tricks and score" (
-  ticks: Ticks,
-  tumbles: u8,
-  landed: List<Trick>,
-) {
-  expect_true_report(ticks, tumbles, landed)
-}
-
-test "gold takes six different tricks, however many there are of five" {
-  kinds = each(0..=8)
-  expect_true_report(1000, each(0, 1), Trick.all[..kinds].flat_map(trick => List.filled(3, trick)))
-}
-
-test "the longest report, and the shortest, fit on the smallest screen" {
-  ticks = each(1, second, 60 * second - 1, 120 * second, 150 * second)
-  expect_true_report(ticks, 99, Trick.all.flat_map(trick => List.filled(15, trick)))
-  expect_true_report(ticks, 0, [])
-}
-
-test "at 60 by 16, a report with all eight tricks has room for the sky, the medal and the bests" {
-  var game = Game.new(Sky { ..last_cloud_only(), night: 7 }), frame = tui.Frame.new((60, 14))
-  (game.now, game.ending) = (1501, :landed)
-  for trick in Trick.all { game.tricks.note(trick) }
-  game.tricks.land_pending()
-  news: News? = if each(true, false) { News { time: true, score: true, medal: true } } else { none }
-  cards.draw(
-    edit frame,
-    cards.landing(4294967295, game, news),
-    :true_color,
-    across: each(10, 90),
-    down: 10,
-  )
-  screen = frame.text()
-  lines = screen.lines().map(line => line.trim())
-  expect lines[0] == "╭─ Sky 4294967295, night 7 ──────╮"
-  expect lines[1] == "│ Caught, in 1:00.04!       Gold │"
-  for at, trick in Trick.all { expect lines[4 + at].contains("★ {trick.title} ×1") }
-  expect lines[12] == "│ Score                      750 │"
-  expect lines[13]
-    == if news is none {
-      "╰─ This landing wasn't saved ────╯"
-    } else {
-      "╰─ New best: time, score, medal ─╯"
-    }
-}
-
-test "the clock and the points for seconds left go by the night's bedtime" {
-  var game = Game.new(Sky { ..last_cloud_only(), night: 7 })
-  expect gauges.of_game(game, 80, :true_color)[0].text == "BEDTIME 1:15 "
-  (game.now, game.ending) = (1501, :landed)
-  expect game.report()[0].starts_with("Caught, in 1:00.04!")
-  expect game.report()[2..] == ["14 s before bedtime 140", "No tricks", "Score 140"]
-}
-
-test "the top line fits at every width from 60, with the most points that a sky can give" {
-  var game = Game.new(last_cloud_only())
-  for _ in 0..15 {
-    for trick in Trick.all { game.tricks.note(trick) }
-    game.tricks.land_pending()
-  }
-
-  for columns in 60..=100 {
-    expect gauges.of_game(game, columns, :true_color).sum(run => run.text.char_count()) <= columns
-  }
 }
 
 // A long rainbow, with one line of birds that's level with a yo-yo on it, and one that just misses.

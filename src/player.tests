@@ -1,10 +1,13 @@
 // Someone at the keyboard, for tests of what the screen shows and what the keys do. A Session runs
-// the view with no terminal.
+// the view with no terminal. Each file that uses this provides a fake disk, for the book.
 import colors { ColorSupport }
+import random { Rng }
 import extra/term_ui as ui
 import extra/tui { Frame }
 import ./app { App }
 import ./book_file { BookFile, shelf }
+import ./careless { Careless }
+import ./coach
 import ./game { Action }
 import ./nights { Night }
 import ./pilot
@@ -120,6 +123,33 @@ pub fn Player.watch(edit self, script: Str, until: Int) -> List<Int> {
   }
 
   rescue
+}
+
+// Half of the looks are at the smallest screen.
+fn any_size(edit rng: Rng) -> (Int, Int) {
+  if rng.below(2) == 0 { (60, 16) } else { (rng.between(60, 100), rng.between(16, 30)) }
+}
+
+// Plays a game with long waits and wrong keys. It stops to look at each hint that's new, and now
+// and then besides, on a screen of 60 by 16 or larger.
+pub fn look_at_any_size(number: u32, look: fn(edit Player)) {
+  var player = Player.in_sky(number, pilot.any_night(number))
+  var rng = random.new(number), seen = Set<Text>()
+  var hands = Careless { hint_odds: 3, long_wait_odds: 15 * units.second }
+  while player.app.is_playing() {
+    hint = coach.hint(player.app.game)
+    if not seen.has(hint.text) or rng.below(5 * units.second) == 0 {
+      seen.add(hint.text)
+      player.session.resize(any_size(edit rng))
+      look(edit player)
+    }
+
+    for action in hands.choose(hint.action, player.app.game.now, edit rng) {
+      player.app.act(action)
+    }
+
+    player.app.advance()
+  }
 }
 
 // ---- Reading the screen

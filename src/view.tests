@@ -1,40 +1,18 @@
 import file_details
 import io
-import random { Rng }
 import system { FakeDisk, FakeLog }
 import ./book_file { shelf }
-import ./careless { Careless }
 import ./game { Action }
 import ./pilot
-import ./player { Columns, Player, Rows }
+import ./player { Columns, Player, Rows, look_at_any_size }
 import ./scripts {
   clumsy, down, flown_through, hit_and_then_brake, keys_for, one_bird, out_to_the_left,
   out_to_the_right, quick, showy, to_first_rainbow, to_last_cloud_of_sky_3, to_next_cloud,
   to_pink_cloud, two_birds, two_birds_and_two_in_rescues, two_close_shaves,
 }
 import ./sight
-import ./tricks { Trick }
 
 with Fs, Disk, FileInfo, FileControl = FakeDisk.new(), Log = FakeLog.new()
-
-test "the gauges show a drop turning string into spin" {
-  var player = Player.new()
-  expect player.screen().contains("SPIN ··············· SPEED ········ WOUND ■■■■■■■■")
-  player.press(down)
-  player.wait(2 * units.second)
-  expect player.screen().contains("SPIN ■■■■■■■········ SPEED ········ WOUND ········")
-}
-
-test "the gauges show speed both down and sideways, and the tricks that have counted" {
-  pilot.watch(App.new(1).game, reaction: 6, look: descent => {
-    toy = descent.yoyo
-    shown = gauges.of_game(descent, 80, :true_color).map(run => run.text).join("")
-    expect shown.contains("SPEED ■") == (toy.fall > 0 or toy.glide > 0)
-    expect shown.contains("SPIN ■") == (toy.spin > 0)
-    expect shown.contains("WOUND ■■■■■■■■") == (toy.unwound == 0)
-    expect shown.ends_with("TRICKS {descent.tricks.landed.sum(trick => trick.points)}")
-  })
-}
 
 test "the string shows once it's unwound" {
   var player = Player.new()
@@ -68,15 +46,6 @@ test "the rescuing gust is drawn for just as long as it carries the yo-yo" {
   expect player.app.game.tumbles == 1 and player.app.game.yoyo.state == :perched
 }
 
-test "the clock counts down to bedtime" {
-  var player = Player.new()
-  expect player.screen().contains("BEDTIME 2:30")
-  player.wait(units.second - 1)
-  expect player.screen().contains("BEDTIME 2:30")
-  player.wait(1)
-  expect player.screen().contains("BEDTIME 2:29")
-}
-
 test "the clock waits for Enter, and stands still in a pause, as the yo-yo does" {
   var player = Player.at_title()
   player.wait(50)
@@ -91,30 +60,6 @@ test "the clock waits for Enter, and stands still in a pause, as the yo-yo does"
   player.press("p")
   player.wait(10)
   expect player.app.game.now == 20
-}
-
-test "a whole game, played by its keys, ends in a report of its time and tricks" {
-  var player = Player.new(), unseen = copy player.app.game
-  player.type_moves(pilot.finish(edit unseen, 6))
-  expect player.app.game == unseen
-  report = player.screen()
-  expect unseen.now == 1093 and unseen.tricks.landed.size == 7
-  lines: List<Str> = [
-    "Caught, in 0:43.72!",
-    "0 tumbles, 0 birds bumped",
-    "106 s before bedtime      1060",
-    "★ Breakaway ×2             160",
-    "★ Pinwheel ×3               90",
-    "★ Close Shave ×2           200",
-    "Score                     1510",
-  ]
-
-  for line in lines { expect report.contains(line) }
-  player.press(" p{down}")
-  player.wait(50)
-  expect player.screen() == report
-  player.press("n")
-  expect player.app.sky_number == 2 and player.app.is_playing() and player.app.game.now == 0
 }
 
 test "at bedtime the game is lost, and r starts the same sky again" {
@@ -134,42 +79,6 @@ test "it draws on a screen of any size, at any point in a game" (progress: u8) {
     screen = player.screen()
     expect columns < 40 or screen.contains("BEDTIME")
   }
-}
-
-test "the landing counts each bird that hit once, and no other" {
-  cases: List<(Str, List<Str>, Int)> = [
-    (one_bird, ["Caught, in 0:51.68!", "1 tumble, 1 bird bumped"], 1690),
-    (two_birds, ["Caught, in 0:58.48!", "2 tumbles, 2 birds bumped"], 1310),
-    (two_birds_and_two_in_rescues, ["Caught, in 1:04.88!", "2 tumbles, 2 birds bumped"], 1560),
-    (
-      two_close_shaves,
-      ["Caught, in 0:46.88!", "0 tumbles, 0 birds bumped", "Close Shave ×2"],
-      1630,
-    ),
-  ]
-
-  (script, lines, score) = cases[each(0..4)]
-  var player = Player.in_sky(3)
-  report = player.replay(script)
-  expect report.contains("Score                     {score}")
-  for line in lines { expect report.contains(line) }
-}
-
-test "starting again, or going to the next sky, counts birds from none" {
-  var player = Player.in_sky(3)
-  _ = player.replay(one_bird)
-  player.press("r")
-  expect player.app.game == App.new(3).game
-  expect player.replay(one_bird).contains("1 tumble, 1 bird bumped")
-  player.press("n")
-  expect player.app.game == App.new(4).game
-}
-
-test "the landing has no Close Shave for a bird that it says was bumped" {
-  var player = Player.in_sky(1)
-  report = player.replay(hit_and_then_brake)
-  expect report.contains("Caught, in 0:41.28!") and report.contains("0 tumbles, 1 bird bumped")
-  expect not report.contains("Close Shave") and report.contains("Score                     1380")
 }
 
 test "the yo-yo and its gust stay in sight through a miss out of either side" {
@@ -362,13 +271,6 @@ test "it's nearly home with a bird in the way, until the bird hits" {
   expect player.last_line() == "No spin is left to wind the string in, so it will miss."
 }
 
-test "at 60 by 16, a string that's partly wound looks so, and the points show" {
-  var player = Player.new()
-  player.session.resize((60, 16))
-  player.play_until("0.2↓", tenths: 10)
-  expect player.first_line() == "BEDTIME 2:29  SPIN ■····· SPEED ■··· WOUND ■■■·  TRICKS 0"
-}
-
 test "at 60 by 16, a hint with a warning is whole" {
   var player = Player.in_sky(3)
   player.session.resize((60, 16))
@@ -388,53 +290,6 @@ test "a small screen has all of the instructions, before Enter and in a pause" {
   player.press("p")
   player.expect_whole_instructions()
   expect player.app.game.now == 10
-}
-
-// Half of the looks are at the smallest screen.
-fn any_size(edit rng: Rng) -> (Int, Int) {
-  if rng.below(2) == 0 { (60, 16) } else { (rng.between(60, 100), rng.between(16, 30)) }
-}
-
-// Plays a game with long waits and wrong keys. It stops to look at each hint that's new, and now
-// and then besides, on a screen of 60 by 16 or larger.
-fn look_at_any_size(number: u32, look: fn(edit Player)) {
-  var player = Player.in_sky(number, pilot.any_night(number))
-  var rng = random.new(number), seen = Set<Text>()
-  var hands = Careless { hint_odds: 3, long_wait_odds: 15 * units.second }
-  while player.app.is_playing() {
-    hint = coach.hint(player.app.game)
-    if not seen.has(hint.text) or rng.below(5 * units.second) == 0 {
-      seen.add(hint.text)
-      player.session.resize(any_size(edit rng))
-      look(edit player)
-    }
-
-    for action in hands.choose(hint.action, player.app.game.now, edit rng) {
-      player.app.act(action)
-    }
-
-    player.app.advance()
-  }
-}
-
-fn expect_true_gauge(cells: Str, is_empty: Bool, is_full: Bool) {
-  expect cells.char_count() >= 4 and cells.char_list().all(cell => cell is '■' | '·')
-  expect cells.contains("■") != is_empty and cells.contains("·") != is_full
-}
-
-test "at any size, the top line is whole, and no gauge misleads" (number: u32) {
-  look_at_any_size(number, (edit player) => {
-    (line, descent) = (player.first_line(), player.app.game)
-    (words, toy) = (line.words().list(), descent.yoyo)
-    ["BEDTIME", clock, "SPIN", spin, "SPEED", speed, "WOUND", wound, "TRICKS", points] =
-      words else panic("the top line isn't whole: {line}")
-    seconds = [150, 130, 115, 100, 90, 80, 75][descent.sky.night - 1] - descent.now / units.second
-    expect clock == "{seconds / 60}:{(seconds % 60).zero_pad(2)}"
-    expect_true_gauge(spin, toy.spin == 0, toy.spin == 30 * units.pixel)
-    expect_true_gauge(speed, toy.fall + toy.glide == 0, toy.fall + toy.glide >= 28 * units.pixel)
-    expect_true_gauge(wound, toy.wound == 0, toy.unwound == 0)
-    expect points == "{descent.tricks.points()}"
-  })
 }
 
 test "at any size, a hint is whole, and has the warning and the keys of its longest form" (
@@ -488,28 +343,6 @@ test "at any size, the instructions and the choices are whole" (
   }
 }
 
-test "at any size, a game ends with the card and the choices that it has at 80 by 24" (
-  number: u32,
-  columns: Columns,
-  rows: Rows,
-) {
-  var caught = Player.in_sky(number), late = Player.in_sky(number)
-  _ = caught.land()
-  _ = late.replay("")
-  for ended in [caught.app, late.app] {
-    var usual = Player { app: ended, session: ui.Session.new((80, 24)) }
-    for size in [(60, 16), (columns, rows)] {
-      var other = Player { app: ended, session: ui.Session.new(size) }
-      expect other.card() == usual.card() and other.screen().contains("─ Sky {number}, night 1 ─")
-      if usual.last_line().char_count() <= size.0 {
-        expect other.last_line() == usual.last_line()
-      } else {
-        expect other.last_line() == "Enter night 2 · r restarts · n next sky · b book · q quits"
-      }
-    }
-  }
-}
-
 test "Tab turns a small screen's card both ways, and a pause opens at the keys" {
   var player = Player.at_title((60, 16))
   keys = player.card()
@@ -531,51 +364,6 @@ test "at 80 by 24 the instructions are one card, in any sky" {
   }
 
   expect player.card().size == 19 and player.card().last() == "Enter starts · b shows the book"
-}
-
-test "the landing has no Close Shave for a bird that flew through the yo-yo" {
-  var player = Player.in_sky(28)
-  _ = player.replay(flown_through)
-  expect player.card() == [
-    "Caught, in 1:22.28!     Bronze",
-    "3 tumbles, 2 birds bumped",
-    "67 s before bedtime        670",
-    "★ Walk the Dog ×2          100",
-    "★ Breakaway ×2             160",
-    "★ Pinwheel ×2               60",
-    "★ Close Shave ×2           200",
-    "Score                     1190",
-  ]
-}
-
-test "the top line gives 50 for a Sleeper, 120 for a Shooting Star and 100 for a Last Gasp" {
-  // The sky, the keys, when to look, the last trick that has counted, and the points.
-  cases: List<(u32, Text, Int, Trick, Int)> = [
-    (1, "0.2↓ 4.0↓ 5.0_", 56, :sleeper, 50),
-    (1, "0.2↓ 2.0↓ 3.4_", 40, :shooting_star, 120),
-    (3, to_pink_cloud, 124, :breakaway, 210),
-    (3, "{to_pink_cloud} 14.6↓ 15.6_", 162, :last_gasp, 310),
-  ]
-
-  (number, script, tenths, trick, points) = cases[each(0..4)]
-  var player = Player.in_sky(number)
-  player.play_until(script, tenths)
-  expect player.app.game.tricks.landed.last() == trick
-  expect player.first_line().ends_with("TRICKS {points}")
-}
-
-test "a tumble or a bump earns bronze, a clean run silver, and one with six kinds of trick gold" {
-  cases: List<(u32, Str, Str, Int)> = [
-    (3, clumsy, "Caught, in 0:46.88!     Bronze", 1430),
-    (1, hit_and_then_brake, "Caught, in 0:41.28!     Bronze", 1380),
-    (3, quick, "Caught, in 0:41.08!     Silver", 1580),
-    (3, showy, "Caught, in 0:43.48!       Gold", 1730),
-  ]
-
-  (number, script, heading, score) = cases[each(0..4)]
-  var player = Player.in_sky(number)
-  report = player.replay(script)
-  expect report.contains(heading) and report.contains("Score                     {score}")
 }
 
 test "after a landing, Enter starts the next night, and r repeats that one" {

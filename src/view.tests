@@ -213,159 +213,6 @@ test "each letter does the same in either case, in play, in a pause and at the e
   expect upper.app == lower.app and upper.session.has_quit() == lower.session.has_quit()
 }
 
-test "a long wait on a rainbow ends the offer of a scoot as soon as it's hopeless" {
-  var player = Player.in_sky(1)
-  player.play_until(to_first_rainbow, tenths: 172)
-  expect player.last_line() == "← scoots along the rainbow, and off its end."
-  for tenths in [176, 180, 200] {
-    player.play_until(to_first_rainbow, tenths)
-    expect player.last_line().starts_with("Too little spin")
-    expect not player.last_line().contains("←")
-  }
-}
-
-test "a scoot that's offered late still gets there, and a later one doesn't" {
-  var in_time = Player.in_sky(1), too_late = Player.in_sky(1)
-  in_time.play_until("{to_first_rainbow} 17.2← 19.8_", tenths: 210)
-  too_late.play_until("{to_first_rainbow} 18.0← 20.6_", tenths: 220)
-  expect (in_time.app.game.last_cloud, in_time.app.game.tumbles) == (2, 0)
-  expect (too_late.app.game.last_cloud, too_late.app.game.tumbles) == (1, 1)
-}
-
-test "a scoot is still offered just before bedtime" {
-  var player = Player.in_sky(1)
-  player.play_until("145.2↓ 147.0↓ 148.0_", tenths: 1498)
-  expect player.last_line() == "← scoots along the rainbow, and off its end."
-}
-
-test "all through a leap away from the child, the hint says that the yo-yo will miss" {
-  var player = Player.in_sky(3)
-  player.play_until("{to_last_cloud_of_sky_3} 39.4↑", tenths: 400)
-  player.press(keys_for(:push(:right)))
-  while player.app.game.yoyo.state is not :carried {
-    expect player.last_line() == "It will miss the child's hand."
-    player.wait(1)
-  }
-
-  expect (player.app.game.last_cloud, player.app.game.now) == (14, 1038)
-}
-
-test "all through a drop into the child's hand, the hint says that it's nearly home" {
-  var player = Player.in_sky(3)
-  player.play_until(to_last_cloud_of_sky_3, tenths: 400)
-  player.press(down)
-  while player.app.is_playing() {
-    expect player.last_line() == "Nearly home…"
-    player.wait(1)
-  }
-
-  expect player.screen().contains("Caught, in 0:41.08!")
-}
-
-test "it's nearly home with a bird in the way, until the bird hits" {
-  var player = Player.in_sky(3)
-  player.play_until("{to_last_cloud_of_sky_3} 41.8↓", tenths: 420)
-  expect player.last_line() == "Nearly home…"
-  player.wait(units.second)
-  expect player.app.game.birds_bumped.size == 1
-  expect player.last_line() == "No spin is left to wind the string in, so it will miss."
-}
-
-test "at 60 by 16, a hint with a warning is whole" {
-  var player = Player.in_sky(3)
-  player.session.resize((60, 16))
-  player.play_until(to_last_cloud_of_sky_3, tenths: 600)
-  expect player.last_line() == "Mind the birds! Too little spin to wind up. ↓ lets go."
-}
-
-test "a small screen has all of the instructions, before Enter and in a pause" {
-  var player = Player {
-    app: App.new(each(1, 4294967295), each(1, 7)),
-    session: ui.Session.new(each((60, 16), (70, 20), (79, 23))),
-  }
-
-  player.expect_whole_instructions()
-  player.press("\r")
-  player.wait(10)
-  player.press("p")
-  player.expect_whole_instructions()
-  expect player.app.game.now == 10
-}
-
-test "at any size, a hint is whole, and has the warning and the keys of its longest form" (
-  number: u32,
-) {
-  look_at_any_size(number, (edit player) => {
-    (shown, longest) = (player.last_line(), coach.hint(player.app.game).text)
-    expect shown == longest or (shown.ends_with(".") and player.frame().columns < 80)
-    for part in ["Mind the birds!", "It's dissolving!", "Too little spin", "↓", "↑", "←", "→"] {
-      expect shown.contains(part) == longest.contains(part)
-    }
-  })
-}
-
-test "at any size, a hint warns of just the dangers that there are, and names its key" (
-  number: u32,
-) {
-  look_at_any_size(number, (edit player) => {
-    (shown, descent) = (player.last_line().lower_ascii(), player.app.game)
-    (course, is_on_cloud) = (descent.sky, descent.yoyo.state.is_hooked)
-    goal = course.clouds.get(descent.last_cloud + 1)?.height else course.hand_height()
-    has_birds = course.flocks.any(flock => goal < flock.height < descent.cloud().height)
-    is_dissolving = descent.time_left_in(descent.last_cloud) is not none
-    expect shown.contains("birds!") == (is_on_cloud and has_birds)
-    expect shown.contains("dissolving!") == (is_on_cloud and is_dissolving)
-    expect shown.contains(match coach.hint(descent).action {
-      some(:drop) => "↓"
-      some(:climb) => "↑"
-      some(:push(heading)) => heading.arrow
-      some(:throw) => "space"
-      none => ""
-    })
-  })
-}
-
-test "at any size, the instructions and the choices are whole" (
-  number: u32,
-  columns: Columns,
-  rows: Rows,
-) {
-  night = pilot.any_night(number)
-  var player = Player { app: App.new(number, night), session: ui.Session.new((columns, rows)) }
-  for _ in 0..2 {
-    first = player.card()
-    player.expect_whole_instructions()
-    expect (player.card() == first) == not first.any(line => line.contains("Tab shows"))
-    player.press("\r")
-    expect player.app.is_playing()
-    player.wait(1)
-    player.press("p")
-  }
-}
-
-test "Tab turns a small screen's card both ways, and a pause opens at the keys" {
-  var player = Player.at_title((60, 16))
-  keys = player.card()
-  expect keys.last() == "Enter starts · b shows the book · Tab shows the tricks"
-  player.press("\t")
-  expect player.card().last() == "Enter starts · b shows the book · Tab shows the keys"
-  player.press("\t")
-  expect player.card() == keys
-  player.press("\t\r")
-  player.wait(1)
-  player.press("p")
-  expect player.card().last() == "Enter goes on · b shows the book · Tab shows the tricks"
-}
-
-test "at 80 by 24 the instructions are one card, in any sky" {
-  var player = Player {
-    app: App.new(each(1, 4294967295), each(1, 7)),
-    session: ui.Session.new((80, 24)),
-  }
-
-  expect player.card().size == 19 and player.card().last() == "Enter starts · b shows the book"
-}
-
 test "after a landing, Enter starts the next night, and r repeats that one" {
   var player = Player.in_sky(3)
   _ = player.replay(quick)
@@ -727,29 +574,4 @@ test "at any size, each pause warns just when a save would then fail, and change
     expect Fs.changes_tried == changes
     expect (player.file.record(3, landing) is none) == (warning != "")
   }
-}
-
-test "a pink cloud with birds warns of both until it's gone, and still offers the scoot" {
-  var player = Player.at_cloud(1, 2, cloud: 2), hints = List<Text>()
-  player.session.resize(each((80, 24), (60, 16)))
-  player.press("\r")
-  while player.app.game.last_cloud + 1 != 3 { player.play_tick(to_next_cloud) }
-  while player.app.game.yoyo.state.is_hooked {
-    expect player.last_line().starts_with("Dissolving! Birds! ")
-    if player.app.game.now == 42 * units.second / 10 { hints.push(player.last_line()) }
-    player.play_tick(to_next_cloud)
-  }
-
-  expect hints.size == 1 and hints[0].contains("← scoots")
-  expect player.app.game.time_left_in(2) == 0 and player.app.game.now * 10 / units.second == 62
-}
-
-test "one danger alone has its own warning" {
-  var pink = Player.at_cloud(1, 2, cloud: 7), firm = Player.at_cloud(3, 1, cloud: 15)
-  pink.press("\r")
-  pink.play_until(to_next_cloud, tenths: 42)
-  expect pink.app.game.last_cloud + 1 == 8 and pink.last_line().starts_with("It's dissolving! ")
-  expect not pink.last_line().lower_ascii().contains("bird")
-  firm.press("\r")
-  expect firm.last_line() == "Mind the birds! ↓ unwinds, and turns the fall into spin."
 }

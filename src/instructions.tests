@@ -1,0 +1,64 @@
+// The card that shows at the opening and in a pause. Its warnings are in saving.tests and
+// practice.tests.
+import system { FakeDisk, FakeLog }
+import extra/term_ui as ui
+import ./app { App }
+import ./pilot
+import ./player { Columns, Player, Rows }
+
+with Fs, Disk, FileInfo, FileControl = FakeDisk.new(), Log = FakeLog.new()
+
+test "at 80 by 24 the instructions are one card, in any sky" {
+  var player = Player {
+    app: App.new(each(1, 4294967295), each(1, 7)),
+    session: ui.Session.new((80, 24)),
+  }
+
+  expect player.card().size == 19 and player.card().last() == "Enter starts · b shows the book"
+}
+
+test "a small screen has all of the instructions, before Enter and in a pause" {
+  var player = Player {
+    app: App.new(each(1, 4294967295), each(1, 7)),
+    session: ui.Session.new(each((60, 16), (70, 20), (79, 23))),
+  }
+
+  player.expect_whole_instructions()
+  player.press("\r")
+  player.wait(10)
+  player.press("p")
+  player.expect_whole_instructions()
+  expect player.app.game.now == 10
+}
+
+test "Tab turns a small screen's card both ways, and a pause opens at the keys" {
+  var player = Player.at_title((60, 16))
+  keys = player.card()
+  expect keys.last() == "Enter starts · b shows the book · Tab shows the tricks"
+  player.press("\t")
+  expect player.card().last() == "Enter starts · b shows the book · Tab shows the keys"
+  player.press("\t")
+  expect player.card() == keys
+  player.press("\t\r")
+  player.wait(1)
+  player.press("p")
+  expect player.card().last() == "Enter goes on · b shows the book · Tab shows the tricks"
+}
+
+test "at any size, the instructions and the choices are whole" (
+  number: u32,
+  columns: Columns,
+  rows: Rows,
+) {
+  night = pilot.any_night(number)
+  var player = Player { app: App.new(number, night), session: ui.Session.new((columns, rows)) }
+  for _ in 0..2 {
+    first = player.card()
+    player.expect_whole_instructions()
+    expect (player.card() == first) == not first.any(line => line.contains("Tab shows"))
+    player.press("\r")
+    expect player.app.is_playing()
+    player.wait(1)
+    player.press("p")
+  }
+}

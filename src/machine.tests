@@ -48,6 +48,8 @@ fn land(process: HostProcess, script: Str) -> Text {
   screen(process)
 }
 
+// ---- The book
+
 test "a landing is in the book at home once its report shows" with scenarios {
   scenarios.run(
     main.main,
@@ -114,6 +116,51 @@ test "a kill, a power cut or a bad disk during a save loses no earlier record" w
   })
 }
 
+const no_folder = "A landing won't be saved: the book's folder is missing."
+const unreadable = "A landing won't be saved: the book can't be read."
+const no_home = "A landing won't be saved: no --book, and no home folder."
+
+test "the instructions and the page say that the book's folder is missing, until it's made"
+    with scenarios {
+  scenarios.run(main.main, autostart: false, () => {
+    player = open_game("--sky 3 --book nodir/book")
+    expect screen(player).contains(no_folder)
+    expect press(player, "b").contains("─ The book's folder is missing ─")
+    player.resize(60, 16)
+    expect press(player, "b").contains("│ {no_folder} ")
+      and screen(player).contains("↓      unwind")
+    expect press(player, "\t").contains("│ {no_folder} ") and screen(player).contains("★ Sleeper")
+    expect not main_host().run_function(() => io.exists("nodir"))
+
+    _ = press(player, "\r")
+    main_host().run_function(() => io.make_folders("nodir"))
+    expect press(player, "p").contains("Enter") and not screen(player).contains("saved")
+    expect main_host().run_function(() => io.list_names("nodir")).is_empty()
+    main_host().run_function(() => io.remove("nodir"))
+    expect press(player, "\rp").contains(no_folder)
+  })
+}
+
+test "the instructions say why a landing won't be saved, and practice keeps its own line"
+    with scenarios {
+  scenarios.run(main.main, autostart: false, files: [("notes.txt", "buy milk")], () => {
+    for (options, warning) in [("--book notes.txt", unreadable), ("", no_home)] {
+      expect screen(open_game(options)).contains(warning)
+      practice = screen(open_game("--sky 3 --cloud 15 {options}"))
+      expect practice.contains("Practice from cloud 15. A landing won't be saved.")
+      expect not practice.contains(warning)
+    }
+
+    player = open_game("--book new")
+    expect not screen(player).contains("saved")
+    player.type_text("q")
+    expect player.wait_for_exit(1s) == 0
+    expect read_file("new") is none and read_file("notes.txt") == "buy milk"
+  })
+}
+
+// ---- Practice
+
 test "--cloud 1 is an ordinary game, and a lower cloud never changes the book" with scenarios {
   scenarios.run(main.main, autostart: false, () => {
     expect screen(open_game("--sky 7 --cloud 3 --book ours")).contains("no. 7, night 1")
@@ -139,6 +186,8 @@ test "--help gives --cloud" with scenarios {
     expect run_command("--help").stdout.contains("--cloud N")
   })
 }
+
+// ---- Colors
 
 const in_16_colors = "TERM=xterm"
 const in_256_colors = "TERM=xterm-256color"
@@ -195,48 +244,5 @@ test "in any colors, the hand and face are plain to see as the yo-yo comes down"
       skin = sight.marks_of(shown, full, color => sight.is_one_of(color, "f"))
       expect skin.size == 13 and skin.all(mark => mark.is_plain_to_see())
     }
-  })
-}
-
-const no_folder = "A landing won't be saved: the book's folder is missing."
-const unreadable = "A landing won't be saved: the book can't be read."
-const no_home = "A landing won't be saved: no --book, and no home folder."
-
-test "the instructions and the page say that the book's folder is missing, until it's made"
-    with scenarios {
-  scenarios.run(main.main, autostart: false, () => {
-    player = open_game("--sky 3 --book nodir/book")
-    expect screen(player).contains(no_folder)
-    expect press(player, "b").contains("─ The book's folder is missing ─")
-    player.resize(60, 16)
-    expect press(player, "b").contains("│ {no_folder} ")
-      and screen(player).contains("↓      unwind")
-    expect press(player, "\t").contains("│ {no_folder} ") and screen(player).contains("★ Sleeper")
-    expect not main_host().run_function(() => io.exists("nodir"))
-
-    _ = press(player, "\r")
-    main_host().run_function(() => io.make_folders("nodir"))
-    expect press(player, "p").contains("Enter") and not screen(player).contains("saved")
-    expect main_host().run_function(() => io.list_names("nodir")).is_empty()
-    main_host().run_function(() => io.remove("nodir"))
-    expect press(player, "\rp").contains(no_folder)
-  })
-}
-
-test "the instructions say why a landing won't be saved, and practice keeps its own line"
-    with scenarios {
-  scenarios.run(main.main, autostart: false, files: [("notes.txt", "buy milk")], () => {
-    for (options, warning) in [("--book notes.txt", unreadable), ("", no_home)] {
-      expect screen(open_game(options)).contains(warning)
-      practice = screen(open_game("--sky 3 --cloud 15 {options}"))
-      expect practice.contains("Practice from cloud 15. A landing won't be saved.")
-      expect not practice.contains(warning)
-    }
-
-    player = open_game("--book new")
-    expect not screen(player).contains("saved")
-    player.type_text("q")
-    expect player.wait_for_exit(1s) == 0
-    expect read_file("new") is none and read_file("notes.txt") == "buy milk"
   })
 }

@@ -4,7 +4,7 @@ import extra/tui { Frame }
 import ./game { Game, wisp_life }
 import ./picture { Picture }
 import ./scenery
-import ./sky { Cloud, Flock, Gust, Ledge }
+import ./sky { Flock, Gust, Ledge }
 import ./sprites
 import ./units { pixel }
 import ./yoyo

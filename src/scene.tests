@@ -1,65 +1,40 @@
-import colors { ColorSupport }
 import random { Rng }
+import system { FakeDisk, FakeLog }
 import extra/tui { Color }
 import ./app { App }
 import ./careless { Careless }
 import ./coach
-import ./game { Action }
+import ./game
 import ./inks { Ink }
 import ./layout
 import ./pilot
+import ./player { Player }
+import ./scripts { down }
 import ./sight { Cell, Cells }
-import ./sky { Bird }
+import ./sky { Bird, Cloud }
 import ./units { Heading, second }
 
-fn screen_of(state: App, size: (Int, Int)) -> Cells {
+with Fs, Disk, FileInfo, FileControl = FakeDisk.new(), Log = FakeLog.new()
+
+pub fn screen_of(state: App, size: (Int, Int)) -> Cells {
   var frame = Frame.new(size)
   draw(edit frame, state.game, state.camera, :true_color)
   sight.cells(frame)
 }
 
+// The yo-yo by itself, under the first cloud.
+pub fn picture_of_yoyo(descent: Game) -> Picture {
+  var picture = Picture.new(80, 22, left: 0, top: 10)
+  draw_yoyo(edit picture, descent)
+  picture
+}
+
 // Follows the hints, but often takes the wrong arrow, and now and then presses any key.
-fn play_carelessly(edit state: App, edit rng: Rng) {
+pub fn play_carelessly(edit state: App, edit rng: Rng) {
   var hands = Careless { wrong_arrow_odds: 3 }
   hinted = coach.hint(state.game).action
   for action in hands.choose(hinted, state.game.now, edit rng) { state.act(action) }
   state.advance()
-}
-
-fn is_near_side(state: App) -> Bool { not 8 * pixel < state.game.yoyo.x < 72 * pixel }
-
-// Plays a minute of a careless game, and stops to look at some of its moments, most often near or
-// past the sky's sides. Each look has its own size of picture, from that of a 60 by 16 screen up.
-fn look_in_on_game(number: u32, look: fn(App, (Int, Int))) {
-  var rng = random.new(number), state = App.new(number, pilot.any_night(number))
-  state.resume()
-  for _ in 0..60 * second {
-    play_carelessly(edit state, edit rng)
-    if rng.below(if is_near_side(state) { 5 } else { 25 }) > 0 { continue }
-    extra = rng.between(0, 3)
-    look(state, (60 + rng.between(0, 20 * extra), 14 + rng.between(0, 8 * extra)))
-  }
-}
-
-test "the yo-yo and any rescuing gust are in sight, in any sky and at any size" (number: u32) {
-  look_in_on_game(
-    number,
-    (state, size) => sight.expect_in_sight(screen_of(state, size), state.game),
-  )
-}
-
-test "around the yo-yo is just what a screen too wide to slide shows there" (number: u32) {
-  look_in_on_game(number, (state, (columns, rows)) => {
-    if not is_near_side(state) { return }
-    (narrow, wide) = (screen_of(state, (columns, rows)), screen_of(state, (200, rows)))
-    shift = sight.yoyo_in(wide).left - sight.yoyo_in(narrow).left
-
-    // The list of tricks and the track belong to the screen, and not to the sky.
-    for row in 0..rows {
-      if 1 <= row <= state.game.tricks.pending.size { continue }
-      expect narrow[row][..columns - 1] == wide[row][shift..shift + columns - 1]
-    }
-  })
 }
 
 // The tests below ask the game where a thing is, in the way that the yo-yo finds out, and compare
@@ -347,6 +322,27 @@ test "the yo-yo is drawn where the game has it, with all of its unwound string" 
   })
 }
 
+test "the string shows once it's unwound" {
+  var player = Player.new()
+  expect player.screen().count("│") == 0
+  player.press(down)
+  player.wait(2 * second)
+  expect player.screen().count("│") == 9
+}
+
+test "the rescuing gust is drawn for just as long as it carries the yo-yo" {
+  var player = Player.new()
+  player.press(down)
+  player.wait(2 * second)
+  player.press(down)
+  for _ in 0..5 * second {
+    player.wait(1)
+    expect player.screen().contains("^ ^") == (player.app.game.yoyo.state is :carried)
+  }
+
+  expect player.app.game.tumbles == 1 and player.app.game.yoyo.state == :perched
+}
+
 test "the child's hand is drawn where it catches, and follows the yo-yo" {
   aside = each(-30, -9, 0, 4, 30)
 
@@ -405,103 +401,4 @@ test "the track's marker goes from the top row to the bottom, in step with the y
   })
 
   expect (marked.first(), marked.last()) == (0, 20)
-}
-
-// The yo-yo, its string, the hand, a bird, a cloud, a rainbow or a gust's marks.
-fn is_in_play(color: Color) -> Bool {
-  sight.is_one_of(color, "rRYWcskof")
-    or sprites.rainbow.any(ink => ink.full == color)
-    or [Ink.string, :gust, :wisp, :lit_cloud].any(ink => ink.full == color)
-}
-
-fn marks_in(
-  state: App,
-  size: (Int, Int),
-  palette: ColorSupport,
-  is_wanted: fn(Color) -> Bool,
-) -> List<sight.Mark> {
-  var frame = Frame.new(size)
-  draw(edit frame, state.game, state.camera, palette)
-  sight.marks_of(sight.on_terminal(frame, palette), screen_of(state, size), is_wanted)
-}
-
-test "at any height and hour, nothing in play has the color of the sky behind it" (number: u32) {
-  (night, palette) = (pilot.any_night(number), sight.any_palette())
-  var rng = random.new(number)
-  for cloud in [0, rng.between(1, 13), 14] {
-    var state = App.new(number, night, cloud)
-    state.resume()
-    for _ in 0..rng.below(state.game.sky.bedtime()) { state.advance() }
-    for _ in 0..6 {
-      marks = marks_in(state, (rng.between(60, 100), rng.between(14, 40)), palette, is_in_play)
-      expect not marks.is_empty() and marks.all(mark => mark.color != mark.sky)
-      for _ in 0..rng.below(2 * second) { play_carelessly(edit state, edit rng) }
-    }
-  }
-}
-
-test "at every hour, the child's hand and face are plain to see, wherever on the screen" {
-  palette = sight.any_palette()
-  var state = App.new(6, 7, cloud: 14)
-  state.resume()
-  for _ in 0..=state.game.sky.bedtime() + 2 * second by 2 * second {
-    for rows in [27, 34, 90] {
-      skin = marks_in(state, (80, rows), palette, color => color == Ink.skin.full)
-      expect skin.size >= 4 and skin.all(mark => mark.is_plain_to_see())
-    }
-
-    for _ in 0..2 * second { state.advance() }
-  }
-}
-
-// The ground is moved from the top of a picture to far below it, so each row gets all of the glow.
-test "no shade that the sky takes is the color of anything in play" {
-  palette = sight.any_palette()
-  picture = Picture.new(1, 40, left: 0, top: 0)
-  var shades = Set<Color>()
-  for dusk in 0..=scenery.dusk_at(1, bedtime: 1) {
-    for ground in -210..=0 {
-      for row in 0..picture.rows {
-        shades.add(scenery.backdrop(picture, row, ground, dusk, palette))
-      }
-    }
-  }
-
-  var taken = Set<Text>()
-  for ink in Ink.all {
-    if is_in_play(ink.full) { taken.add(code_for(ink.color(palette), palette)) }
-  }
-
-  for shade in shades { expect not taken.has(code_for(shade, palette)) }
-}
-
-// What's sent to a terminal for this color.
-fn code_for(color: Color, palette: ColorSupport) -> Text {
-  tui.format_runs([tui.Run { text: "x", style: tui.Style { color } }], palette)
-}
-
-// The colors that a picture's pixels get on a terminal with only 16.
-fn in_16_colors(picture: Picture) -> List<Color> {
-  var frame = Frame.new((picture.columns, picture.rows))
-  picture.show(edit frame, :ansi16, _ => :usual)
-  var shown = List<Color>()
-  for line in sight.on_terminal(frame, :ansi16) {
-    for cell in line {
-      for color in cell.halves() {
-        if color is not :usual { shown.push_unique(color) }
-      }
-    }
-  }
-
-  shown
-}
-
-test "in 16 colors, the house and the rest of the scenery have none of the yo-yo's" {
-  var toy = Picture.new(80, 22, left: 0, top: 10), behind = copy toy
-  draw_yoyo(edit toy, App.new(1).game)
-  scenery.draw_heavens(edit behind, dusk: 0)
-  scenery.draw_garden(edit behind, ground: -28, child_x: 30, is_lit: each(true, false))
-  (yoyo_colors, scenery_colors) = (in_16_colors(toy), in_16_colors(behind))
-  expect yoyo_colors.size == 4 and scenery_colors.size >= 4
-  expect not scenery_colors.any(color => yoyo_colors.has(color))
 }

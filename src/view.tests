@@ -1,26 +1,15 @@
-import file_details
-import io
+// What the keys do, and that the screen doesn't change the game. The tests of what it shows are in
+// files of their own, by subject.
 import system { FakeDisk, FakeLog }
 import ./book_file { shelf }
 import ./game { Action }
 import ./pilot
-import ./player { Columns, Player, Rows, look_at_any_size }
-import ./scripts {
-  clumsy, down, flown_through, hit_and_then_brake, keys_for, one_bird, out_to_the_left,
-  out_to_the_right, quick, showy, to_first_rainbow, to_last_cloud_of_sky_3, to_next_cloud,
-  to_pink_cloud, two_birds, two_birds_and_two_in_rescues, two_close_shaves,
-}
-import ./sight
+import ./player { Player }
+import ./scripts { down, keys_for, out_to_the_right, quick }
 
 with Fs, Disk, FileInfo, FileControl = FakeDisk.new(), Log = FakeLog.new()
 
-test "the string shows once it's unwound" {
-  var player = Player.new()
-  expect player.screen().count("│") == 0
-  player.press(down)
-  player.wait(2 * units.second)
-  expect player.screen().count("│") == 9
-}
+// ---- Keys
 
 test "Space hooks the next cloud" {
   var player = Player.new()
@@ -31,149 +20,6 @@ test "Space hooks the next cloud" {
   player.press(" ")
   player.wait(units.second)
   expect player.app.game.last_cloud == 1
-}
-
-test "the rescuing gust is drawn for just as long as it carries the yo-yo" {
-  var player = Player.new()
-  player.press(down)
-  player.wait(2 * units.second)
-  player.press(down)
-  for _ in 0..5 * units.second {
-    player.wait(1)
-    expect player.screen().contains("^ ^") == (player.app.game.yoyo.state is :carried)
-  }
-
-  expect player.app.game.tumbles == 1 and player.app.game.yoyo.state == :perched
-}
-
-test "the clock waits for Enter, and stands still in a pause, as the yo-yo does" {
-  var player = Player.at_title()
-  player.wait(50)
-  expect player.screen().contains("Enter starts") and player.app.game.now == 0
-  player.press("\r")
-  player.wait(10)
-  player.press("p")
-  before = copy player.app.game
-  player.press(down)
-  player.wait(50)
-  expect player.screen().contains("paused") and player.app.game == before
-  player.press("p")
-  player.wait(10)
-  expect player.app.game.now == 20
-}
-
-test "at bedtime the game is lost, and r starts the same sky again" {
-  var player = Player.new()
-  for _ in 0..150 * units.second { player.app.advance() }
-  expect player.screen().contains("BEDTIME 0:00") and player.screen().contains("at cloud 1 of 15")
-  player.press("r")
-  expect player.app.game == App.new(1).game and player.app.is_playing()
-}
-
-test "it draws on a screen of any size, at any point in a game" (progress: u8) {
-  var player = Player.new()
-  moves = pilot.plan(player.app.game)
-  player.play_moves(moves[..moves.size * progress / 255])
-  for (columns, rows) in [(0, 0), (1, 1), (7, 3), (40, 12), (81, 25), (200, 60)] {
-    player.session.resize((columns, rows))
-    screen = player.screen()
-    expect columns < 40 or screen.contains("BEDTIME")
-  }
-}
-
-test "the yo-yo and its gust stay in sight through a miss out of either side" {
-  // The first and last ticks of the rescue, and the cloud that it ends at.
-  cases: List<(Str, Int, Int, Int)> = [
-    (out_to_the_right, 426, 467, 6),
-    (out_to_the_left, 719, 789, 8),
-  ]
-  (script, begins, ends, cloud) = cases[each(0..2)]
-  var player = Player.in_sky(3)
-  player.session.resize(each((80, 24), (60, 16), (100, 30)))
-  rescue = player.watch(script, until: ends + units.second)
-  expect (rescue.first(), rescue.last()) == (begins, ends)
-  expect player.app.game.yoyo.state == :perched and player.app.game.last_cloud == cloud
-}
-
-test "the yo-yo stays in sight if the screen shrinks during a wide miss" {
-  var player = Player.in_wide_miss((100, 30))
-  _ = player.frame()
-  player.session.resize((60, 16))
-  sight.expect_in_sight(sight.cells(player.frame()), player.app.game)
-  _ = player.watch(out_to_the_right, until: 20 * units.second)
-}
-
-test "a screen of any size draws a wide miss, which goes the same on all of them" {
-  size = each((0, 0), (1, 1), (7, 3), (11, 5), (40, 12), (59, 15), (200, 60))
-  var player = Player.in_wide_miss(size), unseen = Player.in_wide_miss((80, 24))
-  for _ in 0..2 * units.second {
-    _ = player.frame()
-    player.play_tick(out_to_the_right)
-    unseen.play_tick(out_to_the_right)
-    expect player.app == unseen.app
-  }
-}
-
-test "starting again during a wide miss gives the view of any other start" {
-  var player = Player.in_wide_miss((80, 24)), fresh = Player.in_sky(3)
-  player.press("p")
-  player.press("r")
-  expect player.frame().runs() == fresh.frame().runs()
-}
-
-test "with no miss, the view never moves sideways" {
-  var player = Player.in_sky(3)
-  while player.app.is_playing() {
-    toy = sight.yoyo_in(sight.cells(player.frame()))
-    column = (player.app.game.yoyo.x + units.pixel / 2) / units.pixel
-    expect toy.left == column - 2 or toy.right == column + 2  // A bird may hide one side.
-    player.play_tick(two_close_shaves)
-  }
-
-  expect player.screen().contains("Caught, in 0:46.88!")
-}
-
-data Step {
-  action: Action,
-  ticks: Int where 0 <= it <= 30,
-  columns: Int where 0 <= it <= 130,
-  rows: Int where 0 <= it <= 45,
-}
-
-test "keys give the game that they would with no screen, however it's resized" (
-  number: u32,
-  steps: [Step; 8],
-) {
-  var player = Player.in_sky(number), unseen = copy player.app.game
-  for step in steps {
-    player.session.resize((step.columns, step.rows))
-    _ = player.frame()
-    player.press(keys_for(step.action))
-    player.wait(step.ticks)
-    unseen.act(step.action)
-    for _ in 0..step.ticks { unseen.advance() }
-    expect player.app.game == unseen
-  }
-}
-
-test "a whole game goes the same on a small screen and a large one" {
-  set_time_limit(120s)
-  var player = Player.in_sky(2), unseen = copy player.app.game
-  player.session.resize(each((20, 6), (60, 16), (130, 45)))
-  player.type_moves(pilot.finish(edit unseen, 0))
-  expect player.app.game == unseen and unseen.ending == :landed
-}
-
-test "the clock keeps real time, but a terminal that stalls costs only a tick" {
-  var player = Player.new()
-  for _ in 0..300 {
-    player.session.advance(10ms)
-    _ = player.frame()
-  }
-
-  expect player.app.game.now == 75 and player.screen().contains("BEDTIME 2:27")
-  player.session.advance(5s)
-  expect player.screen().contains("BEDTIME 2:27") and player.app.game.now == 76
 }
 
 test "Esc pauses, and no key in play throws the game away" {
@@ -213,6 +59,46 @@ test "each letter does the same in either case, in play, in a pause and at the e
   expect upper.app == lower.app and upper.session.has_quit() == lower.session.has_quit()
 }
 
+// ---- The clock
+
+test "the clock waits for Enter, and stands still in a pause, as the yo-yo does" {
+  var player = Player.at_title()
+  player.wait(50)
+  expect player.screen().contains("Enter starts") and player.app.game.now == 0
+  player.press("\r")
+  player.wait(10)
+  player.press("p")
+  before = copy player.app.game
+  player.press(down)
+  player.wait(50)
+  expect player.screen().contains("paused") and player.app.game == before
+  player.press("p")
+  player.wait(10)
+  expect player.app.game.now == 20
+}
+
+test "the clock keeps real time, but a terminal that stalls costs only a tick" {
+  var player = Player.new()
+  for _ in 0..300 {
+    player.session.advance(10ms)
+    _ = player.frame()
+  }
+
+  expect player.app.game.now == 75 and player.screen().contains("BEDTIME 2:27")
+  player.session.advance(5s)
+  expect player.screen().contains("BEDTIME 2:27") and player.app.game.now == 76
+}
+
+// ---- After an ending
+
+test "at bedtime the game is lost, and r starts the same sky again" {
+  var player = Player.new()
+  for _ in 0..150 * units.second { player.app.advance() }
+  expect player.screen().contains("BEDTIME 0:00") and player.screen().contains("at cloud 1 of 15")
+  player.press("r")
+  expect player.app.game == App.new(1).game and player.app.is_playing()
+}
+
 test "after a landing, Enter starts the next night, and r repeats that one" {
   var player = Player.in_sky(3)
   _ = player.replay(quick)
@@ -228,6 +114,14 @@ test "after a landing, Enter starts the next night, and r repeats that one" {
   expect player.app.game == App.new(3, 2).game and player.app.is_playing()
 }
 
+fn expect_enter_ignored(edit player: Player) {
+  before = player.screen()
+  expect before.contains("Sky 3, night {player.app.night()}") and not before.contains("Enter")
+  player.press("\r")
+  player.wait(10)
+  expect player.screen() == before
+}
+
 test "after night 7 or bedtime, Enter does nothing and isn't offered" {
   var caught = Player.in_sky(3, 7), late = Player.in_sky(3, each(1, 7))
   expect caught.first_line().starts_with("BEDTIME 1:15")
@@ -238,28 +132,57 @@ test "after night 7 or bedtime, Enter does nothing and isn't offered" {
   expect_enter_ignored(edit late)
 }
 
-fn expect_enter_ignored(edit player: Player) {
-  before = player.screen()
-  expect before.contains("Sky 3, night {player.app.night()}") and not before.contains("Enter")
-  player.press("\r")
-  player.wait(10)
-  expect player.screen() == before
+// ---- The screen's size
+
+test "it draws on a screen of any size, at any point in a game" (progress: u8) {
+  var player = Player.new()
+  moves = pilot.plan(player.app.game)
+  player.play_moves(moves[..moves.size * progress / 255])
+  for (columns, rows) in [(0, 0), (1, 1), (7, 3), (40, 12), (81, 25), (200, 60)] {
+    player.session.resize((columns, rows))
+    screen = player.screen()
+    expect columns < 40 or screen.contains("BEDTIME")
+  }
 }
 
-test "in any colors, the gauges, the hints and every card are light on dark" {
-  var player = Player.at_title(each((80, 24), (60, 16)))
-  player.palette = sight.any_palette()
-  for keys in ["", "\t", "b", "1"] {
-    player.press(keys)
-    player.expect_legible()
+test "a screen of any size draws a wide miss, which goes the same on all of them" {
+  size = each((0, 0), (1, 1), (7, 3), (11, 5), (40, 12), (59, 15), (200, 60))
+  var player = Player.in_wide_miss(size), unseen = Player.in_wide_miss((80, 24))
+  for _ in 0..2 * units.second {
+    _ = player.frame()
+    player.play_tick(out_to_the_right)
+    unseen.play_tick(out_to_the_right)
+    expect player.app == unseen.app
   }
+}
 
-  // One game lands, and the other runs out of time.
-  for script in [quick, ""] {
-    player.app.start(3, 1)
-    while player.app.is_playing() {
-      player.play_until(script, tenths: player.app.game.now * 10 / units.second + 34)
-      player.expect_legible()
-    }
+data Step {
+  action: Action,
+  ticks: Int where 0 <= it <= 30,
+  columns: Int where 0 <= it <= 130,
+  rows: Int where 0 <= it <= 45,
+}
+
+test "keys give the game that they would with no screen, however it's resized" (
+  number: u32,
+  steps: [Step; 8],
+) {
+  var player = Player.in_sky(number), unseen = copy player.app.game
+  for step in steps {
+    player.session.resize((step.columns, step.rows))
+    _ = player.frame()
+    player.press(keys_for(step.action))
+    player.wait(step.ticks)
+    unseen.act(step.action)
+    for _ in 0..step.ticks { unseen.advance() }
+    expect player.app.game == unseen
   }
+}
+
+test "a whole game goes the same on a small screen and a large one" {
+  set_time_limit(120s)
+  var player = Player.in_sky(2), unseen = copy player.app.game
+  player.session.resize(each((20, 6), (60, 16), (130, 45)))
+  player.type_moves(pilot.finish(edit unseen, 0))
+  expect player.app.game == unseen and unseen.ending == :landed
 }

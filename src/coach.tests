@@ -5,7 +5,9 @@ import ./layout
 import ./nights { Night }
 import ./pilot
 import ./player { Player, look_at_any_size }
-import ./scripts { down, keys_for, to_first_rainbow, to_last_cloud_of_sky_3, to_next_cloud }
+import ./scripts {
+  down, keys_for, leap_and_miss, to_first_rainbow, to_last_cloud_of_sky_3, to_next_cloud,
+}
 import ./sky { Sky, Stage }
 import ./units { second }
 
@@ -53,6 +55,26 @@ fn is_stage_over(start: Game, now: Game) -> Bool {
 }
 
 // ---- The way home
+
+test "the hints follow a leap, and then a miss, step by step" {
+  hints: List<(Int, Str)> = [
+    (10, "The fall is turning into spin."),
+    (26, "Hold here, while the gust spins you up."),
+    (36, "That's spin enough for a leap. ↑ climbs back first."),
+    (44, "Climbing, for as long as the spin lasts."),
+    (50, "→ leaps for the next cloud."),
+    (56, "Wound up! Space hooks a cloud as you pass it."),
+    (78, "Winding in. Get ready with Space…"),
+    (96, "Whoops! A kind gust is carrying you back."),
+  ]
+
+  var player = Player.at_cloud(6, 7, cloud: 13)
+  player.press("\r")
+  for (tenths, text) in hints {
+    player.play_until(leap_and_miss, tenths)
+    expect player.last_line() == text
+  }
+}
 
 test "the hints lead home on any night with no mishap, for a quick player or a slow one" (
   number: u32,

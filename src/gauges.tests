@@ -5,6 +5,7 @@ import ./game { made_up_landing }
 import ./pilot
 import ./player { Player, look_at_any_size }
 import ./scripts { down, to_pink_cloud }
+import ./sight
 import ./tricks { Trick }
 import ./units { pixel, second }
 
@@ -22,6 +23,20 @@ test "the clock counts down to bedtime" {
 test "the clock goes by the night's bedtime" {
   var player = Player.in_sky(1, night: 7)
   expect player.first_line().starts_with("BEDTIME 1:15 ")
+}
+
+test "the clock has the other words' color at 0:21, and is red from 0:20" {
+  var player = Player.at_cloud(6, 7, cloud: 15)
+  player.session.resize((80, 40))
+  player.press("\r")
+  for (tenths, time, is_red) in [(548, "0:21", false), (550, "0:20", true), (748, "0:01", true)] {
+    player.play_until("", tenths)
+    expect player.first_line().starts_with("BEDTIME {time}")
+    line = sight.cells(player.frame())[0]
+    (colon, word) =
+      (line.first_where(cell => cell.char == ':'), line.first_where(cell => cell.char == 'K'))
+    expect colon?.style.color == if is_red { Ink.alarm.full } else { word?.style.color }
+  }
 }
 
 test "the gauges show a drop turning string into spin" {

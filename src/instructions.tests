@@ -17,6 +17,22 @@ test "at 80 by 24 the instructions are one card, in any sky" {
   expect player.card().size == 19 and player.card().last() == "Enter starts · b shows the book"
 }
 
+test "a small screen's title and keys are brief, and only it says where the yo-yo has to go" {
+  var player = Player.at_cloud(3, 1, cloud: 1)
+  whole = player.card()
+  expect whole[0].ends_with("night 1: reach the child by bedtime")
+  expect whole[2] == "↓      unwind, and turn the fall into spin; again to let go"
+  expect whole[5] == "Space  hook a new cloud, once spin has wound the string in"
+  expect not player.screen().contains("Get to the child's hand")
+
+  player.session.resize((60, 16))
+  small = player.card()
+  expect small[0].ends_with("night 1")
+  expect small[2] == "↓      unwind, turning fall into spin; again to let go"
+  expect small[5] == "Space  hook a new cloud, once the string is wound in"
+  expect small[7].starts_with("Get to the child's hand before bedtime.")
+}
+
 test "a small screen has all of the instructions, before Enter and in a pause" {
   var player = Player {
     app: App.new(each(1, 4294967295), each(1, 7)),

@@ -159,6 +159,17 @@ test "the instructions say why a landing won't be saved, and practice keeps its 
   })
 }
 
+test "with HOME unset or empty, the instructions and the page say that there's no book"
+    with scenarios {
+  scenarios.run(main.main, autostart: false, () => {
+    for setting in ["", "HOME="] {
+      player = open_game(setting)
+      expect screen(player).contains(no_home)
+      expect press(player, "b").contains("╰─ The book can't be read ─")
+    }
+  })
+}
+
 // ---- Practice
 
 test "--cloud 1 is an ordinary game, and a lower cloud never changes the book" with scenarios {
@@ -244,5 +255,23 @@ test "in any colors, the hand and face are plain to see as the yo-yo comes down"
       skin = sight.marks_of(shown, full, color => sight.is_one_of(color, "f"))
       expect skin.size == 13 and skin.all(mark => mark.is_plain_to_see())
     }
+  })
+}
+
+fn expect_same_but_colorless(player: HostProcess, full: HostProcess) {
+  expect screen(player) == screen(full)
+  for line in cells(player) {
+    expect line.all(cell => cell.style.color is :usual and cell.style.background is :usual)
+  }
+}
+
+test "with NO_COLOR, the instructions and the report have the same characters, and no color"
+    with scenarios {
+  scenarios.run(main.main, autostart: false, () => {
+    options = "{in_full_color} --sky 3 --cloud 15"
+    (full, player) = (open_game(options), open_game("NO_COLOR=1 {options}"))
+    expect_same_but_colorless(player, full)
+    for process in [full, player] { expect land(process, "0.2↓ 2.2↓").contains("Caught") }
+    expect_same_but_colorless(player, full)
   })
 }

@@ -174,6 +174,11 @@ pub fn Player.last_line(edit self) -> Text {
   (screen.lines().last() else panic("the screen has no rows")).trim()
 }
 
+pub fn Player.last_line_at(edit self, columns: Int) -> Text {
+  @session.resize((columns, 24))
+  @last_line()
+}
+
 pub fn Player.marker_row(edit self) -> Int? {
   @screen().lines().find_where(line => line.ends_with("●"))
 }

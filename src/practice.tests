@@ -3,21 +3,20 @@ import system { FakeDisk, FakeLog }
 import ./app { App }
 import ./pilot
 import ./player { Columns, Player, Rows }
-import ./scripts { clumsy }
+import ./scripts { clumsy, leap_and_miss }
 import ./sight
 import ./units { second }
 
 with Fs, Disk, FileInfo, FileControl = FakeDisk.new(), Log = FakeLog.new()
 
 test "from cloud 13, tricks count, a miss goes to the last firm cloud, and r goes back to 13" {
-  script = "0.2↓ 4.0↑ 5.2→ 6.0_ 7.4↓"
   var player = Player.at_cloud(6, 7, cloud: 13)
   player.expect_fresh_under(13, "1:15")
   player.press("\r")
-  player.play_until(script, tenths: 74)
+  player.play_until(leap_and_miss, tenths: 74)
   expect player.app.game.last_cloud + 1 == 14 and player.first_line().ends_with("TRICKS 160")
   expect player.app.game.tricks.landed == [:gravity_pull, :breakaway]
-  player.play_until(script, tenths: 110)
+  player.play_until(leap_and_miss, tenths: 110)
   player.expect_at_rest_under(14)
   expect player.app.game.tumbles == 1 and player.first_line().ends_with("TRICKS 160")
   player.press("pr")

@@ -107,6 +107,20 @@ test "a tumble or a bump earns bronze, a clean run silver, and one with six kind
   expect report.contains(heading) and report.contains("Score                     {score}")
 }
 
+test "the report keeps to the side that's away from the child" {
+  // The sky, its line of tricks, its score, and the column of the report's corner.
+  cases: List<(u32, Str, Int, Int)> = [(1, "★ Close Shave ×1", 1550, 42), (2, "No tricks", 1450, 5)]
+  (number, tricks_line, score, column) = cases[each(0..2)]
+  var player = Player.at_cloud(number, 1, cloud: 15)
+  player.press("\r")
+  _ = player.replay("0.2↓ 3.0↓")
+  lines = player.card()
+  expect lines[0].starts_with("Caught, in 0:04.08!") and lines[3].starts_with(tricks_line)
+  expect lines[4..] == ["Score                     {score}"]
+  seen = sight.card_in(sight.cells(player.frame())) else panic("there's no report")
+  expect (seen.left + 1, seen.top + 1) == (column, 3)
+}
+
 // ---- Birds
 
 test "the landing counts each bird that hit once, and no other" {

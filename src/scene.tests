@@ -402,3 +402,35 @@ test "the track's marker goes from the top row to the bottom, in step with the y
 
   expect (marked.first(), marked.last()) == (0, 20)
 }
+
+test "a trick that hasn't yet counted is listed away from the yo-yo" {
+  (number, cloud, column) = each((u32(1), 1, 2), (u32(3), 15, 55))
+  var player = Player.at_cloud(number, 1, cloud)
+  player.press("\r")
+  player.play_until("0.2↓", tenths: 52)
+  third_row = sight.cells(player.frame())[2]
+  expect third_row[column - 1..][..9].map(cell => "{cell.char}").join("") == "★ Sleeper"
+  expect player.first_line().ends_with("TRICKS 0")
+}
+
+// The pixels of the house, on a screen of 40 rows. The yo-yo and any card are higher up.
+fn garden_pixels(frame: Frame) -> List<Color> {
+  sight.cells(frame)[24..39].flat_map(line => line.flat_map(cell => copy cell.halves()[..]))
+}
+
+test "the house's windows are lit until bedtime, and dark then" {
+  var player = Player.at_cloud(6, 7, cloud: 15)
+  player.session.resize((80, 40))
+  player.press("\r")
+  player.play_until("", tenths: 748)
+  expect player.first_line().starts_with("BEDTIME 0:01")
+  before = garden_pixels(player.frame())
+  expect player.replay("").contains("It's bedtime.")
+  after = garden_pixels(player.frame())
+
+  // Each of three windows has four panes of four pixels.
+  expect before.count(color => color == Ink.lamplight.full) == 48
+  for at, color in before {
+    if color == Ink.lamplight.full { expect after[at] == Ink.black.full }
+  }
+}

@@ -107,3 +107,6 @@ pub const to_next_cloud = "0.2↓ 2.0↓ 3.2_"
 
 // In sky 3, this hooks the first pink cloud.
 pub const to_pink_cloud = "0.2↓ 2.0↓ 3.0_ 4.0→ 6.4_ 7.6↓ 8.6_ 9.6↓ 10.6_ 10.8↑ 11.0→ 11.8_"
+
+// From cloud 13 on night 7 of sky 6, this leaps to cloud 14, and then lets go with no throw.
+pub const leap_and_miss = "0.2↓ 4.0↑ 5.2→ 6.0_ 7.4↓"

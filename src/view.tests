@@ -134,6 +134,17 @@ test "after night 7 or bedtime, Enter does nothing and isn't offered" {
 
 // ---- The screen's size
 
+test "the bottom line's choices are brief only where they wouldn't fit in full" {
+  var player = Player.at_cloud(3, 1, cloud: 15)
+  expect player.last_line_at(69)
+    == "Enter plays · p pauses · r starts again · n is the next sky · q quits"
+  expect player.last_line_at(68) == "Enter plays · p pauses · r restarts · n next sky · q quits"
+  player.press("\r")
+  _ = player.replay("0.2↓ 2.2↓")
+  expect player.last_line_at(76).starts_with("Enter starts night 2 · r starts again")
+  expect player.last_line_at(75).starts_with("Enter night 2 · r restarts")
+}
+
 test "it draws on a screen of any size, at any point in a game" (progress: u8) {
   var player = Player.new()
   moves = pilot.plan(player.app.game)

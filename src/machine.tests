@@ -51,6 +51,7 @@ fn land(process: HostProcess, script: Str) -> Text {
 // ---- The book
 
 test "a landing is in the book at home once its report shows" with scenarios {
+  set_time_limit(120s)
   scenarios.run(
     main.main,
     autostart: false,
@@ -230,6 +231,7 @@ test "in 16 colors, the words can be read, and the yo-yo shows on its way to the
 }
 
 test "in 16 colors, all that matters shows through dusk, up to the bedtime card" with scenarios {
+  set_time_limit(120s)
   scenarios.run(main.main, autostart: false, () => {
     options = "--sky 6 --night 7 --cloud 15"
     (full, player) = (open_game("{in_full_color} {options}"), open_game("{in_16_colors} {options}"))

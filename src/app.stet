@@ -1,8 +1,9 @@
 // What the program holds between keys: the game, whether it's running, and where the camera is.
 import ./book { News }
 import ./book_file { BookFile, Trouble }
-import ./cards { Page, Side }
+import ./book_page { Page }
 import ./game { Action, Game }
+import ./instructions { Side }
 import ./layout
 import ./nights { Night }
 import ./units { pixel }

@@ -1,10 +1,10 @@
 import random { Rng }
-import ./cards
 import ./careless { Careless }
 import ./coach
 import ./layout
 import ./nights { Night }
 import ./pilot
+import ./report
 import ./tricks { Trick }
 import ./units { pixel, second }
 import ./yoyo { State }
@@ -477,7 +477,7 @@ fn Game.advance_watched(edit self, edit hits: Sightings) {
 }
 
 fn Game.birds_reported(self) -> Int {
-  mishaps = cards.landing(1, self, none).lines[1].text
+  mishaps = report.landing(1, self, none).lines[1].text
   mishaps.words().get(2)?.to_int() else panic("no number of birds is in: {mishaps}")
 }
 
@@ -522,7 +522,7 @@ test "two birds of the same line count as two, in any sky" (number: u32) {
   game.drop_onto_bird()
   _ = pilot.finish(edit game, 0)
   expect game.ending == :landed
-    and cards.landing(number, game, none).lines[1].text == "2 tumbles, 2 birds bumped"
+    and report.landing(number, game, none).lines[1].text == "2 tumbles, 2 birds bumped"
 }
 
 // A long rainbow, with one line of birds that's level with a yo-yo on it, and one that just misses.

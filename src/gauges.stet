@@ -3,12 +3,9 @@ import colors { ColorSupport }
 import extra/tui { Run, Style }
 import ./game { Game }
 import ./inks { Ink }
+import ./times
 import ./units { second }
 import ./yoyo { Yoyo, max_fall, max_spin, string_length }
-
-pub fn on_panel(ink: Ink, palette: ColorSupport) -> Style {
-  Style { color: ink.color(palette), background: Ink.panel.color(palette) }
-}
 
 // The columns that the line needs beside its bars, with four digits for the tricks' points.
 const columns_of_words = 46
@@ -32,28 +29,23 @@ fn gauge(
 ) -> List<Run> {
   proved require value >= 0 and full > 0 and cells >= 2
 
-  (filled, plain) = (filled_cells(value, full, cells), on_panel(:words, palette))
+  (filled, plain) = (filled_cells(value, full, cells), Ink.words.on_panel(palette))
   [
     Run { text: " {title} ", style: plain },
-    Run { text: "■".repeat(filled), style: on_panel(ink, palette) },
+    Run { text: "■".repeat(filled), style: ink.on_panel(palette) },
     Run { text: "·".repeat(cells - filled), style: Style { ..plain, dim: true } },
   ]
 }
 
-pub fn clock_face(ticks: Int) -> Text {
-  seconds = ticks.ceil_div(second)
-  "{seconds / 60}:{(seconds % 60).zero_pad(2)}"
-}
-
 pub fn of_game(descent: Game, columns: Size, palette: ColorSupport) -> List<Run> {
-  (ticks, plain) = (descent.ticks_to_bedtime(), on_panel(:words, palette))
+  (ticks, plain) = (descent.ticks_to_bedtime(), Ink.words.on_panel(palette))
   style = if ticks <= 20 * second {
-    Style { ..on_panel(:alarm, palette), bold: true }
+    Style { ..Ink.alarm.on_panel(palette), bold: true }
   } else {
     plain
   }
 
-  clock = Run { text: "BEDTIME {clock_face(ticks)} ", style }
+  clock = Run { text: "BEDTIME {times.clock_face(ticks)} ", style }
   tricks = Run { text: "  TRICKS {descent.tricks.points()}", style: plain }
   [clock] + of_yoyo(descent.yoyo, columns, palette) + [tricks]
 }

@@ -1,6 +1,6 @@
 // Every color that's drawn, but for the sky's own shades.
 import colors { ColorSupport }
-import extra/tui { Color }
+import extra/tui { Color, Style }
 
 const bright_red: Color = :numbered(9)
 const bright_green: Color = :numbered(10)
@@ -62,4 +62,9 @@ claim every ink: Ink { ink.basic != basic_sky }
 
 pub fn Ink.color(self, palette: ColorSupport) -> Color {
   if palette is :ansi16 { @basic } else { @full }
+}
+
+// The style of the gauges, the bottom line and the cards.
+pub fn Ink.on_panel(self, palette: ColorSupport) -> Style {
+  Style { color: @color(palette), background: Ink.panel.color(palette) }
 }

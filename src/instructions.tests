@@ -1,4 +1,4 @@
-// The card that shows at the opening and in a pause. Its warnings are in saving.tests and
+// The line that warns of a landing that won't be saved is tested in saving.tests and
 // practice.tests.
 import system { FakeDisk, FakeLog }
 import extra/term_ui as ui

@@ -1,10 +1,8 @@
-// The cards at the end of a game: the report of a landing, and the one for bedtime.
 import system { FakeDisk, FakeLog }
 import extra/term_ui as ui
 import extra/tui
 import ./app { App }
 import ./book { News }
-import ./cards
 import ./game { Game, made_up_landing }
 import ./pilot
 import ./player { Columns, Player, Rows }
@@ -23,7 +21,7 @@ type Ticks = Int where 1 <= it <= 150 * second
 // The lines of the report as the smallest screen shows it, each with single spaces.
 fn lines_of_report(game: Game) -> List<Text> {
   var frame = tui.Frame.new((60, 14))
-  cards.draw(edit frame, cards.landing(1, game, none), :true_color, across: 90, down: 10)
+  landing(1, game, none).draw(edit frame, :true_color, across: 90, down: 10)
   sight.card_lines(frame).map(line => sight.with_single_spaces(line))
 }
 
@@ -186,13 +184,7 @@ test "at 60 by 16, a report with all eight tricks has room for the sky, the meda
   game = made_up_landing(7, 1501, 0, Trick.all)
   var frame = tui.Frame.new((60, 14))
   news: News? = if each(true, false) { News { time: true, score: true, medal: true } } else { none }
-  cards.draw(
-    edit frame,
-    cards.landing(4294967295, game, news),
-    :true_color,
-    across: each(10, 90),
-    down: 10,
-  )
+  landing(4294967295, game, news).draw(edit frame, :true_color, across: each(10, 90), down: 10)
   screen = frame.text()
   lines = screen.lines().map(line => line.trim())
   expect lines[0] == "╭─ Sky 4294967295, night 7 ──────╮"

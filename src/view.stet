@@ -4,10 +4,13 @@ import extra/term_ui as ui
 import extra/tui { Frame }
 import ./app { App }
 import ./book_file { BookFile }
-import ./cards
+import ./book_page
 import ./coach
 import ./gauges
+import ./inks { Ink }
+import ./instructions
 import ./nights
+import ./report
 import ./scene
 import ./sky
 import ./units
@@ -24,7 +27,7 @@ pub fn show(edit app: App, file: BookFile, palette: ColorSupport) {
 
   if is_typed('q') { ui.quit() }
 
-  plain = gauges.on_panel(:words, palette)
+  plain = Ink.words.on_panel(palette)
   ui.with_size((columns, _) => ui.column(height: :fill, style: plain, () => {
     ui.styled_text(gauges.of_game(app.game, columns, palette), wraps: false, align: :center)
     ui.canvas((edit frame) => {
@@ -72,40 +75,21 @@ fn choose_night(edit app: App) {
 }
 
 fn draw_card(edit frame: Frame, app: App, palette: ColorSupport) {
+  (number, descent) = (app.sky_number, app.game)
   if app.page is some(page) {
-    return cards.draw(
-      edit frame,
-      cards.book_page(app.sky_number, page),
-      palette,
-      across: 50,
-      down: 50,
-    )
-  }
-
-  match app.game.ending {
-    some(:landed) => {
-      away_from_child = if app.game.hand_x < sky.width / 2 { 90 } else { 10 }
-      card = cards.landing(app.sky_number, app.game, app.news)
-      cards.draw(edit frame, card, palette, across: away_from_child, down: 10)
-    }
-    some(:too_late) => {
-      cards.draw(
-        edit frame,
-        cards.too_late(app.sky_number, app.game),
-        palette,
-        across: 50,
-        down: 50,
-      )
-    }
-    none => if app.is_paused {
-      whole = cards.instructions(app.sky_number, app.game, app.trouble)
-      card = if cards.fits(frame, whole) {
-        whole
-      } else {
-        cards.side_of_instructions(app.card_side, app.sky_number, app.game, app.trouble)
-      }
-
-      cards.draw(edit frame, card, palette, across: 50, down: 50)
+    book_page.of_sky(number, page).draw(edit frame, palette)
+  } else if descent.ending == :landed {
+    away_from_child = if descent.hand_x < sky.width / 2 { 90 } else { 10 }
+    report.landing(number, descent, app.news)
+      .draw(edit frame, palette, across: away_from_child, down: 10)
+  } else if descent.ending == :too_late {
+    report.too_late(number, descent).draw(edit frame, palette)
+  } else if app.is_paused {
+    whole = instructions.whole(number, descent, app.trouble)
+    if whole.fits(frame) {
+      whole.draw(edit frame, palette)
+    } else {
+      instructions.one_side(app.card_side, number, descent, app.trouble).draw(edit frame, palette)
     }
   }
 }

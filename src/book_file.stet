@@ -16,8 +16,13 @@ fn parse(contents: [u8]) -> Book {
   if contents.is_empty() { Book.new() } else { json.decode_saved<Book>(contents) }
 }
 
-// Why there's no book to show or to add to.
-pub type Trouble = no_home | no_folder | unreadable
+// Why there's no book to show or to add to. The instructions give `reason`, and the book's page
+// ends with `footnote`.
+pub table Trouble | reason: Str                     | footnote: Str {
+  no_home         | "no --book, and no home folder" | "The book can't be read"
+  no_folder       | "the book's folder is missing"  | "The book's folder is missing"
+  unreadable      | "the book can't be read"        | "The book can't be read"
+}
 
 // A missing file is an empty book, if there's a folder to make it in.
 pub fn BookFile.read(self) -> Book fails Trouble {

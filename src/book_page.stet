@@ -39,8 +39,7 @@ pub fn of_sky(sky_number: u32, page: Page) -> Card {
   for medal in Medal.all { lines.push(line("{medal.title.pad_end(7)}{medal.how}")) }
   footnote = match page {
     :bests(_) => ""
-    :no_book(:no_folder) => "The book's folder is missing"
-    :no_book(:no_home | :unreadable) => "The book can't be read"
+    :no_book(trouble) => trouble.footnote
   }
 
   Card { title: "Sky {sky_number} in the record book", lines, footnote }

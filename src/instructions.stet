@@ -1,26 +1,45 @@
 // The card that shows at the opening, and in a pause.
+import extra/tui { Frame }
 import ./book_file { Trouble }
 import ./card { Card, Line, heading, line }
 import ./game { Game }
-import ./nights { Night }
 import ./tricks { Trick }
+import ./wording { Form, Wording }
 
-fn game_title(sky_number: u32, night: Night) -> Text {
-  "YO-YO DOWN THE SKY, no. {sky_number}, night {night}"
+// A screen that has no room for all of the instructions shows them a side at a time.
+pub type Side = keys | tricks
+
+const key_help: List<Wording> = [
+  Wording {
+    full: "↓      unwind, and turn the fall into spin; again to let go",
+    brief: "↓      unwind, turning fall into spin; again to let go",
+  },
+  Wording { full: "↑      spend spin on climbing back" },
+  Wording { full: "← →    spend spin on a scoot, or on a leap from the top" },
+  Wording {
+    full: "Space  hook a new cloud, once spin has wound the string in",
+    brief: "Space  hook a new cloud, once the string is wound in",
+  },
+]
+
+// The brief title has no room for the goal, so that comes here instead.
+const about_the_sky = Wording {
+  full: "Birds knock you off, pink clouds dissolve, and ~~> is a gust.",
+  brief: """
+    Get to the child's hand before bedtime. Birds knock you
+    off, pink clouds dissolve, and ~~> is a gust.
+    """,
 }
 
-fn choices(has_begun: Bool) -> Text {
-  (if has_begun { "Enter goes on" } else { "Enter starts" }) + " · b shows the book"
-}
+fn has_begun(descent: Game) -> Bool { descent.now > 0 }
 
-fn trick_lines() -> List<Line> {
-  Trick.all.map(trick => line("★ {trick.title.pad_end(15)}{trick.how}"))
-}
-
-table reason(trouble: Trouble) -> Str {
-  :no_home    => "no --book, and no home folder"
-  :no_folder  => "the book's folder is missing"
-  :unreadable => "the book can't be read"
+fn title(sky_number: u32, descent: Game) -> Wording {
+  name = "YO-YO DOWN THE SKY, no. {sky_number}, night {descent.sky.night}"
+  if has_begun(descent) {
+    Wording { full: "{name}: paused" }
+  } else {
+    Wording { full: "{name}: reach the child by bedtime", brief: name }
+  }
 }
 
 // It takes the blank row under the title, since the smallest screen has no room for a longer title.
@@ -29,50 +48,40 @@ fn saving_line(descent: Game, trouble: Trouble?) -> Line {
     return line("Practice from cloud {descent.start_cloud + 1}. A landing won't be saved.")
   }
 
-  line(if trouble is some(found) { "A landing won't be saved: {reason(found)}." } else { "" })
+  line(if trouble is some(found) { "A landing won't be saved: {found.reason}." } else { "" })
 }
 
-pub fn whole(sky_number: u32, descent: Game, trouble: Trouble?) -> Card {
-  (night, has_begun) = (descent.sky.night, descent.now > 0)
-  state = if has_begun { "paused" } else { "reach the child by bedtime" }
-  keys: List<Line> = [
-    heading("{game_title(sky_number, night)}: {state}"),
-    saving_line(descent, trouble),
-    line("↓      unwind, and turn the fall into spin; again to let go"),
-    line("↑      spend spin on climbing back"),
-    line("← →    spend spin on a scoot, or on a leap from the top"),
-    line("Space  hook a new cloud, once spin has wound the string in"),
-    line(""),
-    line("Birds knock you off, pink clouds dissolve, and ~~> is a gust."),
-    line(""),
-  ]
-
-  Card { lines: keys + trick_lines() + [line(""), heading(choices(has_begun))] }
+fn key_lines(form: Form) -> List<Line> {
+  keys = key_help.map(key => line(key.in_form(form)))
+  keys + [line("")] + about_the_sky.in_form(form).lines().map(text => line(text))
 }
 
-// A screen that has no room for all of the instructions shows them a side at a time.
-pub type Side = keys | tricks
+fn trick_lines() -> List<Line> {
+  Trick.all.map(trick => line("★ {trick.title.pad_end(15)}{trick.how}"))
+}
 
-pub fn one_side(side: Side, sky_number: u32, descent: Game, trouble: Trouble?) -> Card {
-  (night, has_begun) = (descent.sky.night, descent.now > 0)
-  top = heading(game_title(sky_number, night) + if has_begun { ": paused" } else { "" })
+// The whole card if there's room for it in `frame`, and otherwise this side of it.
+pub fn for_frame(
+  frame: Frame,
+  side: Side,
+  sky_number: u32,
+  descent: Game,
+  trouble: Trouble?,
+) -> Card {
+  (name, warning) = (title(sky_number, descent), saving_line(descent, trouble))
+  choices = "Enter {if has_begun(descent) { "goes on" } else { "starts" }} · b shows the book"
+  whole = lay_out(name.full, warning, key_lines(:full) + [line("")] + trick_lines(), choices)
+  if whole.fits(frame) { return whole }
+
   (body, other_side) = match side {
-    :keys => (brief_key_lines(), "the tricks")
+    :keys => (key_lines(:brief), "the tricks")
     :tricks => (trick_lines(), "the keys")
   }
 
-  bottom = heading("{choices(has_begun)} · Tab shows {other_side}")
-  Card { lines: [top, saving_line(descent, trouble)] + body + [line(""), bottom] }
+  lay_out(name.in_form(:brief), warning, body, "{choices} · Tab shows {other_side}")
 }
 
-fn brief_key_lines() -> List<Line> {
-  [
-    line("↓      unwind, turning fall into spin; again to let go"),
-    line("↑      spend spin on climbing back"),
-    line("← →    spend spin on a scoot, or on a leap from the top"),
-    line("Space  hook a new cloud, once the string is wound in"),
-    line(""),
-    line("Get to the child's hand before bedtime. Birds knock you"),
-    line("off, pink clouds dissolve, and ~~> is a gust."),
-  ]
+fn lay_out(name: Str, warning: Line, body: List<Line>, choices: Str) -> Card {
+  top: List<Line> = [heading(name), warning]
+  Card { lines: top + body + [line(""), heading(choices)] }
 }

@@ -14,6 +14,7 @@ import ./report
 import ./scene
 import ./sky
 import ./units
+import ./wording { Wording }
 
 // This runs again after every key or timer, so the state changes only inside a handler.
 pub fn show(edit app: App, file: BookFile, palette: ColorSupport) {
@@ -35,7 +36,7 @@ pub fn show(edit app: App, file: BookFile, palette: ColorSupport) {
       draw_card(edit frame, app, palette)
     })
 
-    ui.label(bottom_line(app, columns), align: :center)
+    ui.label(bottom_line(app).within(columns), align: :center)
   }))
 }
 
@@ -85,38 +86,29 @@ fn draw_card(edit frame: Frame, app: App, palette: ColorSupport) {
   } else if descent.ending == :too_late {
     report.too_late(number, descent).draw(edit frame, palette)
   } else if app.is_paused {
-    whole = instructions.whole(number, descent, app.trouble)
-    if whole.fits(frame) {
-      whole.draw(edit frame, palette)
-    } else {
-      instructions.one_side(app.card_side, number, descent, app.trouble).draw(edit frame, palette)
-    }
+    instructions.for_frame(frame, app.card_side, number, descent, app.trouble)
+      .draw(edit frame, palette)
   }
 }
 
-fn bottom_line(app: App, columns: Size) -> Text {
+fn bottom_line(app: App) -> Wording {
   if app.is_playing() {
     hint = coach.hint(app.game)
-    return if hint.text.char_count() <= columns { hint.text } else { hint.brief else hint.text }
-  }
-
-  if app.page is not none { return "1 to 7 start that night · b goes back · q quits" }
-
-  // A pause has no room here for b, so the instructions show it.
-  (choices, brief_choices) = ("r starts again · n is the next sky", "r restarts · n next sky")
-  (in_full, brief) = if app.game.ending is none {
-    (
-      "Enter plays · p pauses · {choices} · q quits",
-      "Enter plays · p pauses · {brief_choices} · q quits",
-    )
+    Wording { full: hint.text, brief: hint.brief }
+  } else if app.page is not none {
+    Wording { full: "1 to 7 start that night · b goes back · q quits" }
+  } else if app.game.ending is none {
+    // A pause has no room here for b, so the instructions show it.
+    Wording {
+      full: "Enter plays · p pauses · r starts again · n is the next sky · q quits",
+      brief: "Enter plays · p pauses · r restarts · n next sky · q quits",
+    }
   } else if app.next_night() is some(night) {
-    (
-      "Enter starts night {night} · {choices} · b book · q quits",
-      "Enter night {night} · {brief_choices} · b book · q quits",
-    )
+    Wording {
+      full: "Enter starts night {night} · r starts again · n is the next sky · b book · q quits",
+      brief: "Enter night {night} · r restarts · n next sky · b book · q quits",
+    }
   } else {
-    return "{choices} · b book · q quits"
+    Wording { full: "r starts again · n is the next sky · b book · q quits" }
   }
-
-  if in_full.char_count() <= columns { in_full } else { brief }
 }

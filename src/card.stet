@@ -32,7 +32,7 @@ fn edge(words: Str, width: Int) -> Text {
 // `across` and `down` say what percentage of the spare room comes before it.
 pub fn Card.draw(self, edit frame: Frame, palette: ColorSupport, across: Int = 50, down: Int = 50) {
   plain = Ink.words.on_panel(palette)
-  bold = Style { ..Ink.gold.on_panel(palette), bold: true }
+  bold = Style { ..Ink.heading.on_panel(palette), bold: true }
   width = @width()
   left = max(frame.columns - width - 4, 0) * across / 100
   top = max(frame.rows - @lines.size - 2, 0) * down / 100

@@ -54,12 +54,12 @@ pub fn of_game(descent: Game, columns: Size, palette: ColorSupport) -> List<Run>
 fn of_yoyo(yoyo: Yoyo, columns: Size, palette: ColorSupport) -> List<Run> {
   room = (columns - columns_of_words).clamp(14, 31)
   short = room.ceil_div(4)
-  gauge("SPIN", yoyo.spin, max_spin, room - 2 * short, :gold, palette)
-    + gauge("SPEED", yoyo.fall + yoyo.glide, max_fall, short, :speed, palette)
-    + gauge("WOUND", yoyo.wound, string_length, short, :wound, palette)
+  gauge("SPIN", yoyo.spin, max_spin, room - 2 * short, :spin_gauge, palette)
+    + gauge("SPEED", yoyo.fall + yoyo.glide, max_fall, short, :speed_gauge, palette)
+    + gauge("WOUND", yoyo.wound, string_length, short, :wound_gauge, palette)
 }
 
-expect gauge("A", 0, 100, 4, :red, :true_color)[1].text == ""
-expect gauge("A", 1, 100, 4, :red, :true_color)[1].text == "■"
-expect gauge("A", 99, 100, 4, :red, :true_color)[1].text == "■■■"
-expect gauge("A", 250, 100, 4, :red, :true_color)[1].text == "■■■■"
+expect gauge("A", 0, 100, 4, :spin_gauge, :true_color)[1].text == ""
+expect gauge("A", 1, 100, 4, :spin_gauge, :true_color)[1].text == "■"
+expect gauge("A", 99, 100, 4, :spin_gauge, :true_color)[1].text == "■■■"
+expect gauge("A", 250, 100, 4, :spin_gauge, :true_color)[1].text == "■■■■"

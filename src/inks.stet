@@ -15,12 +15,15 @@ pub const basic_sky: Color = :blue
 // A terminal shows the nearest color that it has to `full`. Among only 16, that runs too many
 // together, so each ink names a `basic` one. The scenery's are none of the yo-yo's.
 pub table Ink    | full: Color         | basic: Color {
-  // The yo-yo, and what it meets
-  rim            | :rgb(204, 32, 56)   | :red
-  red            | :rgb(250, 70, 70)   | bright_red
-  stripe         | :rgb(255, 214, 80)  | bright_yellow
-  white          | :rgb(255, 255, 255) | bright_white
+  // The yo-yo
+  yoyo_rim       | :rgb(204, 32, 56)   | :red
+  yoyo_body      | :rgb(250, 70, 70)   | bright_red
+  yoyo_stripe    | :rgb(255, 214, 80)  | bright_yellow
+  yoyo_axle      | :rgb(255, 255, 255) | bright_white
   string         | :rgb(255, 244, 214) | bright_white
+
+  // What it meets
+  cloud_top      | :rgb(255, 255, 255) | bright_white
   cloud          | :rgb(238, 234, 250) | bright_white
   cloud_shadow   | :rgb(196, 186, 226) | :white
   wisp           | :rgb(255, 190, 226) | bright_magenta
@@ -30,32 +33,46 @@ pub table Ink    | full: Color         | basic: Color {
   rainbow_green  | :rgb(140, 226, 170) | bright_green
   rainbow_blue   | :rgb(150, 170, 255) | :cyan
   gust           | :rgb(150, 255, 232) | bright_cyan
-  black          | :rgb(16, 12, 28)    | :black
+  bird           | :rgb(16, 12, 28)    | :black
+  bird_belly     | :rgb(255, 255, 255) | bright_white
   beak           | :rgb(255, 160, 40)  | bright_yellow
+
+  // The child
   skin           | :rgb(255, 245, 225) | bright_yellow
+  hair           | :rgb(110, 62, 36)   | :black
+  eye            | :rgb(16, 12, 28)    | :black
+  mouth          | :rgb(250, 70, 70)   | bright_red
   pajamas        | :rgb(110, 200, 250) | bright_cyan
+  button         | :rgb(255, 255, 255) | bright_white
+  sock           | :rgb(255, 255, 255) | bright_white
 
   // The scenery
   star           | :rgb(226, 226, 255) | :white
   moon           | :rgb(250, 240, 200) | :white
-  brown          | :rgb(110, 62, 36)   | :black
   roof           | :rgb(150, 62, 66)   | :black
+  chimney        | :rgb(110, 62, 36)   | :black
   wall           | :rgb(206, 178, 156) | :black
-  lamplight      | :rgb(255, 214, 80)  | :cyan
+  window_frame   | :rgb(16, 12, 28)    | :black
+  lit_window     | :rgb(255, 214, 80)  | :cyan
+  dark_window    | :rgb(16, 12, 28)    | :black
+  door           | :rgb(110, 62, 36)   | :black
   doorknob       | :rgb(255, 160, 40)  | :cyan
+  trunk          | :rgb(110, 62, 36)   | :black
+  leaves         | :rgb(52, 132, 88)   | :green
+  sunlit_leaves  | :rgb(84, 170, 96)   | :green
   apple          | :rgb(250, 70, 70)   | :green
-  light_green    | :rgb(84, 170, 96)   | :green
-  green          | :rgb(52, 132, 88)   | :green
-  dark_green     | :rgb(44, 116, 76)   | :green
+  grass          | :rgb(44, 116, 76)   | :green
+  grass_tips     | :rgb(84, 170, 96)   | :green
 
   // The words and gauges
   panel          | :rgb(22, 20, 48)    | :black
   words          | :rgb(214, 210, 236) | bright_white
-  gold           | :rgb(255, 205, 84)  | bright_yellow
+  heading        | :rgb(255, 205, 84)  | bright_yellow
   notice         | :rgb(255, 226, 110) | bright_yellow
   alarm          | :rgb(255, 110, 110) | bright_red
-  speed          | :rgb(130, 200, 255) | bright_cyan
-  wound          | :rgb(132, 232, 160) | bright_green
+  spin_gauge     | :rgb(255, 205, 84)  | bright_yellow
+  speed_gauge    | :rgb(130, 200, 255) | bright_cyan
+  wound_gauge    | :rgb(132, 232, 160) | bright_green
 }
 
 claim every ink: Ink { ink.basic != basic_sky }

@@ -17,12 +17,13 @@ import ./units { second }
 
 with Fs, Disk, FileInfo, FileControl = FakeDisk.new(), Log = FakeLog.new()
 
-// The yo-yo, its string, the hand, a bird, a cloud, a rainbow or a gust's marks.
-fn is_in_play(color: Color) -> Bool {
-  sight.is_one_of(color, "rRYWcskof")
-    or sprites.rainbow.any(ink => ink.full == color)
-    or [Ink.string, :gust, :wisp, :lit_cloud].any(ink => ink.full == color)
-}
+const inks_in_play: List<Ink> = sight.yoyo_inks
+  + sight.cloud_inks
+  + sight.bird_inks
+  + copy sprites.rainbow[..]
+  + [:string, :skin, :wisp, :lit_cloud, :gust]
+
+fn is_in_play(color: Color) -> Bool { sight.is_one_of(color, inks_in_play) }
 
 fn marks_in(
   state: App,

@@ -225,7 +225,8 @@ test "in 16 colors, the words can be read, and the yo-yo shows on its way to the
     with scenarios {
   scenarios.run(main.main, autostart: false, () => {
     (full, shown) = (drop_to_hand(in_full_color), drop_to_hand(in_16_colors))
-    marks = sight.marks_of(shown, full, color => sight.is_one_of(color, "rRYWf"))
+    yoyo_and_hand = sight.yoyo_inks + [:skin]
+    marks = sight.marks_of(shown, full, color => sight.is_one_of(color, yoyo_and_hand))
     expect marks.size >= 25 and marks.all(mark => mark.color != mark.sky)
   })
 }
@@ -238,9 +239,9 @@ test "in 16 colors, all that matters shows through dusk, up to the bedtime card"
     full.type_text("\r")
     player.type_text("\r")
     wait(tick / 2)
+    wanted = sight.yoyo_inks + sight.cloud_inks + sight.bird_inks
     for _ in 0..15 {
-      marks =
-        sight.marks_of(cells(player), cells(full), color => sight.is_one_of(color, "rRYWcsko"))
+      marks = sight.marks_of(cells(player), cells(full), color => sight.is_one_of(color, wanted))
       expect marks.size >= 80 and marks.all(mark => mark.color != mark.sky)
       wait(5s)
       sight.expect_legible(cells(player))
@@ -254,7 +255,7 @@ test "in any colors, the hand and face are plain to see as the yo-yo comes down"
   scenarios.run(main.main, autostart: false, () => {
     full = drop_to_hand(in_full_color)
     for shown in [drop_to_hand(in_16_colors), drop_to_hand(in_256_colors), full] {
-      skin = sight.marks_of(shown, full, color => sight.is_one_of(color, "f"))
+      skin = sight.marks_of(shown, full, color => sight.is_one_of(color, [:skin]))
       expect skin.size == 13 and skin.all(mark => mark.is_plain_to_see())
     }
   })

@@ -40,11 +40,14 @@ pub fn Picture.write(edit self, x: Int, height: Int, text: Str, ink: Ink) {
   }
 }
 
-// Draws a sprite from its top left pixel. Each byte stands for an ink, or for none.
-pub fn Picture.stamp(edit self, x: Int, height: Int, sprite: [Str], paint: fn(u8) -> Ink?) {
+// Rows of pixels, from the top. One that has no ink is left clear.
+pub type Sprite = List<List<Ink?>>
+
+// Draws a sprite from its top left pixel.
+pub fn Picture.stamp(edit self, x: Int, height: Int, sprite: Sprite) {
   for down, line in sprite {
-    for across, code in line.bytes {
-      if paint(code) is some(ink) { @dot(x + across, height - down, ink) }
+    for across, spot in line {
+      if spot is some(ink) { @dot(x + across, height - down, ink) }
     }
   }
 }
@@ -79,11 +82,12 @@ pub fn Picture.show(self, edit frame: Frame, palette: ColorSupport, backdrop: fn
 
 test "pixels pair up in cells, and what's outside is left out" {
   var picture = Picture.new(4, 2, left: 10, top: 50), frame = Frame.new((4, 2))
-  picture.stamp(9, 51, ["#####", "##.#.", "#.##.", "#...."], code => {
-    if code == '#' { :red } else { none }
+  sprite: Sprite = ["#####", "##.#.", "#.##.", "#...."].map(row => {
+    row.char_list().map(char => if char == '#' { Ink.cloud } else { none })
   })
 
-  picture.write(12, 47, "abc", :red)
+  picture.stamp(9, 51, sprite)
+  picture.write(12, 47, "abc", :words)
   picture.show(edit frame, :true_color, _ => :blue)
   expect frame.text().lines().map(line => line.trim_end()) == ["▀▄█", "  ab"]
 }

@@ -102,8 +102,8 @@ fn draw_cloud(edit picture: Picture, descent: Game, index: Int) {
   left = pixels(cloud.x - sky.cloud_radius)
   top = pixels(cloud.height) + rim + sprites.cloud.size
   for down, line in sprites.cloud {
-    for across, code in line.bytes {
-      ink = sprites.paint(code) else continue
+    for across, spot in line {
+      ink = spot else continue
       if scenery.speckle(across, down) % 100 >= percent_left { continue }
       tint = if is_lit { :lit_cloud } else if cloud.is_wisp { :wisp } else { ink }
       picture.dot(left + across, top - down, tint)
@@ -124,7 +124,7 @@ fn draw_gust(edit picture: Picture, gust: Gust, now: Int) {
 
 fn draw_child(edit picture: Picture, descent: Game) {
   top = pixels(descent.sky.hand_height()) - rim - 1
-  picture.stamp(pixels(descent.hand_x) - 1, top, sprites.child, sprites.paint)
+  picture.stamp(pixels(descent.hand_x) - 1, top, sprites.child)
 }
 
 // A ledge is a strip of rainbow.
@@ -144,7 +144,7 @@ fn draw_flock(edit picture: Picture, flock: Flock, now: Int) {
   first = flock.bird_from((picture.left - half) * pixel - pixel / 2, now)
   for bird in 0..=(picture.columns + 2 * half) * pixel / flock.spacing {
     x = pixels(first + bird * flock.spacing)
-    picture.stamp(x - half, pixels(flock.height) + 1, sprite, sprites.paint)
+    picture.stamp(x - half, pixels(flock.height) + 1, sprite)
   }
 }
 
@@ -170,7 +170,7 @@ fn draw_yoyo(edit picture: Picture, descent: Game) {
   (spin, now) = (descent.yoyo.spin, descent.now)
   turn = if spin == 0 { 0 } else if spin < 8 * pixel { now / 3 } else { now }
   (left, top) = (pixels(descent.yoyo.x) - rim, pixels(descent.yoyo.height) + rim)
-  picture.stamp(left, top, sprites.yoyo[turn % sprites.yoyo.size], sprites.paint)
+  picture.stamp(left, top, sprites.yoyo[turn % sprites.yoyo.size])
 }
 
 fn draw_rescue(edit picture: Picture, descent: Game) {

@@ -429,8 +429,8 @@ test "the house's windows are lit until bedtime, and dark then" {
   after = garden_pixels(player.frame())
 
   // Each of three windows has four panes of four pixels.
-  expect before.count(color => color == Ink.lamplight.full) == 48
+  expect before.count(color => color == Ink.lit_window.full) == 48
   for at, color in before {
-    if color == Ink.lamplight.full { expect after[at] == Ink.black.full }
+    if color == Ink.lit_window.full { expect after[at] == Ink.dark_window.full }
   }
 }

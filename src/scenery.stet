@@ -10,7 +10,6 @@ type Rgb = [Int; 3]
 const evening: (Rgb, Rgb) = ([58, 110, 200], [132, 150, 220])
 const night: (Rgb, Rgb) = ([40, 42, 104], [70, 62, 136])
 const sunset_glow: Rgb = [255, 166, 120]
-const grass: [Ink; 2] = [:light_green, :dark_green]
 
 // The glow reaches this many pixels above the ground.
 const glow_height = 130
@@ -70,7 +69,7 @@ pub fn draw_heavens(edit picture: Picture, dusk: Int) {
     }
   }
 
-  picture.stamp(71, picture.top - 3 - picture.top / 40, sprites.moon, sprites.paint)
+  picture.stamp(71, picture.top - 3 - picture.top / 40, sprites.moon)
 }
 
 // The house is on the side of the child that has more room. Its lights go out at bedtime.
@@ -81,14 +80,14 @@ pub fn draw_garden(edit picture: Picture, ground: Int, child_x: Int, is_lit: Boo
     (child_x - 38, child_x + 20)
   }
 
-  picture.stamp(tree_x, ground + sprites.tree.size, sprites.tree, sprites.paint)
-  picture.stamp(house_x, ground + sprites.house.size, sprites.house, code => {
-    sprites.paint(if code == 'y' and not is_lit { 'k' } else { code })
-  })
+  picture.stamp(tree_x, ground + sprites.tree.size, sprites.tree)
+  house = if is_lit { sprites.lit_house } else { sprites.dark_house }
+  picture.stamp(house_x, ground + house.size, house)
 
   for height in picture.top - 2 * picture.rows..=ground {
     for x in picture.left..picture.left + picture.columns {
-      picture.dot(x, height, grass[if ground - height < 1 + speckle(x, 0) % 2 { 0 } else { 1 }])
+      is_tip = ground - height < 1 + speckle(x, 0) % 2
+      picture.dot(x, height, if is_tip { :grass_tips } else { :grass })
     }
   }
 }

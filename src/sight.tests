@@ -3,7 +3,6 @@ import colors { ColorSupport }
 import extra/tui { Color, Frame, Style }
 import ./game { Game }
 import ./inks { Ink }
-import ./sprites
 import ./units { pixel }
 
 pub data Cell { char: Char, style: Style }
@@ -36,23 +35,26 @@ pub fn Cell.halves(self) -> [Color; 2] {
   }
 }
 
-// Whether it's one of these colors, named as in the sprites.
-pub fn is_one_of(color: Color, codes: [u8]) -> Bool {
-  codes.any(code => color == sprites.paint(code)?.full)
-}
+pub const yoyo_inks: List<Ink> = [:yoyo_rim, :yoyo_body, :yoyo_stripe, :yoyo_axle]
+pub const cloud_inks: List<Ink> = [:cloud_top, :cloud, :cloud_shadow]
+pub const bird_inks: List<Ink> = [:bird, :bird_belly, :beak]
 
-pub fn is_bird_color(color: Color) -> Bool { is_one_of(color, "ko") }
+// Whether it's how one of these inks looks in full color.
+pub fn is_one_of(color: Color, wanted: [Ink]) -> Bool { wanted.any(ink => color == ink.full) }
+
+// A belly is left out, since clouds and the yo-yo have its white too.
+pub fn is_bird_color(color: Color) -> Bool { is_one_of(color, [:bird, :beak]) }
 
 pub fn Cell.has_bird_color(self) -> Bool { @halves().any(is_bird_color) }
 
-pub fn Cell.has_yoyo_color(self) -> Bool { @halves().any(color => is_one_of(color, "rRYW")) }
+pub fn Cell.has_yoyo_color(self) -> Bool { @halves().any(color => is_one_of(color, yoyo_inks)) }
 
 // The first and last pixels that something covers, from the screen's top left.
 pub data Extent { left: Int, right: Int, top: Int, bottom: Int }
 
 // Nothing else has the color of the yo-yo's rim.
 pub fn yoyo_in(screen: Cells) -> Extent {
-  rim = Ink.rim.full
+  rim = Ink.yoyo_rim.full
   var across = List<Int>(), down = List<Int>()
   for row, line in screen {
     for column, cell in line {

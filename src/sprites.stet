@@ -1,120 +1,150 @@
-// The pictures. Each letter is a pixel, whose ink is in `paint`.
+// The pictures. Each is written with a letter for each pixel, and its own legend of what the
+// letters mean. They're turned into inks when the program is built, so no other module sees a
+// letter.
 import ./inks { Ink }
+import ./picture { Sprite }
 
-pub table paint(code: u8) -> Ink? {
-  'r'  => :rim
-  'R'  => :red
-  'Y'  => :stripe
-  'W'  => :white
-  'c'  => :cloud
-  's'  => :cloud_shadow
-  'k'  => :black
-  'o'  => :beak
-  'f'  => :skin
-  'h'  => :brown
-  'p'  => :pajamas
-  'm'  => :moon
-  'b'  => :roof
-  'w'  => :wall
-  'y'  => :lamplight
-  'n'  => :doorknob
-  'a'  => :apple
-  'g'  => :green
-  'G'  => :light_green
-  else => none
+// A dot is a pixel that's left clear.
+fn paint(legend: [(Char, Ink)], rows: [Str]) -> Sprite {
+  rows.map(row => row.char_list().map(letter => ink_for(letter, legend)))
 }
 
-// The stripe turns through these.
-pub const yoyo: [[Str; 5]; 4] = [
-  [".rYr.", "rRYRr", "rRWRr", "rRYRr", ".rYr."],
-  [".rrr.", "rRRYr", "rRWRr", "rYRRr", ".rrr."],
-  [".rrr.", "rRRRr", "YYWYY", "rRRRr", ".rrr."],
-  [".rrr.", "rYRRr", "rRWRr", "rRRYr", ".rrr."],
+fn ink_for(letter: Char, legend: [(Char, Ink)]) -> Ink? {
+  if letter == '.' { return none }
+  (legend.first_where(entry => entry.0 == letter) else panic("the legend has no {letter}")).1
+}
+
+const yoyo_legend: [(Char, Ink); 4] = [
+  ('r', :yoyo_rim),
+  ('b', :yoyo_body),
+  ('S', :yoyo_stripe),
+  ('A', :yoyo_axle),
 ]
 
-pub const cloud: [Str; 5] = [
-  "......WWWW.........",
-  "..WW.WWccccc.WWW...",
-  ".WccWccccccccccccc.",
-  "ccccccccccccccccccs",
-  ".sssssssssssssssss.",
+// The stripe turns through these.
+pub const yoyo: [Sprite; 4] = [
+  paint(yoyo_legend, [".rSr.", "rbSbr", "rbAbr", "rbSbr", ".rSr."]),
+  paint(yoyo_legend, [".rrr.", "rbbSr", "rbAbr", "rSbbr", ".rrr."]),
+  paint(yoyo_legend, [".rrr.", "rbbbr", "SSASS", "rbbbr", ".rrr."]),
+  paint(yoyo_legend, [".rrr.", "rSbbr", "rbAbr", "rbbSr", ".rrr."]),
 ]
+
+pub const cloud = paint(
+  [('t', :cloud_top), ('c', :cloud), ('s', :cloud_shadow)],
+  [
+    "......tttt.........",
+    "..tt.ttccccc.ttt...",
+    ".tcctccccccccccccc.",
+    "ccccccccccccccccccs",
+    ".sssssssssssssssss.",
+  ],
+)
 
 pub const rainbow: [Ink; 4] = [:rainbow_red, :rainbow_yellow, :rainbow_green, :rainbow_blue]
 
-pub const bird_flying_right: [[Str; 4]; 2] = [
-  [".kk....", "..kk.k.", "kkkkkko", "..WWW.."],
-  [".......", ".....k.", "kkkkkko", ".kkWW.."],
+const bird_legend: [(Char, Ink); 3] = [('b', :bird), ('y', :bird_belly), ('k', :beak)]
+
+pub const bird_flying_right: [Sprite; 2] = [
+  paint(bird_legend, [".bb....", "..bb.b.", "bbbbbbk", "..yyy.."]),
+  paint(bird_legend, [".......", ".....b.", "bbbbbbk", ".bbyy.."]),
 ]
 
-pub const bird_flying_left: [[Str; 4]; 2] = [
-  ["....kk.", ".k.kk..", "okkkkkk", "..WWW.."],
-  [".......", ".k.....", "okkkkkk", "..WWkk."],
+pub const bird_flying_left: [Sprite; 2] = [
+  paint(bird_legend, ["....bb.", ".b.bb..", "kbbbbbb", "..yyy.."]),
+  paint(bird_legend, [".......", ".b.....", "kbbbbbb", "..yybb."]),
+]
+
+const child_legend: [(Char, Ink); 7] = [
+  ('s', :skin),
+  ('h', :hair),
+  ('e', :eye),
+  ('m', :mouth),
+  ('p', :pajamas),
+  ('b', :button),
+  ('k', :sock),
 ]
 
 // The hand is at the top left.
-pub const child: [Str; 14] = [
-  "fff......",
-  ".f..hhh..",
+pub const child = paint(child_legend, [
+  "sss......",
+  ".s..hhh..",
   ".p.hhhhh.",
-  ".p.kfkfh.",
-  ".p.ffffh.",
-  ".pp.fRf..",
+  ".p.esesh.",
+  ".p.ssssh.",
+  ".pp.sms..",
   "..pppppp.",
-  "...pWpppp",
+  "...pbpppp",
   "...pppp.p",
-  "...pWpp.f",
+  "...pbpp.s",
   "...pppp..",
   "...p..p..",
   "...p..p..",
-  "..WW.WW..",
-]
+  "..kk.kk..",
+])
 
-pub const moon: [Str; 6] = ["..mmm", ".mm..", "mm...", "mm...", ".mm..", "..mmm"]
+pub const moon = paint([('m', :moon)], ["..mmm", ".mm..", "mm...", "mm...", ".mm..", "..mmm"])
 
-pub const tree: [Str; 18] = [
-  "....GGG....",
-  "..GGGGGgg..",
-  ".GGGgGGggg.",
-  ".GGGGGgggg.",
-  "GGgGGGggagg",
-  "GGGGgGggggg",
-  "GGaGGgggggg",
-  "GGGGggggGgg",
-  ".gGgggaggg.",
-  "..ggggggg..",
-  "....ghg....",
-  "....hh.....",
-  "....hh.....",
-  "....hh.....",
-  "....hh.....",
-  "....hh.....",
-  "....hh.....",
-  "...hhhh....",
-]
+pub const tree = paint(
+  [('L', :sunlit_leaves), ('l', :leaves), ('a', :apple), ('t', :trunk)],
+  [
+    "....LLL....",
+    "..LLLLLll..",
+    ".LLLlLLlll.",
+    ".LLLLLllll.",
+    "LLlLLLllall",
+    "LLLLlLlllll",
+    "LLaLLllllll",
+    "LLLLllllLll",
+    ".lLlllalll.",
+    "..lllllll..",
+    "....ltl....",
+    "....tt.....",
+    "....tt.....",
+    "....tt.....",
+    "....tt.....",
+    "....tt.....",
+    "....tt.....",
+    "...tttt....",
+  ],
+)
 
-pub const house: [Str; 23] = [
-  "...........bbb...hh......",
-  ".........bbbbbbb.hh......",
-  ".......bbbbbbbbbbbh......",
-  ".....bbbbbbbbbbbbbbb.....",
-  "...bbbbbbbbbbbbbbbbbbb...",
-  ".bbbbbbbbbbbbbbbbbbbbbbb.",
-  "bbbbbbbbbbbbbbbbbbbbbbbbb",
-  "..wwwwwwwwwwwwwwwwwwwww..",
-  "..wwwyykyywwwwwyykyywww..",
-  "..wwwyykyywwwwwyykyywww..",
-  "..wwwkkkkkwwwwwkkkkkwww..",
-  "..wwwyykyywwwwwyykyywww..",
-  "..wwwyykyywwwwwyykyywww..",
-  "..wwwwwwwwwwwwwwwwwwwww..",
-  "..wwwwwwwwwwwwwwwwwwwww..",
-  "..wwwyykyywwwwwhhhhhwww..",
-  "..wwwyykyywwwwwhhhhhwww..",
-  "..wwwkkkkkwwwwwhhhhhwww..",
-  "..wwwyykyywwwwwhhhhhwww..",
-  "..wwwyykyywwwwwhnhhhwww..",
-  "..wwwwwwwwwwwwwhhhhhwww..",
-  "..wwwwwwwwwwwwwhhhhhwww..",
-  "..wwwwwwwwwwwwwhhhhhwww..",
-]
+pub const lit_house = house(panes: :lit_window)
+pub const dark_house = house(panes: :dark_window)
+
+fn house(panes: Ink) -> Sprite {
+  legend: [(Char, Ink); 7] = [
+    ('r', :roof),
+    ('c', :chimney),
+    ('w', :wall),
+    ('+', :window_frame),
+    ('o', panes),
+    ('d', :door),
+    ('k', :doorknob),
+  ]
+
+  paint(legend, [
+    "...........rrr...cc......",
+    ".........rrrrrrr.cc......",
+    ".......rrrrrrrrrrrc......",
+    ".....rrrrrrrrrrrrrrr.....",
+    "...rrrrrrrrrrrrrrrrrrr...",
+    ".rrrrrrrrrrrrrrrrrrrrrrr.",
+    "rrrrrrrrrrrrrrrrrrrrrrrrr",
+    "..wwwwwwwwwwwwwwwwwwwww..",
+    "..wwwoo+oowwwwwoo+oowww..",
+    "..wwwoo+oowwwwwoo+oowww..",
+    "..www+++++wwwww+++++www..",
+    "..wwwoo+oowwwwwoo+oowww..",
+    "..wwwoo+oowwwwwoo+oowww..",
+    "..wwwwwwwwwwwwwwwwwwwww..",
+    "..wwwwwwwwwwwwwwwwwwwww..",
+    "..wwwoo+oowwwwwdddddwww..",
+    "..wwwoo+oowwwwwdddddwww..",
+    "..www+++++wwwwwdddddwww..",
+    "..wwwoo+oowwwwwdddddwww..",
+    "..wwwoo+oowwwwwdkdddwww..",
+    "..wwwwwwwwwwwwwdddddwww..",
+    "..wwwwwwwwwwwwwdddddwww..",
+    "..wwwwwwwwwwwwwdddddwww..",
+  ])
+}

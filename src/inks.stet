@@ -1,4 +1,5 @@
-// Every color that's drawn, but for the sky's own shades.
+// Every color that's drawn, and how each kind of terminal shows it. Other modules name an ink, or
+// give a shade of the sky.
 import colors { ColorSupport }
 import extra/tui { Color, Style }
 
@@ -10,7 +11,7 @@ const bright_cyan: Color = :numbered(14)
 const bright_white: Color = :numbered(15)
 
 // In 16 colors, this is the sky at every height and hour.
-pub const basic_sky: Color = :blue
+const basic_sky: Color = :blue
 
 // A terminal shows the nearest color that it has to `full`. Among only 16, that runs too many
 // together, so each ink names a `basic` one. The scenery's are none of the yo-yo's.
@@ -77,8 +78,17 @@ pub table Ink    | full: Color         | basic: Color {
 
 claim every ink: Ink { ink.basic != basic_sky }
 
-pub fn Ink.color(self, palette: ColorSupport) -> Color {
-  if palette is :ansi16 { @basic } else { @full }
+// The red, green and blue of the sky at some height and hour, each from 0 to 255.
+pub type Shade = [Int; 3]
+
+fn for_palette(palette: ColorSupport, full: Color, basic: Color) -> Color {
+  if palette is :ansi16 { basic } else { full }
+}
+
+pub fn Ink.color(self, palette: ColorSupport) -> Color { for_palette(palette, @full, @basic) }
+
+pub fn sky_color(shade: Shade, palette: ColorSupport) -> Color {
+  for_palette(palette, :rgb(u8(shade[0]), u8(shade[1]), u8(shade[2])), basic_sky)
 }
 
 // The style of the gauges, the bottom line and the cards.

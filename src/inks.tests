@@ -41,15 +41,15 @@ fn code_for(color: Color, palette: ColorSupport) -> Text {
   tui.format_runs([tui.Run { text: "x", style: tui.Style { color } }], palette)
 }
 
-// The colors that a picture's pixels get on a terminal with only 16.
+// The colors that a picture's pixels get on a terminal with only 16, apart from the sky's.
 fn in_16_colors(picture: Picture) -> List<Color> {
   var frame = Frame.new((picture.columns, picture.rows))
-  picture.show(edit frame, :ansi16, _ => :usual)
+  picture.show(edit frame, :ansi16, _ => [0, 0, 255])
   var shown = List<Color>()
   for line in sight.on_terminal(frame, :ansi16) {
     for cell in line {
       for color in cell.halves() {
-        if color is not :usual { shown.push_unique(color) }
+        if color != basic_sky { shown.push_unique(color) }
       }
     }
   }
@@ -94,7 +94,7 @@ test "no shade that the sky takes is the color of anything in play" {
   for dusk in 0..=scenery.dusk_at(1, bedtime: 1) {
     for ground in -210..=0 {
       for row in 0..picture.rows {
-        shades.add(scenery.backdrop(picture, row, ground, dusk, palette))
+        shades.add(sky_color(scenery.shade(picture, row, ground, dusk), palette))
       }
     }
   }

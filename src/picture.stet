@@ -1,7 +1,7 @@
 // A window on the sky, drawn with two square pixels in each of the terminal's cells.
 import colors { ColorSupport }
 import extra/tui { Color, Frame, Style }
-import ./inks { Ink }
+import ./inks { Ink, Shade }
 
 // A letter is thinner than a pixel, and takes a whole cell.
 data Letter { char: Char, ink: Ink }
@@ -69,10 +69,10 @@ fn Cell.look(self, palette: ColorSupport, backdrop: Color) -> (Char, Style) {
   }
 }
 
-// `backdrop` gives the color behind each row.
-pub fn Picture.show(self, edit frame: Frame, palette: ColorSupport, backdrop: fn(Int) -> Color) {
+// `shade_of` gives the sky's shade behind each row.
+pub fn Picture.show(self, edit frame: Frame, palette: ColorSupport, shade_of: fn(Int) -> Shade) {
   for row in 0..@rows {
-    behind = backdrop(row)
+    behind = inks.sky_color(shade_of(row), palette)
     for column in 0..@columns {
       (char, style) = @cells[row * @columns + column].look(palette, behind)
       frame.put(column, row, "{char}", style)
@@ -88,6 +88,6 @@ test "pixels pair up in cells, and what's outside is left out" {
 
   picture.stamp(9, 51, sprite)
   picture.write(12, 47, "abc", :words)
-  picture.show(edit frame, :true_color, _ => :blue)
+  picture.show(edit frame, :true_color, _ => [0, 0, 255])
   expect frame.text().lines().map(line => line.trim_end()) == ["▀▄█", "  ab"]
 }

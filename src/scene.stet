@@ -37,7 +37,7 @@ pub fn draw(edit frame: Frame, descent: Game, camera: Int, palette: ColorSupport
   for flock in descent.sky.flocks { draw_flock(edit picture, flock, descent.now) }
   draw_pending_tricks(edit picture, descent)
   draw_progress(edit picture, descent)
-  picture.show(edit frame, palette, row => scenery.backdrop(picture, row, ground, dusk, palette))
+  picture.show(edit frame, palette, row => scenery.shade(picture, row, ground, dusk))
 }
 
 // A small screen follows the yo-yo, and a large one shows more all around.

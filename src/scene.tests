@@ -285,7 +285,7 @@ test "the tip of a bird shows at either edge of a picture" {
   flock = Flock { height: 0, heading: :right, spacing: 45 * pixel, start: -3500 }
   var picture = Picture.new(40, 1, left: 0, top: -1), frame = Frame.new((40, 1))
   draw_flock(edit picture, flock, now: 0)
-  picture.show(edit frame, :true_color, _ => :blue)
+  picture.show(edit frame, :true_color, _ => [0, 0, 255])
   expect frame.text().trim_end() == "▀{" ".repeat(38)}▀"
 }
 
@@ -294,7 +294,7 @@ test "a bird's beak points the way that it flies, all through its flap" {
   start = 20 * pixel - heading.sign * now * pixel / 2
   var picture = Picture.new(40, 1, left: 0, top: -1), frame = Frame.new((40, 1))
   draw_flock(edit picture, Flock { height: 0, heading, spacing: 45 * pixel, start }, now)
-  picture.show(edit frame, :true_color, _ => :blue)
+  picture.show(edit frame, :true_color, _ => [0, 0, 255])
   beak = sight.cells(frame)[0].find_where(cell => cell.halves()[0] == Ink.beak.full)
   expect beak == 20 + 3 * heading.sign
 }

@@ -1,26 +1,20 @@
 // What's only there to look at: the evening sky, and the child's garden.
-import colors { ColorSupport }
-import extra/tui { Color }
-import ./inks { Ink }
+import ./inks { Shade }
 import ./picture { Picture }
 import ./sprites
 
-type Rgb = [Int; 3]
-
-const evening: (Rgb, Rgb) = ([58, 110, 200], [132, 150, 220])
-const night: (Rgb, Rgb) = ([40, 42, 104], [70, 62, 136])
-const sunset_glow: Rgb = [255, 166, 120]
+const evening: (Shade, Shade) = ([58, 110, 200], [132, 150, 220])
+const night: (Shade, Shade) = ([40, 42, 104], [70, 62, 136])
+const sunset_glow: Shade = [255, 166, 120]
 
 // The glow reaches this many pixels above the ground.
 const glow_height = 130
 
-fn mix(from: Rgb, to: Rgb, part: Int, whole: Int) -> Rgb {
+fn mix(from: Shade, to: Shade, part: Int, whole: Int) -> Shade {
   var mixed = from
   for at, edit channel in mixed { channel += (to[at] - channel) * part / whole }
   mixed
 }
-
-fn color(rgb: Rgb) -> Color { :rgb(u8(rgb[0]), u8(rgb[1]), u8(rgb[2])) }
 
 // Night falls in steps, so that the whole screen needn't be sent for each tick.
 const dusk_steps = 30
@@ -28,7 +22,7 @@ const dusk_steps = 30
 pub fn dusk_at(now: Int, bedtime: Int) -> Int { now * dusk_steps / bedtime }
 
 // The sky is paler toward the bottom of the screen, and glows near the ground.
-fn shade(picture: Picture, row: Int, ground: Int, dusk: Int) -> Rgb {
+pub fn shade(picture: Picture, row: Int, ground: Int, dusk: Int) -> Shade {
   top = mix(evening.0, night.0, dusk, dusk_steps)
   bottom = mix(evening.1, night.1, dusk, dusk_steps)
   nearness = (glow_height - (picture.top - 2 * row - ground)).clamp(0, glow_height)
@@ -39,16 +33,6 @@ fn shade(picture: Picture, row: Int, ground: Int, dusk: Int) -> Rgb {
     glow,
     glow_height * glow_height * (dusk_steps + 12),
   )
-}
-
-pub fn backdrop(
-  picture: Picture,
-  row: Int,
-  ground: Int,
-  dusk: Int,
-  palette: ColorSupport,
-) -> Color {
-  if palette is :ansi16 { inks.basic_sky } else { color(shade(picture, row, ground, dusk)) }
 }
 
 // A number below 1000 that looks random, but is always the same for a place.

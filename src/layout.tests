@@ -104,3 +104,26 @@ test "the layouts don't change" {
 
   expect fingerprints.join(" ") == "bf25ff72 c5015cc7 89d7548d 17bbcdc5 e6ee059f 6038cfec 61d50ad4"
 }
+
+// All of a layout, with no name of a field or a case in it, so that renaming one changes nothing.
+fn in_numbers(course: Sky) -> Text {
+  clouds = course.clouds.map(
+    cloud => (cloud.x, cloud.height, Int(cloud.stage), cloud.heading.sign, cloud.is_wisp)
+  )
+  ledges = course.ledges.map(ledge => (ledge.left, ledge.right, ledge.height, ledge.exit.sign))
+  gusts =
+    course.gusts.map(gust => (gust.left, gust.right, gust.bottom, gust.top, gust.heading.sign))
+  flocks =
+    course.flocks.map(flock => (flock.height, flock.heading.sign, flock.spacing, flock.start))
+  "{clouds} {ledges} {gusts} {flocks} {course.ground}"
+}
+
+test "the layouts' numbers don't change" {
+  fingerprints = List.filled_by(7, index => {
+    var described = ""
+    for number in 0..30 { described.add(in_numbers(new_sky(u32(number), index + 1))) }
+    codec.hex(sha256.sha256(described)[..4])
+  })
+
+  expect fingerprints.join(" ") == "366fdcb9 562b30df b6cbd7f2 7973c952 0b5ba490 a3555fb5 24a0c7d3"
+}

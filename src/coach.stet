@@ -47,7 +47,7 @@ fn next_move(descent: Game) -> Hint {
     }
     :holding => at_strings_end(descent)
     :climbing => Hint { text: "Climbing, for as long as the spin lasts." }
-    :rolling => on_ledge(descent)
+    :rolling => on_rainbow(descent)
     :loose => in_midair(descent)
     :carried => Hint { text: "Whoops! A kind gust is carrying you back." }
   }
@@ -92,7 +92,7 @@ fn at_strings_end(descent: Game) -> Hint {
     } else {
       out_of_spin
     }
-    :ledge | :switchback => scoot(descent, cloud.heading)
+    :rainbow | :switchback => scoot(descent, cloud.heading)
       else if can_wind { too_late_to_scoot } else { out_of_spin }
     :gust if can_wind => Hint { text: "↓ lets go, and the gust blows you across.", action: :drop }
     :gust | :leap => Hint { text: "Hold here, while the gust spins you up." }
@@ -122,12 +122,12 @@ fn scoot_gets_there(descent: Game, heading: Heading) -> Bool {
   }
 }
 
-fn on_ledge(descent: Game) -> Hint {
+fn on_rainbow(descent: Game) -> Hint {
   toy = descent.yoyo
-  ledge = descent.sky.ledges.first_where(ledge => ledge.height == toy.height)
-    else panic("a rolling yo-yo is level with a ledge")
-  if toy.glide == 0 or toy.heading != ledge.exit {
-    scoot(descent, ledge.exit) else Hint { text: "Too little spin to scoot." }
+  rainbow = descent.sky.rainbows.first_where(rainbow => rainbow.height == toy.height)
+    else panic("a rolling yo-yo is level with a rainbow")
+  if toy.glide == 0 or toy.heading != rainbow.exit {
+    scoot(descent, rainbow.exit) else Hint { text: "Too little spin to scoot." }
   } else {
     Hint { text: "Rolling. ↓ brakes." }
   }

@@ -132,9 +132,9 @@ fn scoot_then(descent: Game, heading: Heading, player: fn(Game) -> Action?) -> B
 // The way off the rainbow that the yo-yo is on, unless it's already rolling that way.
 fn way_to_scoot(descent: Game) -> Heading? {
   toy = descent.yoyo
-  ledge = try descent.sky.ledges.first_where(ledge => ledge.height == toy.height)
-  is_on_its_way = toy.glide > 0 and toy.heading == ledge.exit
-  if toy.state is :holding | :rolling and not is_on_its_way { ledge.exit } else { none }
+  rainbow = try descent.sky.rainbows.first_where(rainbow => rainbow.height == toy.height)
+  is_on_its_way = toy.glide > 0 and toy.heading == rainbow.exit
+  if toy.state is :holding | :rolling and not is_on_its_way { rainbow.exit } else { none }
 }
 
 // A player who reads no hints.
@@ -144,7 +144,7 @@ fn scoot_regardless(descent: Game) -> Action? {
 }
 
 test "a scoot is offered just when it would get to the next cloud" (number: u32) {
-  look_at_fumbles(number, [:ledge, :switchback], descent => {
+  look_at_fumbles(number, [:rainbow, :switchback], descent => {
     heading = way_to_scoot(descent) else return
     shown = hint(descent)
     gets_there = scoot_then(descent, heading, now => hint(now).action)

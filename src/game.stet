@@ -122,7 +122,7 @@ pub fn Game.new(take course: Sky, chosen_cloud: Size = 0) -> Game {
 pub fn Game.rehearsal(self) -> Game {
   clouds = @sky.clouds.map(cloud => Cloud { ..cloud, is_wisp: false })
   Game {
-    sky: Sky { clouds, ledges: @sky.ledges, gusts: @sky.gusts, ground: @sky.ground },
+    sky: Sky { clouds, rainbows: @sky.rainbows, gusts: @sky.gusts, ground: @sky.ground },
     yoyo: @yoyo,
     last_cloud: @last_cloud,
     hand_x: @hand_x,
@@ -288,7 +288,7 @@ fn Game.dissolve_cloud(edit self) {
 }
 
 // A bird flies through a yo-yo that has nothing to lose, and spoils only a Close Shave. A knocked
-// one gains spin if it lands on a ledge, so the same bird can hit it again.
+// one gains spin if it lands on a rainbow, so the same bird can hit it again.
 fn Game.meet_birds(edit self) {
   // Each bird that hits is counted, and no other.
   spec can_be_hit = (old @yoyo).state.is_hooked or old @yoyo.spin > 0

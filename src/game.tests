@@ -94,7 +94,7 @@ test "a miss from any cloud of any sky ends on the last firm cloud" (number: u32
       if not game.cloud().is_wisp { firm = game.last_cloud }
       misses += 1
 
-      // It lets go, brakes on any ledge, and never throws.
+      // It lets go, brakes on any rainbow, and never throws.
       var missed = copy game
       while missed.yoyo.state is not :carried { pilot.play(edit missed, [:drop]) }
       missed.wait_for(:perched)
@@ -107,27 +107,27 @@ test "a miss from any cloud of any sky ends on the last firm cloud" (number: u32
   expect misses == 14
 }
 
-// The second cloud is off to the right, below the end of a ledge.
-fn with_ledge() -> Sky {
+// The second cloud is off to the right, below the end of a rainbow.
+fn with_rainbow() -> Sky {
   var course = two_clouds()
-  course.ledges = [
-    sky.Ledge { left: -9 * pixel, right: 15 * pixel, height: -16 * pixel, exit: :right },
+  course.rainbows = [
+    sky.Rainbow { left: -9 * pixel, right: 15 * pixel, height: -16 * pixel, exit: :right },
   ]
   course.clouds[1].x = 25 * pixel
   course
 }
 
-test "a scoot off the end of a ledge reaches a cloud to the side, but not the wrong way" {
+test "a scoot off the end of a rainbow reaches a cloud to the side, but not the wrong way" {
   heading = each(Heading.all)
-  var game = unwound_in(with_ledge())
+  var game = unwound_in(with_rainbow())
   game.act(:push(heading))
   game.wait_for(:loose)
   game.let_go_and_throw(25)
   expect (game.last_cloud, game.tumbles) == if heading is :right { (1, 0) } else { (0, 1) }
 }
 
-test "a yo-yo that runs out of spin on a ledge is rescued" {
-  var game = unwound_in(with_ledge())
+test "a yo-yo that runs out of spin on a rainbow is rescued" {
+  var game = unwound_in(with_rainbow())
   game.act(:drop)
   game.wait_for(:perched)
   expect game.tumbles == 1
@@ -381,8 +381,8 @@ test "a leap's fall is too short for a Shooting Star, even with the last throw t
 
 test "only a long roll is Walk the Dog" {
   for length in [15, 22] {
-    var course = with_ledge()
-    course.ledges[0].right = length * pixel
+    var course = with_rainbow()
+    course.rainbows[0].right = length * pixel
     course.clouds[1].x = (length + 10) * pixel
     var game = unwound_in(course)
     game.act(:push(:right))
@@ -429,7 +429,7 @@ test "the child's catch lands the last stage's tricks" {
 test "no juggling of keys gets it above its cloud, or spins it more than it has dropped" (
   steps: List<(Action, u8)>,
 ) {
-  var game = Game.new(with_ledge())
+  var game = Game.new(with_rainbow())
   for (action, ticks) in steps {
     game.act(action)
     for _ in 0..ticks % 64 {
@@ -526,9 +526,9 @@ test "two birds of the same line count as two, in any sky" (number: u32) {
 }
 
 // A long rainbow, with one line of birds that's level with a yo-yo on it, and one that just misses.
-fn ledge_among_birds(edit rng: Rng) -> Sky {
-  var course = with_ledge()
-  (course.ledges[0].left, course.ledges[0].right) = (-60 * pixel, 60 * pixel)
+fn rainbow_among_birds(edit rng: Rng) -> Sky {
+  var course = with_rainbow()
+  (course.rainbows[0].left, course.rainbows[0].right) = (-60 * pixel, 60 * pixel)
   for depth in [16, 12] {
     course.flocks.push(sky.Flock {
       height: -depth * pixel,
@@ -570,7 +570,7 @@ test "any touch spoils a Close Shave, and a bird that has touched earns none" (s
   keys: [Action; 3] = [:drop, :push(:left), :push(:right)]
   var rng = random.new(seed)
   for _ in 0..10 {
-    var game = Game.new(ledge_among_birds(edit rng)), touched = Sightings()
+    var game = Game.new(rainbow_among_birds(edit rng)), touched = Sightings()
     for _ in 0..20 * second {
       if rng.below(10) == 0 { game.act(keys[rng.below(keys.size)]) }
       game.advance_judging_shaves(edit touched)

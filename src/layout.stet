@@ -1,7 +1,7 @@
 // Lays out a sky, as a chain of stages that each lead from one cloud to the next.
 import random { Rng }
 import ./nights { Night }
-import ./sky { Cloud, Flock, Gust, Ledge, Sky, Stage }
+import ./sky { Cloud, Flock, Gust, Rainbow, Sky, Stage }
 import ./tryout
 import ./units { Heading, pixel }
 import ./yoyo
@@ -15,7 +15,7 @@ data Plan { stage: Stage, birds: Birds = :clear, is_wisp: Bool = false }
 // The first night opens with these, to teach one thing at a time.
 const lessons: List<Plan> = [
   Plan { stage: :drop },
-  Plan { stage: :ledge },
+  Plan { stage: :rainbow },
   Plan { stage: :gust },
   Plan { stage: :drop, birds: :below },
   Plan { stage: :leap },
@@ -25,7 +25,7 @@ const lessons: List<Plan> = [
 
 // These follow, in any order.
 const trials: List<Plan> = [
-  Plan { stage: :ledge, birds: :level },
+  Plan { stage: :rainbow, birds: :level },
   Plan { stage: :gust, birds: :below },
   Plan { stage: :leap },
   Plan { stage: :drop, birds: :level },
@@ -38,9 +38,9 @@ const finale = Plan { stage: :home, birds: :below }
 
 // No cloud's middle is closer than this to the side of the sky.
 const margin = 12 * pixel
-const ledge_depth = 16 * pixel
+const rainbow_depth = 16 * pixel
 
-// A scoot off a ledge carries the yo-yo at least this far before it can hook.
+// A scoot off a rainbow carries the yo-yo at least this far before it can hook.
 const overshoot = 10 * pixel
 
 // The same number and night always give the same sky.
@@ -74,7 +74,7 @@ fn later_night(night: Night, edit rng: Rng) -> List<Plan> {
   // A leap is too shallow to have birds of its own.
   (terms, places) = (nights.terms(night), List.filled_by(plans.size, at => at))
   for at in rng.sample(places.filter(at => plans[at].stage is not :leap), terms.flocks) {
-    // Birds below a switchback's first ledge would sweep its second one, against the yo-yo.
+    // Birds below a switchback's first rainbow would sweep its second one, against the yo-yo.
     is_level = plans[at].stage is :switchback or rng.below(2) == 0
     plans[at].birds = if is_level { :level } else { :below }
   }
@@ -99,8 +99,8 @@ fn lay_out(plans: [Plan], night: Night, edit rng: Rng) -> Sky {
     height -= stage.depth
   }
 
-  Parts { clouds, ledges, gusts, flocks } = take parts
-  Sky { clouds, ledges, gusts, flocks, ground: height - sky.child_reach, night }
+  Parts { clouds, rainbows, gusts, flocks } = take parts
+  Sky { clouds, rainbows, gusts, flocks, ground: height - sky.child_reach, night }
 }
 
 fn room_toward(x: Int, heading: Heading) -> Int {
@@ -114,7 +114,7 @@ fn heading_with_room(x: Int, room: Int, edit rng: Rng) -> Heading {
 
 type Parts {
   clouds: List<Cloud> = [],
-  ledges: List<Ledge> = [],
+  rainbows: List<Rainbow> = [],
   gusts: List<Gust> = [],
   flocks: List<Flock> = [],
 }
@@ -125,16 +125,18 @@ fn Parts.add_stage(edit self, cloud: Cloud, edit rng: Rng) -> Int {
   room = cloud.stage.room
   match cloud.stage {
     :drop | :home => cloud.x
-    :ledge => {
+    :rainbow => {
       farthest = min(room_toward(cloud.x, cloud.heading), 34 * pixel)
       shift = rng.between(room / pixel, farthest / pixel) * pixel
-      @ledges.push(ledge_under(cloud, -10 * pixel, shift - overshoot, ledge_depth, cloud.heading))
+      @rainbows.push(
+        rainbow_under(cloud, -10 * pixel, shift - overshoot, rainbow_depth, cloud.heading)
+      )
       ahead(cloud, shift)
     }
     :switchback => {
       back = cloud.heading.reversed()
-      @ledges.push(ledge_under(cloud, -10 * pixel, 11 * pixel, ledge_depth, cloud.heading))
-      @ledges.push(ledge_under(cloud, overshoot, 35 * pixel, 26 * pixel, back))
+      @rainbows.push(rainbow_under(cloud, -10 * pixel, 11 * pixel, rainbow_depth, cloud.heading))
+      @rainbows.push(rainbow_under(cloud, overshoot, 35 * pixel, 26 * pixel, back))
       cloud.x
     }
     :gust => {
@@ -151,10 +153,10 @@ fn Parts.add_stage(edit self, cloud: Cloud, edit rng: Rng) -> Int {
 
 // They fly the way that the yo-yo has to go, so that it can roll along between two of them.
 fn Parts.add_birds(edit self, cloud: Cloud, birds: Birds, edit rng: Rng) {
-  has_ledge = cloud.stage is :ledge | :switchback
+  has_rainbow = cloud.stage is :rainbow | :switchback
   (depth, gap) = match birds {
     :clear => return
-    :level => (if has_ledge { ledge_depth } else { yoyo.string_length }, rng.between(46, 56))
+    :level => (if has_rainbow { rainbow_depth } else { yoyo.string_length }, rng.between(46, 56))
     :below => (23 * pixel, rng.between(28, 36))
   }
 
@@ -164,9 +166,9 @@ fn Parts.add_birds(edit self, cloud: Cloud, birds: Birds, edit rng: Rng) {
 
 fn ahead(cloud: Cloud, distance: Int) -> Int { cloud.x + cloud.heading.sign * distance }
 
-fn ledge_under(cloud: Cloud, from: Int, to: Int, depth: Int, exit: Heading) -> Ledge {
+fn rainbow_under(cloud: Cloud, from: Int, to: Int, depth: Int, exit: Heading) -> Rainbow {
   (near, far) = (ahead(cloud, from), ahead(cloud, to))
-  Ledge { left: min(near, far), right: max(near, far), height: cloud.height - depth, exit }
+  Rainbow { left: min(near, far), right: max(near, far), height: cloud.height - depth, exit }
 }
 
 // It takes in the string's end, and the start of the fall from there.

@@ -9,7 +9,7 @@ test "everything is within the sky's width, and the clouds go down" (number: u32
     expect sky.cloud_radius <= cloud.x <= sky.width - sky.cloud_radius
   }
 
-  for ledge in course.ledges { expect 0 <= ledge.left < ledge.right < sky.width }
+  for rainbow in course.rainbows { expect 0 <= rainbow.left < rainbow.right < sky.width }
   expect course.clouds.map(cloud => -cloud.height).is_sorted()
 }
 
@@ -19,7 +19,7 @@ test "a number always gives the same sky, and the next gives another" {
 
 test "every first night has 15 clouds, and opens with the same seven lessons" (number: u32) {
   clouds = new_sky(number).clouds
-  opening: List<Stage> = [:drop, :ledge, :gust, :drop, :leap, :drop, :switchback]
+  opening: List<Stage> = [:drop, :rainbow, :gust, :drop, :leap, :drop, :switchback]
   expect clouds.size == 15 and clouds[..7].map(cloud => cloud.stage) == opening
   expect clouds[14].stage == :home and not clouds[14].is_wisp
 }
@@ -90,35 +90,22 @@ test "no cloud covers a gust in a sky that was once dealt two leaps in a row" {
   expect_gusts_uncovered(new_sky(1421163981, 5))
 }
 
-// Saved records stand for these layouts, so they have to stay as they are.
-test "the layouts don't change" {
-  fingerprints = List.filled_by(7, index => {
-    var described = ""
-    for number in 0..30 {
-      course = new_sky(u32(number), index + 1)
-      described.add("{course.clouds} {course.ledges} {course.gusts} {course.flocks}")
-    }
-
-    codec.hex(sha256.sha256(described)[..4])
-  })
-
-  expect fingerprints.join(" ") == "bf25ff72 c5015cc7 89d7548d 17bbcdc5 e6ee059f 6038cfec 61d50ad4"
-}
-
 // All of a layout, with no name of a field or a case in it, so that renaming one changes nothing.
 fn in_numbers(course: Sky) -> Text {
   clouds = course.clouds.map(
     cloud => (cloud.x, cloud.height, Int(cloud.stage), cloud.heading.sign, cloud.is_wisp)
   )
-  ledges = course.ledges.map(ledge => (ledge.left, ledge.right, ledge.height, ledge.exit.sign))
+  rainbows =
+    course.rainbows.map(rainbow => (rainbow.left, rainbow.right, rainbow.height, rainbow.exit.sign))
   gusts =
     course.gusts.map(gust => (gust.left, gust.right, gust.bottom, gust.top, gust.heading.sign))
   flocks =
     course.flocks.map(flock => (flock.height, flock.heading.sign, flock.spacing, flock.start))
-  "{clouds} {ledges} {gusts} {flocks} {course.ground}"
+  "{clouds} {rainbows} {gusts} {flocks} {course.ground}"
 }
 
-test "the layouts' numbers don't change" {
+// Saved records stand for these layouts, so they have to stay as they are.
+test "the layouts don't change" {
   fingerprints = List.filled_by(7, index => {
     var described = ""
     for number in 0..30 { described.add(in_numbers(new_sky(u32(number), index + 1))) }

@@ -28,8 +28,8 @@ spec fn moves_by_its_speed(before: Game, after: Game) -> Bool {
   if was.state is not :carried {
     (now.x == was.x or (was.glide > 0 and (now.x > was.x) == (was.heading is :right)))
       and now.height >= min(was.height, before.sky.ground)
-      and every ledge in before.sky.ledges {
-        if ledge.left <= was.x <= ledge.right { not now.height < ledge.height <= was.height }
+      and every rainbow in before.sky.rainbows {
+        if rainbow.left <= was.x <= rainbow.right { not now.height < rainbow.height <= was.height }
       }
   }
 }
@@ -99,7 +99,7 @@ spec fn keeps_wisps_time(before: Game, after: Game) -> Bool {
   }
 }
 
-// A miss is a free fall of 14 rows, running out of speed and spin on a ledge, or reaching the
+// A miss is a free fall of 14 rows, running out of speed and spin on a rainbow, or reaching the
 // ground.
 spec fn has_missed(course: Sky, toy: Yoyo) -> Bool {
   (toy.state is :loose and toy.fall > 28 * pixel)
@@ -108,12 +108,12 @@ spec fn has_missed(course: Sky, toy: Yoyo) -> Bool {
 }
 
 // The same, as a player sees it. A rescue takes the yo-yo's motion as it begins, so this goes by
-// what the yo-yo had a tick before. On a ledge that's almost nothing, unless a bird has taken it.
+// what the yo-yo had a tick before. On a rainbow that's almost nothing, unless a bird has taken it.
 spec fn was_beyond_saving(before: Game, after: Game) -> Bool {
   (was, now) = (before.yoyo, after.yoyo)
-  is_on_ledge = not was.state.is_hooked and before.sky.has_floor_at(was.x, was.height)
+  is_on_rainbow = not was.state.is_hooked and before.sky.has_floor_at(was.x, was.height)
   was.fall + (was.height - now.height) > 28 * pixel
-    or (is_on_ledge and (motion(was) < 2 * pixel or meets_bird(before, after)))
+    or (is_on_rainbow and (motion(was) < 2 * pixel or meets_bird(before, after)))
     or now.height == before.sky.ground
 }
 

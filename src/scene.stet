@@ -4,7 +4,7 @@ import extra/tui { Frame }
 import ./game { Game, wisp_life }
 import ./picture { Picture }
 import ./scenery
-import ./sky { Flock, Gust, Ledge }
+import ./sky { Flock, Gust, Rainbow }
 import ./sprites
 import ./units { pixel }
 import ./yoyo
@@ -30,7 +30,7 @@ pub fn draw(edit frame: Frame, descent: Game, camera: Int, palette: ColorSupport
   draw_child(edit picture, descent)
   for gust in descent.sky.gusts { draw_gust(edit picture, gust, descent.now) }
   for index in 0..descent.sky.clouds.size { draw_cloud(edit picture, descent, index) }
-  for ledge in descent.sky.ledges { draw_ledge(edit picture, ledge) }
+  for rainbow in descent.sky.rainbows { draw_rainbow(edit picture, rainbow) }
   if descent.yoyo.state is :carried { draw_rescue(edit picture, descent) }
   draw_string(edit picture, descent)
   draw_yoyo(edit picture, descent)
@@ -127,11 +127,10 @@ fn draw_child(edit picture: Picture, descent: Game) {
   picture.stamp(pixels(descent.hand_x) - 1, top, sprites.child)
 }
 
-// A ledge is a strip of rainbow.
-fn draw_ledge(edit picture: Picture, ledge: Ledge) {
-  top = pixels(ledge.height) - rim - 1
+fn draw_rainbow(edit picture: Picture, rainbow: Rainbow) {
+  top = pixels(rainbow.height) - rim - 1
   for stripe, ink in sprites.rainbow {
-    for x in pixels(ledge.left)..=pixels(ledge.right) { picture.dot(x, top - stripe, ink) }
+    for x in pixels(rainbow.left)..=pixels(rainbow.right) { picture.dot(x, top - stripe, ink) }
   }
 }
 

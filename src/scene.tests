@@ -134,12 +134,12 @@ fn Look.each_clear_pixel(self, check: fn(Int, Int, Color)) {
   }
 }
 
-test "a rainbow's top is drawn just where there's a ledge to land on" (number: u32) {
+test "a rainbow's top is drawn just where there's one to land on" (number: u32) {
   look_all_over(number, look => look.each_clear_pixel((x, height, color) => {
     // The axle of a yo-yo that's resting on this pixel is three pixels above it.
     (course, axle) = (look.game.sky, (height + 3) * pixel)
-    is_ledge = axle > course.ground and course.floor_under(x * pixel, axle) == axle
-    expect (color == sprites.rainbow[0].full) == is_ledge
+    is_rainbow = axle > course.ground and course.floor_under(x * pixel, axle) == axle
+    expect (color == sprites.rainbow[0].full) == is_rainbow
   }))
 }
 

@@ -47,7 +47,7 @@ pub const showy = """
   42.4↓
   """
 
-// Four games in sky 3. In the first two, a bird touches the yo-yo again as it lands on a ledge.
+// Four games in sky 3. In the first two, a bird touches the yo-yo again as it lands on a rainbow.
 pub const one_bird = """
   1.0↓ 3.2↓ 4.2_ 5.2→ 7.6_ 8.8↓ 9.8_ 10.8↓ 11.8_ 13.0↑ 14.2→ 15.0_ 17.0↓ 18.0_ 19.0← 21.6→ 24.0_
   26.0↓ 27.0_ 29.2↓ 31.2← 34.0_ 35.2→ 38.0← 40.6_ 41.2↑ 42.2→ 43.0_ 44.6↓ 45.6_ 46.6↓ 47.6_ 48.6↓

@@ -10,8 +10,8 @@ pub const cloud_radius = 9 * pixel
 // needs to one side.
 pub table Stage | depth: Int | room: Int {
   drop          | 34 * pixel | 0           // straight down
-  ledge         | 32 * pixel | 22 * pixel  // along a ledge, and off its end
-  switchback    | 42 * pixel | 24 * pixel  // along one ledge, and back along another
+  rainbow       | 32 * pixel | 22 * pixel  // along a rainbow, and off its end
+  switchback    | 42 * pixel | 24 * pixel  // along one rainbow, and back along another
   gust          | 34 * pixel | 21 * pixel  // blown across from the string's end
   leap          | 13 * pixel | 20 * pixel  // sideways from the perch
   home          | 32 * pixel | 0           // down to the child
@@ -29,8 +29,9 @@ pub data Cloud {
 
 pub fn Cloud.covers(self, x: Int) -> Bool { (x - @x).abs() <= cloud_radius }
 
-// `height` is where a yo-yo's axle is as it rolls, and `exit` is the end that leads on.
-pub data Ledge { left: Int, right: Int, height: Int, exit: Heading }
+// What SPEC.md calls a ledge. `height` is where a yo-yo's axle is as it rolls, and `exit` is the
+// end that leads on.
+pub data Rainbow { left: Int, right: Int, height: Int, exit: Heading }
 
 pub data Gust { left: Int, right: Int, bottom: Int, top: Int, heading: Heading }
 
@@ -53,7 +54,7 @@ pub fn Flock.bird_from(self, x: Int, now: Int) -> Int { x + (@x_at(now) - x).flo
 // The clouds are in order, from the top. The first is firm, so a rescue always has somewhere to go.
 pub data Sky {
   clouds: List<Cloud>,
-  ledges: List<Ledge> = [],
+  rainbows: List<Rainbow> = [],
   gusts: List<Gust> = [],
   flocks: List<Flock> = [],
   ground: Int,
@@ -69,22 +70,25 @@ pub fn Sky.final_cloud(self) -> Cloud { @clouds[@clouds.size - 1] }
 
 pub fn Sky.hand_height(self) -> Int { @ground + child_reach }
 
-// Whether the ground or a ledge is at just this place.
+// Whether the ground or a rainbow is at just this place.
 pub spec fn Sky.has_floor_at(self, x: Int, height: Int) -> Bool {
-  height == @ground
-    or any ledge in @ledges { ledge.left <= x <= ledge.right and ledge.height == height }
+  height == @ground or any rainbow in @rainbows {
+    rainbow.left <= x <= rainbow.right and rainbow.height == height
+  }
 }
 
 // The height of the first thing that a fall from here would land on.
 pub fn Sky.floor_under(self, x: Int, height: Int) -> Int {
   claim @has_floor_at(x, result) and result >= @ground
-  claim every ledge in @ledges {
-    if ledge.left <= x <= ledge.right { not result < ledge.height <= height }
+  claim every rainbow in @rainbows {
+    if rainbow.left <= x <= rainbow.right { not result < rainbow.height <= height }
   }
 
   var floor = @ground
-  for ledge in @ledges {
-    if ledge.left <= x <= ledge.right and floor < ledge.height <= height { floor = ledge.height }
+  for rainbow in @rainbows {
+    if rainbow.left <= x <= rainbow.right and floor < rainbow.height <= height {
+      floor = rainbow.height
+    }
   }
 
   floor
@@ -141,9 +145,9 @@ pub fn Sky.birds_within(self, distance: Int, x: Int, height: Int, now: Int) -> L
   birds
 }
 
-test "the floor is the highest ledge that's underneath, in whatever order they're listed" {
-  ledges = [-20, -10, -30].map(height => Ledge { left: 0, right: 5, height, exit: :left })
-  course = Sky { clouds: [Cloud { x: 0, height: 0 }], ledges, ground: -99 }
+test "the floor is the highest rainbow that's underneath, in whatever order they're listed" {
+  rainbows = [-20, -10, -30].map(height => Rainbow { left: 0, right: 5, height, exit: :left })
+  course = Sky { clouds: [Cloud { x: 0, height: 0 }], rainbows, ground: -99 }
   expect course.floor_under(0, 0) == -10 and course.floor_under(5, -10) == -10
   expect course.floor_under(5, -11) == -20 and course.floor_under(6, 0) == -99
 }

@@ -14,7 +14,7 @@ pub const max_fall = 28 * pixel
 // Winding in loose string takes a third of the spin that climbing it would.
 const string_per_spin = 3
 
-// A ledge takes one unit of spin for each this many that it rolls.
+// A rainbow takes one unit of spin for each this many that it rolls.
 const roll_per_spin = 7
 
 // The spin that a scoot or a leap turns into speed.
@@ -41,7 +41,7 @@ pub table State | is_hooked: Bool {
   holding       | true  // spinning at the string's end
   climbing      | true
   loose         | false
-  rolling       | false  // on a ledge, even if it has stopped
+  rolling       | false  // on a rainbow, even if it has stopped
   carried       | false  // by the gust that rescues it
 }
 
@@ -94,7 +94,7 @@ fn pace(speed: Energy) -> Int {
 // Spin beyond what the axle can hold is lost.
 fn spun_up(spin: Spin, gain: Energy) -> Spin { min(spin + gain, max_spin) }
 
-// Unwinds, or lets go of the cloud if it's already as low as it can go. On a ledge it
+// Unwinds, or lets go of the cloud if it's already as low as it can go. On a rainbow it
 // brakes, which turns half of the speed back into spin.
 pub fn Yoyo.drop(edit self) {
   claim is_paid_for(old self, self)
@@ -113,7 +113,7 @@ pub fn Yoyo.let_go(edit self) {
   if @state.is_hooked { @state = :loose }
 }
 
-// Spends spin on going sideways: a scoot along a ledge, or a leap from a perch. Either one leaves
+// Spends spin on going sideways: a scoot along a rainbow, or a leap from a perch. Either one leaves
 // the cloud behind. `floor` is the height of whatever is under it.
 pub fn Yoyo.push(edit self, heading: Heading, floor: Int) {
   claim is_paid_for(old self, self)

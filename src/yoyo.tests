@@ -85,22 +85,22 @@ test "a rescue ends on a perch, wound up and with no spin" {
   expect yoyo.hook(top) and yoyo == Yoyo.perched_at(7 * pixel, top)
 }
 
-const ledge = top - 16 * pixel
+const rainbow = top - 16 * pixel
 
-fn on_ledge(spin: Spin) -> Yoyo {
+fn on_rainbow(spin: Spin) -> Yoyo {
   var yoyo = Yoyo.perched_at(0, top)
   yoyo.drop()
-  while yoyo.state is :unwinding { yoyo.advance(ledge) }
-  expect yoyo.state == :holding and yoyo.height == ledge
+  while yoyo.state is :unwinding { yoyo.advance(rainbow) }
+  expect yoyo.state == :holding and yoyo.height == rainbow
   Yoyo { ..yoyo, spin }
 }
 
 test "a scoot goes the way it's pushed, and farther with more spin" (heading: Heading) {
   var distances = List<Int>()
   for spin in [0, 8 * pixel, 12 * pixel, max_spin] {
-    var yoyo = on_ledge(spin)
-    yoyo.push(heading, ledge)
-    while not yoyo.is_stranded() { yoyo.advance(ledge) }
+    var yoyo = on_rainbow(spin)
+    yoyo.push(heading, rainbow)
+    while not yoyo.is_stranded() { yoyo.advance(rainbow) }
     distances.push(yoyo.x * heading.sign / pixel)
   }
 
@@ -108,8 +108,8 @@ test "a scoot goes the way it's pushed, and farther with more spin" (heading: He
 }
 
 test "braking gives back half of a scoot's speed" {
-  var yoyo = on_ledge(10 * pixel)
-  yoyo.push(:left, ledge)
+  var yoyo = on_rainbow(10 * pixel)
+  yoyo.push(:left, rainbow)
   expect (yoyo.spin, yoyo.glide) == (7 * pixel, 3 * pixel)
   yoyo.drop()
   expect (yoyo.spin, yoyo.glide) == (8500, 0)

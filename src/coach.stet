@@ -27,7 +27,7 @@ fn warning(descent: Game) -> Str {
   if not descent.yoyo.state.is_hooked { return "" }
   cloud = descent.cloud()
   has_birds = descent.sky.flocks.any(flock => 0 < cloud.height - flock.height < cloud.stage.depth)
-  warning_of(cloud.is_wisp, has_birds)
+  warning_of(cloud.is_pink, has_birds)
 }
 
 table warning_of(is_dissolving: Bool, has_birds: Bool) -> Str {

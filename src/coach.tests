@@ -17,7 +17,7 @@ with Fs, Disk, FileInfo, FileControl = FakeDisk.new(), Log = FakeLog.new()
 fn clear_sky(number: u32, night: Night) -> Sky {
   var course = Sky { ..layout.new_sky(number, night), night: 1 }
   course.flocks.clear()
-  for edit cloud in course.clouds { cloud.is_wisp = false }
+  for edit cloud in course.clouds { cloud.is_pink = false }
   course
 }
 

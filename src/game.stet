@@ -13,8 +13,8 @@ const throw_time = 12
 const bird_radius = 3 * pixel
 const close_shave_radius = 4500
 
-// How long a wisp lasts once it's hooked.
-pub const wisp_life = 3 * second
+// How long a pink cloud lasts once it's hooked.
+pub const pink_cloud_life = 3 * second
 const last_gasp_time = 15
 
 // The yo-yo never falls this far in a tick, so it can't slip through the hand.
@@ -38,8 +38,8 @@ pub type Game {
   throw_ends: Int = 0,
   last_firm_cloud: Size = 0,
   lowest_cloud: Size = 0,
-  birds_touched: Set<Bird> = Set(),  // whether or not the touch was a hit
-  wisp_ends: Map<Int, Int> = Map(),  // when each wisp that it has hooked is gone
+  birds_touched: Set<Bird> = Set(),        // whether or not the touch was a hit
+  pink_cloud_ends: Map<Int, Int> = Map(),  // when each pink cloud that it has hooked is gone
 }
   // Play never goes on past bedtime, and is never called off before it.
   claim @now <= @sky.bedtime()
@@ -53,17 +53,17 @@ pub type Game {
   claim @last_cloud < @sky.clouds.size
   claim if @yoyo.state.is_hooked { hangs_from(@yoyo, @sky.clouds[@last_cloud]) }
 
-  // Only a wisp dissolves, and it holds the yo-yo no longer than it lasts.
-  claim every index, _ in @wisp_ends {
-    0 <= index < @sky.clouds.size and @sky.clouds[index].is_wisp
+  // Only a pink cloud dissolves, and it holds the yo-yo no longer than it lasts.
+  claim every index, _ in @pink_cloud_ends {
+    0 <= index < @sky.clouds.size and @sky.clouds[index].is_pink
   }
-  claim if @yoyo.state.is_hooked and @sky.clouds[@last_cloud].is_wisp {
-    @wisp_ends.get(@last_cloud) is some(end) and @now <= end
+  claim if @yoyo.state.is_hooked and @sky.clouds[@last_cloud].is_pink {
+    @pink_cloud_ends.get(@last_cloud) is some(end) and @now <= end
   }
 
   // A rescue goes to a firm cloud, and the yo-yo has no speed or spin on the way.
-  claim @last_firm_cloud < @sky.clouds.size and not @sky.clouds[@last_firm_cloud].is_wisp
-  claim if not @sky.clouds[@last_cloud].is_wisp { @last_firm_cloud == @last_cloud }
+  claim @last_firm_cloud < @sky.clouds.size and not @sky.clouds[@last_firm_cloud].is_pink
+  claim if not @sky.clouds[@last_cloud].is_pink { @last_firm_cloud == @last_cloud }
   claim if @yoyo.state is :carried { motion(@yoyo) == 0 }
 
   // Every hit is a touch.
@@ -79,7 +79,7 @@ pub type Game {
   claim every pub method { moves_by_its_speed(old self, self) }
   claim every pub method { winds_up_first(old self, self) }
   claim every pub method { hooks_fairly(old self, self) }
-  claim every pub method { keeps_wisps_time(old self, self) }
+  claim every pub method { keeps_pink_clouds_time(old self, self) }
   claim every pub method { remembers_firm_cloud(old self, self) }
   claim every pub method { rescues_only_misses(old self, self) }
   claim every pub method { rescues_only_back(old self, self) }
@@ -94,8 +94,8 @@ pub fn Game.new(take course: Sky, chosen_cloud: Size = 0) -> Game {
   require chosen_cloud < course.clouds.size
 
   // It starts under the chosen cloud, or the nearest firm one above it.
-  claim result.start_cloud <= chosen_cloud and not result.sky.clouds[result.start_cloud].is_wisp
-  claim every index in result.start_cloud + 1..=chosen_cloud { result.sky.clouds[index].is_wisp }
+  claim result.start_cloud <= chosen_cloud and not result.sky.clouds[result.start_cloud].is_pink
+  claim every index in result.start_cloud + 1..=chosen_cloud { result.sky.clouds[index].is_pink }
 
   // It's wound up and at rest there, with all of its time and nothing counted.
   claim identical(result.sky, old course) and result.now == 0 and result.tricks.landed.is_empty()
@@ -103,7 +103,7 @@ pub fn Game.new(take course: Sky, chosen_cloud: Size = 0) -> Game {
   claim result.last_cloud == result.start_cloud and result.lowest_cloud == result.start_cloud
   claim rests_on(result.yoyo, result.sky.clouds[result.start_cloud])
 
-  start = course.clouds[..=chosen_cloud].find_last_where(cloud => not cloud.is_wisp)
+  start = course.clouds[..=chosen_cloud].find_last_where(cloud => not cloud.is_pink)
     else panic("the first cloud is firm")
   perch = course.clouds[start]
   Game {
@@ -120,7 +120,7 @@ pub fn Game.new(take course: Sky, chosen_cloud: Size = 0) -> Game {
 // A game for looking ahead in. It has the yo-yo and the child just as they are, but no birds, no
 // cloud that dissolves, and all of its time.
 pub fn Game.rehearsal(self) -> Game {
-  clouds = @sky.clouds.map(cloud => Cloud { ..cloud, is_wisp: false })
+  clouds = @sky.clouds.map(cloud => Cloud { ..cloud, is_pink: false })
   Game {
     sky: Sky { clouds, rainbows: @sky.rainbows, gusts: @sky.gusts, ground: @sky.ground },
     yoyo: @yoyo,
@@ -141,7 +141,9 @@ pub fn Game.ticks_to_bedtime(self) -> Int { @sky.bedtime() - @now }
 pub fn Game.floor(self) -> Int { @sky.floor_under(@yoyo.x, @yoyo.height) }
 
 // The ticks until a cloud is gone, if it has begun to dissolve.
-pub fn Game.time_left_in(self, cloud: Int) -> Int? { max((try @wisp_ends.get(cloud)) - @now, 0) }
+pub fn Game.time_left_in(self, cloud: Int) -> Int? {
+  max((try @pink_cloud_ends.get(cloud)) - @now, 0)
+}
 
 pub fn Game.is_throwing(self) -> Bool { @yoyo.state is :loose and @now < @throw_ends }
 
@@ -205,7 +207,7 @@ fn Game.move_yoyo(edit self) {
   // These spare the proof of `advance` from looking in here.
   claim nothing_is_free(old self, self) and moves_by_its_speed(old self, self)
   claim hooks_fairly(old self, self) and keeps_its_cloud(old self, self)
-  claim keeps_wisps_time(old self, self) and remembers_firm_cloud(old self, self)
+  claim keeps_pink_clouds_time(old self, self) and remembers_firm_cloud(old self, self)
   claim rescues_only_misses(old self, self) and nothing_is_passed_over(old self, self)
   claim counts_only_hits(old self, self) and counts_tricks_fairly(old self, self)
   claim keeps_counted_tricks(old self, self) and shaves_only_by_missing(old self, self)
@@ -229,7 +231,7 @@ fn Game.begin_rescue(edit self) {
   @yoyo.give_up()
   @tumbles += 1
   @tricks.lose_pending()
-  @wisp_ends.clear()  // They form again, or the way down would be gone.
+  @pink_cloud_ends.clear()  // They form again, or the way down would be gone.
 }
 
 // The child keeps under the yo-yo, but doesn't stray from the last cloud.
@@ -274,10 +276,10 @@ fn Game.try_hook(edit self) {
   if index > @lowest_cloud { @tricks.land_pending() } else { @tricks.lose_pending() }
   @lowest_cloud = max(@lowest_cloud, index)
 
-  if not cloud.is_wisp {
+  if not cloud.is_pink {
     @last_firm_cloud = index
-  } else if not @wisp_ends.has(index) {
-    @wisp_ends[index] = @now + wisp_life
+  } else if not @pink_cloud_ends.has(index) {
+    @pink_cloud_ends[index] = @now + pink_cloud_life
   }
 }
 

@@ -91,7 +91,7 @@ test "a miss from any cloud of any sky ends on the last firm cloud" (number: u32
   var firm = 0, misses = 0
   pilot.watch(Game.new(course), reaction: 0, look: game => {
     if game.last_cloud == misses and game.last_cloud < 14 {
-      if not game.cloud().is_wisp { firm = game.last_cloud }
+      if not game.cloud().is_pink { firm = game.last_cloud }
       misses += 1
 
       // It lets go, brakes on any rainbow, and never throws.
@@ -208,9 +208,9 @@ test "a bird that passes a loose yo-yo with no spin hasn't hit it" {
   expect not spinning.birds_bumped.is_empty() and spent.birds_bumped.is_empty()
 }
 
-test "a wisp drops the yo-yo after three seconds, and is back for the next try" {
+test "a pink cloud drops the yo-yo after three seconds, and is back for the next try" {
   var course = two_clouds()
-  course.clouds[1].is_wisp = true
+  course.clouds[1].is_pink = true
   var game = Game.new(course)
   for _ in 0..2 {
     game.act(:drop)
@@ -228,18 +228,18 @@ test "a wisp drops the yo-yo after three seconds, and is back for the next try" 
   }
 }
 
-test "a throw hooks a wisp that it has hooked before, but not once that has dissolved" {
+test "a throw hooks a pink cloud that it has hooked before, but not once that has dissolved" {
   var course = two_clouds()
-  course.clouds[1].is_wisp = true
+  course.clouds[1].is_pink = true
   for life in [0, 1, 10] {
     var game = unwound_in(course)
     game.act(:drop)
     while game.yoyo.unwound > 0 or game.cloud_in_reach() is none { game.advance() }
     end = game.now + life
-    game.wisp_ends[1] = end
+    game.pink_cloud_ends[1] = end
     game.act(:throw)
     game.advance()
-    expect game.last_cloud == min(life, 1) and game.wisp_ends.get(1) == end
+    expect game.last_cloud == min(life, 1) and game.pink_cloud_ends.get(1) == end
   }
 }
 
@@ -400,9 +400,9 @@ test "a bird that just misses is a Close Shave, and one that hits isn't" {
   }
 }
 
-test "a wisp's last moments are a Last Gasp, and the stage above it pays only once" {
+test "a pink cloud's last moments are a Last Gasp, and the stage above it pays only once" {
   var course = two_clouds()
-  course.clouds[1].is_wisp = true
+  course.clouds[1].is_pink = true
   var game = Game.new(course)
   for _ in 0..2 {
     game.act(:drop)
@@ -411,7 +411,7 @@ test "a wisp's last moments are a Last Gasp, and the stage above it pays only on
     expect game.tricks.pending.is_empty()
     game.wait(second)
 
-    // It held at the string's end for most of the wisp's life, which is a Sleeper too.
+    // It held at the string's end for most of the pink cloud's life, which is a Sleeper too.
     expect game.tricks.pending == [:sleeper, :last_gasp] and game.tricks.landed == [:shooting_star]
     game.wait_for(:perched)
   }

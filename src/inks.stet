@@ -27,7 +27,7 @@ pub table Ink    | full: Color         | basic: Color {
   cloud_top      | :rgb(255, 255, 255) | bright_white
   cloud          | :rgb(238, 234, 250) | bright_white
   cloud_shadow   | :rgb(196, 186, 226) | :white
-  wisp           | :rgb(255, 190, 226) | bright_magenta
+  pink_cloud     | :rgb(255, 190, 226) | bright_magenta
   lit_cloud      | :rgb(255, 236, 150) | bright_yellow
   rainbow_red    | :rgb(255, 140, 160) | bright_red
   rainbow_yellow | :rgb(255, 214, 120) | bright_yellow

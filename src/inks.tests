@@ -21,7 +21,7 @@ const inks_in_play: List<Ink> = sight.yoyo_inks
   + sight.cloud_inks
   + sight.bird_inks
   + copy sprites.rainbow[..]
-  + [:string, :skin, :wisp, :lit_cloud, :gust]
+  + [:string, :skin, :pink_cloud, :lit_cloud, :gust]
 
 fn is_in_play(color: Color) -> Bool { sight.is_one_of(color, inks_in_play) }
 

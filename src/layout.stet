@@ -10,7 +10,7 @@ import ./yoyo
 // they have to be waited for.
 type Birds = clear | level | below
 
-data Plan { stage: Stage, birds: Birds = :clear, is_wisp: Bool = false }
+data Plan { stage: Stage, birds: Birds = :clear, is_pink: Bool = false }
 
 // The first night opens with these, to teach one thing at a time.
 const lessons: List<Plan> = [
@@ -19,7 +19,7 @@ const lessons: List<Plan> = [
   Plan { stage: :gust },
   Plan { stage: :drop, birds: :below },
   Plan { stage: :leap },
-  Plan { stage: :drop, is_wisp: true },
+  Plan { stage: :drop, is_pink: true },
   Plan { stage: :switchback },
 ]
 
@@ -29,9 +29,9 @@ const trials: List<Plan> = [
   Plan { stage: :gust, birds: :below },
   Plan { stage: :leap },
   Plan { stage: :drop, birds: :level },
-  Plan { stage: :drop, birds: :below, is_wisp: true },
-  Plan { stage: :gust, is_wisp: true },
-  Plan { stage: :switchback, is_wisp: true },
+  Plan { stage: :drop, birds: :below, is_pink: true },
+  Plan { stage: :gust, is_pink: true },
+  Plan { stage: :switchback, is_pink: true },
 ]
 
 const finale = Plan { stage: :home, birds: :below }
@@ -64,7 +64,7 @@ fn first_night(edit rng: Rng) -> List<Plan> {
   lessons + shuffled + [finale]
 }
 
-// The first night's stages in any order, with the birds and the wisps dealt out afresh.
+// The first night's stages in any order, with the birds and the pink clouds dealt out afresh.
 fn later_night(night: Night, edit rng: Rng) -> List<Plan> {
   var plans = (lessons + trials).map(plan => Plan { stage: plan.stage })
   rng.shuffle(edit plans)
@@ -79,7 +79,7 @@ fn later_night(night: Night, edit rng: Rng) -> List<Plan> {
     plans[at].birds = if is_level { :level } else { :below }
   }
 
-  for at in rng.sample(places[1..], terms.wisps) { plans[at].is_wisp = true }
+  for at in rng.sample(places[1..], terms.pink_clouds) { plans[at].is_pink = true }
   plans
 }
 
@@ -93,7 +93,7 @@ fn lay_out(plans: [Plan], night: Night, edit rng: Rng) -> Sky {
   for plan in plans {
     stage = plan.stage
     heading = heading_with_room(x, stage.room, edit rng)
-    cloud = Cloud { x, height, stage, heading, is_wisp: plan.is_wisp }
+    cloud = Cloud { x, height, stage, heading, is_pink: plan.is_pink }
     x = parts.add_stage(cloud, edit rng)
     parts.add_birds(cloud, plan.birds, edit rng)
     height -= stage.depth

@@ -21,7 +21,7 @@ test "every first night has 15 clouds, and opens with the same seven lessons" (n
   clouds = new_sky(number).clouds
   opening: List<Stage> = [:drop, :rainbow, :gust, :drop, :leap, :drop, :switchback]
   expect clouds.size == 15 and clouds[..7].map(cloud => cloud.stage) == opening
-  expect clouds[14].stage == :home and not clouds[14].is_wisp
+  expect clouds[14].stage == :home and not clouds[14].is_pink
 }
 
 fn stages(course: Sky) -> List<Stage> { course.clouds.map(cloud => cloud.stage) }
@@ -32,8 +32,8 @@ test "each night has the first one's stages, and its own count of birds and pink
 ) {
   course = new_sky(number, night)
   expect course.night == night and course.flocks.size == [6, 7, 8, 9, 10, 11, 12][night - 1]
-  expect course.clouds.count(cloud => cloud.is_wisp) == [4, 4, 5, 5, 6, 6, 7][night - 1]
-  expect not course.clouds[0].is_wisp and course.final_cloud().stage == :home
+  expect course.clouds.count(cloud => cloud.is_pink) == [4, 4, 5, 5, 6, 6, 7][night - 1]
+  expect not course.clouds[0].is_pink and course.final_cloud().stage == :home
   expect stages(course).sorted_by(stage => Int(stage))
     == stages(new_sky(1)).sorted_by(stage => Int(stage))
 }
@@ -93,7 +93,7 @@ test "no cloud covers a gust in a sky that was once dealt two leaps in a row" {
 // All of a layout, with no name of a field or a case in it, so that renaming one changes nothing.
 fn in_numbers(course: Sky) -> Text {
   clouds = course.clouds.map(
-    cloud => (cloud.x, cloud.height, Int(cloud.stage), cloud.heading.sign, cloud.is_wisp)
+    cloud => (cloud.x, cloud.height, Int(cloud.stage), cloud.heading.sign, cloud.is_pink)
   )
   rainbows =
     course.rainbows.map(rainbow => (rainbow.left, rainbow.right, rainbow.height, rainbow.exit.sign))

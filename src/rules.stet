@@ -43,7 +43,7 @@ spec fn hangs_from(toy: Yoyo, cloud: Cloud) -> Bool {
 }
 
 spec fn has_dissolved(descent: Game, index: Int) -> Bool {
-  descent.wisp_ends.get(index) is some(end) and end <= descent.now
+  descent.pink_cloud_ends.get(index) is some(end) and end <= descent.now
 }
 
 // The cloud is just overhead, is still there, and isn't the one that the yo-yo last left.
@@ -81,20 +81,20 @@ spec fn begins_rescue(before: Game, after: Game) -> Bool {
   after.yoyo.state is :carried and before.yoyo.state is not :carried
 }
 
-// A wisp ends three seconds after it's first hooked. Only a miss changes that, and forms them all
-// again.
-spec fn keeps_wisps_time(before: Game, after: Game) -> Bool {
+// A pink cloud ends three seconds after it's first hooked. Only a miss changes that, and forms them
+// all again.
+spec fn keeps_pink_clouds_time(before: Game, after: Game) -> Bool {
   every index, cloud in after.sky.clouds {
-    end = after.wisp_ends.get(index)
+    end = after.pink_cloud_ends.get(index)
     if begins_rescue(before, after) {
       end is none
-    } else if cloud.is_wisp
+    } else if cloud.is_pink
         and index == after.last_cloud
         and takes_hold(before, after)
-        and not before.wisp_ends.has(index) {
+        and not before.pink_cloud_ends.has(index) {
       end is some(tick) and tick == before.now + 3 * second
     } else {
-      end == before.wisp_ends.get(index)
+      end == before.pink_cloud_ends.get(index)
     }
   }
 }
@@ -126,10 +126,10 @@ spec fn rescues_only_misses(before: Game, after: Game) -> Bool {
   }
 }
 
-// The last firm cloud is the last one hooked that isn't a wisp.
+// The last firm cloud is the last one hooked that isn't a pink cloud.
 spec fn remembers_firm_cloud(before: Game, after: Game) -> Bool {
-  is_on_wisp = after.sky.clouds[after.last_cloud].is_wisp
-  after.last_firm_cloud == if is_on_wisp { before.last_firm_cloud } else { after.last_cloud }
+  is_on_pink_cloud = after.sky.clouds[after.last_cloud].is_pink
+  after.last_firm_cloud == if is_on_pink_cloud { before.last_firm_cloud } else { after.last_cloud }
 }
 
 spec fn rests_on(toy: Yoyo, cloud: Cloud) -> Bool {
@@ -201,7 +201,8 @@ spec fn nothing_is_passed_over(before: Game, after: Game) -> Bool {
   throw_hooks and birds_knock and birds_spoil_shave and miss_is_rescued
 }
 
-// Unless the player lets go, only a bird, a wisp's end or the ground takes the yo-yo off a cloud.
+// Unless the player lets go, only a bird, a pink cloud's end or the ground takes the yo-yo off a
+// cloud.
 spec fn keeps_its_cloud(before: Game, after: Game) -> Bool {
   if before.yoyo.state.is_hooked and not after.yoyo.state.is_hooked {
     meets_bird(before, after)

@@ -1,7 +1,7 @@
 // Draws the sky and everything in it.
 import colors { ColorSupport }
 import extra/tui { Frame }
-import ./game { Game, wisp_life }
+import ./game { Game, pink_cloud_life }
 import ./picture { Picture }
 import ./scenery
 import ./sky { Flock, Gust, Rainbow }
@@ -92,20 +92,21 @@ pub proof fn view_slides(
   claim 0 <= slide <= pixels(b.yoyo.x) - pixels(a.yoyo.x)
 }
 
-// A cloud lights up while a throw would hook it. A wisp has holes, and gets more as it dissolves.
+// A cloud lights up while a throw would hook it. A pink cloud has holes, and gets more as it
+// dissolves.
 fn draw_cloud(edit picture: Picture, descent: Game, index: Int) {
   cloud = descent.sky.clouds[index]
   can_hook = descent.ending is none and descent.yoyo.state is :loose and descent.yoyo.unwound == 0
   is_lit = can_hook and descent.cloud_in_reach() == index
-  life = descent.time_left_in(index) else wisp_life
-  percent_left = if cloud.is_wisp { (85 * life).ceil_div(wisp_life) } else { 100 }
+  life = descent.time_left_in(index) else pink_cloud_life
+  percent_left = if cloud.is_pink { (85 * life).ceil_div(pink_cloud_life) } else { 100 }
   left = pixels(cloud.x - sky.cloud_radius)
   top = pixels(cloud.height) + rim + sprites.cloud.size
   for down, line in sprites.cloud {
     for across, spot in line {
       ink = spot else continue
       if scenery.speckle(across, down) % 100 >= percent_left { continue }
-      tint = if is_lit { :lit_cloud } else if cloud.is_wisp { :wisp } else { ink }
+      tint = if is_lit { :lit_cloud } else if cloud.is_pink { :pink_cloud } else { ink }
       picture.dot(left + across, top - down, tint)
     }
   }

@@ -157,7 +157,13 @@ type CloudLook = firm | pink | yellow
 // White is left out, since birds and the yo-yo have it too.
 fn cloud_look(color: Color) -> CloudLook? {
   if color == Ink.cloud.full or color == Ink.cloud_shadow.full { return :firm }
-  if color == Ink.wisp.full { :pink } else if color == Ink.lit_cloud.full { :yellow } else { none }
+  if color == Ink.pink_cloud.full {
+    :pink
+  } else if color == Ink.lit_cloud.full {
+    :yellow
+  } else {
+    none
+  }
 }
 
 // A cloud is drawn from three to seven pixels above the axle of a yo-yo that's perched there.
@@ -170,11 +176,11 @@ fn expect_no_false_clouds(look: Look) {
     ) else panic("the game has no cloud at {x}, {height}")
     expect look.game.time_left_in(index) != 0
     expect seen
-      == if index == in_reach { :yellow } else if clouds[index].is_wisp { :pink } else { :firm }
+      == if index == in_reach { :yellow } else if clouds[index].is_pink { :pink } else { :firm }
   })
 }
 
-// Its widest row spans all that a throw can hook. A wisp has holes, but only a few until it's
+// Its widest row spans all that a throw can hook. A pink cloud has holes, but only a few until it's
 // hooked.
 fn expect_every_cloud(look: Look) {
   for index, cloud in look.game.sky.clouds {
@@ -186,7 +192,7 @@ fn expect_every_cloud(look: Look) {
       if cloud_look(look.color(x, height)) is none { holes += 1 }
     }
 
-    expect holes <= if cloud.is_wisp { 6 } else { 0 }
+    expect holes <= if cloud.is_pink { 6 } else { 0 }
   }
 }
 
@@ -200,9 +206,9 @@ test "each cloud is drawn where it can be hooked, and is yellow just while it wo
 }
 
 // The yo-yo has just been let go from the top cloud, toward a pink one.
-fn drop_toward_wisp(wait: Int = 0) -> Game {
-  wisp = Cloud { x: 40 * pixel, height: -34 * pixel, is_wisp: true }
-  clouds: List<Cloud> = [Cloud { x: 40 * pixel, height: 0 }, wisp]
+fn drop_toward_pink_cloud(wait: Int = 0) -> Game {
+  pink = Cloud { x: 40 * pixel, height: -34 * pixel, is_pink: true }
+  clouds: List<Cloud> = [Cloud { x: 40 * pixel, height: 0 }, pink]
   var descent = Game.new(sky.Sky { clouds, ground: -200 * pixel })
   for _ in 0..wait { descent.advance() }
   descent.act(:drop)
@@ -218,7 +224,7 @@ fn cloud_pixels(descent: Game, kind: CloudLook) -> Int {
 }
 
 test "in each tick of a fall past a cloud, it's yellow only if a throw would hook it" {
-  var descent = drop_toward_wisp(), ticks_lit = 0
+  var descent = drop_toward_pink_cloud(), ticks_lit = 0
   while descent.yoyo.state is not :perched {
     is_lit = cloud_pixels(descent, :yellow) > 0
     expect is_lit == (cloud_hooked_by_throw(descent) is not none)
@@ -230,15 +236,15 @@ test "in each tick of a fall past a cloud, it's yellow only if a throw would hoo
 }
 
 test "a cloud that's in reach when bedtime comes isn't left yellow" {
-  var early = drop_toward_wisp()
+  var early = drop_toward_pink_cloud()
   while cloud_hooked_by_throw(early) is none { early.advance() }
-  var late = drop_toward_wisp(wait: early.ticks_to_bedtime())
+  var late = drop_toward_pink_cloud(wait: early.ticks_to_bedtime())
   while late.ending is none { late.advance() }
   expect late.yoyo == early.yoyo and cloud_pixels(late, :yellow) == 0
 }
 
 test "a pink cloud thins out while it holds the yo-yo, is gone when it drops it, and comes back" {
-  var descent = drop_toward_wisp(), counts = List<Int>()
+  var descent = drop_toward_pink_cloud(), counts = List<Int>()
   whole = cloud_pixels(descent, :pink)
   while descent.last_cloud == 0 {
     descent.act(:throw)

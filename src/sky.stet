@@ -18,13 +18,13 @@ pub table Stage | depth: Int | room: Int {
 }
 
 // `height` is where a wound-up yo-yo hangs, and `heading` is the way that its stage sets off. A
-// wisp dissolves soon after it's hooked.
+// pink cloud dissolves soon after it's hooked.
 pub data Cloud {
   x: Int,
   height: Int,
   stage: Stage = :drop,
   heading: Heading = :right,
-  is_wisp: Bool = false,
+  is_pink: Bool = false,
 }
 
 pub fn Cloud.covers(self, x: Int) -> Bool { (x - @x).abs() <= cloud_radius }
@@ -59,7 +59,7 @@ pub data Sky {
   flocks: List<Flock> = [],
   ground: Int,
   night: Night = 1,
-} where clouds.size > 0 and not clouds[0].is_wisp
+} where clouds.size > 0 and not clouds[0].is_pink
 
 // The child stands on the ground below the last cloud, and holds a hand this far up.
 pub const child_reach = 14 * pixel

@@ -4,10 +4,10 @@ import ./game { Game }
 import ./marks { Marks }
 import ./nights { Night }
 
-pub data Course { sky_number: u32, night: Night }
+pub data SkyAndNight { sky_number: u32, night: Night }
 
 // `bests` has no default, so that other JSON isn't taken for an empty book.
-pub type Book { pub readonly bests: Map<Course, Marks> }
+pub type Book { pub readonly bests: Map<SkyAndNight, Marks> }
   // **No record is lost or made worse.**
   claim every pub method { keeps_records(old self, self) }
 
@@ -18,9 +18,7 @@ spec fn is_as_good(a: Marks, b: Marks) -> Bool {
 }
 
 pub spec fn keeps_records(before: Book, after: Book) -> Bool {
-  every course, had in before.bests {
-    after.bests.get(course) is some(has) and is_as_good(has, had)
-  }
+  every key, had in before.bests { after.bests.get(key) is some(has) and is_as_good(has, had) }
 }
 
 // Which of a landing's marks are new bests.
@@ -29,7 +27,7 @@ pub data News { time: Bool, score: Bool, medal: Bool }
 pub fn Book.new() -> Book { Book { bests: Map() } }
 
 pub fn Book.best(self, sky_number: u32, night: Night) -> Marks? {
-  @bests.get(Course { sky_number, night })
+  @bests.get(SkyAndNight { sky_number, night })
 }
 
 // The first night that isn't yet won, or the last if they all are.
@@ -53,9 +51,9 @@ pub fn Book.record(edit self, sky_number: u32, descent: Game) -> News {
 
   // **Only real landings.** Each best is the one that it had or this landing's, and no other sky or
   // night changes.
-  spec here = Course { sky_number, night: descent.sky.night }
+  spec here = SkyAndNight { sky_number, night: descent.sky.night }
   spec landing = marks.of_landing(descent)
-  claim every other: Course {
+  claim every other: SkyAndNight {
     other == here or @bests.get(other) == (old @bests).get(other)
   }
 
@@ -77,9 +75,9 @@ pub fn Book.record(edit self, sky_number: u32, descent: Game) -> News {
       and result.medal == (Int(landing.medal) > Int(had.medal))
   }
 
-  (course, earned) = (Course { sky_number, night: descent.sky.night }, marks.of_landing(descent))
-  edit best = @bests.get(course) else {
-    @bests[course] = earned
+  (key, earned) = (SkyAndNight { sky_number, night: descent.sky.night }, marks.of_landing(descent))
+  edit best = @bests.get(key) else {
+    @bests[key] = earned
     return News { time: true, score: true, medal: true }
   }
 

@@ -7,7 +7,12 @@ test "each best is kept separately, a first landing sets all three, and a tie is
   expect book.record(3, slow) == News { time: false, score: false, medal: false }
   expect book.best(3, 1) == marks.of_landing(slow)
 
-  book.bests[Course { sky_number: 3, night: 1 }] = Marks { ticks: 3000, score: 9000, medal: :gold }
+  book.bests[SkyAndNight { sky_number: 3, night: 1 }] = Marks {
+    ticks: 3000,
+    score: 9000,
+    medal: :gold,
+  }
+
   expect book.record(3, quick) == News { time: true, score: false, medal: false }
   expect book.best(3, 1) == Marks { ticks: quick.now, score: 9000, medal: :gold }
   expect book.best(3, 2) is none and book.best(4, 1) is none

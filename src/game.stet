@@ -98,7 +98,7 @@ pub fn Game.new(take course: Sky, chosen_cloud: Size = 0) -> Game {
   claim every index in result.start_cloud + 1..=chosen_cloud { result.sky.clouds[index].is_pink }
 
   // It's wound up and at rest there, with all of its time and nothing counted.
-  claim identical(result.sky, old course) and result.now == 0 and result.tricks.landed.is_empty()
+  claim identical(result.sky, old course) and result.now == 0 and result.tricks.counted.is_empty()
   claim result.birds_bumped.is_empty() and result.tumbles == 0
   claim result.last_cloud == result.start_cloud and result.lowest_cloud == result.start_cloud
   claim rests_on(result.yoyo, result.sky.clouds[result.start_cloud])
@@ -194,7 +194,7 @@ pub fn Game.advance(edit self) {
   is_caught = @is_caught()
   @now += 1
   if is_caught {
-    @tricks.land_pending()
+    @tricks.count_pending()
     @ending = :landed
   } else if @now == @sky.bedtime() {
     @ending = :too_late
@@ -273,7 +273,7 @@ fn Game.try_hook(edit self) {
 
   // A stage that's played again earns nothing more.
   @tricks.watch_catch(fall)
-  if index > @lowest_cloud { @tricks.land_pending() } else { @tricks.lose_pending() }
+  if index > @lowest_cloud { @tricks.count_pending() } else { @tricks.lose_pending() }
   @lowest_cloud = max(@lowest_cloud, index)
 
   if not cloud.is_pink {

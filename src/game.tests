@@ -254,7 +254,7 @@ pub fn made_up_landing(night: Night, ticks: Size, tumbles: Size, counted: [Trick
   (game.now, game.tumbles, game.ending) = (ticks, tumbles, :landed)
   for trick in counted {
     game.tricks.note(trick)
-    game.tricks.land_pending()
+    game.tricks.count_pending()
   }
 
   game
@@ -298,7 +298,7 @@ test "a plain drop is no trick, a long hold is a Sleeper, and a late hook is a S
     var game = unwound_in(two_clouds())
     game.wait(hold)
     game.let_go_and_throw(delay)
-    expect game.last_cloud == 1 and game.tricks.landed == expected
+    expect game.last_cloud == 1 and game.tricks.counted == expected
   }
 }
 
@@ -308,7 +308,7 @@ test "a tumble loses the tricks since the last cloud" {
   expect game.tricks.pending == [:sleeper]
   game.act(:drop)
   game.wait_for(:perched)
-  expect game.tricks.pending.is_empty() and game.tricks.landed.is_empty()
+  expect game.tricks.pending.is_empty() and game.tricks.counted.is_empty()
 }
 
 test "so does a bird" {
@@ -357,7 +357,7 @@ test "spinning up, climbing back and leaping are three tricks" {
   game.wait_for(:perched)
   game.act(:push(:left))
   game.let_go_and_throw(20)
-  expect game.tricks.landed == [:pinwheel, :gravity_pull, :breakaway]
+  expect game.tricks.counted == [:pinwheel, :gravity_pull, :breakaway]
   expect game.tricks.points() == 190
 }
 
@@ -373,7 +373,7 @@ test "a leap's fall is too short for a Shooting Star, even with the last throw t
     var game = copy leaping
     game.let_go_and_throw(delay)
     if game.last_cloud == 1 { hooking_delays.push(delay) }
-    expect not game.tricks.landed.has(:shooting_star)
+    expect not game.tricks.counted.has(:shooting_star)
   }
 
   expect hooking_delays.last() == 33
@@ -388,7 +388,7 @@ test "only a long roll is Walk the Dog" {
     game.act(:push(:right))
     game.wait_for(:loose)
     game.let_go_and_throw(25)
-    expect game.last_cloud == 1 and game.tricks.landed.has(:walk_the_dog) == (length == 22)
+    expect game.last_cloud == 1 and game.tricks.counted.has(:walk_the_dog) == (length == 22)
   }
 }
 
@@ -412,17 +412,17 @@ test "a pink cloud's last moments are a Last Gasp, and the stage above it pays o
     game.wait(second)
 
     // It held at the string's end for most of the pink cloud's life, which is a Sleeper too.
-    expect game.tricks.pending == [:sleeper, :last_gasp] and game.tricks.landed == [:shooting_star]
+    expect game.tricks.pending == [:sleeper, :last_gasp] and game.tricks.counted == [:shooting_star]
     game.wait_for(:perched)
   }
 }
 
-test "the child's catch lands the last stage's tricks" {
+test "the child's catch counts the last stage's tricks" {
   var game = unwound_in(last_cloud_only())
   game.wait(3 * second)
   game.act(:drop)
   game.wait(2 * second)
-  expect game.ending == :landed and game.tricks.landed == [:sleeper]
+  expect game.ending == :landed and game.tricks.counted == [:sleeper]
 }
 
 // This says rule 1 without the code's own idea of energy, and over a whole game.
@@ -559,7 +559,7 @@ fn Game.advance_judging_shaves(edit self, edit touched: Sightings) {
   // Short of a hit, a bird changes nothing else.
   if touching.is_empty() or not can_be_hit {
     expect @yoyo == birdless.yoyo and @birds_bumped == birdless.birds_bumped
-    expect @tricks.landed == birdless.tricks.landed
+    expect @tricks.counted == birdless.tricks.counted
     expect @tricks.pending.filter(trick => trick != :close_shave)
       == birdless.tricks.pending.filter(trick => trick != :close_shave)
   }

@@ -54,7 +54,7 @@ test "the gauges show speed both down and sideways, and the tricks that have cou
     expect shown.contains("SPEED ■") == (toy.fall > 0 or toy.glide > 0)
     expect shown.contains("SPIN ■") == (toy.spin > 0)
     expect shown.contains("WOUND ■■■■■■■■") == (toy.unwound == 0)
-    expect shown.ends_with("TRICKS {descent.tricks.landed.sum(trick => trick.points)}")
+    expect shown.ends_with("TRICKS {descent.tricks.counted.sum(trick => trick.points)}")
   })
 }
 
@@ -70,7 +70,7 @@ test "the top line gives 50 for a Sleeper, 120 for a Shooting Star and 100 for a
   (number, script, tenths, trick, points) = cases[each(0..4)]
   var player = Player.in_sky(number)
   player.play_until(script, tenths)
-  expect player.app.game.tricks.landed.last() == trick
+  expect player.app.game.tricks.counted.last() == trick
   expect player.first_line().ends_with("TRICKS {points}")
 }
 

@@ -23,7 +23,7 @@ pub fn time_points(descent: Game) -> Int { spare_seconds(descent) * points_per_s
 
 pub fn of_landing(descent: Game) -> Marks {
   spec is_clean = descent.tumbles == 0 and descent.birds_bumped.size == 0
-  spec kinds = Trick.all.count(kind => descent.tricks.landed.has(kind))
+  spec kinds = Trick.all.count(kind => descent.tricks.counted.has(kind))
   claim (result.medal == :bronze) == not is_clean
   claim (result.medal == :gold) == (is_clean and kinds >= 6)
   claim result.ticks == descent.now
@@ -35,6 +35,6 @@ pub fn of_landing(descent: Game) -> Marks {
 
 fn medal_for(descent: Game) -> Medal {
   if descent.tumbles > 0 or not descent.birds_bumped.is_empty() { return :bronze }
-  kinds = Trick.all.count(kind => descent.tricks.landed.has(kind))
+  kinds = Trick.all.count(kind => descent.tricks.counted.has(kind))
   if kinds >= tricks_for_gold { :gold } else { :silver }
 }

@@ -15,7 +15,7 @@ test "from cloud 13, tricks count, a miss goes to the last firm cloud, and r goe
   player.press("\r")
   player.play_until(leap_and_miss, tenths: 74)
   expect player.app.game.last_cloud + 1 == 14 and player.first_line().ends_with("TRICKS 160")
-  expect player.app.game.tricks.landed == [:gravity_pull, :breakaway]
+  expect player.app.game.tricks.counted == [:gravity_pull, :breakaway]
   player.play_until(leap_and_miss, tenths: 110)
   player.expect_at_rest_under(14)
   expect player.app.game.tumbles == 1 and player.first_line().ends_with("TRICKS 160")

@@ -28,13 +28,13 @@ pub fn landing(sky_number: u32, descent: Game, news: News?) -> Card {
   ]
 
   for trick in Trick.all {
-    count = descent.tricks.landed.count(landed => landed == trick)
+    count = descent.tricks.counted.count(other => other == trick)
     if count > 0 {
       lines.push(line(entry("★ {trick.title} ×{count}", "{count * trick.points}")))
     }
   }
 
-  if descent.tricks.landed.is_empty() { lines.push(line("No tricks")) }
+  if descent.tricks.counted.is_empty() { lines.push(line("No tricks")) }
   lines.push(heading(entry("Score", "{earned.score}")))
   footnote = match news {
     some(bests) => new_bests(bests)

@@ -25,12 +25,12 @@ fn lines_of_report(game: Game) -> List<Text> {
   sight.card_lines(frame).map(line => sight.with_single_spaces(line))
 }
 
-fn expect_true_report(ticks: Ticks, tumbles: u8, landed: [Trick]) {
+fn expect_true_report(ticks: Ticks, tumbles: u8, counted: [Trick]) {
   ms = ticks * 40
   spare_seconds = (150_000 - ms) / 1000
   var score = 10 * spare_seconds
   time = "{ms / 60_000}:{(ms % 60_000 / 1000).zero_pad(2)}.{(ms % 1000 / 10).zero_pad(2)}"
-  medal = if tumbles > 0 { "Bronze" } else if Set.of(landed).size < 6 { "Silver" } else { "Gold" }
+  medal = if tumbles > 0 { "Bronze" } else if Set.of(counted).size < 6 { "Silver" } else { "Gold" }
   var expected: List<Text> = [
     "Caught, in {time}! {medal}",
     "{tumbles} tumble{if tumbles == 1 { "" } else { "s" }}, 0 birds bumped",
@@ -38,22 +38,23 @@ fn expect_true_report(ticks: Ticks, tumbles: u8, landed: [Trick]) {
   ]
 
   for kind in Trick.all {
-    times = landed.filter(trick => trick == kind)
+    times = counted.filter(trick => trick == kind)
     points = times.sum(trick => trick.points)
     if not times.is_empty() { expected.push("★ {kind.title} ×{times.size} {points}") }
     score += points
   }
 
-  if landed.is_empty() { expected.push("No tricks") }
-  expect lines_of_report(made_up_landing(1, ticks, tumbles, landed)) == expected + ["Score {score}"]
+  if counted.is_empty() { expected.push("No tricks") }
+  expect lines_of_report(made_up_landing(1, ticks, tumbles, counted))
+    == expected + ["Score {score}"]
 }
 
 test "the report gives the true time, medal, tumbles, tricks and score" (
   ticks: Ticks,
   tumbles: u8,
-  landed: List<Trick>,
+  counted: List<Trick>,
 ) {
-  expect_true_report(ticks, tumbles, landed)
+  expect_true_report(ticks, tumbles, counted)
 }
 
 test "gold takes six different tricks, however many there are of five" {
@@ -72,7 +73,7 @@ test "a whole game, played by its keys, ends in a report of its time and tricks"
   player.type_moves(pilot.finish(edit unseen, 6))
   expect player.app.game == unseen
   report = player.screen()
-  expect unseen.now == 1093 and unseen.tricks.landed.size == 7
+  expect unseen.now == 1093 and unseen.tricks.counted.size == 7
   lines: List<Str> = [
     "Caught, in 0:43.72!",
     "0 tumbles, 0 birds bumped",

@@ -245,7 +245,7 @@ spec fn counts_tricks_fairly(before: Game, after: Game) -> Bool {
     and after.last_cloud > before.lowest_cloud
   has_mishap = begins_rescue(before, after) or after.birds_bumped != before.birds_bumped
   after.lowest_cloud == (if is_new_cloud { after.last_cloud } else { before.lowest_cloud })
-    and (is_new_cloud or after.ending == :landed or after.tricks.landed == before.tricks.landed)
+    and (is_new_cloud or after.ending == :landed or after.tricks.counted == before.tricks.counted)
     and (not has_mishap or after.tricks.pending.is_empty())
 }
 
@@ -262,7 +262,7 @@ spec fn shaves_only_by_missing(before: Game, after: Game) -> Bool {
 
 // A trick that has counted is never taken away.
 spec fn keeps_counted_tricks(before: Game, after: Game) -> Bool {
-  every at, trick in before.tricks.landed { after.tricks.landed.get(at) == trick }
+  every at, trick in before.tricks.counted { after.tricks.counted.get(at) == trick }
 }
 
 spec fn is_at_hand(descent: Game) -> Bool {

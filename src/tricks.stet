@@ -19,8 +19,8 @@ const long_roll = 20 * pixel
 const fast_catch = 22 * pixel
 
 pub type Tally {
-  pub readonly landed: List<Trick> = [],
-  pub readonly pending: List<Trick> = [],
+  pub readonly counted: List<Trick> = [],
+  pub readonly pending: List<Trick> = [],  // made since the last cloud, and still to count
   ticks_held: Int = 0,
   distance_rolled: Int = 0,
   has_fully_unwound: Bool = false,
@@ -30,7 +30,7 @@ pub type Tally {
 
 pub fn Tally.new() -> Tally { Tally {} }
 
-pub fn Tally.points(self) -> Int { @landed.sum(trick => trick.points) }
+pub fn Tally.points(self) -> Int { @counted.sum(trick => trick.points) }
 
 pub fn Tally.note(edit self, trick: Trick) { @pending.push_unique(trick) }
 
@@ -63,16 +63,16 @@ pub fn Tally.watch_catch(edit self, fall: Int) {
   if fall >= fast_catch { @note(:shooting_star) }
 }
 
-pub fn Tally.land_pending(edit self) {
-  claim @landed == old @landed + old @pending and @pending.is_empty()
+pub fn Tally.count_pending(edit self) {
+  claim @counted == old @counted + old @pending and @pending.is_empty()
 
-  self = Tally { landed: @landed + @pending }
+  self = Tally { counted: @counted + @pending }
 }
 
 pub fn Tally.lose_pending(edit self) {
-  claim @landed == old @landed and @pending.is_empty()
+  claim @counted == old @counted and @pending.is_empty()
 
-  self = Tally { landed: @landed }
+  self = Tally { counted: @counted }
 }
 
 test "each trick is worth what README.md says" {

@@ -11,15 +11,19 @@ const throw_time = 12
 
 // A bird touches the yo-yo if their middles are this close.
 const bird_radius = 3 * pixel
-const close_shave_radius = 4500
+const close_shave_radius = 9 * pixel / 2
 
 // How long a pink cloud lasts once it's hooked.
 pub const pink_cloud_life = 3 * second
-const last_gasp_time = 15
+
+// Being on a pink cloud with no more than this left of it is a Last Gasp.
+const last_gasp_time = 3 * second / 5
 
 // The yo-yo never falls this far in a tick, so it can't slip through the hand.
 const hand_size = 3 * pixel
-const child_pace = 400
+
+// How far the child walks in a tick.
+const child_pace = 2 * pixel / 5
 
 pub type Ending = landed | too_late
 pub type Action = drop | climb | throw | push(Heading)

@@ -36,7 +36,7 @@ pub data Rainbow { left: Int, right: Int, height: Int, exit: Heading }
 pub data Gust { left: Int, right: Int, bottom: Int, top: Int, heading: Heading }
 
 // How far a bird flies in a tick.
-const bird_pace = 500
+const bird_pace = pixel / 2
 
 // An endless line of birds, evenly spaced. One of them starts at `start`.
 pub data Flock { height: Int, heading: Heading, spacing: Int, start: Int } where spacing > 0

@@ -24,7 +24,7 @@ pub const leap_speed = 6 * pixel
 // A gust blows it no faster than this.
 const gust_speed = 8 * pixel
 
-// These are for one tick.
+// These are for one tick, in thousandths of a pixel like all lengths and energies.
 const gravity = 40
 const spin_lost_holding = 60
 const slowest_climb = 200

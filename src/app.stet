@@ -12,7 +12,7 @@ pub type App {
   pub readonly sky_number: u32,
   pub readonly game: Game,
   pub readonly camera: Int,  // the height at the top of the screen
-  pub readonly is_paused: Bool = true,
+  pub readonly is_paused: Bool = false,
   pub readonly card_side: Side = :keys,   // on a screen that can show only one
   pub readonly trouble: Trouble? = none,  // with the book, as of the last pause
   pub readonly news: News? = none,        // once a landing has been saved
@@ -28,7 +28,7 @@ pub type App {
       and @game.start_cloud == old @game.start_cloud
   }
 
-// It starts paused, which shows the instructions.
+// The clock is already running.
 pub fn App.new(sky_number: u32, night: Night = 1, cloud: Size = 0) -> App {
   claim result.sky_number == sky_number and result.game.now == 0
   claim identical(result.game.sky, layout.new_sky(sky_number, night))
@@ -36,6 +36,13 @@ pub fn App.new(sky_number: u32, night: Night = 1, cloud: Size = 0) -> App {
 
   descent = Game.new(layout.new_sky(sky_number, night), cloud)
   App { sky_number, camera: best_camera(descent), game: descent }
+}
+
+// How the program opens. The instructions are a pause before the first tick.
+pub fn App.at_instructions(sky_number: u32, night: Night, cloud: Size, file: BookFile) -> App {
+  var opened = App.new(sky_number, night, cloud)
+  opened.pause(file)
+  opened
 }
 
 // On the string, the player needs to see both its cloud and the next one.
@@ -79,7 +86,7 @@ pub fn App.start(edit self, sky_number: u32, night: Night, cloud: Size = 0) {
   claim @sky_number == sky_number and identical(@game.sky, layout.new_sky(sky_number, night))
   claim identical(@game, Game.new(layout.new_sky(sky_number, night), cloud))
 
-  self = App { ..App.new(sky_number, night, cloud), is_paused: false }
+  self = App.new(sky_number, night, cloud)
 }
 
 pub fn App.act(edit self, action: Action) {

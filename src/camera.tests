@@ -17,7 +17,6 @@ fn is_near_side(state: App) -> Bool { not 8 * pixel < state.game.yoyo.x < 72 * p
 // past the sky's sides. Each look has its own size of picture, from that of a 60 by 16 screen up.
 fn look_in_on_game(number: u32, look: fn(App, (Int, Int))) {
   var rng = random.new(number), state = App.new(number, pilot.any_night(number))
-  state.resume()
   for _ in 0..60 * second {
     play_carelessly(edit state, edit rng)
     if rng.below(if is_near_side(state) { 5 } else { 25 }) > 0 { continue }

@@ -62,7 +62,6 @@ test "at any height and hour, nothing in play has the color of the sky behind it
   var rng = random.new(number)
   for cloud in [0, rng.between(1, 13), 14] {
     var state = App.new(number, night, cloud)
-    state.resume()
     for _ in 0..rng.below(state.game.sky.bedtime()) { state.advance() }
     for _ in 0..6 {
       marks = marks_in(state, (rng.between(60, 100), rng.between(14, 40)), palette, is_in_play)
@@ -75,7 +74,6 @@ test "at any height and hour, nothing in play has the color of the sky behind it
 test "at every hour, the child's hand and face are plain to see, wherever on the screen" {
   palette = sight.any_palette()
   var state = App.new(6, 7, cloud: 14)
-  state.resume()
   for _ in 0..=state.game.sky.bedtime() + 2 * second by 2 * second {
     for rows in [27, 34, 90] {
       skin = marks_in(state, (80, rows), palette, color => color == Ink.skin.full)

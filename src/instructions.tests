@@ -1,18 +1,13 @@
 // The line that warns of a landing that won't be saved is tested in saving.tests and
 // practice.tests.
 import system { FakeDisk, FakeLog }
-import extra/term_ui as ui
-import ./app { App }
 import ./pilot
 import ./player { Columns, Player, Rows }
 
 with Fs, Disk, FileInfo, FileControl = FakeDisk.new(), Log = FakeLog.new()
 
 test "at 80 by 24 the instructions are one card, in any sky" {
-  var player = Player {
-    app: App.new(each(1, 4294967295), each(1, 7)),
-    session: ui.Session.new((80, 24)),
-  }
+  var player = Player.at_cloud(each(1, 4294967295), each(1, 7), cloud: 1)
 
   expect player.card().size == 19 and player.card().last() == "Enter starts · b shows the book"
 }
@@ -34,10 +29,12 @@ test "a small screen's title and keys are brief, and only it says where the yo-y
 }
 
 test "a small screen has all of the instructions, before Enter and in a pause" {
-  var player = Player {
-    app: App.new(each(1, 4294967295), each(1, 7)),
-    session: ui.Session.new(each((60, 16), (70, 20), (79, 23))),
-  }
+  var player = Player.at_cloud(
+    each(1, 4294967295),
+    each(1, 7),
+    cloud: 1,
+    size: each((60, 16), (70, 20), (79, 23)),
+  )
 
   player.expect_whole_instructions()
   player.press("\r")
@@ -67,7 +64,7 @@ test "at any size, the instructions and the choices are whole" (
   rows: Rows,
 ) {
   night = pilot.any_night(number)
-  var player = Player { app: App.new(number, night), session: ui.Session.new((columns, rows)) }
+  var player = Player.at_cloud(number, night, cloud: 1, size: (columns, rows))
   for _ in 0..2 {
     first = player.card()
     player.expect_whole_instructions()

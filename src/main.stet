@@ -55,8 +55,7 @@ fn main() -> u8 {
   options = cli.read<Options>("yoyo") catch e { return cli.report(e) }
   file = BookFile { path: options.book?.path() else book_at_home() }
   night = options.night else file.opening_night(options.sky)
-  var app = App.new(options.sky, night, options.cloud - 1)
-  app.pause(file)
+  var app = App.at_instructions(options.sky, night, options.cloud - 1, file)
   ending = run_on_screen(edit app, file) catch e {
     return io.report(1, "yoyo: can't use the terminal: {e}")
   }

@@ -30,16 +30,20 @@ pub type Rows = Int where 16 <= it <= 30
 
 // ---- Starting
 
-pub fn Player.at_title(size: (Int, Int) = (80, 24)) -> Player {
-  Player { app: App.new(1), session: ui.Session.new(size) }
-}
-
 // It's at the instructions. `cloud` counts from 1, as the player does.
-pub fn Player.at_cloud(number: u32, night: Night, cloud: Int) -> Player {
-  var player = Player { app: App.new(number, night, cloud - 1), session: ui.Session.new((80, 24)) }
+pub fn Player.at_cloud(
+  number: u32,
+  night: Night,
+  cloud: Int,
+  size: (Int, Int) = (80, 24),
+) -> Player {
+  opened = App.at_instructions(number, night, cloud - 1, shelf())
+  var player = Player { app: opened, session: ui.Session.new(size) }
   _ = player.frame()
   player
 }
+
+pub fn Player.at_title(size: (Int, Int) = (80, 24)) -> Player { Player.at_cloud(1, 1, 1, size) }
 
 pub fn Player.new() -> Player {
   var player = Player.at_title()

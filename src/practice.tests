@@ -1,6 +1,5 @@
 // Games that start under a chosen cloud.
 import system { FakeDisk, FakeLog }
-import ./app { App }
 import ./pilot
 import ./player { Columns, Player, Rows }
 import ./scripts { clumsy, leap_and_miss }
@@ -81,7 +80,7 @@ test "a landing from a lower cloud leaves the book as it was, and Enter goes on 
 
 test "a start that pink clouds move up to the first is an ordinary game, and is recorded" {
   var player = Player.at_cloud(3, 7, cloud: 3)
-  expect player.app == App.new(3, 7)
+  expect player.app == Player.at_cloud(3, 7, cloud: 1).app
   player.press("\r")
   expect player.land().contains("─ New best: time, score, medal ─")
 }

@@ -57,7 +57,6 @@ fn Look.bottom(self) -> Int { @top - 2 * @screen.size + 1 }
 fn look_all_over(number: u32, check: fn(Look)) {
   var rng = random.new(number), state = App.new(number, pilot.any_night(number))
   moment_for_whole_sky = rng.below(10 * second)
-  state.resume()
   while state.is_playing() and state.game.now < 90 * second {
     if state.game.now == moment_for_whole_sky {
       whole = Look.of(state.game, state.camera, (84, 340))

@@ -95,7 +95,8 @@ pub fn App.act(edit self, action: Action) {
   if @is_playing() { @game.act(action) }
 }
 
-pub fn App.advance(edit self) {
+// One tick of play. A landing is saved before its report is drawn.
+pub fn App.tick(edit self, file: BookFile) {
   // The clock counts ticks of play, and a pause costs none.
   claim if not (old @is_paused) and old @game.ending is none {
     @game.now == old @game.now + 1
@@ -103,13 +104,6 @@ pub fn App.advance(edit self) {
     identical(self, old self)
   }
 
-  if not @is_playing() { return }
-  @game.advance()
-  @camera += (best_camera(@game) - @camera) / 6
-}
-
-// One tick of play. A landing is saved before its report is drawn.
-pub fn App.tick(edit self, file: BookFile) {
   // A landing from the first cloud is recorded once, in the tick that it happens, and under this
   // sky's number. No other is.
   spec can_set_record = old @game.ending is none and old @game.start_cloud == 0
@@ -121,6 +115,7 @@ pub fn App.tick(edit self, file: BookFile) {
   claim never uses files except [BookFile.record]
 
   if not @is_playing() { return }
-  @advance()
+  @game.advance()
+  @camera += (best_camera(@game) - @camera) / 6
   if @game.ending == :landed and not @game.is_practice() { @news = file.record(@sky_number, @game) }
 }

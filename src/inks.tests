@@ -5,6 +5,7 @@ import random
 import system { FakeDisk, FakeLog }
 import extra/tui { Color, Frame }
 import ./app { App }
+import ./book_file { shelf }
 import ./picture { Picture }
 import ./pilot
 import ./player { Player }
@@ -62,7 +63,7 @@ test "at any height and hour, nothing in play has the color of the sky behind it
   var rng = random.new(number)
   for cloud in [0, rng.between(1, 13), 14] {
     var state = App.new(number, night, cloud)
-    for _ in 0..rng.below(state.game.sky.bedtime()) { state.advance() }
+    for _ in 0..rng.below(state.game.sky.bedtime()) { state.tick(shelf()) }
     for _ in 0..6 {
       marks = marks_in(state, (rng.between(60, 100), rng.between(14, 40)), palette, is_in_play)
       expect not marks.is_empty() and marks.all(mark => mark.color != mark.sky)
@@ -80,7 +81,7 @@ test "at every hour, the child's hand and face are plain to see, wherever on the
       expect skin.size >= 4 and skin.all(mark => mark.is_plain_to_see())
     }
 
-    for _ in 0..2 * second { state.advance() }
+    for _ in 0..2 * second { state.tick(shelf()) }
   }
 }
 

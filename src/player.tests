@@ -152,7 +152,7 @@ pub fn look_at_any_size(number: u32, look: fn(edit Player)) {
       player.app.act(action)
     }
 
-    player.app.advance()
+    player.app.tick(player.file)
   }
 }
 

@@ -58,7 +58,7 @@ test "from any cloud, the view and the track's marker are there from the first p
     expect player.marker_row() == row
     player.press("\r")
     sight.expect_in_sight(sight.cells(player.frame()), descent)
-    for _ in 0..second { player.app.advance() }
+    for _ in 0..second { player.app.tick(player.file) }
     expect player.app.camera == camera and player.marker_row() == row
   }
 }

@@ -2,6 +2,7 @@ import random { Rng }
 import system { FakeDisk, FakeLog }
 import extra/tui { Color }
 import ./app { App }
+import ./book_file { shelf }
 import ./careless { Careless }
 import ./coach
 import ./game
@@ -34,7 +35,7 @@ pub fn play_carelessly(edit state: App, edit rng: Rng) {
   var hands = Careless { wrong_arrow_odds: 3 }
   hinted = coach.hint(state.game).action
   for action in hands.choose(hinted, state.game.now, edit rng) { state.act(action) }
-  state.advance()
+  state.tick(shelf())
 }
 
 // The tests below ask the game where a thing is, in the way that the yo-yo finds out, and compare

@@ -49,7 +49,7 @@ test "each letter does the same in either case, in play, in a pause and at the e
   match each(0..3) {
     0 => {}
     1 => lower.app.pause(shelf())
-    else => for _ in 0..150 * units.second { lower.app.advance() }
+    else => for _ in 0..150 * units.second { lower.app.tick(lower.file) }
   }
 
   var upper = Player { app: lower.app, session: ui.Session.new((80, 24)) }
@@ -93,7 +93,7 @@ test "the clock keeps real time, but a terminal that stalls costs only a tick" {
 
 test "at bedtime the game is lost, and r starts the same sky again" {
   var player = Player.new()
-  for _ in 0..150 * units.second { player.app.advance() }
+  for _ in 0..150 * units.second { player.app.tick(player.file) }
   expect player.screen().contains("BEDTIME 0:00") and player.screen().contains("at cloud 1 of 15")
   player.press("r")
   expect player.app.game == App.new(1).game and player.app.is_playing()

@@ -30,8 +30,7 @@ pub type App {
 
 // The clock is already running.
 pub fn App.new(sky_number: u32, night: Night = 1, cloud: Size = 0) -> App {
-  claim result.sky_number == sky_number and result.game.now == 0
-  claim identical(result.game.sky, layout.new_sky(sky_number, night))
+  claim result.sky_number == sky_number
   claim identical(result.game, Game.new(layout.new_sky(sky_number, night), cloud))
 
   descent = Game.new(layout.new_sky(sky_number, night), cloud)
@@ -83,7 +82,7 @@ pub fn App.close_book(edit self) { @page = none }
 pub fn App.resume(edit self) { @is_paused = false }
 
 pub fn App.start(edit self, sky_number: u32, night: Night, cloud: Size = 0) {
-  claim @sky_number == sky_number and identical(@game.sky, layout.new_sky(sky_number, night))
+  claim @sky_number == sky_number
   claim identical(@game, Game.new(layout.new_sky(sky_number, night), cloud))
 
   self = App.new(sky_number, night, cloud)

@@ -57,7 +57,6 @@ pub fn Book.record(edit self, sky_number: u32, descent: Game) -> News {
     other == here or @bests.get(other) == (old @bests).get(other)
   }
 
-  claim @bests.get(here) is some(has) and is_as_good(has, landing)
   claim @bests.get(here) == match (old @bests).get(here) {
     none => landing
     some(had) => Marks {

@@ -22,6 +22,23 @@ test "Space hooks the next cloud" {
   expect player.app.game.last_cloud == 1
 }
 
+test "README.md's first game hooks the second cloud, for a quick player or a slow one" {
+  (hold, reaction) = (each(0, 5 * units.second), each(0, units.second.ceil_div(3)))
+  var player = Player.at_title()
+  player.press("\r")
+  player.press(down)
+  while player.app.game.yoyo.state is :unwinding { player.wait(1) }
+  expect player.last_line() == "↓ lets go. Then Space hooks the next cloud."
+  player.wait(hold)
+  player.press(down)
+  while player.last_line().starts_with("Winding in") { player.wait(1) }
+  expect player.last_line().starts_with("Wound up!")
+  player.wait(reaction)
+  player.press(" ")
+  player.wait(units.second)
+  expect player.app.game.last_cloud == 1 and player.app.game.yoyo.state.is_hooked
+}
+
 test "Esc pauses, and no key in play throws the game away" {
   var player = Player.new()
   player.wait(10)

@@ -1,8 +1,5 @@
 # Notes
 
-## Open questions
-None.
-
 ## Rules that must always hold
 They hold on every night, and from whichever cloud the yo-yo starts.
 
@@ -39,68 +36,35 @@ They hold on every night, and from whichever cloud the yo-yo starts.
     a gust's marks. The hand and face are plain to see, even against the sunset.
 
 ## Other rules
-- The sky has no walls. The view follows the yo-yo out past either side and back, sliding just
-  enough to keep its middle about six columns from the edge. A wide screen may not slide at all.
-- A bird flies in front of the yo-yo and its gust. The gust's outermost mark can sway behind the
-  track, and a short screen cuts off its tail.
-- Spin runs down at the string's end and on a ledge, but keeps while the yo-yo is wound up under a
-  cloud. It has a limit, which is a full gauge.
-- The yo-yo can let go of its cloud, and its spin then pays to wind the loose string in. That takes
-  a third of the spin that climbing it would.
-- A scoot or a leap lets go of the cloud. The cloud that it last left can't be hooked again.
+These are the ones that neither SPEC.md nor README.md gives. SPEC.md's ledge is a rainbow.
+
+**The yo-yo**
+- Spin has a limit, which is a full gauge. It runs down on a rainbow as it does at the string's end,
+  but keeps while the yo-yo is wound up under a cloud. Winding in loose string takes a third of the
+  spin that climbing it would.
+- A scoot or a leap lets go of the cloud. The cloud that the yo-yo last left can't be hooked again,
+  and nor can a dissolved one, until that forms again after a tumble.
 - A throw stays out for about half a second, and can be made only in midair, off the cloud. A cloud
   turns yellow while a throw would hook it.
-- A miss is a free fall of 14 rows, running out of speed and spin on a ledge, or reaching the ground.
-- A miss costs time, all spin and the tricks not yet landed, and never the game: the rescuing gust
-  carries the yo-yo back to its last firm cloud, which at first is the one that it started under.
-- A bird takes all of the spin. It hits only the yo-yo, and flies through the string.
-- A bird counts once in a descent, however often it hits. Each other bird counts too, even one from
-  the same line. Starting again, or going to the next sky, counts from none.
-- A bird doesn't hit a yo-yo that's being rescued, or that's off its cloud with no spin, and so
-  isn't counted.
-- Any touch takes away a Close Shave that's waiting to count, whichever bird earned it. A touch that
-  isn't a hit takes away no other trick.
-- A bird that passes while the yo-yo is off its cloud with no spin earns no Close Shave.
-- A pink cloud lasts three seconds from when it's first hooked. Once it's gone it can't be hooked,
-  until it forms again after a miss. A sky's first cloud is never pink.
-- The child catches only a yo-yo that's wound up. A catch in the very last tick counts.
-- Each trick counts once between two clouds, when the second is first reached. A miss or a bird's
-  hit before then loses it.
+- A landing in the very last tick counts.
+
+**Birds and tricks**
+- A bird flies through the string, and through a yo-yo that's being rescued. Any other touch is a
+  bump, unless the yo-yo is off its cloud with no spin. Each bird counts once in a descent, however
+  often it hits.
+- Any touch, even one that isn't a bump, takes away a Close Shave that's waiting to count, whichever
+  bird earned it. Only a bump takes away other tricks. A yo-yo that's off its cloud with no spin
+  earns no Close Shave.
 - A Shooting Star is a hook made with the speed of a free fall of 11 rows or more, so a leap's last
   moment earns none.
-- The score is the tricks' points, and 10 for each whole second left before that night's bedtime.
+
+**Layouts**
 - Every night has the same 15 stages, with the child last. On night 1 the first seven come in the
   same order, to teach the game. Later nights have no fixed opening.
-- A stage has one line of birds at most, and it crosses the yo-yo's way. A leap has none, and
-  never follows another leap. On nights 2 to 7 any cloud but the first may be pink, even the last.
-- Dusk falls by the night's own bedtime.
-- In 16 colors the sky is plain blue, with no sunset, and dusk only brings out stars. The words are
-  light on black. The house is a black shape, and no scenery has any of the yo-yo's colors.
-- A night is won if the book has a record for it. The book is read afresh for each b and each n, so
-  they see another game's landings. If it can't be read, a sky opens on night 1.
-- A new best is one that beats the book as it is at the landing. A landing that wasn't saved has no
-  new bests, and isn't saved later, but Enter still starts the next night.
-- A save gives up if another game keeps the book to itself for five seconds.
-- With neither `--book` nor a home folder, the book can't be read or saved. Nor can a folder, a
-  pipe or a device. A missing folder isn't made for the book, so a landing there isn't saved.
-- A link to a book in a missing folder counts as a missing folder, and so does a home folder that's
-  named but isn't there. With no home folder at all, the book's page says that it can't be read.
-- The warning that a landing won't be saved is under the title, on both of a small screen's cards.
-  In practice, the line that names the starting cloud is there instead. Looking at the book creates
-  and changes nothing.
-- `--night` chooses only the first night played. Enter, r, n and the page's digits start the clock
-  at once.
-- `--cloud` lasts through r, and no further. Once Enter after a landing, n or a digit has started at
-  the top, r does too.
-- A game is practice if it really starts below the first cloud. One that pink clouds move up to the
-  first is an ordinary game, and its landing is saved.
-- In practice, the instructions and the report name the starting cloud, and say that the landing
-  isn't saved. Enter after it still starts the next night.
-- The track and the bedtime card measure the whole sky, wherever the yo-yo started.
-- The instructions' last line shows b, and after an ending the bottom line does.
-- On the book's page, only 1 to 7, b and q do anything.
-- The clock counts the game's own ticks, so a pause or a slow terminal costs no time.
-- The letter keys work in either case. Esc followed at once by another key may be read as Alt.
+- A stage has one line of birds at most, and it crosses the yo-yo's way. A leap has none, and never
+  follows another leap. The first cloud is never pink, and on nights 2 to 7 any other may be.
+
+**Hints**
 - A scoot is offered just when making it at once, and then following the hints at once, would hook
   a cloud that's farther on. Otherwise the hint says that there's too little spin. The offer can
   come back, since winding up first and scooting afterward sometimes works with less.
@@ -108,6 +72,35 @@ They hold on every night, and from whichever cloud the yo-yo starts.
   come to the hand. Otherwise it says that it will miss.
 - While the yo-yo is on a cloud, the hint begins with a warning of each danger there: "It's
   dissolving!", "Mind the birds!", or for both, "Dissolving! Birds!"
+
+**The book**
+- A night is won if the book has a record for it. The book is read afresh for each b and each n, and
+  at each landing to find the new bests, so these see another game's records. Looking at it creates
+  and changes nothing. If it can't be read, a sky opens on night 1.
+- A folder, a pipe or a device can't be read as a book. A missing folder is never made, whether it's
+  the book's own, the one that a link to the book leads into, or the home folder. With no home
+  folder named at all, the book's page says that the book can't be read. A save gives up if another
+  game keeps the book to itself for five seconds.
+- A landing that wasn't saved, in practice or otherwise, has no new bests, but Enter still starts
+  the next night.
+
+**Keys**
+- `--night` chooses only the first night played. Enter, r, n and the page's digits start the clock
+  at once. On the book's page, only 1 to 7, b and q do anything.
+- The letter keys work in either case. Esc followed at once by another key may be read as Alt.
+- The clock counts the game's own ticks, so a pause or a slow terminal costs no time.
+
+**The screen**
+- The sky has no walls. The view follows the yo-yo out past either side and back, sliding just
+  enough to keep its middle about six columns from the edge. A wide screen may not slide at all.
+- A bird flies in front of the yo-yo and its gust. The gust's outermost mark can sway behind the
+  track, and a short screen cuts off its tail.
+- The track and the bedtime card measure the whole sky, wherever the yo-yo started.
+- Dusk falls by the night's own bedtime. In 16 colors the sky is plain blue, and dusk only brings
+  out stars. There the words are light on black, the house is a black shape, and no scenery has any
+  of the yo-yo's colors.
 - Where the usual words or gauges wouldn't fit, shorter ones show. Instructions that wouldn't fit
-  take two cards, of the keys and of the tricks. Each pause opens at the keys, Tab turns the card
-  without starting the clock, and Enter plays from either.
+  take two cards, of the keys and of the tricks, and each pause opens at the keys.
+- On each card of the instructions, the warning that a landing won't be saved is under the title,
+  and b is on the last line. In practice, the line that names the starting cloud takes the warning's
+  place. After an ending, b is on the bottom line.
